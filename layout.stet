@@ -1,0 +1,101 @@
+// Lays the inputs out along a master sequence.
+//
+// A search only suggests how. The layout is sound whatever it suggests, so the searches decide how
+// short the master is, and never whether it's right.
+
+// Step `s` of input `i` is served by `symbols[positions[i][s]]`.
+pub data Layout<T: Owned> { symbols: List<T>, positions: List<List<Int>> }
+
+// Reading the master at these positions, from left to right, gives the start of the input.
+pub spec fn reads_start_of<T: Exact + Equal>(master: [T], positions: [Int], input: [T]) -> Bool {
+  positions.size <= input.size
+    and (every step, at in positions { 0 <= at < master.size and master[at] == input[step] })
+    and every step in 1..positions.size { positions[step - 1] < positions[step] }
+}
+
+// Reading the master at each input's positions gives exactly that input, in order.
+pub spec fn reads_back<T: Exact + Equal>(
+  master: [T],
+  positions: [List<Int>],
+  inputs: [List<T>],
+) -> Bool {
+  positions.size == inputs.size and every i, input in inputs {
+    positions[i].size == input.size and reads_start_of(master, positions[i], input)
+  }
+}
+
+pub spec fn is_used(at: Int, positions: [List<Int>]) -> Bool {
+  any i in 0..positions.size { positions[i].has(at) }
+}
+
+pub spec fn uses_every_position(master_size: Int, positions: [List<Int>]) -> Bool {
+  every at in 0..master_size { is_used(at, positions) }
+}
+
+// Follows a draft of the master, and puts each step of each input as early as it can go. A symbol
+// that no input is waiting for is left out, and whatever the draft lacks goes at the end.
+pub fn with_gaps<T: Equal + Copy + Owned>(inputs: [List<T>], draft: [T]) -> Layout<T> {
+  claim reads_back(result.symbols, result.positions, inputs)
+  claim uses_every_position(result.symbols.size, result.positions)
+
+  var layout = Layout<T> { symbols: [], positions: List.filled(inputs.size, List<Int>()) }
+  for symbol in draft {
+    invariant layout.is_under_way(inputs)
+
+    layout.serve(inputs, symbol)
+  }
+
+  for i, input in inputs {
+    invariant layout.is_under_way(inputs)
+    invariant every done in 0..i { layout.positions[done].size == inputs[done].size }
+
+    while input.get(layout.positions[i].size) is some(symbol) {
+      invariant layout.is_under_way(inputs)
+      invariant every done in 0..i { layout.positions[done].size == inputs[done].size }
+
+      layout.serve(inputs, symbol)
+    }
+  }
+
+  layout
+}
+
+// Each input has been laid out up to some step, and no position is idle.
+spec fn Layout.is_under_way<T: Equal + Owned>(self, inputs: [List<T>]) -> Bool {
+  @positions.size == inputs.size
+    and (every i, input in inputs { reads_start_of(@symbols, @positions[i], input) })
+    and uses_every_position(@symbols.size, @positions)
+}
+
+// Adds one position for all the inputs whose next step is this symbol, if there are any.
+fn Layout.serve<T: Equal + Copy + Owned>(edit self, inputs: [List<T>], symbol: T) {
+  proved require @is_under_way(inputs)
+  claim @is_under_way(inputs)
+  claim every i in 0..inputs.size { @positions[i].size >= (old @positions)[i].size }
+
+  spec before = @positions
+  at = @symbols.size
+  var is_needed = false
+  for i, input in inputs {
+    invariant @positions.size == inputs.size
+    invariant every later in i..inputs.size { @positions[later] == before[later] }
+    invariant every done in 0..i {
+      if inputs[done].get(before[done].size) == symbol {
+        is_needed and @positions[done] == before[done] + [at]
+      } else {
+        @positions[done] == before[done]
+      }
+    }
+
+    invariant if is_needed {
+      any done in 0..i { @positions[done].has(at) }
+    }
+
+    if input.get(@positions[i].size) == symbol {
+      @positions[i].push(at)
+      is_needed = true
+    }
+  }
+
+  if is_needed { @symbols.push(symbol) }
+}
