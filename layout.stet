@@ -32,6 +32,12 @@ pub spec fn uses_every_position(master_size: Int, positions: [List<Int>]) -> Boo
   every at in 0..master_size { is_used(at, positions) }
 }
 
+pub spec fn has_no_gaps(positions: [List<Int>]) -> Bool {
+  every run in positions {
+    every step, at in run { at == run[0] + step }
+  }
+}
+
 // Follows a draft of the master, and puts each step of each input as early as it can go. A symbol
 // that no input is waiting for is left out, and whatever the draft lacks goes at the end.
 pub fn with_gaps<T: Equal + Copy + Owned>(inputs: [List<T>], draft: [T]) -> Layout<T> {
@@ -98,4 +104,62 @@ fn Layout.serve<T: Equal + Copy + Owned>(edit self, inputs: [List<T>], symbol: T
   }
 
   if is_needed { @symbols.push(symbol) }
+}
+
+// Lays each input down as an unbroken run, from left to right, at its suggested start. An input
+// moves back if it would leave a hole before it, and on if it would clash with what's there.
+pub fn unbroken<T: Equal + Copy + Owned>(inputs: [List<T>], starts: [Size]) -> Layout<T> {
+  require starts.size == inputs.size
+  claim reads_back(result.symbols, result.positions, inputs)
+  claim uses_every_position(result.symbols.size, result.positions)
+  claim has_no_gaps(result.positions)
+
+  var layout = Layout<T> { symbols: [], positions: List.filled(inputs.size, List<Int>()) }
+  order = left_to_right(starts)
+  for turn, i in order {
+    invariant layout.is_under_way(inputs) and has_no_gaps(layout.positions)
+    invariant every done in order[..turn] { layout.positions[done].size == inputs[done].size }
+    invariant every j, run in layout.positions { run.is_empty() or run.size == inputs[j].size }
+
+    if layout.positions[i].is_empty() { layout.add_run(inputs, i, starts[i]) }
+  }
+
+  layout
+}
+
+// The inputs' indexes, in the order of their starts.
+fn left_to_right(starts: [Size]) -> List<Int> {
+  claim every i in result { 0 <= i < starts.size }
+  claim every i in 0..starts.size { result.has(i) }
+
+  var order = List.filled_by(starts.size, i => i)
+  prove every i in 0..starts.size { order[i] == i and order.has(i) }
+  order.sort_by(i => starts[i])
+  order
+}
+
+fn Layout.add_run<T: Equal + Copy + Owned>(edit self, inputs: [List<T>], i: Size, suggested: Size) {
+  proved require @is_under_way(inputs) and i < inputs.size and @positions[i].is_empty()
+  claim @is_under_way(inputs)
+  claim @positions[i].size == inputs[i].size
+  claim every step, at in @positions[i] { at == @positions[i][0] + step }
+  claim every other in 0..inputs.size { other == i or @positions[other] == (old @positions)[other] }
+
+  input = inputs[i]
+  var start = min(suggested, @symbols.size)
+  while not agree(@symbols[start..], input) {
+    decreases @symbols.size - start
+
+    start += 1
+  }
+
+  shared = min(@symbols.size - start, input.size)
+  @symbols.extend(input[shared..])
+  @positions[i] = List.filled_by(input.size, step => start + step)
+}
+
+// Whether one of the two starts with the other.
+fn agree<T: Equal>(a: [T], b: [T]) -> Bool {
+  size = min(a.size, b.size)
+  a[..size] == b[..size]
 }
