@@ -3,6 +3,8 @@
 // A search only suggests how. The layout is sound whatever it suggests, so the searches decide how
 // short the master is, and never whether it's right.
 
+part proofs/layout
+
 // Step `s` of input `i` is served by `symbols[positions[i][s]]`.
 pub data Layout<T: Owned> { symbols: List<T>, positions: List<List<Int>> }
 

@@ -1,0 +1,35 @@
+fn letters(words: [Str]) -> List<List<Char>> { words.map(word => word.char_list()) }
+
+test "no inputs need no master" {
+  master = find(letters([]), _ => 1, each(Fit.all))
+  expect master == Master<Char> { symbols: [], positions: [], cost: 0, lower_bound: 0 }
+}
+
+test "empty and repeated inputs keep their places" {
+  master = find(letters(["", "aab", "", "aab"]), _ => 2, each(Fit.all))
+  expect master.symbols == ['a', 'a', 'b']
+  expect master.positions == [[], [0, 1, 2], [], [0, 1, 2]]
+  expect master.cost == 6 and master.is_known_cheapest()
+}
+
+test "a negative cost is refused, at its first use" {
+  expect find(
+    letters(["ab", "abxx"]),
+    letter => if letter == 'x' { -1 } else { 1 },
+    each(Fit.all),
+  ) fails :negative(1, 2)
+}
+
+test "the costs may add up to the largest Int, and no more" {
+  fit = each(Fit.all)
+  most = Int.max_value()
+  expect find(letters(["a", "b"]), letter => if letter == 'a' { most - 1 } else { 1 }, fit).cost
+    == most
+  expect find(
+    letters(["a", "b"]),
+    letter => if letter == 'a' { most } else { 1 },
+    fit,
+  ) fails :too_large
+}
+
+expect "{CostError.negative(1, 2)}" == "the symbol at inputs[1][2] has a negative cost"

@@ -1,0 +1,79 @@
+// The rules of the spec, and slow, obvious solvers. None of this calls the package's code.
+import supersequence { Fit, Master }
+
+// Small enough that the solvers can try everything.
+pub type Letter = Int where 0 <= it < 3
+pub type Word = List<Letter> where it.size <= 6
+pub type Words = List<Word> where it.size <= 5
+pub type Price = Int where 0 <= it <= 9
+
+pub fn expect_rules(master: Master<Int>, inputs: [List<Int>], costs: [Int], fit: Fit) {
+  expect master.positions.map(positions => positions.map(at => master.symbols[at])) == inputs
+
+  var used = Set<Int>()
+  for positions in master.positions {
+    used.extend(positions)
+    for step in 1..positions.size {
+      stride = positions[step] - positions[step - 1]
+      expect if fit == :unbroken { stride == 1 } else { stride >= 1 }
+    }
+  }
+
+  expect used.size == master.symbols.size
+  expect master.cost == total(master.symbols, costs)
+  expect master.cost <= inputs.sum(input => total(input, costs))
+}
+
+pub fn total(symbols: [Int], costs: [Int]) -> Int { symbols.sum(symbol => costs[symbol]) }
+
+pub fn least_cost(inputs: [List<Int>], costs: [Int], fit: Fit) -> Int {
+  var known = Map<List<Int>, Int>()
+  match fit {
+    :with_gaps => least_with_gaps(inputs, costs, List.filled(inputs.size, 0), edit known)
+    :unbroken => least_unbroken(inputs, costs, [])
+  }
+}
+
+// Tries each symbol as the next one of the master.
+fn least_with_gaps(
+  inputs: [List<Int>],
+  costs: [Int],
+  done: List<Int>,
+  edit known: Map<List<Int>, Int>,
+) -> Int {
+  if known.get(done) is some(least) { return least }
+
+  var totals = List<Int>()
+  for symbol, cost in costs {
+    next = List.filled_by(inputs.size, i => done[i] + Int(inputs[i].get(done[i]) == symbol))
+    if next != done {
+      totals.push(cost + least_with_gaps(inputs, costs, next, edit known))
+    }
+  }
+
+  known[done] = totals.min() else 0
+  known[done]
+}
+
+// Tries each input as the next to end, with every overlap that fits.
+fn least_unbroken(inputs: [List<Int>], costs: [Int], master: List<Int>) -> Int {
+  var totals = List<Int>()
+  for input in inputs {
+    if has_run(master, input) { continue }
+    for shared in 0..=min(master.size, input.size) {
+      if master.last_items(shared) == input[..shared] {
+        totals.push(least_unbroken(inputs, costs, master + input[shared..]))
+      }
+    }
+  }
+
+  totals.min() else total(master, costs)
+}
+
+fn has_run(master: [Int], run: [Int]) -> Bool {
+  for start in 0..=master.size - run.size {
+    if master[start..start + run.size] == run { return true }
+  }
+
+  false
+}
