@@ -34,3 +34,5 @@ pub fn Problem.count_bound(self) -> Int {
 
   bound
 }
+
+pub fn Problem.cost_of(self, symbols: [Symbol]) -> Int { symbols.sum(symbol => @costs[symbol]) }

@@ -3,6 +3,7 @@
 
 pub module
 
+import ./gaps/greedy
 import ./layout { has_no_gaps, reads_back, uses_every_position }
 import ./problem
 
@@ -54,10 +55,10 @@ pub fn find<T: Key + Copy + Owned>(
   }
 
   check_costs(inputs, cost_of)
-  (numbered, _) = problem.number_symbols(inputs, cost_of)
+  (numbered, alphabet) = problem.number_symbols(inputs, cost_of)
   lower_bound = numbered.count_bound()
   laid = match fit {
-    :with_gaps => layout.with_gaps(inputs, [])
+    :with_gaps => layout.with_gaps(inputs, greedy.merge(numbered).map(symbol => alphabet[symbol]))
     :unbroken => layout.unbroken(inputs, List.filled(inputs.size, Size(0)))
   }
 

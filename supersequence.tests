@@ -33,3 +33,11 @@ test "the costs may add up to the largest Int, and no more" {
 }
 
 expect "{CostError.negative(1, 2)}" == "the symbol at inputs[1][2] has a negative cost"
+
+test "products share the stations that they have in common" {
+  products: List<List<Text>> = [["cut", "paint"], ["cut", "drill", "paint"], ["drill", "pack"]]
+  master = find(products, station => station.size, :with_gaps)
+  expect master.symbols == ["cut", "drill", "paint", "pack"]
+  expect master.positions == [[0, 2], [0, 1, 2], [1, 3]]
+  expect master.cost == 17 and master.is_known_cheapest()
+}
