@@ -3,7 +3,7 @@
 
 pub module
 
-import ./gaps/greedy
+import ./gaps/gaps
 import ./layout { has_no_gaps, reads_back, uses_every_position }
 import ./problem
 
@@ -38,11 +38,17 @@ pub CostError is Shown {
   }
 }
 
-// Finds a cheap master that contains every input.
+// About a second of searching, if the problem is too hard to settle sooner.
+pub const default_effort = 300_000_000
+
+// Finds a cheap master that contains every input. The search stops once it has shown that its
+// master is the cheapest, or has done `effort` steps of work. With no effort, it makes one greedy
+// pass.
 pub fn find<T: Key + Copy + Owned>(
   inputs: [List<T>],
   cost_of: pure fn(T) -> Int,
   fit: Fit,
+  effort: Size = default_effort,
 ) -> Master<T> fails CostError {
   spec end_to_end = inputs.sum(input => input.sum(cost_of))
 
@@ -56,10 +62,13 @@ pub fn find<T: Key + Copy + Owned>(
 
   check_costs(inputs, cost_of)
   (numbered, alphabet) = problem.number_symbols(inputs, cost_of)
-  lower_bound = numbered.count_bound()
-  laid = match fit {
-    :with_gaps => layout.with_gaps(inputs, greedy.merge(numbered).map(symbol => alphabet[symbol]))
-    :unbroken => layout.unbroken(inputs, List.filled(inputs.size, Size(0)))
+  (laid, lower_bound) = match fit {
+    :with_gaps => {
+      best = gaps.solve(numbered, effort)
+      (layout.with_gaps(inputs, best.answer.map(symbol => alphabet[symbol])), best.lower_bound)
+    }
+    :unbroken =>
+      (layout.unbroken(inputs, List.filled(inputs.size, Size(0))), numbered.count_bound())
   }
 
   proof layout.costs_no_more_than_inputs(laid.symbols, laid.positions, inputs, cost_of)

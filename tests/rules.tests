@@ -1,10 +1,24 @@
 import supersequence { Fit, find }
 import ./model { Price, Words, expect_rules, least_cost }
 
-test "the rules hold, and no master beats the bound" (words: Words, prices: [Price; 3], fit: Fit) {
+test "the rules hold wherever a search stops" (
+  words: Words,
+  prices: [Price; 3],
+  fit: Fit,
+  effort: u16,
+) {
+  inputs = words.map(word => word.map(letter => Int(letter)))
+  costs = prices.map(price => Int(price))
+  master = find(inputs, symbol => costs[symbol], fit, effort)
+  expect_rules(master, inputs, costs, fit)
+  expect master.lower_bound <= least_cost(inputs, costs, fit) <= master.cost
+}
+
+test "a small problem is solved exactly" (words: Words, prices: [Price; 3]) {
+  fit = Fit.with_gaps
   inputs = words.map(word => word.map(letter => Int(letter)))
   costs = prices.map(price => Int(price))
   master = find(inputs, symbol => costs[symbol], fit)
   expect_rules(master, inputs, costs, fit)
-  expect master.lower_bound <= least_cost(inputs, costs, fit) <= master.cost
+  expect master.is_known_cheapest() and master.cost == least_cost(inputs, costs, fit)
 }

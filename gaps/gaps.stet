@@ -1,0 +1,56 @@
+// Searches for a cheap master when gaps are allowed: a shortest common supersequence, with costs.
+
+import ../best { Best }
+import ../budget { Budget }
+import ../problem { Problem, Symbol }
+import ./best_first
+import ./greedy
+import ./space { Space }
+import ./tables
+
+// The search starts again in rounds that get larger, so an easy problem never pays for big tables.
+const first_round_steps = 20_000
+const round_growth = 8
+
+pub fn solve(whole: Problem, effort: Size) -> Best<List<Symbol>> {
+  var budget = Budget(effort)
+  problem = without_contained_inputs(whole, edit budget)
+  draft = greedy.merge(problem)
+  var best = Best(draft, problem.cost_of(draft), problem.count_bound())
+
+  var steps = first_round_steps
+  while not best.is_settled() and steps <= budget.left / round_growth and budget.spend(steps) {
+    search_round(problem, edit best, steps)
+    steps *= round_growth
+  }
+
+  if not best.is_settled() { search_round(problem, edit best, budget.left) }
+  best
+}
+
+fn search_round(problem: Problem, edit best: Best<List<Symbol>>, steps: Size) {
+  var budget = Budget(steps)
+  space = Space(problem, tables.build(problem, steps / 2, edit budget))
+  best_first.search(space, edit best, edit budget)
+}
+
+// A master that serves an input also serves those that it contains. The rest come longest first.
+// Keeping a contained input is harmless, so this stops looking when it has used half the budget.
+fn without_contained_inputs(problem: Problem, edit budget: Budget) -> Problem {
+  reserve = budget.left / 2
+  var kept = List<List<Symbol>>(), kept_size = 0
+  for input in problem.inputs.sorted_by(input => -input.size) {
+    can_look = budget.left - kept_size >= reserve and budget.spend(kept_size)
+    if can_look and kept.any(longer => contains(longer, input)) { continue }
+    kept_size += input.size
+    kept.push(input)
+  }
+
+  Problem { inputs: kept, costs: problem.costs }
+}
+
+fn contains(longer: [Symbol], input: [Symbol]) -> Bool {
+  var found = 0
+  for symbol in longer { found += Int(input.get(found) == symbol) }
+  found == input.size
+}
