@@ -3,6 +3,7 @@
 import ../best { Best }
 import ../budget { Budget }
 import ../problem { Problem, Symbol }
+import ./beam
 import ./best_first
 import ./greedy
 import ./space { Space }
@@ -31,6 +32,8 @@ pub fn solve(whole: Problem, effort: Size) -> Best<List<Symbol>> {
 fn search_round(problem: Problem, edit best: Best<List<Symbol>>, steps: Size) {
   var budget = Budget(steps)
   space = Space(problem, tables.build(problem, steps / 2, edit budget))
+  width = beam.width_for(space, best.answer, budget.left / 3 * 2)
+  beam.search(space, width, edit best, edit budget)
   best_first.search(space, edit best, edit budget)
 }
 

@@ -1,3 +1,4 @@
+import random
 import ../tests/model { Price, Words, least_cost }
 
 test "inputs that others contain are set aside" {
@@ -14,9 +15,27 @@ test "a search alone finds the cheapest master" (words: Words, prices: [Price; 3
   end_to_end = inputs.flat_map(input => input)
   var best = Best(end_to_end, problem.cost_of(end_to_end), 0), budget = Budget(1 << 40)
   space = Space(problem, tables.build(problem, each(0, 2_000), edit budget))
-  best_first.search(space, edit best, edit budget)
+  if each(true, false) {
+    best_first.search(space, edit best, edit budget)
+    expect best.is_settled()
+  } else {
+    beam.search(space, 1 << 20, edit best, edit budget)
+  }
 
-  expect best.is_settled() and best.cost == least_cost(inputs, problem.costs, :with_gaps)
+  expect best.cost == least_cost(inputs, problem.costs, :with_gaps)
   expect best.cost == problem.cost_of(best.answer)
+  expect inputs.all(input => contains(best.answer, input))
+}
+
+test "a narrow beam does better than the greedy pass" {
+  var rng = random.new(1), budget = Budget(1 << 40)
+  inputs = List.filled_by(6, _ => List.filled_by(40, _ => rng.below(4)))
+  problem = Problem { inputs, costs: [1, 2, 4, 8] }
+  draft = greedy.merge(problem)
+  var best = Best(draft, problem.cost_of(draft), 0)
+  space = Space(problem, tables.build(problem, 100_000, edit budget))
+  beam.search(space, 10, edit best, edit budget)
+
+  expect best.cost == problem.cost_of(best.answer) and best.cost < problem.cost_of(draft)
   expect inputs.all(input => contains(best.answer, input))
 }

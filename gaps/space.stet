@@ -12,6 +12,8 @@ pub data State {
   count_bound: Int,
   // No master that gets here for `spent` costs less than this in all.
   bound: Int,
+  // Roughly in proportion to the cost of finishing. Unlike `bound`, it's moved by every table.
+  outlook: F64,
 }
 
 pub type Space { problem: read Problem, uses: List<List<Use>>, tables: List<Table> }
@@ -74,7 +76,14 @@ pub fn Space.after(self, state: State, symbol: Symbol) -> State {
 }
 
 fn Space.state(self, take done: List<u32>, spent: Int, count_bound: Int) -> State {
-  var least_left = count_bound
-  for group in @tables { least_left = max(least_left, group.cost_left(done)) }
-  State { done, spent, count_bound, bound: spent + least_left }
+  var least_left = count_bound, powers = 0.0
+  for group in @tables {
+    left = group.cost_left(done)
+    least_left = max(least_left, left)
+    powers += F64(left).powi(4)
+  }
+
+  // The hardest groups count for most. The power and the weight were chosen with bench/.
+  outlook = (powers / F64(@tables.size)).sqrt().sqrt() + F64(count_bound) / 16.0
+  State { done, spent, count_bound, bound: spent + least_left, outlook }
 }

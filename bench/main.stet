@@ -1,0 +1,51 @@
+// Times the package on seeded problems, and shows what the search adds to the greedy pass.
+import random { Rng }
+import supersequence { Fit, find }
+
+fn noise(edit rng: Rng, size: Size, letters: Size) -> List<Int> {
+  List.filled_by(size, _ => rng.below(letters))
+}
+
+fn unrelated(count: Size, size: Size, letters: Size) -> List<List<Int>> {
+  var rng = random.new(1)
+  List.filled_by(count, _ => noise(edit rng, size, letters))
+}
+
+// Each input keeps about `percent` of one hidden master.
+fn thinned(count: Size, size: Size, letters: Size, percent: Int) -> List<List<Int>> {
+  var rng = random.new(2)
+  hidden = noise(edit rng, size, letters)
+  List.filled_by(count, _ => hidden.filter(_ => rng.below(100) < percent))
+}
+
+// Symbols cost from 1 to `max_cost`.
+fn report(name: Str, inputs: [List<Int>], fit: Fit, max_cost: Int = 1) {
+  start = Clock.monotonic()
+  master = find(inputs, symbol => 1 + symbol * 7 % max_cost, fit)
+  time = Clock.monotonic() - start
+  greedy = find(inputs, symbol => 1 + symbol * 7 % max_cost, fit, effort: 0)
+  figures = [greedy.cost, master.cost, master.lower_bound, time.ms()]
+  Console.print(name.pad_end(44) + figures.map(figure => "{figure}".pad_start(9)).join(""))
+}
+
+fn main() {
+  Console.print("{"".pad_end(44)}   greedy     cost    bound       ms")
+  report("gaps: 2 x 2,000, 4 letters", unrelated(2, 2_000, 4), :with_gaps)
+  report("gaps: 2 x 100,000, 4 letters", unrelated(2, 100_000, 4), :with_gaps)
+  report("gaps: 2 x 10,000, 26 letters", unrelated(2, 10_000, 26), :with_gaps)
+  report("gaps: 3 x 300, 4 letters", unrelated(3, 300, 4), :with_gaps)
+  report("gaps: 6 x 12, 8 letters, priced", unrelated(6, 12, 8), :with_gaps, 20)
+  report("gaps: 10 x 10, 12 letters, priced", unrelated(10, 10, 12), :with_gaps, 20)
+  report("gaps: 30 x 15, 30 letters, priced", unrelated(30, 15, 30), :with_gaps, 20)
+  report("gaps: 8 x 100, 4 letters", unrelated(8, 100, 4), :with_gaps)
+  report("gaps: 20 x 100, 20 letters", unrelated(20, 100, 20), :with_gaps)
+  report("gaps: 100 x 100, 4 letters", unrelated(100, 100, 4), :with_gaps)
+  report("gaps: 100 x 100, 4 letters, priced", unrelated(100, 100, 4), :with_gaps, 20)
+  report("gaps: 1,000 x 1,000, 4 letters", unrelated(1_000, 1_000, 4), :with_gaps)
+  report("gaps: 1,000 x 100, 10,000 letters", unrelated(1_000, 100, 10_000), :with_gaps)
+  report("gaps: 100,000 x 25, 4 letters", unrelated(100_000, 25, 4), :with_gaps)
+  report("gaps: 2 thinned from 100,000", thinned(2, 100_000, 4, 99), :with_gaps)
+  report("gaps: 10 thinned from 500", thinned(10, 500, 4, 80), :with_gaps)
+  report("gaps: 40 thinned from 60", thinned(40, 60, 25, 30), :with_gaps)
+  report("gaps: 50 thinned from 300", thinned(50, 300, 100, 20), :with_gaps)
+}

@@ -1,0 +1,58 @@
+// Beam search. It grows many masters side by side, a symbol at a time, and keeps only the most
+// promising. That finds good masters for problems that are far too large to settle.
+
+import ../best { Best }
+import ../budget { Budget }
+import ../problem { Symbol }
+import ./space { Space, State }
+import ./trail { Mark, Trail }
+
+// How wide a beam `steps` pays for, if it meets as many choices as there are along `draft`.
+pub fn width_for(space: Space, draft: [Symbol], steps: Size) -> Size {
+  var state = space.start(), choices = 1
+  for symbol in draft {
+    choices += space.moves(state).size
+    if choices > steps / space.steps_per_move() { break }
+    state = space.after(state, symbol)
+  }
+
+  steps / space.steps_per_move() / choices
+}
+
+data Candidate { state: State, previous: Mark, symbol: Symbol }
+
+pub fn search(space: Space, width: Size, edit best: Best<List<Symbol>>, edit budget: Budget) {
+  if width == 0 or best.is_settled() { return }
+
+  start = space.start()
+
+  // The best master so far says what a unit of outlook really costs.
+  scale = F64(best.cost) / start.outlook
+  var beam: List<(State, Mark)> = [(start, none)], trail = Trail()
+  while not beam.is_empty() {
+    var candidates = List<Candidate>()
+    for (state, mark) in beam {
+      moves = space.moves(state)
+      if moves.is_empty() { best.offer(trail.symbols(mark), state.spent) }
+      if not budget.spend(moves.size * space.steps_per_move()) { return }
+      for symbol in moves {
+        next = space.after(state, symbol)
+        if next.bound < best.cost {
+          candidates.push(Candidate { state: next, previous: mark, symbol })
+        }
+      }
+    }
+
+    // Of two ways to the same place, the cheaper sorts first.
+    candidates.sort_by(candidate => F64(candidate.state.spent) + scale * candidate.state.outlook)
+    var seen = Set<List<u32>>()
+    beam.clear()
+    for candidate in take candidates {
+      if beam.size == width { break }
+      if seen.has(candidate.state.done) { continue }
+      seen.add(candidate.state.done)
+      mark = trail.extend(candidate.previous, candidate.symbol)
+      beam.push((candidate.state, mark))
+    }
+  }
+}
