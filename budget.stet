@@ -15,3 +15,12 @@ pub fn Budget.spend(edit self, steps: Size) -> Bool {
   @left -= steps
   true
 }
+
+// Gives some work a smaller budget of its own, and pays for as much of it as was spent.
+pub fn Budget.lend(edit self, steps: Size, work: fn(edit Budget)) {
+  require steps <= @left
+
+  var share = Budget(steps)
+  work(edit share)
+  @left -= steps - share.left
+}

@@ -39,7 +39,7 @@ pub CostError is Shown {
 }
 
 // About a second of searching, if the problem is too hard to settle sooner.
-pub const default_effort = 300_000_000
+pub const default_effort = 500_000_000
 
 // Finds a cheap master that contains every input. The search stops once it has shown that its
 // master is the cheapest, or has done `effort` steps of work. With no effort, it makes one greedy

@@ -28,12 +28,12 @@ pub fn search(space: Space, width: Size, edit best: Best<List<Symbol>>, edit bud
 
   // The best master so far says what a unit of outlook really costs.
   scale = F64(best.cost) / start.outlook
-  var beam: List<(State, Mark)> = [(start, none)], trail = Trail()
+  var beam: List<(State, Mark)> = [(start, none)], trail = Trail<Symbol>()
   while not beam.is_empty() {
     var candidates = List<Candidate>()
     for (state, mark) in beam {
       moves = space.moves(state)
-      if moves.is_empty() { best.offer(trail.symbols(mark), state.spent) }
+      if moves.is_empty() { best.offer(trail.items(mark), state.spent) }
       if not budget.spend(moves.size * space.steps_per_move()) { return }
       for symbol in moves {
         next = space.after(state, symbol)

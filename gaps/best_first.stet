@@ -15,14 +15,14 @@ fn comes_first(a: Node, b: Node) -> Bool {
 }
 
 pub fn search(space: Space, edit best: Best<List<Symbol>>, edit budget: Budget) {
-  var open = Heap<Node>(), least_spent = Map<List<u32>, Int>(), trail = Trail()
+  var open = Heap<Node>(), least_spent = Map<List<u32>, Int>(), trail = Trail<Symbol>()
   open.push(Node { state: space.start(), mark: none }, comes_first)
   while open.pop(comes_first) is some(Node { state, mark }) {
     if least_spent.get(state.done) is some(least) and least < state.spent { continue }
     best.rule_out_below(state.bound)
 
     moves = space.moves(state)
-    if moves.is_empty() { best.offer(trail.symbols(mark), state.spent) }
+    if moves.is_empty() { best.offer(trail.items(mark), state.spent) }
     if best.is_settled() or not budget.spend(moves.size * space.steps_per_move()) { return }
 
     for symbol in moves {

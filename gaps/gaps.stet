@@ -6,6 +6,7 @@ import ../problem { Problem, Symbol }
 import ./beam
 import ./best_first
 import ./greedy
+import ./reroute
 import ./space { Space }
 import ./tables
 
@@ -29,11 +30,14 @@ pub fn solve(whole: Problem, effort: Size) -> Best<List<Symbol>> {
   best
 }
 
+// The beam and rerouting look for a cheaper master, and then the best-first search uses its cost to
+// rule states out. Each takes a part of what the ones before it have left.
 fn search_round(problem: Problem, edit best: Best<List<Symbol>>, steps: Size) {
   var budget = Budget(steps)
-  space = Space(problem, tables.build(problem, steps / 2, edit budget))
-  width = beam.width_for(space, best.answer, budget.left / 3 * 2)
-  beam.search(space, width, edit best, edit budget)
+  space = Space(problem, tables.build(problem, steps / 4, edit budget))
+  width = beam.width_for(space, best.answer, budget.left / 3)
+  budget.lend(budget.left / 2, (edit share) => beam.search(space, width, edit best, edit share))
+  budget.lend(budget.left / 2, (edit share) => reroute.search(problem, edit best, edit share))
   best_first.search(space, edit best, edit budget)
 }
 

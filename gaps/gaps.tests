@@ -39,3 +39,23 @@ test "a narrow beam does better than the greedy pass" {
   expect best.cost == problem.cost_of(best.answer) and best.cost < problem.cost_of(draft)
   expect inputs.all(input => contains(best.answer, input))
 }
+
+test "rerouting keeps every input in the master" (words: Words, prices: [Price; 3], steps: u16) {
+  inputs = words.map(word => word.map(letter => Int(letter)))
+  problem = Problem { inputs, costs: prices.map(price => Int(price)) }
+  end_to_end = inputs.flat_map(input => input)
+  var best = Best(end_to_end, problem.cost_of(end_to_end), 0), budget = Budget(steps)
+  reroute.search(problem, edit best, edit budget)
+
+  expect best.cost == problem.cost_of(best.answer)
+  expect inputs.all(input => contains(best.answer, input))
+}
+
+test "the search does as well as the line that the inputs were drawn from" {
+  var rng = random.new(2)
+  hidden = List.filled_by(60, _ => rng.below(25))
+  inputs = List.filled_by(40, _ => hidden.filter(_ => rng.below(10) < 3))
+  best = solve(Problem { inputs, costs: List.filled(25, 1) }, 30_000_000)
+  expect best.cost <= hidden.size
+  expect inputs.all(input => contains(best.answer, input))
+}

@@ -62,7 +62,7 @@ fn Space.can_go_first(self, state: State, symbol: Symbol) -> Bool {
 }
 
 pub fn Space.after(self, state: State, symbol: Symbol) -> State {
-  var done = state.done, most_before = 0, most_after = 0
+  var done = copy state.done, most_before = 0, most_after = 0
   for use in @uses[symbol] {
     passed = use.steps.partition_point(step => step < done[use.input])
     advance = Int(use.steps.get(passed) == done[use.input])

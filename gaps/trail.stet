@@ -1,28 +1,26 @@
-// Many partial masters, which share their beginnings.
+// Many lists that grow at the end, and share their beginnings.
 
-import ../problem { Symbol }
+pub type Trail<T: Plain> { links: List<Link<T>> }
 
-pub type Trail { links: List<Link> }
-
-// A partial master is known by the index of its last link. The empty one has none.
+// A list is known by the index of its last link. The empty one has none.
 pub type Mark = Int?
 
-data Link { previous: Mark, symbol: Symbol }
+data Link<T: Plain> { previous: Mark, item: T }
 
-pub fn Trail.new() -> Trail { Trail { links: [] } }
+pub fn Trail.new() -> Trail<T> { Trail { links: [] } }
 
-pub fn Trail.extend(edit self, previous: Mark, symbol: Symbol) -> Mark {
-  @links.push(Link { previous, symbol })
+pub fn Trail.extend(edit self, previous: Mark, item: T) -> Mark {
+  @links.push(Link { previous, item })
   @links.size - 1
 }
 
-pub fn Trail.symbols(self, end: Mark) -> List<Symbol> {
-  var symbols = List<Symbol>(), mark = end
+pub fn Trail.items(self, end: Mark) -> List<T> {
+  var items = List<T>(), mark = end
   while mark is some(at) {
-    symbols.push(@links[at].symbol)
+    items.push(@links[at].item)
     mark = @links[at].previous
   }
 
-  symbols.reverse()
-  symbols
+  items.reverse()
+  items
 }

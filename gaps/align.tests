@@ -1,0 +1,22 @@
+import ../tests/model { Price, Word }
+
+fn most_worth(input: [Symbol], offers: [Offer]) -> F64 {
+  if input.is_empty() or offers.is_empty() { return 0.0 }
+  skipping = max(most_worth(input[1..], offers), most_worth(input, offers[1..]))
+  if input[0] != offers[0].symbol { return skipping }
+  max(skipping, offers[0].worth + most_worth(input[1..], offers[1..]))
+}
+
+test "no matches are worth more" (word: Word, master: Word, prices: [Price; 6]) {
+  input = word.map(letter => Int(letter))
+  offers = List.filled_by(master.size, at => Offer { symbol: master[at], worth: F64(prices[at]) })
+  var budget = Budget(10_000)
+  matches = align(input, offers, 3, edit budget) else panic("the budget is ample")
+
+  expect matches.all(found => input[found.step] == master[found.at])
+  for i in 1..matches.size {
+    expect matches[i - 1].step < matches[i].step and matches[i - 1].at < matches[i].at
+  }
+
+  expect F64(matches.sum(found => Int(prices[found.at]))) == most_worth(input, offers)
+}
