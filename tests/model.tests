@@ -70,7 +70,7 @@ fn least_unbroken(inputs: [List<Int>], costs: [Int], master: List<Int>) -> Int {
   totals.min() else total(master, costs)
 }
 
-fn has_run(master: [Int], run: [Int]) -> Bool {
+pub fn has_run(master: [Int], run: [Int]) -> Bool {
   for start in 0..=master.size - run.size {
     if master[start..start + run.size] == run { return true }
   }
