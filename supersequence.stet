@@ -6,6 +6,7 @@ pub module
 import ./gaps/gaps
 import ./layout { has_no_gaps, reads_back, uses_every_position }
 import ./problem
+import ./runs/runs
 
 // Whether other symbols of the master may come between the steps of an input.
 pub type Fit = with_gaps | unbroken
@@ -67,8 +68,10 @@ pub fn find<T: Key + Copy + Owned>(
       best = gaps.solve(numbered, effort)
       (layout.with_gaps(inputs, best.answer.map(symbol => alphabet[symbol])), best.lower_bound)
     }
-    :unbroken =>
-      (layout.unbroken(inputs, List.filled(inputs.size, Size(0))), numbered.count_bound())
+    :unbroken => {
+      best = runs.solve(numbered)
+      (layout.unbroken(inputs, best.answer), best.lower_bound)
+    }
   }
 
   proof layout.costs_no_more_than_inputs(laid.symbols, laid.positions, inputs, cost_of)

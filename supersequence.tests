@@ -41,3 +41,17 @@ test "products share the stations that they have in common" {
   expect master.positions == [[0, 2], [0, 1, 2], [1, 3]]
   expect master.cost == 17 and master.is_known_cheapest()
 }
+
+test "unbroken runs overlap, or lie inside each other" {
+  master = find(letters(["quence", "seq", "eque", "en"]), _ => 1, :unbroken)
+  expect master.symbols == "sequence".char_list()
+  expect master.positions == [[2, 3, 4, 5, 6, 7], [0, 1, 2], [1, 2, 3, 4], [4, 5]]
+  expect master.cost == 8 and master.is_known_cheapest()
+}
+
+test "the costly symbol is the one that's shared" {
+  (costly, expected) = each(('a', "bab"), ('b', "aba"))
+  master =
+    find(letters(["ab", "ba"]), letter => if letter == costly { 9 } else { 1 }, each(Fit.all))
+  expect master.symbols == expected.char_list() and master.cost == 11
+}

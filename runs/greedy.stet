@@ -1,0 +1,52 @@
+// Joins a group's pieces by taking the best overlaps first. That gives a good order, and with one
+// rule dropped it gives a lower bound.
+
+import graph { UnionFind }
+import ./overlaps { Group }
+
+// Returns an order of the pieces, and its cost.
+pub fn order(group: Group) -> (List<Int>, Int) {
+  var chains = UnionFind()
+  joined = join(group, (ender, starter) => chains.union(ender, starter))
+
+  var pieces = List<Int>()
+  for first in 0..group.pieces.size {
+    if joined.has_previous[first] { continue }
+    var link: Int? = first
+    while link is some(piece) {
+      pieces.push(piece)
+      link = joined.next[piece]
+    }
+  }
+
+  (pieces, joined.cost)
+}
+
+// An order of n pieces makes at most n - 1 joins. If the joins may form cycles, then no choice of
+// that many saves more than the greedy one does. That's because overlaps have the Monge property:
+// if a to b is the best join left, then a to b and c to d save as much as a to d and c to b, or
+// more.
+pub fn lower_bound(group: Group) -> Int { join(group, (_, _) => true).cost }
+
+data Joined { next: List<Int?>, has_previous: List<Bool>, cost: Int }
+
+// A join is made whenever `accept` returns true for it.
+fn join(group: Group, accept: fn(Int, Int) -> Bool) -> Joined {
+  count = group.pieces.size
+  var next = List<Int?>.filled(count, none), has_previous = List.filled(count, false)
+  var cost = group.pieces.sum(piece => piece.cost), joins_left = count - 1
+  for overlap in group.overlaps {
+    var free = overlap.starters.filter(starter => not has_previous[starter])
+    for ender in overlap.enders {
+      if joins_left == 0 or next[ender] is not none { continue }
+      at = free.find_where(starter => accept(ender, starter)) else continue
+      starter = free.swap_remove(at)
+      next[ender] = starter
+      has_previous[starter] = true
+      cost -= overlap.cost
+      joins_left -= 1
+    }
+  }
+
+  Joined { next, has_previous, cost }
+}
