@@ -69,7 +69,7 @@ pub fn find<T: Key + Copy + Owned>(
       (layout.with_gaps(inputs, best.answer.map(symbol => alphabet[symbol])), best.lower_bound)
     }
     :unbroken => {
-      best = runs.solve(numbered)
+      best = runs.solve(numbered, effort)
       (layout.unbroken(inputs, best.answer), best.lower_bound)
     }
   }

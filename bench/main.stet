@@ -18,6 +18,18 @@ fn thinned(count: Size, size: Size, letters: Size, percent: Int) -> List<List<In
   List.filled_by(count, _ => hidden.filter(_ => rng.below(100) < percent))
 }
 
+// Each input is a run from one hidden master.
+fn cut(count: Size, size: Size, hidden_size: Size) -> List<List<Int>> {
+  var rng = random.new(3)
+  hidden = noise(edit rng, hidden_size, 4)
+  List.filled_by(count, _ => copy hidden[rng.below(hidden_size - size)..][..size])
+}
+
+// Inputs that repeat a short pattern overlap in cycles, which is the hard case for unbroken runs.
+fn periodic(count: Size, size: Size, period: Size, letters: Size) -> List<List<Int>> {
+  unrelated(count, period, letters).map(pattern => List.filled_by(size, at => pattern[at % period]))
+}
+
 // Symbols cost from 1 to `max_cost`.
 fn report(name: Str, inputs: [List<Int>], fit: Fit, max_cost: Int = 1) {
   start = Clock.monotonic()
@@ -48,4 +60,14 @@ fn main() {
   report("gaps: 10 thinned from 500", thinned(10, 500, 4, 80), :with_gaps)
   report("gaps: 40 thinned from 60", thinned(40, 60, 25, 30), :with_gaps)
   report("gaps: 50 thinned from 300", thinned(50, 300, 100, 20), :with_gaps)
+  report("runs: 20 x 8, 2 letters, priced", unrelated(20, 8, 2), :unbroken, 20)
+  report("runs: 200 x 12, 2 letters", unrelated(200, 12, 2), :unbroken)
+  report("runs: 2,000 x 10, 4 letters, priced", unrelated(2_000, 10, 4), :unbroken, 20)
+  report("runs: 100,000 x 12, 4 letters", unrelated(100_000, 12, 4), :unbroken)
+  report("runs: 2 x 1,000,000, 1 letter", unrelated(2, 1_000_000, 1), :unbroken)
+  report("runs: 50,000 x 100 cut from 500,000", cut(50_000, 100, 500_000), :unbroken)
+  report("runs: 16 x 20, period 6", periodic(16, 20, 6, 2), :unbroken)
+  report("runs: 25 x 20, period 4", periodic(25, 20, 4, 3), :unbroken)
+  report("runs: 60 x 20, period 7", periodic(60, 20, 7, 2), :unbroken)
+  report("runs: 1,000 x 30, period 6", periodic(1_000, 30, 6, 4), :unbroken)
 }

@@ -1,21 +1,28 @@
 // Searches for a cheap master when runs are unbroken: a shortest common superstring, with costs.
 
 import ../best { Best }
+import ../budget { Budget }
 import ../problem { Problem }
+import ./branch
 import ./greedy
 import ./overlaps { find_groups, find_homes }
 import ./trie { Trie }
 
 // The answer is where each input starts in the master.
-pub fn solve(problem: Problem) -> Best<List<Size>> {
+pub fn solve(problem: Problem, effort: Size) -> Best<List<Size>> {
   prefixes = Trie(problem)
   homes = find_homes(prefixes)
-  groups = find_groups(prefixes, homes)
+
+  // Small groups go first, and leave what they don't spend to the large ones.
+  groups = find_groups(prefixes, homes).sorted_by(group => group.pieces.size)
+  var budget = Budget(effort)
 
   var starts = List.filled(problem.inputs.size, 0), at = 0, cost = 0, lower_bound = 0
-  for group in groups {
+  for done, group in groups {
     (order, greedy_cost) = greedy.order(group)
-    best = Best(order, greedy_cost, greedy.lower_bound(group))
+    var best = Best(order, greedy_cost, greedy.lower_bound(group))
+    steps = budget.left / (groups.size - done)
+    budget.lend(steps, (edit share) => branch.search(group, edit best, edit share))
     cost += best.cost
     lower_bound += best.lower_bound
 

@@ -77,3 +77,36 @@ pub fn has_run(master: [Int], run: [Int]) -> Bool {
 
   false
 }
+
+// Held and Karp's method, for more inputs than `least_cost` can manage. It tries every order of the
+// inputs that lie in no other.
+pub fn least_unbroken_by_subsets(inputs: [List<Int>], costs: [Int]) -> Int {
+  pieces =
+    Set.of(inputs).filter(run => not inputs.any(other => other != run and has_run(other, run)))
+  added = pieces.map(first => pieces.map(second => total(overhang(first, second), costs)))
+
+  // The least cost of some pieces, by their set and the last of them.
+  var layer = Map<(Int, Int), Int>()
+  for i, piece in pieces { layer[(1 << i, i)] = total(piece, costs) }
+  for _ in 1..pieces.size {
+    var longer = Map<(Int, Int), Int>()
+    for (used, last), cost in layer {
+      for next, extra in added[last] {
+        if (used & (1 << next)) != 0 { continue }
+        edit least = longer.get_or_insert((used | (1 << next), next), cost + extra)
+        least = min(least, cost + extra)
+      }
+    }
+
+    layer = longer
+  }
+
+  layer.values().min() else 0
+}
+
+// What's left of `second` after its longest overlap with the end of `first`.
+fn overhang(first: [Int], second: [Int]) -> List<Int> {
+  var size = min(first.size, second.size)
+  while first.last_items(size) != second[..size] { size -= 1 }
+  second[size..]
+}

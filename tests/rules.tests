@@ -14,11 +14,16 @@ test "the rules hold wherever a search stops" (
   expect master.lower_bound <= least_cost(inputs, costs, fit) <= master.cost
 }
 
-test "a small problem is solved exactly" (words: Words, prices: [Price; 3]) {
-  fit = Fit.with_gaps
+test "a small problem is solved exactly" (words: Words, prices: [Price; 3], fit: Fit) {
   inputs = words.map(word => word.map(letter => Int(letter)))
   costs = prices.map(price => Int(price))
   master = find(inputs, symbol => costs[symbol], fit)
   expect_rules(master, inputs, costs, fit)
   expect master.is_known_cheapest() and master.cost == least_cost(inputs, costs, fit)
+}
+
+test "the two solvers for unbroken runs agree" (words: Words, prices: [Price; 3]) {
+  inputs = words.map(word => word.map(letter => Int(letter)))
+  costs = prices.map(price => Int(price))
+  expect model.least_unbroken_by_subsets(inputs, costs) == least_cost(inputs, costs, :unbroken)
 }
