@@ -1,5 +1,5 @@
-// Joins a group's pieces by taking the best overlaps first. That gives a good order, and with one
-// rule dropped it gives a lower bound.
+// Joins a group's pieces by taking the best overlaps first. That gives a good order, and dropping
+// either of an order's two rules gives a lower bound.
 
 import graph { UnionFind }
 import ./overlaps { Group }
@@ -22,11 +22,27 @@ pub fn order(group: Group) -> (List<Int>, Int) {
   (pieces, joined.cost)
 }
 
+pub fn lower_bound(group: Group) -> Int { max(cost_with_cycles(group), cost_with_forks(group)) }
+
 // An order of n pieces makes at most n - 1 joins. If the joins may form cycles, then no choice of
 // that many saves more than the greedy one does. That's because overlaps have the Monge property:
 // if a to b is the best join left, then a to b and c to d save as much as a to d and c to b, or
 // more.
-pub fn lower_bound(group: Group) -> Int { join(group, (_, _) => true).cost }
+fn cost_with_cycles(group: Group) -> Int { join(group, (_, _) => true).cost }
+
+// If there are no cycles, but a piece may be joined to any number of others, then the best joins
+// are a maximum spanning tree, which is found by Kruskal's method.
+fn cost_with_forks(group: Group) -> Int {
+  var trees = UnionFind(), cost = group.pieces.sum(piece => piece.cost)
+  for overlap in group.overlaps {
+    hub = overlap.starters.first() else continue
+    for piece in overlap.enders + overlap.starters {
+      if trees.union(hub, piece) { cost -= overlap.cost }
+    }
+  }
+
+  cost
+}
 
 data Joined { next: List<Int?>, has_previous: List<Bool>, cost: Int }
 
