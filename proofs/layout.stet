@@ -20,10 +20,11 @@ pub proof fn costs_no_more_than_inputs<T: Exact + Equal>(
   prove every i, input in inputs {
     paid(costs, positions[i], costs.size) == input.sum(cost_of)
   } by {
-    equal_sums(positions[i], input, at => payment(costs, at, costs.size), cost_of)
+    sum_of_terms(positions[i], at => payment(costs, at, costs.size), input.map(cost_of))
   }
 
-  equal_sums(positions, inputs, used => paid(costs, used, costs.size), input => input.sum(cost_of))
+  input_costs = inputs.map(input => input.sum(cost_of))
+  sum_of_terms(positions, used => paid(costs, used, costs.size), input_costs)
 }
 
 // What a step pays for its position, counting only the positions before `end`.
@@ -64,9 +65,11 @@ proof fn some_step_pays(costs: [Int], used: [Int], at: Int) {
   if used.size > 0 { some_step_pays(costs, used[..used.size - 1], at) }
 }
 
-proof fn equal_sums<A: Exact, B: Exact>(a: [A], b: [B], f: fn(A) -> Int, g: fn(B) -> Int) {
-  require a.size == b.size, every i in 0..a.size { f(a[i]) == g(b[i]) }
-  claim a.sum(f) == b.sum(g)
+proof fn sum_of_terms<T: Exact>(items: [T], term_of: fn(T) -> Int, terms: [Int]) {
+  require items.size == terms.size, every i, item in items { term_of(item) == terms[i] }
+  claim items.sum(term_of) == terms.sum()
 
-  if a.size > 0 { equal_sums(a[..a.size - 1], b[..b.size - 1], f, g) }
+  if items.size > 0 {
+    sum_of_terms(items[..items.size - 1], term_of, terms[..terms.size - 1])
+  }
 }

@@ -1,0 +1,12 @@
+// A generic function is proved for the types and closures that it's given. This call is only here
+// to have the claims of `find` proved for every table of costs. Users can't import it.
+import ./supersequence { Fit, Master, find }
+
+pub fn find_by_table(
+  inputs: [List<Text>],
+  costs: Map<Text, Int>,
+  fit: Fit,
+  effort: Size,
+) -> Master<Text> {
+  find(inputs, symbol => costs.get(symbol) else 0, fit, effort)
+}
