@@ -55,6 +55,7 @@ fn main() {
   report("gaps: 100 x 100, 4 letters, priced", unrelated(100, 100, 4), :with_gaps, 20)
   report("gaps: 1,000 x 1,000, 4 letters", unrelated(1_000, 1_000, 4), :with_gaps)
   report("gaps: 1,000 x 100, 10,000 letters", unrelated(1_000, 100, 10_000), :with_gaps)
+  report("gaps: 5,000 x 3, 5,000 letters", unrelated(5_000, 3, 5_000), :with_gaps)
   report("gaps: 100,000 x 25, 4 letters", unrelated(100_000, 25, 4), :with_gaps)
   report("gaps: 2 thinned from 100,000", thinned(2, 100_000, 4, 99), :with_gaps)
   report("gaps: 10 thinned from 500", thinned(10, 500, 4, 80), :with_gaps)

@@ -45,9 +45,11 @@ pub fn Space.start(self) -> State {
 pub fn Space.moves(self, state: State) -> List<Symbol> {
   var awaited = List<Symbol>()
   for i, input in @problem.inputs {
-    if input.get(state.done[i]) is some(symbol) { awaited.push_unique(symbol) }
+    if input.get(state.done[i]) is some(symbol) { awaited.push(symbol) }
   }
 
+  awaited.sort_by_int(symbol => symbol)
+  awaited.dedup()
   if awaited.first_where(symbol => @can_go_first(state, symbol)) is some(symbol) { return [symbol] }
   awaited
 }
