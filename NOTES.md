@@ -14,3 +14,9 @@
 6. I'm only refused if a cost is negative, or the costs are too large to add up.
 
 ## Other rules
+- The same call always gives the same answer. Effort counts work and not time, and the search's random choices are seeded.
+- More effort usually gives a cheaper master and a higher bound, but that isn't promised, since the search takes a different path.
+- Only cost is minimized. Which of several equally cheap masters comes back isn't promised, and it may not be the one with the fewest symbols.
+- Positions count from 0. An empty input gets an empty list of them, and no inputs give an empty master that costs 0.
+- Inputs may repeat or contain each other, and each still gets its own list of positions.
+- If several symbols have a negative cost, the error names the first. That error comes before a total that's too large.

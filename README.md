@@ -1,3 +1,83 @@
 # supersequence
 
-Finds a short master sequence that contains each of several sequences in order, either with gaps allowed or as unbroken overlapping runs.
+Finds a short master sequence that contains each of several sequences in order, either with gaps allowed or as unbroken overlapping runs. Use it to plan one line of stations that serves several products, or to pack overlapping strings into one.
+
+Add it to a Stet project with `stet add PATH/TO/THIS/FOLDER local/supersequence`.
+
+```stet
+import local/supersequence { find }
+
+fn main() {
+  products: List<List<Text>> = [["cut", "paint", "drill"], ["drill", "paint"]]
+  line = find(products, station => if station == "paint" { 10 } else { 1 }, :with_gaps)
+  Console.print(line.symbols.join(" "))  // cut drill paint drill
+  Console.print("{line.positions}")  // [[0, 2, 3], [1, 2]]
+  Console.print("{line.cost}, at least {line.lower_bound}")  // 13, at least 13
+
+  packed = find([[3, 4, 5], [1, 2, 3], [2, 3]], _ => 1, :unbroken)
+  Console.print("{packed.symbols}")  // [1, 2, 3, 4, 5]
+}
+```
+
+demo/main.stet is a longer example, which `stet build demo/main.stet -o tmp/demo` builds.
+
+## `find(inputs, cost_of, fit, effort = default_effort)`
+
+| Argument | What it is |
+|-|-|
+| `inputs` | Lists of any symbol that can be a Map's key, such as a number, a Char, a Text or a variant. |
+| `cost_of` | Gives each symbol's cost, as an Int that's zero or more. Pass `_ => 1` to count symbols. |
+| `fit` | `:with_gaps`, or `:unbroken` if each input has to be one run of the master. |
+| `effort` | How many steps of work the search may do. The default, 500 million, takes up to about a second and 250 MB. Both grow with it. |
+
+It returns a `Master`:
+
+| Member | What it is |
+|-|-|
+| `symbols` | The master sequence. |
+| `positions` | For each input, the index in `symbols` of each of its steps. |
+| `cost` | The sum of the costs of `symbols`. |
+| `lower_bound` | No master for these inputs costs less. |
+| `is_known_cheapest()` | Whether `cost` equals `lower_bound`. |
+
+It fails with a `CostError` if a symbol's cost is negative, or if the cost of the inputs laid end to end doesn't fit in an Int.
+
+## What to expect
+
+Both problems are NP-hard. Small ones are solved exactly, and for the rest the cheapest master costs somewhere from `lower_bound` to `cost`. With gaps and many unrelated inputs, the bound is loose. These are from bench/main.stet, with the default effort:
+
+| Inputs | Fit | Cost | Lower bound | Time |
+|-|-|-:|-:|-:|
+| 6 of 12 steps, 8 priced symbols | gaps | 216 | 216 | 6 ms |
+| 10 of 10 steps, 12 priced symbols | gaps | 386 | 357 | 0.5 s |
+| 2 of 2,000 steps, 4 symbols | gaps | 2,691 | 2,691 | 0.3 s |
+| 20 of 100 steps, 20 symbols | gaps | 587 | 197 | 0.4 s |
+| 50 drawn from a line of 300 | gaps | 299 | 215 | 0.4 s |
+| 1,000 of 1,000 steps, 4 symbols | gaps | 2,593 | 1,202 | 0.8 s |
+| 200 of 12 steps, 2 symbols | unbroken | 823 | 823 | 1 ms |
+| 60 repetitive ones of 20 steps | unbroken | 350 | 329 | 0.2 s |
+| 50,000 of 100 steps, cut from 500,000 | unbroken | 499,985 | 499,980 | 2.3 s |
+
+One greedy pass is made whatever the effort. With gaps, its time grows with the number of inputs times the master's size. For unbroken runs it grows with the inputs' total size, and takes about 100 bytes for each step.
+
+## How it works
+
+- **gaps/** searches over how far each input has advanced. A beam search and a local search improve on the greedy master, and A* raises the lower bound, which comes from counting symbols and from exact answers for small groups of inputs.
+- **runs/** finds all the overlaps with a trie, joins the best ones first, and then runs a branch and bound over which of them to use.
+- **layout.stet** builds the master and the positions from what a search suggests.
+
+## What's proved
+
+For every call of `find` that returns:
+- Reading the master at an input's positions gives exactly that input, in order.
+- With `:unbroken`, each input's positions are consecutive.
+- Every position in the master is used by at least one input.
+- `cost` is what the master costs, and is never more than the inputs laid end to end.
+
+It fails for the two reasons above, and for no other. These proofs are checked for Text symbols with any table of costs (proved.stet), and for the calls in the demo and the benchmark.
+
+## What's only tested, or checked at run time
+
+- That no master beats `lower_bound`, and so that a master that's known to be cheapest really is, is tested against exact solvers on small problems, at many efforts.
+- That `lower_bound` is at most `cost` is checked on every call.
+- How short the masters are, and that the searches end without a panic, is only tested.
