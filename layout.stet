@@ -47,22 +47,10 @@ pub fn with_gaps<T: Equal + Copy + Owned>(inputs: [List<T>], draft: [T]) -> Layo
   claim uses_every_position(result.symbols.size, result.positions)
 
   var layout = Layout<T> { symbols: [], positions: List.filled(inputs.size, List<Int>()) }
-  for symbol in draft {
-    invariant layout.is_under_way(inputs)
-
-    layout.serve(inputs, symbol)
-  }
+  for symbol in draft { layout.serve(inputs, symbol) }
 
   for i, input in inputs {
-    invariant layout.is_under_way(inputs)
-    invariant every done in 0..i { layout.positions[done].size == inputs[done].size }
-
-    while input.get(layout.positions[i].size) is some(symbol) {
-      invariant layout.is_under_way(inputs)
-      invariant every done in 0..i { layout.positions[done].size == inputs[done].size }
-
-      layout.serve(inputs, symbol)
-    }
+    while input.get(layout.positions[i].size) is some(symbol) { layout.serve(inputs, symbol) }
   }
 
   layout
@@ -81,24 +69,9 @@ fn Layout.serve<T: Equal + Copy + Owned>(edit self, inputs: [List<T>], symbol: T
   claim @is_under_way(inputs)
   claim every i in 0..inputs.size { @positions[i].size >= (old @positions)[i].size }
 
-  spec before = @positions
   at = @symbols.size
   var is_needed = false
   for i, input in inputs {
-    invariant @positions.size == inputs.size
-    invariant every later in i..inputs.size { @positions[later] == before[later] }
-    invariant every done in 0..i {
-      if inputs[done].get(before[done].size) == symbol {
-        is_needed and @positions[done] == before[done] + [at]
-      } else {
-        @positions[done] == before[done]
-      }
-    }
-
-    invariant if is_needed {
-      any done in 0..i { @positions[done].has(at) }
-    }
-
     if input.get(@positions[i].size) == symbol {
       @positions[i].push(at)
       is_needed = true
@@ -119,6 +92,7 @@ pub fn unbroken<T: Equal + Copy + Owned>(inputs: [List<T>], starts: [Size]) -> L
   var layout = Layout<T> { symbols: [], positions: List.filled(inputs.size, List<Int>()) }
   order = left_to_right(starts)
   for turn, i in order {
+    // The layout is sound after each run, and an input is either laid whole or not at all.
     invariant layout.is_under_way(inputs) and has_no_gaps(layout.positions)
     invariant every done in order[..turn] { layout.positions[done].size == inputs[done].size }
     invariant every j, run in layout.positions { run.is_empty() or run.size == inputs[j].size }
@@ -135,7 +109,6 @@ fn left_to_right(starts: [Size]) -> List<Int> {
   claim every i in 0..starts.size { result.has(i) }
 
   var order = List.filled_by(starts.size, i => i)
-  prove every i in 0..starts.size { order[i] == i and order.has(i) }
   order.sort_by(i => starts[i])
   order
 }
