@@ -22,7 +22,12 @@ pub data Master<T: Owned> {
 } where 0 <= lower_bound <= cost
 
 // Whether the search showed that no master is cheaper. If it didn't, there still may be none.
-pub fn Master.is_known_cheapest(self) -> Bool { @cost == @lower_bound }
+pub fn Master.is_known_cheapest(self) -> Bool {
+  // It's true just when the bound leaves no room for a cheaper master.
+  claim result == (@cost <= @lower_bound)
+
+  @cost == @lower_bound
+}
 
 pub type CostError =
   // The symbol at `inputs[input][step]` costs less than nothing.

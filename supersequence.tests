@@ -55,3 +55,9 @@ test "the costly symbol is the one that's shared" {
     find(letters(["ab", "ba"]), letter => if letter == costly { 9 } else { 1 }, each(Fit.all))
   expect master.symbols == expected.char_list() and master.cost == 11
 }
+
+test "a master is only known to be cheapest if the bound reaches its cost" {
+  (lower_bound, expected) = each((0, false), (4, false), (5, true))
+  master = Master<Char> { symbols: ['a'], positions: [[0]], cost: 5, lower_bound }
+  expect master.is_known_cheapest() == expected
+}

@@ -20,6 +20,7 @@ fn expect_solved(inputs: [List<Int>], costs: [Int], fit: Fit, least: Int) -> Boo
     master = find(inputs, symbol => costs[symbol], fit, effort)
     expect_rules(master, inputs, costs, fit)
     expect master.lower_bound <= least <= master.cost
+    expect master.cost == least or not master.is_known_cheapest()
     expect effort < supersequence.default_effort or master.is_known_cheapest()
   }
 
