@@ -1,10 +1,14 @@
 // Limits a search by counting its work, so that the same call gives the same answer on any machine.
 
 // A step is about as much work as one pass of a simple loop. Whatever a search stores is paid for
-// too, so this also limits its memory.
-pub type Budget { pub readonly left: Size }
+// too, so this also limits its memory. A budget can't be copied, so no step is spent twice.
+pub unique type Budget { pub readonly left: Size }
 
-pub fn Budget.new(steps: Size) -> Budget { Budget { left: steps } }
+pub fn Budget.new(steps: Size) -> Budget {
+  claim result.left == steps
+
+  Budget { left: steps }
+}
 
 // Pays for some work before it's done. Returns false, and takes nothing, if too little is left.
 pub fn Budget.spend(edit self, steps: Size) -> Bool {
@@ -16,11 +20,26 @@ pub fn Budget.spend(edit self, steps: Size) -> Bool {
   true
 }
 
-// Gives some work a smaller budget of its own, and pays for as much of it as was spent.
+// Moves some steps to a budget of their own, for good.
+pub fn Budget.split_off(edit self, steps: Size) -> Budget {
+  require steps <= @left
+  claim result.left == steps and @left == old @left - steps
+
+  @left -= steps
+  Budget { left: steps }
+}
+
+// Gives some work a smaller budget of its own, and takes back what wasn't spent.
 pub fn Budget.lend(edit self, steps: Size, work: fn(edit Budget)) {
   require steps <= @left
 
-  var share = Budget(steps)
+  var share = @split_off(steps)
   work(edit share)
-  @left -= steps - share.left
+  @take_back(share)
+}
+
+fn Budget.take_back(edit self, take share: Budget) {
+  claim @left == old @left + share.left
+
+  @left += share.left
 }

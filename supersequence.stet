@@ -3,6 +3,7 @@
 
 pub module
 
+import ./budget { Budget }
 import ./gaps/gaps
 import ./layout { has_no_gaps, reads_back, uses_every_position }
 import ./problem
@@ -66,15 +67,19 @@ pub fn find<T: Key + Copy + Owned>(
     result.cost == result.symbols.sum(cost_of) and result.cost <= end_to_end
   }
 
+  // All the searches draw on one budget, of just the effort that was asked for.
+  claim before Budget.new(steps) { steps == effort }
+  claim Budget.new.calls.size <= 1
+
   check_costs(inputs, cost_of)
   (numbered, alphabet) = problem.number_symbols(inputs, cost_of)
   (laid, lower_bound) = match fit {
     :with_gaps => {
-      best = gaps.solve(numbered, effort)
+      best = gaps.solve(numbered, Budget(effort))
       (layout.with_gaps(inputs, best.answer.map(symbol => alphabet[symbol])), best.lower_bound)
     }
     :unbroken => {
-      best = runs.solve(numbered, effort)
+      best = runs.solve(numbered, Budget(effort))
       (layout.unbroken(inputs, best.answer), best.lower_bound)
     }
   }

@@ -14,27 +14,25 @@ import ./tables
 const first_round_steps = 20_000
 const round_growth = 8
 
-pub fn solve(whole: Problem, effort: Size) -> Best<List<Symbol>> {
-  var budget = Budget(effort)
+pub fn solve(whole: Problem, take budget: Budget) -> Best<List<Symbol>> {
   problem = without_contained_inputs(whole, edit budget)
   draft = greedy.merge(problem)
   var best = Best(draft, problem.cost_of(draft), problem.count_bound())
 
   var steps = first_round_steps
-  while not best.is_settled() and steps <= budget.left / round_growth and budget.spend(steps) {
-    search_round(problem, edit best, steps)
+  while not best.is_settled() and steps <= budget.left / round_growth {
+    search_round(problem, edit best, budget.split_off(steps))
     steps *= round_growth
   }
 
-  if not best.is_settled() { search_round(problem, edit best, budget.left) }
+  if not best.is_settled() { search_round(problem, edit best, budget) }
   best
 }
 
 // The beam and rerouting look for a cheaper master, and then the best-first search uses its cost to
 // rule states out. Each takes a part of what the ones before it have left.
-fn search_round(problem: Problem, edit best: Best<List<Symbol>>, steps: Size) {
-  var budget = Budget(steps)
-  space = Space(problem, tables.build(problem, steps / 4, edit budget))
+fn search_round(problem: Problem, edit best: Best<List<Symbol>>, take budget: Budget) {
+  space = Space(problem, tables.build(problem, budget.left / 4, edit budget))
   width = beam.width_for(space, best.answer, budget.left / 3)
   budget.lend(budget.left / 2, (edit share) => beam.search(space, width, edit best, edit share))
   budget.lend(budget.left / 2, (edit share) => reroute.search(problem, edit best, edit share))

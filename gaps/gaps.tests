@@ -55,7 +55,7 @@ test "the search does as well as the line that the inputs were drawn from" {
   var rng = random.new(2)
   hidden = List.filled_by(60, _ => rng.below(25))
   inputs = List.filled_by(40, _ => hidden.filter(_ => rng.below(10) < 3))
-  best = solve(Problem { inputs, costs: List.filled(25, 1) }, 30_000_000)
+  best = solve(Problem { inputs, costs: List.filled(25, 1) }, Budget(30_000_000))
   expect best.cost <= hidden.size
   expect inputs.all(input => contains(best.answer, input))
 }

@@ -9,13 +9,12 @@ import ./overlaps { find_groups, find_homes }
 import ./trie { Trie }
 
 // The answer is where each input starts in the master.
-pub fn solve(problem: Problem, effort: Size) -> Best<List<Size>> {
+pub fn solve(problem: Problem, take budget: Budget) -> Best<List<Size>> {
   prefixes = Trie(problem)
   homes = find_homes(prefixes)
 
   // Small groups go first, and leave what they don't spend to the large ones.
   groups = find_groups(prefixes, homes).sorted_by(group => group.pieces.size)
-  var budget = Budget(effort)
 
   var starts = List.filled(problem.inputs.size, 0), at = 0, cost = 0, lower_bound = 0
   for done, group in groups {

@@ -4,7 +4,7 @@ import ../tests/model { Price, Words }
 test "the layout never has to move a run" (words: Words, prices: [Price; 3], effort: u16) {
   inputs = words.map(word => word.map(letter => Int(letter)))
   problem = Problem { inputs, costs: prices.map(price => Int(price)) }
-  best = solve(problem, effort)
+  best = solve(problem, Budget(effort))
   laid = layout.unbroken(inputs, best.answer)
 
   expect problem.cost_of(laid.symbols) == best.cost

@@ -1,0 +1,16 @@
+test "work that can't be paid for in full takes nothing" {
+  var budget = Budget(10)
+  expect not budget.spend(11)
+  expect budget.spend(10)
+  expect budget.left == 0
+}
+
+test "a loan limits the work, and only what was spent is lost" {
+  var budget = Budget(10)
+  budget.lend(4, (edit share) => {
+    expect not share.spend(5)
+    expect share.spend(3)
+  })
+
+  expect budget.left == 7
+}

@@ -1,0 +1,37 @@
+// A search goes as far as its effort pays for, and no further.
+import random
+import supersequence { Fit, Master, find }
+
+// These take a long search, but can be settled, so a search that ignores its limit soon fails a
+// test and doesn't hang it.
+fn hard_inputs(fit: Fit) -> List<List<Int>> {
+  var rng = random.new(5)
+  match fit {
+    :with_gaps => List.filled_by(7, _ => List.filled_by(12, _ => rng.below(6)))
+    :unbroken => List.filled_by(30, _ => {
+      pattern = List.filled_by(6, _ => rng.below(2))
+      List.filled_by(20, at => pattern[at % pattern.size])
+    })
+  }
+}
+
+fn search(fit: Fit, effort: Size) -> Master<Int> {
+  find(hard_inputs(fit), symbol => 1 + symbol, fit, effort)
+}
+
+fn doubt(fit: Fit, effort: Size) -> Int {
+  master = search(fit, effort)
+  master.cost - master.lower_bound
+}
+
+test "an effort too small to pay for anything leaves the greedy answer" {
+  fit = each(Fit.all)
+  master = search(fit, each(1, 100))
+  expect master == search(fit, 0) and not master.is_known_cheapest()
+}
+
+test "far more effort narrows the gap between the cost and the bound" {
+  fit = each(Fit.all)
+  expect doubt(fit, 0) > doubt(fit, 100_000) > doubt(fit, 10_000_000) > 0
+  expect doubt(fit, supersequence.default_effort) == 0
+}
