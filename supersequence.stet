@@ -50,13 +50,13 @@ pub const default_effort = 500_000_000
 
 // Finds a cheap master that contains every input. The search stops once it has shown that its
 // master is the cheapest, or has done `effort` steps of work. With no effort, it makes one greedy
-// pass.
+// pass. It uses no clock or other port, so the same call always gives the same answer.
 pub fn find<T: Key + Copy + Owned>(
   inputs: [List<T>],
   cost_of: pure fn(T) -> Int,
   fit: Fit,
   effort: Size = default_effort,
-) -> Master<T> fails CostError {
+) -> Master<T> fails CostError uses nothing {
   spec end_to_end = inputs.sum(input => input.sum(cost_of))
 
   claim succeeds == (has_no_negative_cost(inputs, cost_of) and end_to_end <= Int.max_value())

@@ -1,4 +1,4 @@
-// A search goes as far as its effort pays for, and no further.
+// A search goes as far as its effort pays for, and no further, and goes the same way each time.
 import random
 import supersequence { Fit, Master, find }
 
@@ -34,4 +34,20 @@ test "far more effort narrows the gap between the cost and the bound" {
   fit = each(Fit.all)
   expect doubt(fit, 0) > doubt(fit, 100_000) > doubt(fit, 10_000_000) > 0
   expect doubt(fit, supersequence.default_effort) == 0
+}
+
+// A search that's cut short is where its random choices show in the answer.
+test "the same call gives the same answer, wherever the search stops" {
+  (fit, effort) = (each(Fit.all), each(0, 30_000, 100_000, 300_000, 1_000_000))
+  first = search(fit, effort)
+  expect not first.is_known_cheapest()
+  expect search(fit, effort) == first
+}
+
+test "the answer doesn't depend on how the symbols sort or hash" {
+  (fit, effort) = (each(Fit.all), each(0, 100_000, 1_000_000))
+  names: List<Text> = ["z", "yy", "xxx", "wwww", "vvvvv", "uuuuuu"]
+  inputs = hard_inputs(fit).map(input => input.map(symbol => names[symbol]))
+  (named, numbered) = (find(inputs, name => name.size, fit, effort), search(fit, effort))
+  expect named.positions == numbered.positions and named.lower_bound == numbered.lower_bound
 }
