@@ -1,20 +1,95 @@
 // The form that the searches work on, with numbers in place of the caller's symbols.
 
+import ./layout { reads_back, reads_start_of }
+
+part proofs/problem
+
 // Symbols are numbered from 0, in the order that they first appear.
 pub type Symbol = Int
 
-// No cost is negative, and the cost of all the inputs together fits in an Int.
+// The cost of all the inputs together has to fit in an Int.
 pub data Problem { inputs: List<List<Symbol>>, costs: List<Int> }
+  where costs.all(cost => cost >= 0)
+    and inputs.all(input => input.all(symbol => 0 <= symbol < costs.size))
+
+// A symbol that no input has is taken to be free.
+pub spec fn Problem.price(self, symbol: Int) -> Int {
+  claim result >= 0
+
+  @costs.get(symbol) else 0
+}
+
+// The master has the input's steps in order, with or without gaps, apart from the first `done`.
+pub spec fn finishes(master: [Int], input: [Int], done: Int) -> Bool {
+  first = master.first() else return done >= input.size
+  finishes(master[1..], input, if input.get(done) == first { done + 1 } else { done })
+}
+
+// No master that contains every input costs less than `bound`.
+pub spec fn Problem.is_lower_bound(self, bound: Int) -> Bool {
+  every master: List<Symbol> {
+    if every input in @inputs { finishes(master, input, 0) } {
+      bound <= master.sum(symbol => @price(symbol))
+    }
+  }
+}
+
+// The problem has the caller's inputs and costs, with each symbol's index in `alphabet` for it.
+pub spec fn is_numbering<T: Exact + Equal>(
+  problem: Problem,
+  alphabet: [T],
+  inputs: [List<T>],
+  cost_of: fn(T) -> Int,
+) -> Bool {
+  problem.costs.size == alphabet.size
+    and problem.inputs.size == inputs.size
+    and (every number, symbol in alphabet { problem.costs[number] == cost_of(symbol) })
+    and (every second in 0..alphabet.size {
+      every first in 0..second { alphabet[first] != alphabet[second] }
+    })
+    and every i, input in inputs { spells(problem.inputs[i], alphabet, input) }
+}
+
+pub spec fn spells<T: Exact + Equal>(numbers: [Int], alphabet: [T], input: [T]) -> Bool {
+  numbers.size == input.size and every step, number in numbers {
+    0 <= number < alphabet.size and alphabet[number] == input[step]
+  }
+}
 
 // Returns the problem, and the caller's symbol for each number.
 pub fn number_symbols<T: Key + Copy + Owned>(
   inputs: [List<T>],
   cost_of: pure fn(T) -> Int,
 ) -> (Problem, List<T>) {
-  var numbers = Map<T, Symbol>()
-  numbered = inputs.map(input => input.map(symbol => numbers.get_or_insert(symbol, numbers.size)))
+  claim is_numbering(result.0, result.1, inputs, cost_of)
+
+  var numbers = Map<T, Symbol>(), numbered = List<List<Symbol>>()
+  for i, input in inputs {
+    invariant counts_up(numbers) and numbered.size == i
+    invariant every done in 0..i { spells(numbered[done], keys_of(numbers), inputs[done]) }
+
+    numbered.push(number_input(input, edit numbers))
+  }
+
   alphabet = numbers.keys()
   (Problem { inputs: numbered, costs: alphabet.map(cost_of) }, alphabet)
+}
+
+fn number_input<T: Key + Copy + Owned>(input: [T], edit numbers: Map<T, Symbol>) -> List<Symbol> {
+  proved require counts_up(numbers)
+  claim counts_up(numbers) and keys_of(old numbers).is_prefix_of(keys_of(numbers))
+  claim spells(result, keys_of(numbers), input)
+
+  var numbered = List<Symbol>()
+  numbered.reserve(input.size)
+  for step, symbol in input {
+    invariant counts_up(numbers) and keys_of(old numbers).is_prefix_of(keys_of(numbers))
+    invariant spells(numbered, keys_of(numbers), input[..step])
+
+    numbered.push(numbers.get_or_insert(symbol, numbers.size))
+  }
+
+  numbered
 }
 
 // A lower bound: a master has each symbol at least as many times as any one input does.

@@ -1,0 +1,201 @@
+// What it costs to finish the inputs with gaps, at best, by trying every move. The bounds of the
+// searches are proved against this. In all of it, `done` is how many steps each input has taken.
+
+import ../problem { Problem, Symbol, finishes }
+
+pub spec fn is_progress(problem: Problem, done: [Int]) -> Bool {
+  done.size == problem.inputs.size
+    and every i in 0..done.size { 0 <= done[i] <= problem.inputs[i].size }
+}
+
+pub spec fn is_start(problem: Problem, done: [Int]) -> Bool {
+  done.size == problem.inputs.size and every i in 0..done.size { done[i] == 0 }
+}
+
+pub spec fn is_finished(problem: Problem, done: [Int]) -> Bool {
+  done.size == problem.inputs.size and every i in 0..done.size { done[i] == problem.inputs[i].size }
+}
+
+pub spec fn waits_for(problem: Problem, done: [Int], i: Int, symbol: Int) -> Bool {
+  0 <= i < done.size
+    and i < problem.inputs.size
+    and 0 <= done[i] < problem.inputs[i].size
+    and problem.inputs[i][done[i]] == symbol
+}
+
+pub spec fn is_awaited(problem: Problem, done: [Int], symbol: Int) -> Bool {
+  any i in 0..done.size { waits_for(problem, done, i, symbol) }
+}
+
+pub spec fn advanced(problem: Problem, done: [Int], symbol: Int) -> List<Int> {
+  opaque
+
+  claim result.size == done.size
+  claim every i in 0..done.size {
+    result[i] == if waits_for(problem, done, i, symbol) { done[i] + 1 } else { done[i] }
+  }
+
+  claim if is_progress(problem, done) { is_progress(problem, result) }
+
+  range_list(0, done.size).map(i => (done.get(i) else 0) + Int(waits_for(problem, done, i, symbol)))
+}
+
+pub spec fn steps_left(problem: Problem, done: [Int]) -> Int {
+  opaque
+
+  claim result >= 0
+
+  steps_left_among(problem, done, done.size)
+}
+
+spec fn steps_left_among(problem: Problem, done: [Int], count: Int) -> Int {
+  claim result >= 0
+
+  if count <= 0 or count > done.size or count > problem.inputs.size { return 0 }
+  steps_left_among(problem, done, count - 1)
+    + max(0, problem.inputs[count - 1].size - done[count - 1])
+}
+
+pub proof fn a_move_gets_nearer(problem: Problem, done: [Int], symbol: Int) {
+  require is_progress(problem, done), is_awaited(problem, done, symbol)
+  claim steps_left(problem, advanced(problem, done, symbol)) < steps_left(problem, done)
+
+  nearer_among(problem, done, symbol, done.size)
+}
+
+proof fn nearer_among(problem: Problem, done: [Int], symbol: Int, count: Int) {
+  require is_progress(problem, done), 0 <= count <= done.size
+  claim steps_left_among(problem, advanced(problem, done, symbol), count)
+      + Int(any i in 0..count { waits_for(problem, done, i, symbol) })
+    <= steps_left_among(problem, done, count)
+
+  if count > 0 { nearer_among(problem, done, symbol, count - 1) }
+}
+
+pub spec data Move { symbol: Int, cost_to_finish: Int }
+
+// The cheapest way to finish that starts with a symbol that one of the first `count` inputs awaits.
+spec fn best_among(problem: Problem, done: [Int], count: Int) -> Move? {
+  opaque
+
+  require is_progress(problem, done), 0 <= count <= done.size
+  decreases (steps_left(problem, done), count)
+
+  if count == 0 { return none }
+  earlier = best_among(problem, done, count - 1)
+  symbol = problem.inputs[count - 1].get(done[count - 1]) else return earlier
+  prove waits_for(problem, done, count - 1, symbol)
+  a_move_gets_nearer(problem, done, symbol)
+  rest = best_among(problem, advanced(problem, done, symbol), done.size)
+  cost_to_finish = problem.price(symbol) + (rest?.cost_to_finish else 0)
+  if earlier is some(move) and move.cost_to_finish <= cost_to_finish { return earlier }
+  Move { symbol, cost_to_finish }
+}
+
+pub spec fn least_left(problem: Problem, done: [Int]) -> Int {
+  opaque
+
+  if not is_progress(problem, done) { return 0 }
+  best_among(problem, done, done.size)?.cost_to_finish else 0
+}
+
+// The least cost of finishing, if this symbol comes next.
+pub spec fn least_by(problem: Problem, done: [Int], symbol: Int) -> Int {
+  problem.price(symbol) + least_left(problem, advanced(problem, done, symbol))
+}
+
+proof fn best_is_least(problem: Problem, done: [Int], count: Int, other: Int) {
+  require is_progress(problem, done), 0 <= count <= done.size
+  claim if best_among(problem, done, count) is some(move) {
+    is_awaited(problem, done, move.symbol)
+      and move.cost_to_finish == least_by(problem, done, move.symbol)
+      and every i in 0..count {
+        if waits_for(problem, done, i, other) {
+          move.cost_to_finish <= least_by(problem, done, other)
+        }
+      }
+  } else {
+    every i in 0..count { done[i] == problem.inputs[i].size }
+  }
+
+  unfold best_among(problem, done, count)
+  if count > 0 {
+    best_is_least(problem, done, count - 1, other)
+    if problem.inputs[count - 1].get(done[count - 1]) is some(symbol) {
+      prove waits_for(problem, done, count - 1, symbol)
+      unfold least_left(problem, advanced(problem, done, symbol))
+    }
+  }
+}
+
+pub spec fn best_move(problem: Problem, done: [Int]) -> Int {
+  opaque
+
+  claim if is_progress(problem, done) and not is_finished(problem, done) {
+    is_awaited(problem, done, result)
+      and least_left(problem, done) == least_by(problem, done, result)
+      and steps_left(problem, advanced(problem, done, result)) < steps_left(problem, done)
+  }
+
+  if not is_progress(problem, done) { return 0 }
+  best_is_least(problem, done, done.size, 0)
+  unfold least_left(problem, done)
+  move = best_among(problem, done, done.size) else return 0
+  a_move_gets_nearer(problem, done, move.symbol)
+  move.symbol
+}
+
+pub proof fn finishing_is_free(problem: Problem, done: [Int]) {
+  claim if is_finished(problem, done) { least_left(problem, done) == 0 }
+
+  if is_finished(problem, done) { best_is_least(problem, done, done.size, 0) }
+}
+
+pub proof fn no_move_is_better(problem: Problem, done: [Int], symbol: Int) {
+  require is_progress(problem, done)
+  claim least_left(problem, done) <= least_by(problem, done, symbol)
+
+  if is_awaited(problem, done, symbol) {
+    best_is_least(problem, done, done.size, symbol)
+    unfold least_left(problem, done)
+  } else {
+    prove advanced(problem, done, symbol) == done
+  }
+}
+
+proof fn no_master_is_better(problem: Problem, done: [Int], master: [Int]) {
+  require is_progress(problem, done),
+    every i, input in problem.inputs { finishes(master, input, done[i]) }
+  decreases master.size
+  claim least_left(problem, done) <= master.sum(symbol => problem.price(symbol))
+
+  finishing_is_free(problem, done)
+  if master.size > 0 {
+    no_move_is_better(problem, done, master[0])
+    no_master_is_better(problem, advanced(problem, done, master[0]), master[1..])
+  }
+}
+
+pub spec fn start_of(problem: Problem) -> List<Int> {
+  opaque
+
+  claim is_start(problem, result)
+
+  problem.inputs.map(_ => 0)
+}
+
+pub spec fn least_cost(problem: Problem) -> Int { least_left(problem, start_of(problem)) }
+
+// This is what ties `least_cost` to real masters, so nothing above has to be taken on trust.
+pub proof fn least_is_a_bound(problem: Problem, bound: Int) {
+  require bound <= least_cost(problem)
+  claim problem.is_lower_bound(bound)
+
+  prove every master: List<Symbol> {
+    if every input in problem.inputs { finishes(master, input, 0) } {
+      bound <= master.sum(symbol => problem.price(symbol))
+    }
+  } by {
+    no_master_is_better(problem, start_of(problem), master)
+  }
+}
