@@ -1,6 +1,8 @@
 // The form that the searches work on, with numbers in place of the caller's symbols.
 
 import ./layout { reads_back, reads_start_of }
+import ./proofs/counting { most_left, priced, times_before }
+import ./proofs/optimum { start_of }
 
 part proofs/problem
 
@@ -94,19 +96,45 @@ fn number_input<T: Key + Copy + Owned>(input: [T], edit numbers: Map<T, Symbol>)
 
 // A lower bound: a master has each symbol at least as many times as any one input does.
 pub fn Problem.count_bound(self) -> Int {
+  claim @is_lower_bound(result)
+  claim result == counting.cost_left(self, start_of(self))
+
+  spec start = start_of(self)
   var most = List.filled(@costs.size, 0), counts = List.filled(@costs.size, 0), bound = 0
-  for input in @inputs {
-    for symbol in input {
+  proof counting.none_cost_nothing(self, most, most.size)
+  for i, input in @inputs {
+    invariant most.size == counts.size == @costs.size and bound == priced(self, most, most.size)
+    invariant every s in 0..most.size { counts[s] == 0 and most[s] == most_left(self, start, s, i) }
+
+    for step, symbol in input {
+      invariant most.size == counts.size == @costs.size and bound == priced(self, most, most.size)
+      invariant every s in 0..most.size {
+        counts[s] == times_before(input, s, step)
+          and most[s] == max(counts[s], most_left(self, start, s, i))
+      }
+
       counts[symbol] += 1
       if counts[symbol] > most[symbol] {
+        spec fewer = most
         most[symbol] += 1
         bound += @costs[symbol]
+        proof counting.one_count_differs(self, most, fewer, symbol, most.size)
       }
     }
 
-    for symbol in input { counts[symbol] = 0 }
+    for step, symbol in input {
+      invariant counts.size == @costs.size
+      invariant every s in 0..counts.size {
+        counts[s] == 0 or times_before(input, s, step) < times_before(input, s, input.size)
+      }
+
+      counts[symbol] = 0
+    }
   }
 
+  prove most == counting.needs(self, start)
+  proof counting.is_at_most_the_least(self, start)
+  proof optimum.least_is_a_bound(self, bound)
   bound
 }
 
