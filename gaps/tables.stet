@@ -3,6 +3,11 @@
 
 import ../budget { Budget }
 import ../problem { Problem }
+import ../proofs/optimum {
+  Progress, advanced, best_move, is_finished, is_progress, least_left, steps_left,
+}
+
+part proofs/tables
 
 // The least cost of finishing a group's inputs, for every way that they may have advanced.
 pub type Table { axes: List<Axis>, costs: List<Int> }
@@ -10,15 +15,31 @@ pub type Table { axes: List<Axis>, costs: List<Int> }
 // One step of this input moves `stride` cells through the table.
 data Axis { input: Int, stride: Int }
 
+// No cell says more than it costs to finish all of the problem's inputs from there.
+pub spec fn Table.is_bound_for(self, problem: Problem) -> Bool {
+  are_laid_out(problem, @axes, @costs.size) and is_filled_from(problem, @axes, @costs, 0)
+}
+
 // `done` has the number of steps that each of the problem's inputs has taken.
 pub fn Table.cost_left(self, done: [u32]) -> Int {
-  @costs[@axes.sum(axis => Int(done[axis.input]) * axis.stride)]
+  claim result == @cost_at(done)
+
+  var cell = 0
+  for member, axis in @axes {
+    invariant cell == cell_of(@axes, digits_of(@axes, done), member)
+
+    cell += Int(done[axis.input]) * axis.stride
+  }
+
+  @costs[cell]
 }
 
 // Makes a table for each input, with as many of the inputs after it as its share of `steps` pays
 // for, or one table for all of them if that's affordable. An input always gets at least a table of
 // its own, which is no larger than the input.
 pub fn build(problem: Problem, steps: Size, edit budget: Budget) -> List<Table> {
+  claim every built in result { built.is_bound_for(problem) }
+
   count = problem.inputs.size
   everything = group_from(problem, 0, steps)
   groups: List<Group> = if everything.members.size == count {
@@ -54,8 +75,13 @@ const finished = -1
 
 // Fills the cells from the last, where every member has finished, back to the first.
 fn Table.new(problem: Problem, members: [Int]) -> Table {
+  claim result.is_bound_for(problem)
+
   var axes = List<Axis>(), cells = 1
-  for input in members {
+  for member, input in members {
+    invariant axes.size == member and are_laid_out(problem, axes, cells)
+    invariant every m in 0..member { axes[m].input == members[m] }
+
     axes.push(Axis { input, stride: cells })
     cells *= problem.inputs[input].size + 1
   }
@@ -63,30 +89,80 @@ fn Table.new(problem: Problem, members: [Int]) -> Table {
   var costs = List.filled(cells, 0)
   var done = members.map(input => problem.inputs[input].size)
   var next = List.filled(members.size, finished)
+  proof cell_is_inside(problem, axes, cells, done, axes.size)
+  proof last_cell_is_filled(problem, axes, costs)
   for cell in reverse 0..cells - 1 {
-    // `done` counts down like an odometer.
-    for member, axis in axes {
-      input = problem.inputs[axis.input]
-      if done[member] > 0 {
-        done[member] -= 1
-        next[member] = input[done[member]]
-        break
-      }
+    invariant costs.size == cells and is_filled_from(problem, axes, costs, cell)
+    invariant is_reading(problem, axes, done, next) and cell_of(axes, done, axes.size) == cell
 
-      done[member] = input.size
-      next[member] = finished
-    }
-
-    var least = Int.max_value()
-    for symbol in next {
-      if symbol == finished { continue }
-      var target = cell
-      for member, axis in axes { target += axis.stride * Int(next[member] == symbol) }
-      least = min(least, problem.costs[symbol] + costs[target])
-    }
-
-    costs[cell] = least
+    count_down(problem, axes, proof_only(cells), edit done, edit next)
+    spec later = costs
+    costs[cell] = cheapest_move(problem, axes, next, costs, cell)
+    proof one_more_is_filled(problem, axes, done, next, later, costs, cell)
   }
 
   Table { axes, costs }
+}
+
+// Moves `done` to the cell before, like an odometer. `next` has each member's next symbol.
+inline fn count_down(
+  problem: Problem,
+  axes: [Axis],
+  cells: ProofOnly<Int>,
+  edit done: [Int],
+  edit next: [Int],
+) {
+  proved require are_laid_out(problem, axes, cells) and is_reading(problem, axes, done, next)
+  proved require cell_of(axes, done, axes.size) > 0
+  claim is_reading(problem, axes, done, next)
+  claim cell_of(axes, done, axes.size) == cell_of(axes, old done, axes.size) - 1
+
+  for member, axis in axes {
+    invariant is_reading(problem, axes, done, next)
+    invariant cell_of(axes, done, axes.size)
+      == cell_of(axes, old done, axes.size) - 1 + stride_of(axes, cells, member)
+
+    spec before = done
+    input = problem.inputs[axis.input]
+    if done[member] > 0 {
+      done[member] -= 1
+      next[member] = input[done[member]]
+      proof one_digit_differs(axes, before, done, member, axes.size)
+      return
+    }
+
+    done[member] = input.size
+    next[member] = finished
+    proof one_digit_differs(axes, before, done, member, axes.size)
+  }
+
+  proof cell_is_inside(problem, axes, cells, done, axes.size)
+}
+
+// The least cost of finishing from a cell, given the costs of the later ones.
+inline fn cheapest_move(
+  problem: Problem,
+  axes: [Axis],
+  next: [Int],
+  costs: [Int],
+  cell: Int,
+) -> Int {
+  claim beats_every_move(problem, axes, next, costs, cell, result)
+
+  var least = Int.max_value()
+  for tried, symbol in next {
+    invariant every m in 0..tried { beats_move(problem, axes, next, costs, cell, least, next[m]) }
+
+    if symbol == finished { continue }
+    var target = cell
+    for member, axis in axes {
+      invariant target == cell + jump(axes, next, symbol, member)
+
+      target += axis.stride * Int(next[member] == symbol)
+    }
+
+    least = min(least, problem.costs[symbol] + costs[target])
+  }
+
+  least
 }

@@ -3,6 +3,9 @@
 
 import ../problem { Problem, Symbol, finishes }
 
+// Lets a claim range over every `done`, with no limit on its numbers.
+pub spec data Progress { done: List<Int> }
+
 pub spec fn is_progress(problem: Problem, done: [Int]) -> Bool {
   done.size == problem.inputs.size
     and every i in 0..done.size { 0 <= done[i] <= problem.inputs[i].size }
@@ -149,6 +152,17 @@ pub proof fn finishing_is_free(problem: Problem, done: [Int]) {
   claim if is_finished(problem, done) { least_left(problem, done) == 0 }
 
   if is_finished(problem, done) { best_is_least(problem, done, done.size, 0) }
+}
+
+pub proof fn is_never_negative(problem: Problem, done: [Int]) {
+  require is_progress(problem, done)
+  decreases steps_left(problem, done)
+  claim least_left(problem, done) >= 0
+
+  finishing_is_free(problem, done)
+  if not is_finished(problem, done) {
+    is_never_negative(problem, advanced(problem, done, best_move(problem, done)))
+  }
 }
 
 pub proof fn no_move_is_better(problem: Problem, done: [Int], symbol: Int) {
