@@ -11,6 +11,8 @@ import ./trail { Mark, Trail }
 pub fn width_for(space: Space, draft: [Symbol], steps: Size) -> Size {
   var state = space.start(), choices = 1
   for symbol in draft {
+    invariant state.is_sound(space.problem)
+
     choices += space.moves(state).size
     if choices > steps / space.steps_per_move() { break }
     state = space.after(state, symbol)
@@ -21,6 +23,10 @@ pub fn width_for(space: Space, draft: [Symbol], steps: Size) -> Size {
 
 data Candidate { state: State, previous: Mark, symbol: Symbol }
 
+spec fn are_sound(candidates: [Candidate], space: Space) -> Bool {
+  every candidate in candidates { candidate.state.is_sound(space.problem) }
+}
+
 pub fn search(space: Space, width: Size, edit best: Best<List<Symbol>>, edit budget: Budget) {
   if width == 0 or best.is_settled() { return }
 
@@ -30,12 +36,18 @@ pub fn search(space: Space, width: Size, edit best: Best<List<Symbol>>, edit bud
   scale = F64(best.cost) / start.outlook
   var beam: List<(State, Mark)> = [(start, none)], trail = Trail<Symbol>()
   while not beam.is_empty() {
+    invariant every entry in beam { entry.0.is_sound(space.problem) }
+
     var candidates = List<Candidate>()
     for (state, mark) in beam {
+      invariant are_sound(candidates, space)
+
       moves = space.moves(state)
       if moves.is_empty() { best.offer(trail.items(mark), state.spent) }
       if not budget.spend(moves.size * space.steps_per_move()) { return }
       for symbol in moves {
+        invariant are_sound(candidates, space)
+
         next = space.after(state, symbol)
         if next.bound < best.cost {
           candidates.push(Candidate { state: next, previous: mark, symbol })
@@ -48,6 +60,8 @@ pub fn search(space: Space, width: Size, edit best: Best<List<Symbol>>, edit bud
     var seen = Set<List<u32>>()
     beam.clear()
     for candidate in take candidates {
+      invariant every entry in beam { entry.0.is_sound(space.problem) }
+
       if beam.size == width { break }
       if seen.has(candidate.state.done) { continue }
       seen.add(candidate.state.done)

@@ -18,6 +18,8 @@ pub fn search(space: Space, edit best: Best<List<Symbol>>, edit budget: Budget) 
   var open = Heap<Node>(), least_spent = Map<List<u32>, Int>(), trail = Trail<Symbol>()
   open.push(Node { state: space.start(), mark: none }, comes_first)
   while open.pop(comes_first) is some(Node { state, mark }) {
+    invariant every node in open.items() { node.state.is_sound(space.problem) }
+
     if least_spent.get(state.done) is some(least) and least < state.spent { continue }
     best.rule_out_below(state.bound)
 
@@ -26,6 +28,8 @@ pub fn search(space: Space, edit best: Best<List<Symbol>>, edit budget: Budget) 
     if best.is_settled() or not budget.spend(moves.size * space.steps_per_move()) { return }
 
     for symbol in moves {
+      invariant every node in open.items() { node.state.is_sound(space.problem) }
+
       next = space.after(state, symbol)
       if next.bound >= best.cost { continue }
       edit least = least_spent.get_or_insert(next.done, best.cost)

@@ -213,3 +213,56 @@ pub proof fn least_is_a_bound(problem: Problem, bound: Int) {
     no_master_is_better(problem, start_of(problem), master)
   }
 }
+
+proof fn further_on_is_no_dearer(problem: Problem, done: [Int], further: [Int]) {
+  require is_progress(problem, done), is_progress(problem, further)
+  require every i in 0..done.size { done[i] <= further[i] }
+  decreases steps_left(problem, done)
+  claim least_left(problem, further) <= least_left(problem, done)
+
+  if is_finished(problem, done) {
+    prove further == done
+  } else {
+    symbol = best_move(problem, done)
+    no_move_is_better(problem, further, symbol)
+    further_on_is_no_dearer(
+      problem,
+      advanced(problem, done, symbol),
+      advanced(problem, further, symbol),
+    )
+  }
+}
+
+// Every input that still needs the symbol is waiting for it.
+pub spec fn is_unanimous(problem: Problem, done: [Int], symbol: Int) -> Bool {
+  every i, input in problem.inputs {
+    every step, needed in input {
+      needed != symbol or step < (done.get(i) else 0) or waits_for(problem, done, i, symbol)
+    }
+  }
+}
+
+pub proof fn going_first_loses_nothing(problem: Problem, done: [Int], symbol: Int) {
+  require is_progress(problem, done), is_awaited(problem, done, symbol)
+  require problem.price(symbol) == 0 or is_unanimous(problem, done, symbol)
+  decreases steps_left(problem, done)
+  claim least_by(problem, done, symbol) <= least_left(problem, done)
+
+  (first, best) = (advanced(problem, done, symbol), best_move(problem, done))
+  if problem.price(symbol) == 0 {
+    further_on_is_no_dearer(problem, done, first)
+  } else if best != symbol {
+    put_off = advanced(problem, done, best)
+    prove every i in 0..done.size {
+      if waits_for(problem, done, i, symbol) { waits_for(problem, put_off, i, symbol) }
+    }
+
+    going_first_loses_nothing(problem, put_off, symbol)
+    further_on_is_no_dearer(
+      problem,
+      advanced(problem, put_off, symbol),
+      advanced(problem, first, best),
+    )
+    no_move_is_better(problem, first, best)
+  }
+}
