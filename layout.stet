@@ -40,6 +40,16 @@ pub spec fn has_no_gaps(positions: [List<Int>]) -> Bool {
   }
 }
 
+// Any master that someone could propose, with the cost of each position. Only claims use this.
+pub data Rival<T: Owned> { symbols: List<T>, positions: List<List<Int>>, costs: List<Int> }
+
+// It may have idle positions, even with symbols that no input has, if none costs less than nothing.
+pub spec fn Rival.serves<T: Equal + Owned>(self, inputs: [List<T>], cost_of: fn(T) -> Int) -> Bool {
+  reads_back(@symbols, @positions, inputs)
+    and @costs.size == @symbols.size
+    and every at, cost in @costs { cost == cost_of(@symbols[at]) and cost >= 0 }
+}
+
 // Follows a draft of the master, and puts each step of each input as early as it can go. A symbol
 // that no input is waiting for is left out, and whatever the draft lacks goes at the end.
 pub fn with_gaps<T: Equal + Copy + Owned>(inputs: [List<T>], draft: [T]) -> Layout<T> {

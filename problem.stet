@@ -1,6 +1,6 @@
 // The form that the searches work on, with numbers in place of the caller's symbols.
 
-import ./layout { reads_back, reads_start_of }
+import ./layout { Rival, reads_back, reads_start_of }
 import ./proofs/counting { most_left, priced, times_before }
 import ./proofs/optimum { start_of }
 

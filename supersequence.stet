@@ -5,7 +5,7 @@ pub module
 
 import ./budget { Budget }
 import ./gaps/gaps
-import ./layout { has_no_gaps, reads_back, uses_every_position }
+import ./layout { Rival, has_no_gaps, reads_back, uses_every_position }
 import ./problem
 import ./runs/runs
 
@@ -67,6 +67,10 @@ pub fn find<T: Key + Copy + Owned>(
     result.cost == result.symbols.sum(cost_of) and result.cost <= end_to_end
   }
 
+  claim if succeeds and fit == :with_gaps {
+    no_master_is_below(result.lower_bound, inputs, cost_of, fit)
+  }
+
   // All the searches draw on one budget, of just the effort that was asked for.
   claim before Budget.new(steps) { steps == effort }
   claim Budget.new.calls.size <= 1
@@ -76,6 +80,12 @@ pub fn find<T: Key + Copy + Owned>(
   (laid, lower_bound) = match fit {
     :with_gaps => {
       best = gaps.solve(numbered, Budget(effort))
+      prove every rival: Rival<T> {
+        if rival.serves(inputs, cost_of) { best.lower_bound <= rival.costs.sum() }
+      } by {
+        problem.bound_carries_over(numbered, alphabet, inputs, cost_of, best.lower_bound, rival)
+      }
+
       (layout.with_gaps(inputs, best.answer.map(symbol => alphabet[symbol])), best.lower_bound)
     }
     :unbroken => {
@@ -87,6 +97,19 @@ pub fn find<T: Key + Copy + Owned>(
   proof layout.costs_no_more_than_inputs(laid.symbols, laid.positions, inputs, cost_of)
   cost = laid.symbols.sum(cost_of)
   Master { symbols: laid.symbols, positions: laid.positions, cost, lower_bound }
+}
+
+pub spec fn no_master_is_below<T: Equal + Owned>(
+  bound: Int,
+  inputs: [List<T>],
+  cost_of: fn(T) -> Int,
+  fit: Fit,
+) -> Bool {
+  every rival: Rival<T> {
+    if rival.serves(inputs, cost_of) and (fit == :with_gaps or has_no_gaps(rival.positions)) {
+      bound <= rival.costs.sum()
+    }
+  }
 }
 
 pub spec fn has_no_negative_cost<T: Exact>(inputs: [List<T>], cost_of: fn(T) -> Int) -> Bool {

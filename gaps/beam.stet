@@ -28,6 +28,8 @@ spec fn are_sound(candidates: [Candidate], space: Space) -> Bool {
 }
 
 pub fn search(space: Space, width: Size, edit best: Best<List<Symbol>>, edit budget: Budget) {
+  claim best.lower_bound == old best.lower_bound
+
   if width == 0 or best.is_settled() { return }
 
   start = space.start()

@@ -3,9 +3,12 @@
 
 import ../best { Best }
 import ../budget { Budget }
-import ../problem { Symbol }
+import ../problem { Problem, Symbol }
+import ../proofs/optimum { least_by, least_total, least_left, start_of, steps_left }
 import ./space { Space, State }
 import ./trail { Mark, Trail }
+
+part proofs/best_first
 
 data Node { state: State, mark: Mark }
 
@@ -15,29 +18,96 @@ fn comes_first(a: Node, b: Node) -> Bool {
 }
 
 pub fn search(space: Space, edit best: Best<List<Symbol>>, edit budget: Budget) {
-  var open = Heap<Node>(), least_spent = Map<List<u32>, Int>(), trail = Trail<Symbol>()
-  open.push(Node { state: space.start(), mark: none }, comes_first)
-  while open.pop(comes_first) is some(Node { state, mark }) {
-    invariant every node in open.items() { node.state.is_sound(space.problem) }
+  spec problem = space.problem
 
-    if least_spent.get(state.done) is some(least) and least < state.spent { continue }
+  claim best.lower_bound <= max(old best.lower_bound, least_total(problem))
+
+  var open = Heap<Node>(), least_spent = Map<List<u32>, Int>(), trail = Trail<Symbol>()
+  add(proof_only(problem), edit open, Node { state: space.start(), mark: none })
+  while take_first(proof_only(problem), edit open) is some(Node { state, mark }) {
+    invariant is_in_order(problem, open.items())
+      and best.lower_bound <= max(old best.lower_bound, least_total(problem))
+    invariant misses_nothing(problem, open.items(), none, least_spent, best.cost)
+
+    spec current = prospect(problem, state.done, state.spent)
+    if least_spent.get(state.done) is some(least) and least < state.spent {
+      prove is_kept(problem, open.items(), current, best.cost, prospect(problem, state.done, least))
+      proof current_can_go(problem, open.items(), current, least_spent, best.cost)
+      continue
+    }
+
+    prove min(state.bound, best.cost) <= least_total(problem)
     best.rule_out_below(state.bound)
 
     moves = space.moves(state)
+    proof optimum.finishing_is_free(problem, state.done)
     if moves.is_empty() { best.offer(trail.items(mark), state.spent) }
     if best.is_settled() or not budget.spend(moves.size * space.steps_per_move()) { return }
 
-    for symbol in moves {
-      invariant every node in open.items() { node.state.is_sound(space.problem) }
+    for tried, symbol in moves {
+      invariant is_in_order(problem, open.items())
+      invariant misses_nothing(problem, open.items(), current, least_spent, best.cost)
+      invariant is_covered(problem, open.items(), best.cost, current) or every m in 0..tried {
+        least_by(problem, state.done, moves[m]) > least_left(problem, state.done)
+      }
 
       next = space.after(state, symbol)
+      proof optimum.a_move_gets_nearer(problem, state.done, symbol)
       if next.bound >= best.cost { continue }
-      edit least = least_spent.get_or_insert(next.done, best.cost)
-      if next.spent >= least { continue }
-      least = next.spent
-      open.push(Node { state: next, mark: trail.extend(mark, symbol) }, comes_first)
+
+      spec (was_open, had_spent, reached) = (open.items(), least_spent, next)
+      is_new = lower(edit least_spent, next, best.cost)
+      if is_new {
+        add(proof_only(problem), edit open, Node { state: next, mark: trail.extend(mark, symbol) })
+      }
+
+      proof a_move_is_covered(
+        problem,
+        was_open,
+        open.items(),
+        had_spent,
+        least_spent,
+        current,
+        best.cost,
+        reached,
+        is_new,
+      )
     }
+
+    proof current_can_go(problem, open.items(), current, least_spent, best.cost)
   }
 
   best.settle()
+}
+
+// Notes what a state has spent, and returns true, if that's less than `limit` and than before.
+fn lower(edit least_spent: Map<List<u32>, Int>, state: State, limit: Int) -> Bool {
+  claim is_lowered(old least_spent, least_spent, state, limit, result)
+
+  edit least = least_spent.get_or_insert(state.done, limit)
+  if state.spent >= least { return false }
+  least = state.spent
+  true
+}
+
+fn add(problem: ProofOnly<Problem>, edit open: Heap<Node>, take node: Node) {
+  proved require is_in_order(problem, open.items()) and node.state.is_sound(problem)
+  claim is_in_order(problem, open.items())
+  claim has_one_more(problem, open.items(), (old open).items(), node)
+
+  open.push(node, comes_first)
+}
+
+fn take_first(problem: ProofOnly<Problem>, edit open: Heap<Node>) -> Node? {
+  proved require is_in_order(problem, open.items())
+  claim is_in_order(problem, open.items())
+  claim if result is some(first) {
+    first.state.is_sound(problem)
+      and has_one_more(problem, (old open).items(), open.items(), first)
+      and every node in open.items() { first.state.bound <= node.state.bound }
+  } else {
+    (old open).size == 0
+  }
+
+  open.pop(comes_first)
 }

@@ -3,6 +3,8 @@
 import ../best { Best }
 import ../budget { Budget }
 import ../problem { Problem, Symbol }
+import ../proofs/counting
+import ../proofs/optimum { least_total }
 import ./beam
 import ./best_first
 import ./greedy
@@ -15,23 +17,32 @@ const first_round_steps = 20_000
 const round_growth = 8
 
 pub fn solve(whole: Problem, take budget: Budget) -> Best<List<Symbol>> {
+  claim whole.is_lower_bound(result.lower_bound)
+
   problem = without_contained_inputs(whole, edit budget)
   draft = greedy.merge(problem)
   var best = Best(draft, problem.cost_of(draft), problem.count_bound())
 
+  proof counting.is_at_most_the_least(problem, optimum.start_of(problem))
   var steps = first_round_steps
   while not best.is_settled() and steps <= budget.left / round_growth {
+    invariant best.lower_bound <= least_total(problem)
+
     search_round(problem, edit best, budget.split_off(steps))
     steps *= round_growth
   }
 
   if not best.is_settled() { search_round(problem, edit best, budget) }
+  proof optimum.least_is_a_bound(problem, best.lower_bound)
+  proof problem.bound_holds_for_more(whole, best.lower_bound)
   best
 }
 
 // The beam and rerouting look for a cheaper master, and then the best-first search uses its cost to
 // rule states out. Each takes a part of what the ones before it have left.
 fn search_round(problem: Problem, edit best: Best<List<Symbol>>, take budget: Budget) {
+  claim best.lower_bound <= max(old best.lower_bound, least_total(problem))
+
   space = Space(problem, tables.build(problem, budget.left / 4, edit budget))
   width = beam.width_for(space, best.answer, budget.left / 3)
   budget.lend(budget.left / 2, (edit share) => beam.search(space, width, edit best, edit share))
@@ -42,6 +53,8 @@ fn search_round(problem: Problem, edit best: Best<List<Symbol>>, take budget: Bu
 // A master that serves an input also serves those that it contains. The rest come longest first.
 // Keeping a contained input is harmless, so this stops looking when it has used half the budget.
 fn without_contained_inputs(problem: Problem, edit budget: Budget) -> Problem {
+  claim result.costs == problem.costs and every input in result.inputs { problem.inputs.has(input) }
+
   reserve = budget.left / 2
   var kept = List<List<Symbol>>(), kept_size = 0
   for input in problem.inputs.sorted_by(input => -input.size) {

@@ -9,6 +9,8 @@ import ../problem { Problem, Symbol }
 import ./align { Match, Offer }
 
 pub fn search(problem: Problem, edit best: Best<List<Symbol>>, edit budget: Budget) {
+  claim best.lower_bound == old best.lower_bound
+
   if best.is_settled() or not budget.spend(problem.inputs.size * best.answer.size) { return }
 
   steps_per_pass = 10 * problem.inputs.sum(input => input.size) + 50 * best.answer.size

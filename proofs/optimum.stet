@@ -155,12 +155,11 @@ pub proof fn finishing_is_free(problem: Problem, done: [Int]) {
 }
 
 pub proof fn is_never_negative(problem: Problem, done: [Int]) {
-  require is_progress(problem, done)
   decreases steps_left(problem, done)
   claim least_left(problem, done) >= 0
 
   finishing_is_free(problem, done)
-  if not is_finished(problem, done) {
+  if is_progress(problem, done) and not is_finished(problem, done) {
     is_never_negative(problem, advanced(problem, done, best_move(problem, done)))
   }
 }
@@ -198,11 +197,11 @@ pub spec fn start_of(problem: Problem) -> List<Int> {
   problem.inputs.map(_ => 0)
 }
 
-pub spec fn least_cost(problem: Problem) -> Int { least_left(problem, start_of(problem)) }
+pub spec fn least_total(problem: Problem) -> Int { least_left(problem, start_of(problem)) }
 
-// This is what ties `least_cost` to real masters, so nothing above has to be taken on trust.
+// This is what ties `least_total` to real masters, so nothing above has to be taken on trust.
 pub proof fn least_is_a_bound(problem: Problem, bound: Int) {
-  require bound <= least_cost(problem)
+  require bound <= least_total(problem)
   claim problem.is_lower_bound(bound)
 
   prove every master: List<Symbol> {

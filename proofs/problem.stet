@@ -9,19 +9,19 @@ spec fn counts_up<T: Key + Copy + Owned>(numbers: Map<T, Symbol>) -> Bool {
 }
 
 // A master for the caller's inputs can be numbered too, and then costs no more than it did.
-pub proof fn bound_carries_over<T: Exact + Equal>(
+pub proof fn bound_carries_over<T: Equal + Owned>(
   problem: Problem,
   alphabet: [T],
   inputs: [List<T>],
   cost_of: fn(T) -> Int,
   bound: Int,
-  master: [T],
-  positions: [List<Int>],
+  rival: Rival<T>,
 ) {
   require is_numbering(problem, alphabet, inputs, cost_of), problem.is_lower_bound(bound)
-  require reads_back(master, positions, inputs), every symbol in master { cost_of(symbol) >= 0 }
-  claim bound <= master.sum(cost_of)
+  require rival.serves(inputs, cost_of)
+  claim bound <= rival.costs.sum()
 
+  (master, positions) = (rival.symbols, rival.positions)
   numbered = master.map(symbol => number_of(symbol, alphabet))
   numbering_reads_back(problem, alphabet, inputs, cost_of, master, positions)
   prove every i, input in problem.inputs { finishes(numbered, input, 0) } by {
@@ -29,10 +29,19 @@ pub proof fn bound_carries_over<T: Exact + Equal>(
   }
 
   bound_applies(problem, bound, numbered)
-  numbering_costs_no_more(problem, alphabet, cost_of, master)
+  costs_no_more(problem, numbered, rival.costs)
 }
 
-pub proof fn bound_applies(problem: Problem, bound: Int, master: [Int]) {
+proof fn costs_no_more(problem: Problem, numbered: [Int], costs: [Int]) {
+  require numbered.size == costs.size,
+    every at, cost in costs { problem.price(numbered[at]) <= cost }
+  claim numbered.sum(symbol => problem.price(symbol)) <= costs.sum()
+
+  last = costs.size - 1
+  if last >= 0 { costs_no_more(problem, numbered[..last], costs[..last]) }
+}
+
+proof fn bound_applies(problem: Problem, bound: Int, master: [Int]) {
   require problem.is_lower_bound(bound),
     every input in problem.inputs { finishes(master, input, 0) }
   require master.size <= 1 << 48,
@@ -63,18 +72,6 @@ proof fn numbering_reads_back<T: Exact + Equal>(
   claim reads_back(master.map(symbol => number_of(symbol, alphabet)), positions, problem.inputs)
 }
 
-proof fn numbering_costs_no_more<T: Exact + Equal>(
-  problem: Problem,
-  alphabet: [T],
-  cost_of: fn(T) -> Int,
-  master: [T],
-) {
-  require problem.costs.size == alphabet.size, every symbol in master { cost_of(symbol) >= 0 }
-  require every number, symbol in alphabet { problem.costs[number] == cost_of(symbol) }
-  claim master.map(symbol => number_of(symbol, alphabet)).sum(symbol => problem.price(symbol))
-    <= master.sum(cost_of)
-}
-
 // Taking each step as early as it can go never falls behind any other way to place the input.
 proof fn positions_finish(master: [Int], positions: [Int], input: [Int], at: Int, done: Int) {
   require positions.size == input.size, reads_start_of(master, positions, input)
@@ -88,5 +85,17 @@ proof fn positions_finish(master: [Int], positions: [Int], input: [Int], at: Int
     next = if input.get(done) == master[at] { done + 1 } else { done }
     positions_finish(master, positions, input, at + 1, next)
     prove master[at..][1..] == master[at + 1..]
+  }
+}
+
+// A master for all of the inputs is also one for some of them.
+pub proof fn Problem.bound_holds_for_more(self, whole: Problem, bound: Int) {
+  require @is_lower_bound(bound),
+    @costs == whole.costs,
+    every input in @inputs { whole.inputs.has(input) }
+  claim whole.is_lower_bound(bound)
+
+  prove every master: List<Symbol> {
+    master.sum(symbol => @price(symbol)) == master.sum(symbol => whole.price(symbol))
   }
 }
