@@ -1,0 +1,47 @@
+// How runs of symbols start, end and overlap.
+
+import ../../problem { Problem }
+
+pub spec fn price_of(problem: Problem, word: [Int]) -> Int {
+  claim result >= 0
+
+  word.sum(symbol => problem.price(symbol))
+}
+
+pub spec fn ends_with(word: [Int], end: [Int]) -> Bool {
+  opaque
+
+  claim if result { end.size < word.size or end == word }
+  claim if end.size == 0 or end == word { result }
+
+  end.size <= word.size and word[word.size - end.size..] == end
+}
+
+pub spec fn lies_in(inner: [Int], outer: [Int]) -> Bool {
+  any end in 0..=outer.size { ends_with(outer[..end], inner) }
+}
+
+// `first` ends with as much of the start of `second`.
+pub spec fn overlap_by(first: [Int], second: [Int], size: Int) -> Bool {
+  0 < size <= second.size and ends_with(first, second[..size])
+}
+
+pub proof fn endings_nest(word: [Int], longer: [Int], shorter: [Int]) {
+  claim if ends_with(word, longer) and shorter.size <= longer.size {
+    ends_with(word, shorter) == ends_with(longer, shorter)
+  }
+
+  unfold ends_with(word, longer)
+  unfold ends_with(word, shorter)
+  unfold ends_with(longer, shorter)
+}
+
+pub proof fn endings_grow(word: [Int], last: Int, end: [Int], end_last: Int) {
+  claim ends_with(word + [last], end + [end_last]) == (ends_with(word, end) and last == end_last)
+
+  unfold ends_with(word + [last], end + [end_last])
+  unfold ends_with(word, end)
+  if end.size <= word.size {
+    prove (word + [last])[word.size - end.size..] == word[word.size - end.size..] + [last]
+  }
+}
