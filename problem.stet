@@ -14,6 +14,10 @@ pub data Problem { inputs: List<List<Symbol>>, costs: List<Int> }
   where costs.all(cost => cost >= 0)
     and inputs.all(input => input.all(symbol => 0 <= symbol < costs.size))
 
+pub spec fn Problem.input(self, i: Int) -> List<Int> {
+  if 0 <= i < @inputs.size { @inputs[i] } else { [] }
+}
+
 // A symbol that no input has is taken to be free.
 pub spec fn Problem.price(self, symbol: Int) -> Int {
   claim result >= 0

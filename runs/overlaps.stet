@@ -4,37 +4,103 @@
 // master is some order of the pieces, with each overlapping the one before as far as it can.
 
 import graph { UnionFind }
+import ../problem { Problem }
+import ./proofs/words { ends_with, lies_in }
 import ./trie { Trie, root }
+
+part proofs/overlaps
 
 // An input lies `offset` symbols into the input `host`. A piece is its own host.
 pub data Home { host: Int, offset: Int }
 
+pub spec fn is_piece(homes: [Home], input: Int) -> Bool {
+  0 <= input < homes.size and homes[input].host == input
+}
+
+spec fn is_not_inside(problem: Problem, homes: [Home], a: Int, b: Int) -> Bool {
+  not (is_piece(homes, a) and is_piece(homes, b) and lies_in(problem.input(a), problem.input(b)))
+}
+
+// No piece lies inside another.
+pub spec fn are_homes(problem: Problem, homes: [Home]) -> Bool {
+  homes.size == problem.inputs.size and every a in 0..homes.size {
+    every b in 0..homes.size { a == b or is_not_inside(problem, homes, a, b) }
+  }
+}
+
 pub fn find_homes(trie: Trie) -> List<Home> {
+  claim are_homes(trie.problem, result)
+
   // Where each node's symbols have been seen, in the pieces so far.
   var sightings = List<Home?>.filled(trie.nodes.size, none)
   var homes = List.filled_by(trie.ends.size, input => Home { host: input, offset: 0 })
-  inputs = List.filled_by(trie.ends.size, input => input)
-  for input in inputs.sorted_by(input => -trie.nodes[trie.ends[input]].size) {
-    if sightings[trie.ends[input]] is some(home) {
-      homes[input] = home
-      continue
+  order = longest_first(trie)
+  for turn, input in order {
+    invariant homes.size == trie.ends.size and has_seen_suffixes(trie, sightings, -1)
+    invariant every sighting in sightings {
+      if sighting is some(home) {
+        any done in 0..turn { order[done] == home.host }
+      }
     }
 
-    sightings[root] = homes[input]
-    for prefix in trie.prefixes(input) {
-      var node = prefix
-      while sightings[node] is none {
-        sightings[node] = Home {
-          host: input,
-          offset: trie.nodes[prefix].size - trie.nodes[node].size,
-        }
+    invariant every done in 0..turn {
+      if is_piece(homes, order[done]) { has_seen_inside(trie, sightings, order[done]) }
+    }
 
-        node = trie.nodes[node].suffix
+    invariant every later in 0..turn {
+      every done in 0..later {
+        is_not_inside(trie.problem, homes, order[later], order[done])
       }
+    }
+
+    prove trie.word(trie.ends[input]) == trie.problem.input(input)
+    if sightings[trie.ends[input]] is some(home) {
+      homes[input] = home
+    } else {
+      look_inside(trie, input, edit sightings)
     }
   }
 
+  proof no_piece_is_inside_another(trie.problem, order, homes)
   homes
+}
+
+fn longest_first(trie: Trie) -> List<Int> {
+  claim is_longest_first(trie.problem, result)
+
+  sizes = trie.ends.map(end => trie.nodes[end].size)
+  var order = List.filled_by(sizes.size, input => input)
+  order.sort_with((a, b) => sizes[a] > sizes[b])
+  order
+}
+
+fn look_inside(trie: Trie, host: Int, edit sightings: [Home?]) {
+  proved require has_seen_suffixes(trie, sightings, -1)
+  claim has_seen_suffixes(trie, sightings, -1) and only_adds(old sightings, sightings, host)
+  claim has_seen_inside(trie, sightings, host)
+
+  sightings[root] = Home { host, offset: 0 }
+  prefixes = trie.prefixes(host)
+  for turn, prefix in prefixes {
+    invariant has_seen_suffixes(trie, sightings, -1) and only_adds(old sightings, sightings, host)
+    invariant is_seen(sightings, root)
+      and every done in 0..turn { is_seen(sightings, prefixes[done]) }
+
+    var node = prefix
+    while sightings[node] is none {
+      invariant node >= 0
+        and has_seen_suffixes(trie, sightings, node)
+        and only_adds(old sightings, sightings, host)
+      invariant is_seen(sightings, root)
+        and every done in 0..turn { is_seen(sightings, prefixes[done]) }
+      invariant node == prefix or is_seen(sightings, prefix)
+
+      sightings[node] = Home { host, offset: trie.nodes[prefix].size - trie.nodes[node].size }
+      node = trie.nodes[node].suffix
+    }
+  }
+
+  proof insides_are_seen(trie, sightings, host, prefixes)
 }
 
 pub data Piece { input: Int, cost: Int }

@@ -193,3 +193,11 @@ pub proof fn Trie.words_differ(self) {
 
   unfold is_linked_tree(@problem, @nodes)
 }
+
+pub proof fn Trie.endings_come_first(self, node: Int, ending: Int) {
+  require 0 <= node < @nodes.size, 0 <= ending < @nodes.size
+  claim if ends_with(@word(node), @word(ending)) { ending <= node }
+
+  unfold is_linked_tree(@problem, @nodes)
+  endings_differ_in_size(@problem, @nodes, @word(node), ending, node)
+}

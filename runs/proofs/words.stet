@@ -18,6 +18,8 @@ pub spec fn ends_with(word: [Int], end: [Int]) -> Bool {
 }
 
 pub spec fn lies_in(inner: [Int], outer: [Int]) -> Bool {
+  opaque
+
   any end in 0..=outer.size { ends_with(outer[..end], inner) }
 }
 
@@ -44,4 +46,10 @@ pub proof fn endings_grow(word: [Int], last: Int, end: [Int], end_last: Int) {
   if end.size <= word.size {
     prove (word + [last])[word.size - end.size..] == word[word.size - end.size..] + [last]
   }
+}
+
+pub proof fn inner_is_shorter(inner: [Int], outer: [Int]) {
+  claim if lies_in(inner, outer) { inner.size < outer.size or inner == outer }
+
+  unfold lies_in(inner, outer)
 }
