@@ -30,12 +30,16 @@ fn periodic(count: Size, size: Size, period: Size, letters: Size) -> List<List<I
   unrelated(count, period, letters).map(pattern => List.filled_by(size, at => pattern[at % period]))
 }
 
+type Cost = Int where 1 <= it <= 20
+
 // Symbols cost from 1 to `max_cost`.
-fn report(name: Str, inputs: [List<Int>], fit: Fit, max_cost: Int = 1) {
+fn cost_of(symbol: Int, max_cost: Cost) -> Int { 1 + symbol % max_cost * 7 % max_cost }
+
+fn report(name: Str, inputs: [List<Int>], fit: Fit, max_cost: Cost = 1) {
   start = Clock.monotonic()
-  master = find(inputs, symbol => 1 + symbol * 7 % max_cost, fit)
+  master = find(inputs, symbol => cost_of(symbol, max_cost), fit)
   time = Clock.monotonic() - start
-  greedy = find(inputs, symbol => 1 + symbol * 7 % max_cost, fit, effort: 0)
+  greedy = find(inputs, symbol => cost_of(symbol, max_cost), fit, effort: 0)
   figures = [greedy.cost, master.cost, master.lower_bound, time.ms()]
   Console.print(name.pad_end(44) + figures.map(figure => "{figure}".pad_start(9)).join(""))
 }

@@ -5,10 +5,10 @@
 
 import graph { UnionFind }
 import ../problem { Problem }
-import ./proofs/words { ends_with, lies_in }
+import ./proofs/words { ends_with, lies_in, overlap_by, price_of }
 import ./trie { Trie, root }
 
-part proofs/overlaps
+part proofs/groups, proofs/overlaps
 
 // An input lies `offset` symbols into the input `host`. A piece is its own host.
 pub data Home { host: Int, offset: Int }
@@ -113,44 +113,191 @@ pub data Overlap { size: Int, cost: Int, enders: List<Int> = [], starters: List<
 // overlaps that save the most come first, and among equals the longest.
 pub data Group { pieces: List<Piece>, overlaps: List<Overlap> }
 
+pub spec fn Group.word(self, problem: Problem, piece: Int) -> List<Int> {
+  if 0 <= piece < @pieces.size { problem.input(@pieces[piece].input) } else { [] }
+}
+
+pub spec fn Overlap.links(self, ender: Int, starter: Int) -> Bool {
+  @enders.has(ender) and @starters.has(starter)
+}
+
+// The group lists all of its pieces' overlaps and no others, with their costs and in order.
+pub spec fn Group.is_for(self, problem: Problem) -> Bool {
+  opaque
+
+  @pieces.size > 0
+    and (every piece in @pieces { piece.cost == price_of(problem, problem.input(piece.input)) })
+    and (every overlap in @overlaps { @is_real(problem, overlap) })
+    and (every a in 0..@pieces.size {
+      every b in 0..@pieces.size { @lists_overlaps(problem, a, b) }
+    })
+    and are_in_order(@overlaps)
+}
+
+// The groups are of different pieces, and no overlap joins two of them.
+pub spec fn are_groups(problem: Problem, homes: [Home], groups: [Group]) -> Bool {
+  (every group in groups { group.is_for(problem) and group.has_pieces(homes) })
+    and every later in 0..groups.size {
+      every g in 0..later { are_apart(problem, groups[g], groups[later]) }
+    }
+}
+
+// The smallest groups come first.
 pub fn find_groups(trie: Trie, homes: [Home]) -> List<Group> {
+  claim are_groups(trie.problem, homes, result)
+
   inputs = List.filled_by(homes.size, input => input).filter(input => homes[input].host == input)
+  labels = link(trie, inputs).labels(homes.size)
+  parts = by_label(inputs, labels)
+  var groups = List<Group>()
+  for turn, members in parts {
+    invariant groups.size == turn
+      and every g, group in groups { group.is_for(trie.problem) and group.has_inputs(parts[g]) }
+
+    groups.push(Group(trie, members))
+  }
+
+  proof parts_are_groups(trie.problem, homes, inputs, labels, parts, groups)
+  spec unsorted = groups
+  groups.sort_by(group => group.pieces.size)
+  proof order_is_free(trie.problem, homes, unsorted, groups)
+  groups
+}
+
+// Puts any two inputs that overlap in one set.
+fn link(trie: Trie, inputs: [Int]) -> UnionFind {
+  claim every a in inputs {
+    every b in inputs {
+      if do_overlap(trie.problem, a, b) { are_linked(result, a, b) }
+    }
+  }
+
   var linked = UnionFind(), first_ender = Map<Int, Int>()
-  for input in inputs {
-    for node in trie.suffixes(input) {
+  for turn, input in inputs {
+    invariant every done in 0..turn { has_linked_ends(trie, linked, first_ender, inputs[done]) }
+
+    suffixes = trie.suffixes(input)
+    for k, node in suffixes {
+      invariant every done in 0..turn { has_linked_ends(trie, linked, first_ender, inputs[done]) }
+      invariant every passed in 0..k { is_linked_at(linked, first_ender, input, suffixes[passed]) }
+
       _ = linked.union(input, first_ender.get_or_insert(node, input))
     }
   }
 
-  for input in inputs {
-    for node in trie.prefixes(input) {
+  for turn, input in inputs {
+    invariant every ender in inputs { has_linked_ends(trie, linked, first_ender, ender) }
+    invariant every a in inputs {
+      every done in 0..turn {
+        if do_overlap(trie.problem, a, inputs[done]) { are_linked(linked, a, inputs[done]) }
+      }
+    }
+
+    prefixes = trie.prefixes(input)
+    for k, node in prefixes {
+      invariant every ender in inputs { has_linked_ends(trie, linked, first_ender, ender) }
+      invariant every a in inputs {
+        every done in 0..turn {
+          if do_overlap(trie.problem, a, inputs[done]) { are_linked(linked, a, inputs[done]) }
+        }
+      }
+
+      invariant every passed in 0..k {
+        if first_ender.has(prefixes[passed]) {
+          is_linked_at(linked, first_ender, input, prefixes[passed])
+        }
+      }
+
       if first_ender.get(node) is some(ender) { _ = linked.union(input, ender) }
+    }
+
+    prove every a in inputs {
+      if do_overlap(trie.problem, a, input) { are_linked(linked, a, input) }
+    } by {
+      an_overlap_is_a_node(trie, a, input, prefixes)
     }
   }
 
-  inputs.group_by(input => linked.find(input)).map((_, members) => Group(trie, members))
+  linked
+}
+
+fn by_label(inputs: [Int], labels: [Size]) -> List<List<Int>> {
+  proved require are_rising(inputs) and every input in inputs { 0 <= input < labels.size }
+  claim are_parts(inputs, labels, result)
+
+  inputs.group_by(input => labels.get(input)).values()
 }
 
 fn Group.new(trie: Trie, inputs: [Int]) -> Group {
+  proved require inputs.size > 0
+  claim result.is_for(trie.problem) and result.has_inputs(inputs)
+
+  var by_node = find_enders(trie, inputs)
+  add_starters(trie, inputs, edit by_node)
+  pieces = inputs.map(input => Piece { input, cost: trie.nodes[trie.ends[input]].cost })
+  group = Group { pieces, overlaps: best_first(by_node) }
+  proof nodes_give_all_overlaps(trie, inputs, by_node, group)
+  group
+}
+
+fn find_enders(trie: Trie, inputs: [Int]) -> Map<Int, Overlap> {
+  claim are_at_nodes(trie, inputs, result) and has_enders(trie, inputs, result, inputs.size)
+
   var by_node = Map<Int, Overlap>()
   for piece, input in inputs {
-    for node in trie.suffixes(input) {
+    invariant are_at_nodes(trie, inputs, by_node) and has_enders(trie, inputs, by_node, piece)
+
+    suffixes = trie.suffixes(input)
+    for k, node in suffixes {
+      invariant are_at_nodes(trie, inputs, by_node) and has_enders(trie, inputs, by_node, piece)
+      invariant every passed in 0..k {
+        suffixes[passed] == trie.ends[input] or is_ender(by_node, suffixes[passed], piece)
+      }
+
       if node == trie.ends[input] { continue }
+      proof trie.words_differ()
+      prove is_proper_ending(trie, node, input)
       overlap = Overlap { size: trie.nodes[node].size, cost: trie.nodes[node].cost }
       by_node.get_or_insert(node, overlap).enders.push(piece)
     }
   }
 
+  by_node
+}
+
+fn add_starters(trie: Trie, inputs: [Int], edit by_node: Map<Int, Overlap>) {
+  proved require are_at_nodes(trie, inputs, by_node)
+    and has_enders(trie, inputs, by_node, inputs.size)
+  claim are_at_nodes(trie, inputs, by_node) and has_enders(trie, inputs, by_node, inputs.size)
+  claim has_starters(trie, inputs, by_node, inputs.size)
+
   for piece, input in inputs {
-    for node in trie.prefixes(input) {
+    invariant are_at_nodes(trie, inputs, by_node) and has_enders(trie, inputs, by_node, inputs.size)
+    invariant has_starters(trie, inputs, by_node, piece)
+
+    prefixes = trie.prefixes(input)
+    for k, node in prefixes {
+      invariant are_at_nodes(trie, inputs, by_node)
+        and has_enders(trie, inputs, by_node, inputs.size)
+      invariant has_starters(trie, inputs, by_node, piece)
+      invariant every passed in 0..k { is_starter(by_node, prefixes[passed], piece) }
+
+      prove is_beginning(trie, node, input)
       if edit by_node.get(node) is some(overlap) { overlap.starters.push(piece) }
     }
-  }
 
-  Group {
-    pieces: inputs.map(input => Piece { input, cost: trie.nodes[trie.ends[input]].cost }),
-    overlaps: by_node.values().sorted_by(overlap => (-overlap.cost, -overlap.size)),
+    prove every size in 1..=prefixes.size { has_start(trie, by_node, input, piece, size) } by {
+      prove is_beginning(trie, prefixes[prefixes.size - size], input)
+    }
   }
+}
+
+fn best_first(by_node: Map<Int, Overlap>) -> List<Overlap> {
+  claim are_in_order(result) and has_just_values(result, by_node)
+
+  var overlaps = by_node.values()
+  overlaps.sort_with((a, b) => (a.cost, a.size) > (b.cost, b.size))
+  overlaps
 }
 
 // For each piece, how many symbols it shares with the one after it in `order`.

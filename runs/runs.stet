@@ -14,7 +14,7 @@ pub fn solve(problem: Problem, take budget: Budget) -> Best<List<Size>> {
   homes = find_homes(prefixes)
 
   // Small groups go first, and leave what they don't spend to the large ones.
-  groups = find_groups(prefixes, homes).sorted_by(group => group.pieces.size)
+  groups = find_groups(prefixes, homes)
 
   var starts = List.filled(problem.inputs.size, 0), at = 0, cost = 0, lower_bound = 0
   for done, group in groups {
