@@ -1,6 +1,6 @@
 // The form that the searches work on, with numbers in place of the caller's symbols.
 
-import ./layout { Rival, reads_back, reads_start_of }
+import ./layout { Layout, Rival, has_no_gaps, reads_back, reads_start_of }
 import ./proofs/counting { most_left, priced, times_before }
 import ./proofs/optimum { start_of }
 
@@ -37,6 +37,17 @@ pub spec fn Problem.is_lower_bound(self, bound: Int) -> Bool {
     if every input in @inputs { finishes(master, input, 0) } {
       bound <= master.sum(symbol => @price(symbol))
     }
+  }
+}
+
+pub spec fn Problem.has_runs_in(self, master: Layout<Symbol>) -> Bool {
+  reads_back(master.symbols, master.positions, @inputs) and has_no_gaps(master.positions)
+}
+
+// No master that has every input as an unbroken run costs less than `bound`.
+pub spec fn Problem.is_unbroken_bound(self, bound: Int) -> Bool {
+  every master: Layout<Symbol> {
+    if @has_runs_in(master) { bound <= master.symbols.sum(symbol => @price(symbol)) }
   }
 }
 
