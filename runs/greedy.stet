@@ -3,6 +3,11 @@
 
 import graph { UnionFind }
 import ./overlaps { Group }
+import ./proofs/trips {
+  Trip, first_link, is_tidy, no_trip_is_below, overlap_cost, paid, saved, saving,
+}
+
+part proofs/forks
 
 // Returns an order of the pieces, and its cost.
 pub fn order(group: Group) -> (List<Int>, Int) {
@@ -22,7 +27,11 @@ pub fn order(group: Group) -> (List<Int>, Int) {
   (pieces, joined.cost)
 }
 
-pub fn lower_bound(group: Group) -> Int { max(cost_with_cycles(group), cost_with_forks(group)) }
+pub fn lower_bound(group: Group) -> Int {
+  proved require is_tidy(group)
+
+  max(cost_with_cycles(group), cost_with_forks(group))
+}
 
 // An order of n pieces makes at most n - 1 joins. If the joins may form cycles, then no choice of
 // that many saves more than the greedy one does. That's because overlaps have the Monge property:
@@ -33,14 +42,38 @@ fn cost_with_cycles(group: Group) -> Int { join(group, (_, _) => true).cost }
 // If there are no cycles, but a piece may be joined to any number of others, then the best joins
 // are a maximum spanning tree, which is found by Kruskal's method.
 fn cost_with_forks(group: Group) -> Int {
+  spec stops = group.pieces.size + 1
+  spec total = group.pieces.sum(piece => piece.cost)
+
+  proved require is_tidy(group)
+  claim no_trip_is_below(group, result)
+
+  spec var joins = 0
   var trees = UnionFind(), cost = group.pieces.sum(piece => piece.cost)
-  for overlap in group.overlaps {
-    hub = overlap.starters.first() else continue
-    for piece in overlap.enders + overlap.starters {
-      if trees.union(hub, piece) { cost -= overlap.cost }
+  proof no_surplus_at_first(group)
+  for k, overlap in group.overlaps {
+    invariant has_made(trees, stops, joins) and has_joined(trees, group, k)
+    invariant no_surplus_is_above(group, k, total - cost - joins * overlap_cost(group, k))
+
+    spec ahead = total - cost - joins * overlap.cost
+    if overlap.starters.first() is some(hub) {
+      pieces = overlap.enders + overlap.starters
+      for turn, piece in pieces {
+        invariant has_made(trees, stops, joins) and has_joined(trees, group, k)
+        invariant ahead == total - cost - joins * overlap.cost
+        invariant every done in 0..turn { are_joined(trees, hub, pieces[done]) }
+
+        spec before = trees
+        if trees.union(hub, piece) { cost -= overlap.cost }
+        proof a_union_takes_a_root(before, trees, stops, joins, hub, piece)
+        spec joins += Int(not are_joined(before, hub, piece))
+      }
     }
+
+    proof trees_stay_ahead(group, trees, k, joins, total - cost)
   }
 
+  proof trees_save_the_most(group, total - cost)
   cost
 }
 
