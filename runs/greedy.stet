@@ -2,18 +2,19 @@
 // either of an order's two rules gives a lower bound.
 
 import graph { UnionFind }
-import ./overlaps { Group }
+import ../problem { Problem }
+import ./overlaps { Group, Overlap }
+import ./proofs/masters
 import ./proofs/trips {
   Trip, first_link, is_tidy, no_trip_is_below, overlap_cost, paid, saved, saving,
 }
+import ./proofs/words { ends_with, overlap_by, price_of }
 
-part proofs/forks
+part proofs/cycles, proofs/forks
 
 // Returns an order of the pieces, and its cost.
 pub fn order(group: Group) -> (List<Int>, Int) {
-  var chains = UnionFind()
-  joined = join(group, (ender, starter) => chains.union(ender, starter))
-
+  joined = join(group)
   var pieces = List<Int>()
   for first in 0..group.pieces.size {
     if joined.has_previous[first] { continue }
@@ -27,17 +28,64 @@ pub fn order(group: Group) -> (List<Int>, Int) {
   (pieces, joined.cost)
 }
 
-pub fn lower_bound(group: Group) -> Int {
-  proved require is_tidy(group)
+pub fn lower_bound(problem: ProofOnly<Problem>, group: Group) -> Int {
+  proved require group.is_for(problem)
+  claim no_trip_is_below(group, result)
 
-  max(cost_with_cycles(group), cost_with_forks(group))
+  proof trips.a_group_is_tidy(problem, group)
+  max(cost_with_cycles(problem, group), cost_with_forks(group))
 }
 
 // An order of n pieces makes at most n - 1 joins. If the joins may form cycles, then no choice of
 // that many saves more than the greedy one does. That's because overlaps have the Monge property:
 // if a to b is the best join left, then a to b and c to d save as much as a to d and c to b, or
 // more.
-fn cost_with_cycles(group: Group) -> Int { join(group, (_, _) => true).cost }
+fn cost_with_cycles(problem: ProofOnly<Problem>, group: Group) -> Int {
+  spec total = group.pieces.sum(piece => piece.cost)
+
+  proved require group.is_for(problem) and group.pieces.size > 0
+  claim no_trip_is_below(group, result)
+
+  count = group.pieces.size
+  spec var joins: List<Join> = []
+  var has_next = List.filled(count, false), has_previous = List.filled(count, false)
+  var cost = group.pieces.sum(piece => piece.cost), joins_left = count - 1
+  for k, overlap in group.overlaps {
+    invariant are_greedy(group, joins) and are_marked(joins, has_next, has_previous)
+    invariant cost == total - saved_by(group, joins) and 0 <= joins_left == count - 1 - joins.size
+    invariant joins_left == 0 or has_used_up(group, joins, joins.size, k)
+
+    var free = overlap.starters.filter(starter => not has_previous[starter])
+    for turn, ender in overlap.enders {
+      invariant are_greedy(group, joins) and are_marked(joins, has_next, has_previous)
+      invariant cost == total - saved_by(group, joins) and 0 <= joins_left == count - 1 - joins.size
+      invariant joins_left == 0 or has_used_up(group, joins, joins.size, k)
+      invariant every starter in free { overlap.starters.has(starter) }
+      invariant every starter in overlap.starters {
+        has_previous.get(starter) == true or free.has(starter)
+      }
+
+      invariant joins_left == 0
+        or free.is_empty()
+        or every done in 0..turn { has_next.get(overlap.enders[done]) == true }
+
+      if joins_left == 0 or has_next[ender] { continue }
+      starter = free.pop() else continue
+      (has_next[ender], has_previous[starter]) = (true, true)
+      cost -= overlap.cost
+      joins_left -= 1
+      spec joins = joins + [Join { ender, starter, overlap: k }]
+    }
+  }
+
+  prove every trip: Trip {
+    if trip.is_round(count + 1) { cost <= paid(group, trip.next, count + 1) }
+  } by {
+    joins_beat_a_trip(problem, group, joins, trip)
+  }
+
+  cost
+}
 
 // If there are no cycles, but a piece may be joined to any number of others, then the best joins
 // are a maximum spanning tree, which is found by Kruskal's method.
@@ -79,16 +127,17 @@ fn cost_with_forks(group: Group) -> Int {
 
 data Joined { next: List<Int?>, has_previous: List<Bool>, cost: Int }
 
-// A join is made whenever `accept` returns true for it.
-fn join(group: Group, accept: fn(Int, Int) -> Bool) -> Joined {
+// Makes each join that doesn't close a cycle.
+fn join(group: Group) -> Joined {
   count = group.pieces.size
+  var chains = UnionFind()
   var next = List<Int?>.filled(count, none), has_previous = List.filled(count, false)
   var cost = group.pieces.sum(piece => piece.cost), joins_left = count - 1
   for overlap in group.overlaps {
     var free = overlap.starters.filter(starter => not has_previous[starter])
     for ender in overlap.enders {
       if joins_left == 0 or next[ender] is not none { continue }
-      at = free.find_where(starter => accept(ender, starter)) else continue
+      at = free.find_where(starter => chains.union(ender, starter)) else continue
       starter = free.swap_remove(at)
       next[ender] = starter
       has_previous[starter] = true

@@ -6,7 +6,6 @@ import ../problem { Problem }
 import ./branch
 import ./greedy
 import ./overlaps { find_groups, find_homes }
-import ./proofs/trips
 import ./trie { Trie }
 
 // The answer is where each input starts in the master.
@@ -19,9 +18,8 @@ pub fn solve(problem: Problem, take budget: Budget) -> Best<List<Size>> {
 
   var starts = List.filled(problem.inputs.size, 0), at = 0, cost = 0, lower_bound = 0
   for done, group in groups {
-    proof trips.a_group_is_tidy(problem, group)
     (order, greedy_cost) = greedy.order(group)
-    var best = Best(order, greedy_cost, greedy.lower_bound(group))
+    var best = Best(order, greedy_cost, greedy.lower_bound(proof_only(problem), group))
     steps = budget.left / (groups.size - done)
     budget.lend(steps, (edit share) => branch.search(group, edit best, edit share))
     cost += best.cost
