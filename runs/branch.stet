@@ -5,10 +5,13 @@ import ../best { Best }
 import ../budget { Budget }
 import ./assignment { Assignment, OutOfBudget }
 import ./overlaps { Group }
+import ./proofs/trips { is_tidy }
 import ./tour { Fares, cycles_of, order_of }
 
 // Improves an order of the group's pieces, and its lower bound.
 pub fn search(group: Group, edit best: Best<List<Int>>, edit budget: Budget) {
+  proved require is_tidy(group)
+
   if best.is_settled() or not budget.spend(tour.steps_to_make_fares(group)) { return }
 
   // What it has learned by the time that the budget runs out is already in `best`.

@@ -6,6 +6,7 @@ import ../problem { Problem }
 import ./branch
 import ./greedy
 import ./overlaps { find_groups, find_homes }
+import ./proofs/trips
 import ./trie { Trie }
 
 // The answer is where each input starts in the master.
@@ -21,6 +22,7 @@ pub fn solve(problem: Problem, take budget: Budget) -> Best<List<Size>> {
     (order, greedy_cost) = greedy.order(group)
     var best = Best(order, greedy_cost, greedy.lower_bound(proof_only(problem), group))
     steps = budget.left / (groups.size - done)
+    proof trips.a_group_is_tidy(problem, group)
     budget.lend(steps, (edit share) => branch.search(group, edit best, edit share))
     cost += best.cost
     lower_bound += best.lower_bound

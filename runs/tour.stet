@@ -1,24 +1,63 @@
 // A group as a traveling salesman's problem. Each piece is a stop, and one more stop stands for the
 // two ends of the master, so that an order of the pieces is a round trip.
 
-import ./overlaps { Group }
+import ./overlaps { Group, Overlap }
+import ./proofs/trips { fare, first_link, is_one_to_one, is_tidy, paid, stop_cost }
 
-pub type Fares { pub readonly stops: Size, costs: List<Int> } where costs.size == stops * stops
+part proofs/tour
+
+pub type Fares { pub readonly group: ProofOnly<Group>, pub readonly stops: Size, costs: List<Int> }
+  where costs.size == stops * stops
+  claim @stops == @group.pieces.size + 1 and are_fares(@group, @costs)
 
 pub fn Fares.new(group: Group) -> Fares {
+  proved require is_tidy(group)
+  claim result.group == group
+
   stops = group.pieces.size + 1
   row = group.pieces.map(piece => piece.cost) + [0]
   var costs = List<Int>()
-  for _ in 0..stops { costs.extend(row) }
-
-  // The best overlap for a pair is written last.
-  for overlap in reverse group.overlaps {
-    for from in overlap.enders {
-      for to in overlap.starters { costs[from * stops + to] = row[to] - overlap.cost }
+  for from in 0..stops {
+    invariant costs.size == from * stops
+    invariant every a in 0..from {
+      every b in 0..stops {
+        cell(stops, a, b) < costs.size and costs[cell(stops, a, b)] == row[b]
+      }
     }
+
+    prove every b in 0..stops { cell(stops, from, b) == costs.size + b } by {
+      unfold cell(stops, from, b)
+    }
+
+    costs.extend(row)
   }
 
-  Fares { stops, costs }
+  // The best overlap for a pair is written last.
+  for k, overlap in reverse group.overlaps {
+    invariant has_overlaps_from(group, costs, k)
+
+    write_overlap(overlap, row, edit costs)
+  }
+
+  proof unfold are_fares(group, costs)
+  Fares { group: proof_only(group), stops, costs }
+}
+
+fn write_overlap(overlap: Overlap, row: [Int], edit costs: [Int]) {
+  proved require costs.size == row.size * row.size
+    and every from in overlap.enders { 0 <= from < row.size }
+  claim is_written(overlap, row, old costs, costs, overlap.enders.size, 0)
+
+  for e, from in overlap.enders {
+    invariant is_written(overlap, row, old costs, costs, e, 0)
+
+    for s, to in overlap.starters {
+      invariant is_written(overlap, row, old costs, costs, e, s)
+
+      costs[from * row.size + to] = row[to] - overlap.cost
+      proof cells_differ(row.size, from, to)
+    }
+  }
 }
 
 pub fn steps_to_make_fares(group: Group) -> Size {
@@ -27,13 +66,35 @@ pub fn steps_to_make_fares(group: Group) -> Size {
 }
 
 // What the piece `to` adds to a master that ends with the piece `from`.
-pub fn Fares.cost(self, from: Int, to: Int) -> Int { @costs[from * @stops + to] }
+pub fn Fares.cost(self, from: Int, to: Int) -> Int {
+  claim if 0 <= from < @stops and 0 <= to < @stops { result == @at(from, to) } by {
+    unfold are_fares(@group, @costs)
+    unfold cell(@stops, from, to)
+    unfold @at(from, to)
+  }
+
+  @costs[from * @stops + to]
+}
+
+pub spec fn Fares.at(self, from: Int, to: Int) -> Int {
+  opaque
+
+  fare(@group, from, to)
+}
 
 // In the rest of this file, `next` gives each stop a different stop to go to.
 
 pub fn Fares.total(self, next: [Int]) -> Int {
+  claim if next.size == @stops and is_one_to_one(next) { result == paid(@group, next, @stops) }
+
   var total = 0
-  for from, to in next { total += @cost(from, to) }
+  for from, to in next {
+    invariant if next.size == @stops and is_one_to_one(next) { total == paid(@group, next, from) }
+
+    proof unfold @at(from, to)
+    total += @cost(from, to)
+  }
+
   total
 }
 
