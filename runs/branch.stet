@@ -30,6 +30,8 @@ fn explore(fares: Fares, edit best: Best<List<Int>>, edit budget: Budget) fails 
   var open = Heap<Node>()
   open.push(Node { bound: fares.total(cheapest.next), depth: 0, choice: cheapest }, comes_first)
   while open.pop(comes_first) is some(node) {
+    invariant every waiting in open.items() { waiting.choice.is_cheapest(fares) }
+
     best.rule_out_below(node.bound)
     cycles = cycles_of(node.choice.next)
     steps_to_patch = cycles.sum(cycle => 2 * cycle.size * (fares.stops - cycle.size))
@@ -41,9 +43,11 @@ fn explore(fares: Fares, edit best: Best<List<Int>>, edit budget: Budget) fails 
     // A round trip lacks some leg of each cycle. There's a branch for which leg is the first that
     // it lacks, so no round trip is in two branches.
     var choice = node.choice
-    breakable = cycles.map(cycle => cycle.filter(stop => choice.may_change(stop)))
-    fewest = breakable.min_by(stops => stops.size) else panic("an assignment has a cycle")
-    for stop in fewest {
+    for stop in easiest_to_break(cycles, choice) {
+      invariant choice.is_cheapest(fares)
+      invariant every waiting in open.items() { waiting.choice.is_cheapest(fares) }
+
+      if not choice.may_change(stop) { continue }
       if not budget.spend(steps_per_stop * fares.stops) { fail OutOfBudget {} }
       if choice.without(fares, stop, edit budget) is some(other) {
         bound = fares.total(other.next)
@@ -52,9 +56,15 @@ fn explore(fares: Fares, edit best: Best<List<Int>>, edit budget: Budget) fails 
         }
       }
 
-      choice.pin(stop)
+      choice.pin(proof_only(fares), stop)
     }
   }
 
   best.settle()
+}
+
+// The cycle with the fewest legs that may change.
+fn easiest_to_break(cycles: [List<Int>], choice: Assignment) -> List<Int> {
+  changeable = cycles.map(cycle => cycle.count(stop => choice.may_change(stop)))
+  cycles[changeable.find_min_by(count => count) else panic("an assignment has a cycle")]
 }
