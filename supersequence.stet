@@ -67,9 +67,7 @@ pub fn find<T: Key + Copy + Owned>(
     result.cost == result.symbols.sum(cost_of) and result.cost <= end_to_end
   }
 
-  claim if succeeds and fit == :with_gaps {
-    no_master_is_below(result.lower_bound, inputs, cost_of, fit)
-  }
+  claim if succeeds { no_master_is_below(result.lower_bound, inputs, cost_of, fit) }
 
   // All the searches draw on one budget, of just the effort that was asked for.
   claim before Budget.new(steps) { steps == effort }
@@ -80,18 +78,20 @@ pub fn find<T: Key + Copy + Owned>(
   (laid, lower_bound) = match fit {
     :with_gaps => {
       best = gaps.solve(numbered, Budget(effort))
-      prove every rival: Rival<T> {
-        if rival.serves(inputs, cost_of) { best.lower_bound <= rival.costs.sum() }
-      } by {
-        problem.bound_carries_over(numbered, alphabet, inputs, cost_of, best.lower_bound, rival)
-      }
-
       (layout.with_gaps(inputs, best.answer.map(symbol => alphabet[symbol])), best.lower_bound)
     }
     :unbroken => {
       best = runs.solve(numbered, Budget(effort))
       (layout.unbroken(inputs, best.answer), best.lower_bound)
     }
+  }
+
+  prove every rival: Rival<T> {
+    if rival.serves(inputs, cost_of) and (fit == :with_gaps or has_no_gaps(rival.positions)) {
+      lower_bound <= rival.costs.sum()
+    }
+  } by {
+    problem.bound_carries_over(numbered, alphabet, inputs, cost_of, lower_bound, rival)
   }
 
   proof layout.costs_no_more_than_inputs(laid.symbols, laid.positions, inputs, cost_of)

@@ -17,19 +17,15 @@ pub proof fn bound_carries_over<T: Equal + Owned>(
   bound: Int,
   rival: Rival<T>,
 ) {
-  require is_numbering(problem, alphabet, inputs, cost_of), problem.is_lower_bound(bound)
-  require rival.serves(inputs, cost_of)
+  require is_numbering(problem, alphabet, inputs, cost_of), rival.serves(inputs, cost_of)
+  require problem.is_lower_bound(bound)
+    or (problem.is_unbroken_bound(bound) and has_no_gaps(rival.positions))
   claim bound <= rival.costs.sum()
 
-  (master, positions) = (rival.symbols, rival.positions)
-  numbered = master.map(symbol => number_of(symbol, alphabet))
-  numbering_reads_back(problem, alphabet, inputs, cost_of, master, positions)
-  prove every i, input in problem.inputs { finishes(numbered, input, 0) } by {
-    positions_finish(numbered, positions[i], input, 0, 0)
-  }
-
-  bound_applies(problem, bound, numbered)
-  costs_no_more(problem, numbered, rival.costs)
+  symbols = rival.symbols.map(symbol => number_of(symbol, alphabet))
+  numbering_reads_back(problem, alphabet, inputs, cost_of, rival.symbols, rival.positions)
+  bound_applies(problem, bound, Layout<Symbol> { symbols, positions: rival.positions })
+  costs_no_more(problem, symbols, rival.costs)
 }
 
 proof fn costs_no_more(problem: Problem, numbered: [Int], costs: [Int]) {
@@ -41,12 +37,26 @@ proof fn costs_no_more(problem: Problem, numbered: [Int], costs: [Int]) {
   if last >= 0 { costs_no_more(problem, numbered[..last], costs[..last]) }
 }
 
-proof fn bound_applies(problem: Problem, bound: Int, master: [Int]) {
-  require problem.is_lower_bound(bound),
-    every input in problem.inputs { finishes(master, input, 0) }
-  require master.size <= 1 << 48,
-    every symbol in master { Int.min_value() <= symbol <= Int.max_value() }
-  claim bound <= master.sum(symbol => problem.price(symbol))
+proof fn bound_applies(problem: Problem, bound: Int, master: Layout<Symbol>) {
+  require reads_back(master.symbols, master.positions, problem.inputs)
+  require problem.is_lower_bound(bound)
+    or (problem.is_unbroken_bound(bound) and has_no_gaps(master.positions))
+  claim bound <= master.symbols.sum(symbol => problem.price(symbol))
+
+  prove every i, input in problem.inputs { finishes(master.symbols, input, 0) } by {
+    positions_finish(master.symbols, master.positions[i], input, 0, 0)
+  }
+}
+
+pub proof fn Problem.bound_holds_for_runs(self, bound: Int) {
+  require @is_lower_bound(bound)
+  claim @is_unbroken_bound(bound)
+
+  prove every master: Layout<Symbol> {
+    if @has_runs_in(master) { bound <= master.symbols.sum(symbol => @price(symbol)) }
+  } by {
+    bound_applies(self, bound, master)
+  }
 }
 
 spec fn number_of<T: Exact + Equal>(symbol: T, alphabet: [T]) -> Int {

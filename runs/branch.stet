@@ -5,12 +5,15 @@ import ../best { Best }
 import ../budget { Budget }
 import ./assignment { Assignment, OutOfBudget }
 import ./overlaps { Group }
-import ./proofs/trips { is_tidy }
-import ./tour { Fares, cycles_of, order_of }
+import ./proofs/trips { Trip, is_tidy, no_trip_is_below, paid }
+import ./tour { Fares, are_cycles, cycles_of, order_of }
+
+part proofs/branch
 
 // Improves an order of the group's pieces, and its lower bound.
 pub fn search(group: Group, edit best: Best<List<Int>>, edit budget: Budget) {
-  proved require is_tidy(group)
+  proved require is_tidy(group) and no_trip_is_below(group, best.lower_bound)
+  claim no_trip_is_below(group, best.lower_bound)
 
   if best.is_settled() or not budget.spend(tour.steps_to_make_fares(group)) { return }
 
@@ -26,45 +29,115 @@ fn comes_first(a: Node, b: Node) -> Bool { (a.bound, b.depth) < (b.bound, a.dept
 const steps_per_stop = 100
 
 fn explore(fares: Fares, edit best: Best<List<Int>>, edit budget: Budget) fails OutOfBudget {
+  proved require no_trip_is_below(fares.group, best.lower_bound)
+  claim no_trip_is_below(fares.group, best.lower_bound)
+
   cheapest = Assignment(fares, edit budget)
   var open = Heap<Node>()
-  open.push(Node { bound: fares.total(cheapest.next), depth: 0, choice: cheapest }, comes_first)
-  while open.pop(comes_first) is some(node) {
-    invariant every waiting in open.items() { waiting.choice.is_cheapest(fares) }
+  add(proof_only(fares), edit open, Node {
+    bound: fares.total(cheapest.next),
+    depth: 0,
+    choice: cheapest,
+  })
 
+  while take_first(proof_only(fares), edit open) is some(node) {
+    invariant is_in_order(fares, open.items()) and no_trip_is_below(fares.group, best.lower_bound)
+    invariant every trip: Trip { is_covered(fares, open.items(), best.cost, trip) }
+
+    proof first_is_a_bound(fares, open.items(), node)
     best.rule_out_below(node.bound)
     cycles = cycles_of(node.choice.next)
     steps_to_patch = cycles.sum(cycle => 2 * cycle.size * (fares.stops - cycle.size))
     if not budget.spend(steps_to_patch) { fail OutOfBudget {} }
-    trip = fares.patched(node.choice.next)
-    best.offer(order_of(trip), fares.total(trip))
+    patched = fares.patched(node.choice.next, cycles)
+    best.offer(order_of(patched), fares.total(patched))
     if best.is_settled() { return }
 
-    // A round trip lacks some leg of each cycle. There's a branch for which leg is the first that
-    // it lacks, so no round trip is in two branches.
-    var choice = node.choice
-    for stop in easiest_to_break(cycles, choice) {
-      invariant choice.is_cheapest(fares)
-      invariant every waiting in open.items() { waiting.choice.is_cheapest(fares) }
-
-      if not choice.may_change(stop) { continue }
-      if not budget.spend(steps_per_stop * fares.stops) { fail OutOfBudget {} }
-      if choice.without(fares, stop, edit budget) is some(other) {
-        bound = fares.total(other.next)
-        if bound < best.cost {
-          open.push(Node { bound, depth: node.depth + 1, choice: other }, comes_first)
-        }
-      }
-
-      choice.pin(proof_only(fares), stop)
-    }
+    easiest = easiest_to_break(cycles, node.choice)
+    proof trips_break_the_cycle(fares, node.choice, cycles, easiest)
+    branch(fares, node, cycles[easiest], best.cost, edit open, edit budget)
   }
 
   best.settle()
 }
 
-// The cycle with the fewest legs that may change.
-fn easiest_to_break(cycles: [List<Int>], choice: Assignment) -> List<Int> {
+// The index of the cycle with the fewest legs that may change.
+fn easiest_to_break(cycles: [List<Int>], choice: Assignment) -> Int {
+  claim 0 <= result < cycles.size
+
   changeable = cycles.map(cycle => cycle.count(stop => choice.may_change(stop)))
-  cycles[changeable.find_min_by(count => count) else panic("an assignment has a cycle")]
+  changeable.find_min_by(count => count) else panic("an assignment has a cycle")
+}
+
+// A round trip lacks some leg of each cycle. There's a branch for which leg is the first that it
+// lacks, so no round trip is in two branches.
+fn branch(
+  fares: Fares,
+  node: Node,
+  cycle: [Int],
+  best_cost: Int,
+  edit open: Heap<Node>,
+  edit budget: Budget,
+) fails OutOfBudget {
+  spec parent = node.choice
+
+  proved require is_in_order(fares, open.items()) and parent.is_cheapest(fares)
+  claim if succeeds { is_in_order(fares, open.items()) }
+  claim if succeeds {
+    covers_more(fares, (old open).items(), open.items(), best_cost, parent, cycle, cycle.size)
+  }
+
+  var choice = copy node.choice
+  for turn, stop in cycle {
+    invariant is_in_order(fares, open.items())
+      and choice.is_cheapest(fares)
+      and choice.next == parent.next
+    invariant covers_more(fares, (old open).items(), open.items(), best_cost, parent, cycle, turn)
+    invariant every trip: Trip {
+      if parent.admits(trip.next) and not lacks_a_leg(trip, parent, cycle, turn) {
+        choice.admits(trip.next)
+      }
+    }
+
+    prove every trip: Trip {
+      if choice.admits(trip.next) and choice.is_pinned_at(stop) {
+        trip.next.get(stop) == choice.next.get(stop)
+      }
+    } by {
+      choice.pinned_legs_stay(fares, trip.next)
+    }
+
+    if not choice.may_change(stop) { continue }
+    if not budget.spend(steps_per_stop * fares.stops) { fail OutOfBudget {} }
+    if choice.without(fares, stop, edit budget) is some(other) {
+      bound = fares.total(other.next)
+      proof a_choice_is_a_bound(fares, other)
+      if bound < best_cost {
+        add(proof_only(fares), edit open, Node { bound, depth: node.depth + 1, choice: other })
+      }
+    }
+
+    choice.pin(proof_only(fares), stop)
+  }
+}
+
+fn add(fares: ProofOnly<Fares>, edit open: Heap<Node>, take node: Node) {
+  proved require is_in_order(fares, open.items()) and node.is_sound(fares)
+  claim is_in_order(fares, open.items()) and has_one_more(open.items(), (old open).items(), node)
+
+  open.push(node, comes_first)
+}
+
+fn take_first(fares: ProofOnly<Fares>, edit open: Heap<Node>) -> Node? {
+  proved require is_in_order(fares, open.items())
+  claim is_in_order(fares, open.items())
+  claim if result is some(first) {
+    first.is_sound(fares)
+      and has_one_more((old open).items(), open.items(), first)
+      and every node in open.items() { first.bound <= node.bound }
+  } else {
+    (old open).size == 0
+  }
+
+  open.pop(comes_first)
 }

@@ -5,12 +5,15 @@ import ../budget { Budget }
 import ../problem { Problem }
 import ./branch
 import ./greedy
-import ./overlaps { find_groups, find_homes }
-import ./proofs/trips
+import ./overlaps { Group, find_groups, find_homes }
+import ./proofs/masters
+import ./proofs/trips { no_trip_is_below }
 import ./trie { Trie }
 
 // The answer is where each input starts in the master.
 pub fn solve(problem: Problem, take budget: Budget) -> Best<List<Size>> {
+  claim problem.is_unbroken_bound(result.lower_bound)
+
   prefixes = Trie(problem)
   homes = find_homes(prefixes)
 
@@ -18,14 +21,15 @@ pub fn solve(problem: Problem, take budget: Budget) -> Best<List<Size>> {
   groups = find_groups(prefixes, homes)
 
   var starts = List.filled(problem.inputs.size, 0), at = 0, cost = 0, lower_bound = 0
+  spec var bounds: List<Int> = []
   for done, group in groups {
-    (order, greedy_cost) = greedy.order(group)
-    var best = Best(order, greedy_cost, greedy.lower_bound(proof_only(problem), group))
-    steps = budget.left / (groups.size - done)
-    proof trips.a_group_is_tidy(problem, group)
-    budget.lend(steps, (edit share) => branch.search(group, edit best, edit share))
+    invariant bounds.size == done and lower_bound == bounds.sum()
+    invariant every g, bound in bounds { no_trip_is_below(groups[g], bound) }
+
+    best = put_in_order(proof_only(problem), group, budget.left / (groups.size - done), edit budget)
     cost += best.cost
     lower_bound += best.lower_bound
+    spec bounds = bounds + [best.lower_bound]
 
     shared_sizes = group.shared_sizes(best.answer)
     for piece in best.answer {
@@ -36,5 +40,24 @@ pub fn solve(problem: Problem, take budget: Budget) -> Best<List<Size>> {
   }
 
   answer = homes.map(home => Size(starts[home.host] + home.offset))
-  Best(answer, cost, max(lower_bound, problem.count_bound()))
+  count_bound = problem.count_bound()
+  proof masters.bounds_add_up(problem, homes, groups, bounds)
+  proof problem.bound_holds_for_runs(count_bound)
+  Best(answer, cost, max(lower_bound, count_bound))
+}
+
+fn put_in_order(
+  problem: ProofOnly<Problem>,
+  group: Group,
+  steps: Size,
+  edit budget: Budget,
+) -> Best<List<Int>> {
+  proved require group.is_for(problem)
+  claim no_trip_is_below(group, result.lower_bound)
+
+  (order, greedy_cost) = greedy.order(group)
+  var best = Best(order, greedy_cost, greedy.lower_bound(problem, group))
+  proof trips.a_group_is_tidy(problem, group)
+  budget.lend(steps, (edit share) => branch.search(group, edit best, edit share))
+  best
 }

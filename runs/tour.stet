@@ -2,7 +2,7 @@
 // two ends of the master, so that an order of the pieces is a round trip.
 
 import ./overlaps { Group, Overlap }
-import ./proofs/trips { fare, first_link, is_one_to_one, is_tidy, paid, stop_cost }
+import ./proofs/trips { fare, first_link, is_closed, is_one_to_one, is_tidy, paid, stop_cost }
 
 part proofs/tour
 
@@ -98,17 +98,37 @@ pub fn Fares.total(self, next: [Int]) -> Int {
   total
 }
 
+pub spec fn are_cycles(cycles: [List<Int>], next: [Int]) -> Bool {
+  every c, cycle in cycles {
+    is_closed(cycle, next) and every earlier in 0..c {
+      every stop in cycle { not cycles[earlier].has(stop) }
+    }
+  }
+}
+
 pub fn cycles_of(next: [Int]) -> List<List<Int>> {
+  proved require is_one_to_one(next)
+  claim are_cycles(result, next)
+
   var cycles = List<List<Int>>(), is_seen = List.filled(next.size, false)
   for first in 0..next.size {
+    invariant are_cycles(cycles, next) and are_seen(cycles, is_seen)
+    invariant every from, to in next { is_seen[from] or not is_seen[to] }
+
+    if is_seen[first] { continue }
     var cycle = List<Int>(), stop = first
     while not is_seen[stop] {
+      invariant are_seen(cycles, is_seen) and is_on_the_way(next, is_seen, cycle, first, stop)
+      invariant every earlier in cycles {
+        every passed in cycle { not earlier.has(passed) }
+      }
+
       is_seen[stop] = true
       cycle.push(stop)
       stop = next[stop]
     }
 
-    if not cycle.is_empty() { cycles.push(cycle) }
+    cycles.push(cycle)
   }
 
   cycles
@@ -116,9 +136,12 @@ pub fn cycles_of(next: [Int]) -> List<List<Int>> {
 
 // Makes one round trip by Karp's patching. Each cycle is spliced into the larger ones, where
 // swapping the successors of two stops costs the least.
-pub fn Fares.patched(self, take next: List<Int>) -> List<Int> {
+pub fn Fares.patched(self, take next: List<Int>, cycles: [List<Int>]) -> List<Int> {
+  claim if cycles.size <= 1 { result == next }
+
+  if cycles.size <= 1 { return next }
   var joined = List<Int>()
-  for cycle in cycles_of(next).sorted_by(cycle => -cycle.size) {
+  for cycle in cycles.sorted_by(cycle => -cycle.size) {
     var splice: (Int, Int)? = none, least = 0
     for a in cycle {
       for b in joined {

@@ -56,3 +56,27 @@ spec fn is_written(
       }
     }
 }
+
+spec fn are_seen(cycles: [List<Int>], is_seen: [Bool]) -> Bool {
+  every cycle in cycles {
+    every stop in cycle { is_seen.get(stop) == true }
+  }
+}
+
+// A walk from `first` has got to `stop`. The only stop that it could come to twice is `first`.
+spec fn is_on_the_way(next: [Int], is_seen: [Bool], cycle: [Int], first: Int, stop: Int) -> Bool {
+  require is_one_to_one(next)
+
+  is_seen.size == next.size
+    and 0 <= stop < next.size
+    and (stop == first or not is_seen[stop])
+    and (every from, to in next { is_seen[from] or not is_seen[to] or to == first })
+    and (every passed in cycle {
+      is_seen.get(passed) == true and (next[passed] == stop or cycle.has(next[passed]))
+    })
+    and if cycle.last() is some(last) {
+      cycle[0] == first and next[last] == stop
+    } else {
+      stop == first and not is_seen[stop]
+    }
+}

@@ -136,3 +136,28 @@ pub proof fn a_trip_pays_for_each_piece(group: Group, next: [Int]) {
   fares_are_costs_less_savings(group, next, costs, next.size)
   each_is_visited_once(next, costs)
 }
+
+// No leg leaves these stops.
+pub spec fn is_closed(stops: [Int], next: [Int]) -> Bool {
+  stops.size > 0 and every stop in stops { 0 <= stop < next.size and stops.has(next[stop]) }
+}
+
+proof fn a_trip_leads_to_the_end(trip: Trip, stops: [Int], stop: Int) {
+  require trip.is_round(trip.next.size), is_closed(stops, trip.next), stops.has(stop)
+  decreases trip.top_rank - (trip.ranks.get(stop) else 0)
+  claim stops.has(trip.next.size - 1)
+
+  if trip.next[stop] != trip.next.size - 1 { a_trip_leads_to_the_end(trip, stops, trip.next[stop]) }
+}
+
+pub proof fn a_trip_has_one_cycle(trip: Trip, stops: [Int], stop: Int) {
+  require trip.is_round(trip.next.size), is_closed(stops, trip.next), 0 <= stop < trip.next.size
+  decreases trip.ranks[stop]
+  claim stops.has(stop)
+
+  a_trip_leads_to_the_end(trip, stops, stops[0])
+  every_stop_is_entered(trip.next)
+  if stop != trip.next.size - 1 and trip.next.find_where(to => to == stop) is some(from) {
+    a_trip_has_one_cycle(trip, stops, from)
+  }
+}
