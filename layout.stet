@@ -60,7 +60,11 @@ pub fn with_gaps<T: Equal + Copy + Owned>(inputs: [List<T>], draft: [T]) -> Layo
   for symbol in draft { layout.serve(inputs, symbol) }
 
   for i, input in inputs {
-    while input.get(layout.positions[i].size) is some(symbol) { layout.serve(inputs, symbol) }
+    while input.get(layout.positions[i].size) is some(symbol) {
+      decreases input.size - layout.positions[i].size
+
+      layout.serve(inputs, symbol)
+    }
   }
 
   layout
@@ -77,7 +81,10 @@ spec fn Layout.is_under_way<T: Equal + Owned>(self, inputs: [List<T>]) -> Bool {
 fn Layout.serve<T: Equal + Copy + Owned>(edit self, inputs: [List<T>], symbol: T) {
   proved require @is_under_way(inputs)
   claim @is_under_way(inputs)
-  claim every i in 0..inputs.size { @positions[i].size >= (old @positions)[i].size }
+  claim every i, input in inputs {
+    done = (old @positions)[i].size
+    @positions[i].size == done + Int(input.get(done) == symbol)
+  }
 
   at = @symbols.size
   var is_needed = false

@@ -8,5 +8,8 @@ pub fn find_by_table(
   fit: Fit,
   effort: Size,
 ) -> Master<Text> {
+  // This isn't claimed by `find`, where it would have to hold for each user's `cost_of` too.
+  claim terminates
+
   find(inputs, symbol => costs.get(symbol) else 0, fit, effort)
 }

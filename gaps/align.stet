@@ -48,6 +48,8 @@ type Chains { tree: List<Chain> }
 fn Chains.best_within(self, steps: Int) -> Chain {
   var best = Chain {}, node = steps
   while node > 0 {
+    decreases node
+
     if @tree[node].worth > best.worth { best = @tree[node] }
     node -= node & -node
   }
@@ -56,8 +58,13 @@ fn Chains.best_within(self, steps: Int) -> Chain {
 }
 
 fn Chains.add(edit self, steps: Int, chain: Chain) {
+  require steps > 0
+
   var node = steps
   while node < @tree.size and chain.worth > @tree[node].worth {
+    invariant node > 0
+    decreases @tree.size - node
+
     @tree[node] = chain
     node += node & -node
   }

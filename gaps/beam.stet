@@ -38,10 +38,13 @@ pub fn search(space: Space, width: Size, edit best: Best<List<Symbol>>, edit bud
   scale = F64(best.cost) / start.outlook
   var beam: List<(State, Mark)> = [(start, none)], trail = Trail<Symbol>()
   while not beam.is_empty() {
+    decreases (budget.left, beam.size)
     invariant every entry in beam { entry.0.is_sound(space.problem) }
 
+    spec had_left = budget.left
     var candidates = List<Candidate>()
     for (state, mark) in beam {
+      invariant budget.left + candidates.size <= had_left
       invariant are_sound(candidates, space)
 
       moves = space.moves(state)

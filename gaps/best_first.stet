@@ -25,6 +25,7 @@ pub fn search(space: Space, edit best: Best<List<Symbol>>, edit budget: Budget) 
   var open = Heap<Node>(), least_spent = Map<List<u32>, Int>(), trail = Trail<Symbol>()
   add(proof_only(problem), edit open, Node { state: space.start(), mark: none })
   while take_first(proof_only(problem), edit open) is some(Node { state, mark }) {
+    decreases budget.left + open.size
     invariant is_in_order(problem, open.items())
       and best.lower_bound <= max(old best.lower_bound, least_total(problem))
     invariant misses_nothing(problem, open.items(), none, least_spent, best.cost)
@@ -44,7 +45,9 @@ pub fn search(space: Space, edit best: Best<List<Symbol>>, edit budget: Budget) 
     if moves.is_empty() { best.offer(trail.items(mark), state.spent) }
     if best.is_settled() or not budget.spend(moves.size * space.steps_per_move()) { return }
 
+    spec were_open = open.size
     for tried, symbol in moves {
+      invariant open.size <= were_open + tried
       invariant is_in_order(problem, open.items())
       invariant misses_nothing(problem, open.items(), current, least_spent, best.cost)
       invariant is_covered(problem, open.items(), best.cost, current) or every m in 0..tried {

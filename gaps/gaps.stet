@@ -17,6 +17,7 @@ const first_round_steps = 20_000
 const round_growth = 8
 
 pub fn solve(whole: Problem, take budget: Budget) -> Best<List<Symbol>> {
+  claim terminates
   claim whole.is_lower_bound(result.lower_bound)
 
   problem = without_contained_inputs(whole, edit budget)

@@ -12,17 +12,34 @@ pub fn merge(problem: Problem) -> List<Symbol> {
 
   var draft = List<Symbol>()
   while elect(voters, users, problem.costs) is some(symbol) {
+    decreases voters.sum(voter => voter.steps.size)
+
     draft.push(symbol)
-    for edit voter in voters {
-      if voter.steps.last() is some(step) and step.symbol == symbol {
-        users[symbol] -= Int(step.is_last_use)
-        voter.cost_left -= problem.costs[symbol]
-        _ = voter.steps.pop()
-      }
-    }
+    advance(problem, symbol, edit voters, edit users)
   }
 
   draft
+}
+
+spec fn is_awaited(symbol: Symbol, voters: [Voter]) -> Bool {
+  any voter in voters { voter.steps.last()?.symbol == symbol }
+}
+
+fn advance(problem: Problem, symbol: Symbol, edit voters: [Voter], edit users: [Int]) {
+  claim voters.sum(voter => voter.steps.size) + Int(is_awaited(symbol, old voters))
+    <= (old voters).sum(voter => voter.steps.size)
+
+  for i, edit voter in voters {
+    invariant every later in i..voters.size { voters[later] == (old voters)[later] }
+    invariant voters.sum(each => each.steps.size) + Int(is_awaited(symbol, (old voters)[..i]))
+      <= (old voters).sum(each => each.steps.size)
+
+    if voter.steps.last() is some(step) and step.symbol == symbol {
+      users[symbol] -= Int(step.is_last_use)
+      voter.cost_left -= problem.costs[symbol]
+      _ = voter.steps.pop()
+    }
+  }
 }
 
 data Step { symbol: Symbol, is_last_use: Bool }
@@ -45,6 +62,8 @@ data Tally { voters: Int = 0, weight: Int = 0 }
 // An input with more left to do has more say. The votes for a symbol are set against the number of
 // inputs that need it at all, so that a common symbol waits until many of them can share it.
 fn elect(voters: [Voter], users: [Int], costs: [Int]) -> Symbol? {
+  claim if result is some(symbol) { is_awaited(symbol, voters) }
+
   var tallies = Map<Symbol, Tally>()
   for voter in voters {
     step = voter.steps.last() else continue

@@ -13,12 +13,17 @@ pub fn search(problem: Problem, edit best: Best<List<Symbol>>, edit budget: Budg
 
   if best.is_settled() or not budget.spend(problem.inputs.size * best.answer.size) { return }
 
-  steps_per_pass = 10 * problem.inputs.sum(input => input.size) + 50 * best.answer.size
+  steps_per_pass = 10 * problem.inputs.sum(input => input.size) + 50 * max(1, best.answer.size)
   var line = Line(problem, best.answer)
   var rng = random.new(u64(budget.left))  // Each round of the search makes different choices.
   while not best.is_settled() and budget.spend(steps_per_pass) {
+    decreases budget.left
+
+    spec had_left = budget.left
     var done = 0
     while done < problem.inputs.size and line.reroute(problem, done, edit rng, edit budget) {
+      invariant budget.left <= had_left
+
       done += 1
     }
 
@@ -53,6 +58,8 @@ fn Line.new(problem: Problem, draft: [Symbol]) -> Line {
 
 // Returns false, and changes nothing, if the budget can't pay for it.
 fn Line.reroute(edit self, problem: Problem, i: Int, edit rng: Rng, edit budget: Budget) -> Bool {
+  claim budget.left <= old budget.left
+
   for id in @routes[i] { @stations[id].users -= 1 }
   offers = @order.map(id => @stations[id].offer(problem, edit rng))
   found = align.align(problem.inputs[i], offers, problem.costs.size, edit budget)
@@ -78,6 +85,8 @@ fn Line.weave(edit self, input: [Symbol], matches: [Match], edit rng: Rng) -> Li
   end = Match { step: input.size, at: @order.size }
   for next in matches + [end] {
     while route.size < next.step {
+      decreases (next.step - route.size, max(0, next.at - at))
+
       (to_add, to_pass) = (next.step - route.size, next.at - at)
       if rng.below(to_add + to_pass) < to_add {
         @stations.push(Station { symbol: input[route.size], users: 0 })

@@ -116,6 +116,7 @@ pub fn Assignment.may_change(self, from: Int) -> Bool {
 pub fn Assignment.without(self, fares: Fares, from: Int, edit budget: Budget) -> Assignment?
     fails OutOfBudget {
   proved require @is_cheapest(fares) and not @is_pinned_at(from)
+  claim budget.left <= old budget.left
   claim if succeeds and result is some(other) { other.is_cheapest(fares) }
   claim every trip: Trip {
     if succeeds and @admits(trip.next) and trip.next.get(from) != @next[from] {
@@ -136,6 +137,7 @@ pub fn Assignment.without(self, fares: Fares, from: Int, edit budget: Budget) ->
 fn Assignment.place(edit self, fares: Fares, start: Int, edit budget: Budget) -> Bool
     fails OutOfBudget {
   proved require @is_content(fares) and 0 <= start < fares.stops and not @has_placed(start)
+  claim budget.left <= old budget.left
   claim if succeeds and result { @is_content(fares) and @has_one_more_than(old self, start) }
   claim every trip: Trip {
     if succeeds and (old self).admits(trip.next) { result and @admits(trip.next) }

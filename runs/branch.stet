@@ -41,6 +41,7 @@ fn explore(fares: Fares, edit best: Best<List<Int>>, edit budget: Budget) fails 
   })
 
   while take_first(proof_only(fares), edit open) is some(node) {
+    decreases budget.left + open.size
     invariant is_in_order(fares, open.items()) and no_trip_is_below(fares.group, best.lower_bound)
     invariant every trip: Trip { is_covered(fares, open.items(), best.cost, trip) }
 
@@ -83,12 +84,14 @@ fn branch(
 
   proved require is_in_order(fares, open.items()) and parent.is_cheapest(fares)
   claim if succeeds { is_in_order(fares, open.items()) }
+  claim if succeeds { budget.left + open.size <= old budget.left + old open.size }
   claim if succeeds {
     covers_more(fares, (old open).items(), open.items(), best_cost, parent, cycle, cycle.size)
   }
 
   var choice = copy node.choice
   for turn, stop in cycle {
+    invariant budget.left + open.size <= old budget.left + old open.size
     invariant is_in_order(fares, open.items())
       and choice.is_cheapest(fares)
       and choice.next == parent.next

@@ -14,14 +14,16 @@ part proofs/cycles, proofs/forks
 
 // Returns an order of the pieces, and its cost.
 pub fn order(group: Group) -> (List<Int>, Int) {
-  joined = join(group)
+  var joined = join(group)
   var pieces = List<Int>()
   for first in 0..group.pieces.size {
     if joined.has_previous[first] { continue }
     var link: Int? = first
     while link is some(piece) {
+      decreases joined.next.count(later => later is not none) + Int(link is not none)
+
       pieces.push(piece)
-      link = joined.next[piece]
+      link = joined.next[piece].take()
     }
   }
 

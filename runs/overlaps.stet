@@ -88,6 +88,7 @@ fn look_inside(trie: Trie, host: Int, edit sightings: [Home?]) {
 
     var node = prefix
     while sightings[node] is none {
+      decreases sightings.count(sighting => sighting is none)
       invariant node >= 0
         and has_seen_suffixes(trie, sightings, node)
         and only_adds(old sightings, sightings, host)

@@ -12,6 +12,7 @@ import ./trie { Trie }
 
 // The answer is where each input starts in the master.
 pub fn solve(problem: Problem, take budget: Budget) -> Best<List<Size>> {
+  claim terminates
   claim problem.is_unbroken_bound(result.lower_bound)
 
   prefixes = Trie(problem)

@@ -118,6 +118,7 @@ pub fn cycles_of(next: [Int]) -> List<List<Int>> {
     if is_seen[first] { continue }
     var cycle = List<Int>(), stop = first
     while not is_seen[stop] {
+      decreases is_seen.count(seen => not seen)
       invariant are_seen(cycles, is_seen) and is_on_the_way(next, is_seen, cycle, first, stop)
       invariant every earlier in cycles {
         every passed in cycle { not earlier.has(passed) }
@@ -137,6 +138,7 @@ pub fn cycles_of(next: [Int]) -> List<List<Int>> {
 // Makes one round trip by Karp's patching. Each cycle is spliced into the larger ones, where
 // swapping the successors of two stops costs the least.
 pub fn Fares.patched(self, take next: List<Int>, cycles: [List<Int>]) -> List<Int> {
+  claim if is_one_to_one(next) { is_one_to_one(result) and result.size == next.size }
   claim if cycles.size <= 1 { result == next }
 
   if cycles.size <= 1 { return next }
@@ -159,9 +161,22 @@ pub fn Fares.patched(self, take next: List<Int>, cycles: [List<Int>]) -> List<In
 
 // The pieces in the order that a round trip visits them.
 pub fn order_of(next: [Int]) -> List<Int> {
+  proved require is_one_to_one(next) and next.size > 0
+
   ends = next.size - 1
   var order = List<Int>(), stop = next[ends]
+  spec var is_seen = next.map(_ => false).with_item_at(ends, true)
   while stop != ends {
+    invariant is_seen.size == next.size
+      and 0 <= stop <= ends
+      and (stop == ends or not is_seen[stop])
+    invariant every from, to in next {
+      is_seen[from] or to == ends or not (is_seen[to] or to == stop)
+    }
+
+    decreases is_seen.count(seen => not seen)
+
+    spec is_seen = is_seen.with_item_at(stop, true)
     order.push(stop)
     stop = next[stop]
   }

@@ -46,6 +46,7 @@ pub fn Trie.new(problem: Problem) -> Trie {
   // The inputs grow together, so that a node's suffixes are all there before it is.
   var growing = List.filled_by(inputs.size, i => i), size = 0
   while not growing.is_empty() {
+    decreases inputs.sum(input => input.size) + 1 - size
     invariant size >= 0
       and ends.size == inputs.size
       and is_under_way(problem, nodes, children, size)
@@ -143,6 +144,7 @@ fn suffix_of_child(
 
   var node = parent
   while node != root {
+    decreases node
     invariant 0 <= node <= parent and ends_with(word, nodes[node].word)
     invariant every other in nodes {
       if nodes[node].size < other.size <= word.size { not ends_with(word + [symbol], other.word) }
@@ -171,6 +173,7 @@ pub fn Trie.prefixes(self, input: Int) -> List<Int> {
   proof unfold is_linked_tree(@problem, @nodes)
   var path = List<Int>(), node = @ends[input]
   while node != root {
+    decreases node
     invariant 0 <= node < @nodes.size
       and path.size <= word.size
       and @word(node) == word[..word.size - path.size]
@@ -197,6 +200,7 @@ pub fn Trie.suffixes(self, input: Int) -> List<Int> {
 
   var path = List<Int>(), node = @ends[input]
   while node != root {
+    decreases node
     invariant 0 <= node < @nodes.size and ends_with(word, @word(node))
     invariant every passed in path { 0 < passed < @nodes.size and ends_with(word, @word(passed)) }
     invariant every other in node + 1..@nodes.size {
