@@ -4,6 +4,19 @@
 // too, so this also limits its memory. A budget can't be copied, so no step is spent twice.
 pub unique type Budget { pub readonly left: Size }
 
+// The price of some work, which may be far more than any budget.
+pub type Steps = i128 where it >= 0
+
+const unaffordable = 1 << 57
+
+// The price of doing something `count` times. It stops growing once no budget could pay it, so that
+// such prices can be added up.
+pub fn times(count: Size, steps: Size) -> Steps {
+  claim result == min(count * steps, unaffordable)
+
+  min(i128(count) * i128(steps), unaffordable)
+}
+
 pub fn Budget.new(steps: Size) -> Budget {
   claim result.left == steps
 
@@ -11,12 +24,12 @@ pub fn Budget.new(steps: Size) -> Budget {
 }
 
 // Pays for some work before it's done. Returns false, and takes nothing, if too little is left.
-pub fn Budget.spend(edit self, steps: Size) -> Bool {
+pub fn Budget.spend(edit self, steps: Steps) -> Bool {
   claim result == (steps <= old @left)
   claim @left == if result { old @left - steps } else { old @left }
 
   if steps > @left { return false }
-  @left -= steps
+  @left -= Int(steps)
   true
 }
 

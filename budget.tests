@@ -14,3 +14,11 @@ test "a loan limits the work, and only what was spent is lost" {
 
   expect budget.left == 7
 }
+
+// A search over some 70 million inputs asks for work like this.
+test "work whose price doesn't fit in a budget is refused" {
+  var budget = Budget(1 << 56)
+  expect not budget.spend(16 * times(70_000_000, 70_000_000))
+  expect not budget.spend(times(1 << 56, 1 << 56))
+  expect budget.spend(times(1 << 28, 1 << 28))
+}

@@ -53,6 +53,7 @@ pub spec fn Rival.serves<T: Equal + Owned>(self, inputs: [List<T>], cost_of: fn(
 // Follows a draft of the master, and puts each step of each input as early as it can go. A symbol
 // that no input is waiting for is left out, and whatever the draft lacks goes at the end.
 pub fn with_gaps<T: Equal + Copy + Owned>(inputs: [List<T>], draft: [T]) -> Layout<T> {
+  claim never panics
   claim reads_back(result.symbols, result.positions, inputs)
   claim uses_every_position(result.symbols.size, result.positions)
 
@@ -101,6 +102,7 @@ fn Layout.serve<T: Equal + Copy + Owned>(edit self, inputs: [List<T>], symbol: T
 // Lays each input down as an unbroken run, from left to right, at its suggested start. An input
 // moves back if it would leave a hole before it, and on if it would clash with what's there.
 pub fn unbroken<T: Equal + Copy + Owned>(inputs: [List<T>], starts: [Size]) -> Layout<T> {
+  claim never panics
   require starts.size == inputs.size
   claim reads_back(result.symbols, result.positions, inputs)
   claim uses_every_position(result.symbols.size, result.positions)

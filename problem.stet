@@ -9,10 +9,15 @@ part proofs/problem
 // Symbols are numbered from 0, in the order that they first appear.
 pub type Symbol = Int
 
-// The cost of all the inputs together has to fit in an Int.
+// The searches keep step numbers and input numbers in 32 bits.
+pub const max_size = (1 << 32) - 1
+
 pub data Problem { inputs: List<List<Symbol>>, costs: List<Int> }
   where costs.all(cost => cost >= 0)
     and inputs.all(input => input.all(symbol => 0 <= symbol < costs.size))
+    and inputs.sum(input => input.sum(symbol => costs.get(symbol) else 0)) <= Int.max_value()
+    and inputs.size <= max_size
+    and inputs.sum(input => input.size) <= max_size
 
 pub spec fn Problem.input(self, i: Int) -> List<Int> {
   if 0 <= i < @inputs.size { @inputs[i] } else { [] }
@@ -23,6 +28,23 @@ pub spec fn Problem.price(self, symbol: Int) -> Int {
   claim result >= 0
 
   @costs.get(symbol) else 0
+}
+
+pub spec fn price_of(problem: Problem, word: [Int]) -> Int {
+  claim result >= 0
+
+  word.sum(symbol => problem.price(symbol))
+}
+
+// What the inputs cost, laid end to end.
+pub spec fn Problem.total(self) -> Int {
+  claim 0 <= result <= Int.max_value()
+
+  @inputs.sum(input => price_of(self, input))
+}
+
+pub spec fn Problem.has_symbols(self, word: [Int]) -> Bool {
+  every symbol in word { 0 <= symbol < @costs.size }
 }
 
 // The master has the input's steps in order, with or without gaps, apart from the first `done`.
@@ -111,6 +133,7 @@ fn number_input<T: Key + Copy + Owned>(input: [T], edit numbers: Map<T, Symbol>)
 
 // A lower bound: a master has each symbol at least as many times as any one input does.
 pub fn Problem.count_bound(self) -> Int {
+  claim never panics
   claim @is_lower_bound(result)
   claim result == counting.cost_left(self, start_of(self))
 
@@ -118,6 +141,7 @@ pub fn Problem.count_bound(self) -> Int {
   var most = List.filled(@costs.size, 0), counts = List.filled(@costs.size, 0), bound = 0
   proof counting.none_cost_nothing(self, most, most.size)
   for i, input in @inputs {
+    invariant 0 <= bound <= @inputs[..i].sum(done => price_of(self, done))
     invariant most.size == counts.size == @costs.size and bound == priced(self, most, most.size)
     invariant every s in 0..most.size { counts[s] == 0 and most[s] == most_left(self, start, s, i) }
 
@@ -128,6 +152,11 @@ pub fn Problem.count_bound(self) -> Int {
           and most[s] == max(counts[s], most_left(self, start, s, i))
       }
 
+      invariant 0
+        <= bound
+        <= @inputs[..i].sum(done => price_of(self, done)) + price_of(self, input[..step])
+
+      prove bound + @price(symbol) <= @total()
       counts[symbol] += 1
       if counts[symbol] > most[symbol] {
         spec fewer = most
@@ -153,4 +182,8 @@ pub fn Problem.count_bound(self) -> Int {
   bound
 }
 
-pub fn Problem.cost_of(self, symbols: [Symbol]) -> Int { symbols.sum(symbol => @costs[symbol]) }
+pub fn Problem.cost_of(self, symbols: [Symbol]) -> Int {
+  claim result == price_of(self, symbols)
+
+  symbols.sum(symbol => @costs[symbol])
+}

@@ -24,8 +24,8 @@ pub fn align(
 ) -> List<Match>? {
   var steps_with = List.filled(symbol_count, List<Int>())
   for step, symbol in input { steps_with[symbol].push(step) }
-  possible = offers.sum(offer => steps_with[offer.symbol].size)
-  if not budget.spend(steps_per_match * (offers.size + input.size + possible)) { return none }
+  possible = offers.sum(offer => i128(steps_with[offer.symbol].size))
+  if not budget.spend(steps_per_match * (i128(offers.size + input.size) + possible)) { return none }
 
   var chains = Chains { tree: List.filled(input.size + 1, Chain {}) }, trail = Trail<Match>()
   for at, offer in offers {

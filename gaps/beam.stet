@@ -2,7 +2,7 @@
 // promising. That finds good masters for problems that are far too large to settle.
 
 import ../best { Best }
-import ../budget { Budget }
+import ../budget { Budget, times }
 import ../problem { Symbol }
 import ./space { Space, State }
 import ./trail { Mark, Trail }
@@ -49,7 +49,7 @@ pub fn search(space: Space, width: Size, edit best: Best<List<Symbol>>, edit bud
 
       moves = space.moves(state)
       if moves.is_empty() { best.offer(trail.items(mark), state.spent) }
-      if not budget.spend(moves.size * space.steps_per_move()) { return }
+      if not budget.spend(times(moves.size, space.steps_per_move())) { return }
       for symbol in moves {
         invariant are_sound(candidates, space)
 

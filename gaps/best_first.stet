@@ -2,7 +2,7 @@
 // finishes is the cheapest, and if it has to stop early it has still raised the lower bound.
 
 import ../best { Best }
-import ../budget { Budget }
+import ../budget { Budget, times }
 import ../problem { Problem, Symbol }
 import ../proofs/optimum { least_by, least_total, least_left, start_of, steps_left }
 import ./space { Space, State }
@@ -43,7 +43,7 @@ pub fn search(space: Space, edit best: Best<List<Symbol>>, edit budget: Budget) 
     moves = space.moves(state)
     proof optimum.finishing_is_free(problem, state.done)
     if moves.is_empty() { best.offer(trail.items(mark), state.spent) }
-    if best.is_settled() or not budget.spend(moves.size * space.steps_per_move()) { return }
+    if best.is_settled() or not budget.spend(times(moves.size, space.steps_per_move())) { return }
 
     spec were_open = open.size
     for tried, symbol in moves {

@@ -3,7 +3,7 @@
 
 import random { Rng }
 import ../best { Best }
-import ../budget { Budget }
+import ../budget { Budget, times }
 import ../layout
 import ../problem { Problem, Symbol }
 import ./align { Match, Offer }
@@ -11,7 +11,7 @@ import ./align { Match, Offer }
 pub fn search(problem: Problem, edit best: Best<List<Symbol>>, edit budget: Budget) {
   claim best.lower_bound == old best.lower_bound
 
-  if best.is_settled() or not budget.spend(problem.inputs.size * best.answer.size) { return }
+  if best.is_settled() or not budget.spend(times(problem.inputs.size, best.answer.size)) { return }
 
   steps_per_pass = 10 * problem.inputs.sum(input => input.size) + 50 * max(1, best.answer.size)
   var line = Line(problem, best.answer)

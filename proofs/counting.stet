@@ -6,7 +6,7 @@ import ./optimum {
 }
 
 pub spec fn times_before(input: [Int], symbol: Int, end: Int) -> Int {
-  claim result >= 0
+  claim 0 <= result <= max(0, end)
 
   if end <= 0 { return 0 }
   times_before(input, symbol, end - 1) + Int(input.get(end - 1) == symbol)

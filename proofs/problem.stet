@@ -109,3 +109,13 @@ pub proof fn Problem.bound_holds_for_more(self, whole: Problem, bound: Int) {
     master.sum(symbol => @price(symbol)) == master.sum(symbol => whole.price(symbol))
   }
 }
+
+pub proof fn Problem.parts_cost_less(self, i: Int, at: Int) {
+  spec input = @input(i)
+
+  require 0 <= at <= input.size
+
+  claim price_of(self, input[..at]) + price_of(self, input[at..])
+    == price_of(self, input)
+    <= @total()
+}

@@ -2,7 +2,7 @@
 // cheapest assignment, and while that has several cycles, tries each way to break one of them.
 
 import ../best { Best }
-import ../budget { Budget }
+import ../budget { Budget, times }
 import ./assignment { Assignment, OutOfBudget }
 import ./overlaps { Group }
 import ./proofs/trips { Trip, is_tidy, no_trip_is_below, paid }
@@ -48,7 +48,7 @@ fn explore(fares: Fares, edit best: Best<List<Int>>, edit budget: Budget) fails 
     proof first_is_a_bound(fares, open.items(), node)
     best.rule_out_below(node.bound)
     cycles = cycles_of(node.choice.next)
-    steps_to_patch = cycles.sum(cycle => 2 * cycle.size * (fares.stops - cycle.size))
+    steps_to_patch = cycles.sum(cycle => times(2 * cycle.size, fares.stops - cycle.size))
     if not budget.spend(steps_to_patch) { fail OutOfBudget {} }
     patched = fares.patched(node.choice.next, cycles)
     best.offer(order_of(patched), fares.total(patched))

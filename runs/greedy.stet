@@ -2,13 +2,13 @@
 // either of an order's two rules gives a lower bound.
 
 import graph { UnionFind }
-import ../problem { Problem }
+import ../problem { Problem, price_of }
 import ./overlaps { Group, Overlap }
 import ./proofs/masters
 import ./proofs/trips {
   Trip, first_link, is_tidy, no_trip_is_below, overlap_cost, paid, saved, saving,
 }
-import ./proofs/words { ends_with, overlap_by, price_of }
+import ./proofs/words { ends_with, overlap_by }
 
 part proofs/cycles, proofs/forks
 

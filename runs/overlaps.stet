@@ -4,8 +4,8 @@
 // master is some order of the pieces, with each overlapping the one before as far as it can.
 
 import graph { UnionFind }
-import ../problem { Problem }
-import ./proofs/words { ends_with, lies_in, overlap_by, price_of }
+import ../problem { Problem, price_of }
+import ./proofs/words { ends_with, lies_in, overlap_by }
 import ./trie { Trie, root }
 
 part proofs/groups, proofs/overlaps
@@ -29,6 +29,7 @@ pub spec fn are_homes(problem: Problem, homes: [Home]) -> Bool {
 }
 
 pub fn find_homes(trie: Trie) -> List<Home> {
+  claim never panics
   claim are_homes(trie.problem, result)
 
   // Where each node's symbols have been seen, in the pieces so far.
@@ -145,6 +146,8 @@ pub spec fn are_groups(problem: Problem, homes: [Home], groups: [Group]) -> Bool
 
 // The smallest groups come first.
 pub fn find_groups(trie: Trie, homes: [Home]) -> List<Group> {
+  proved require homes.size == trie.ends.size
+  claim never panics
   claim are_groups(trie.problem, homes, result)
 
   inputs = List.filled_by(homes.size, input => input).filter(input => homes[input].host == input)
@@ -175,10 +178,12 @@ fn link(trie: Trie, inputs: [Int]) -> UnionFind {
 
   var linked = UnionFind(), first_ender = Map<Int, Int>()
   for turn, input in inputs {
+    invariant every _, first in first_ender { inputs.has(first) }
     invariant every done in 0..turn { has_linked_ends(trie, linked, first_ender, inputs[done]) }
 
     suffixes = trie.suffixes(input)
     for k, node in suffixes {
+      invariant every _, first in first_ender { inputs.has(first) }
       invariant every done in 0..turn { has_linked_ends(trie, linked, first_ender, inputs[done]) }
       invariant every passed in 0..k { is_linked_at(linked, first_ender, input, suffixes[passed]) }
 

@@ -1,6 +1,7 @@
 // A group as a traveling salesman's problem. Each piece is a stop, and one more stop stands for the
 // two ends of the master, so that an order of the pieces is a round trip.
 
+import ../budget { Steps, times }
 import ./overlaps { Group, Overlap }
 import ./proofs/trips { fare, first_link, is_closed, is_one_to_one, is_tidy, paid, stop_cost }
 
@@ -60,9 +61,10 @@ fn write_overlap(overlap: Overlap, row: [Int], edit costs: [Int]) {
   }
 }
 
-pub fn steps_to_make_fares(group: Group) -> Size {
+pub fn steps_to_make_fares(group: Group) -> Steps {
   stops = group.pieces.size + 1
-  16 * stops * stops + group.overlaps.sum(overlap => overlap.enders.size * overlap.starters.size)
+  16 * times(stops, stops)
+    + group.overlaps.sum(overlap => times(overlap.enders.size, overlap.starters.size))
 }
 
 // What the piece `to` adds to a master that ends with the piece `from`.

@@ -1,8 +1,8 @@
 // Every prefix of every input, with Aho and Corasick's links from each to its suffixes. That finds
 // all the overlaps without comparing the inputs in pairs.
 
-import ../problem { Problem, Symbol }
-import ./proofs/words { ends_with, price_of }
+import ../problem { Problem, Symbol, price_of }
+import ./proofs/words { ends_with }
 
 part proofs/trie
 
@@ -35,6 +35,7 @@ pub spec fn Trie.word(self, node: Int) -> List<Int> {
 }
 
 pub fn Trie.new(problem: Problem) -> Trie {
+  claim never panics
   claim result.problem == problem
 
   inputs = problem.inputs
@@ -68,6 +69,7 @@ pub fn Trie.new(problem: Problem) -> Trie {
 
       prove inputs[i][..size] == inputs[i][..size - 1] + [inputs[i][size - 1]]
       prove every j in i + 1..(growing.get(turn + 1) else inputs.size) { inputs[j].size < size }
+      proof problem.parts_cost_less(i, size)
       ends[i] = child_of(problem, edit nodes, edit children, ends[i], inputs[i][size - 1])
     }
   }
@@ -105,6 +107,7 @@ fn child_of(
   spec word = (old nodes)[parent].word + [symbol]
 
   proved require 0 <= parent < nodes.size and is_under_way(problem, nodes, children, word.size)
+  proved require price_of(problem, word) <= Int.max_value()
   claim is_under_way(problem, nodes, children, word.size)
   claim 0 <= result < nodes.size and nodes[result].word == word
   claim nodes.size >= old nodes.size and every n, node in old nodes { nodes[n].word == node.word }

@@ -2,10 +2,10 @@
 // trip costs no more than the positions that the group covers, and no two groups share a position.
 
 import ../../layout { has_no_gaps, reads_back }
-import ../../problem { Problem }
+import ../../problem { Problem, price_of }
 import ../overlaps { Group, Home, are_apart, are_groups, are_homes, do_overlap, is_piece }
 import ./trips { Trip, fare, is_one_to_one, no_trip_is_below, paid, saving, visited }
-import ./words { ends_with, lies_in, overlap_by, price_of }
+import ./words { ends_with, lies_in, overlap_by }
 
 // A master, and where each input starts in it.
 spec data Laid { symbols: List<Int>, starts: List<Int> }

@@ -1,13 +1,5 @@
 // How runs of symbols start, end and overlap.
 
-import ../../problem { Problem }
-
-pub spec fn price_of(problem: Problem, word: [Int]) -> Int {
-  claim result >= 0
-
-  word.sum(symbol => problem.price(symbol))
-}
-
 pub spec fn ends_with(word: [Int], end: [Int]) -> Bool {
   opaque
 
