@@ -4,7 +4,7 @@
 // master is some order of the pieces, with each overlapping the one before as far as it can.
 
 import graph { UnionFind }
-import ../problem { Problem, price_of }
+import ../problem { Problem, max_size, price_of }
 import ./proofs/words { ends_with, lies_in, overlap_by }
 import ./trie { Trie, root }
 
@@ -134,6 +134,7 @@ pub spec fn Group.is_for(self, problem: Problem) -> Bool {
       every b in 0..@pieces.size { @lists_overlaps(problem, a, b) }
     })
     and are_in_order(@overlaps)
+    and @costs_fit()
 }
 
 // The groups are of different pieces, and no overlap joins two of them.
@@ -235,7 +236,7 @@ fn by_label(inputs: [Int], labels: [Size]) -> List<List<Int>> {
 }
 
 fn Group.new(trie: Trie, inputs: [Int]) -> Group {
-  proved require inputs.size > 0
+  proved require inputs.size > 0 and are_rising(inputs)
   claim result.is_for(trie.problem) and result.has_inputs(inputs)
 
   var by_node = find_enders(trie, inputs)
@@ -304,6 +305,13 @@ fn best_first(by_node: Map<Int, Overlap>) -> List<Overlap> {
   var overlaps = by_node.values()
   overlaps.sort_with((a, b) => (a.cost, a.size) > (b.cost, b.size))
   overlaps
+}
+
+// These are different pieces, of so many.
+pub spec fn is_order(pieces: [Int], count: Int) -> Bool {
+  every turn, piece in pieces {
+    0 <= piece < count and every earlier in 0..turn { pieces[earlier] != piece }
+  }
 }
 
 // For each piece, how many symbols it shares with the one after it in `order`.

@@ -249,3 +249,10 @@ proof fn joins_beat_a_trip(problem: Problem, group: Group, joins: [Join], trip: 
   last_leg_is_left_out(group, trip.next, ends)
   trips.a_trip_pays_for_each_piece(group, trip.next)
 }
+
+// The cost never goes below 0, since it still has the whole of each piece that hasn't been joined.
+spec fn can_still_save(group: Group, has_next: [Bool], unsaved: [Int], cost: Int) -> Bool {
+  has_next.size == unsaved.size == group.pieces.size
+    and unsaved.sum() <= cost
+    and every p, left in unsaved { left >= 0 and (has_next[p] or left == group.pieces[p].cost) }
+}

@@ -165,3 +165,84 @@ proof fn trees_save_the_most(group: Group, total_saved: Int) {
     trips.a_trip_pays_for_each_piece(group, trip.next)
   }
 }
+
+// The cost never goes below 0, since it still has the whole of each tree's root.
+
+spec fn cost_of_roots(trees: UnionFind, group: Group, count: Int) -> Int {
+  claim if is_tidy(group) { result >= 0 }
+
+  if count <= 0 { return 0 }
+  cost_of_roots(trees, group, count - 1)
+    + if is_root(trees, count - 1) { stop_cost(group, count - 1) } else { 0 }
+}
+
+spec fn pays_for_roots(trees: UnionFind, group: Group, k: Int, cost: Int) -> Bool {
+  cost_of_roots(trees, group, group.pieces.size + 1) <= cost
+    and every piece in 0..group.pieces.size {
+      is_root(trees, piece)
+        or overlap_cost(group, k) <= stop_cost(group, trees.smallest_in_set(piece))
+    }
+}
+
+proof fn all_start_as_roots(trees: UnionFind, group: Group, count: Int) {
+  require 0 <= count <= group.pieces.size, every piece in 0..count { is_root(trees, piece) }
+  claim cost_of_roots(trees, group, count) == group.pieces[..count].sum(piece => piece.cost)
+}
+
+proof fn one_root_is_lost(
+  before: UnionFind,
+  after: UnionFind,
+  group: Group,
+  lost: Int,
+  count: Int,
+) {
+  require is_root(before, lost) or lost < 0,
+    every stop in 0..count {
+      is_root(after, stop) == (is_root(before, stop) and stop != lost)
+    }
+
+  claim cost_of_roots(before, group, count) - cost_of_roots(after, group, count)
+    == if lost < count { stop_cost(group, lost) } else { 0 }
+
+  if count > 0 { one_root_is_lost(before, after, group, lost, count - 1) }
+}
+
+proof fn a_lost_root_pays(
+  before: UnionFind,
+  after: UnionFind,
+  group: Group,
+  k: Int,
+  cost: Int,
+  a: Int,
+  b: Int,
+) {
+  spec kept = min(before.smallest_in_set(a), before.smallest_in_set(b))
+  spec lost = max(before.smallest_in_set(a), before.smallest_in_set(b))
+
+  require pays_for_roots(before, group, k, cost),
+    is_root(before, kept),
+    is_root(before, lost),
+    lost <= group.pieces.size
+  require 0 <= a < group.pieces.size,
+    0 <= b < group.pieces.size,
+    overlap_cost(group, k) <= min(stop_cost(group, a), stop_cost(group, b))
+  require every stop in 0..group.pieces.size + 1 {
+    after.smallest_in_set(stop)
+      == if before.smallest_in_set(stop) == lost { kept } else { before.smallest_in_set(stop) }
+  }
+
+  claim pays_for_roots(
+    after,
+    group,
+    k,
+    if kept == lost { cost } else { cost - overlap_cost(group, k) },
+  )
+
+  one_root_is_lost(
+    before,
+    after,
+    group,
+    if kept == lost { -1 } else { lost },
+    group.pieces.size + 1,
+  )
+}

@@ -29,6 +29,19 @@ pub spec fn are_in_order(overlaps: [Overlap]) -> Bool {
   }
 }
 
+pub spec fn Group.costs_fit(self) -> Bool {
+  @pieces.size <= max_size
+    and (every piece in @pieces { piece.cost >= 0 })
+    and @pieces.sum(piece => piece.cost) <= Int.max_value()
+    and every overlap in @overlaps { @can_save(overlap) }
+}
+
+pub spec fn Group.can_save(self, overlap: Overlap) -> Bool {
+  every p, piece in @pieces {
+    if overlap.enders.has(p) or overlap.starters.has(p) { overlap.cost <= piece.cost }
+  }
+}
+
 pub spec fn Group.has_pieces(self, homes: [Home]) -> Bool {
   every b, piece in @pieces {
     is_piece(homes, piece.input) and every a in 0..b { @pieces[a].input != piece.input }
@@ -210,6 +223,14 @@ spec fn has_just_values(overlaps: [Overlap], by_node: Map<Int, Overlap>) -> Bool
 proof fn a_node_is_real(trie: Trie, inputs: [Int], group: Group, node: Int, overlap: Overlap) {
   require group.has_inputs(inputs), is_at_node(trie, inputs, node, overlap)
   claim group.is_real(trie.problem, overlap)
+  claim every p, piece in group.pieces {
+    if overlap.enders.has(p) or overlap.starters.has(p) {
+      overlap.cost <= price_of(trie.problem, trie.problem.input(piece.input))
+    }
+  } by {
+    trie.problem.parts_cost_less(piece.input, overlap.size)
+    trie.problem.parts_cost_less(piece.input, trie.problem.input(piece.input).size - overlap.size)
+  }
 
   prove every a in overlap.enders {
     word = group.word(trie.problem, a)
@@ -241,6 +262,23 @@ proof fn an_overlap_is_listed(
   }
 }
 
+proof fn pieces_cost_less(problem: Problem, pieces: [Piece], end: Int) {
+  require 0 <= end <= problem.inputs.size,
+    every p, piece in pieces {
+      0 <= piece.input < end
+        and piece.cost == price_of(problem, problem.input(piece.input))
+        and every earlier in 0..p { pieces[earlier].input < piece.input }
+    }
+
+  claim pieces.size <= end
+    and pieces.sum(piece => piece.cost)
+      <= problem.inputs[..end].sum(input => price_of(problem, input))
+
+  if pieces.last() is some(last) {
+    pieces_cost_less(problem, pieces[..pieces.size - 1], last.input)
+  }
+}
+
 proof fn nodes_give_all_overlaps(
   trie: Trie,
   inputs: [Int],
@@ -254,9 +292,17 @@ proof fn nodes_give_all_overlaps(
     piece.cost == price_of(trie.problem, trie.problem.input(piece.input))
   }
 
+  require are_rising(inputs), every input in inputs { 0 <= input < trie.ends.size }
   claim group.is_for(trie.problem)
 
-  prove every node, overlap in by_node { group.is_real(trie.problem, overlap) } by {
+  prove group.pieces.sum(piece => piece.cost) <= trie.problem.total() by {
+    pieces_cost_less(trie.problem, group.pieces, trie.ends.size)
+  }
+
+  pieces_cost_less(trie.problem, group.pieces, trie.ends.size)
+  prove every node, overlap in by_node {
+    group.is_real(trie.problem, overlap) and group.can_save(overlap)
+  } by {
     a_node_is_real(trie, inputs, group, node, overlap)
   }
 

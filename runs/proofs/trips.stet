@@ -68,11 +68,14 @@ pub spec fn no_trip_is_below(group: Group, bound: Int) -> Bool {
 
 // What the bounds need of a group that doesn't depend on its symbols.
 pub spec fn is_tidy(group: Group) -> Bool {
-  group.pieces.size > 0 and are_in_order(group.overlaps) and every overlap in group.overlaps {
-    overlap.cost >= 0
-      and (every a in overlap.enders { 0 <= a < group.pieces.size })
-      and every b in overlap.starters { 0 <= b < group.pieces.size }
-  }
+  group.pieces.size > 0
+    and group.costs_fit()
+    and are_in_order(group.overlaps)
+    and every overlap in group.overlaps {
+      overlap.cost >= 0
+        and (every a in overlap.enders { 0 <= a < group.pieces.size })
+        and every b in overlap.starters { 0 <= b < group.pieces.size }
+    }
 }
 
 pub proof fn a_group_is_tidy(problem: Problem, group: Group) {
