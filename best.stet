@@ -6,6 +6,8 @@ pub type Best<Answer: Owned> {
   pub readonly lower_bound: Int,
 } where lower_bound <= cost
 
+// Panics if an answer costs less than the bound. The bounds are proved, so that would mean that a
+// search had miscounted its answer's cost, or had lost part of the answer.
 pub fn Best.new(take answer: Answer, cost: Int, lower_bound: Int) -> Best<Answer> {
   Best { answer, cost, lower_bound }
 }

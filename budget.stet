@@ -7,7 +7,7 @@ pub unique type Budget { pub readonly left: Size }
 // The price of some work, which may be far more than any budget.
 pub type Steps = i128 where it >= 0
 
-const unaffordable = 1 << 57
+pub const unaffordable = 1 << 57
 
 // The price of doing something `count` times. It stops growing once no budget could pay it, so that
 // such prices can be added up.

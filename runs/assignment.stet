@@ -19,7 +19,12 @@ pub type Assignment {
 }
 
 // Sums and differences of fares, with room to add a few and stay below `unreached`.
-type Distance = i128 where -(1 << 125) <= it <= 1 << 125
+type Distance = i128 where -(1 << 120) <= it <= 1 << 120
+
+// That's 2^57 times the largest fare, but it isn't proved that no search gets there.
+fn to_distance(sum: i128) -> Distance {
+  Distance.of(sum) else panic("distances stay near the fares")
+}
 
 data Limits {
   // Whether the leg into each stop has to stay.
@@ -85,15 +90,18 @@ pub fn Assignment.new(fares: Fares, edit budget: Budget) -> Assignment fails Out
     invariant assignment.is_content(fares) and assignment.limits == no_limits
     invariant every from in 0..fares.stops { assignment.has_placed(from) == (from < stop) }
 
-    if not assignment.place(fares, stop, edit budget) { panic("any two stops can swap places") }
+    prove assignment.admits(trips.plain_trip(fares.stops).next)
+    if not assignment.place(fares, stop, edit budget) { never }
   }
 
   assignment
 }
 
+pub fn Assignment.ban_count(self) -> Size { @limits.banned.size }
+
 // Keeps the leg that leaves this stop from now on.
 pub fn Assignment.pin(edit self, fares: ProofOnly<Fares>, from: Int) {
-  proved require @is_cheapest(fares)
+  proved require @is_cheapest(fares) and 0 <= from < fares.stops
   claim @is_cheapest(fares) and @next == old @next
   claim every trip: Trip {
     if (old self).admits(trip.next) and trip.next.get(from) == @next[from] { @admits(trip.next) }
@@ -107,6 +115,7 @@ pub spec fn Assignment.is_pinned_at(self, from: Int) -> Bool {
 }
 
 pub fn Assignment.may_change(self, from: Int) -> Bool {
+  proved require @next.get(from) is some(to) and 0 <= to < @limits.is_pinned.size
   claim result == not @is_pinned_at(from)
 
   not @limits.is_pinned[@next[from]]
@@ -115,7 +124,7 @@ pub fn Assignment.may_change(self, from: Int) -> Bool {
 // The cheapest assignment without the leg that leaves this stop, or none if it can't be avoided.
 pub fn Assignment.without(self, fares: Fares, from: Int, edit budget: Budget) -> Assignment?
     fails OutOfBudget {
-  proved require @is_cheapest(fares) and not @is_pinned_at(from)
+  proved require @is_cheapest(fares) and 0 <= from < fares.stops and not @is_pinned_at(from)
   claim budget.left <= old budget.left
   claim if succeeds and result is some(other) { other.is_cheapest(fares) }
   claim every trip: Trip {
@@ -171,7 +180,7 @@ fn Assignment.place(edit self, fares: Fares, start: Int, edit budget: Budget) ->
     closed.push(reach)
     from = @previous[reach.to] else break
     prove @is_content_at(fares, reach.to)
-    base = reach.distance - (i128(fares.cost(from, reach.to)) - @discounts[reach.to])
+    base = to_distance(reach.distance - (i128(fares.cost(from, reach.to)) - @discounts[reach.to]))
     proof @displacing_goes_on(fares, sources, open, closed, Source { stop: from, base })
     spec sources = sources + [Source { stop: from, base }]
   }
@@ -194,6 +203,7 @@ fn Assignment.place(edit self, fares: Fares, start: Int, edit budget: Budget) ->
 
 // The cheapest chain so far that ends with a leg into `to`.
 data Reach { from: Int, to: Int, distance: i128 }
+  where distance == unreached or -(1 << 122) <= distance <= 1 << 122
 
 const unreached = i128.max_value()
 
@@ -217,6 +227,7 @@ fn Limits.unpinned(self, start: Int) -> List<Reach> {
 fn Assignment.relax(self, fares: Fares, from: Int, base: Distance, edit open: [Reach]) -> Int? {
   spec source = Source { stop: from, base }
 
+  proved require @has_size(fares.stops)
   proved require 0 <= from < fares.stops and every reach in open { 0 <= reach.to < fares.stops }
   claim every at, reach in open { @is_relaxed(fares, source, (old open)[at], reach) }
   claim if result is some(at) {
@@ -256,6 +267,10 @@ fn Assignment.relax(self, fares: Fares, from: Int, base: Distance, edit open: [R
 
 // Makes each leg of the cheapest chain as cheap as any other that leaves the same stop.
 fn lower(edit discounts: [Distance], closed: [Reach]) {
+  proved require closed.size > 0 and every reach in closed {
+    0 <= reach.to < discounts.size and reach.distance < unreached
+  }
+
   proved require every j, reach in closed {
     every i in 0..j { closed[i].to != reach.to }
   }
@@ -266,7 +281,7 @@ fn lower(edit discounts: [Distance], closed: [Reach]) {
   for j, reach in closed {
     invariant are_lowered(old discounts, discounts, closed, j, end.distance)
 
-    discounts[reach.to] -= end.distance - reach.distance
+    discounts[reach.to] = to_distance(discounts[reach.to] - (end.distance - reach.distance))
   }
 }
 

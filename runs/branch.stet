@@ -2,9 +2,9 @@
 // cheapest assignment, and while that has several cycles, tries each way to break one of them.
 
 import ../best { Best }
-import ../budget { Budget, times }
+import ../budget { Budget }
 import ./assignment { Assignment, OutOfBudget }
-import ./overlaps { Group }
+import ./overlaps { Group, is_order }
 import ./proofs/trips { Trip, is_tidy, no_trip_is_below, paid }
 import ./tour { Fares, are_cycles, cycles_of, order_of }
 
@@ -13,7 +13,8 @@ part proofs/branch
 // Improves an order of the group's pieces, and its lower bound.
 pub fn search(group: Group, edit best: Best<List<Int>>, edit budget: Budget) {
   proved require is_tidy(group) and no_trip_is_below(group, best.lower_bound)
-  claim no_trip_is_below(group, best.lower_bound)
+  claim no_trip_is_below(group, best.lower_bound) and only_improves(group, old best, best)
+  claim never panics except [Best.new, assignment.to_distance]
 
   if best.is_settled() or not budget.spend(tour.steps_to_make_fares(group)) { return }
 
@@ -21,9 +22,11 @@ pub fn search(group: Group, edit best: Best<List<Int>>, edit budget: Budget) {
   explore(Fares(group), edit best, edit budget) catch OutOfBudget(_) {}
 }
 
-data Node { bound: Int, depth: Int, choice: Assignment }
+data Node { bound: Int, choice: Assignment }
 
-fn comes_first(a: Node, b: Node) -> Bool { (a.bound, b.depth) < (b.bound, a.depth) }
+fn comes_first(a: Node, b: Node) -> Bool {
+  (a.bound, b.choice.ban_count()) < (b.bound, a.choice.ban_count())
+}
 
 // What it costs to copy and store a node, for each of its stops.
 const steps_per_stop = 100
@@ -31,16 +34,14 @@ const steps_per_stop = 100
 fn explore(fares: Fares, edit best: Best<List<Int>>, edit budget: Budget) fails OutOfBudget {
   proved require no_trip_is_below(fares.group, best.lower_bound)
   claim no_trip_is_below(fares.group, best.lower_bound)
+    and only_improves(fares.group, old best, best)
 
   cheapest = Assignment(fares, edit budget)
   var open = Heap<Node>()
-  add(proof_only(fares), edit open, Node {
-    bound: fares.total(cheapest.next),
-    depth: 0,
-    choice: cheapest,
-  })
+  add(proof_only(fares), edit open, Node { bound: fares.total(cheapest.next), choice: cheapest })
 
   while take_first(proof_only(fares), edit open) is some(node) {
+    invariant only_improves(fares.group, old best, best)
     decreases budget.left + open.size
     invariant is_in_order(fares, open.items()) and no_trip_is_below(fares.group, best.lower_bound)
     invariant every trip: Trip { is_covered(fares, open.items(), best.cost, trip) }
@@ -48,13 +49,12 @@ fn explore(fares: Fares, edit best: Best<List<Int>>, edit budget: Budget) fails 
     proof first_is_a_bound(fares, open.items(), node)
     best.rule_out_below(node.bound)
     cycles = cycles_of(node.choice.next)
-    steps_to_patch = cycles.sum(cycle => times(2 * cycle.size, fares.stops - cycle.size))
-    if not budget.spend(steps_to_patch) { fail OutOfBudget {} }
+    if not budget.spend(tour.steps_to_patch(cycles, fares.stops)) { fail OutOfBudget {} }
     patched = fares.patched(node.choice.next, cycles)
     best.offer(order_of(patched), fares.total(patched))
     if best.is_settled() { return }
 
-    easiest = easiest_to_break(cycles, node.choice)
+    easiest = easiest_to_break(proof_only(fares), cycles, node.choice)
     proof trips_break_the_cycle(fares, node.choice, cycles, easiest)
     branch(fares, node, cycles[easiest], best.cost, edit open, edit budget)
   }
@@ -63,11 +63,12 @@ fn explore(fares: Fares, edit best: Best<List<Int>>, edit budget: Budget) fails 
 }
 
 // The index of the cycle with the fewest legs that may change.
-fn easiest_to_break(cycles: [List<Int>], choice: Assignment) -> Int {
+fn easiest_to_break(fares: ProofOnly<Fares>, cycles: [List<Int>], choice: Assignment) -> Int {
+  proved require choice.is_cheapest(fares) and are_cycles(cycles, choice.next) and cycles.size > 0
   claim 0 <= result < cycles.size
 
   changeable = cycles.map(cycle => cycle.count(stop => choice.may_change(stop)))
-  changeable.find_min_by(count => count) else panic("an assignment has a cycle")
+  changeable.find_min_by(count => count) else never
 }
 
 // A round trip lacks some leg of each cycle. There's a branch for which leg is the first that it
@@ -83,6 +84,7 @@ fn branch(
   spec parent = node.choice
 
   proved require is_in_order(fares, open.items()) and parent.is_cheapest(fares)
+  proved require every stop in cycle { 0 <= stop < fares.stops }
   claim if succeeds { is_in_order(fares, open.items()) }
   claim if succeeds { budget.left + open.size <= old budget.left + old open.size }
   claim if succeeds {
@@ -116,7 +118,7 @@ fn branch(
       bound = fares.total(other.next)
       proof a_choice_is_a_bound(fares, other)
       if bound < best_cost {
-        add(proof_only(fares), edit open, Node { bound, depth: node.depth + 1, choice: other })
+        add(proof_only(fares), edit open, Node { bound, choice: other })
       }
     }
 

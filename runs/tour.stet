@@ -2,7 +2,7 @@
 // two ends of the master, so that an order of the pieces is a round trip.
 
 import ../budget { Steps, times }
-import ./overlaps { Group, Overlap }
+import ./overlaps { Group, Overlap, is_order }
 import ./proofs/trips { fare, first_link, is_closed, is_one_to_one, is_tidy, paid, stop_cost }
 
 part proofs/tour
@@ -69,31 +69,39 @@ pub fn steps_to_make_fares(group: Group) -> Steps {
 
 // What the piece `to` adds to a master that ends with the piece `from`.
 pub fn Fares.cost(self, from: Int, to: Int) -> Int {
-  claim if 0 <= from < @stops and 0 <= to < @stops { result == @at(from, to) } by {
+  proved require 0 <= from < @stops and 0 <= to < @stops
+  claim never panics
+  claim result == @at(from, to) by {
     unfold are_fares(@group, @costs)
     unfold cell(@stops, from, to)
     unfold @at(from, to)
   }
 
+  prove from * @stops + to < @stops * @stops
   @costs[from * @stops + to]
 }
 
 pub spec fn Fares.at(self, from: Int, to: Int) -> Int {
   opaque
 
+  claim 0 <= result <= stop_cost(@group, to)
+
+  trips.a_fare_fits(@group, from, to)
   fare(@group, from, to)
 }
 
 // In the rest of this file, `next` gives each stop a different stop to go to.
 
 pub fn Fares.total(self, next: [Int]) -> Int {
-  claim if next.size == @stops and is_one_to_one(next) { result == paid(@group, next, @stops) }
+  proved require next.size == @stops and is_one_to_one(next)
+  claim result == paid(@group, next, @stops)
 
   var total = 0
   for from, to in next {
-    invariant if next.size == @stops and is_one_to_one(next) { total == paid(@group, next, from) }
+    invariant total == paid(@group, next, from)
 
     proof unfold @at(from, to)
+    proof trips.a_total_fits(@group, next, from + 1)
     total += @cost(from, to)
   }
 
@@ -102,7 +110,7 @@ pub fn Fares.total(self, next: [Int]) -> Int {
 
 pub spec fn are_cycles(cycles: [List<Int>], next: [Int]) -> Bool {
   every c, cycle in cycles {
-    is_closed(cycle, next) and every earlier in 0..c {
+    is_closed(cycle, next) and cycle.size <= next.size and every earlier in 0..c {
       every stop in cycle { not cycles[earlier].has(stop) }
     }
   }
@@ -120,6 +128,7 @@ pub fn cycles_of(next: [Int]) -> List<List<Int>> {
     if is_seen[first] { continue }
     var cycle = List<Int>(), stop = first
     while not is_seen[stop] {
+      invariant cycle.size + is_seen.count(seen => not seen) <= next.size
       decreases is_seen.count(seen => not seen)
       invariant are_seen(cycles, is_seen) and is_on_the_way(next, is_seen, cycle, first, stop)
       invariant every earlier in cycles {
@@ -137,15 +146,34 @@ pub fn cycles_of(next: [Int]) -> List<List<Int>> {
   cycles
 }
 
+pub fn steps_to_patch(cycles: [List<Int>], stops: Size) -> Steps {
+  proved require every cycle in cycles { cycle.size <= stops }
+  claim never panics
+
+  var steps: Steps = 0
+  for c, cycle in cycles {
+    invariant steps <= c * budget.unaffordable
+
+    steps += times(2 * cycle.size, stops - cycle.size)
+  }
+
+  steps
+}
+
 // Makes one round trip by Karp's patching. Each cycle is spliced into the larger ones, where
 // swapping the successors of two stops costs the least.
 pub fn Fares.patched(self, take next: List<Int>, cycles: [List<Int>]) -> List<Int> {
-  claim if is_one_to_one(next) { is_one_to_one(result) and result.size == next.size }
+  proved require next.size == @stops and is_one_to_one(next) and are_cycles(cycles, next)
+  claim result.size == @stops and is_one_to_one(result)
   claim if cycles.size <= 1 { result == next }
 
   if cycles.size <= 1 { return next }
   var joined = List<Int>()
   for cycle in cycles.sorted_by(cycle => -cycle.size) {
+    invariant next.size == @stops
+      and is_one_to_one(next)
+      and every stop in joined { 0 <= stop < @stops }
+
     var splice: (Int, Int)? = none, least = 0
     for a in cycle {
       for b in joined {
@@ -164,11 +192,13 @@ pub fn Fares.patched(self, take next: List<Int>, cycles: [List<Int>]) -> List<In
 // The pieces in the order that a round trip visits them.
 pub fn order_of(next: [Int]) -> List<Int> {
   proved require is_one_to_one(next) and next.size > 0
+  claim is_order(result, next.size - 1)
 
   ends = next.size - 1
   var order = List<Int>(), stop = next[ends]
   spec var is_seen = next.map(_ => false).with_item_at(ends, true)
   while stop != ends {
+    invariant is_order(order, ends) and every passed in order { is_seen.get(passed) == true }
     invariant is_seen.size == next.size
       and 0 <= stop <= ends
       and (stop == ends or not is_seen[stop])

@@ -247,6 +247,7 @@ spec fn Assignment.is_searching(
     @has_size(fares.stops)
       and are_different(@limits.is_pinned, open)
       and are_different(@limits.is_pinned, closed)
+      and every reach in closed { reach.distance < unreached }
   }
 
   @is_content(fares)

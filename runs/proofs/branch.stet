@@ -89,3 +89,9 @@ proof fn trips_break_the_cycle(fares: Fares, choice: Assignment, cycles: [List<I
     }
   }
 }
+
+pub spec fn only_improves(group: Group, before: Best<List<Int>>, after: Best<List<Int>>) -> Bool {
+  before.lower_bound <= after.lower_bound
+    and after.cost <= before.cost
+    and (after.answer == before.answer or is_order(after.answer, group.pieces.size))
+}

@@ -32,7 +32,7 @@ spec fn has_overlaps_from(group: Group, costs: [Int], k: Int) -> Bool {
 spec fn are_fares(group: Group, costs: [Int]) -> Bool {
   opaque
 
-  has_overlaps_from(group, costs, 0)
+  is_tidy(group) and has_overlaps_from(group, costs, 0)
 }
 
 // The overlap has been written for its first `e` enders, and for `s` starters of the next one.

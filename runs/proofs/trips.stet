@@ -164,3 +164,41 @@ pub proof fn a_trip_has_one_cycle(trip: Trip, stops: [Int], stop: Int) {
     a_trip_has_one_cycle(trip, stops, from)
   }
 }
+
+// The trip that takes the stops in order.
+pub spec fn plain_trip(stops: Int) -> Trip {
+  opaque
+
+  claim if stops >= 2 { result.is_round(stops) }
+
+  next = range_list(1, stops) + [0]
+  Trip { next, ranks: next, top_rank: stops }
+}
+
+pub proof fn a_fare_fits(group: Group, a: Int, b: Int) {
+  require is_tidy(group)
+  claim 0 <= fare(group, a, b) <= stop_cost(group, b)
+}
+
+proof fn totals_only_grow(group: Group, next: [Int], count: Int, more: Int) {
+  require is_tidy(group), 0 <= count <= more <= next.size
+  claim paid(group, next, count) <= paid(group, next, more)
+    and saved(group, next, count) <= saved(group, next, more)
+
+  if count < more {
+    totals_only_grow(group, next, count, more - 1)
+    a_fare_fits(group, more - 1, next[more - 1])
+  }
+}
+
+pub proof fn a_total_fits(group: Group, next: [Int], count: Int) {
+  require is_tidy(group),
+    is_one_to_one(next),
+    0 <= count <= next.size,
+    next.size == group.pieces.size + 1
+  claim 0 <= paid(group, next, count) <= Int.max_value()
+
+  totals_only_grow(group, next, 0, count)
+  totals_only_grow(group, next, count, next.size)
+  a_trip_pays_for_each_piece(group, next)
+}
