@@ -14,6 +14,7 @@ part proofs/branch
 pub fn search(group: Group, edit best: Best<List<Int>>, edit budget: Budget) {
   proved require is_tidy(group) and no_trip_is_below(group, best.lower_bound)
   claim no_trip_is_below(group, best.lower_bound) and only_improves(group, old best, best)
+  claim budget.left <= old budget.left
   claim never panics except [Best.new, assignment.to_distance]
 
   if best.is_settled() or not budget.spend(tour.steps_to_make_fares(group)) { return }
@@ -35,6 +36,7 @@ fn explore(fares: Fares, edit best: Best<List<Int>>, edit budget: Budget) fails 
   proved require no_trip_is_below(fares.group, best.lower_bound)
   claim no_trip_is_below(fares.group, best.lower_bound)
     and only_improves(fares.group, old best, best)
+  claim budget.left <= old budget.left
 
   cheapest = Assignment(fares, edit budget)
   var open = Heap<Node>()

@@ -11,7 +11,7 @@ import ./trie { Trie, root }
 part proofs/groups, proofs/overlaps
 
 // An input lies `offset` symbols into the input `host`. A piece is its own host.
-pub data Home { host: Int, offset: Int }
+pub data Home { host: Int, offset: u32 }
 
 pub spec fn is_piece(homes: [Home], input: Int) -> Bool {
   0 <= input < homes.size and homes[input].host == input
@@ -30,7 +30,7 @@ pub spec fn are_homes(problem: Problem, homes: [Home]) -> Bool {
 
 pub fn find_homes(trie: Trie) -> List<Home> {
   claim never panics
-  claim are_homes(trie.problem, result)
+  claim are_homes(trie.problem, result) and every home in result { 0 <= home.host < result.size }
 
   // Where each node's symbols have been seen, in the pieces so far.
   var sightings = List<Home?>.filled(trie.nodes.size, none)
@@ -89,6 +89,7 @@ fn look_inside(trie: Trie, host: Int, edit sightings: [Home?]) {
 
     var node = prefix
     while sightings[node] is none {
+      invariant ends_with(trie.word(prefix), trie.word(node))
       decreases sightings.count(sighting => sighting is none)
       invariant node >= 0
         and has_seen_suffixes(trie, sightings, node)
@@ -97,7 +98,8 @@ fn look_inside(trie: Trie, host: Int, edit sightings: [Home?]) {
         and every done in 0..turn { is_seen(sightings, prefixes[done]) }
       invariant node == prefix or is_seen(sightings, prefix)
 
-      sightings[node] = Home { host, offset: trie.nodes[prefix].size - trie.nodes[node].size }
+      sightings[node] = Home { host, offset: u32(trie.nodes[prefix].size - trie.nodes[node].size) }
+      proof if node != root { trie.suffix_has_the_rest(trie.word(prefix), node) }
       node = trie.nodes[node].suffix
     }
   }
@@ -314,13 +316,24 @@ pub spec fn is_order(pieces: [Int], count: Int) -> Bool {
   }
 }
 
+pub spec fn Group.can_share(self, piece: Int, size: Int) -> Bool {
+  size == 0 or any overlap in @overlaps { overlap.size == size and overlap.enders.has(piece) }
+}
+
 // For each piece, how many symbols it shares with the one after it in `order`.
 pub fn Group.shared_sizes(self, order: [Int]) -> List<Int> {
+  claim result.size == @pieces.size
+  claim every piece, size in result { @can_share(piece, size) }
+
   var next = List<Int?>.filled(@pieces.size, none), sizes = List.filled(@pieces.size, 0)
   for turn in 1..order.size { next[order[turn - 1]] = order[turn] }
   for overlap in @overlaps {
+    invariant every piece, size in sizes { @can_share(piece, size) }
+
     starters = Set.of(overlap.starters)
     for ender in overlap.enders {
+      invariant every piece, size in sizes { @can_share(piece, size) }
+
       if next[ender] is some(piece) and starters.has(piece) {
         sizes[ender] = max(sizes[ender], overlap.size)
       }
