@@ -27,6 +27,7 @@ pub fn solve(whole: Problem, take budget: Budget) -> Best<List<Symbol>> {
   proof counting.is_at_most_the_least(problem, optimum.start_of(problem))
   var steps = first_round_steps
   while not best.is_settled() and steps <= budget.left / round_growth {
+    invariant problem.inputs.size > 0 or best.is_settled()
     invariant best.lower_bound <= least_total(problem)
 
     search_round(problem, edit best, budget.split_off(steps))
@@ -42,6 +43,7 @@ pub fn solve(whole: Problem, take budget: Budget) -> Best<List<Symbol>> {
 // The beam and rerouting look for a cheaper master, and then the best-first search uses its cost to
 // rule states out. Each takes a part of what the ones before it have left.
 fn search_round(problem: Problem, edit best: Best<List<Symbol>>, take budget: Budget) {
+  proved require problem.inputs.size > 0
   claim best.lower_bound <= max(old best.lower_bound, least_total(problem))
 
   space = Space(problem, tables.build(problem, budget.left / 4, edit budget))

@@ -38,6 +38,8 @@ pub fn Table.cost_left(self, done: [u32]) -> Int {
 // for, or one table for all of them if that's affordable. An input always gets at least a table of
 // its own, which is no larger than the input.
 pub fn build(problem: Problem, steps: Size, edit budget: Budget) -> List<Table> {
+  proved require problem.inputs.size > 0 and steps <= budget.left
+  claim never panics
   claim every built in result { built.is_bound_for(problem) }
 
   count = problem.inputs.size
@@ -48,20 +50,29 @@ pub fn build(problem: Problem, steps: Size, edit budget: Budget) -> List<Table> 
     List.filled_by(count, first => group_from(problem, first, steps / count))
   }
 
-  if not budget.spend(groups.sum(group => group.steps)) { panic("the budget has that many steps") }
+  prove groups.sum(group => group.steps) <= steps
+  if not budget.spend(groups.sum(group => group.steps)) { never }
   groups.map(group => Table(problem, group.members))
 }
 
 data Group { members: List<Int>, steps: Int }
 
-fn group_from(problem: Problem, first: Int, max_steps: Int) -> Group {
+fn group_from(problem: Problem, first: Size, max_steps: Size) -> Group {
+  proved require first < problem.inputs.size
+  claim can_be_tabled(problem, result.members) and 0 <= result.steps <= max_steps
+  claim never panics
+
   count = problem.inputs.size
   var group = Group { members: [first], steps: 0 }, cells = problem.inputs[first].size + 1
   for offset in 1..count {
+    invariant can_be_tabled(problem, group.members) and cells == cells_for(problem, group.members)
+    invariant 0 <= group.steps <= max_steps
+
     next = (first + offset) % count
     extent = problem.inputs[next].size + 1
     steps_per_cell = 3 * (offset + 1)
     if cells > max_steps / steps_per_cell / extent { break }
+    prove cells * extent <= max_steps / steps_per_cell
     cells *= extent
     group.members.push(next)
     group.steps = cells * steps_per_cell
@@ -75,13 +86,17 @@ const finished = -1
 
 // Fills the cells from the last, where every member has finished, back to the first.
 fn Table.new(problem: Problem, members: [Int]) -> Table {
+  proved require can_be_tabled(problem, members)
   claim result.is_bound_for(problem)
+  claim never panics
 
   var axes = List<Axis>(), cells = 1
   for member, input in members {
+    invariant cells == cells_for(problem, members[..member])
     invariant axes.size == member and are_laid_out(problem, axes, cells)
     invariant every m in 0..member { axes[m].input == members[m] }
 
+    proof more_members_need_more_cells(problem, members, member + 1)
     axes.push(Axis { input, stride: cells })
     cells *= problem.inputs[input].size + 1
   }
@@ -92,12 +107,13 @@ fn Table.new(problem: Problem, members: [Int]) -> Table {
   proof cell_is_inside(problem, axes, cells, done, axes.size)
   proof last_cell_is_filled(problem, axes, costs)
   for cell in reverse 0..cells - 1 {
+    invariant every cost in costs { cost >= 0 }
     invariant costs.size == cells and is_filled_from(problem, axes, costs, cell)
     invariant is_reading(problem, axes, done, next) and cell_of(axes, done, axes.size) == cell
 
     count_down(problem, axes, proof_only(cells), edit done, edit next)
     spec later = costs
-    costs[cell] = cheapest_move(problem, axes, next, costs, cell)
+    costs[cell] = cheapest_move(problem, axes, proof_only(done), next, costs, cell)
     proof one_more_is_filled(problem, axes, done, next, later, costs, cell)
   }
 
@@ -143,25 +159,42 @@ inline fn count_down(
 inline fn cheapest_move(
   problem: Problem,
   axes: [Axis],
+  done: ProofOnly<List<Int>>,
   next: [Int],
   costs: [Int],
   cell: Int,
 ) -> Int {
-  claim beats_every_move(problem, axes, next, costs, cell, result)
+  proved require are_laid_out(problem, axes, costs.size) and is_reading(problem, axes, done, next)
+  proved require cell == cell_of(axes, done, axes.size) and every cost in costs { cost >= 0 }
+  claim result >= 0 and beats_every_move(problem, axes, next, costs, cell, result)
+  claim never panics
 
+  proof cell_is_inside(problem, axes, costs.size, done, axes.size)
   var least = Int.max_value()
   for tried, symbol in next {
+    invariant least >= 0
     invariant every m in 0..tried { beats_move(problem, axes, next, costs, cell, least, next[m]) }
 
     if symbol == finished { continue }
     var target = cell
     for member, axis in axes {
-      invariant target == cell + jump(axes, next, symbol, member)
+      invariant target == cell + jump(axes, next, symbol, member) and 0 <= target < costs.size
 
+      proof a_jump_stays_inside(
+        problem,
+        axes,
+        costs.size,
+        done,
+        next,
+        symbol,
+        member + 1,
+        axes.size,
+      )
       target += axis.stride * Int(next[member] == symbol)
     }
 
-    least = min(least, problem.costs[symbol] + costs[target])
+    price = problem.costs[symbol]
+    least = price + min(least - price, costs[target])
   }
 
   least

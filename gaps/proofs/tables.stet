@@ -245,3 +245,47 @@ proof fn one_more_is_filled(
     }
   }
 }
+
+spec fn cells_for(problem: Problem, members: [Int]) -> Int {
+  claim result > 0
+
+  last = members.last() else return 1
+  cells_for(problem, members[..members.size - 1]) * (problem.input(last).size + 1)
+}
+
+spec fn can_be_tabled(problem: Problem, members: [Int]) -> Bool {
+  cells_for(problem, members) <= 1 << 56
+    and every input in members { 0 <= input < problem.inputs.size }
+}
+
+proof fn more_members_need_more_cells(problem: Problem, members: [Int], count: Int) {
+  require 0 <= count <= members.size
+  decreases members.size - count
+  claim cells_for(problem, members[..count]) <= cells_for(problem, members)
+
+  if count < members.size { more_members_need_more_cells(problem, members, count + 1) }
+}
+
+proof fn a_jump_stays_inside(
+  problem: Problem,
+  axes: [Axis],
+  cells: Int,
+  digits: [Int],
+  next: [Int],
+  symbol: Int,
+  moved: Int,
+  count: Int,
+) {
+  spec distance = jump(axes, next, symbol, min(moved, count))
+
+  require are_laid_out(problem, axes, cells),
+    is_reading(problem, axes, digits, next),
+    symbol != finished,
+    0 <= count <= axes.size
+
+  claim distance >= 0 and cell_of(axes, digits, count) + distance < stride_of(axes, cells, count)
+
+  if count > 0 {
+    a_jump_stays_inside(problem, axes, cells, digits, next, symbol, moved, count - 1)
+  }
+}
