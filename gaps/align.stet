@@ -4,6 +4,8 @@ import ../budget { Budget }
 import ../problem { Symbol }
 import ./trail { Mark, Trail }
 
+part proofs/align
+
 // A position of the master, and what it's worth to share it.
 pub data Offer { symbol: Symbol, worth: F64 }
 
@@ -15,6 +17,16 @@ data Chain { worth: F64 = 0.0, mark: Mark = none }
 
 const steps_per_match = 12
 
+pub spec fn are_matches(matches: [Match], input: [Symbol], offers: [Offer]) -> Bool {
+  every m, found in matches {
+    0 <= found.at < offers.size
+      and input.get(found.step) == offers[found.at].symbol
+      and every earlier in 0..m {
+        matches[earlier].step < found.step and matches[earlier].at < found.at
+      }
+  }
+}
+
 // Returns the matches in order, or none if the budget can't pay to look at every possible match.
 pub fn align(
   input: [Symbol],
@@ -22,19 +34,37 @@ pub fn align(
   symbol_count: Size,
   edit budget: Budget,
 ) -> List<Match>? {
-  var steps_with = List.filled(symbol_count, List<Int>())
-  for step, symbol in input { steps_with[symbol].push(step) }
+  require input.all(symbol => 0 <= symbol < symbol_count)
+  require offers.all(offer => 0 <= offer.symbol < symbol_count)
+  claim if result is some(matches) { are_matches(matches, input, offers) }
+  claim budget.left <= old budget.left
+  claim never panics
+
+  steps_with = steps_by_symbol(input, symbol_count)
   possible = offers.sum(offer => i128(steps_with[offer.symbol].size))
   if not budget.spend(steps_per_match * (i128(offers.size + input.size) + possible)) { return none }
 
   var chains = Chains { tree: List.filled(input.size + 1, Chain {}) }, trail = Trail<Match>()
   for at, offer in offers {
+    invariant are_chains(chains, trail, input, offers, Match { step: input.size, at })
+
     // Later steps go first, so that no chain uses a position twice.
-    for step in reverse steps_with[offer.symbol] {
+    steps = steps_with[offer.symbol]
+    for k, step in reverse steps {
+      invariant are_chains(chains, trail, input, offers, Match {
+        step: steps.get(k) else input.size,
+        at,
+      })
+
       before = chains.best_within(step)
       worth = before.worth + offer.worth
       if worth > chains.tree[step + 1].worth {
-        chains.add(step + 1, Chain { worth, mark: trail.extend(before.mark, Match { step, at }) })
+        found = Match { step, at }
+        prove are_matches(trail.list(before.mark) + [found], input, offers)
+        longer = Chain { worth, mark: trail.extend(before.mark, found) }
+        prove are_chains(chains, trail, input, offers, found)
+          and is_chain(longer, trail, input, offers, step + 1, found)
+        chains.add(step + 1, longer)
       }
     }
   }
@@ -42,10 +72,27 @@ pub fn align(
   trail.items(chains.best_within(input.size).mark)
 }
 
+fn steps_by_symbol(input: [Symbol], symbol_count: Size) -> List<List<Int>> {
+  proved require every symbol in input { 0 <= symbol < symbol_count }
+  claim result.size == symbol_count and are_steps_before(result, input, input.size)
+
+  var steps_with = List.filled(symbol_count, List<Int>())
+  for step, symbol in input {
+    invariant are_steps_before(steps_with, input, step)
+
+    steps_with[symbol].push(step)
+  }
+
+  steps_with
+}
+
 // The best chain within each number of the input's first steps, as a Fenwick tree.
 type Chains { tree: List<Chain> }
 
 fn Chains.best_within(self, steps: Int) -> Chain {
+  proved require steps < @tree.size
+  claim result.mark is none or any node in 0..=steps { @tree[node].mark == result.mark }
+
   var best = Chain {}, node = steps
   while node > 0 {
     decreases node
@@ -59,10 +106,14 @@ fn Chains.best_within(self, steps: Int) -> Chain {
 
 fn Chains.add(edit self, steps: Int, chain: Chain) {
   require steps > 0
+  claim @tree.size == old @tree.size
+  claim every node, held in @tree {
+    held.mark == (old @tree)[node].mark or (node >= steps and held.mark == chain.mark)
+  }
 
   var node = steps
   while node < @tree.size and chain.worth > @tree[node].worth {
-    invariant node > 0
+    invariant node >= steps
     decreases @tree.size - node
 
     @tree[node] = chain

@@ -9,13 +9,15 @@ import ./trail { Mark, Trail }
 
 // How wide a beam `steps` pays for, if it meets as many choices as there are along `draft`.
 pub fn width_for(space: Space, draft: [Symbol], steps: Size) -> Size {
+  claim never panics
+
   var state = space.start(), choices = 1
   for symbol in draft {
-    invariant state.is_sound(space.problem)
+    invariant state.is_sound(space.problem) and 1 <= choices <= max(1, steps)
 
     choices += space.moves(state).size
     if choices > steps / space.steps_per_move() { break }
-    state = space.after(state, symbol)
+    if space.is_move(state, symbol) { state = space.after(state, symbol) }
   }
 
   steps / space.steps_per_move() / choices
@@ -23,12 +25,15 @@ pub fn width_for(space: Space, draft: [Symbol], steps: Size) -> Size {
 
 data Candidate { state: State, previous: Mark, symbol: Symbol }
 
-spec fn are_sound(candidates: [Candidate], space: Space) -> Bool {
-  every candidate in candidates { candidate.state.is_sound(space.problem) }
+spec fn are_sound(candidates: [Candidate], space: Space, trail: Trail<Symbol>) -> Bool {
+  every candidate in candidates {
+    candidate.state.is_sound(space.problem) and trail.has(candidate.previous)
+  }
 }
 
 pub fn search(space: Space, width: Size, edit best: Best<List<Symbol>>, edit budget: Budget) {
-  claim best.lower_bound == old best.lower_bound
+  claim best.lower_bound == old best.lower_bound and budget.left <= old budget.left
+  claim never panics except [Best.new]
 
   if width == 0 or best.is_settled() { return }
 
@@ -39,19 +44,19 @@ pub fn search(space: Space, width: Size, edit best: Best<List<Symbol>>, edit bud
   var beam: List<(State, Mark)> = [(start, none)], trail = Trail<Symbol>()
   while not beam.is_empty() {
     decreases (budget.left, beam.size)
-    invariant every entry in beam { entry.0.is_sound(space.problem) }
+    invariant every entry in beam { entry.0.is_sound(space.problem) and trail.has(entry.1) }
 
     spec had_left = budget.left
     var candidates = List<Candidate>()
     for (state, mark) in beam {
       invariant budget.left + candidates.size <= had_left
-      invariant are_sound(candidates, space)
+      invariant are_sound(candidates, space, trail)
 
       moves = space.moves(state)
       if moves.is_empty() { best.offer(trail.items(mark), state.spent) }
       if not budget.spend(times(moves.size, space.steps_per_move())) { return }
       for symbol in moves {
-        invariant are_sound(candidates, space)
+        invariant are_sound(candidates, space, trail)
 
         next = space.after(state, symbol)
         if next.bound < best.cost {
@@ -64,8 +69,10 @@ pub fn search(space: Space, width: Size, edit best: Best<List<Symbol>>, edit bud
     candidates.sort_by(candidate => F64(candidate.state.spent) + scale * candidate.state.outlook)
     var seen = Set<List<u32>>()
     beam.clear()
+    spec sorted = candidates
     for candidate in take candidates {
-      invariant every entry in beam { entry.0.is_sound(space.problem) }
+      invariant are_sound(sorted, space, trail)
+      invariant every entry in beam { entry.0.is_sound(space.problem) and trail.has(entry.1) }
 
       if beam.size == width { break }
       if seen.has(candidate.state.done) { continue }

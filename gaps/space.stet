@@ -27,6 +27,12 @@ pub spec fn State.is_sound(self, problem: Problem) -> Bool {
   is_progress(problem, @done)
     and @count_bound == counting.cost_left(problem, @done)
     and @bound <= @spent + least_left(problem, @done)
+    and can_pay(problem, @done, @spent)
+}
+
+// No way to finish costs more than the inputs laid end to end, so no sum of costs overflows.
+spec fn can_pay(problem: Problem, done: [Int], spent: Int) -> Bool {
+  0 <= spent and spent + optimum.end_to_end(problem, done, done.size) <= problem.total()
 }
 
 pub type Space { pub readonly problem: read Problem, uses: List<List<Use>>, tables: List<Table> }
@@ -39,6 +45,7 @@ data Use { input: Int, steps: List<u32> }
 pub fn Space.new(problem: Problem, take tables: List<Table>) -> Space {
   proved require every built in tables { built.is_bound_for(problem) }
   claim result.problem == problem
+  claim never panics
 
   var uses = List.filled(problem.costs.size, List<Use>())
   for i, input in problem.inputs {
@@ -72,6 +79,7 @@ pub fn Space.start(self) -> State {
   claim result.is_sound(@problem) and result.done == start_of(@problem) and result.spent == 0
 
   prove start_of(@problem) == List.filled(@problem.inputs.size, u32(0))
+  proof optimum.all_is_left_at_first(@problem, @problem.inputs.size)
   @state(List.filled(@problem.inputs.size, u32(0)), 0, @problem.count_bound())
 }
 
@@ -93,6 +101,13 @@ pub fn Space.moves(self, state: State) -> List<Symbol> {
 
   prove is_finished(@problem, state.done) or awaited.has(optimum.best_move(@problem, state.done))
   awaited
+}
+
+pub fn Space.is_move(self, state: State, symbol: Symbol) -> Bool {
+  proved require is_progress(@problem, state.done)
+  claim result == is_awaited(@problem, state.done, symbol)
+
+  any i, input in @problem.inputs { input.get(state.done[i]) == symbol }
 }
 
 fn Space.awaited(self, state: State) -> List<Symbol> {
@@ -128,7 +143,8 @@ fn Space.can_go_first(self, state: State, symbol: Symbol) -> Bool {
 }
 
 pub fn Space.after(self, state: State, symbol: Symbol) -> State {
-  proved require state.is_sound(@problem)
+  proved require state.is_sound(@problem) and is_awaited(@problem, state.done, symbol)
+  claim never panics
   claim result.is_sound(@problem) and result.done == advanced(@problem, state.done, symbol)
   claim result.spent == state.spent + @problem.price(symbol)
 
@@ -160,6 +176,8 @@ pub fn Space.after(self, state: State, symbol: Symbol) -> State {
 
   proof others_stay(@problem, uses, state.done, symbol, uses.size, done.size)
   proof counting.cost_after_move(@problem, state.done, symbol)
+  proof optimum.a_move_pays_its_way(@problem, state.done, symbol, done.size)
+  proof counting.is_at_most_the_least(@problem, next)
   prove done == next
 
   cost = @problem.costs[symbol]
@@ -168,15 +186,17 @@ pub fn Space.after(self, state: State, symbol: Symbol) -> State {
 
 fn Space.state(self, take done: List<u32>, spent: Int, count_bound: Int) -> State {
   proved require is_progress(@problem, done) and count_bound == counting.cost_left(@problem, done)
+  proved require can_pay(@problem, done, spent)
   claim result.is_sound(@problem) and result.done == done and result.spent == spent
 
   var hardest = count_bound, powers = 0.0
   proof counting.is_at_most_the_least(@problem, done)
+  proof optimum.sharing_is_no_dearer(@problem, done)
   for group in @tables {
     invariant hardest <= least_left(@problem, done)
 
     proof tables.cost_is_a_bound(@problem, group, done)
-    left = group.cost_left(done)
+    left = group.cost_left(proof_only(@problem), done)
     hardest = max(hardest, left)
     powers += F64(left).powi(4)
   }

@@ -21,13 +21,15 @@ pub spec fn Table.is_bound_for(self, problem: Problem) -> Bool {
 }
 
 // `done` has the number of steps that each of the problem's inputs has taken.
-pub fn Table.cost_left(self, done: [u32]) -> Int {
+pub fn Table.cost_left(self, problem: ProofOnly<Problem>, done: [u32]) -> Int {
+  proved require @is_bound_for(problem) and is_progress(problem, done)
   claim result == @cost_at(done)
 
   var cell = 0
   for member, axis in @axes {
-    invariant cell == cell_of(@axes, digits_of(@axes, done), member)
+    invariant cell == cell_of(@axes, digits_of(@axes, done), member) and 0 <= cell < @costs.size
 
+    proof cell_is_inside(problem, @axes, @costs.size, digits_of(@axes, done), member + 1)
     cell += Int(done[axis.input]) * axis.stride
   }
 

@@ -5,8 +5,9 @@ test "a table has the least cost of what's left" (words: Words, prices: [Price; 
   costs = prices.map(price => Int(price))
   done = List.filled_by(inputs.size, i => u32(Int(cuts[i]) % (inputs[i].size + 1)))
   rests = List.filled_by(inputs.size, i => copy inputs[i][done[i]..])
-  whole = Table(Problem { inputs, costs }, List.filled_by(inputs.size, i => i))
-  expect whole.cost_left(done) == least_cost(rests, costs, :with_gaps)
+  problem = Problem { inputs, costs }
+  whole = Table(problem, List.filled_by(inputs.size, i => i))
+  expect whole.cost_left(proof_only(problem), done) == least_cost(rests, costs, :with_gaps)
 }
 
 fn members_within(steps: Size) -> List<List<Int>> {

@@ -12,21 +12,55 @@ data Link<T: Plain> { previous: Mark, item: T }
 
 pub fn Trail.new() -> Trail<T> { Trail { links: [] } }
 
-pub fn Trail.has(self, mark: Mark) -> Bool {
+pub spec fn Trail.has(self, mark: Mark) -> Bool {
   if mark is some(at) { 0 <= at < @links.size } else { true }
 }
 
+pub spec fn Trail.list(self, mark: Mark) -> List<T> { list_at(@links, mark else -1) }
+
+spec fn list_at<T: Plain>(links: [Link<T>], at: Int) -> List<T> {
+  decreases at + 1
+
+  if at < 0 or at >= links.size { return [] }
+  before = links[at].previous else -1
+  if -1 <= before < at { list_at(links, before) + [links[at].item] } else { [] }
+}
+
+proof fn old_lists_stay<T: Plain>(links: [Link<T>], more: [Link<T>], at: Int) {
+  require links.is_prefix_of(more), -1 <= at < links.size
+  decreases at + 1
+  claim identical(list_at(more, at), list_at(links, at))
+
+  if at >= 0 and links[at].previous is some(before) and 0 <= before < at {
+    old_lists_stay(links, more, before)
+  }
+}
+
 pub fn Trail.extend(edit self, previous: Mark, item: T) -> Mark {
-  require @has(previous)
+  proved require @has(previous)
+  claim @has(result) and identical(@list(result), (old self).list(previous) + [item])
+  claim every mark: Mark {
+    if (old self).has(mark) { @has(mark) and identical(@list(mark), (old self).list(mark)) }
+  }
 
   @links.push(Link { previous, item })
+  prove every at in -1..old @links.size {
+    identical(list_at(@links, at), list_at(old @links, at))
+  } by {
+    old_lists_stay(old @links, @links, at)
+  }
+
   @links.size - 1
 }
 
 pub fn Trail.items(self, end: Mark) -> List<T> {
+  proved require @has(end)
+  claim identical(result, @list(end))
+
   var items = List<T>(), mark = end
   while mark is some(at) {
-    decreases max(0, (mark else -1) + 1)
+    invariant @has(mark) and identical(@list(end), @list(mark) + items.reversed())
+    decreases (mark else -1) + 1
 
     items.push(@links[at].item)
     mark = @links[at].previous

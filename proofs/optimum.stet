@@ -1,7 +1,7 @@
 // What it costs to finish the inputs with gaps, at best, by trying every move. The bounds of the
 // searches are proved against this. In all of it, `done` is how many steps each input has taken.
 
-import ../problem { Problem, Symbol, finishes }
+import ../problem { Problem, Symbol, finishes, price_of }
 
 // Lets a claim range over every `done`, with no limit on its numbers.
 pub spec data Progress { done: List<Int> }
@@ -263,5 +263,47 @@ pub proof fn going_first_loses_nothing(problem: Problem, done: [Int], symbol: In
       advanced(problem, first, best),
     )
     no_move_is_better(problem, first, best)
+  }
+}
+
+// What's left of the first `count` inputs costs this much, laid end to end.
+pub spec fn end_to_end(problem: Problem, done: [Int], count: Int) -> Int {
+  claim result >= 0
+
+  if count <= 0 or count > done.size or not is_progress(problem, done) { return 0 }
+  end_to_end(problem, done, count - 1)
+    + price_of(problem, problem.inputs[count - 1][done[count - 1]..])
+}
+
+pub proof fn all_is_left_at_first(problem: Problem, count: Int) {
+  require 0 <= count <= problem.inputs.size
+  claim end_to_end(problem, start_of(problem), count)
+    == problem.inputs[..count].sum(input => price_of(problem, input))
+
+  if count > 0 { all_is_left_at_first(problem, count - 1) }
+}
+
+pub proof fn a_move_pays_its_way(problem: Problem, done: [Int], symbol: Int, count: Int) {
+  require is_progress(problem, done), 0 <= count <= done.size
+  claim end_to_end(problem, done, count)
+      - end_to_end(problem, advanced(problem, done, symbol), count)
+    >= if any i in 0..count { waits_for(problem, done, i, symbol) } {
+      problem.price(symbol)
+    } else {
+      0
+    }
+
+  if count > 0 { a_move_pays_its_way(problem, done, symbol, count - 1) }
+}
+
+pub proof fn sharing_is_no_dearer(problem: Problem, done: [Int]) {
+  require is_progress(problem, done)
+  decreases steps_left(problem, done)
+  claim least_left(problem, done) <= end_to_end(problem, done, done.size)
+
+  finishing_is_free(problem, done)
+  if not is_finished(problem, done) {
+    a_move_pays_its_way(problem, done, best_move(problem, done), done.size)
+    sharing_is_no_dearer(problem, advanced(problem, done, best_move(problem, done)))
   }
 }

@@ -56,11 +56,25 @@ spec fn is_in_order(problem: Problem, open: [Node]) -> Bool {
   is_heap(open, comes_first) and every node in open { node.state.is_sound(problem) }
 }
 
-spec fn has_one_more(problem: Problem, more: [Node], fewer: [Node], node: Node) -> Bool {
-  more.size == fewer.size + 1 and every wanted: Prospect {
-    has_stand_in(problem, more, wanted)
-      == (has_stand_in(problem, fewer, wanted) or node.prospect(problem).stands_in_for(wanted))
+spec fn has_mark(open: [Node], mark: Mark) -> Bool {
+  any node in open { node.mark == mark }
+}
+
+spec fn has_marks(trail: Trail<Symbol>, open: [Node]) -> Bool {
+  every mark: Mark {
+    if has_mark(open, mark) { trail.has(mark) }
   }
+}
+
+spec fn has_one_more(problem: Problem, more: [Node], fewer: [Node], node: Node) -> Bool {
+  more.size == fewer.size + 1
+    and (every mark: Mark {
+      has_mark(more, mark) == (has_mark(fewer, mark) or mark == node.mark)
+    })
+    and every wanted: Prospect {
+      has_stand_in(problem, more, wanted)
+        == (has_stand_in(problem, fewer, wanted) or node.prospect(problem).stands_in_for(wanted))
+    }
 }
 
 spec fn is_lowered(
