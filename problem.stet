@@ -183,7 +183,9 @@ pub fn Problem.count_bound(self) -> Int {
 }
 
 pub fn Problem.cost_of(self, symbols: [Symbol]) -> Int {
+  proved require @has_symbols(symbols) and price_of(self, symbols) <= Int.max_value()
   claim result == price_of(self, symbols)
+  claim never panics
 
   symbols.sum(symbol => @costs[symbol])
 }

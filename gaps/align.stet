@@ -34,8 +34,8 @@ pub fn align(
   symbol_count: Size,
   edit budget: Budget,
 ) -> List<Match>? {
-  require input.all(symbol => 0 <= symbol < symbol_count)
-  require offers.all(offer => 0 <= offer.symbol < symbol_count)
+  proved require every symbol in input { 0 <= symbol < symbol_count }
+  proved require every offer in offers { 0 <= offer.symbol < symbol_count }
   claim if result is some(matches) { are_matches(matches, input, offers) }
   claim budget.left <= old budget.left
   claim never panics

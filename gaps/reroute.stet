@@ -4,34 +4,42 @@
 import random { Rng }
 import ../best { Best }
 import ../budget { Budget, times }
-import ../layout
-import ../problem { Problem, Symbol }
-import ./align { Match, Offer }
+import ../layout { Layout, reads_back, reads_start_of, uses_every_position }
+import ../problem { Problem, Symbol, max_size, price_of }
+import ./align { Match, Offer, are_matches }
+
+part proofs/reroute
 
 pub fn search(problem: Problem, edit best: Best<List<Symbol>>, edit budget: Budget) {
-  claim best.lower_bound == old best.lower_bound
+  claim best.lower_bound == old best.lower_bound and budget.left <= old budget.left
+  claim never panics except [Best.new]
 
   if best.is_settled() or not budget.spend(times(problem.inputs.size, best.answer.size)) { return }
 
   steps_per_pass = 10 * problem.inputs.sum(input => input.size) + 50 * max(1, best.answer.size)
-  var line = Line(problem, best.answer)
+  var line = Line(proof_only(problem), layout.with_gaps(problem.inputs, best.answer))
   var rng = random.new(u64(budget.left))  // Each round of the search makes different choices.
   while not best.is_settled() and budget.spend(steps_per_pass) {
+    invariant line.serves(problem)
     decreases budget.left
 
     spec had_left = budget.left
     var done = 0
     while done < problem.inputs.size and line.reroute(problem, done, edit rng, edit budget) {
+      invariant line.serves(problem)
       invariant budget.left <= had_left
 
       done += 1
     }
 
     draft = line.order.map(id => line.stations[id].symbol)
+    proof a_line_costs_less(problem, line, draft)
     best.offer(draft, problem.cost_of(draft))
     if done < problem.inputs.size { return }
-    line.shuffle(edit rng)
-    line.renumber()
+    line.shuffle(proof_only(problem), edit rng)
+
+    // This forgets the stations that have left the master.
+    line = Line(proof_only(problem), line.layout(proof_only(problem)))
   }
 }
 
@@ -46,28 +54,112 @@ type Line {
 
 data Station { symbol: Symbol, users: Int }
 
-fn Line.new(problem: Problem, draft: [Symbol]) -> Line {
-  laid = layout.with_gaps(problem.inputs, draft)
+fn Line.new(problem: ProofOnly<Problem>, take laid: Layout<Symbol>) -> Line {
+  proved require reads_back(laid.symbols, laid.positions, problem.inputs)
+  proved require uses_every_position(laid.symbols.size, laid.positions)
+  claim result.serves(problem)
+  claim never panics
+
   var stations = laid.symbols.map(symbol => Station { symbol, users: 0 })
-  for route in laid.positions {
-    for id in route { stations[id].users += 1 }
+  order = List.filled_by(stations.size, id => id)
+  prove every route in laid.positions { follows(route, order) } by {
+    prove every id in route { order.get(id) == id }
+    rising_keys_follow(route, order, order, route.size)
+    unfold follows(route, order)
   }
 
-  Line { order: List.filled_by(stations.size, id => id), stations, routes: laid.positions }
+  for i, route in laid.positions {
+    invariant stations.size == order.size and are_counted(stations, laid.positions[..i])
+    invariant every id, station in stations { station.symbol == laid.symbols[id] }
+
+    recount(edit stations, route, 1)
+  }
+
+  Line { order, stations, routes: laid.positions }
+}
+
+fn Line.layout(self, problem: ProofOnly<Problem>) -> Layout<Symbol> {
+  proved require @serves(problem)
+  claim reads_back(result.symbols, result.positions, problem.inputs)
+  claim uses_every_position(result.symbols.size, result.positions)
+  claim never panics
+
+  places = @places()
+  symbols = @order.map(id => @stations[id].symbol)
+  positions = @routes.map(route => route.map(id => places[id]))
+  proof a_line_is_a_layout(problem, self, symbols, positions)
+  Layout { symbols, positions }
+}
+
+// Adds a user to each station of a route, or takes one away.
+fn recount(edit stations: [Station], route: [Int], change: i8) {
+  proved require is_order_of(route, stations)
+    and every station in stations { 0 <= station.users <= max_size }
+  claim is_recounted(old stations, stations, route, change)
+  claim never panics
+
+  for step, id in route {
+    invariant is_recounted(old stations, stations, route[..step], change)
+
+    stations[id].users += change
+  }
 }
 
 // Returns false, and changes nothing, if the budget can't pay for it.
 fn Line.reroute(edit self, problem: Problem, i: Int, edit rng: Rng, edit budget: Budget) -> Bool {
-  claim budget.left <= old budget.left
+  proved require @serves(problem) and 0 <= i < problem.inputs.size
+  claim @serves(problem) and budget.left <= old budget.left
+  claim never panics
 
-  for id in @routes[i] { @stations[id].users -= 1 }
-  offers = @order.map(id => @stations[id].offer(problem, edit rng))
+  spec others = @routes.with_item_at(i, [])
+  prove every id in @order { 0 <= @stations[id].symbol < problem.costs.size } by {
+    prove any route in @routes { route.has(id) }
+  }
+
+  recount(edit @stations, @routes[i], -1)
+  prove are_counted(@stations, others) and @has_routes(problem)
+  offers = @offers(problem, edit rng)
   found = align.align(problem.inputs[i], offers, problem.costs.size, edit budget)
-  if found is some(matches) { @routes[i] = @weave(problem.inputs[i], matches, edit rng) }
+  if found is some(matches) {
+    spec before = self
+    route = @weave(problem.inputs[i], proof_only(offers), matches, edit rng)
+    prove every other in @routes { follows(other, @order) } by {
+      following_is_shared(other, before.order, @order)
+    }
 
-  for id in @routes[i] { @stations[id].users += 1 }
-  @order.retain(id => @stations[id].users > 0)
+    prove every id in before.stations.size..@stations.size { users_of(others, id) == 0 }
+    @routes[i] = route
+  }
+
+  prove are_counted(@stations, others)
+    and @has_routes(problem)
+    and @routes == others.with_item_at(i, @routes[i])
+  recount(edit @stations, @routes[i], 1)
+  @drop_idle_stations(proof_only(problem))
   found is not none
+}
+
+fn Line.drop_idle_stations(edit self, problem: ProofOnly<Problem>) {
+  proved require @has_routes(problem) and are_counted(@stations, @routes)
+  claim @serves(problem)
+
+  @order.retain(id => @stations[id].users > 0)
+  prove follows(@order, old @order) by { unfold follows(@order, old @order) }
+  prove every route in @routes { follows(route, @order) } by {
+    prove every id in route { users_of(@routes, id) > 0 and @order.has(id) }
+    following_is_shared(route, @order, old @order)
+  }
+}
+
+fn Line.offers(self, problem: Problem, edit rng: Rng) -> List<Offer> {
+  proved require every id in @order {
+    0 <= id < @stations.size and 0 <= @stations[id].symbol < problem.costs.size
+  }
+
+  claim result.size == @order.size
+    and every at, id in @order { result[at].symbol == @stations[id].symbol }
+
+  @order.map(id => @stations[id].offer(problem, edit rng))
 }
 
 // A busier station is worth a little more, so that the quiet ones empty out, and chance lets the
@@ -80,72 +172,143 @@ fn Station.offer(self, problem: Problem, edit rng: Rng) -> Offer {
 
 // Returns the input's route. A step with no match gets a new station, at a random place between the
 // matches on either side of it.
-fn Line.weave(edit self, input: [Symbol], matches: [Match], edit rng: Rng) -> List<Int> {
-  var order = List<Int>(), route = List<Int>(), at = 0
-  end = Match { step: input.size, at: @order.size }
-  for next in matches + [end] {
-    while route.size < next.step {
-      decreases (next.step - route.size, max(0, next.at - at))
+fn Line.weave(
+  edit self,
+  input: [Symbol],
+  offers: ProofOnly<List<Offer>>,
+  matches: [Match],
+  edit rng: Rng,
+) -> List<Int> {
+  proved require is_order_of(@order, @stations) and are_matches(matches, input, offers)
+  proved require offers.size == @order.size
+    and every at, id in @order { offers[at].symbol == @stations[id].symbol }
+  claim only_adds(old @stations, @stations) and is_order_of(@order, @stations)
+  claim follows(old @order, @order) and @is_route(result, input)
+  claim never panics
 
-      (to_add, to_pass) = (next.step - route.size, next.at - at)
-      if rng.below(to_add + to_pass) < to_add {
-        @stations.push(Station { symbol: input[route.size], users: 0 })
-        route.push(@stations.size - 1)
-        order.push(@stations.size - 1)
+  var woven = Weaving {}
+  for m in 0..matches.size + 1 {
+    invariant woven.is_sound(old self, input, @stations)
+    invariant if m > matches.size {
+      woven.at == @order.size and woven.route.size == input.size
+    } else {
+      woven.at <= (matches.get(m)?.at else @order.size)
+        and woven.route.size <= (matches.get(m)?.step else input.size)
+    }
+
+    next = matches.get(m) else Match { step: input.size, at: @order.size }
+    while woven.route.size < next.step or woven.at < next.at {
+      invariant woven.is_sound(old self, input, @stations)
+        and woven.at <= next.at
+        and woven.route.size <= next.step
+      decreases next.step - woven.route.size + next.at - woven.at
+
+      (to_add, to_pass) = (next.step - woven.route.size, next.at - woven.at)
+      if to_add > 0 and rng.below(to_add + to_pass) < to_add {
+        id = @stations.size
+        proof following_goes_on(@order[..woven.at], woven.order, id)
+        proof following_goes_on(woven.route, woven.order, id)
+        @stations.push(Station { symbol: input[woven.route.size], users: 0 })
+        woven.order.push(id)
+        woven.route.push(id)
       } else {
-        order.push(@order[at])
-        at += 1
+        woven.pass(@order)
       }
     }
 
-    order.extend(@order[at..next.at])
-    if next != end {
-      route.push(@order[next.at])
-      order.push(@order[next.at])
+    if m < matches.size {
+      woven.pass(@order)
+      woven.route.push(@order[next.at])
     }
-
-    at = next.at + 1
   }
 
-  @order = order
-  route
+  @order = take woven.order
+  take woven.route
+}
+
+// A new order and a route through it, as far as position `at` of the old order.
+data Weaving { order: List<Int> = [], route: List<Int> = [], at: Size = 0 }
+
+// Takes over the next station of the old order.
+inline fn Weaving.pass(edit self, old_order: [Int]) {
+  spec id = old_order[old @at]
+
+  proved require @at < old_order.size and not @order.has(old_order[@at])
+  proved require follows(old_order[..@at], @order) and follows(@route, @order)
+  claim @at == old @at + 1 and @route == old @route and @order == old @order + [id]
+  claim follows(old_order[..@at], @order)
+    and follows(@route, @order)
+    and follows(@route + [id], @order)
+
+  proof following_goes_on(old_order[..@at], @order, id)
+  proof following_goes_on(@route, @order, id)
+  prove old_order[..@at + 1] == old_order[..@at] + [id]
+  @order.push(old_order[@at])
+  @at += 1
 }
 
 // Moves each station at random, so that those with no input in common can pass each other. None
 // goes more than halfway to its neighbor on any route, so every route stays in order.
-fn Line.shuffle(edit self, edit rng: Rng) {
-  places = @places()
+fn Line.shuffle(edit self, problem: ProofOnly<Problem>, edit rng: Rng) {
+  proved require @serves(problem)
+  claim @serves(problem)
+  claim never panics
 
-  // These are in half places.
+  (earliest, limit) = @leeway()
+  var moved = List.filled(@stations.size, 0)
+  for place, id in @order {
+    invariant every done in 0..place {
+      earliest[@order[done]] <= moved[@order[done]] < limit[@order[done]]
+    }
+
+    moved[id] = earliest[id] + rng.below(limit[id] - earliest[id])
+  }
+
+  @order.sort_by_int(id => moved[id])
+  prove every route in @routes { follows(route, @order) } by {
+    rising_keys_follow(route, @order, moved, route.size)
+    unfold follows(route, @order)
+  }
+}
+
+// How early each station may go, and what it has to stay before, in half places.
+fn Line.leeway(self) -> (List<Int>, List<Int>) {
+  proved require is_order_of(@order, @stations)
+    and every route in @routes { follows(route, @order) }
+  claim have_room(@order, result.0, result.1)
+  claim every route in @routes { are_kept_apart(route, route.size, result.0, result.1) }
+  claim never panics
+
+  places = @places()
   var earliest = List.filled(@stations.size, 0)
   var limit = List.filled(@stations.size, 2 * @order.size)
-  for route in @routes {
+  for i, route in @routes {
+    invariant have_room(@order, earliest, limit)
+    invariant every done in @routes[..i] { are_kept_apart(done, done.size, earliest, limit) }
+
     for step in 1..route.size {
+      invariant have_room(@order, earliest, limit) and are_kept_apart(route, step, earliest, limit)
+      invariant every done in @routes[..i] { are_kept_apart(done, done.size, earliest, limit) }
+
       (first, second) = (route[step - 1], route[step])
+      prove 0 <= place_in(@order, first) < place_in(@order, second) by {
+        unfold follows(route, @order)
+      }
+
       halfway = places[first] + places[second]
       limit[first] = min(limit[first], halfway)
       earliest[second] = max(earliest[second], halfway)
     }
   }
 
-  var moved = @order.map(id => (earliest[id] + rng.below(limit[id] - earliest[id]), id))
-  moved.sort_by_int(((place, _)) => place)
-  @order = moved.map(((_, id)) => id)
-}
-
-// Forgets the stations that have left the master.
-fn Line.renumber(edit self) {
-  places = @places()
-  for edit route in @routes {
-    for edit id in route { id = places[id] }
-  }
-
-  @stations = @order.map(id => @stations[id])
-  @order = List.filled_by(@stations.size, id => id)
+  (earliest, limit)
 }
 
 // Where each station is in `order`, by its id.
 fn Line.places(self) -> List<Int> {
+  proved require is_order_of(@order, @stations)
+  claim result.size == @stations.size and every id in @order { result[id] == place_in(@order, id) }
+
   var places = List.filled(@stations.size, 0)
   for place, id in @order { places[id] = place }
   places
