@@ -43,11 +43,14 @@ pub spec fn has_no_gaps(positions: [List<Int>]) -> Bool {
 // Any master that someone could propose, with the cost of each position. Only claims use this.
 pub data Rival<T: Owned> { symbols: List<T>, positions: List<List<Int>>, costs: List<Int> }
 
-// It may have idle positions, even with symbols that no input has, if none costs less than nothing.
+// It may have idle positions too, at any cost that isn't negative.
 pub spec fn Rival.serves<T: Equal + Owned>(self, inputs: [List<T>], cost_of: fn(T) -> Int) -> Bool {
   reads_back(@symbols, @positions, inputs)
     and @costs.size == @symbols.size
-    and every at, cost in @costs { cost == cost_of(@symbols[at]) and cost >= 0 }
+    and (every cost in @costs { cost >= 0 })
+    and every i, input in inputs {
+      every step, symbol in input { @costs[@positions[i][step]] == cost_of(symbol) }
+    }
 }
 
 // Follows a draft of the master, and puts each step of each input as early as it can go. A symbol

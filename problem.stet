@@ -1,6 +1,6 @@
 // The form that the searches work on, with numbers in place of the caller's symbols.
 
-import ./layout { Layout, Rival, has_no_gaps, reads_back, reads_start_of }
+import ./layout { Layout, Rival, has_no_gaps, is_used, reads_back, reads_start_of }
 import ./proofs/counting { most_left, priced, times_before }
 import ./proofs/optimum { start_of }
 
@@ -15,9 +15,35 @@ pub const max_size = (1 << 32) - 1
 pub data Problem { inputs: List<List<Symbol>>, costs: List<Int> }
   where costs.all(cost => cost >= 0)
     and inputs.all(input => input.all(symbol => 0 <= symbol < costs.size))
-    and inputs.sum(input => input.sum(symbol => costs.get(symbol) else 0)) <= Int.max_value()
-    and inputs.size <= max_size
-    and inputs.sum(input => input.size) <= max_size
+    and totals_fit(inputs, costs)
+
+fn totals_fit(inputs: [List<Symbol>], costs: [Int]) -> Bool {
+  spec total = inputs.sum(input => input.sum(symbol => costs.get(symbol) else 0))
+
+  claim result
+    == (max(inputs.size, inputs.sum(input => input.size)) <= max_size and total <= Int.max_value())
+  claim never panics
+
+  var size = 0, cost: i128 = 0
+  for i, input in inputs {
+    invariant size == inputs[..i].sum(done => done.size) <= max_size
+      and -(size << 63) <= cost <= size << 63
+    invariant cost == inputs[..i].sum(done => done.sum(symbol => costs.get(symbol) else 0))
+
+    if size + input.size > max_size { return false }
+    spec before = cost
+    for step, symbol in input {
+      invariant cost == before + input[..step].sum(done => costs.get(done) else 0)
+      invariant -((size + step) << 63) <= cost <= (size + step) << 63
+
+      cost += costs.get(symbol) else 0
+    }
+
+    size += input.size
+  }
+
+  inputs.size <= max_size and cost <= Int.max_value()
+}
 
 pub spec fn Problem.input(self, i: Int) -> List<Int> {
   if 0 <= i < @inputs.size { @inputs[i] } else { [] }
@@ -100,10 +126,15 @@ pub fn number_symbols<T: Key + Copy + Owned>(
   inputs: [List<T>],
   cost_of: pure fn(T) -> Int,
 ) -> (Problem, List<T>) {
+  proved require inputs.size <= max_size and inputs.sum(input => input.size) <= max_size
   claim is_numbering(result.0, result.1, inputs, cost_of)
 
   var numbers = Map<T, Symbol>(), numbered = List<List<Symbol>>()
   for i, input in inputs {
+    invariant every key, _ in numbers {
+      any each in inputs { each.has(key) }
+    }
+
     invariant counts_up(numbers) and numbered.size == i
     invariant every done in 0..i { spells(numbered[done], keys_of(numbers), inputs[done]) }
 
@@ -111,19 +142,29 @@ pub fn number_symbols<T: Key + Copy + Owned>(
   }
 
   alphabet = numbers.keys()
-  (Problem { inputs: numbered, costs: alphabet.map(cost_of) }, alphabet)
+  costs = alphabet.map(cost_of)
+  spec totals = numbered.map(input => input.sum(symbol => costs.get(symbol) else 0))
+  prove every i, input in inputs { input.sum(cost_of) == totals[i] } by {
+    prove input.map(cost_of) == numbered[i].map(symbol => costs.get(symbol) else 0)
+  }
+
+  prove inputs.map(input => input.sum(cost_of)) == totals
+  prove inputs.map(input => input.size) == numbered.map(input => input.size)
+  (Problem { inputs: numbered, costs }, alphabet)
 }
 
 fn number_input<T: Key + Copy + Owned>(input: [T], edit numbers: Map<T, Symbol>) -> List<Symbol> {
   proved require counts_up(numbers)
   claim counts_up(numbers) and keys_of(old numbers).is_prefix_of(keys_of(numbers))
   claim spells(result, keys_of(numbers), input)
+  claim every key, _ in numbers { (old numbers).has(key) or input.has(key) }
 
   var numbered = List<Symbol>()
   numbered.reserve(input.size)
   for step, symbol in input {
     invariant counts_up(numbers) and keys_of(old numbers).is_prefix_of(keys_of(numbers))
     invariant spells(numbered, keys_of(numbers), input[..step])
+    invariant every key, _ in numbers { (old numbers).has(key) or input.has(key) }
 
     numbered.push(numbers.get_or_insert(symbol, numbers.size))
   }

@@ -1,5 +1,8 @@
-// A generic function is proved for the types and closures that it's given. This call is only here
-// to have the claims of `find` proved for every table of costs. Users can't import it.
+// A generic function is proved for the types and closures that it's given. These calls are only
+// here to have the claims of `find` proved for every table of costs. Users can't import them.
+import ./best { Best }
+import ./problem
+import ./runs/assignment
 import ./supersequence { Fit, Master, find }
 
 pub fn find_by_table(
@@ -8,8 +11,16 @@ pub fn find_by_table(
   fit: Fit,
   effort: Size,
 ) -> Master<Text> {
-  // This isn't claimed by `find`, where it would have to hold for each user's `cost_of` too.
+  require max(inputs.size, inputs.sum(input => input.size)) <= problem.max_size
+
+  // These aren't claimed by `find`, where they would have to hold for each user's `cost_of` too.
   claim terminates
+  claim never panics except [Best.new, assignment.to_distance]
 
   find(inputs, symbol => costs.get(symbol) else 0, fit, effort)
+}
+
+// Many users' `cost_of` can panic, as this one can, and the proofs have to pass for those too.
+pub fn find_by_index(inputs: [List<Int>], costs: [Int], fit: Fit, effort: Size) -> Master<Int> {
+  find(inputs, symbol => costs[symbol], fit, effort)
 }

@@ -59,6 +59,7 @@ pub fn find<T: Key + Copy + Owned>(
 ) -> Master<T> fails CostError uses nothing {
   spec end_to_end = inputs.sum(input => input.sum(cost_of))
 
+  require max(inputs.size, inputs.sum(input => input.size)) <= problem.max_size
   claim succeeds == (has_no_negative_cost(inputs, cost_of) and end_to_end <= Int.max_value())
   claim if succeeds { reads_back(result.symbols, result.positions, inputs) }
   claim if succeeds and fit == :unbroken { has_no_gaps(result.positions) }
@@ -95,7 +96,12 @@ pub fn find<T: Key + Copy + Owned>(
   }
 
   proof layout.costs_no_more_than_inputs(laid.symbols, laid.positions, inputs, cost_of)
-  cost = laid.symbols.sum(cost_of)
+  costs = laid.symbols.map(cost_of)
+  prove every at, price in costs { layout.is_used(at, laid.positions) and price >= 0 }
+  prove costs.sum() <= Int.max_value()
+  cost = costs.sum()
+  spec found = Rival<T> { symbols: laid.symbols, positions: laid.positions, costs }
+  prove found.serves(inputs, cost_of) and lower_bound <= cost
   Master { symbols: laid.symbols, positions: laid.positions, cost, lower_bound }
 }
 

@@ -27,12 +27,15 @@ data Candidate { state: State, previous: Mark, symbol: Symbol }
 
 spec fn are_sound(candidates: [Candidate], space: Space, trail: Trail<Symbol>) -> Bool {
   every candidate in candidates {
-    candidate.state.is_sound(space.problem) and trail.has(candidate.previous)
+    candidate.state.is_sound(space.problem)
+      and trail.has(candidate.previous)
+      and 0 <= candidate.symbol < space.problem.costs.size
   }
 }
 
 pub fn search(space: Space, width: Size, edit best: Best<List<Symbol>>, edit budget: Budget) {
   claim best.lower_bound == old best.lower_bound and budget.left <= old budget.left
+  claim best.answer == old best.answer or space.problem.has_symbols(best.answer)
   claim never panics except [Best.new]
 
   if width == 0 or best.is_settled() { return }
@@ -43,6 +46,7 @@ pub fn search(space: Space, width: Size, edit best: Best<List<Symbol>>, edit bud
   scale = F64(best.cost) / start.outlook
   var beam: List<(State, Mark)> = [(start, none)], trail = Trail<Symbol>()
   while not beam.is_empty() {
+    invariant space.has_symbols(trail)
     decreases (budget.left, beam.size)
     invariant every entry in beam { entry.0.is_sound(space.problem) and trail.has(entry.1) }
 
@@ -71,6 +75,7 @@ pub fn search(space: Space, width: Size, edit best: Best<List<Symbol>>, edit bud
     beam.clear()
     spec sorted = candidates
     for candidate in take candidates {
+      invariant space.has_symbols(trail)
       invariant are_sound(sorted, space, trail)
       invariant every entry in beam { entry.0.is_sound(space.problem) and trail.has(entry.1) }
 

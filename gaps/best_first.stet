@@ -20,12 +20,14 @@ fn comes_first(a: Node, b: Node) -> Bool {
 pub fn search(space: Space, edit best: Best<List<Symbol>>, edit budget: Budget) {
   spec problem = space.problem
 
-  claim best.lower_bound <= max(old best.lower_bound, least_total(problem))
+  claim old best.lower_bound <= best.lower_bound <= max(old best.lower_bound, least_total(problem))
+  claim best.answer == old best.answer or problem.has_symbols(best.answer)
   claim never panics except [Best.new]
 
   var open = Heap<Node>(), least_spent = Map<List<u32>, Int>(), trail = Trail<Symbol>()
   add(proof_only(problem), edit open, Node { state: space.start(), mark: none })
   while take_first(proof_only(problem), edit open) is some(Node { state, mark }) {
+    invariant space.has_symbols(trail)
     invariant has_marks(trail, open.items())
     decreases budget.left + open.size
     invariant is_in_order(problem, open.items())
@@ -49,6 +51,7 @@ pub fn search(space: Space, edit best: Best<List<Symbol>>, edit budget: Budget) 
 
     spec were_open = open.size
     for tried, symbol in moves {
+      invariant space.has_symbols(trail)
       invariant has_marks(trail, open.items()) and trail.has(mark)
       invariant open.size <= were_open + tried
       invariant is_in_order(problem, open.items())

@@ -2,7 +2,7 @@
 
 import ../best { Best }
 import ../budget { Budget }
-import ../problem { Problem, Symbol }
+import ../problem { Problem, Symbol, max_size, price_of }
 import ../proofs/counting
 import ../proofs/optimum { least_total }
 import ./beam
@@ -18,7 +18,9 @@ const round_growth = 8
 
 pub fn solve(whole: Problem, take budget: Budget) -> Best<List<Symbol>> {
   claim terminates
+  claim never panics except [Best.new]
   claim whole.is_lower_bound(result.lower_bound)
+  claim result.lower_bound >= 0 and whole.has_symbols(result.answer)
 
   problem = without_contained_inputs(whole, edit budget)
   draft = greedy.merge(problem)
@@ -28,7 +30,7 @@ pub fn solve(whole: Problem, take budget: Budget) -> Best<List<Symbol>> {
   var steps = first_round_steps
   while not best.is_settled() and steps <= budget.left / round_growth {
     invariant problem.inputs.size > 0 or best.is_settled()
-    invariant best.lower_bound <= least_total(problem)
+    invariant 0 <= best.lower_bound <= least_total(problem) and problem.has_symbols(best.answer)
 
     search_round(problem, edit best, budget.split_off(steps))
     steps *= round_growth
@@ -43,8 +45,9 @@ pub fn solve(whole: Problem, take budget: Budget) -> Best<List<Symbol>> {
 // The beam and rerouting look for a cheaper master, and then the best-first search uses its cost to
 // rule states out. Each takes a part of what the ones before it have left.
 fn search_round(problem: Problem, edit best: Best<List<Symbol>>, take budget: Budget) {
-  proved require problem.inputs.size > 0
-  claim best.lower_bound <= max(old best.lower_bound, least_total(problem))
+  proved require problem.inputs.size > 0 and problem.has_symbols(best.answer)
+  claim problem.has_symbols(best.answer)
+  claim old best.lower_bound <= best.lower_bound <= max(old best.lower_bound, least_total(problem))
 
   space = Space(problem, tables.build(problem, budget.left / 4, edit budget))
   width = beam.width_for(space, best.answer, budget.left / 3)
@@ -57,16 +60,29 @@ fn search_round(problem: Problem, edit best: Best<List<Symbol>>, take budget: Bu
 // Keeping a contained input is harmless, so this stops looking when it has used half the budget.
 fn without_contained_inputs(problem: Problem, edit budget: Budget) -> Problem {
   claim result.costs == problem.costs and every input in result.inputs { problem.inputs.has(input) }
+  claim never panics
 
   reserve = budget.left / 2
   var kept = List<List<Symbol>>(), kept_size = 0
-  for input in problem.inputs.sorted_by(input => -input.size) {
+  inputs = problem.inputs.sorted_by(input => -input.size)
+  for i, input in inputs {
+    invariant kept.size <= i
+      and kept_size == kept.sum(each => each.size) <= inputs[..i].sum(each => each.size)
+    invariant kept.sum(each => price_of(problem, each))
+      <= inputs[..i].sum(each => price_of(problem, each))
+
+    prove kept_size + input.size <= max_size
     can_look = budget.left - kept_size >= reserve and budget.spend(kept_size)
     if can_look and kept.any(longer => contains(longer, input)) { continue }
     kept_size += input.size
     kept.push(input)
   }
 
+  prove kept.sum(each => price_of(problem, each)) <= problem.total()
+  prove kept.sum(each => each.sum(symbol => problem.costs.get(symbol) else 0))
+    == kept.sum(each => price_of(problem, each))
+  prove kept_size <= max_size and kept.size <= max_size
+  prove every input in kept { problem.inputs.has(input) and problem.has_symbols(input) }
   Problem { inputs: kept, costs: problem.costs }
 }
 

@@ -8,6 +8,7 @@ import ../proofs/optimum {
   waits_for,
 }
 import ./tables { Table }
+import ./trail { Trail }
 
 part proofs/space
 
@@ -70,6 +71,10 @@ fn note_use(edit found: List<Use>, input: Int, step: u32) {
 
   if found.last()?.input != input { found.push(Use { input, steps: [] }) }
   found[found.size - 1].steps.push(step)
+}
+
+pub spec fn Space.has_symbols(self, trail: Trail<Symbol>) -> Bool {
+  every symbol in trail.all_items() { 0 <= symbol < @problem.costs.size }
 }
 
 // What it takes from a budget to make a state and store it.

@@ -16,6 +16,8 @@ pub spec fn Trail.has(self, mark: Mark) -> Bool {
   if mark is some(at) { 0 <= at < @links.size } else { true }
 }
 
+pub spec fn Trail.all_items(self) -> List<T> { @links.map(link => link.item) }
+
 pub spec fn Trail.list(self, mark: Mark) -> List<T> { list_at(@links, mark else -1) }
 
 spec fn list_at<T: Plain>(links: [Link<T>], at: Int) -> List<T> {
@@ -38,6 +40,7 @@ proof fn old_lists_stay<T: Plain>(links: [Link<T>], more: [Link<T>], at: Int) {
 
 pub fn Trail.extend(edit self, previous: Mark, item: T) -> Mark {
   proved require @has(previous)
+  claim identical(@all_items(), (old self).all_items() + [item])
   claim @has(result) and identical(@list(result), (old self).list(previous) + [item])
   claim every mark: Mark {
     if (old self).has(mark) { @has(mark) and identical(@list(mark), (old self).list(mark)) }
@@ -56,9 +59,16 @@ pub fn Trail.extend(edit self, previous: Mark, item: T) -> Mark {
 pub fn Trail.items(self, end: Mark) -> List<T> {
   proved require @has(end)
   claim identical(result, @list(end))
+  claim every item in result {
+    any held in @all_items() { identical(held, item) }
+  }
 
   var items = List<T>(), mark = end
   while mark is some(at) {
+    invariant every item in items {
+      any held in @all_items() { identical(held, item) }
+    }
+
     invariant @has(mark) and identical(@list(end), @list(mark) + items.reversed())
     decreases (mark else -1) + 1
 

@@ -22,10 +22,31 @@ pub proof fn bound_carries_over<T: Equal + Owned>(
     or (problem.is_unbroken_bound(bound) and has_no_gaps(rival.positions))
   claim bound <= rival.costs.sum()
 
-  symbols = rival.symbols.map(symbol => number_of(symbol, alphabet))
-  numbering_reads_back(problem, alphabet, inputs, cost_of, rival.symbols, rival.positions)
+  symbols = numbered_symbols(rival, alphabet)
+  prove every i, input in problem.inputs {
+    every step, number in input { symbols[rival.positions[i][step]] == number }
+  } by {
+    prove is_used(rival.positions[i][step], rival.positions)
+  }
+
   bound_applies(problem, bound, Layout<Symbol> { symbols, positions: rival.positions })
   costs_no_more(problem, symbols, rival.costs)
+}
+
+// An idle position gets -1, which is free.
+spec fn numbered_symbols<T: Equal + Owned>(rival: Rival<T>, alphabet: [T]) -> List<Int> {
+  opaque
+
+  claim result.size == rival.symbols.size
+  claim every at, symbol in rival.symbols {
+    result[at] == if is_used(at, rival.positions) { number_of(symbol, alphabet) } else { -1 }
+  }
+
+  range_list(0, rival.symbols.size).map(at => if is_used(at, rival.positions) {
+    number_of(rival.symbols[at], alphabet)
+  } else {
+    -1
+  })
 }
 
 proof fn costs_no_more(problem: Problem, numbered: [Int], costs: [Int]) {
@@ -68,18 +89,6 @@ spec fn number_of<T: Exact + Equal>(symbol: T, alphabet: [T]) -> Int {
   }
 
   alphabet.find_where(other => other == symbol) else -1
-}
-
-proof fn numbering_reads_back<T: Exact + Equal>(
-  problem: Problem,
-  alphabet: [T],
-  inputs: [List<T>],
-  cost_of: fn(T) -> Int,
-  master: [T],
-  positions: [List<Int>],
-) {
-  require is_numbering(problem, alphabet, inputs, cost_of), reads_back(master, positions, inputs)
-  claim reads_back(master.map(symbol => number_of(symbol, alphabet)), positions, problem.inputs)
 }
 
 // Taking each step as early as it can go never falls behind any other way to place the input.

@@ -18,6 +18,7 @@ pub fn solve(problem: Problem, take budget: Budget) -> Best<List<Size>> {
   claim terminates
   claim never panics except [Best.new, assignment.to_distance]
   claim problem.is_unbroken_bound(result.lower_bound)
+  claim result.lower_bound >= 0 and result.answer.size == problem.inputs.size
 
   prefixes = Trie(problem)
   homes = find_homes(prefixes)
