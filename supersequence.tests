@@ -20,6 +20,14 @@ test "a negative cost is refused, at its first use" {
   ) fails :negative(1, 2)
 }
 
+test "a negative cost is reported before a total that's too large" {
+  expect find(
+    letters(["aa", "ay", "x"]),
+    letter => if letter == 'a' { Int.max_value() } else { -1 },
+    each(Fit.all),
+  ) fails :negative(1, 1)
+}
+
 test "the costs may add up to the largest Int, and no more" {
   fit = each(Fit.all)
   most = Int.max_value()
