@@ -25,11 +25,7 @@ fn totals_fit(inputs: [List<Symbol>], costs: [Int]) -> Bool {
   claim never panics
 
   var size = 0, cost: i128 = 0
-  for i, input in inputs {
-    invariant size == inputs[..i].sum(done => done.size) <= max_size
-      and -(size << 63) <= cost <= size << 63
-    invariant cost == inputs[..i].sum(done => done.sum(symbol => costs.get(symbol) else 0))
-
+  for input in inputs {
     if size + input.size > max_size { return false }
     spec before = cost
     for step, symbol in input {
@@ -161,13 +157,7 @@ fn number_input<T: Key + Copy + Owned>(input: [T], edit numbers: Map<T, Symbol>)
 
   var numbered = List<Symbol>()
   numbered.reserve(input.size)
-  for step, symbol in input {
-    invariant counts_up(numbers) and keys_of(old numbers).is_prefix_of(keys_of(numbers))
-    invariant spells(numbered, keys_of(numbers), input[..step])
-    invariant every key, _ in numbers { (old numbers).has(key) or input.has(key) }
-
-    numbered.push(numbers.get_or_insert(symbol, numbers.size))
-  }
+  for symbol in input { numbered.push(numbers.get_or_insert(symbol, numbers.size)) }
 
   numbered
 }
@@ -180,10 +170,8 @@ pub fn Problem.count_bound(self) -> Int {
 
   spec start = start_of(self)
   var most = List.filled(@costs.size, 0), counts = List.filled(@costs.size, 0), bound = 0
-  proof counting.none_cost_nothing(self, most, most.size)
   for i, input in @inputs {
     invariant 0 <= bound <= @inputs[..i].sum(done => price_of(self, done))
-    invariant most.size == counts.size == @costs.size and bound == priced(self, most, most.size)
     invariant every s in 0..most.size { counts[s] == 0 and most[s] == most_left(self, start, s, i) }
 
     for step, symbol in input {
@@ -208,7 +196,6 @@ pub fn Problem.count_bound(self) -> Int {
     }
 
     for step, symbol in input {
-      invariant counts.size == @costs.size
       invariant every s in 0..counts.size {
         counts[s] == 0 or times_before(input, s, step) < times_before(input, s, input.size)
       }

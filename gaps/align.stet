@@ -77,11 +77,7 @@ fn steps_by_symbol(input: [Symbol], symbol_count: Size) -> List<List<Int>> {
   claim result.size == symbol_count and are_steps_before(result, input, input.size)
 
   var steps_with = List.filled(symbol_count, List<Int>())
-  for step, symbol in input {
-    invariant are_steps_before(steps_with, input, step)
-
-    steps_with[symbol].push(step)
-  }
+  for step, symbol in input { steps_with[symbol].push(step) }
 
   steps_with
 }

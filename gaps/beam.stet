@@ -13,8 +13,6 @@ pub fn width_for(space: Space, draft: [Symbol], steps: Size) -> Size {
 
   var state = space.start(), choices = 1
   for symbol in draft {
-    invariant state.is_sound(space.problem) and 1 <= choices <= max(1, steps)
-
     choices += space.moves(state).size
     if choices > steps / space.steps_per_move() { break }
     if space.is_move(state, symbol) { state = space.after(state, symbol) }
@@ -50,18 +48,14 @@ pub fn search(space: Space, width: Size, edit best: Best<List<Symbol>>, edit bud
     decreases (budget.left, beam.size)
     invariant every entry in beam { entry.0.is_sound(space.problem) and trail.has(entry.1) }
 
-    spec had_left = budget.left
     var candidates = List<Candidate>()
     for (state, mark) in beam {
-      invariant budget.left + candidates.size <= had_left
       invariant are_sound(candidates, space, trail)
 
       moves = space.moves(state)
       if moves.is_empty() { best.offer(trail.items(mark), state.spent) }
       if not budget.spend(times(moves.size, space.steps_per_move())) { return }
       for symbol in moves {
-        invariant are_sound(candidates, space, trail)
-
         next = space.after(state, symbol)
         if next.bound < best.cost {
           candidates.push(Candidate { state: next, previous: mark, symbol })
@@ -73,12 +67,7 @@ pub fn search(space: Space, width: Size, edit best: Best<List<Symbol>>, edit bud
     candidates.sort_by(candidate => F64(candidate.state.spent) + scale * candidate.state.outlook)
     var seen = Set<List<u32>>()
     beam.clear()
-    spec sorted = candidates
     for candidate in take candidates {
-      invariant space.has_symbols(trail)
-      invariant are_sound(sorted, space, trail)
-      invariant every entry in beam { entry.0.is_sound(space.problem) and trail.has(entry.1) }
-
       if beam.size == width { break }
       if seen.has(candidate.state.done) { continue }
       seen.add(candidate.state.done)

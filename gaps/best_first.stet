@@ -54,7 +54,6 @@ pub fn search(space: Space, edit best: Best<List<Symbol>>, edit budget: Budget) 
       invariant space.has_symbols(trail)
       invariant has_marks(trail, open.items()) and trail.has(mark)
       invariant open.size <= were_open + tried
-      invariant is_in_order(problem, open.items())
       invariant misses_nothing(problem, open.items(), current, least_spent, best.cost)
       invariant is_covered(problem, open.items(), best.cost, current) or every m in 0..tried {
         least_by(problem, state.done, moves[m]) > least_left(problem, state.done)

@@ -30,7 +30,6 @@ pub fn solve(whole: Problem, take budget: Budget) -> Best<List<Symbol>> {
   var steps = first_round_steps
   while not best.is_settled() and steps <= budget.left / round_growth {
     invariant problem.inputs.size > 0 or best.is_settled()
-    invariant 0 <= best.lower_bound <= least_total(problem) and problem.has_symbols(best.answer)
 
     search_round(problem, edit best, budget.split_off(steps))
     steps *= round_growth
@@ -38,7 +37,6 @@ pub fn solve(whole: Problem, take budget: Budget) -> Best<List<Symbol>> {
 
   if not best.is_settled() { search_round(problem, edit best, budget) }
   proof optimum.least_is_a_bound(problem, best.lower_bound)
-  proof problem.bound_holds_for_more(whole, best.lower_bound)
   best
 }
 

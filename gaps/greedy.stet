@@ -70,7 +70,6 @@ fn Voter.new(problem: Problem, i: Size) -> Voter {
   claim result.cost_left == price_of(problem, problem.inputs[i])
 
   input = problem.inputs[i]
-  proof problem.parts_cost_less(i, 0)
   var steps = List<Step>(), seen = Set<Symbol>()
   for at, symbol in reverse input {
     invariant steps.size == input.size - at

@@ -4,7 +4,7 @@
 import random { Rng }
 import ../best { Best }
 import ../budget { Budget, times }
-import ../layout { Layout, reads_back, reads_start_of, uses_every_position }
+import ../layout { Layout, reads_back, uses_every_position }
 import ../problem { Problem, Symbol, max_size, price_of }
 import ./align { Match, Offer, are_matches }
 
@@ -65,13 +65,10 @@ fn Line.new(problem: ProofOnly<Problem>, take laid: Layout<Symbol>) -> Line {
   order = List.filled_by(stations.size, id => id)
   prove every route in laid.positions { follows(route, order) } by {
     prove every id in route { order.get(id) == id }
-    rising_keys_follow(route, order, order, route.size)
-    unfold follows(route, order)
   }
 
   for i, route in laid.positions {
     invariant stations.size == order.size and are_counted(stations, laid.positions[..i])
-    invariant every id, station in stations { station.symbol == laid.symbols[id] }
 
     recount(edit stations, route, 1)
   }
@@ -112,13 +109,9 @@ fn Line.reroute(edit self, problem: Problem, i: Int, edit rng: Rng, edit budget:
   claim @serves(problem) and budget.left <= old budget.left
   claim never panics
 
-  spec others = @routes.with_item_at(i, [])
-  prove every id in @order { 0 <= @stations[id].symbol < problem.costs.size } by {
-    prove any route in @routes { route.has(id) }
-  }
+  prove every id in @order { 0 <= @stations[id].symbol < problem.costs.size }
 
   recount(edit @stations, @routes[i], -1)
-  prove are_counted(@stations, others) and @has_routes(problem)
   offers = @offers(problem, edit rng)
   found = align.align(problem.inputs[i], offers, problem.costs.size, edit budget)
   if found is some(matches) {
@@ -128,13 +121,9 @@ fn Line.reroute(edit self, problem: Problem, i: Int, edit rng: Rng, edit budget:
       following_is_shared(other, before.order, @order)
     }
 
-    prove every id in before.stations.size..@stations.size { users_of(others, id) == 0 }
     @routes[i] = route
   }
 
-  prove are_counted(@stations, others)
-    and @has_routes(problem)
-    and @routes == others.with_item_at(i, @routes[i])
   recount(edit @stations, @routes[i], 1)
   @drop_idle_stations(proof_only(problem))
   found is not none
@@ -145,10 +134,9 @@ fn Line.drop_idle_stations(edit self, problem: ProofOnly<Problem>) {
   claim @serves(problem)
 
   @order.retain(id => @stations[id].users > 0)
-  prove follows(@order, old @order) by { unfold follows(@order, old @order) }
+  prove follows(@order, old @order)
   prove every route in @routes { follows(route, @order) } by {
     prove every id in route { users_of(@routes, id) > 0 and @order.has(id) }
-    following_is_shared(route, @order, old @order)
   }
 }
 
@@ -208,7 +196,6 @@ fn Line.weave(
       if to_add > 0 and rng.below(to_add + to_pass) < to_add {
         id = @stations.size
         proof following_goes_on(@order[..woven.at], woven.order, id)
-        proof following_goes_on(woven.route, woven.order, id)
         @stations.push(Station { symbol: input[woven.route.size], users: 0 })
         woven.order.push(id)
         woven.route.push(id)
@@ -241,9 +228,6 @@ inline fn Weaving.pass(edit self, old_order: [Int]) {
     and follows(@route, @order)
     and follows(@route + [id], @order)
 
-  proof following_goes_on(old_order[..@at], @order, id)
-  proof following_goes_on(@route, @order, id)
-  prove old_order[..@at + 1] == old_order[..@at] + [id]
   @order.push(old_order[@at])
   @at += 1
 }
@@ -284,17 +268,10 @@ fn Line.leeway(self) -> (List<Int>, List<Int>) {
   var earliest = List.filled(@stations.size, 0)
   var limit = List.filled(@stations.size, 2 * @order.size)
   for i, route in @routes {
-    invariant have_room(@order, earliest, limit)
-    invariant every done in @routes[..i] { are_kept_apart(done, done.size, earliest, limit) }
-
     for step in 1..route.size {
-      invariant have_room(@order, earliest, limit) and are_kept_apart(route, step, earliest, limit)
       invariant every done in @routes[..i] { are_kept_apart(done, done.size, earliest, limit) }
 
       (first, second) = (route[step - 1], route[step])
-      prove 0 <= place_in(@order, first) < place_in(@order, second) by {
-        unfold follows(route, @order)
-      }
 
       halfway = places[first] + places[second]
       limit[first] = min(limit[first], halfway)

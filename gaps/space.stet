@@ -59,8 +59,6 @@ pub fn Space.new(problem: Problem, take tables: List<Table>) -> Space {
       note_use(edit uses[symbol], i, u32(step))
       proof one_more_use(problem, before, uses, i, step)
     }
-
-    proof one_more_input(problem, uses, i)
   }
 
   Space { problem, uses, tables }
@@ -83,8 +81,6 @@ pub fn Space.steps_per_move(self) -> Size { 100 + 12 * @problem.inputs.size }
 pub fn Space.start(self) -> State {
   claim result.is_sound(@problem) and result.done == start_of(@problem) and result.spent == 0
 
-  prove start_of(@problem) == List.filled(@problem.inputs.size, u32(0))
-  proof optimum.all_is_left_at_first(@problem, @problem.inputs.size)
   @state(List.filled(@problem.inputs.size, u32(0)), 0, @problem.count_bound())
 }
 
@@ -198,8 +194,6 @@ fn Space.state(self, take done: List<u32>, spent: Int, count_bound: Int) -> Stat
   proof counting.is_at_most_the_least(@problem, done)
   proof optimum.sharing_is_no_dearer(@problem, done)
   for group in @tables {
-    invariant hardest <= least_left(@problem, done)
-
     proof tables.cost_is_a_bound(@problem, group, done)
     left = group.cost_left(proof_only(@problem), done)
     hardest = max(hardest, left)

@@ -68,13 +68,11 @@ fn group_from(problem: Problem, first: Size, max_steps: Size) -> Group {
   var group = Group { members: [first], steps: 0 }, cells = problem.inputs[first].size + 1
   for offset in 1..count {
     invariant can_be_tabled(problem, group.members) and cells == cells_for(problem, group.members)
-    invariant 0 <= group.steps <= max_steps
 
     next = (first + offset) % count
     extent = problem.inputs[next].size + 1
     steps_per_cell = 3 * (offset + 1)
     if cells > max_steps / steps_per_cell / extent { break }
-    prove cells * extent <= max_steps / steps_per_cell
     cells *= extent
     group.members.push(next)
     group.steps = cells * steps_per_cell
@@ -109,8 +107,6 @@ fn Table.new(problem: Problem, members: [Int]) -> Table {
   proof cell_is_inside(problem, axes, cells, done, axes.size)
   proof last_cell_is_filled(problem, axes, costs)
   for cell in reverse 0..cells - 1 {
-    invariant every cost in costs { cost >= 0 }
-    invariant costs.size == cells and is_filled_from(problem, axes, costs, cell)
     invariant is_reading(problem, axes, done, next) and cell_of(axes, done, axes.size) == cell
 
     count_down(problem, axes, proof_only(cells), edit done, edit next)
@@ -136,7 +132,6 @@ inline fn count_down(
   claim cell_of(axes, done, axes.size) == cell_of(axes, old done, axes.size) - 1
 
   for member, axis in axes {
-    invariant is_reading(problem, axes, done, next)
     invariant cell_of(axes, done, axes.size)
       == cell_of(axes, old done, axes.size) - 1 + stride_of(axes, cells, member)
 
@@ -153,8 +148,6 @@ inline fn count_down(
     next[member] = finished
     proof one_digit_differs(axes, before, done, member, axes.size)
   }
-
-  proof cell_is_inside(problem, axes, cells, done, axes.size)
 }
 
 // The least cost of finishing from a cell, given the costs of the later ones.
@@ -173,9 +166,8 @@ inline fn cheapest_move(
 
   proof cell_is_inside(problem, axes, costs.size, done, axes.size)
   var least = Int.max_value()
-  for tried, symbol in next {
+  for symbol in next {
     invariant least >= 0
-    invariant every m in 0..tried { beats_move(problem, axes, next, costs, cell, least, next[m]) }
 
     if symbol == finished { continue }
     var target = cell

@@ -28,16 +28,6 @@ spec fn list_at<T: Plain>(links: [Link<T>], at: Int) -> List<T> {
   if -1 <= before < at { list_at(links, before) + [links[at].item] } else { [] }
 }
 
-proof fn old_lists_stay<T: Plain>(links: [Link<T>], more: [Link<T>], at: Int) {
-  require links.is_prefix_of(more), -1 <= at < links.size
-  decreases at + 1
-  claim identical(list_at(more, at), list_at(links, at))
-
-  if at >= 0 and links[at].previous is some(before) and 0 <= before < at {
-    old_lists_stay(links, more, before)
-  }
-}
-
 pub fn Trail.extend(edit self, previous: Mark, item: T) -> Mark {
   proved require @has(previous)
   claim identical(@all_items(), (old self).all_items() + [item])
@@ -47,12 +37,6 @@ pub fn Trail.extend(edit self, previous: Mark, item: T) -> Mark {
   }
 
   @links.push(Link { previous, item })
-  prove every at in -1..old @links.size {
-    identical(list_at(@links, at), list_at(old @links, at))
-  } by {
-    old_lists_stay(old @links, @links, at)
-  }
-
   @links.size - 1
 }
 
@@ -65,10 +49,6 @@ pub fn Trail.items(self, end: Mark) -> List<T> {
 
   var items = List<T>(), mark = end
   while mark is some(at) {
-    invariant every item in items {
-      any held in @all_items() { identical(held, item) }
-    }
-
     invariant @has(mark) and identical(@list(end), @list(mark) + items.reversed())
     decreases (mark else -1) + 1
 

@@ -94,11 +94,6 @@ pub proof fn cost_after_move(problem: Problem, done: [Int], symbol: Int) {
   claim cost_left(problem, next) == cost_left(problem, done) - drop * problem.price(symbol)
 
   most_after_move(problem, done, symbol, symbol, done.size)
-  prove every other in 0..problem.costs.size {
-    other == symbol or needs(problem, done)[other] == needs(problem, next)[other]
-  } by {
-    most_after_move(problem, done, symbol, other, done.size)
-  }
 
   one_count_differs(problem, needs(problem, done), needs(problem, next), symbol, problem.costs.size)
 }
@@ -110,7 +105,6 @@ pub proof fn is_at_most_the_least(problem: Problem, done: [Int]) {
 
   if is_finished(problem, done) {
     optimum.finishing_is_free(problem, done)
-    none_cost_nothing(problem, needs(problem, done), problem.costs.size)
   } else {
     symbol = best_move(problem, done)
     cost_after_move(problem, done, symbol)

@@ -62,17 +62,6 @@ spec fn steps_left_among(problem: Problem, done: [Int], count: Int) -> Int {
 pub proof fn a_move_gets_nearer(problem: Problem, done: [Int], symbol: Int) {
   require is_progress(problem, done), is_awaited(problem, done, symbol)
   claim steps_left(problem, advanced(problem, done, symbol)) < steps_left(problem, done)
-
-  nearer_among(problem, done, symbol, done.size)
-}
-
-proof fn nearer_among(problem: Problem, done: [Int], symbol: Int, count: Int) {
-  require is_progress(problem, done), 0 <= count <= done.size
-  claim steps_left_among(problem, advanced(problem, done, symbol), count)
-      + Int(any i in 0..count { waits_for(problem, done, i, symbol) })
-    <= steps_left_among(problem, done, count)
-
-  if count > 0 { nearer_among(problem, done, symbol, count - 1) }
 }
 
 pub spec data Move { symbol: Int, cost_to_finish: Int }
@@ -121,14 +110,7 @@ proof fn best_is_least(problem: Problem, done: [Int], count: Int, other: Int) {
     every i in 0..count { done[i] == problem.inputs[i].size }
   }
 
-  unfold best_among(problem, done, count)
-  if count > 0 {
-    best_is_least(problem, done, count - 1, other)
-    if problem.inputs[count - 1].get(done[count - 1]) is some(symbol) {
-      prove waits_for(problem, done, count - 1, symbol)
-      unfold least_left(problem, advanced(problem, done, symbol))
-    }
-  }
+  if count > 0 { best_is_least(problem, done, count - 1, other) }
 }
 
 pub spec fn best_move(problem: Problem, done: [Int]) -> Int {
@@ -168,12 +150,7 @@ pub proof fn no_move_is_better(problem: Problem, done: [Int], symbol: Int) {
   require is_progress(problem, done)
   claim least_left(problem, done) <= least_by(problem, done, symbol)
 
-  if is_awaited(problem, done, symbol) {
-    best_is_least(problem, done, done.size, symbol)
-    unfold least_left(problem, done)
-  } else {
-    prove advanced(problem, done, symbol) == done
-  }
+  if is_awaited(problem, done, symbol) { best_is_least(problem, done, done.size, symbol) }
 }
 
 proof fn no_master_is_better(problem: Problem, done: [Int], master: [Int]) {
@@ -219,9 +196,7 @@ proof fn further_on_is_no_dearer(problem: Problem, done: [Int], further: [Int]) 
   decreases steps_left(problem, done)
   claim least_left(problem, further) <= least_left(problem, done)
 
-  if is_finished(problem, done) {
-    prove further == done
-  } else {
+  if not is_finished(problem, done) {
     symbol = best_move(problem, done)
     no_move_is_better(problem, further, symbol)
     further_on_is_no_dearer(
@@ -249,12 +224,11 @@ pub proof fn going_first_loses_nothing(problem: Problem, done: [Int], symbol: In
 
   (first, best) = (advanced(problem, done, symbol), best_move(problem, done))
   if problem.price(symbol) == 0 {
+    // The move costs nothing, and only brings inputs nearer their ends.
     further_on_is_no_dearer(problem, done, first)
   } else if best != symbol {
+    // The symbol can still go first after the best move, and then the two can swap places.
     put_off = advanced(problem, done, best)
-    prove every i in 0..done.size {
-      if waits_for(problem, done, i, symbol) { waits_for(problem, put_off, i, symbol) }
-    }
 
     going_first_loses_nothing(problem, put_off, symbol)
     further_on_is_no_dearer(

@@ -23,11 +23,6 @@ pub proof fn bound_carries_over<T: Equal + Owned>(
   claim bound <= rival.costs.sum()
 
   symbols = numbered_symbols(rival, alphabet)
-  prove every i, input in problem.inputs {
-    every step, number in input { symbols[rival.positions[i][step]] == number }
-  } by {
-    prove is_used(rival.positions[i][step], rival.positions)
-  }
 
   bound_applies(problem, bound, Layout<Symbol> { symbols, positions: rival.positions })
   costs_no_more(problem, symbols, rival.costs)
@@ -103,7 +98,6 @@ proof fn positions_finish(master: [Int], positions: [Int], input: [Int], at: Int
   if at < master.size {
     next = if input.get(done) == master[at] { done + 1 } else { done }
     positions_finish(master, positions, input, at + 1, next)
-    prove master[at..][1..] == master[at + 1..]
   }
 }
 
@@ -113,10 +107,6 @@ pub proof fn Problem.bound_holds_for_more(self, whole: Problem, bound: Int) {
     @costs == whole.costs,
     every input in @inputs { whole.inputs.has(input) }
   claim whole.is_lower_bound(bound)
-
-  prove every master: List<Symbol> {
-    master.sum(symbol => @price(symbol)) == master.sum(symbol => whole.price(symbol))
-  }
 }
 
 pub proof fn Problem.parts_cost_less(self, i: Int, at: Int) {

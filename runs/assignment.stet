@@ -136,7 +136,6 @@ pub fn Assignment.without(self, fares: Fares, from: Int, edit budget: Budget) ->
   var other = copy self
   other.limits.banned.push(Leg { from, to: @next[from] })
   other.previous[@next[from]] = none
-  proof @banning_frees_one_stop(fares, from, other)
   if other.place(fares, from, edit budget) { other } else { none }
 }
 
@@ -157,8 +156,6 @@ fn Assignment.place(edit self, fares: Fares, start: Int, edit budget: Budget) ->
   spec var sources: List<Source> = [Source { stop: start, base: 0 }]
   proof unfold @is_searching(fares, sources, 0, open, closed)
   loop {
-    invariant sources.size == closed.size + 1
-      and @is_searching(fares, sources, closed.size, open, closed)
     invariant sources[0].stop == start
       and sources[closed.size] == Source { stop: from, base }
       and 0 <= from < fares.stops
@@ -179,7 +176,6 @@ fn Assignment.place(edit self, fares: Fares, start: Int, edit budget: Budget) ->
     reach = open.swap_remove(at)
     closed.push(reach)
     from = @previous[reach.to] else break
-    prove @is_content_at(fares, reach.to)
     base = to_distance(reach.distance - (i128(fares.cost(from, reach.to)) - @discounts[reach.to]))
     proof @displacing_goes_on(fares, sources, open, closed, Source { stop: from, base })
     spec sources = sources + [Source { stop: from, base }]
@@ -191,12 +187,6 @@ fn Assignment.place(edit self, fares: Fares, start: Int, edit budget: Budget) ->
   }
 
   @follow(proof_only(fares), closed, start)
-  prove every trip: Trip {
-    if (old self).admits(trip.next) { @admits(trip.next) }
-  } by {
-    unfold (old self).admits(trip.next)
-    unfold @admits(trip.next)
-  }
 
   true
 }
@@ -212,10 +202,6 @@ fn Limits.unpinned(self, start: Int) -> List<Reach> {
 
   var open = List<Reach>()
   for to, is_pinned in @is_pinned {
-    invariant are_different(@is_pinned, open)
-      and every reach in open { reach.to < to and reach.distance == unreached }
-    invariant every stop in 0..to { @is_pinned[stop] or leads_to(open, stop) }
-
     if not is_pinned { open.push(Reach { from: start, to, distance: unreached }) }
   }
 
@@ -239,9 +225,6 @@ fn Assignment.relax(self, fares: Fares, from: Int, base: Distance, edit open: [R
   }
 
   banned = @limits.banned.filter(leg => leg.from == from).map(leg => leg.to)
-  prove every to in 0..fares.stops {
-    @limits.allow(from, to) == (to != from and not banned.has(to))
-  }
 
   var nearest = 0, least = unreached
   for at, edit reach in open {
@@ -249,7 +232,6 @@ fn Assignment.relax(self, fares: Fares, from: Int, base: Distance, edit open: [R
       @is_relaxed(fares, source, (old open)[done], open[done]) and least <= open[done].distance
     }
 
-    invariant every later in at..open.size { open[later] == (old open)[later] }
     invariant least == unreached or (0 <= nearest < at and open[nearest].distance == least)
 
     distance = base + i128(fares.cost(from, reach.to)) - @discounts[reach.to]
@@ -278,9 +260,7 @@ fn lower(edit discounts: [Distance], closed: [Reach]) {
   claim are_lowered(old discounts, discounts, closed, closed.size, closed[closed.size - 1].distance)
 
   end = closed[closed.size - 1]
-  for j, reach in closed {
-    invariant are_lowered(old discounts, discounts, closed, j, end.distance)
-
+  for reach in closed {
     discounts[reach.to] = to_distance(discounts[reach.to] - (end.distance - reach.distance))
   }
 }

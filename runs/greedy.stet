@@ -8,7 +8,7 @@ import ./proofs/masters
 import ./proofs/trips {
   Trip, first_link, is_tidy, no_trip_is_below, overlap_cost, paid, saved, saving, stop_cost,
 }
-import ./proofs/words { ends_with, overlap_by }
+import ./proofs/words { overlap_by }
 
 part proofs/cycles, proofs/forks
 
@@ -44,7 +44,6 @@ pub fn lower_bound(problem: ProofOnly<Problem>, group: Group) -> Int {
   claim no_trip_is_below(group, result) and result >= 0
   claim never panics
 
-  proof trips.a_group_is_tidy(problem, group)
   max(cost_with_cycles(problem, group), cost_with_forks(group))
 }
 
@@ -114,11 +113,9 @@ fn cost_with_forks(group: Group) -> Int {
 
   spec var joins = 0
   var trees = UnionFind(), cost = group.pieces.sum(piece => piece.cost)
-  proof no_surplus_at_first(group)
   proof all_start_as_roots(trees, group, group.pieces.size)
   for k, overlap in group.overlaps {
     invariant has_made(trees, stops, joins) and has_joined(trees, group, k)
-    invariant pays_for_roots(trees, group, k, cost)
     invariant no_surplus_is_above(group, k, total - cost - joins * overlap_cost(group, k))
 
     spec ahead = total - cost - joins * overlap.cost
@@ -190,7 +187,6 @@ fn join(group: Group) -> Joined {
       invariant joined.is_sound(count)
         and joined.cost <= total
         and can_still_save(group, joined.next.map(link => link is not none), unsaved, joined.cost)
-      invariant every starter in free { 0 <= starter < count }
 
       if joins_left == 0 or joined.next[ender] is not none { continue }
       at = free.find_where(

@@ -37,7 +37,6 @@ pub fn find_homes(trie: Trie) -> List<Home> {
   var homes = List.filled_by(trie.ends.size, input => Home { host: input, offset: 0 })
   order = longest_first(trie)
   for turn, input in order {
-    invariant homes.size == trie.ends.size and has_seen_suffixes(trie, sightings, -1)
     invariant every sighting in sightings {
       if sighting is some(home) {
         any done in 0..turn { order[done] == home.host }
@@ -48,13 +47,6 @@ pub fn find_homes(trie: Trie) -> List<Home> {
       if is_piece(homes, order[done]) { has_seen_inside(trie, sightings, order[done]) }
     }
 
-    invariant every later in 0..turn {
-      every done in 0..later {
-        is_not_inside(trie.problem, homes, order[later], order[done])
-      }
-    }
-
-    prove trie.word(trie.ends[input]) == trie.problem.input(input)
     if sightings[trie.ends[input]] is some(home) {
       homes[input] = home
     } else {
@@ -89,7 +81,6 @@ fn look_inside(trie: Trie, host: Int, edit sightings: [Home?]) {
 
     var node = prefix
     while sightings[node] is none {
-      invariant ends_with(trie.word(prefix), trie.word(node))
       decreases sightings.count(sighting => sighting is none)
       invariant node >= 0
         and has_seen_suffixes(trie, sightings, node)
@@ -332,8 +323,6 @@ pub fn Group.shared_sizes(self, order: [Int]) -> List<Int> {
 
     starters = Set.of(overlap.starters)
     for ender in overlap.enders {
-      invariant every piece, size in sizes { @can_share(piece, size) }
-
       if next[ender] is some(piece) and starters.has(piece) {
         sizes[ender] = max(sizes[ender], overlap.size)
       }

@@ -33,7 +33,6 @@ pub fn solve(problem: Problem, take budget: Budget) -> Best<List<Size>> {
     invariant 0 <= at <= size_of(problem, groups[..done])
     invariant every start in starts { 0 <= start <= max_size }
     invariant bounds.size == done and lower_bound == bounds.sum()
-    invariant every g, bound in bounds { no_trip_is_below(groups[g], bound) }
 
     proof groups_fit(problem, homes, groups, done + 1)
     best = put_in_order(proof_only(problem), group, budget.left / (groups.size - done), edit budget)
@@ -63,7 +62,6 @@ fn put_in_order(
 
   (order, greedy_cost) = greedy.order(group)
   var best = Best(order, greedy_cost, greedy.lower_bound(problem, group))
-  proof trips.a_group_is_tidy(problem, group)
   budget.lend(steps, (edit share) => branch.search(group, edit best, edit share))
   best
 }
@@ -81,12 +79,10 @@ fn place(problem: Problem, group: Group, order: [Int], first: Int, edit starts: 
   claim first <= result <= first + sizes.sum() and every start in starts { 0 <= start <= max_size }
   claim never panics
 
-  proof unfold group.is_for(problem)
   shared_sizes = group.shared_sizes(order)
   var at = first
   for turn, piece in order {
     invariant first <= at <= first + picked(sizes, order[..turn]) <= first + sizes.sum()
-    invariant every start in starts { 0 <= start <= max_size }
 
     proof some_add_up_to_less(sizes, order[..turn + 1])
     input = group.pieces[piece].input

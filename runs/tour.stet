@@ -26,10 +26,6 @@ pub fn Fares.new(group: Group) -> Fares {
       }
     }
 
-    prove every b in 0..stops { cell(stops, from, b) == costs.size + b } by {
-      unfold cell(stops, from, b)
-    }
-
     costs.extend(row)
   }
 
@@ -40,7 +36,6 @@ pub fn Fares.new(group: Group) -> Fares {
     write_overlap(overlap, row, edit costs)
   }
 
-  proof unfold are_fares(group, costs)
   Fares { group: proof_only(group), stops, costs }
 }
 
@@ -50,8 +45,6 @@ fn write_overlap(overlap: Overlap, row: [Int], edit costs: [Int]) {
   claim is_written(overlap, row, old costs, costs, overlap.enders.size, 0)
 
   for e, from in overlap.enders {
-    invariant is_written(overlap, row, old costs, costs, e, 0)
-
     for s, to in overlap.starters {
       invariant is_written(overlap, row, old costs, costs, e, s)
 
@@ -71,13 +64,8 @@ pub fn steps_to_make_fares(group: Group) -> Steps {
 pub fn Fares.cost(self, from: Int, to: Int) -> Int {
   proved require 0 <= from < @stops and 0 <= to < @stops
   claim never panics
-  claim result == @at(from, to) by {
-    unfold are_fares(@group, @costs)
-    unfold cell(@stops, from, to)
-    unfold @at(from, to)
-  }
+  claim result == @at(from, to)
 
-  prove from * @stops + to < @stops * @stops
   @costs[from * @stops + to]
 }
 

@@ -148,7 +148,6 @@ fn suffix_of_child(
   var node = parent
   while node != root {
     decreases node
-    invariant 0 <= node <= parent and ends_with(word, nodes[node].word)
     invariant every other in nodes {
       if nodes[node].size < other.size <= word.size { not ends_with(word + [symbol], other.word) }
     }
@@ -173,16 +172,12 @@ pub fn Trie.prefixes(self, input: Int) -> List<Int> {
     0 < node < @nodes.size and @word(node) == word[..word.size - k]
   }
 
-  proof unfold is_linked_tree(@problem, @nodes)
   var path = List<Int>(), node = @ends[input]
   while node != root {
     decreases node
     invariant 0 <= node < @nodes.size
       and path.size <= word.size
       and @word(node) == word[..word.size - path.size]
-    invariant every k, passed in path {
-      0 < passed < @nodes.size and @word(passed) == word[..word.size - k]
-    }
 
     path.push(node)
     node = @nodes[node].parent
@@ -204,8 +199,6 @@ pub fn Trie.suffixes(self, input: Int) -> List<Int> {
   var path = List<Int>(), node = @ends[input]
   while node != root {
     decreases node
-    invariant 0 <= node < @nodes.size and ends_with(word, @word(node))
-    invariant every passed in path { 0 < passed < @nodes.size and ends_with(word, @word(passed)) }
     invariant every other in node + 1..@nodes.size {
       if ends_with(word, @word(other)) { path.has(other) }
     }

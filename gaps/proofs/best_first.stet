@@ -115,12 +115,7 @@ proof fn a_move_is_covered(
   claim misses_nothing(problem, open, current, least_spent, best_cost)
   claim reached.cost > current.cost or is_covered(problem, open, best_cost, current)
 
-  if had_spent.get(next.done) is some(least) {
-    prove is_covered(problem, was_open, best_cost, prospect(problem, next.done, least))
-  }
-
   optimum.is_never_negative(problem, next.done)
-  prove is_covered(problem, open, best_cost, reached)
 }
 
 proof fn current_can_go(

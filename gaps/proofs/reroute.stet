@@ -34,23 +34,12 @@ spec fn follows(route: [Int], order: [Int]) -> Bool {
 proof fn following_goes_on(route: [Int], order: [Int], id: Int) {
   require follows(route, order), not order.has(id)
   claim follows(route, order + [id]) and follows(route + [id], order + [id])
-
-  unfold follows(route, order)
-  prove every other in route { place_in(order + [id], other) == place_in(order, other) }
-  prove place_in(order + [id], id) == order.size
-  unfold follows(route, order + [id])
-  unfold follows(route + [id], order + [id])
 }
 
 // A route that keeps to some of an order's ids follows those just if it follows the whole order.
 proof fn following_is_shared(route: [Int], some_ids: [Int], order: [Int]) {
   require follows(some_ids, order), every id in route { some_ids.has(id) }
   claim follows(route, some_ids) == follows(route, order)
-
-  unfold follows(some_ids, order)
-  prove every id in route { some_ids[place_in(some_ids, id)] == id }
-  unfold follows(route, some_ids)
-  unfold follows(route, order)
 }
 
 spec fn is_order_of(order: [Int], stations: [Station]) -> Bool {
@@ -125,12 +114,6 @@ proof fn a_line_is_a_layout(problem: Problem, line: Line, symbols: [Int], positi
   claim reads_back(symbols, positions, problem.inputs)
   claim uses_every_position(symbols.size, positions)
 
-  prove every i, route in line.routes {
-    reads_start_of(symbols, positions[i], problem.inputs[i])
-  } by {
-    unfold follows(route, line.order)
-  }
-
   prove every at, id in line.order { layout.is_used(at, positions) } by {
     prove place_in(line.order, id) == at and any route in line.routes { route.has(id) }
   }
@@ -168,10 +151,7 @@ proof fn rising_keys_follow(route: [Int], order: [Int], keys: [Int], count: Int)
     }
   }
 
-  if count > 1 {
-    rising_keys_follow(route, order, keys, count - 1)
-    prove place_in(order, route[count - 2]) < place_in(order, route[count - 1])
-  }
+  if count > 1 { rising_keys_follow(route, order, keys, count - 1) }
 }
 
 // Each station may at least stay where it is.

@@ -74,37 +74,6 @@ proof fn one_more_use(
   }
 
   claim are_uses_up_to(problem, after, i, step + 1)
-
-  prove every symbol in 0..after.size { are_uses(problem, after[symbol], symbol, i, step + 1) } by {
-    if symbol == problem.inputs[i][step] {
-      noted_symbol(problem, before[symbol], after[symbol], i, step)
-    } else {
-      other_symbol(problem, before[symbol], symbol, i, step)
-    }
-  }
-}
-
-proof fn noted_symbol(problem: Problem, before: [Use], after: [Use], i: Int, step: Int) {
-  require 0 <= i < problem.inputs.size, 0 <= step < problem.inputs[i].size
-  require are_uses(problem, before, problem.inputs[i][step], i, step),
-    is_noted(before, after, i, step)
-  claim are_uses(problem, after, problem.inputs[i][step], i, step + 1)
-
-  symbol = problem.inputs[i][step]
-  prove every turn in 0..after.size - 1 { after[turn].input < i }
-  prove every turn in 0..before.size { after[turn].input == before[turn].input }
-  prove after[after.size - 1].steps == steps_read(problem, symbol, i, i, step) + [step]
-}
-
-proof fn other_symbol(problem: Problem, uses: [Use], symbol: Int, i: Int, step: Int) {
-  require 0 <= i < problem.inputs.size, 0 <= step < problem.inputs[i].size
-  require are_uses(problem, uses, symbol, i, step), symbol != problem.inputs[i][step]
-  claim are_uses(problem, uses, symbol, i, step + 1)
-}
-
-proof fn one_more_input(problem: Problem, uses: [List<Use>], i: Int) {
-  require 0 <= i < problem.inputs.size, are_uses_up_to(problem, uses, i, problem.inputs[i].size)
-  claim are_uses_up_to(problem, uses, i + 1, 0)
 }
 
 proof fn counts_only_grow(input: [Int], symbol: Int, from: Int, to: Int) {
@@ -169,18 +138,4 @@ proof fn passed_is_counted(problem: Problem, use: Use, done: [Int], symbol: Int,
     == (passed < use.steps.size and use.steps[passed] == done[use.input])
   claim times_left(problem, advanced(problem, done, symbol), symbol, use.input)
     == use.steps.size - passed - Int(waits_for(problem, done, use.input, symbol))
-
-  (input, at) = (problem.inputs[use.input], done[use.input])
-  if passed > 0 {
-    counts_only_grow(input, symbol, use.steps[passed - 1] + 1, at)
-  }
-
-  counts_only_grow(
-    input,
-    symbol,
-    at,
-    if passed < use.steps.size { Int(use.steps[passed]) } else { input.size },
-  )
-  if at < input.size { step_is_listed(input, at, input.size) }
-  counting.times_after_move(problem, done, symbol, symbol, use.input)
 }

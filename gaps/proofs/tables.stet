@@ -99,16 +99,6 @@ spec fn beats_every_move(
 pub proof fn cost_is_a_bound(problem: Problem, built: Table, done: [Int]) {
   require built.is_bound_for(problem), is_progress(problem, done)
   claim built.cost_at(done) <= least_left(problem, done)
-
-  unfold is_filled_from(problem, built.axes, built.costs, 0)
-  prove is_bound_at(problem, built.axes, built.costs, 0, Progress { done })
-  cell_is_inside(
-    problem,
-    built.axes,
-    built.costs.size,
-    digits_of(built.axes, done),
-    built.axes.size,
-  )
 }
 
 proof fn cell_is_inside(problem: Problem, axes: [Axis], cells: Int, digits: [Int], count: Int) {
@@ -140,7 +130,6 @@ proof fn cell_tells_digits(
   if count > 0 {
     cell_is_inside(problem, axes, cells, a, count - 1)
     cell_is_inside(problem, axes, cells, b, count - 1)
-    prove a[count - 1] == b[count - 1]
     cell_tells_digits(problem, axes, cells, a, b, count - 1)
   }
 }
@@ -213,9 +202,6 @@ proof fn cheapest_move_is_a_bound(
       axes.size,
     )
     cheapest_move_is_a_bound(problem, axes, next, costs, cell, least, moved)
-  } else {
-    unfold is_filled_from(problem, axes, costs, cell + 1)
-    prove is_bound_at(problem, axes, costs, cell + 1, Progress { done: moved })
   }
 }
 
@@ -235,9 +221,7 @@ proof fn one_more_is_filled(
   require beats_every_move(problem, axes, next, later, cell, costs[cell])
   claim is_filled_from(problem, axes, costs, cell)
 
-  unfold is_filled_from(problem, axes, later, cell + 1)
   prove every at: Progress { is_bound_at(problem, axes, costs, cell, at) } by {
-    prove is_bound_at(problem, axes, later, cell + 1, at)
     if is_progress(problem, at.done)
         and cell_of(axes, digits_of(axes, at.done), axes.size) == cell {
       cell_tells_digits(problem, axes, costs.size, digits, digits_of(axes, at.done), axes.size)

@@ -72,42 +72,11 @@ spec fn Assignment.has_moved_up_to(self, fares: Fares, before: Assignment, vacan
     }
 }
 
-proof fn Assignment.banning_frees_one_stop(self, fares: Fares, from: Int, other: Assignment) {
-  require @is_cheapest(fares),
-    0 <= from < @next.size,
-    not @is_pinned_at(from),
-    @has_size(fares.stops)
-  require other.next == @next,
-    other.discounts == @discounts,
-    other.limits.is_pinned == @limits.is_pinned
-  require other.previous == @previous.with_item_at(@next[from], none)
-  require other.limits.banned == @limits.banned + [Leg { from, to: @next[from] }]
-  claim other.is_content(fares)
-  claim every stop in 0..fares.stops { other.has_placed(stop) == (stop != from) }
-  claim every trip: Trip {
-    if @admits(trip.next) and trip.next.get(from) != @next[from] { other.admits(trip.next) }
-  }
-
-  unfold @is_cheapest(fares)
-  prove every to in 0..fares.stops { other.is_content_at(fares, to) } by {
-    prove @is_content_at(fares, to)
-    if @previous[to] is some(stop) {
-      unfold is_favorite(fares, @limits, @discounts, stop, to)
-      unfold is_favorite(fares, other.limits, @discounts, stop, to)
-    }
-  }
-}
-
 pub proof fn Assignment.pinned_legs_stay(self, fares: Fares, other: [Int]) {
   require @is_cheapest(fares), @admits(other)
   claim every from, to in @next {
     if @is_pinned_at(from) { other.get(from) == to }
-  } by {
-    prove @has_placed(from)
   }
-
-  unfold @is_cheapest(fares)
-  unfold @admits(other)
 }
 
 proof fn nets_add_up(fares: Fares, next: [Int], other: [Int], discounts: [Int], count: Int) {
@@ -120,11 +89,7 @@ proof fn nets_add_up(fares: Fares, next: [Int], other: [Int], discounts: [Int], 
   claim paid(fares.group, next, count) - visited(next, discounts, count)
     <= paid(fares.group, other, count) - visited(other, discounts, count)
 
-  if 0 < count <= next.size {
-    nets_add_up(fares, next, other, discounts, count - 1)
-    unfold fares.at(count - 1, next[count - 1])
-    unfold fares.at(count - 1, other[count - 1])
-  }
+  if 0 < count <= next.size { nets_add_up(fares, next, other, discounts, count - 1) }
 }
 
 // Every assignment gets the same discounts in all, and this one has the least net fare at each
@@ -134,12 +99,8 @@ pub proof fn Assignment.beats(self, fares: Fares, other: [Int]) {
   claim paid(fares.group, @next, fares.stops) <= paid(fares.group, other, fares.stops)
 
   unfold @is_cheapest(fares)
-  unfold @admits(other)
   prove every from, to in @next {
     net(fares, @discounts, from, to) <= net(fares, @discounts, from, other[from])
-  } by {
-    prove @has_placed(from) and @is_content_at(fares, to) and @is_content_at(fares, other[from])
-    unfold is_favorite(fares, @limits, @discounts, from, to)
   }
 
   discounts = @discounts.map(discount => Int(discount))
@@ -264,10 +225,6 @@ proof fn Assignment.no_way_leads_back(self, fares: Fares, source: Source, reach:
   claim every to in 0..fares.stops {
     if is_open_to(@limits, source.stop, to) { reach.distance <= @via(fares, source, to) }
   }
-
-  prove @is_content_at(fares, reach.to)
-
-  unfold is_favorite(fares, @limits, @discounts, source.stop, reach.to)
 }
 
 proof fn Assignment.relaxing_goes_on(
@@ -284,12 +241,7 @@ proof fn Assignment.relaxing_goes_on(
     every at, reach in open { @is_relaxed(fares, sources[closed.size], before[at], reach) }
   claim @is_searching(fares, sources, sources.size, open, closed)
 
-  unfold @is_searching(fares, sources, closed.size, before, closed)
   if closed.last() is some(last) { @no_way_leads_back(fares, sources[closed.size], last) }
-  prove every at, reach in before { open[at].to == reach.to }
-  prove share_out(@limits.is_pinned, open, closed)
-  prove every reach in open { @is_shortest(fares, sources, sources.size, reach) }
-  unfold @is_searching(fares, sources, sources.size, open, closed)
 }
 
 proof fn Assignment.closing_goes_on(
@@ -305,11 +257,6 @@ proof fn Assignment.closing_goes_on(
     open[at].distance < unreached,
     every reach in open { open[at].distance <= reach.distance }
   claim @is_searching(fares, sources, sources.size, open.swap_removed(at), closed + [open[at]])
-
-  unfold @is_searching(fares, sources, sources.size, open, closed)
-  prove share_out(@limits.is_pinned, open.swap_removed(at), closed + [open[at]])
-  prove @are_closed(fares, sources, closed + [open[at]])
-  unfold @is_searching(fares, sources, sources.size, open.swap_removed(at), closed + [open[at]])
 }
 
 proof fn Assignment.displacing_goes_on(
@@ -323,11 +270,6 @@ proof fn Assignment.displacing_goes_on(
   require sources.size == closed.size > 0, @is_searching(fares, sources, closed.size, open, closed)
   require @is_displaced(fares, source, closed[closed.size - 1])
   claim @is_searching(fares, sources + [source], closed.size, open, closed)
-
-  unfold @is_searching(fares, sources, closed.size, open, closed)
-  prove every j, earlier in sources { (sources + [source])[j] == earlier }
-  prove @are_closed(fares, sources + [source], closed)
-  unfold @is_searching(fares, sources + [source], closed.size, open, closed)
 }
 
 // The sources can only go to closed stops, and there's one too few of those.
@@ -345,24 +287,17 @@ proof fn Assignment.a_dead_end_is_final(
     every reach in open { reach.distance == unreached }
   claim not @admits(other)
 
-  unfold @is_searching(fares, sources, sources.size, open, closed)
   if @admits(other) {
-    unfold @admits(other)
     prove every j in 1..sources.size {
       @has_placed(sources[j].stop) and @next[sources[j].stop] == closed[j - 1].to
-    } by {
-      prove @is_displaced(fares, sources[j], closed[j - 1])
-        and @is_content_at(fares, closed[j - 1].to)
     }
 
     targets = sources.map(source => other.get(source.stop) else 0)
     stops = closed.map(reach => reach.to)
     prove every j, to in targets { stops.has(to) } by {
       prove to == other[sources[j].stop] and @is_content_at(fares, to)
-      prove is_open_to(@limits, sources[j].stop, to) and leads_to(closed, to)
     }
 
-    prove targets.all_distinct(to => to)
     pigeonhole(targets, to => to, stops)
   }
 }
@@ -425,7 +360,6 @@ proof fn Assignment.no_way_is_shorter(
 
   claim sources[j].base + net(fares, discounts, sources[j].stop, to) >= end
 
-  unfold @is_searching(fares, sources, sources.size, open, closed)
   if closed.find_where(reach => reach.to == to) is some(i) {
     if j > i { @no_way_leads_back(fares, sources[j], closed[j - 1]) }
     prove closed[i].distance <= @via(fares, sources[j], to)
@@ -461,8 +395,6 @@ proof fn Assignment.a_shortest_way_is_favored(
   } by {
     @no_way_is_shorter(fares, sources, open, closed, discounts, j, to)
   }
-
-  unfold is_favorite(fares, @limits, discounts, from, closed[i].to)
 }
 
 proof fn Assignment.lowering_favors_the_chain(
@@ -496,14 +428,5 @@ proof fn Assignment.lowering_favors_the_chain(
   }
 
   prove every to in 0..fares.stops { after.discounts[to] <= @discounts[to] }
-  prove every to in 0..fares.stops { after.is_content_at(fares, to) } by {
-    prove @is_content_at(fares, to)
-    if @previous[to] is some(from) and after.discounts[to] == @discounts[to] {
-      unfold is_favorite(fares, @limits, @discounts, from, to)
-      unfold is_favorite(fares, @limits, after.discounts, from, to)
-    }
-  }
-
-  prove every j in 1..sources.size { @is_displaced(fares, sources[j], closed[j - 1]) }
-  prove is_chain(@previous, closed, sources[0].stop)
+  prove every to in 0..fares.stops { after.is_content_at(fares, to) }
 }

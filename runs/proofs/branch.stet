@@ -70,9 +70,6 @@ proof fn first_is_a_bound(fares: Fares, open: [Node], first: Node) {
     }
   } by {
     a_choice_is_a_bound(fares, first.choice)
-    if open.find_where(node => node.choice.admits(trip.next)) is some(at) {
-      a_choice_is_a_bound(fares, open[at].choice)
-    }
   }
 }
 

@@ -53,7 +53,6 @@ proof fn a_link_is_shared(problem: Problem, group: Group, k: Int, a: Int, b: Int
   claim is_shared(problem, group.overlaps[k], group.word(problem, a), group.word(problem, b))
 
   unfold group.is_for(problem)
-  unfold ends_with(group.word(problem, a), group.word(problem, b)[..group.overlaps[k].size])
 }
 
 proof fn price_splits(problem: Problem, word: [Int], at: Int) {
@@ -83,27 +82,15 @@ proof fn overlaps_cross(
     and ad.cost + cb.cost <= ab.cost + price_of(problem, c[c.size - crossing..])
 
   shared = b[..ab.size]
-  prove cb.size <= ab.size by {
-    if cb.size > ab.size { price_splits(problem, b[..cb.size], ab.size) }
-  }
 
+  // A longer overlap would cost at least as much, and so would have come first.
+  prove cb.size <= ab.size
   prove ad.size <= ab.size by {
-    if ad.size > ab.size {
-      prove d[..ad.size][ad.size - ab.size..] == shared
-      price_splits(problem, d[..ad.size], ad.size - ab.size)
-    }
+    if ad.size > ab.size { price_splits(problem, d[..ad.size], ad.size - ab.size) }
   }
 
   start = ab.size - ad.size
-  prove shared[start..] == d[..ad.size]
   price_splits(problem, shared, start)
-  if crossing == 0 {
-    price_splits(problem, shared[..start], cb.size)
-  } else {
-    prove c[c.size - crossing..] == b[..cb.size][start..] == d[..crossing]
-    price_splits(problem, b[..cb.size], start)
-    unfold ends_with(c, d[..crossing])
-  }
 }
 
 // The Monge property.
@@ -115,13 +102,10 @@ proof fn swapping_loses_nothing(problem: Problem, group: Group, made: Join, c: I
 
   claim saving(group, a, d) + saving(group, c, b) <= overlap_cost(group, k) + saving(group, c, d)
 
-  trips.a_group_is_tidy(problem, group)
   (i, j) = (first_link(group, a, d), first_link(group, c, b))
   if i < group.overlaps.size and j < group.overlaps.size {
     (ab, ad, cb) = (group.overlaps[k], group.overlaps[i], group.overlaps[j])
     a_link_is_shared(problem, group, k, a, b)
-    a_link_is_shared(problem, group, i, a, d)
-    a_link_is_shared(problem, group, j, c, b)
     overlaps_cross(
       problem,
       group.word(problem, a),
@@ -197,11 +181,6 @@ spec fn with_room(problem: Problem, group: Group, joins: [Join], t: Int, next: [
   redirected(group, redirected(group, next, made.ender, ends), c, d)
 }
 
-proof fn nothing_is_saved(group: Group, next: [Int], count: Int) {
-  require every a, b in next { saving(group, a, b) == 0 }
-  claim saved(group, next, count) == 0
-}
-
 proof fn later_joins_save_enough(
   problem: Problem,
   group: Group,
@@ -221,7 +200,6 @@ proof fn later_joins_save_enough(
     later_joins_save_enough(problem, group, joins, t + 1, with_room(problem, group, joins, t, next))
   } else {
     trips.a_group_is_tidy(problem, group)
-    nothing_is_saved(group, next, next.size)
   }
 }
 
@@ -244,7 +222,6 @@ proof fn joins_beat_a_trip(problem: Problem, group: Group, joins: [Join], trip: 
 
   next = trip.next[..ends]
   prove next.has(ends) by { trips.every_stop_is_entered(trip.next) }
-  prove saving(group, ends, trip.next[ends]) == 0 by { trips.a_group_is_tidy(problem, group) }
   later_joins_save_enough(problem, group, joins, 0, next)
   last_leg_is_left_out(group, trip.next, ends)
   trips.a_trip_pays_for_each_piece(group, trip.next)

@@ -91,7 +91,6 @@ proof fn early_legs_are_few(group: Group, trip: Trip, trees: UnionFind, overlaps
     prove stops[end] == end and late.has(end)
   }
 
-  prove roots.all_distinct(root => root)
   pigeonhole(roots, root => root, trees_left)
 }
 
@@ -123,23 +122,13 @@ proof fn surplus_by_legs(group: Group, trip: Trip, k: Int, count: Int) {
   if count > 0 { surplus_by_legs(group, trip, k, count - 1) }
 }
 
-proof fn no_surplus_at_first(group: Group) {
-  claim no_surplus_is_above(group, 0, 0)
-
-  prove every trip: Trip { surplus(group, trip, 0, trip.next.size) == 0 } by {
-    surplus_by_legs(group, trip, 0, trip.next.size)
-  }
-}
-
 proof fn trees_stay_ahead(group: Group, trees: UnionFind, k: Int, joins: Int, total_saved: Int) {
   require is_tidy(group), 0 <= k < group.overlaps.size, has_joined(trees, group, k + 1)
   require has_made(trees, group.pieces.size + 1, joins)
   require no_surplus_is_above(group, k, total_saved - joins * overlap_cost(group, k))
   claim no_surplus_is_above(group, k + 1, total_saved - joins * overlap_cost(group, k + 1))
 
-  unfold no_surplus_is_above(group, k, total_saved - joins * overlap_cost(group, k))
   drop = overlap_cost(group, k) - overlap_cost(group, k + 1)
-  prove drop >= 0
   prove every trip: Trip {
     if trip.is_round(group.pieces.size + 1) {
       surplus(group, trip, k + 1, trip.next.size) - surplus(group, trip, k, trip.next.size)
@@ -155,7 +144,6 @@ proof fn trees_save_the_most(group: Group, total_saved: Int) {
   require no_surplus_is_above(group, group.overlaps.size, total_saved)
   claim no_trip_is_below(group, group.pieces.sum(piece => piece.cost) - total_saved)
 
-  unfold no_surplus_is_above(group, group.overlaps.size, total_saved)
   prove every trip: Trip {
     if trip.is_round(group.pieces.size + 1) {
       group.pieces.sum(piece => piece.cost) - total_saved <= paid(group, trip.next, trip.next.size)

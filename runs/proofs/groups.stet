@@ -97,7 +97,6 @@ proof fn an_overlap_is_a_node(trie: Trie, a: Int, b: Int, prefixes: [Int]) {
     any node in prefixes { ends_with(trie.problem.input(a), trie.word(node)) }
   }
 
-  unfold do_overlap(trie.problem, a, b)
   prove every size in 1..=word.size { trie.word(prefixes[word.size - size]) == word[..size] }
 }
 
@@ -145,9 +144,6 @@ proof fn parts_are_groups(
 proof fn order_is_free(problem: Problem, homes: [Home], groups: [Group], sorted: [Group]) {
   require are_groups(problem, homes, groups), is_permutation(sorted, groups)
   claim are_groups(problem, homes, sorted)
-
-  permutation_all(sorted, groups, group => group.is_for(problem) and group.has_pieces(homes))
-  permutation_all_pairs(sorted, groups, (one, other) => are_apart(problem, one, other))
 }
 
 // Listing one group's overlaps.
@@ -228,15 +224,7 @@ proof fn a_node_is_real(trie: Trie, inputs: [Int], group: Group, node: Int, over
       overlap.cost <= price_of(trie.problem, trie.problem.input(piece.input))
     }
   } by {
-    trie.problem.parts_cost_less(piece.input, overlap.size)
     trie.problem.parts_cost_less(piece.input, trie.problem.input(piece.input).size - overlap.size)
-  }
-
-  prove every a in overlap.enders {
-    word = group.word(trie.problem, a)
-    word[word.size - overlap.size..] == trie.word(node)
-  } by {
-    unfold ends_with(group.word(trie.problem, a), trie.word(node))
   }
 }
 
@@ -299,7 +287,6 @@ proof fn nodes_give_all_overlaps(
     pieces_cost_less(trie.problem, group.pieces, trie.ends.size)
   }
 
-  pieces_cost_less(trie.problem, group.pieces, trie.ends.size)
   prove every node, overlap in by_node {
     group.is_real(trie.problem, overlap) and group.can_save(overlap)
   } by {
@@ -311,6 +298,4 @@ proof fn nodes_give_all_overlaps(
   } by {
     an_overlap_is_listed(trie, inputs, by_node, group, a, b)
   }
-
-  unfold group.is_for(trie.problem)
 }

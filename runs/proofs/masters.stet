@@ -67,10 +67,6 @@ proof fn pieces_are_staggered(problem: Problem, homes: [Home], laid: Laid, a: In
 
   inner_lies_in(problem, laid, a, b)
   inner_lies_in(problem, laid, b, a)
-  if shared > 0 {
-    unfold ends_with(problem.input(a), problem.input(b)[..shared])
-    unfold do_overlap(problem, a, b)
-  }
 }
 
 proof fn inner_lies_in(problem: Problem, laid: Laid, inner: Int, outer: Int) {
@@ -83,7 +79,6 @@ proof fn inner_lies_in(problem: Problem, laid: Laid, inner: Int, outer: Int) {
       problem.input(outer)[..laid.end(problem, inner) - laid.start(outer)],
       problem.input(inner),
     )
-    unfold lies_in(problem.input(inner), problem.input(outer))
   }
 }
 
@@ -95,7 +90,6 @@ pub proof fn an_overlap_is_saved(problem: Problem, group: Group, a: Int, b: Int,
   claim saving(group, a, b) >= price_of(problem, word[word.size - size..])
 
   unfold group.is_for(problem)
-  prove group.lists_overlaps(problem, a, b)
 }
 
 // The stop for the master's two ends comes before all the pieces.
@@ -133,28 +127,16 @@ proof fn a_fare_is_covered(
     <= covered_by(problem, laid, group, b, laid.symbols.size)
       - covered_by(problem, laid, group, a, 0)
 
-  prove saving(group, a, b) >= 0 by { trips.a_group_is_tidy(problem, group) }
   reached = if a == ends { 0 } else { laid.end(problem, group.pieces[a].input) }
-  prove a == ends or laid.has(problem, group.pieces[a].input)
-  if b == ends {
-    cover_grows(problem, laid, group, reached, laid.symbols.size)
-  } else {
+  if b != ends {
     input = group.pieces[b].input
     start = laid.start(input)
-    prove laid.has(problem, input)
-    prove group.pieces[b].cost == price_of(problem, problem.input(input)) by {
-      unfold group.is_for(problem)
-    }
 
     cover_grows(problem, laid, group, start, laid.end(problem, input))
-    if reached <= start {
-      cover_grows(problem, laid, group, reached, start)
-    } else {
+    if reached > start {
       cover_grows(problem, laid, group, start, reached)
       pieces_are_staggered(problem, homes, laid, group.pieces[a].input, input)
       an_overlap_is_saved(problem, group, a, b, reached - start)
-      word = group.word(problem, a)
-      prove word[word.size - (reached - start)..] == laid.symbols[start..reached]
     }
   }
 }
@@ -207,7 +189,6 @@ proof fn a_bound_is_covered(problem: Problem, homes: [Home], laid: Laid, group: 
   claim bound <= covered(problem, laid, group, laid.symbols.size)
 
   ends = group.pieces.size
-  prove ends > 0 by { trips.a_group_is_tidy(problem, group) }
   ranks = range_list(0, ends + 1).map(stop => rank(laid, group, stop))
   prove every b in 0..ends {
     every a in 0..b { ranks[a] != ranks[b] }

@@ -57,7 +57,6 @@ proof fn insides_are_seen(trie: Trie, sightings: [Home?], input: Int, prefixes: 
     }
   } by {
     endings_are_seen(trie, sightings, word[..end], prefixes[word.size - end])
-    trie.endings_come_first(prefixes[word.size - end], other)
   }
 }
 
@@ -80,10 +79,4 @@ proof fn no_piece_is_inside_another(problem: Problem, order: [Int], homes: [Home
   }
 
   claim are_homes(problem, homes)
-
-  prove every later in 0..order.size {
-    every turn in 0..later { is_not_inside(problem, homes, order[turn], order[later]) }
-  } by {
-    words.inner_is_shorter(problem.input(order[turn]), problem.input(order[later]))
-  }
 }

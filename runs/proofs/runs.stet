@@ -24,7 +24,6 @@ proof fn some_add_up_to_less(values: [Int], indexes: [Int]) {
   if indexes.last() is some(last) {
     (others, earlier) = (values.with_item_at(last, 0), indexes[..indexes.size - 1])
     some_add_up_to_less(others, earlier)
-    sum_same(earlier, i => values.get(i) else 0, i => others.get(i) else 0)
   }
 }
 
@@ -58,18 +57,6 @@ proof fn a_group_picks_its_inputs(problem: Problem, group: Group) {
 
   claim group.pieces.sum(piece => piece.cost) == picked(costs, inputs)
   claim sizes_in(problem, group).sum() == picked(sizes, inputs)
-
-  unfold group.is_for(problem)
-  picks_add_up(costs, inputs, group.pieces.map(piece => piece.cost))
-  picks_add_up(sizes, inputs, sizes_in(problem, group))
-}
-
-proof fn picks_add_up(values: [Int], indexes: [Int], terms: [Int]) {
-  require indexes.size == terms.size, every k, i in indexes { terms[k] == (values.get(i) else 0) }
-  claim picked(values, indexes) == terms.sum()
-
-  last = terms.size - 1
-  if last >= 0 { picks_add_up(values, indexes[..last], terms[..last]) }
 }
 
 proof fn groups_fit(problem: Problem, homes: [Home], groups: [Group], count: Int) {

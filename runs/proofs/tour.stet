@@ -14,8 +14,6 @@ proof fn cells_differ(stops: Int, from: Int, to: Int) {
     every b in 0..stops {
       (cell(stops, a, b) == from * stops + to) == (a == from and b == to)
     }
-  } by {
-    unfold cell(stops, a, b)
   }
 }
 

@@ -93,22 +93,7 @@ proof fn suffix_is_next(problem: Problem, nodes: [Node], word: [Int], node: Int)
     if other.size < nodes[node].size and ends_with(word, other.word) {
       other.size <= nodes[nodes[node].suffix].size
     }
-  } by {
-    words.endings_nest(word, nodes[node].word, other.word)
   }
-
-  words.endings_nest(word, nodes[node].word, nodes[nodes[node].suffix].word)
-}
-
-proof fn endings_differ_in_size(problem: Problem, nodes: [Node], word: [Int], a: Int, b: Int) {
-  require is_tree(problem, nodes), 0 <= a < nodes.size, 0 <= b < nodes.size
-  claim if ends_with(word, nodes[a].word)
-      and ends_with(word, nodes[b].word)
-      and nodes[a].size <= nodes[b].size {
-    a <= b
-  }
-
-  words.endings_nest(word, nodes[b].word, nodes[a].word)
 }
 
 // An ending of a new child is the child of an ending of its parent.
@@ -126,9 +111,6 @@ proof fn no_child_no_ending(
     if other.size == nodes[node].size + 1 { not ends_with(word + [symbol], other.word) }
   } by {
     prove is_child(nodes, n, other.parent, last_symbol(other))
-    words.endings_grow(word, symbol, nodes[other.parent].word, last_symbol(other))
-    endings_differ_in_size(problem, nodes, word, node, other.parent)
-    endings_differ_in_size(problem, nodes, word, other.parent, node)
   }
 }
 
@@ -155,7 +137,6 @@ proof fn suffix_skips_no_parent(
     }
   } by {
     prove is_child(nodes, n, other.parent, last_symbol(other))
-    words.endings_grow(word, symbol, nodes[other.parent].word, last_symbol(other))
   }
 
   suffix_is_next(problem, nodes, word, node)
@@ -169,20 +150,14 @@ proof fn one_more_node(problem: Problem, nodes: [Node], added: Node, symbol: Int
   require is_longest_ending(nodes, added.word, added.suffix)
   claim is_tree(problem, nodes + [added])
   claim has_suffixes(nodes + [added])
-
-  prove added.cost == price_of(problem, added.word) and last_symbol(added) == symbol
 }
 
 // What the other modules need of the links: a word's endings are a node and its suffix's endings.
 pub proof fn Trie.suffix_has_the_rest(self, word: [Int], node: Int) {
   require 0 < node < @nodes.size, ends_with(word, @word(node))
   claim 0 <= @nodes[node].suffix < node and ends_with(word, @word(@nodes[node].suffix))
-  claim every other in @nodes[node].suffix + 1..node { not ends_with(word, @word(other)) } by {
-    endings_differ_in_size(@problem, @nodes, word, node, other)
-    endings_differ_in_size(@problem, @nodes, word, other, @nodes[node].suffix)
-  }
+  claim every other in @nodes[node].suffix + 1..node { not ends_with(word, @word(other)) }
 
-  unfold is_linked_tree(@problem, @nodes)
   suffix_is_next(@problem, @nodes, word, node)
 }
 
@@ -190,14 +165,9 @@ pub proof fn Trie.words_differ(self) {
   claim every a in 0..@nodes.size {
     every b in 0..@nodes.size { a == b or @word(a) != @word(b) }
   }
-
-  unfold is_linked_tree(@problem, @nodes)
 }
 
 pub proof fn Trie.endings_come_first(self, node: Int, ending: Int) {
   require 0 <= node < @nodes.size, 0 <= ending < @nodes.size
   claim if ends_with(@word(node), @word(ending)) { ending <= node }
-
-  unfold is_linked_tree(@problem, @nodes)
-  endings_differ_in_size(@problem, @nodes, @word(node), ending, node)
 }

@@ -81,8 +81,6 @@ pub spec fn is_tidy(group: Group) -> Bool {
 pub proof fn a_group_is_tidy(problem: Problem, group: Group) {
   require group.is_for(problem)
   claim is_tidy(group)
-
-  unfold group.is_for(problem)
 }
 
 // The total value of the stops that the first `count` legs lead to.
@@ -185,10 +183,7 @@ proof fn totals_only_grow(group: Group, next: [Int], count: Int, more: Int) {
   claim paid(group, next, count) <= paid(group, next, more)
     and saved(group, next, count) <= saved(group, next, more)
 
-  if count < more {
-    totals_only_grow(group, next, count, more - 1)
-    a_fare_fits(group, more - 1, next[more - 1])
-  }
+  if count < more { totals_only_grow(group, next, count, more - 1) }
 }
 
 pub proof fn a_total_fits(group: Group, next: [Int], count: Int) {
@@ -199,6 +194,5 @@ pub proof fn a_total_fits(group: Group, next: [Int], count: Int) {
   claim 0 <= paid(group, next, count) <= Int.max_value()
 
   totals_only_grow(group, next, 0, count)
-  totals_only_grow(group, next, count, next.size)
   a_trip_pays_for_each_piece(group, next)
 }

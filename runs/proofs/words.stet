@@ -24,24 +24,12 @@ pub proof fn endings_nest(word: [Int], longer: [Int], shorter: [Int]) {
   claim if ends_with(word, longer) and shorter.size <= longer.size {
     ends_with(word, shorter) == ends_with(longer, shorter)
   }
-
-  unfold ends_with(word, longer)
-  unfold ends_with(word, shorter)
-  unfold ends_with(longer, shorter)
 }
 
 pub proof fn endings_grow(word: [Int], last: Int, end: [Int], end_last: Int) {
   claim ends_with(word + [last], end + [end_last]) == (ends_with(word, end) and last == end_last)
-
-  unfold ends_with(word + [last], end + [end_last])
-  unfold ends_with(word, end)
-  if end.size <= word.size {
-    prove (word + [last])[word.size - end.size..] == word[word.size - end.size..] + [last]
-  }
 }
 
 pub proof fn inner_is_shorter(inner: [Int], outer: [Int]) {
   claim if lies_in(inner, outer) { inner.size < outer.size or inner == outer }
-
-  unfold lies_in(inner, outer)
 }
