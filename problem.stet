@@ -17,30 +17,6 @@ pub data Problem { inputs: List<List<Symbol>>, costs: List<Int> }
     and inputs.all(input => input.all(symbol => 0 <= symbol < costs.size))
     and totals_fit(inputs, costs)
 
-fn totals_fit(inputs: [List<Symbol>], costs: [Int]) -> Bool {
-  spec total = inputs.sum(input => input.sum(symbol => costs.get(symbol) else 0))
-
-  claim result
-    == (max(inputs.size, inputs.sum(input => input.size)) <= max_size and total <= Int.max_value())
-  claim never panics
-
-  var size = 0, cost: i128 = 0
-  for input in inputs {
-    if size + input.size > max_size { return false }
-    spec before = cost
-    for step, symbol in input {
-      invariant cost == before + input[..step].sum(done => costs.get(done) else 0)
-      invariant -((size + step) << 63) <= cost <= (size + step) << 63
-
-      cost += costs.get(symbol) else 0
-    }
-
-    size += input.size
-  }
-
-  inputs.size <= max_size and cost <= Int.max_value()
-}
-
 pub spec fn Problem.input(self, i: Int) -> List<Int> {
   if 0 <= i < @inputs.size { @inputs[i] } else { [] }
 }
@@ -216,4 +192,29 @@ pub fn Problem.cost_of(self, symbols: [Symbol]) -> Int {
   claim never panics
 
   symbols.sum(symbol => @costs[symbol])
+}
+
+// No search adds up more than these totals, so none of its sums can overflow.
+fn totals_fit(inputs: [List<Symbol>], costs: [Int]) -> Bool {
+  spec total = inputs.sum(input => input.sum(symbol => costs.get(symbol) else 0))
+
+  claim result
+    == (max(inputs.size, inputs.sum(input => input.size)) <= max_size and total <= Int.max_value())
+  claim never panics
+
+  var size = 0, cost: i128 = 0
+  for input in inputs {
+    if size + input.size > max_size { return false }
+    spec before = cost
+    for step, symbol in input {
+      invariant cost == before + input[..step].sum(done => costs.get(done) else 0)
+      invariant -((size + step) << 63) <= cost <= (size + step) << 63
+
+      cost += costs.get(symbol) else 0
+    }
+
+    size += input.size
+  }
+
+  inputs.size <= max_size and cost <= Int.max_value()
 }

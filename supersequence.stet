@@ -68,6 +68,7 @@ pub fn find<T: Key + Copy + Owned>(
     result.cost == result.symbols.sum(cost_of) and result.cost <= end_to_end
   }
 
+  // Nobody can find a master that costs less than the lower bound.
   claim if succeeds { no_master_is_below(result.lower_bound, inputs, cost_of, fit) }
 
   // All the searches draw on one budget, of just the effort that was asked for.
@@ -100,6 +101,8 @@ pub fn find<T: Key + Copy + Owned>(
   prove every at, price in costs { layout.is_used(at, laid.positions) and price >= 0 }
   prove costs.sum() <= Int.max_value()
   cost = costs.sum()
+
+  // This master is one of the rivals, so the bound is at most its cost.
   spec found = Rival<T> { symbols: laid.symbols, positions: laid.positions, costs }
   prove found.serves(inputs, cost_of) and lower_bound <= cost
   Master { symbols: laid.symbols, positions: laid.positions, cost, lower_bound }

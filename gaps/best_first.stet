@@ -4,7 +4,7 @@
 import ../best { Best }
 import ../budget { Budget, times }
 import ../problem { Problem, Symbol }
-import ../proofs/optimum { least_by, least_total, least_left, start_of, steps_left }
+import ../proofs/optimum { least_by, least_left, least_total, start_of, steps_left }
 import ./space { Space, State }
 import ./trail { Mark, Trail }
 
@@ -20,6 +20,7 @@ fn comes_first(a: Node, b: Node) -> Bool {
 pub fn search(space: Space, edit best: Best<List<Symbol>>, edit budget: Budget) {
   spec problem = space.problem
 
+  // It never raises the bound past the cheapest master, wherever it stops.
   claim old best.lower_bound <= best.lower_bound <= max(old best.lower_bound, least_total(problem))
   claim best.answer == old best.answer or problem.has_symbols(best.answer)
   claim never panics except [Best.new]
@@ -27,9 +28,8 @@ pub fn search(space: Space, edit best: Best<List<Symbol>>, edit budget: Budget) 
   var open = Heap<Node>(), least_spent = Map<List<u32>, Int>(), trail = Trail<Symbol>()
   add(proof_only(problem), edit open, Node { state: space.start(), mark: none })
   while take_first(proof_only(problem), edit open) is some(Node { state, mark }) {
-    invariant space.has_symbols(trail)
-    invariant has_marks(trail, open.items())
     decreases budget.left + open.size
+    invariant space.has_symbols(trail) and has_marks(trail, open.items())
     invariant is_in_order(problem, open.items())
       and best.lower_bound <= max(old best.lower_bound, least_total(problem))
     invariant misses_nothing(problem, open.items(), none, least_spent, best.cost)

@@ -24,6 +24,7 @@ pub data State {
   outlook: F64,
 }
 
+// Its bounds are true, and what it has spent leaves room to finish.
 pub spec fn State.is_sound(self, problem: Problem) -> Bool {
   is_progress(problem, @done)
     and @count_bound == counting.cost_left(problem, @done)

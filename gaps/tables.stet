@@ -187,6 +187,7 @@ inline fn cheapest_move(
       target += axis.stride * Int(next[member] == symbol)
     }
 
+    // This is `min(least, price + costs[target])`, in a form that plainly can't overflow.
     price = problem.costs[symbol]
     least = price + min(least - price, costs[target])
   }

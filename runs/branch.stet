@@ -25,6 +25,7 @@ pub fn search(group: Group, edit best: Best<List<Int>>, edit budget: Budget) {
 
 data Node { bound: Int, choice: Assignment }
 
+// Among equal bounds, the deeper branch is nearer to a round trip.
 fn comes_first(a: Node, b: Node) -> Bool {
   (a.bound, b.choice.ban_count()) < (b.bound, a.choice.ban_count())
 }

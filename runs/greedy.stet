@@ -161,7 +161,7 @@ spec fn Joined.has_passed(self, pieces: [Int], first: Int) -> Bool {
   }
 }
 
-// Makes each join that doesn't close a cycle.
+// Takes the best overlaps first, and makes each join that doesn't close a cycle.
 fn join(group: Group) -> Joined {
   spec total = group.pieces.sum(piece => piece.cost)
 
