@@ -98,7 +98,6 @@ pub fn number_symbols<T: Key + Copy + Owned>(
   inputs: [List<T>],
   cost_of: pure fn(T) -> Int,
 ) -> (Problem, List<T>) {
-  proved require inputs.size <= max_size and inputs.sum(input => input.size) <= max_size
   claim is_numbering(result.0, result.1, inputs, cost_of)
 
   var numbers = Map<T, Symbol>(), numbered = List<List<Symbol>>()

@@ -59,7 +59,6 @@ pub fn find<T: Key + Copy + Owned>(
 ) -> Master<T> fails CostError uses nothing {
   spec end_to_end = inputs.sum(input => input.sum(cost_of))
 
-  require max(inputs.size, inputs.sum(input => input.size)) <= problem.max_size
   claim succeeds == (has_no_negative_cost(inputs, cost_of) and end_to_end <= Int.max_value())
   claim if succeeds { reads_back(result.symbols, result.positions, inputs) }
   claim if succeeds and fit == :unbroken { has_no_gaps(result.positions) }

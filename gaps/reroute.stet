@@ -84,9 +84,15 @@ fn Line.layout(self, problem: ProofOnly<Problem>) -> Layout<Symbol> {
 
   places = @places()
   symbols = @order.map(id => @stations[id].symbol)
-  positions = @routes.map(route => route.map(id => places[id]))
+  positions = @routes.map(route => look_up(route, places))
   proof a_line_is_a_layout(problem, self, symbols, positions)
   Layout { symbols, positions }
+}
+
+fn look_up(ids: [Int], places: [Int]) -> List<Int> {
+  claim result.size == ids.size and every step, id in ids { places.get(id) == result[step] }
+
+  ids.map(id => places[id])
 }
 
 // Adds a user to each station of a route, or takes one away.

@@ -156,6 +156,9 @@ fn Assignment.place(edit self, fares: Fares, start: Int, edit budget: Budget) ->
   spec var sources: List<Source> = [Source { stop: start, base: 0 }]
   proof unfold @is_searching(fares, sources, 0, open, closed)
   loop {
+    // Every source but the latest has been relaxed.
+    invariant sources.size == closed.size + 1
+      and @is_searching(fares, sources, closed.size, open, closed)
     invariant sources[0].stop == start
       and sources[closed.size] == Source { stop: from, base }
       and 0 <= from < fares.stops

@@ -5,7 +5,7 @@ import ../best { Best }
 import ../budget { Budget }
 import ./assignment { Assignment, OutOfBudget }
 import ./overlaps { Group, is_order }
-import ./proofs/trips { Trip, is_tidy, no_trip_is_below, paid }
+import ./proofs/trips { Trip, is_one_to_one, is_tidy, no_trip_is_below, paid }
 import ./tour { Fares, are_cycles, cycles_of, order_of }
 
 part proofs/branch
@@ -44,17 +44,19 @@ fn explore(fares: Fares, edit best: Best<List<Int>>, edit budget: Budget) fails 
   add(proof_only(fares), edit open, Node { bound: fares.total(cheapest.next), choice: cheapest })
 
   while take_first(proof_only(fares), edit open) is some(node) {
-    invariant only_improves(fares.group, old best, best)
     decreases budget.left + open.size
+    invariant only_improves(fares.group, old best, best) and budget.left <= old budget.left
     invariant is_in_order(fares, open.items()) and no_trip_is_below(fares.group, best.lower_bound)
     invariant every trip: Trip { is_covered(fares, open.items(), best.cost, trip) }
 
     proof first_is_a_bound(fares, open.items(), node)
+
+    // Each trip is in this branch or a dearer one, or is no cheaper than the best so far.
+    prove no_trip_is_below(fares.group, min(node.bound, best.cost))
     best.rule_out_below(node.bound)
     cycles = cycles_of(node.choice.next)
     if not budget.spend(tour.steps_to_patch(cycles, fares.stops)) { fail OutOfBudget {} }
-    patched = fares.patched(node.choice.next, cycles)
-    best.offer(order_of(patched), fares.total(patched))
+    offer_patched(fares, node.choice.next, cycles, edit best)
     if best.is_settled() { return }
 
     easiest = easiest_to_break(proof_only(fares), cycles, node.choice)
@@ -65,12 +67,22 @@ fn explore(fares: Fares, edit best: Best<List<Int>>, edit budget: Budget) fails 
   best.settle()
 }
 
+fn offer_patched(fares: Fares, next: [Int], cycles: [List<Int>], edit best: Best<List<Int>>) {
+  proved require next.size == fares.stops and is_one_to_one(next) and are_cycles(cycles, next)
+  claim only_improves(fares.group, old best, best) and best.lower_bound == old best.lower_bound
+  claim cycles.size > 1 or best.cost <= paid(fares.group, next, fares.stops)
+
+  patched = fares.patched(next, cycles)
+  best.offer(order_of(patched), fares.total(patched))
+}
+
 // The index of the cycle with the fewest legs that may change.
 fn easiest_to_break(fares: ProofOnly<Fares>, cycles: [List<Int>], choice: Assignment) -> Int {
   proved require choice.is_cheapest(fares) and are_cycles(cycles, choice.next) and cycles.size > 0
   claim 0 <= result < cycles.size
 
-  changeable = cycles.map(cycle => cycle.count(stop => choice.may_change(stop)))
+  may_change = List.filled_by(choice.next.size, stop => choice.may_change(stop))
+  changeable = cycles.map(cycle => cycle.count(stop => may_change[stop]))
   changeable.find_min_by(count => count) else never
 }
 

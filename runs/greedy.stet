@@ -89,6 +89,7 @@ fn cost_with_cycles(problem: ProofOnly<Problem>, group: Group) -> Int {
       spec unsaved = unsaved.with_item_at(ender, 0)
       cost -= overlap.cost
       joins_left -= 1
+      proof one_more_is_greedy(group, joins, Join { ender, starter, overlap: k })
       spec joins = joins + [Join { ender, starter, overlap: k }]
     }
   }
@@ -189,9 +190,7 @@ fn join(group: Group) -> Joined {
         and can_still_save(group, joined.next.map(link => link is not none), unsaved, joined.cost)
 
       if joins_left == 0 or joined.next[ender] is not none { continue }
-      at = free.find_where(
-        starter => not joined.has_previous[starter] and chains.union(ender, starter)
-      ) else continue
+      at = link_to_first(ender, free, joined.has_previous, edit chains) else continue
       starter = free.swap_remove(at)
       spec unsaved = unsaved.with_item_at(ender, 0)
       joined.next[ender] = starter
@@ -202,4 +201,22 @@ fn join(group: Group) -> Joined {
   }
 
   joined
+}
+
+// Finds the first starter that's free and in another chain, merges the two, and returns its index.
+fn link_to_first(
+  ender: Int,
+  starters: [Int],
+  has_previous: [Bool],
+  edit chains: UnionFind,
+) -> Int? {
+  claim if result is some(at) {
+    starters.get(at) is some(starter) and has_previous.get(starter) == false
+  }
+
+  for at, starter in starters {
+    if not has_previous[starter] and chains.union(ender, starter) { return at }
+  }
+
+  none
 }

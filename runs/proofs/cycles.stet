@@ -28,6 +28,16 @@ spec fn are_greedy(group: Group, joins: [Join]) -> Bool {
   }
 }
 
+proof fn one_more_is_greedy(group: Group, joins: [Join], made: Join) {
+  require are_greedy(group, joins), has_used_up(group, joins, joins.size, made.overlap)
+  require 0 <= made.overlap < group.overlaps.size,
+    group.overlaps[made.overlap].links(made.ender, made.starter)
+  claim are_greedy(group, joins + [made])
+    and has_used_up(group, joins + [made], joins.size + 1, made.overlap)
+
+  prove every t, earlier in joins { (joins + [made])[t] == earlier }
+}
+
 spec fn are_marked(joins: [Join], has_next: [Bool], has_previous: [Bool]) -> Bool {
   (every a, is_used in has_next {
     is_used == any made in joins { made.ender == a }
