@@ -185,7 +185,7 @@ pub fn Problem.count_bound(self) -> Int {
   bound
 }
 
-pub fn Problem.cost_of(self, symbols: [Symbol]) -> Int {
+internal fn Problem.cost_of(self, symbols: [Symbol]) -> Int {
   proved require @has_symbols(symbols) and price_of(self, symbols) <= Int.max_value()
   claim result == price_of(self, symbols)
   claim never panics

@@ -28,7 +28,7 @@ pub spec fn are_matches(matches: [Match], input: [Symbol], offers: [Offer]) -> B
 }
 
 // Returns the matches in order, or none if the budget can't pay to look at every possible match.
-pub fn align(
+internal fn align(
   input: [Symbol],
   offers: [Offer],
   symbol_count: Size,

@@ -44,7 +44,7 @@ pub type Space { pub readonly problem: read Problem, uses: List<List<Use>>, tabl
 // The steps, in order, at which one input has some symbol.
 data Use { input: Int, steps: List<u32> }
 
-pub fn Space.new(problem: Problem, take tables: List<Table>) -> Space {
+internal fn Space.new(problem: Problem, take tables: List<Table>) -> Space {
   proved require every built in tables { built.is_bound_for(problem) }
   claim result.problem == problem
   claim never panics
@@ -86,7 +86,7 @@ pub fn Space.start(self) -> State {
 }
 
 // The symbols that are worth trying next. There are none once every input has finished.
-pub fn Space.moves(self, state: State) -> List<Symbol> {
+internal fn Space.moves(self, state: State) -> List<Symbol> {
   proved require is_progress(@problem, state.done)
   claim every symbol in result { is_awaited(@problem, state.done, symbol) }
 
@@ -105,7 +105,7 @@ pub fn Space.moves(self, state: State) -> List<Symbol> {
   awaited
 }
 
-pub fn Space.is_move(self, state: State, symbol: Symbol) -> Bool {
+internal fn Space.is_move(self, state: State, symbol: Symbol) -> Bool {
   proved require is_progress(@problem, state.done)
   claim result == is_awaited(@problem, state.done, symbol)
 
@@ -144,7 +144,7 @@ fn Space.can_go_first(self, state: State, symbol: Symbol) -> Bool {
   })
 }
 
-pub fn Space.after(self, state: State, symbol: Symbol) -> State {
+internal fn Space.after(self, state: State, symbol: Symbol) -> State {
   proved require state.is_sound(@problem) and is_awaited(@problem, state.done, symbol)
   claim never panics
   claim result.is_sound(@problem) and result.done == advanced(@problem, state.done, symbol)

@@ -21,7 +21,7 @@ pub spec fn Table.is_bound_for(self, problem: Problem) -> Bool {
 }
 
 // `done` has the number of steps that each of the problem's inputs has taken.
-pub fn Table.cost_left(self, problem: ProofOnly<Problem>, done: [u32]) -> Int {
+internal fn Table.cost_left(self, problem: ProofOnly<Problem>, done: [u32]) -> Int {
   proved require @is_bound_for(problem) and is_progress(problem, done)
   claim result == @cost_at(done)
 
@@ -39,7 +39,7 @@ pub fn Table.cost_left(self, problem: ProofOnly<Problem>, done: [u32]) -> Int {
 // Makes a table for each input, with as many of the inputs after it as its share of `steps` pays
 // for, or one table for all of them if that's affordable. An input always gets at least a table of
 // its own, which is no larger than the input.
-pub fn build(problem: Problem, steps: Size, edit budget: Budget) -> List<Table> {
+internal fn build(problem: Problem, steps: Size, edit budget: Budget) -> List<Table> {
   proved require problem.inputs.size > 0 and steps <= budget.left
   claim never panics
   claim every built in result { built.is_bound_for(problem) }

@@ -28,7 +28,7 @@ spec fn list_at<T: Plain>(links: [Link<T>], at: Int) -> List<T> {
   if -1 <= before < at { list_at(links, before) + [links[at].item] } else { [] }
 }
 
-pub fn Trail.extend(edit self, previous: Mark, item: T) -> Mark {
+internal fn Trail.extend(edit self, previous: Mark, item: T) -> Mark {
   proved require @has(previous)
   claim identical(@all_items(), (old self).all_items() + [item])
   claim @has(result) and identical(@list(result), (old self).list(previous) + [item])
@@ -40,7 +40,7 @@ pub fn Trail.extend(edit self, previous: Mark, item: T) -> Mark {
   @links.size - 1
 }
 
-pub fn Trail.items(self, end: Mark) -> List<T> {
+internal fn Trail.items(self, end: Mark) -> List<T> {
   proved require @has(end)
   claim identical(result, @list(end))
   claim every item in result {

@@ -100,7 +100,7 @@ pub fn Assignment.new(fares: Fares, edit budget: Budget) -> Assignment fails Out
 pub fn Assignment.ban_count(self) -> Size { @limits.banned.size }
 
 // Keeps the leg that leaves this stop from now on.
-pub fn Assignment.pin(edit self, fares: ProofOnly<Fares>, from: Int) {
+internal fn Assignment.pin(edit self, fares: ProofOnly<Fares>, from: Int) {
   proved require @is_cheapest(fares) and 0 <= from < fares.stops
   claim @is_cheapest(fares) and @next == old @next
   claim every trip: Trip {
@@ -114,7 +114,7 @@ pub spec fn Assignment.is_pinned_at(self, from: Int) -> Bool {
   @next.get(from) is some(to) and @limits.is_pinned.get(to) == true
 }
 
-pub fn Assignment.may_change(self, from: Int) -> Bool {
+internal fn Assignment.may_change(self, from: Int) -> Bool {
   proved require @next.get(from) is some(to) and 0 <= to < @limits.is_pinned.size
   claim result == not @is_pinned_at(from)
 
@@ -122,7 +122,7 @@ pub fn Assignment.may_change(self, from: Int) -> Bool {
 }
 
 // The cheapest assignment without the leg that leaves this stop, or none if it can't be avoided.
-pub fn Assignment.without(self, fares: Fares, from: Int, edit budget: Budget) -> Assignment?
+internal fn Assignment.without(self, fares: Fares, from: Int, edit budget: Budget) -> Assignment?
     fails OutOfBudget {
   proved require @is_cheapest(fares) and 0 <= from < fares.stops and not @is_pinned_at(from)
   claim budget.left <= old budget.left

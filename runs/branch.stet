@@ -11,7 +11,7 @@ import ./tour { Fares, are_cycles, cycles_of, order_of }
 part proofs/branch
 
 // Improves an order of the group's pieces, and its lower bound.
-pub fn search(group: Group, edit best: Best<List<Int>>, edit budget: Budget) {
+internal fn search(group: Group, edit best: Best<List<Int>>, edit budget: Budget) {
   proved require is_tidy(group) and no_trip_is_below(group, best.lower_bound)
   claim no_trip_is_below(group, best.lower_bound) and only_improves(group, old best, best)
   claim budget.left <= old budget.left

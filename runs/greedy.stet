@@ -13,7 +13,7 @@ import ./proofs/words { overlap_by }
 part proofs/cycles, proofs/forks
 
 // Returns an order of the pieces, and its cost.
-pub fn order(group: Group) -> (List<Int>, Int) {
+internal fn order(group: Group) -> (List<Int>, Int) {
   proved require is_tidy(group)
   claim is_order(result.0, group.pieces.size) and result.1 <= group.pieces.sum(piece => piece.cost)
   claim never panics
@@ -39,7 +39,7 @@ pub fn order(group: Group) -> (List<Int>, Int) {
   (pieces, joined.cost)
 }
 
-pub fn lower_bound(problem: ProofOnly<Problem>, group: Group) -> Int {
+internal fn lower_bound(problem: ProofOnly<Problem>, group: Group) -> Int {
   proved require group.is_for(problem)
   claim no_trip_is_below(group, result) and result >= 0
   claim never panics

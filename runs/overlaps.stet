@@ -139,7 +139,7 @@ pub spec fn are_groups(problem: Problem, homes: [Home], groups: [Group]) -> Bool
 }
 
 // The smallest groups come first.
-pub fn find_groups(trie: Trie, homes: [Home]) -> List<Group> {
+internal fn find_groups(trie: Trie, homes: [Home]) -> List<Group> {
   proved require homes.size == trie.ends.size
   claim never panics
   claim are_groups(trie.problem, homes, result)

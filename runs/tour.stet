@@ -11,7 +11,7 @@ pub type Fares { pub readonly group: ProofOnly<Group>, pub readonly stops: Size,
   where costs.size == stops * stops
   claim @stops == @group.pieces.size + 1 and are_fares(@group, @costs)
 
-pub fn Fares.new(group: Group) -> Fares {
+internal fn Fares.new(group: Group) -> Fares {
   proved require is_tidy(group)
   claim result.group == group
 
@@ -61,7 +61,7 @@ pub fn steps_to_make_fares(group: Group) -> Steps {
 }
 
 // What the piece `to` adds to a master that ends with the piece `from`.
-pub fn Fares.cost(self, from: Int, to: Int) -> Int {
+internal fn Fares.cost(self, from: Int, to: Int) -> Int {
   proved require 0 <= from < @stops and 0 <= to < @stops
   claim never panics
   claim result == @at(from, to)
@@ -80,7 +80,7 @@ pub spec fn Fares.at(self, from: Int, to: Int) -> Int {
 
 // In the rest of this file, `next` gives each stop a different stop to go to.
 
-pub fn Fares.total(self, next: [Int]) -> Int {
+internal fn Fares.total(self, next: [Int]) -> Int {
   proved require next.size == @stops and is_one_to_one(next)
   claim result == paid(@group, next, @stops)
 
@@ -104,7 +104,7 @@ pub spec fn are_cycles(cycles: [List<Int>], next: [Int]) -> Bool {
   }
 }
 
-pub fn cycles_of(next: [Int]) -> List<List<Int>> {
+internal fn cycles_of(next: [Int]) -> List<List<Int>> {
   proved require is_one_to_one(next)
   claim are_cycles(result, next)
 
@@ -134,7 +134,7 @@ pub fn cycles_of(next: [Int]) -> List<List<Int>> {
   cycles
 }
 
-pub fn steps_to_patch(cycles: [List<Int>], stops: Size) -> Steps {
+internal fn steps_to_patch(cycles: [List<Int>], stops: Size) -> Steps {
   proved require every cycle in cycles { cycle.size <= stops }
   claim never panics
 
@@ -150,7 +150,7 @@ pub fn steps_to_patch(cycles: [List<Int>], stops: Size) -> Steps {
 
 // Makes one round trip by Karp's patching. Each cycle is spliced into the larger ones, where
 // swapping the successors of two stops costs the least.
-pub fn Fares.patched(self, take next: List<Int>, cycles: [List<Int>]) -> List<Int> {
+internal fn Fares.patched(self, take next: List<Int>, cycles: [List<Int>]) -> List<Int> {
   proved require next.size == @stops and is_one_to_one(next) and are_cycles(cycles, next)
   claim result.size == @stops and is_one_to_one(result)
   claim if cycles.size <= 1 { result == next }
@@ -178,7 +178,7 @@ pub fn Fares.patched(self, take next: List<Int>, cycles: [List<Int>]) -> List<In
 }
 
 // The pieces in the order that a round trip visits them.
-pub fn order_of(next: [Int]) -> List<Int> {
+internal fn order_of(next: [Int]) -> List<Int> {
   proved require is_one_to_one(next) and next.size > 0
   claim is_order(result, next.size - 1)
 
