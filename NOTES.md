@@ -4,6 +4,7 @@
 - **Must the master be the cheapest there is?** The spec says "short" and asks for a lower bound, and both problems are NP-hard. So the search does a limited amount of work, which the caller can raise, and the lower bound says how far off the answer might be.
 - **What is a cost?** It's taken to be a whole number, zero or more, that depends only on the symbol. A negative cost is refused, since sharing such a symbol would cost more than laying the inputs end to end.
 - **Can one position serve two steps of the same input?** It's taken that it can't: a product that's drilled twice in a row needs two drills.
+- **Is there a limit on size?** The spec gives none, but the searches number inputs and steps in 32 bits. So a call with 2^32 or more inputs, or that many steps in all, panics. It would need over 100 GB of memory.
 
 ## Rules that must always hold
 1. Reading the master at my input's positions gives exactly my input, in order.
@@ -12,9 +13,11 @@
 4. The cost that I'm told is what the master costs, and it's never more than my inputs laid end to end.
 5. No master for my inputs costs less than the lower bound.
 6. I'm only refused if a cost is negative, or the costs are too large to add up.
+7. A master is only called the cheapest if it is.
+8. The same call always gives the same answer. Effort counts work and not time, and the search's random choices are seeded.
+9. Every call ends, and apart from one greedy pass, the search does no more work than my effort pays for.
 
 ## Other rules
-- The same call always gives the same answer. Effort counts work and not time, and the search's random choices are seeded.
 - More effort usually gives a cheaper master and a higher bound, but that isn't promised, since the search takes a different path.
 - Only cost is minimized. Which of several equally cheap masters comes back isn't promised, and it may not be the one with the fewest symbols.
 - Positions count from 0. An empty input gets an empty list of them, and no inputs give an empty master that costs 0.

@@ -40,7 +40,7 @@ It returns a `Master`:
 | `lower_bound` | No master for these inputs costs less. |
 | `is_known_cheapest()` | Whether `cost` equals `lower_bound`. |
 
-It fails with a `CostError` if a symbol's cost is negative, or if the cost of the inputs laid end to end doesn't fit in an Int.
+It fails with a `CostError` if a symbol's cost is negative, or if the cost of the inputs laid end to end doesn't fit in an Int. It panics if there are 2^32 or more inputs, or that many steps in all.
 
 ## What to expect
 
@@ -65,6 +65,7 @@ One greedy pass is made whatever the effort. With gaps, its time grows with the 
 - **gaps/** searches over how far each input has advanced. A beam search and a local search improve on the greedy master, and A* raises the lower bound, which comes from counting symbols and from exact answers for small groups of inputs.
 - **runs/** finds all the overlaps with a trie, joins the best ones first, and then runs a branch and bound over which of them to use.
 - **layout.stet** builds the master and the positions from what a search suggests.
+- Each **proofs/** folder has the lemmas for the code beside it. The bounds with gaps are proved against proofs/optimum.stet, and those for unbroken runs against runs/proofs/trips.stet, which runs/proofs/masters.stet ties to real masters.
 
 ## What's proved
 
@@ -73,11 +74,29 @@ For every call of `find` that returns:
 - With `:unbroken`, each input's positions are consecutive.
 - Every position in the master is used by at least one input.
 - `cost` is what the master costs, and is never more than the inputs laid end to end.
+- No master for the same inputs, costs and fit costs less than `lower_bound`, whatever the effort. So if `is_known_cheapest()` is true, no master is cheaper.
 
-It fails for the two reasons above, and for no other. These proofs are checked for Text symbols with any table of costs (proved.stet), and for the calls in the demo and the benchmark.
+And of how a call runs:
+- It fails for the two reasons above, and for no other.
+- It always ends.
+- Below the limit of 2^32, it can only panic at the two checks in the next section. No index is out of range, and no sum overflows.
+- It makes one budget, of exactly `effort` steps, which all the searches share.
+
+The compiler also checks that `find` uses no clock, outside randomness or other port, so the same call always gives the same answer.
+
+Where the proofs stop:
+- They're checked for Text symbols with any table of costs (proved.stet). All but ending and not panicking are also checked for Int symbols, and for the calls in the demo and the benchmark. The searches themselves are the same code for every type.
+- Your own `cost_of` may panic or never end, and memory may run out.
+- They rely on the claims of Stet's std, `graph` and `random`.
+
+`stet add` still counts about 190 unproved guards and 15 loops that may not end. That count comes from a quick check, and the proofs above cover them, apart from the checks below.
 
 ## What's only tested, or checked at run time
 
-- That no master beats `lower_bound`, and so that a master that's known to be cheapest really is, is tested against exact solvers on small problems, at many efforts.
-- That `lower_bound` is at most `cost` is checked on every call.
-- How short the masters are, and that the searches end without a panic, is only tested.
+Two things are checked on every call, and would panic:
+- The cost that a search works out for its own answer isn't below the lower bound (`Best.new`).
+- For unbroken runs, the branch and bound's running sums stay within 2^120 (`to_distance`).
+
+These are only tested:
+- How short the masters are, and how near the bound comes to them. A bound of 0 would pass the proofs. Small problems are compared with exact solvers, at many efforts.
+- That the searches charge their work to the budget and make use of it, so that a small effort stops early and a large one gets further. The times and the memory above are only measured.
