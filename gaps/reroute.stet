@@ -183,6 +183,7 @@ fn Line.weave(
 
   var woven = Weaving {}
   for m in 0..matches.size + 1 {
+    // The old stations keep their order, so the other routes still follow the line.
     invariant woven.is_sound(old self, input, @stations)
     invariant if m > matches.size {
       woven.at == @order.size and woven.route.size == input.size

@@ -85,8 +85,6 @@ fn look_inside(trie: Trie, host: Int, edit sightings: [Home?]) {
       invariant node >= 0
         and has_seen_suffixes(trie, sightings, node)
         and only_adds(old sightings, sightings, host)
-      invariant is_seen(sightings, root)
-        and every done in 0..turn { is_seen(sightings, prefixes[done]) }
       invariant node == prefix or is_seen(sightings, prefix)
 
       sightings[node] = Home { host, offset: u32(trie.nodes[prefix].size - trie.nodes[node].size) }

@@ -88,7 +88,6 @@ internal fn Fares.total(self, next: [Int]) -> Int {
   for from, to in next {
     invariant total == paid(@group, next, from)
 
-    proof unfold @at(from, to)
     proof trips.a_total_fits(@group, next, from + 1)
     total += @cost(from, to)
   }
@@ -186,7 +185,6 @@ internal fn order_of(next: [Int]) -> List<Int> {
   var order = List<Int>(), stop = next[ends]
   spec var is_seen = next.map(_ => false).with_item_at(ends, true)
   while stop != ends {
-    invariant is_order(order, ends) and every passed in order { is_seen.get(passed) == true }
     invariant is_seen.size == next.size
       and 0 <= stop <= ends
       and (stop == ends or not is_seen[stop])

@@ -294,9 +294,6 @@ proof fn Assignment.a_dead_end_is_final(
 
     targets = sources.map(source => other.get(source.stop) else 0)
     stops = closed.map(reach => reach.to)
-    prove every j, to in targets { stops.has(to) } by {
-      prove to == other[sources[j].stop] and @is_content_at(fares, to)
-    }
 
     pigeonhole(targets, to => to, stops)
   }

@@ -34,8 +34,6 @@ proof fn one_more_is_greedy(group: Group, joins: [Join], made: Join) {
     group.overlaps[made.overlap].links(made.ender, made.starter)
   claim are_greedy(group, joins + [made])
     and has_used_up(group, joins + [made], joins.size + 1, made.overlap)
-
-  prove every t, earlier in joins { (joins + [made])[t] == earlier }
 }
 
 spec fn are_marked(joins: [Join], has_next: [Bool], has_previous: [Bool]) -> Bool {

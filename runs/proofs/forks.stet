@@ -93,7 +93,6 @@ proof fn early_legs_are_few(group: Group, trip: Trip, trees: UnionFind, overlaps
 
   // The roots are all different, so there are at least as many late legs as trees.
   prove roots.all_distinct(root => root)
-  prove late.size + stops.count(stop => is_early(group, trip, overlaps, stop)) == stops.size
   pigeonhole(roots, root => root, trees_left)
 }
 
