@@ -51,3 +51,14 @@ test "the answer doesn't depend on how the symbols sort or hash" {
   (named, numbered) = (find(inputs, name => name.size, fit, effort), search(fit, effort))
   expect named.positions == numbered.positions and named.lower_bound == numbered.lower_bound
 }
+
+// Pairs of the symbols from `first` on, which overlap in one chain.
+fn chain(first: Int, links: Size) -> List<List<Int>> {
+  List.filled_by(links, link => List.filled_by(2, step => first + link + step))
+}
+
+test "runs that need no search take no effort from those that do" {
+  var inputs = hard_inputs(:unbroken)
+  for i in 1..=100 { inputs += chain(100 * i, 40) }
+  expect find(inputs, symbol => 1 + symbol, :unbroken).is_known_cheapest()
+}
