@@ -1,5 +1,5 @@
 // A search goes as far as its effort pays for, and no further, and goes the same way each time.
-import random
+import random { Rng }
 import supersequence { Fit, Master, find }
 
 // These take a long search, but can be settled, so a search that ignores its limit soon fails a
@@ -8,10 +8,7 @@ fn hard_inputs(fit: Fit) -> List<List<Int>> {
   var rng = random.new(5)
   match fit {
     :with_gaps => List.filled_by(7, _ => List.filled_by(12, _ => rng.below(6)))
-    :unbroken => List.filled_by(30, _ => {
-      pattern = List.filled_by(6, _ => rng.below(2))
-      List.filled_by(20, at => pattern[at % pattern.size])
-    })
+    :unbroken => tangle(edit rng, 0, 30)
   }
 }
 
@@ -61,4 +58,38 @@ test "runs that need no search take no effort from those that do" {
   var inputs = hard_inputs(:unbroken)
   for i in 1..=100 { inputs += chain(100 * i, 40) }
   expect find(inputs, symbol => 1 + symbol, :unbroken).is_known_cheapest()
+}
+
+// Runs that repeat patterns of the symbols `first` and `first + 1`, and so overlap in cycles.
+fn tangle(edit rng: Rng, first: Int, count: Size) -> List<List<Int>> {
+  List.filled_by(count, _ => {
+    pattern = List.filled_by(6, _ => first + rng.below(2))
+    List.filled_by(20, at => pattern[at % pattern.size])
+  })
+}
+
+// To within a factor of two.
+fn effort_to_settle(runs: [List<Int>]) -> Size {
+  var effort = 0
+  while not find(runs, _ => 1, :unbroken, effort).is_known_cheapest() {
+    effort = max(2 * effort, 4_000)
+  }
+
+  effort
+}
+
+// The factor leaves room for the searches that are cut short and start again.
+test "unrelated families of runs are settled with about the effort that they need apart" (
+  seed: u64,
+) {
+  var rng = random.new(seed), inputs = List<List<Int>>(), needed = 0
+  tangled = rng.below(8)
+  for i in 0..rng.below(50) {
+    var family = chain(100 * i, rng.below(if i < tangled { 10 } else { 40 }))
+    if i < tangled { family += tangle(edit rng, 100 * i, rng.below(12)) }
+    needed += effort_to_settle(family)
+    inputs += family
+  }
+
+  expect find(inputs, _ => 1, :unbroken, 8 * needed).is_known_cheapest()
 }
