@@ -8,7 +8,7 @@ import ./branch
 import ./greedy
 import ./overlaps { Group, Home, are_groups, find_groups, find_homes, is_order }
 import ./proofs/masters
-import ./proofs/trips { no_trip_is_below }
+import ./proofs/trips { is_tidy, no_trip_is_below }
 import ./trie { Trie }
 
 part proofs/runs
@@ -22,9 +22,8 @@ pub fn solve(problem: Problem, take budget: Budget) -> Best<List<Size>> {
 
   prefixes = Trie(problem)
   homes = find_homes(prefixes)
-
-  // Small groups go first, and leave what they don't spend to the large ones.
   groups = find_groups(prefixes, homes)
+  orders = put_in_order(proof_only(problem), groups, budget)
 
   var starts = List.filled(problem.inputs.size, 0), at = 0, cost = 0, lower_bound = 0
   spec var bounds: List<Int> = []
@@ -35,7 +34,7 @@ pub fn solve(problem: Problem, take budget: Budget) -> Best<List<Size>> {
     invariant bounds.size == done and lower_bound == bounds.sum()
 
     proof groups_fit(problem, homes, groups, done + 1)
-    best = put_in_order(proof_only(problem), group, budget.left / (groups.size - done), edit budget)
+    best = orders[done]
     cost += best.cost
     lower_bound += best.lower_bound
     spec bounds = bounds + [best.lower_bound]
@@ -49,21 +48,58 @@ pub fn solve(problem: Problem, take budget: Budget) -> Best<List<Size>> {
   Best(answer, cost, max(lower_bound, count_bound))
 }
 
-fn put_in_order(
-  problem: ProofOnly<Problem>,
-  group: Group,
-  steps: Size,
-  edit budget: Budget,
-) -> Best<List<Int>> {
-  proved require group.is_for(problem)
-  proved require steps <= budget.left
-  claim no_trip_is_below(group, result.lower_bound) and is_order(result.answer, group.pieces.size)
-  claim result.lower_bound >= 0 and result.cost <= group.pieces.sum(piece => piece.cost)
+// The best order so far of one group's pieces.
+type Order = Best<List<Int>>
 
-  (order, greedy_cost) = greedy.order(group)
-  var best = Best(order, greedy_cost, greedy.lower_bound(problem, group))
-  budget.lend(steps, (edit share) => branch.search(group, edit best, edit share))
-  best
+spec fn are_orders_for(groups: [Group], orders: [Order]) -> Bool {
+  orders.size == groups.size and every g, group in groups {
+    is_tidy(group)
+      and is_order(orders[g].answer, group.pieces.size)
+      and no_trip_is_below(group, orders[g].lower_bound)
+      and orders[g].lower_bound >= 0
+      and orders[g].cost <= group.pieces.sum(piece => piece.cost)
+  }
+}
+
+fn put_in_order(problem: ProofOnly<Problem>, groups: [Group], take budget: Budget) -> List<Order> {
+  proved require every group in groups { group.is_for(problem) }
+  claim are_orders_for(groups, result)
+
+  var orders = List<Order>()
+  for done, group in groups {
+    invariant are_orders_for(groups[..done], orders)
+
+    (order, cost) = greedy.order(group)
+    orders.push(Best(order, cost, greedy.lower_bound(problem, group)))
+  }
+
+  // There's no telling which groups are hard, so each round shares out what the easy ones have
+  // left. The shares get fewer, since a large group can do nothing with a small one.
+  var shares = orders.count(order => not order.is_settled())
+  while shares > 0 {
+    invariant are_orders_for(groups, orders)
+    decreases shares
+
+    search_round(groups, shares, edit orders, edit budget)
+    shares = min(shares / 2, orders.count(order => not order.is_settled()))
+  }
+
+  orders
+}
+
+// Searches each group that isn't settled, with at least one of so many shares of what's left. Small
+// groups go first, and leave what they don't spend to the large ones.
+fn search_round(groups: [Group], shares: Size, edit orders: [Order], edit budget: Budget) {
+  proved require shares > 0 and are_orders_for(groups, orders)
+  claim are_orders_for(groups, orders)
+
+  open = List.filled_by(groups.size, g => g).filter(g => not orders[g].is_settled())
+  for done, g in open {
+    invariant are_orders_for(groups, orders)
+
+    steps = budget.left / min(shares, open.size - done)
+    budget.lend(steps, (edit share) => branch.search(groups[g], edit orders[g], edit share))
+  }
 }
 
 // Starts each piece where it overlaps the one before, and returns where the last one ends.
