@@ -1,0 +1,46 @@
+// Checks that inputs of awkward shapes don't take far longer than ordinary ones. It compares the
+// two times, so that the machine's speed doesn't matter.
+import random
+import supersequence { Fit, find }
+
+fn unrelated(count: Size, size: Size, letters: Size) -> List<List<Int>> {
+  var rng = random.new(1)
+  List.filled_by(count, _ => List.filled_by(size, _ => rng.below(letters)))
+}
+
+// All the products start with the same stations, and half of them have then passed those for good.
+// The rest wait for each other there in a ring, while one long product goes its own way.
+fn stuck_at(stations: Size) -> List<List<Int>> {
+  start = List.filled_by(stations, station => station)
+  passing = List.filled_by(stations, i => start + List.filled(3, stations + i))
+  ring = List.filled_by(stations, i => start + [i, (i + 1) % stations])
+  passing + ring + [start + List.filled(10 * stations, 2 * stations)]
+}
+
+fn time_of(inputs: [List<Int>], fit: Fit, effort: Size) -> Duration {
+  start = Clock.monotonic()
+  _ = find(inputs, _ => 1, fit, effort)
+  Clock.monotonic() - start
+}
+
+type TooSlow {}
+
+// It has three tries, since a busy machine can hold up any one call.
+fn check<E>(name: Str, limit: Duration, measure: fn() -> Duration fails E) {
+  for _ in 0..3 {
+    time = measure()
+    Console.print("{name}: {time.ms()} ms, of {limit.ms()} allowed")
+    if time <= limit { return }
+  }
+
+  fail TooSlow {}
+}
+
+fn search_time(inputs: [List<Int>]) -> Duration {
+  time_of(inputs, :with_gaps, 200_000_000) - time_of(inputs, :with_gaps, 0)
+}
+
+fn main() {
+  limit = search_time(unrelated(500, 1_000, 4)) * 4
+  check("a search past stuck products", limit, () => search_time(stuck_at(1_000)))
+}
