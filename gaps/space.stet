@@ -1,6 +1,7 @@
 // What the searches with gaps move through. A state is how far each input has advanced, and a move
 // adds a symbol to the master, which advances every input that's waiting for it.
 
+import cost as work
 import ../problem { Problem, Symbol }
 import ../proofs/counting { most_left, times_before, times_left }
 import ../proofs/optimum {
@@ -96,7 +97,7 @@ internal fn Space.moves(self, state: State) -> List<Symbol> {
   }
 
   awaited = @awaited(state)
-  if awaited.first_where(symbol => @can_go_first(state, symbol)) is some(symbol) {
+  if @first_to_go(state, awaited) is some(symbol) {
     proof optimum.going_first_loses_nothing(@problem, state.done, symbol)
     return [symbol]
   }
@@ -128,6 +129,15 @@ fn Space.awaited(self, state: State) -> List<Symbol> {
   awaited.sort_by_int(symbol => symbol)
   awaited.dedup()
   awaited
+}
+
+fn Space.first_to_go(self, state: State, awaited: [Symbol]) -> Symbol? {
+  claim if result is some(symbol) { awaited.has(symbol) and @can_go_first(state, symbol) }
+
+  // A search may only pay for one move from this state, so that has to cover the work.
+  claim work.steps() <= @steps_per_move() + @problem.inputs.size + 2 * awaited.size
+
+  awaited.first_where(symbol => @can_go_first(state, symbol))
 }
 
 // If a symbol is free, or every input that still needs it is waiting for it, then any way to finish

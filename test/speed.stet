@@ -23,7 +23,7 @@ fn time_of(inputs: [List<Int>], fit: Fit, effort: Size) -> Duration {
   Clock.monotonic() - start
 }
 
-type TooSlow {}
+data TooSlow {}
 
 // It has three tries, since a busy machine can hold up any one call.
 fn check<E>(name: Str, limit: Duration, measure: fn() -> Duration fails E) {
