@@ -131,27 +131,38 @@ fn Space.awaited(self, state: State) -> List<Symbol> {
   awaited
 }
 
+// If a symbol is free, or every input that still needs it is waiting for it, then any way to finish
+// can be made to start with it at no extra cost. Missing one only leaves more moves to try, so this
+// stops looking when it has done a move's worth of work.
 fn Space.first_to_go(self, state: State, awaited: [Symbol]) -> Symbol? {
-  claim if result is some(symbol) { awaited.has(symbol) and @can_go_first(state, symbol) }
+  proved require is_progress(@problem, state.done) and @problem.has_symbols(awaited)
+  claim if result is some(symbol) {
+    awaited.has(symbol)
+      and (@problem.price(symbol) == 0 or is_unanimous(@problem, state.done, symbol))
+  }
 
   // A search may only pay for one move from this state, so that has to cover the work.
   claim work.steps() <= @steps_per_move() + @problem.inputs.size + 2 * awaited.size
 
-  awaited.first_where(symbol => @can_go_first(state, symbol))
-}
+  var looks = 0
+  for turn, symbol in awaited {
+    invariant 0 <= looks <= @steps_per_move() and work.steps() <= looks + 2 * turn
 
-// If a symbol is free, or every input that still needs it is waiting for it, then any way to finish
-// can be made to start with it at no extra cost.
-fn Space.can_go_first(self, state: State, symbol: Symbol) -> Bool {
-  claim if result and is_progress(@problem, state.done) {
-    @problem.price(symbol) == 0 or is_unanimous(@problem, state.done, symbol)
+    if @problem.costs[symbol] == 0 { return symbol }
+
+    proof last_uses_are_last(@problem, @uses[symbol], symbol)
+    proof pigeonhole_in_range(@uses[symbol], use => use.input, 0, @problem.inputs.size)
+    looks += @uses[symbol].find_where(use => @is_for_later(use, state, symbol)) else return symbol
+    if looks > @steps_per_move() { break }
   }
 
-  proof if 0 <= symbol < @uses.size { last_uses_are_last(@problem, @uses[symbol], symbol) }
-  @problem.costs[symbol] == 0 or @uses[symbol].all(use => {
-    done = state.done[use.input]
-    done > use.steps[use.steps.size - 1] or @problem.inputs[use.input][done] == symbol
-  })
+  none
+}
+
+// The input still needs the symbol, but isn't waiting for it.
+fn Space.is_for_later(self, use: Use, state: State, symbol: Symbol) -> Bool {
+  done = state.done[use.input]
+  done <= use.steps[use.steps.size - 1] and @problem.inputs[use.input][done] != symbol
 }
 
 internal fn Space.after(self, state: State, symbol: Symbol) -> State {
