@@ -8,13 +8,15 @@ import ./space { Space, State }
 import ./trail { Mark, Trail }
 
 // How wide a beam `steps` pays for, if it meets as many choices as there are along `draft`.
-pub fn width_for(space: Space, draft: [Symbol], steps: Size) -> Size {
+// Following the draft to count them is paid for from the budget.
+pub fn width_for(space: Space, draft: [Symbol], steps: Size, edit budget: Budget) -> Size {
   claim never panics
 
   var state = space.start(), choices = 1
   for symbol in draft {
     choices += space.moves(state).size
     if choices > steps / space.steps_per_move() { break }
+    if not budget.spend(space.steps_per_move()) { return 0 }
     if space.is_move(state, symbol) { state = space.after(state, symbol) }
   }
 

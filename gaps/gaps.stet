@@ -48,7 +48,7 @@ fn search_round(problem: Problem, edit best: Best<List<Symbol>>, take budget: Bu
   claim old best.lower_bound <= best.lower_bound <= max(old best.lower_bound, least_total(problem))
 
   space = Space(problem, tables.build(problem, budget.left / 4, edit budget))
-  width = beam.width_for(space, best.answer, budget.left / 3)
+  width = beam.width_for(space, best.answer, budget.left / 3, edit budget)
   budget.lend(budget.left / 2, (edit share) => beam.search(space, width, edit best, edit share))
   budget.lend(budget.left / 2, (edit share) => reroute.search(problem, edit best, edit share))
   best_first.search(space, edit best, edit budget)

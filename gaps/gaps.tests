@@ -40,6 +40,14 @@ test "a narrow beam does better than the greedy pass" {
   expect inputs.all(input => contains(best.answer, input))
 }
 
+test "choosing the beam's width pays for each move that it makes" {
+  var budget = Budget(10_000)
+  problem = Problem { inputs: [[0, 1], [1, 0]], costs: [1, 1] }
+  space = Space(problem, tables.build(problem, 0, edit budget))
+  expect beam.width_for(space, [0, 1, 0], 5_000, edit budget) > 0
+  expect budget.left == 10_000 - 3 * space.steps_per_move()
+}
+
 test "rerouting keeps every input in the master" (words: Words, prices: [Price; 3], steps: u16) {
   inputs = words.map(word => word.map(letter => Int(letter)))
   problem = Problem { inputs, costs: prices.map(price => Int(price)) }
