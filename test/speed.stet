@@ -40,7 +40,17 @@ fn search_time(inputs: [List<Int>]) -> Duration {
   time_of(inputs, :with_gaps, 200_000_000) - time_of(inputs, :with_gaps, 0)
 }
 
+// The greedy pass is compared with one over as many steps, in a few long inputs.
+fn check_greedy(name: Str, inputs: [List<Int>], fit: Fit) {
+  size = inputs.size + inputs.sum(input => input.size)
+  limit = time_of(unrelated(4, size / 4, 4), fit, 0) * 20
+  check("{name}, {fit}", limit, () => time_of(inputs, fit, 0))
+}
+
 fn main() {
   limit = search_time(unrelated(500, 1_000, 4)) * 4
   check("a search past stuck products", limit, () => search_time(stuck_at(1_000)))
+
+  apart = List.filled_by(16_000, i => List.filled_by(3, step => 3 * i + step))
+  check_greedy("products that share no station", apart, :with_gaps)
 }
