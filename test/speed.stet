@@ -53,4 +53,15 @@ fn main() {
 
   apart = List.filled_by(16_000, i => List.filled_by(3, step => 3 * i + step))
   check_greedy("products that share no station", apart, :with_gaps)
+
+  for size in [0, 1, 3, 30, 1_000] {
+    for letters in [1, 4, 1_000, 100_000] {
+      name = "inputs of {size} steps, {letters} letters"
+      inputs = unrelated(40_000 / (size + 1), size, letters)
+      for fit in Fit.all {
+        check_greedy(name, inputs, fit)
+        check_greedy("{name}, and a long one", inputs + unrelated(1, 40_000, letters), fit)
+      }
+    }
+  }
 }
