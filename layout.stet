@@ -3,6 +3,8 @@
 // A search only suggests how. The layout is sound whatever it suggests, so the searches decide how
 // short the master is, and never whether it's right.
 
+import ./queues { Queues }
+
 part proofs/layout
 
 // Step `s` of input `i` is served by `symbols[positions[i][s]]`.
@@ -55,19 +57,30 @@ pub spec fn Rival.serves<T: Equal + Owned>(self, inputs: [List<T>], cost_of: fn(
 
 // Follows a draft of the master, and puts each step of each input as early as it can go. A symbol
 // that no input is waiting for is left out, and whatever the draft lacks goes at the end.
-pub fn with_gaps<T: Equal + Copy + Owned>(inputs: [List<T>], draft: [T]) -> Layout<T> {
+pub fn with_gaps<T: Key + Copy + Owned>(inputs: [List<T>], draft: [T]) -> Layout<T> {
   claim never panics
   claim reads_back(result.symbols, result.positions, inputs)
   claim uses_every_position(result.symbols.size, result.positions)
 
   var layout = Layout<T> { symbols: [], positions: List.filled(inputs.size, List<Int>()) }
-  for symbol in draft { layout.serve(inputs, symbol) }
+  var queues = Queues<T>()
+  for i, input in inputs {
+    invariant every j: Int {
+      every symbol: T {
+        queues.has(j, symbol) == (j < i and layout.waits_for(inputs, j, symbol))
+      }
+    }
+
+    if input.first() is some(symbol) { queues.join(i, symbol) }
+  }
+
+  for symbol in draft { layout.serve(inputs, symbol, edit queues) }
 
   for i, input in inputs {
     while input.get(layout.positions[i].size) is some(symbol) {
       decreases input.size - layout.positions[i].size
 
-      layout.serve(inputs, symbol)
+      layout.serve(inputs, symbol, edit queues)
     }
   }
 
@@ -81,25 +94,55 @@ spec fn Layout.is_under_way<T: Equal + Owned>(self, inputs: [List<T>]) -> Bool {
     and uses_every_position(@symbols.size, @positions)
 }
 
+spec fn Layout.waits_for<T: Equal + Owned>(self, inputs: [List<T>], i: Int, symbol: T) -> Bool {
+  0 <= i < min(inputs.size, @positions.size) and inputs[i].get(@positions[i].size) == symbol
+}
+
+// Each input is in the queue for its next step, and no other.
+spec fn Layout.is_queued<T: Key + Copy + Owned>(
+  self,
+  inputs: [List<T>],
+  queues: Queues<T>,
+) -> Bool {
+  every i: Int {
+    every symbol: T { queues.has(i, symbol) == @waits_for(inputs, i, symbol) }
+  }
+}
+
 // Adds one position for all the inputs whose next step is this symbol, if there are any.
-fn Layout.serve<T: Equal + Copy + Owned>(edit self, inputs: [List<T>], symbol: T) {
-  proved require @is_under_way(inputs)
-  claim @is_under_way(inputs)
+fn Layout.serve<T: Key + Copy + Owned>(
+  edit self,
+  inputs: [List<T>],
+  symbol: T,
+  edit queues: Queues<T>,
+) {
+  proved require @is_under_way(inputs) and @is_queued(inputs, queues)
+  claim @is_under_way(inputs) and @is_queued(inputs, queues)
   claim every i, input in inputs {
     done = (old @positions)[i].size
     @positions[i].size == done + Int(input.get(done) == symbol)
   }
 
   at = @symbols.size
-  var is_needed = false
-  for i, input in inputs {
-    if input.get(@positions[i].size) == symbol {
-      @positions[i].push(at)
-      is_needed = true
+  served = queues.call(symbol)
+  for turn, i in served {
+    invariant @positions.size == inputs.size
+    invariant every j, before in old @positions {
+      @positions[j] == if served[..turn].has(j) { before + [at] } else { before }
     }
+
+    invariant every j: Int {
+      every next: T {
+        queues.has(j, next) == (@waits_for(inputs, j, next) and not served[turn..].has(j))
+      }
+    }
+
+    @positions[i].push(at)
+    if inputs[i].get(@positions[i].size) is some(next) { queues.join(i, next) }
   }
 
-  if is_needed { @symbols.push(symbol) }
+  prove served.is_empty() or @positions[served[0]].has(at)
+  if not served.is_empty() { @symbols.push(symbol) }
 }
 
 // Lays each input down as an unbroken run, from left to right, at its suggested start. An input

@@ -3,7 +3,7 @@
 
 import random { Rng }
 import ../best { Best }
-import ../budget { Budget, times }
+import ../budget { Budget }
 import ../layout { Layout, reads_back, uses_every_position }
 import ../problem { Problem, Symbol, max_size, price_of }
 import ./align { Match, Offer, are_matches }
@@ -15,9 +15,9 @@ pub fn search(problem: Problem, edit best: Best<List<Symbol>>, edit budget: Budg
   claim best.answer == old best.answer or problem.has_symbols(best.answer)
   claim never panics except [Best.new]
 
-  if best.is_settled() or not budget.spend(times(problem.inputs.size, best.answer.size)) { return }
-
   steps_per_pass = 10 * problem.inputs.sum(input => input.size) + 50 * max(1, best.answer.size)
+  if best.is_settled() or not budget.spend(steps_per_pass) { return }
+
   var line = Line(proof_only(problem), layout.with_gaps(problem.inputs, best.answer))
   var rng = random.new(u64(budget.left))  // Each round of the search makes different choices.
   while not best.is_settled() and budget.spend(steps_per_pass) {
