@@ -4,7 +4,7 @@ import ../problem { Problem, Symbol, max_size, price_of }
 
 part proofs/greedy
 
-// Takes time in proportion to the number of inputs times the size of the draft.
+// An input only votes again when it has moved, so the time grows with the number of steps.
 pub fn merge(problem: Problem) -> List<Symbol> {
   claim problem.has_symbols(result) and price_of(problem, result) <= problem.total()
   claim never panics
@@ -28,41 +28,59 @@ pub fn merge(problem: Problem) -> List<Symbol> {
     voters.push(voter)
   }
 
+  var tallies = List.filled(problem.costs.size, Tally {}), ranking = Heap<Standing>()
   var draft = List<Symbol>()
-  while elect(problem, voters, users) is some(symbol) {
-    decreases steps_left(voters)
-    invariant is_under_way(problem, voters, users) and problem.has_symbols(draft)
-    invariant price_of(problem, draft) + cost_left(voters) <= problem.total()
+  loop {
+    decreases steps_left(voters) + steps_in(tallies)
+    invariant are_sound(problem, voters)
+      and are_tallies(problem, tallies)
+      and problem.has_symbols(draft)
+    invariant can_count_down(problem, users, steps_left(voters) + steps_in(tallies))
+    invariant price_of(problem, draft) + cost_left(voters) + cost_in(tallies) <= problem.total()
+    invariant has_symbols(ranking, tallies.size)
 
+    for symbol in vote(proof_only(problem), voters, edit tallies) {
+      invariant has_symbols(ranking, tallies.size)
+
+      ranking.push(standing(problem, symbol, tallies, users), comes_first)
+    }
+
+    symbol = elect(problem, tallies, users, edit ranking) else return draft
     draft.push(symbol)
-    advance(problem, symbol, edit voters, edit users)
+    voters = replace(edit tallies[symbol], Tally {}).voters
+    advance(problem, symbol, proof_only(steps_in(tallies)), edit voters, edit users)
   }
-
-  draft
 }
 
-fn advance(problem: Problem, symbol: Symbol, edit voters: [Voter], edit users: [Int]) {
-  proved require is_under_way(problem, voters, users) and is_awaited(symbol, voters)
-  claim is_under_way(problem, voters, users)
-    and has_moved(problem, old voters, voters, symbol, true)
+fn advance(
+  problem: Problem,
+  symbol: Symbol,
+  others: ProofOnly<Int>,
+  edit voters: [Voter],
+  edit users: [Int],
+) {
+  proved require 0 <= symbol < problem.costs.size and all_await(problem, voters, symbol)
+  proved require others >= 0 and can_count_down(problem, users, steps_left(voters) + others)
+  claim are_sound(problem, voters) and can_count_down(problem, users, steps_left(voters) + others)
+  claim has_moved(problem, old voters, voters, symbol, voters.size > 0)
+  claim never panics
 
   for i, edit voter in voters {
-    invariant is_under_way(problem, voters, users)
-      and every later in i..voters.size { voters[later] == (old voters)[later] }
-    invariant has_moved(problem, old voters, voters, symbol, is_awaited(symbol, (old voters)[..i]))
+    invariant are_sound(problem, voters)
+      and can_count_down(problem, users, steps_left(voters) + others)
+    invariant every later in i..voters.size { voters[later] == (old voters)[later] }
+    invariant has_moved(problem, old voters, voters, symbol, i > 0)
 
-    if voter.steps.last() is some(step) and step.symbol == symbol {
-      users[symbol] -= Int(step.is_last_use)
-      voter.cost_left -= problem.costs[symbol]
-      _ = voter.steps.pop()
-    }
+    step = voter.steps.pop() else never
+    users[symbol] -= Int(step.is_last_use)
+    voter.cost_left -= problem.costs[symbol]
   }
 }
 
 data Step { symbol: Symbol, is_last_use: Bool }
 
 // What's left of an input, with its next step last.
-data Voter { steps: List<Step>, cost_left: Int }
+data Voter { input: Int, steps: List<Step>, cost_left: Int }
 
 fn Voter.new(problem: Problem, i: Size) -> Voter {
   proved require i < problem.inputs.size
@@ -79,40 +97,81 @@ fn Voter.new(problem: Problem, i: Size) -> Voter {
     seen.add(symbol)
   }
 
-  Voter { steps, cost_left: problem.cost_of(input) }
+  Voter { input: i, steps, cost_left: problem.cost_of(input) }
 }
 
-data Tally { voters: Int = 0, weight: Int = 0 }
+// The inputs that are waiting for one symbol. An input with more left to do has more say.
+data Tally { voters: List<Voter> = [], weight: Int = 0, first_input: Int = Int.max_value() }
 
-// An input with more left to do has more say. The votes for a symbol are set against the number of
-// inputs that need it at all, so that a common symbol waits until many of them can share it.
-fn elect(problem: Problem, voters: [Voter], users: [Int]) -> Symbol? {
-  proved require is_under_way(problem, voters, users) and cost_left(voters) <= Int.max_value()
+// Adds each voter that hasn't finished to the tally for its next step, and returns those symbols.
+fn vote(
+  problem: ProofOnly<Problem>,
+  take voters: List<Voter>,
+  edit tallies: [Tally],
+) -> Set<Symbol> {
+  proved require are_sound(problem, voters) and are_tallies(problem, tallies)
+  proved require cost_left(voters) + cost_in(tallies) <= Int.max_value()
+  claim are_tallies(problem, tallies) and has_gained(old tallies, tallies, old voters)
+  claim every symbol in result { 0 <= symbol < tallies.size }
   claim never panics
-  claim if result is some(symbol) { is_awaited(symbol, voters) }
 
-  var tallies = Map<Symbol, Tally>()
-  for i, voter in voters {
-    invariant every symbol, tally in tallies {
-      is_awaited(symbol, voters)
-        and 0 <= tally.voters <= i
-        and 0 <= tally.weight <= cost_left(voters[..i])
-    }
+  var symbols = Set<Symbol>()
+  for i, voter in take voters {
+    invariant are_tallies(problem, tallies) and has_gained(old tallies, tallies, (old voters)[..i])
+    invariant every symbol in symbols { 0 <= symbol < tallies.size }
 
-    step = voter.steps.last() else continue
-    edit tally = tallies.get_or_insert(step.symbol, Tally {})
-    tally.voters += 1
+    symbol = voter.steps.last()?.symbol else continue
+    symbols.add(symbol)
+    edit tally = tallies[symbol]
     tally.weight += voter.cost_left
+    tally.first_input = min(tally.first_input, voter.input)
+    tally.voters.push(voter)
   }
 
-  var winner: Symbol? = none, best_score = -1.0
-  for symbol, tally in tallies {
-    // Nothing can be gained by putting such a symbol off.
-    if problem.costs[symbol] == 0 or tally.voters == users[symbol] { return symbol }
+  symbols
+}
 
-    score = F64(tally.weight) / F64(users[symbol])
-    if score > best_score { (winner, best_score) = (symbol, score) }
+data Standing { symbol: Symbol, score: F64, first_input: Int }
+
+// A tie goes to the symbol that the earlier input is waiting for.
+fn comes_first(a: Standing, b: Standing) -> Bool {
+  (a.score, b.first_input) > (b.score, a.first_input)
+}
+
+// The votes for a symbol are set against the number of inputs that need it at all, so that a common
+// symbol waits until many of them can share it.
+fn standing(problem: Problem, symbol: Symbol, tallies: [Tally], users: [Int]) -> Standing {
+  tally = tallies[symbol]
+
+  // Nothing can be gained by putting such a symbol off.
+  is_due = problem.costs[symbol] == 0 or tally.voters.size == users[symbol]
+  score = if is_due { F64.infinity() } else { F64(tally.weight) / F64(users[symbol]) }
+  Standing { symbol, score, first_input: tally.first_input }
+}
+
+// A symbol is ranked again whenever it gains votes, so its earlier standings are passed over.
+fn elect(
+  problem: Problem,
+  tallies: [Tally],
+  users: [Int],
+  edit ranking: Heap<Standing>,
+) -> Symbol? {
+  proved require tallies.size == users.size == problem.costs.size
+    and has_symbols(ranking, tallies.size)
+  claim has_symbols(ranking, tallies.size)
+  claim if result is some(symbol) {
+    0 <= symbol < tallies.size and tallies[symbol].voters.size > 0
   }
 
-  winner
+  claim never panics
+
+  while ranking.pop(comes_first) is some(first) {
+    invariant has_symbols(ranking, tallies.size)
+    decreases ranking.size
+
+    if tallies[first.symbol].voters.is_empty() { continue }
+    if first == standing(problem, first.symbol, tallies, users) { return first.symbol }
+  }
+
+  none
 }

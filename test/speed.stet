@@ -58,9 +58,10 @@ fn main() {
     for letters in [1, 4, 1_000, 100_000] {
       name = "inputs of {size} steps, {letters} letters"
       inputs = unrelated(40_000 / (size + 1), size, letters)
+      with_long = inputs + unrelated(1, 40_000, letters)
       for fit in Fit.all {
         check_greedy(name, inputs, fit)
-        check_greedy("{name}, and a long one", inputs + unrelated(1, 40_000, letters), fit)
+        check_greedy("{name}, and a long one", with_long, fit)
       }
     }
   }

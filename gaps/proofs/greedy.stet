@@ -14,15 +14,40 @@ spec fn steps_left(voters: [Voter]) -> Int { voters.sum(voter => voter.steps.siz
 
 spec fn cost_left(voters: [Voter]) -> Int { voters.sum(voter => voter.cost_left) }
 
-spec fn is_awaited(symbol: Symbol, voters: [Voter]) -> Bool {
-  any voter in voters { voter.steps.last()?.symbol == symbol }
+spec fn all_await(problem: Problem, voters: [Voter], symbol: Symbol) -> Bool {
+  every voter in voters {
+    voter.is_sound(problem) and voter.steps.last()?.symbol == symbol
+  }
+}
+
+spec fn are_tallies(problem: Problem, tallies: [Tally]) -> Bool {
+  tallies.size == problem.costs.size and every symbol, tally in tallies {
+    all_await(problem, tally.voters, symbol) and tally.weight == cost_left(tally.voters) >= 0
+  }
+}
+
+spec fn steps_in(tallies: [Tally]) -> Int {
+  claim result >= 0
+
+  tallies.sum(tally => steps_left(tally.voters))
+}
+
+spec fn cost_in(tallies: [Tally]) -> Int { tallies.sum(tally => tally.weight) }
+
+spec fn has_gained(before: [Tally], after: [Tally], voters: [Voter]) -> Bool {
+  steps_in(after) == steps_in(before) + steps_left(voters)
+    and cost_in(after) == cost_in(before) + cost_left(voters)
+}
+
+spec fn has_symbols(ranking: Heap<Standing>, count: Int) -> Bool {
+  every ranked in ranking.items() { 0 <= ranked.symbol < count }
 }
 
 // The counts of users only steer the vote, so all that's said of them is that they can't overflow.
-spec fn is_under_way(problem: Problem, voters: [Voter], users: [Int]) -> Bool {
-  are_sound(problem, voters)
-    and users.size == problem.costs.size
-    and every count in users { count >= steps_left(voters) - max_size }
+spec fn can_count_down(problem: Problem, users: [Int], steps: Int) -> Bool {
+  users.size == problem.costs.size
+    and steps <= max_size
+    and every count in users { count >= steps - max_size }
 }
 
 spec fn has_moved(
