@@ -67,6 +67,10 @@ pub fn find<T: Key + Copy + Owned>(
     result.cost == result.symbols.sum(cost_of) and result.cost <= end_to_end
   }
 
+  // An error never blames the wrong thing.
+  claim if fails :negative(i, step) { is_first_negative(i, step, inputs, cost_of) }
+  claim if fails :too_large { has_no_negative_cost(inputs, cost_of) }
+
   // Nobody can find a master that costs less than the lower bound.
   claim if succeeds { no_master_is_below(result.lower_bound, inputs, cost_of, fit) }
 
@@ -126,11 +130,26 @@ pub spec fn has_no_negative_cost<T: Exact>(inputs: [List<T>], cost_of: fn(T) -> 
   }
 }
 
+pub spec fn is_first_negative<T: Exact>(
+  i: Int,
+  step: Int,
+  inputs: [List<T>],
+  cost_of: fn(T) -> Int,
+) -> Bool {
+  0 <= i < inputs.size
+    and 0 <= step < inputs[i].size
+    and cost_of(inputs[i][step]) < 0
+    and has_no_negative_cost(inputs[..i], cost_of)
+    and every symbol in inputs[i][..step] { cost_of(symbol) >= 0 }
+}
+
 // The searches rely on this, since no cost that they add up is more than the total.
 fn check_costs<T>(inputs: [List<T>], cost_of: pure fn(T) -> Int) fails CostError {
   claim succeeds
     == (has_no_negative_cost(inputs, cost_of)
       and inputs.sum(input => input.sum(cost_of)) <= Int.max_value())
+  claim if fails :negative(i, step) { is_first_negative(i, step, inputs, cost_of) }
+  claim if fails :too_large { has_no_negative_cost(inputs, cost_of) }
 
   for i, input in inputs {
     if input.find_where(symbol => cost_of(symbol) < 0) is some(step) { fail :negative(i, step) }
