@@ -20,3 +20,9 @@ test "no matches are worth more" (word: Word, master: Word, prices: [Price; 6]) 
 
   expect F64(matches.sum(found => Int(prices[found.at]))) == most_worth(input, offers)
 }
+
+test "an alignment needs a step of the budget for each possible match" {
+  var budget = Budget(100 * 100 - 1)
+  offers = List.filled(100, Offer { symbol: 0, worth: 1.0 })
+  expect align(List.filled(100, 0), offers, 1, edit budget) is none
+}

@@ -7,6 +7,12 @@ test "inputs that others contain are set aside" {
   expect without_contained_inputs(problem, edit budget).inputs == [[0, 1, 2], [2, 0]]
 }
 
+test "no more inputs are compared than the budget pays for" {
+  var budget = Budget(100)
+  problem = Problem { inputs: List.filled(100, List.filled(10, 0)), costs: [1] }
+  expect 90 <= without_contained_inputs(problem, edit budget).inputs.size < 100
+}
+
 // A whole table would settle problems this small, so each search is also tried with weak tables,
 // starting from the inputs laid end to end.
 test "a search alone finds the cheapest master" (words: Words, prices: [Price; 3]) {
