@@ -28,7 +28,7 @@ demo/main.stet is a longer example, which `stet build demo/main.stet -o tmp/demo
 | `inputs` | Lists of any symbol that can be a Map's key, such as a number, a Char, a Text or a variant. |
 | `cost_of` | Gives each symbol's cost, as an Int that's zero or more. Pass `_ => 1` to count symbols. |
 | `fit` | `:with_gaps`, or `:unbroken` if each input has to be one run of the master. |
-| `effort` | How many steps of work the search may do. The default, 500 million, takes up to about a second and 250 MB. Both grow with it. |
+| `effort` | How many steps of work the search may do, from 0 to 2^56. The default, 500 million, takes up to a second or two and about 250 MB. Both grow with it. |
 
 It returns a `Master`:
 
@@ -51,14 +51,14 @@ Both problems are NP-hard. Small ones are solved exactly, and for the rest the c
 | 6 of 12 steps, 8 priced symbols | gaps | 216 | 216 | 6 ms |
 | 10 of 10 steps, 12 priced symbols | gaps | 386 | 357 | 0.5 s |
 | 2 of 2,000 steps, 4 symbols | gaps | 2,691 | 2,691 | 0.3 s |
-| 20 of 100 steps, 20 symbols | gaps | 587 | 197 | 0.4 s |
-| 50 drawn from a line of 300 | gaps | 299 | 215 | 0.4 s |
+| 20 of 100 steps, 20 symbols | gaps | 584 | 197 | 0.4 s |
+| 50 drawn from a line of 300 | gaps | 300 | 215 | 0.4 s |
 | 1,000 of 1,000 steps, 4 symbols | gaps | 2,593 | 1,202 | 0.8 s |
 | 200 of 12 steps, 2 symbols | unbroken | 823 | 823 | 1 ms |
 | 60 repetitive ones of 20 steps | unbroken | 350 | 329 | 0.2 s |
 | 50,000 of 100 steps, cut from 500,000 | unbroken | 499,985 | 499,980 | 2.3 s |
 
-One greedy pass is made whatever the effort. With gaps, its time grows with the number of inputs times the master's size. For unbroken runs it grows with the inputs' total size, and takes about 100 bytes for each step.
+One greedy pass is made whatever the effort. Its time and memory grow with the inputs' total size. Each step takes about 40 to 200 bytes with gaps, and 100 to 350 for unbroken runs.
 
 ## How it works
 
@@ -77,7 +77,7 @@ For every call of `find` that returns:
 - No master for the same inputs, costs and fit costs less than `lower_bound`, whatever the effort. So if `is_known_cheapest()` is true, no master is cheaper.
 
 And of how a call runs:
-- It fails for the two reasons above, and for no other.
+- It fails for the two reasons above, and for no other. If any cost is negative, the error names the first such step.
 - It always ends.
 - Below the limit of 2^32, it can only panic at the two checks in the next section. No index is out of range, and no sum overflows.
 - It makes one budget, of exactly `effort` steps, which all the searches share.
@@ -99,4 +99,5 @@ Two things are checked on every call, and would panic:
 
 These are only tested:
 - How short the masters are, and how near the bound comes to them. A bound of 0 would pass the proofs. Small problems are compared with exact solvers, at many efforts.
-- That the searches charge their work to the budget and make use of it, so that a small effort stops early and a large one gets further. The times and the memory above are only measured.
+- That the searches charge their work to the budget and make use of it, so that a small effort stops early and a large one gets further. That includes sharing it among unrelated groups of runs.
+- That inputs of awkward shapes don't take far longer than ordinary ones (test/speed.stet). The times and the memory above are only measured.
