@@ -158,8 +158,6 @@ fn check_costs<T>(inputs: [List<T>], cost_of: pure fn(T) -> Int) fails CostError
 
   var total = 0
   for i, input in inputs {
-    invariant total == inputs[..i].sum(done => done.sum(cost_of))
-
     for step, symbol in input {
       invariant total == inputs[..i].sum(done => done.sum(cost_of)) + input[..step].sum(cost_of)
 

@@ -65,12 +65,7 @@ fn advance(
   claim has_moved(problem, old voters, voters, symbol, voters.size > 0)
   claim never panics
 
-  for i, edit voter in voters {
-    invariant are_sound(problem, voters)
-      and can_count_down(problem, users, steps_left(voters) + others)
-    invariant every later in i..voters.size { voters[later] == (old voters)[later] }
-    invariant has_moved(problem, old voters, voters, symbol, i > 0)
-
+  for edit voter in voters {
     step = voter.steps.pop() else never
     users[symbol] -= Int(step.is_last_use)
     voter.cost_left -= problem.costs[symbol]

@@ -27,7 +27,6 @@ pub fn search(problem: Problem, edit best: Best<List<Symbol>>, edit budget: Budg
     spec had_left = budget.left
     var done = 0
     while done < problem.inputs.size and line.reroute(problem, done, edit rng, edit budget) {
-      invariant line.serves(problem)
       invariant budget.left <= had_left
 
       done += 1

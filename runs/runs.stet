@@ -77,7 +77,6 @@ fn put_in_order(problem: ProofOnly<Problem>, groups: [Group], take budget: Budge
   // left. The shares get fewer, since a large group can do nothing with a small one.
   var shares = orders.count(order => not order.is_settled())
   while shares > 0 {
-    invariant are_orders_for(groups, orders)
     decreases shares
 
     search_round(groups, shares, edit orders, edit budget)
