@@ -89,7 +89,7 @@ Where the proofs stop:
 - Your own `cost_of` may panic or never end, and memory may run out.
 - They rely on the claims of Stet's std, `graph` and `random`.
 
-`stet add` still counts about 190 unproved guards and 15 loops that may not end. That count comes from a quick check, and the proofs above cover them, apart from the checks below.
+`stet add` still counts about 200 unproved guards and 16 loops that may not end. That count comes from a quick check, and the proofs above cover them, apart from the checks below.
 
 ## What's only tested, or checked at run time
 

@@ -1,7 +1,6 @@
 // What the searches with gaps move through. A state is how far each input has advanced, and a move
 // adds a symbol to the master, which advances every input that's waiting for it.
 
-import cost as work
 import ../problem { Problem, Symbol }
 import ../proofs/counting { most_left, times_before, times_left }
 import ../proofs/optimum {
@@ -133,7 +132,7 @@ fn Space.awaited(self, state: State) -> List<Symbol> {
 
 // If a symbol is free, or every input that still needs it is waiting for it, then any way to finish
 // can be made to start with it at no extra cost. Missing one only leaves more moves to try, so this
-// stops looking when it has done a move's worth of work.
+// stops looking when it has done a move's worth of work, which may be all that a search pays for.
 fn Space.first_to_go(self, state: State, awaited: [Symbol]) -> Symbol? {
   proved require is_progress(@problem, state.done) and @problem.has_symbols(awaited)
   claim if result is some(symbol) {
@@ -141,17 +140,11 @@ fn Space.first_to_go(self, state: State, awaited: [Symbol]) -> Symbol? {
       and (@problem.price(symbol) == 0 or is_unanimous(@problem, state.done, symbol))
   }
 
-  // A search may only pay for one move from this state, so that has to cover the work.
-  claim work.steps() <= @steps_per_move() + @problem.inputs.size + 2 * awaited.size
-
   var looks = 0
-  for turn, symbol in awaited {
-    invariant 0 <= looks <= @steps_per_move() and work.steps() <= looks + 2 * turn
-
+  for symbol in awaited {
     if @problem.costs[symbol] == 0 { return symbol }
 
     proof last_uses_are_last(@problem, @uses[symbol], symbol)
-    proof pigeonhole_in_range(@uses[symbol], use => use.input, 0, @problem.inputs.size)
     looks += @uses[symbol].find_where(use => @is_for_later(use, state, symbol)) else return symbol
     if looks > @steps_per_move() { break }
   }

@@ -50,6 +50,12 @@ fn check_greedy(name: Str, inputs: [List<Int>], fit: Fit) {
 fn main() {
   limit = search_time(unrelated(500, 1_000, 4)) * 4
   check("a search past stuck products", limit, () => search_time(stuck_at(1_000)))
+  for count in [2, 200, 20_000] {
+    for letters in [2, 100, 10_000] {
+      inputs = unrelated(count, 60_000 / count, letters)
+      check("a search of {count} inputs, {letters} letters", limit, () => search_time(inputs))
+    }
+  }
 
   apart = List.filled_by(16_000, i => List.filled_by(3, step => 3 * i + step))
   check_greedy("products that share no station", apart, :with_gaps)
