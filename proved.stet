@@ -1,8 +1,11 @@
 // A generic function is proved for the types and closures that it's given. These calls are only
 // here to have the claims of `find` proved for every table of costs. Users can't import them.
 import ./best { Best }
-import ./problem
+import ./budget { Budget }
+import ./gaps/gaps
+import ./problem { Problem }
 import ./runs/assignment
+import ./runs/runs
 import ./supersequence { Fit, Master, find }
 
 pub fn find_by_table(
@@ -23,4 +26,19 @@ pub fn find_by_table(
 // Many users' `cost_of` can panic, as this one can, and the proofs have to pass for those too.
 pub fn find_by_index(inputs: [List<Int>], costs: [Int], fit: Fit, effort: Size) -> Master<Int> {
   find(inputs, symbol => costs[symbol], fit, effort)
+}
+
+// For either fit, a search ends with no higher a cost, and no lower a bound, than with no effort.
+pub fn effort_never_hurts_with_gaps(numbered: Problem, effort: Size) -> Bool {
+  claim result
+
+  (searched, greedy) = (gaps.solve(numbered, Budget(effort)), gaps.solve(numbered, Budget(0)))
+  searched.cost <= greedy.cost and searched.lower_bound >= greedy.lower_bound
+}
+
+pub fn effort_never_hurts_unbroken(numbered: Problem, effort: Size) -> Bool {
+  claim result
+
+  (searched, greedy) = (runs.solve(numbered, Budget(effort)), runs.solve(numbered, Budget(0)))
+  searched.cost <= greedy.cost and searched.lower_bound >= greedy.lower_bound
 }

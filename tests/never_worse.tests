@@ -1,4 +1,5 @@
 // No effort gives a dearer master, or a lower bound that's lower, than an effort of 0 does.
+import random
 import supersequence { Fit, Master, default_effort, find }
 
 // What each effort from 0 to 2,000 gives, and then the default. Unlisted letters cost 1.
@@ -40,4 +41,20 @@ test "effort still improves on the greedy pass" {
   expect greedy.symbols == "abcb".char_list() and greedy.cost == 22
   expect searched.symbols == "acbc".char_list() or searched.symbols == "cabc".char_list()
   expect searched.cost == 13 and searched.is_known_cheapest()
+}
+
+// Inputs of very different sizes often repeat or contain each other. The efforts grow by about half
+// each time, so that the search is cut short in each of its stages.
+test "no effort does worse than none" (seed: u64, fit: Fit) {
+  var rng = random.new(seed)
+  costs = List.filled_by(2 + rng.below(5), _ => rng.below(12))
+  inputs =
+    List.filled_by(rng.below(20), _ => List.filled_by(rng.below(9), _ => rng.below(costs.size)))
+  greedy = find(inputs, symbol => costs[symbol], fit, effort: 0)
+  var effort = 1
+  while effort < 500_000 {
+    master = find(inputs, symbol => costs[symbol], fit, effort)
+    expect master.cost <= greedy.cost and master.lower_bound >= greedy.lower_bound
+    effort += 1 + rng.below(effort)
+  }
 }
