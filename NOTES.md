@@ -5,7 +5,6 @@
 - **What is a cost?** It's taken to be a whole number, zero or more, that depends only on the symbol. A negative cost is refused, since sharing such a symbol would cost more than laying the inputs end to end.
 - **Can one position serve two steps of the same input?** It's taken that it can't: a product that's drilled twice in a row needs two drills.
 - **Is there a limit on size?** The spec gives none, but the searches number inputs and steps in 32 bits. So a call with 2^32 or more inputs, or that many steps in all, panics. It would need over 100 GB of memory.
-- **Should some effort always do as well as none?** With gaps it doesn't: effort first sets aside the inputs that others contain, which changes the greedy pass, and a short search may not make up for that. Making the pass both ways would settle it, for twice the pass's time.
 - **Should products that share no station be solved apart?** With gaps they're searched as one problem, so 20 unrelated pairs of the form `ab` and `ba` get the cheapest cost, 60, but a bound of only 45. Solving each family by itself would settle those, as it does for unbroken runs.
 
 ## Rules that must always hold
@@ -19,9 +18,10 @@
 8. The same call always gives the same answer. Effort counts work and not time, and the search's random choices are seeded.
 9. Every call ends, and the search does no more work than my effort pays for, apart from one greedy pass and rereading the inputs for each of its few rounds.
 10. Effort that easy runs don't need goes to the hard ones.
+11. Whatever effort I give, my master is never dearer, and my lower bound never lower, than with an effort of 0.
 
 ## Other rules
-- More effort usually gives a cheaper master and a higher bound, but that isn't promised, since the search takes a different path.
+- More effort usually gives a cheaper master and a higher bound, but between two efforts above 0 that isn't promised, since the search takes a different path.
 - Only cost is minimized. Which of several equally cheap masters comes back isn't promised, and it may not be the one with the fewest symbols.
 - Positions count from 0. An empty input gets an empty list of them, and no inputs give an empty master that costs 0.
 - Inputs may repeat or contain each other, and each still gets its own list of positions.

@@ -14,6 +14,10 @@ pub fn Best.new(take answer: Answer, cost: Int, lower_bound: Int) -> Best<Answer
 
 pub fn Best.is_settled(self) -> Bool { @cost == @lower_bound }
 
+pub spec fn Best.is_as_good_as(self, other: Best<Answer>) -> Bool {
+  @cost <= other.cost and @lower_bound >= other.lower_bound
+}
+
 // Keeps an answer if it's the cheapest yet.
 pub fn Best.offer(edit self, take answer: Answer, cost: Int) {
   if cost < @cost { self = Best(answer, cost, @lower_bound) }

@@ -50,8 +50,8 @@ pub const default_effort = 500_000_000
 
 // Finds a cheap master that contains every input. The search stops once it has shown that its
 // master is the cheapest, or can't go on within `effort` steps of work. With an effort of 0, it
-// makes one greedy pass. It uses no clock or other port, so the same call always gives the same
-// answer.
+// makes one greedy pass, and no effort gives a dearer master or a lower bound that's lower. It uses
+// no clock or other port, so the same call always gives the same answer.
 pub fn find<T: Key + Copy + Owned>(
   inputs: [List<T>],
   cost_of: pure fn(T) -> Int,

@@ -35,6 +35,7 @@ spec fn are_sound(candidates: [Candidate], space: Space, trail: Trail<Symbol>) -
 
 pub fn search(space: Space, width: Size, edit best: Best<List<Symbol>>, edit budget: Budget) {
   claim best.lower_bound == old best.lower_bound and budget.left <= old budget.left
+  claim best.cost <= old best.cost
   claim best.answer == old best.answer or space.problem.has_symbols(best.answer)
   claim never panics except [Best.new]
 

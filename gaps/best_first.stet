@@ -22,6 +22,7 @@ pub fn search(space: Space, edit best: Best<List<Symbol>>, edit budget: Budget) 
 
   // It never raises the bound past the cheapest master, wherever it stops.
   claim old best.lower_bound <= best.lower_bound <= max(old best.lower_bound, least_total(problem))
+  claim best.cost <= old best.cost
   claim best.answer == old best.answer or problem.has_symbols(best.answer)
   claim never panics except [Best.new]
 

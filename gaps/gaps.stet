@@ -3,7 +3,6 @@
 import ../best { Best }
 import ../budget { Budget }
 import ../problem { Problem, Symbol, max_size, price_of }
-import ../proofs/counting
 import ../proofs/optimum { least_total }
 import ./beam
 import ./best_first
@@ -21,30 +20,64 @@ pub fn solve(whole: Problem, take budget: Budget) -> Best<List<Symbol>> {
   claim never panics except [Best.new]
   claim whole.is_lower_bound(result.lower_bound)
   claim result.lower_bound >= 0 and whole.has_symbols(result.answer)
+  claim result.is_as_good_as(greedy_pass(longest_first(whole)))
+  claim if old budget.left == 0 { result == greedy_pass(longest_first(whole)) }
+
+  problem = longest_first(whole)
+  var best = greedy_pass(problem)
+  improve(problem, edit best, budget)
+  best
+}
+
+// The order breaks the greedy pass's ties, and puts each input after any that could contain it.
+fn longest_first(problem: Problem) -> Problem {
+  claim result.costs == problem.costs and every input in result.inputs { problem.inputs.has(input) }
+  claim never panics
+
+  Problem { inputs: problem.inputs.sorted_by(input => -input.size), costs: problem.costs }
+}
+
+// This is the answer at an effort of 0, and the search starts from it at any other.
+fn greedy_pass(problem: Problem) -> Best<List<Symbol>> {
+  claim problem.is_lower_bound(result.lower_bound)
+  claim result.lower_bound >= 0 and problem.has_symbols(result.answer)
+  claim problem.inputs.size > 0 or result.is_settled()
+  claim never panics except [Best.new]
+
+  draft = greedy.merge(problem)
+  Best(draft, problem.cost_of(draft), problem.count_bound())
+}
+
+fn improve(whole: Problem, edit best: Best<List<Symbol>>, take budget: Budget) {
+  proved require whole.inputs.size > 0 or best.is_settled()
+  proved require whole.is_lower_bound(best.lower_bound) and whole.has_symbols(best.answer)
+  claim whole.is_lower_bound(best.lower_bound) and whole.has_symbols(best.answer)
+  claim best.is_as_good_as(old best)
+  claim if old budget.left == 0 { best == old best }
+
+  if best.is_settled() or budget.left == 0 { return }
 
   problem = without_contained_inputs(whole, edit budget)
-  draft = greedy.merge(problem)
-  var best = Best(draft, problem.cost_of(draft), problem.count_bound())
-
-  proof counting.is_at_most_the_least(problem, optimum.start_of(problem))
   var steps = first_round_steps
   while not best.is_settled() and steps <= budget.left / round_growth {
-    invariant problem.inputs.size > 0 or best.is_settled()
+    invariant best.lower_bound <= max(old best.lower_bound, least_total(problem))
 
     search_round(problem, edit best, budget.split_off(steps))
     steps *= round_growth
   }
 
   if not best.is_settled() { search_round(problem, edit best, budget) }
-  proof optimum.least_is_a_bound(problem, best.lower_bound)
-  best
+  proof if best.lower_bound > old best.lower_bound {
+    optimum.least_is_a_bound(problem, best.lower_bound)
+    problem.bound_holds_for_more(whole, best.lower_bound)
+  }
 }
 
 // The beam and rerouting look for a cheaper master, and then the best-first search uses its cost to
 // rule states out. Each takes a part of what the ones before it have left.
 fn search_round(problem: Problem, edit best: Best<List<Symbol>>, take budget: Budget) {
   proved require problem.inputs.size > 0 and problem.has_symbols(best.answer)
-  claim problem.has_symbols(best.answer)
+  claim problem.has_symbols(best.answer) and best.cost <= old best.cost
   claim old best.lower_bound <= best.lower_bound <= max(old best.lower_bound, least_total(problem))
 
   space = Space(problem, tables.build(problem, budget.left / 4, edit budget))
@@ -54,15 +87,16 @@ fn search_round(problem: Problem, edit best: Best<List<Symbol>>, take budget: Bu
   best_first.search(space, edit best, edit budget)
 }
 
-// A master that serves an input also serves those that it contains. The rest come longest first.
+// A master that serves an input also serves those that it contains, which come after it.
 // Keeping a contained input is harmless, so this stops looking when it has used half the budget.
 fn without_contained_inputs(problem: Problem, edit budget: Budget) -> Problem {
   claim result.costs == problem.costs and every input in result.inputs { problem.inputs.has(input) }
+  claim result.inputs.is_empty() == problem.inputs.is_empty()
   claim never panics
 
   reserve = budget.left / 2
   var kept = List<List<Symbol>>(), kept_size = 0
-  inputs = problem.inputs.sorted_by(input => -input.size)
+  inputs = problem.inputs
   for i, input in inputs {
     invariant kept.size <= i
       and kept_size == kept.sum(each => each.size) <= inputs[..i].sum(each => each.size)

@@ -4,7 +4,7 @@ import ../tests/model { Price, Words, least_cost }
 test "inputs that others contain are set aside" {
   var budget = Budget(1_000)
   problem = Problem { inputs: [[0, 2], [], [0, 1, 2], [2, 0], [0, 1, 2]], costs: [1, 1, 1] }
-  expect without_contained_inputs(problem, edit budget).inputs == [[0, 1, 2], [2, 0]]
+  expect without_contained_inputs(longest_first(problem), edit budget).inputs == [[0, 1, 2], [2, 0]]
 }
 
 test "no more inputs are compared than the budget pays for" {

@@ -12,6 +12,7 @@ part proofs/reroute
 
 pub fn search(problem: Problem, edit best: Best<List<Symbol>>, edit budget: Budget) {
   claim best.lower_bound == old best.lower_bound and budget.left <= old budget.left
+  claim best.cost <= old best.cost
   claim best.answer == old best.answer or problem.has_symbols(best.answer)
   claim never panics except [Best.new]
 

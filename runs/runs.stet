@@ -19,11 +19,17 @@ pub fn solve(problem: Problem, take budget: Budget) -> Best<List<Size>> {
   claim never panics except [Best.new, assignment.to_distance]
   claim problem.is_unbroken_bound(result.lower_bound)
   claim result.lower_bound >= 0 and result.answer.size == problem.inputs.size
+  claim result.cost <= total_cost(greedy_pass(problem).orders)
+  claim result.lower_bound >= max(total_bound(greedy_pass(problem).orders), problem.count_bound())
+  claim if old budget.left == 0 {
+    result.cost == total_cost(greedy_pass(problem).orders)
+      and result.lower_bound == max(total_bound(greedy_pass(problem).orders), problem.count_bound())
+  }
 
-  prefixes = Trie(problem)
-  homes = find_homes(prefixes)
-  groups = find_groups(prefixes, homes)
-  orders = put_in_order(proof_only(problem), groups, budget)
+  Plan { homes, groups, orders: drafts } = greedy_pass(problem)
+  spec unimproved = drafts
+  orders = improved(groups, drafts, budget)
+  proof totals_follow(orders, unimproved)
 
   var starts = List.filled(problem.inputs.size, 0), at = 0, cost = 0, lower_bound = 0
   spec var bounds: List<Int> = []
@@ -32,6 +38,7 @@ pub fn solve(problem: Problem, take budget: Budget) -> Best<List<Size>> {
     invariant 0 <= at <= size_of(problem, groups[..done])
     invariant every start in starts { 0 <= start <= max_size }
     invariant bounds.size == done and lower_bound == bounds.sum()
+    invariant cost == total_cost(orders[..done]) and lower_bound == total_bound(orders[..done])
 
     proof groups_fit(problem, homes, groups, done + 1)
     best = orders[done]
@@ -61,22 +68,39 @@ spec fn are_orders_for(groups: [Group], orders: [Order]) -> Bool {
   }
 }
 
-fn put_in_order(problem: ProofOnly<Problem>, groups: [Group], take budget: Budget) -> List<Order> {
-  proved require every group in groups { group.is_for(problem) }
-  claim are_orders_for(groups, result)
+data Plan { homes: List<Home>, groups: List<Group>, orders: List<Order> }
 
+// These orders are the answer at an effort of 0, and the search starts from them at any other.
+fn greedy_pass(problem: Problem) -> Plan {
+  claim result.homes.size == problem.inputs.size
+  claim overlaps.are_homes(problem, result.homes)
+  claim every home in result.homes { 0 <= home.host < result.homes.size }
+  claim are_groups(problem, result.homes, result.groups)
+  claim are_orders_for(result.groups, result.orders)
+
+  prefixes = Trie(problem)
+  homes = find_homes(prefixes)
+  groups = find_groups(prefixes, homes)
   var orders = List<Order>()
   for done, group in groups {
     invariant are_orders_for(groups[..done], orders)
 
     (order, cost) = greedy.order(group)
-    orders.push(Best(order, cost, greedy.lower_bound(problem, group)))
+    orders.push(Best(order, cost, greedy.lower_bound(proof_only(problem), group)))
   }
+
+  Plan { homes, groups, orders }
+}
+
+fn improved(groups: [Group], take orders: List<Order>, take budget: Budget) -> List<Order> {
+  proved require are_orders_for(groups, orders)
+  claim are_orders_for(groups, result) and are_as_good(result, old orders)
+  claim if old budget.left == 0 { result == old orders }
 
   // There's no telling which groups are hard, so each round shares out what the easy ones have
   // left. The shares get fewer, since a large group can do nothing with a small one.
   var shares = orders.count(order => not order.is_settled())
-  while shares > 0 {
+  while shares > 0 and budget.left > 0 {
     decreases shares
 
     search_round(groups, shares, edit orders, edit budget)
@@ -90,11 +114,11 @@ fn put_in_order(problem: ProofOnly<Problem>, groups: [Group], take budget: Budge
 // groups go first, and leave what they don't spend to the large ones.
 fn search_round(groups: [Group], shares: Size, edit orders: [Order], edit budget: Budget) {
   proved require shares > 0 and are_orders_for(groups, orders)
-  claim are_orders_for(groups, orders)
+  claim are_orders_for(groups, orders) and are_as_good(orders, old orders)
 
   open = List.filled_by(groups.size, g => g).filter(g => not orders[g].is_settled())
   for done, g in open {
-    invariant are_orders_for(groups, orders)
+    invariant are_orders_for(groups, orders) and are_as_good(orders, old orders)
 
     steps = budget.left / min(shares, open.size - done)
     budget.lend(steps, (edit share) => branch.search(groups[g], edit orders[g], edit share))

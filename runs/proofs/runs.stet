@@ -70,3 +70,19 @@ proof fn groups_fit(problem: Problem, homes: [Home], groups: [Group], count: Int
   some_add_up_to_less(problem.inputs.map(input => price_of(problem, input)), inputs)
   some_add_up_to_less(problem.inputs.map(input => input.size), inputs)
 }
+
+spec fn total_cost(orders: [Order]) -> Int { orders.sum(order => order.cost) }
+
+spec fn total_bound(orders: [Order]) -> Int { orders.sum(order => order.lower_bound) }
+
+spec fn are_as_good(orders: [Order], others: [Order]) -> Bool {
+  orders.size == others.size and every g, order in orders { order.is_as_good_as(others[g]) }
+}
+
+proof fn totals_follow(orders: [Order], others: [Order]) {
+  require are_as_good(orders, others)
+  claim total_cost(orders) <= total_cost(others) and total_bound(orders) >= total_bound(others)
+
+  last = orders.size - 1
+  if last >= 0 { totals_follow(orders[..last], others[..last]) }
+}
