@@ -13,6 +13,21 @@ test "no more inputs are compared than the budget pays for" {
   expect 90 <= without_contained_inputs(problem, edit budget).inputs.size < 100
 }
 
+// Any look at the inputs improves on this, if only by finding a bound.
+fn knowing_nothing(problem: Problem) -> Best<List<Symbol>> {
+  end_to_end = problem.inputs.flat_map(input => input)
+  Best(end_to_end, problem.cost_of(end_to_end), 0)
+}
+
+test "an effort that can't pay to read the inputs starts no search over them" {
+  var rng = random.new(1)
+  inputs = List.filled_by(20_000, _ => List.filled_by(100, _ => rng.below(100)))
+  problem = Problem { inputs, costs: List.filled(100, 1) }
+  var best = knowing_nothing(problem)
+  improve(problem, edit best, Budget(1_000_000))
+  expect best.cost == 2_000_000 and best.lower_bound == 0
+}
+
 // A whole table would settle problems this small, so each search is also tried with weak tables,
 // starting from the inputs laid end to end.
 test "a search alone finds the cheapest master" (words: Words, prices: [Price; 3]) {

@@ -28,7 +28,7 @@ pub fn solve(problem: Problem, take budget: Budget) -> Best<List<Size>> {
 
   Plan { homes, groups, orders: drafts } = greedy_pass(problem)
   spec unimproved = drafts
-  orders = improved(groups, drafts, budget)
+  orders = improved(groups, drafts, edit budget)
   proof totals_follow(orders, unimproved)
 
   var starts = List.filled(problem.inputs.size, 0), at = 0, cost = 0, lower_bound = 0
@@ -92,7 +92,7 @@ fn greedy_pass(problem: Problem) -> Plan {
   Plan { homes, groups, orders }
 }
 
-fn improved(groups: [Group], take orders: List<Order>, take budget: Budget) -> List<Order> {
+fn improved(groups: [Group], take orders: List<Order>, edit budget: Budget) -> List<Order> {
   proved require are_orders_for(groups, orders)
   claim are_orders_for(groups, result) and are_as_good(result, old orders)
   claim if old budget.left == 0 { result == old orders }

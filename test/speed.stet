@@ -50,6 +50,8 @@ fn check_greedy(name: Str, inputs: [List<Int>], fit: Fit) {
 fn main() {
   limit = search_time(unrelated(500, 1_000, 4)) * 4
   check("a search past stuck products", limit, () => search_time(stuck_at(1_000)))
+  idle = unrelated(4, 25_000, 4) + unrelated(3_000, 0, 4)
+  check("a search beside empty inputs", limit, () => search_time(idle))
   for count in [2, 200, 20_000] {
     for letters in [2, 100, 10_000] {
       inputs = unrelated(count, 60_000 / count, letters)
