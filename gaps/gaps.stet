@@ -54,6 +54,8 @@ fn improve(whole: Problem, edit best: Best<List<Symbol>>, take budget: Budget) {
   claim whole.is_lower_bound(best.lower_bound) and whole.has_symbols(best.answer)
   claim best.is_as_good_as(old best)
   claim if old budget.left == 0 { best == old best }
+  claim before without_contained_inputs(read, _) { has_paid_to_read(read) }
+  claim never uses Space.new except [search_round]
 
   if best.is_settled() or budget.left == 0 { return }
 
@@ -79,12 +81,20 @@ fn search_round(problem: Problem, edit best: Best<List<Symbol>>, take budget: Bu
   proved require problem.inputs.size > 0 and problem.has_symbols(best.answer)
   claim problem.has_symbols(best.answer) and best.cost <= old best.cost
   claim old best.lower_bound <= best.lower_bound <= max(old best.lower_bound, least_total(problem))
+  claim before tables.build(read, _, _) { has_paid_to_read(read) }
+  claim before Space.new(read, _) { has_paid_to_read(read) }
 
   space = Space(problem, tables.build(problem, budget.left / 4, edit budget))
   width = beam.width_for(space, best.answer, budget.left / 3, edit budget)
   budget.lend(budget.left / 2, (edit share) => beam.search(space, width, edit best, edit share))
   budget.lend(budget.left / 2, (edit share) => reroute.search(problem, edit best, edit share))
   best_first.search(space, edit best, edit budget)
+}
+
+spec fn has_paid_to_read(problem: Problem) -> Bool {
+  any Budget.spend(_, steps) returned true {
+    steps >= problem.inputs.size + problem.inputs.sum(input => input.size)
+  }
 }
 
 // A master that serves an input also serves those that it contains, which come after it.

@@ -28,6 +28,19 @@ test "an effort that can't pay to read the inputs starts no search over them" {
   expect best.cost == 2_000_000 and best.lower_bound == 0
 }
 
+test "a round that can't pay to read the inputs learns nothing from them" (
+  words: Words,
+  prices: [Price; 3],
+) {
+  inputs = words.map(word => word.map(letter => Int(letter))) + [[0]]
+  problem = Problem { inputs, costs: prices.map(price => Int(price)) }
+  for steps in 0..inputs.size + inputs.sum(input => input.size) {
+    var best = knowing_nothing(problem)
+    search_round(problem, edit best, Budget(steps))
+    expect best == knowing_nothing(problem)
+  }
+}
+
 // A whole table would settle problems this small, so each search is also tried with weak tables,
 // starting from the inputs laid end to end.
 test "a search alone finds the cheapest master" (words: Words, prices: [Price; 3]) {

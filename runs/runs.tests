@@ -12,6 +12,15 @@ test "the layout never has to move a run" (words: Words, prices: [Price; 3], eff
   for i, run in laid.positions { expect run.is_empty() or run[0] == best.answer[i] }
 }
 
+test "the fares' price covers all that's read to make them" (words: Words) {
+  inputs = words.map(word => word.map(letter => Int(letter)))
+  long = inputs.map(input => input.flat_map(letter => List.filled(100, letter)))
+  for group in greedy_pass(Problem { inputs: long, costs: [1, 1, 1] }).groups {
+    listed = group.overlaps.sum(overlap => overlap.enders.size + overlap.starters.size)
+    expect tour.steps_to_make_fares(group) >= listed
+  }
+}
+
 test "a round pays to look at each open group, even if it can search none" {
   inputs: List<List<Int>> = [[0, 1, 0, 1], [1, 0, 1, 0], [0, 2, 0, 2], [2, 0, 2, 0]]
   group = greedy_pass(Problem { inputs, costs: [1, 1, 1] }).groups[0]
