@@ -15,6 +15,9 @@ import ./tables
 const first_round_steps = 20_000
 const round_growth = 8
 
+// Indexing the inputs for a round takes about as long as copying them this many times.
+const reads_per_round = 10
+
 pub fn solve(whole: Problem, take budget: Budget) -> Best<List<Symbol>> {
   claim terminates
   claim never panics except [Best.new]
@@ -30,11 +33,14 @@ pub fn solve(whole: Problem, take budget: Budget) -> Best<List<Symbol>> {
 }
 
 // The order breaks the greedy pass's ties, and puts each input after any that could contain it.
+// Empty inputs are left out, or any number of them could join a table and slow down every move.
 fn longest_first(problem: Problem) -> Problem {
   claim result.costs == problem.costs and every input in result.inputs { problem.inputs.has(input) }
   claim never panics
 
-  Problem { inputs: problem.inputs.sorted_by(input => -input.size), costs: problem.costs }
+  var inputs = problem.inputs.filter(input => not input.is_empty())
+  inputs.sort_by(input => -input.size)
+  Problem { inputs, costs: problem.costs }
 }
 
 // This is the answer at an effort of 0, and the search starts from it at any other.
@@ -57,10 +63,12 @@ fn improve(whole: Problem, edit best: Best<List<Symbol>>, take budget: Budget) {
   claim before without_contained_inputs(read, _) { has_paid_to_read(read) }
   claim never uses Space.new except [search_round]
 
-  if best.is_settled() or budget.left == 0 { return }
+  if best.is_settled() or not budget.spend(steps_to_read(whole)) { return }
 
   problem = without_contained_inputs(whole, edit budget)
-  var steps = first_round_steps
+
+  // Even the first round has as much to spend on searching as on setting up.
+  var steps = max(first_round_steps, 2 * reads_per_round * steps_to_read(problem))
   while not best.is_settled() and steps <= budget.left / round_growth {
     invariant best.lower_bound <= max(old best.lower_bound, least_total(problem))
 
@@ -84,11 +92,18 @@ fn search_round(problem: Problem, edit best: Best<List<Symbol>>, take budget: Bu
   claim before tables.build(read, _, _) { has_paid_to_read(read) }
   claim before Space.new(read, _) { has_paid_to_read(read) }
 
+  if not budget.spend(reads_per_round * steps_to_read(problem)) { return }
+
   space = Space(problem, tables.build(problem, budget.left / 4, edit budget))
   width = beam.width_for(space, best.answer, budget.left / 3, edit budget)
   budget.lend(budget.left / 2, (edit share) => beam.search(space, width, edit best, edit share))
   budget.lend(budget.left / 2, (edit share) => reroute.search(problem, edit best, edit share))
   best_first.search(space, edit best, edit budget)
+}
+
+// What it takes from a budget to go through all the inputs once, and copy them.
+fn steps_to_read(problem: Problem) -> Size {
+  4 * problem.inputs.sum(input => input.size) + 10 * (problem.inputs.size + problem.costs.size)
 }
 
 spec fn has_paid_to_read(problem: Problem) -> Bool {

@@ -39,3 +39,12 @@ test "the largest effort ends as soon as the answer is settled" {
   inputs: List<List<Int>> = [[2, 0, 1, 0, 1], [1, 0, 1, 0], [0, 1, 0, 1, 3]]
   expect find(inputs, _ => 1, each(Fit.all), effort: 1 << 56).is_known_cheapest()
 }
+
+test "an effort that can't pay to read the inputs gives what none does" {
+  set_time_limit(120s)
+  var rng = random.new(4)
+  inputs = List.filled_by(20_000, _ => List.filled_by(100, _ => rng.below(100)))
+  master = find(inputs, _ => 1, :with_gaps, effort: 1_000_000)
+  greedy = find(inputs, _ => 1, :with_gaps, effort: 0)
+  expect master.cost == greedy.cost and master.lower_bound == greedy.lower_bound
+}
