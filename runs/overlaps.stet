@@ -4,6 +4,7 @@
 // master is some order of the pieces, with each overlapping the one before as far as it can.
 
 import graph { UnionFind }
+import ../budget { times, unaffordable }
 import ../problem { Problem, max_size, price_of }
 import ./proofs/words { ends_with, lies_in, overlap_by }
 import ./trie { Trie, root }
@@ -104,7 +105,13 @@ pub data Overlap { size: Int, cost: Int, enders: List<Int> = [], starters: List<
 
 // Pieces that overlap no piece outside the group, so they can be put in order by themselves. The
 // overlaps that save the most come first, and among equals the longest.
-pub data Group { pieces: List<Piece>, overlaps: List<Overlap> }
+pub data Group {
+  pieces: List<Piece>,
+  overlaps: List<Overlap>,
+  // The price of going through each overlap's enders and starters in pairs. It's kept so that a
+  // search that can't pay it reads nothing.
+  steps_to_pair: u64,
+}
 
 pub spec fn Group.word(self, problem: Problem, piece: Int) -> List<Int> {
   if 0 <= piece < @pieces.size { problem.input(@pieces[piece].input) } else { [] }
@@ -233,7 +240,9 @@ fn Group.new(trie: Trie, inputs: [Int]) -> Group {
   var by_node = find_enders(trie, inputs)
   add_starters(trie, inputs, edit by_node)
   pieces = inputs.map(input => Piece { input, cost: trie.nodes[trie.ends[input]].cost })
-  group = Group { pieces, overlaps: best_first(by_node) }
+  overlaps = best_first(by_node)
+  steps = overlaps.sum(overlap => times(overlap.enders.size + 1, overlap.starters.size + 1))
+  group = Group { pieces, overlaps, steps_to_pair: u64(min(steps, unaffordable)) }
   proof nodes_give_all_overlaps(trie, inputs, by_node, group)
   group
 }

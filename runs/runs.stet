@@ -92,6 +92,9 @@ fn greedy_pass(problem: Problem) -> Plan {
   Plan { homes, groups, orders }
 }
 
+// What a round takes from a budget to offer a group its share.
+const steps_per_open_group = 4
+
 fn improved(groups: [Group], take orders: List<Order>, edit budget: Budget) -> List<Order> {
   proved require are_orders_for(groups, orders)
   claim are_orders_for(groups, result) and are_as_good(result, old orders)
@@ -99,24 +102,33 @@ fn improved(groups: [Group], take orders: List<Order>, edit budget: Budget) -> L
 
   // There's no telling which groups are hard, so each round shares out what the easy ones have
   // left. The shares get fewer, since a large group can do nothing with a small one.
-  var shares = orders.count(order => not order.is_settled())
-  while shares > 0 and budget.left > 0 {
+  var open = List.filled_by(groups.size, g => g).filter(g => not orders[g].is_settled())
+  var shares = open.size
+  while shares > 0 and budget.spend(steps_per_open_group * open.size) {
     decreases shares
+    invariant are_orders_for(groups, orders) and every g in open { 0 <= g < groups.size }
 
-    search_round(groups, shares, edit orders, edit budget)
-    shares = min(shares / 2, orders.count(order => not order.is_settled()))
+    search_round(groups, open, shares, edit orders, edit budget)
+    open.retain(g => not orders[g].is_settled())
+    shares = min(shares / 2, open.size)
   }
 
   orders
 }
 
-// Searches each group that isn't settled, with at least one of so many shares of what's left. Small
+// Searches each of the `open` groups, with at least one of so many shares of what's left. Small
 // groups go first, and leave what they don't spend to the large ones.
-fn search_round(groups: [Group], shares: Size, edit orders: [Order], edit budget: Budget) {
+fn search_round(
+  groups: [Group],
+  open: [Int],
+  shares: Size,
+  edit orders: [Order],
+  edit budget: Budget,
+) {
   proved require shares > 0 and are_orders_for(groups, orders)
+  proved require every g in open { 0 <= g < groups.size }
   claim are_orders_for(groups, orders) and are_as_good(orders, old orders)
 
-  open = List.filled_by(groups.size, g => g).filter(g => not orders[g].is_settled())
   for done, g in open {
     invariant are_orders_for(groups, orders) and are_as_good(orders, old orders)
 

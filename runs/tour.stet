@@ -56,8 +56,7 @@ fn write_overlap(overlap: Overlap, row: [Int], edit costs: [Int]) {
 
 pub fn steps_to_make_fares(group: Group) -> Steps {
   stops = group.pieces.size + 1
-  16 * times(stops, stops)
-    + group.overlaps.sum(overlap => times(overlap.enders.size, overlap.starters.size))
+  16 * times(stops, stops) + group.steps_to_pair
 }
 
 // What the piece `to` adds to a master that ends with the piece `from`.
