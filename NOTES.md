@@ -1,11 +1,7 @@
 # Notes
 
 ## Open questions
-- **Must the master be the cheapest there is?** The spec says "short" and asks for a lower bound, and both problems are NP-hard. So the search does a limited amount of work, which the caller can raise, and the lower bound says how far off the answer might be.
-- **What is a cost?** It's taken to be a whole number, zero or more, that depends only on the symbol. A negative cost is refused, since sharing such a symbol would cost more than laying the inputs end to end.
-- **Can one position serve two steps of the same input?** It's taken that it can't: a product that's drilled twice in a row needs two drills.
-- **Is there a limit on size?** The spec gives none, but the searches number inputs and steps in 32 bits. So a call with 2^32 or more inputs, or that many steps in all, panics. It would need over 100 GB of memory.
-- **Should products that share no station be solved apart?** With gaps they're searched as one problem, so 20 unrelated pairs of the form `ab` and `ba` get the cheapest cost, 60, but a bound of only 45. Solving each family by itself would settle those, as it does for unbroken runs.
+None.
 
 ## Rules that must always hold
 1. Reading the master at my input's positions gives exactly my input, in order.
@@ -23,6 +19,7 @@
 ## Other rules
 - More effort usually gives a cheaper master and a higher bound, but between two efforts above 0 that isn't promised, since the search takes a different path.
 - Only cost is minimized. Which of several equally cheap masters comes back isn't promised, and it may not be the one with the fewest symbols.
+- One position can't serve two steps of the same input: a product that's drilled twice in a row needs two drills.
 - Positions count from 0. An empty input gets an empty list of them, and no inputs give an empty master that costs 0.
 - Inputs may repeat or contain each other, and each still gets its own list of positions.
 - If several symbols have a negative cost, the error names the first. That error comes before a total that's too large.

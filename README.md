@@ -60,6 +60,8 @@ Both problems are NP-hard. Small ones are solved exactly, and for the rest the c
 
 One greedy pass is made whatever the effort. Its time and memory grow with the inputs' total size. Each step takes about 40 to 200 bytes with gaps, and 100 to 350 for unbroken runs.
 
+With gaps, families of inputs that share no symbol are searched as one problem. One call for each family usually gives a tighter bound, and sooner.
+
 ## How it works
 
 - **gaps/** searches over how far each input has advanced. A beam search and a local search improve on the greedy master, and A* raises the lower bound, which comes from counting symbols and from exact answers for small groups of inputs.
