@@ -121,12 +121,11 @@ fn without_contained_inputs(problem: Problem, edit budget: Budget) -> Problem {
 
   reserve = budget.left / 2
   var kept = List<List<Symbol>>(), kept_size = 0
-  inputs = problem.inputs
-  for i, input in inputs {
+  for i, input in problem.inputs {
     invariant kept.size <= i
-      and kept_size == kept.sum(each => each.size) <= inputs[..i].sum(each => each.size)
+      and kept_size == kept.sum(each => each.size) <= problem.inputs[..i].sum(each => each.size)
     invariant kept.sum(each => price_of(problem, each))
-      <= inputs[..i].sum(each => price_of(problem, each))
+      <= problem.inputs[..i].sum(each => price_of(problem, each))
 
     prove kept_size + input.size <= max_size
     can_look = budget.left - kept_size >= reserve and budget.spend(kept_size)

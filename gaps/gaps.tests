@@ -46,8 +46,7 @@ test "a round that can't pay to read the inputs learns nothing from them" (
 test "a search alone finds the cheapest master" (words: Words, prices: [Price; 3]) {
   inputs = words.map(word => word.map(letter => Int(letter))) + [[]]  // Tables need an input.
   problem = Problem { inputs, costs: prices.map(price => Int(price)) }
-  end_to_end = inputs.flat_map(input => input)
-  var best = Best(end_to_end, problem.cost_of(end_to_end), 0), budget = Budget(1 << 40)
+  var best = knowing_nothing(problem), budget = Budget(1 << 40)
   space = Space(problem, tables.build(problem, each(0, 2_000), edit budget))
   if each(true, false) {
     best_first.search(space, edit best, edit budget)
@@ -85,8 +84,7 @@ test "choosing the beam's width pays for each move that it makes" {
 test "rerouting keeps every input in the master" (words: Words, prices: [Price; 3], steps: u16) {
   inputs = words.map(word => word.map(letter => Int(letter)))
   problem = Problem { inputs, costs: prices.map(price => Int(price)) }
-  end_to_end = inputs.flat_map(input => input)
-  var best = Best(end_to_end, problem.cost_of(end_to_end), 0), budget = Budget(steps)
+  var best = knowing_nothing(problem), budget = Budget(steps)
   reroute.search(problem, edit best, edit budget)
 
   expect best.cost == problem.cost_of(best.answer)

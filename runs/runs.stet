@@ -6,7 +6,7 @@ import ../problem { Problem, max_size, price_of }
 import ./assignment
 import ./branch
 import ./greedy
-import ./overlaps { Group, Home, are_groups, find_groups, find_homes, is_order }
+import ./overlaps { Group, Home, are_groups, are_homes, find_groups, find_homes, is_order }
 import ./proofs/masters
 import ./proofs/trips { is_tidy, no_trip_is_below }
 import ./trie { Trie }
@@ -15,21 +15,21 @@ part proofs/runs
 
 // The answer is where each input starts in the master.
 pub fn solve(problem: Problem, take budget: Budget) -> Best<List<Size>> {
+  spec first_orders = greedy_pass(problem).orders
+  spec first_bound = max(total_bound(first_orders), problem.count_bound())
+
   claim terminates
   claim never panics except [Best.new, assignment.to_distance]
   claim problem.is_unbroken_bound(result.lower_bound)
   claim result.lower_bound >= 0 and result.answer.size == problem.inputs.size
-  claim result.cost <= total_cost(greedy_pass(problem).orders)
-  claim result.lower_bound >= max(total_bound(greedy_pass(problem).orders), problem.count_bound())
+  claim result.cost <= total_cost(first_orders) and result.lower_bound >= first_bound
   claim if old budget.left == 0 {
-    result.cost == total_cost(greedy_pass(problem).orders)
-      and result.lower_bound == max(total_bound(greedy_pass(problem).orders), problem.count_bound())
+    result.cost == total_cost(first_orders) and result.lower_bound == first_bound
   }
 
   Plan { homes, groups, orders: drafts } = greedy_pass(problem)
-  spec unimproved = drafts
   orders = improved(groups, drafts, edit budget)
-  proof totals_follow(orders, unimproved)
+  proof totals_follow(orders, first_orders)
 
   var starts = List.filled(problem.inputs.size, 0), at = 0, cost = 0, lower_bound = 0
   spec var bounds: List<Int> = []
@@ -73,7 +73,7 @@ data Plan { homes: List<Home>, groups: List<Group>, orders: List<Order> }
 // These orders are the answer at an effort of 0, and the search starts from them at any other.
 fn greedy_pass(problem: Problem) -> Plan {
   claim result.homes.size == problem.inputs.size
-  claim overlaps.are_homes(problem, result.homes)
+  claim are_homes(problem, result.homes)
   claim every home in result.homes { 0 <= home.host < result.homes.size }
   claim are_groups(problem, result.homes, result.groups)
   claim are_orders_for(result.groups, result.orders)
