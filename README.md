@@ -51,14 +51,16 @@ Both problems are NP-hard. Small ones are solved exactly, and for the rest the c
 | 6 of 12 steps, 8 priced symbols | gaps | 216 | 216 | 6 ms |
 | 10 of 10 steps, 12 priced symbols | gaps | 386 | 357 | 0.5 s |
 | 2 of 2,000 steps, 4 symbols | gaps | 2,691 | 2,691 | 0.3 s |
-| 20 of 100 steps, 20 symbols | gaps | 584 | 197 | 0.4 s |
-| 50 drawn from a line of 300 | gaps | 300 | 215 | 0.4 s |
+| 20 of 100 steps, 20 symbols | gaps | 582 | 197 | 0.4 s |
+| 50 drawn from a line of 300 | gaps | 299 | 215 | 0.4 s |
 | 1,000 of 1,000 steps, 4 symbols | gaps | 2,593 | 1,202 | 0.8 s |
 | 200 of 12 steps, 2 symbols | unbroken | 823 | 823 | 1 ms |
 | 60 repetitive ones of 20 steps | unbroken | 350 | 329 | 0.2 s |
 | 50,000 of 100 steps, cut from 500,000 | unbroken | 499,985 | 499,980 | 2.3 s |
 
 One greedy pass is made whatever the effort. Its time and memory grow with the inputs' total size. Each step takes about 40 to 200 bytes with gaps, and 100 to 350 for unbroken runs.
+
+The search starts from that pass's answer, so no effort gives a dearer master, or a lower bound that's lower, than an effort of 0. All that the search does is paid for from the effort, even reading the inputs again. So on large inputs, a small effort gives just the greedy answer.
 
 With gaps, families of inputs that share no symbol are searched as one problem. One call for each family usually gives a tighter bound, and sooner.
 
@@ -83,6 +85,8 @@ And of how a call runs:
 - It always ends.
 - Below the limit of 2^32, it can only panic at the two checks in the next section. No index is out of range, and no sum overflows.
 - It makes one budget, of exactly `effort` steps, which all the searches share.
+- For either fit, the search ends with a lower bound that's no lower than at an effort of 0, and with a cost that's no higher, by its own count (proved.stet).
+- With gaps, setting contained inputs aside, and each round of the search, first pay at least a step for each step of the inputs that they're given.
 
 The compiler also checks that `find` uses no clock, outside randomness or other port, so the same call always gives the same answer.
 
@@ -101,5 +105,6 @@ Two things are checked on every call, and would panic:
 
 These are only tested:
 - How short the masters are, and how near the bound comes to them. A bound of 0 would pass the proofs. Small problems are compared with exact solvers, at many efforts.
-- That the searches charge their work to the budget and make use of it, so that a small effort stops early and a large one gets further. That includes sharing it among unrelated groups of runs.
+- That the master that's returned is never dearer than at an effort of 0. The proof above stops at the search's answer, before `find` lays it out and adds up its cost.
+- That the searches charge the rest of their work to the budget, at a fair price, and make use of it, so that a small effort stops early and a large one gets further. That includes sharing it among unrelated groups of runs.
 - That inputs of awkward shapes don't take far longer than ordinary ones (test/speed.stet). The times and the memory above are only measured.
