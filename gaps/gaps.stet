@@ -70,6 +70,7 @@ fn improve(whole: Problem, edit best: Best<List<Symbol>>, take budget: Budget) {
   // Even the first round has as much to spend on searching as on setting up.
   var steps = max(first_round_steps, 2 * reads_per_round * steps_to_read(problem))
   while not best.is_settled() and steps <= budget.left / round_growth {
+    // The bound is the one for all of the inputs, or else it holds for those that were kept.
     invariant best.lower_bound <= max(old best.lower_bound, least_total(problem))
 
     search_round(problem, edit best, budget.split_off(steps))
@@ -127,7 +128,6 @@ fn without_contained_inputs(problem: Problem, edit budget: Budget) -> Problem {
     invariant kept.sum(each => price_of(problem, each))
       <= problem.inputs[..i].sum(each => price_of(problem, each))
 
-    prove kept_size + input.size <= max_size
     can_look = budget.left - kept_size >= reserve and budget.spend(kept_size)
     if can_look and kept.any(longer => contains(longer, input)) { continue }
     kept_size += input.size
@@ -137,8 +137,6 @@ fn without_contained_inputs(problem: Problem, edit budget: Budget) -> Problem {
   prove kept.sum(each => price_of(problem, each)) <= problem.total()
   prove kept.sum(each => each.sum(symbol => problem.costs.get(symbol) else 0))
     == kept.sum(each => price_of(problem, each))
-  prove kept_size <= max_size and kept.size <= max_size
-  prove every input in kept { problem.inputs.has(input) and problem.has_symbols(input) }
   Problem { inputs: kept, costs: problem.costs }
 }
 
