@@ -86,7 +86,7 @@ And of how a call runs:
 - Below the limit of 2^32, it can only panic at the two checks in the next section. No index is out of range, and no sum overflows.
 - It makes one budget, of exactly `effort` steps, which all the searches share.
 - For either fit, the search ends with a lower bound that's no lower than at an effort of 0, and with a cost that's no higher, by its own count (proved.stet).
-- With gaps, setting contained inputs aside, and each round of the search, first pay at least a step for each step of the inputs that they're given.
+- With gaps, the search pays at least a step for each step of the inputs before it sets the contained ones aside. Each round pays that again, for those that were kept, before it indexes them or builds its tables.
 
 The compiler also checks that `find` uses no clock, outside randomness or other port, so the same call always gives the same answer.
 
@@ -105,6 +105,6 @@ Two things are checked on every call, and would panic:
 
 These are only tested:
 - How short the masters are, and how near the bound comes to them. A bound of 0 would pass the proofs. Small problems are compared with exact solvers, at many efforts.
-- That the master that's returned is never dearer than at an effort of 0. The proof above stops at the search's answer, before `find` lays it out and adds up its cost.
+- That what `find` returns is never worse than at an effort of 0. The proof above stops at the search's answer, before `find` lays it out, adds up its cost and passes on the bound.
 - That the searches charge the rest of their work to the budget, at a fair price, and make use of it, so that a small effort stops early and a large one gets further. That includes sharing it among unrelated groups of runs.
 - That inputs of awkward shapes don't take far longer than ordinary ones (test/speed.stet). The times and the memory above are only measured.
