@@ -16,6 +16,16 @@ None.
 10. Effort that easy runs don't need goes to the hard ones.
 11. Whatever effort I give, my master is never dearer, and my lower bound never lower, than with an effort of 0.
 
+When I build on a standing line, rules 5, 7 and 11 are about the added cost and its bound, and the rest hold as they are. So do these:
+
+12. Each of my standing stations is either kept, once, with its symbol and in its order, or listed to be taken out.
+13. The added cost is just what the new stations cost, and never more than the inputs that didn't already fit, laid end to end.
+14. No plan for my line and inputs adds less than the lower bound.
+15. If all my inputs already fit, nothing is new, not even a free station.
+16. I'm never told to take out a station and buy the same symbol with no kept station between the two places.
+17. I'm never asked the cost of a symbol that no input has, and my line is never the reason for a refusal.
+18. With an empty line, the master, positions and bound are those of `find` at the same effort.
+
 ## Other rules
 - More effort usually gives a cheaper master and a higher bound, but between two efforts above 0 that isn't promised, since the search takes a different path.
 - Only cost is minimized. Which of several equally cheap masters comes back isn't promised, and it may not be the one with the fewest symbols.
@@ -23,3 +33,5 @@ None.
 - Positions count from 0. An empty input gets an empty list of them, and no inputs give an empty master that costs 0.
 - Inputs may repeat or contain each other, and each still gets its own list of positions.
 - If several symbols have a negative cost, the error names the first. That error comes before a total that's too large.
+- A station whose symbol no input has still breaks a run, so an unbroken input that would cross it doesn't already fit. It's then taken out, and the run may cross for nothing.
+- Where several standing stations would serve equally well, which of them is kept isn't promised.
