@@ -68,6 +68,13 @@ fn longest_first(trie: Trie) -> List<Int> {
   order
 }
 
+// How far into the input `host` each of the inputs before it lies, if it's there at all.
+pub fn offsets_in(trie: Trie, host: Size) -> List<Int?> {
+  var sightings = List<Home?>.filled(trie.nodes.size, none)
+  look_inside(trie, host, edit sightings)
+  trie.ends[..host].map(end => sightings[end].map(home => Int(home.offset)))
+}
+
 fn look_inside(trie: Trie, host: Int, edit sightings: [Home?]) {
   proved require has_seen_suffixes(trie, sightings, -1)
   claim has_seen_suffixes(trie, sightings, -1) and only_adds(old sightings, sightings, host)

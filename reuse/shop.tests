@@ -1,0 +1,26 @@
+import ../tests/model { Word, Words, has_run }
+
+expect number_line([30, 99, 70, 98], [70, 30]) == [1, 2, 0, 2]
+
+fn routes(line: List<Symbol>, inputs: List<List<Symbol>>, fit: Fit) -> List<List<Int>?> {
+  Shop(Problem { inputs, costs: [1, 1, 1] }, line, fit).routes()
+}
+
+test "with gaps, an input stops at the first stations that serve it" {
+  found = routes([0, 3, 1, 0, 1], [[0, 1], [1, 1, 0], [], [2]], :with_gaps)
+  expect found[0] == [0, 2] and found[1] is none and found[2] == [] and found[3] is none
+}
+
+test "a retired station breaks a run" {
+  expect routes([0, 3, 1], [[0, 1]], :unbroken)[0] is none
+  expect routes([0, 3, 1, 0, 1], [[0, 1]], :unbroken)[0] == [3, 4]
+}
+
+test "a run is found just when the line has it" (standing: Word, words: Words) {
+  line = standing.map(letter => Int(letter))
+  inputs = words.map(word => word.map(letter => Int(letter)))
+  for i, found in routes(line, inputs, :unbroken) {
+    expect (found is not none) == has_run(line, inputs[i])
+    if found is some(route) { expect route.map(station => line[station]) == inputs[i] }
+  }
+}
