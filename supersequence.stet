@@ -6,7 +6,10 @@ pub module
 import ./budget { Budget }
 import ./gaps/gaps
 import ./layout { Rival, has_no_gaps, reads_back, uses_every_position }
+import ./origins { left_out }
 import ./problem
+import ./reuse/reuse
+import ./reuse/shop { Shop, number_line }
 import ./runs/runs
 
 // Whether other symbols of the master may come between the steps of an input.
@@ -28,6 +31,33 @@ pub fn Master.is_known_cheapest(self) -> Bool {
   claim result == (@cost <= @lower_bound)
 
   @cost == @lower_bound
+}
+
+pub type Origin = origins.Origin
+
+// A master that builds on a standing line.
+pub data Plan<T: Owned> {
+  symbols: List<T>,
+  // Step `s` of input `i` is at `symbols[positions[i][s]]`.
+  positions: List<List<Int>>,
+  // The sum of the symbols' costs, whether they're kept or new.
+  cost: Int,
+  // For each of the symbols, which standing station it is, or that it's new.
+  origins: List<Origin>,
+  // The standing stations to take out, in order.
+  taken_out: List<Int>,
+  // The sum of the new stations' costs.
+  added_cost: Int,
+  // No plan for the same line, inputs, costs and fit adds less than this.
+  added_lower_bound: Int,
+} where 0 <= added_lower_bound <= added_cost
+
+// Whether the search showed that no plan adds less. If it didn't, there still may be none.
+pub fn Plan.is_known_to_add_least(self) -> Bool {
+  // It's true just when the bound leaves no room for a plan that adds less.
+  claim result == (@added_cost <= @added_lower_bound)
+
+  @added_cost == @added_lower_bound
 }
 
 pub type CostError =
@@ -110,6 +140,32 @@ pub fn find<T: Key + Copy + Owned>(
   spec found = Rival<T> { symbols: laid.symbols, positions: laid.positions, costs }
   prove found.serves(inputs, cost_of) and lower_bound <= cost
   Master { symbols: laid.symbols, positions: laid.positions, cost, lower_bound }
+}
+
+// Finds a master that contains every input, and adds little to the line that's `standing`. Its
+// stations are paid for, and may be kept in their order or taken out for nothing. The other
+// arguments and the errors are those of `find`. It only asks the cost of the inputs' symbols.
+pub fn replan<T: Key + Copy + Owned>(
+  standing: [T],
+  inputs: [List<T>],
+  cost_of: pure fn(T) -> Int,
+  fit: Fit,
+  effort: Size = default_effort,
+) -> Plan<T> fails CostError uses nothing {
+  check_costs(inputs, cost_of)
+  (numbered, alphabet) = problem.number_symbols(inputs, cost_of)
+  shop = Shop(numbered, number_line(standing, alphabet), fit)
+  best = reuse.solve(shop, Budget(effort))
+  draft = best.answer
+  Plan {
+    symbols: draft.symbols.map(symbol => alphabet[symbol]),
+    positions: draft.positions,
+    cost: shop.problem.cost_of(draft.symbols),
+    origins: draft.origins,
+    taken_out: left_out(draft.origins, standing.size),
+    added_cost: best.cost,
+    added_lower_bound: best.lower_bound,
+  }
 }
 
 pub spec fn no_master_is_below<T: Equal + Owned>(

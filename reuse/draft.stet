@@ -1,0 +1,76 @@
+// A master that's built on a standing line.
+
+import ../origins { Origin }
+import ../problem { Symbol }
+import ./shop { Shop }
+
+pub data Draft { symbols: List<Symbol>, origins: List<Origin>, positions: List<List<Int>> }
+
+internal fn Draft.added_cost(self, shop: Shop) -> Int {
+  var cost = 0
+  for at, origin in @origins {
+    if origin == :new { cost += shop.problem.costs[@symbols[at]] }
+  }
+
+  cost
+}
+
+// Keeps just the stations on `routes`, and lays the inputs that have none end to end after them.
+internal fn without_search(shop: Shop, routes: [List<Int>?]) -> Draft {
+  is_needed = needed_stations(routes, shop.line.size)
+  var draft = Draft { symbols: [], origins: [], positions: [] }, places = List<Int>()
+  for station, symbol in shop.line {
+    places.push(draft.symbols.size)
+    if is_needed[station] {
+      draft.symbols.push(symbol)
+      draft.origins.push(:kept(station))
+    }
+  }
+
+  for i, input in shop.problem.inputs {
+    if routes[i] is some(route) {
+      draft.positions.push(route.map(station => places[station]))
+    } else {
+      draft.positions.push(List.filled_by(input.size, step => draft.symbols.size + step))
+      draft.symbols.extend(input)
+      draft.origins.grow_by(input.size, :new)
+    }
+  }
+
+  reuse_idle_stations(shop, draft.symbols, edit draft.origins)
+  draft
+}
+
+fn needed_stations(routes: [List<Int>?], count: Size) -> List<Bool> {
+  var is_needed = List.filled(count, false)
+  for found in routes {
+    route = found else continue
+    for station in route { is_needed[station] = true }
+  }
+
+  is_needed
+}
+
+// Keeps a standing station in place of a new one, wherever there's one between the kept neighbors.
+fn reuse_idle_stations(shop: Shop, symbols: [Symbol], edit origins: [Origin]) {
+  limits = next_kept_stations(origins, shop.line.size)
+  var from = 0
+  for at, symbol in symbols {
+    if origins[at] == :new and shop.next_station(symbol, from) is some(idle) and idle < limits[at] {
+      origins[at] = :kept(idle)
+    }
+
+    if origins[at] is :kept(station) { from = station + 1 }
+  }
+}
+
+// For each position, the first station that's kept from there on, or else `end`.
+fn next_kept_stations(origins: [Origin], end: Int) -> List<Int> {
+  var stations = List.filled(origins.size, end), next = end
+  for at, origin in reverse origins {
+    if origin is :kept(station) { next = station }
+    stations[at] = next
+  }
+
+  stations
+}

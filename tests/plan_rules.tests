@@ -1,0 +1,42 @@
+// Plans for small shops keep the rules.
+import random { Rng }
+import supersequence { Fit, Plan, replan }
+import ./model { total }
+import ./plan_model { Case, expect_plan_rules }
+
+pub fn checked_plan(case: Case, effort: Size = supersequence.default_effort) -> Plan<Int> {
+  plan = replan(case.line, case.inputs, symbol => case.costs[symbol], case.fit, effort)
+  expect_plan_rules(plan, case)
+  plan
+}
+
+pub fn noise(edit rng: Rng, size: Size, letters: Size) -> List<Int> {
+  List.filled_by(size, _ => rng.below(letters))
+}
+
+// The line has one more letter than the price list. Some symbols are free, and in a third of the
+// cases the inputs' total nearly overflows an Int.
+fn draw_case(edit rng: Rng, fit: Fit, inputs: Size, steps: Size, stations: Size) -> Case {
+  letters = 2 + rng.below(4)
+  words = List.filled_by(inputs, _ => noise(edit rng, min(steps, rng.below(2 * steps)), letters))
+  costs = noise(edit rng, letters, 10)
+  most = Int.max_value() / max(10, words.sum(word => total(word, costs)))
+  scale = if rng.below(3) == 0 { most } else { 1 }
+  line = noise(edit rng, min(stations, rng.below(2 * stations)), letters + 1)
+  Case { line, inputs: words, costs: costs.map(cost => cost * scale), fit }
+}
+
+test "the rules hold wherever a search stops, and no effort does worse than none" (
+  seed: u64,
+  fit: Fit,
+) {
+  var rng = random.new(seed), effort = 1
+  case = draw_case(edit rng, fit, rng.below(10), 6, 30)
+  greedy = checked_plan(case, 0)
+  while effort < 500_000 {
+    plan = checked_plan(case, effort)
+    expect plan.added_cost <= greedy.added_cost
+    expect plan.added_lower_bound >= greedy.added_lower_bound
+    effort += 1 + rng.below(2 * effort)
+  }
+}

@@ -1,0 +1,59 @@
+// Worked examples of building on a standing line. Each letter is one step.
+import supersequence { Fit, Plan, default_effort, replan }
+
+// Unlisted letters cost 1. It panics if it's asked the cost of a letter that no word has.
+fn plan_for(
+  line: Str,
+  words: [Str],
+  fit: Fit,
+  prices: [(Char, Int)] = [],
+  effort: Size = default_effort,
+) -> Plan<Char> {
+  (inputs, costs) = (words.map(word => word.char_list()), Map.of_pairs(copy prices))
+  replan(line.char_list(), inputs, letter => {
+    if not inputs.any(input => input.has(letter)) { panic("it's off the price list") }
+    costs.get(letter) else 1
+  }, fit, effort)
+}
+
+fn every_effort() -> List<Int> { List.filled_by(2_001, effort => effort) + [default_effort] }
+
+test "a retired station is taken out, and its cost is never asked" {
+  for effort in every_effort() {
+    plan = plan_for("abcd", ["ad", "bd"], :with_gaps, [], effort)
+    expect plan.symbols == "abd".char_list() and plan.origins == [:kept(0), :kept(1), :kept(3)]
+    expect plan.taken_out == [2]
+    expect plan.added_cost == 0 and plan.cost == 3 and plan.is_known_to_add_least()
+  }
+}
+
+test "a line that serves is kept, though a fresh one would cost less" {
+  for effort in every_effort() {
+    plan = plan_for("bab", ["ab", "ba"], :with_gaps, [('a', 2), ('b', 10)], effort)
+    expect plan.symbols == "bab".char_list() and plan.taken_out.is_empty()
+    expect plan.added_cost == 0 and plan.cost == 22 and plan.is_known_to_add_least()
+  }
+}
+
+test "if every input already fits, not even a free station is new" {
+  plan = plan_for("bab", ["ab", "ba", ""], each(Fit.all), [('a', 0)], each(0, default_effort))
+  expect plan.origins == [:kept(0), :kept(1), :kept(2)]
+}
+
+test "with no inputs, every station is taken out" {
+  plan = plan_for("ab", [], each(Fit.all))
+  expect plan.symbols.is_empty() and plan.taken_out == [0, 1]
+  expect plan.added_cost == 0 and plan.is_known_to_add_least()
+}
+
+test "only the inputs can cost too much" {
+  fit = each(Fit.all)
+  plan = plan_for("aaa", ["a"], fit, [('a', 1 << 62)])
+  expect plan.origins is [:kept(_)] and plan.taken_out.size == 2
+  expect plan.added_cost == 0 and plan.is_known_to_add_least()
+  expect plan_for("aaa", ["aa"], fit, [('a', 1 << 62)]) fails :too_large
+}
+
+test "a negative cost is refused, even if the station stands" {
+  expect plan_for("ab", ["a", "ab"], each(Fit.all), [('b', -1)]) fails :negative(1, 1)
+}
