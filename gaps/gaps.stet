@@ -32,6 +32,20 @@ pub fn solve(whole: Problem, take budget: Budget) -> Best<List<Symbol>> {
   best
 }
 
+// Searches on from a master that the caller has, and takes the inputs in the order that's given.
+pub fn solve_from(
+  problem: Problem,
+  take draft: List<Symbol>,
+  take budget: Budget,
+) -> Best<List<Symbol>> {
+  require problem.inputs.size > 0
+
+  cost = draft.sum(symbol => problem.costs[symbol])
+  var best = Best(draft, cost, problem.count_bound())
+  improve(problem, edit best, budget)
+  best
+}
+
 // The order breaks the greedy pass's ties, and puts each input after any that could contain it.
 // Empty inputs are left out, or any number of them could join a table and slow down every move.
 fn longest_first(problem: Problem) -> Problem {

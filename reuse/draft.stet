@@ -1,10 +1,17 @@
 // A master that's built on a standing line.
+//
+// A search only suggests one. It's laid out and priced here, and is sound whatever was suggested.
 
+import ../best { Best }
+import ../layout { Layout }
 import ../origins { Origin }
 import ../problem { Symbol }
 import ./shop { Shop }
 
 pub data Draft { symbols: List<Symbol>, origins: List<Origin>, positions: List<List<Int>> }
+
+// One position of a master that a search suggests.
+pub data Slot { symbol: Symbol, origin: Origin = :new }
 
 internal fn Draft.added_cost(self, shop: Shop) -> Int {
   var cost = 0
@@ -49,6 +56,47 @@ fn needed_stations(routes: [List<Int>?], count: Size) -> List<Bool> {
   }
 
   is_needed
+}
+
+// Lays the inputs out along these slots, and keeps that plan if it adds no more than the best one.
+internal fn offer_with_gaps(shop: Shop, slots: [Slot], edit best: Best<Draft>) {
+  laid = layout.with_gaps(shop.problem.inputs, slots.map(slot => slot.symbol))
+
+  // The layout leaves out the slots that no input stops at.
+  var origins = List<Origin>()
+  for slot in slots {
+    if laid.symbols.get(origins.size) == slot.symbol { origins.push(slot.origin) }
+  }
+
+  offer(shop, laid, origins, edit best)
+}
+
+// The same for unbroken runs, given where each input starts and where each position comes from.
+internal fn offer_unbroken(shop: Shop, starts: [Size], origins: [Origin], edit best: Best<Draft>) {
+  offer(shop, layout.unbroken(shop.problem.inputs, starts), origins, edit best)
+}
+
+// A tie goes to the later plan, so that free symbols aren't left laid end to end.
+fn offer(shop: Shop, take laid: Layout<Symbol>, suggested: [Origin], edit best: Best<Draft>) {
+  var origins = sound_origins(shop, laid.symbols, suggested)
+  reuse_idle_stations(shop, laid.symbols, edit origins)
+  draft = Draft { symbols: laid.symbols, origins, positions: laid.positions }
+  cost = draft.added_cost(shop)
+  if cost <= best.cost { best = Best(draft, cost, best.lower_bound) }
+}
+
+// A position is new unless it's suggested a station that has its symbol, and comes in order.
+fn sound_origins(shop: Shop, symbols: [Symbol], suggested: [Origin]) -> List<Origin> {
+  var origins = List<Origin>.filled(symbols.size, :new), from = 0
+  for at, symbol in symbols {
+    some(:kept(station)) = suggested.get(at) else continue
+    if station >= from and shop.line.get(station) == symbol {
+      origins[at] = :kept(station)
+      from = station + 1
+    }
+  }
+
+  origins
 }
 
 // Keeps a standing station in place of a new one, wherever there's one between the kept neighbors.

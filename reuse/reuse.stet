@@ -2,12 +2,43 @@
 
 import ../best { Best }
 import ../budget { Budget }
-import ./draft { Draft }
+import ../gaps/gaps
+import ../runs/runs
+import ./draft { Draft, Slot, offer_unbroken, offer_with_gaps }
 import ./shop { Shop }
+import ./with_gaps
 
 // The cost and the bound are of what's added.
-pub fn solve(shop: Shop, take _budget: Budget) -> Best<Draft> {
-  first = draft.without_search(shop, shop.routes())
+pub fn solve(shop: Shop, take budget: Budget) -> Best<Draft> {
+  routes = shop.routes()
+  first = draft.without_search(shop, routes)
   cost = first.added_cost(shop)
-  Best(first, cost, 0)
+  var best = Best(first, cost, 0)
+  var misfits = List.filled_by(routes.size, i => i).filter(i => routes[i] is none)
+  misfits.sort_by(i => -shop.problem.inputs[i].size)
+  if misfits.is_empty() { return best }
+
+  if shop.has_nothing_to_keep() {
+    plan_afresh(shop, edit best, budget)
+  } else if shop.fit == :with_gaps {
+    with_gaps.search(shop, misfits, edit best, budget)
+  }
+
+  best
+}
+
+// This gives just what `find` does.
+fn plan_afresh(shop: Shop, edit best: Best<Draft>, take budget: Budget) {
+  match shop.fit {
+    :with_gaps => {
+      fresh = gaps.solve(shop.problem, budget)
+      offer_with_gaps(shop, fresh.answer.map(symbol => Slot { symbol }), edit best)
+      best.rule_out_below(fresh.lower_bound)
+    }
+    :unbroken => {
+      fresh = runs.solve(shop.problem, budget)
+      offer_unbroken(shop, fresh.answer, [], edit best)
+      best.rule_out_below(fresh.lower_bound)
+    }
+  }
 }

@@ -33,6 +33,8 @@ pub fn number_line<T: Key + Copy + Owned>(standing: [T], alphabet: [T]) -> List<
   standing.map(symbol => numbers.get(symbol) else alphabet.size)
 }
 
+pub fn Shop.has_nothing_to_keep(self) -> Bool { @line.all(symbol => symbol == @problem.costs.size) }
+
 // The first station with this symbol, starting at `from`.
 pub fn Shop.next_station(self, symbol: Symbol, from: Int) -> Int? {
   stations = @stations_with[symbol]

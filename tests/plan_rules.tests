@@ -1,8 +1,8 @@
 // Plans for small shops keep the rules.
 import random { Rng }
-import supersequence { Fit, Plan, replan }
+import supersequence { Fit, Plan, find, replan }
 import ./model { total }
-import ./plan_model { Case, expect_plan_rules }
+import ./plan_model { Case, expect_plan_rules, least_added }
 
 pub fn checked_plan(case: Case, effort: Size = supersequence.default_effort) -> Plan<Int> {
   plan = replan(case.line, case.inputs, symbol => case.costs[symbol], case.fit, effort)
@@ -38,5 +38,28 @@ test "the rules hold wherever a search stops, and no effort does worse than none
     expect plan.added_cost <= greedy.added_cost
     expect plan.added_lower_bound >= greedy.added_lower_bound
     effort += 1 + rng.below(2 * effort)
+  }
+}
+
+test "no plan adds less than the bound, wherever a search stops" (seed: u64, fit: Fit) {
+  var rng = random.new(seed)
+  case = draw_case(edit rng, fit, 3, 4, 8)
+  least = least_added(case)
+  for effort in [0, rng.below(5_000), rng.below(50_000), rng.below(500_000)] {
+    plan = checked_plan(case, effort)
+    expect plan.added_lower_bound <= least <= plan.added_cost
+  }
+}
+
+test "with nothing to keep, the plan is what find gives" (seed: u64, fit: Fit) {
+  var rng = random.new(seed)
+  case = draw_case(edit rng, fit, rng.below(10), 6, 1)
+  for effort in [0, rng.below(20_000), rng.below(500_000)] {
+    master = find(case.inputs, symbol => case.costs[symbol], fit, effort)
+    for retired in [0, 2] {
+      plan = checked_plan(Case { ..case, line: List.filled(retired, -1) }, effort)
+      expect plan.symbols == master.symbols and plan.positions == master.positions
+      expect plan.added_cost == master.cost and plan.added_lower_bound == master.lower_bound
+    }
   }
 }

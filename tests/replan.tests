@@ -18,6 +18,14 @@ fn plan_for(
 
 fn every_effort() -> List<Int> { List.filled_by(2_001, effort => effort) + [default_effort] }
 
+test "a new station goes between the standing ones" {
+  plan = plan_for("abcd", ["abcd", "bxc"], :with_gaps)
+  expect plan.symbols == "abxcd".char_list()
+  expect plan.origins == [:kept(0), :kept(1), :new, :kept(2), :kept(3)]
+  expect plan.positions == [[0, 1, 3, 4], [1, 2, 3]] and plan.taken_out.is_empty()
+  expect plan.added_cost == 1 and plan.cost == 5 and plan.is_known_to_add_least()
+}
+
 test "a retired station is taken out, and its cost is never asked" {
   for effort in every_effort() {
     plan = plan_for("abcd", ["ad", "bd"], :with_gaps, [], effort)
@@ -44,6 +52,12 @@ test "with no inputs, every station is taken out" {
   plan = plan_for("ab", [], each(Fit.all))
   expect plan.symbols.is_empty() and plan.taken_out == [0, 1]
   expect plan.added_cost == 0 and plan.is_known_to_add_least()
+}
+
+test "on an empty line, every station is new" {
+  plan = plan_for("", ["abc", "cb"], :with_gaps, [('b', 10)])
+  expect plan.origins == [:new, :new, :new, :new]
+  expect plan.added_cost == 13 and plan.is_known_to_add_least()
 }
 
 test "only the inputs can cost too much" {
