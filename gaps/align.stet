@@ -2,7 +2,7 @@
 
 import ../budget { Budget }
 import ../problem { Symbol }
-import ./trail { Mark, Trail }
+import ../trail { Mark, Trail }
 
 part proofs/align
 

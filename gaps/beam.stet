@@ -5,7 +5,7 @@ import ../best { Best }
 import ../budget { Budget, times }
 import ../problem { Symbol }
 import ./space { Space, State }
-import ./trail { Mark, Trail }
+import ../trail { Mark, Trail }
 
 // How wide a beam `steps` pays for, if it meets as many choices as there are along `draft`.
 // Following the draft to count them is paid for from the budget.

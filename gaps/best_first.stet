@@ -6,7 +6,7 @@ import ../budget { Budget, times }
 import ../problem { Problem, Symbol }
 import ../proofs/optimum { least_by, least_left, least_total, start_of, steps_left }
 import ./space { Space, State }
-import ./trail { Mark, Trail }
+import ../trail { Mark, Trail }
 
 part proofs/best_first
 

@@ -8,7 +8,7 @@ import ../proofs/optimum {
   waits_for,
 }
 import ./tables { Table }
-import ./trail { Trail }
+import ../trail { Trail }
 
 part proofs/space
 
