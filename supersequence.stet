@@ -153,6 +153,10 @@ pub fn replan<T: Key + Copy + Owned>(
   effort: Size = default_effort,
 ) -> Plan<T> fails CostError uses nothing {
   check_costs(inputs, cost_of)
+  if max(inputs.size + 1, inputs.sum(input => input.size) + standing.size) > problem.max_size {
+    panic("with the standing line, there are too many inputs or steps")
+  }
+
   (numbered, alphabet) = problem.number_symbols(inputs, cost_of)
   shop = Shop(numbered, number_line(standing, alphabet), fit)
   best = reuse.solve(shop, Budget(effort))

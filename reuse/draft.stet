@@ -58,17 +58,13 @@ fn needed_stations(routes: [List<Int>?], count: Size) -> List<Bool> {
   is_needed
 }
 
-// Lays the inputs out along these slots, and keeps that plan if it adds no more than the best one.
-internal fn offer_with_gaps(shop: Shop, slots: [Slot], edit best: Best<Draft>) {
-  laid = layout.with_gaps(shop.problem.inputs, slots.map(slot => slot.symbol))
-
-  // The layout leaves out the slots that no input stops at.
-  var origins = List<Origin>()
-  for slot in slots {
-    if laid.symbols.get(origins.size) == slot.symbol { origins.push(slot.origin) }
-  }
-
-  offer(shop, laid, origins, edit best)
+// Finds the inputs in these slots, and keeps that plan if it adds no more than the best one.
+internal fn offer_slots(shop: Shop, slots: [Slot], edit best: Best<Draft>) {
+  // Taking the slots for a standing line drops those that no input stops at.
+  rebuilt = Shop(shop.problem, slots.map(slot => slot.symbol), shop.fit)
+  Draft { symbols, origins, positions } = without_search(rebuilt, rebuilt.routes())
+  suggested = origins.map(origin => if origin is :kept(at) { slots[at].origin } else { origin })
+  offer(shop, Layout { symbols, positions }, suggested, edit best)
 }
 
 // The same for unbroken runs, given where each input starts and where each position comes from.

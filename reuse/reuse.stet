@@ -4,8 +4,9 @@ import ../best { Best }
 import ../budget { Budget }
 import ../gaps/gaps
 import ../runs/runs
-import ./draft { Draft, Slot, offer_unbroken, offer_with_gaps }
+import ./draft { Draft, Slot, offer_unbroken, offer_slots }
 import ./shop { Shop }
+import ./unbroken
 import ./with_gaps
 
 // The cost and the bound are of what's added.
@@ -22,6 +23,8 @@ pub fn solve(shop: Shop, take budget: Budget) -> Best<Draft> {
     plan_afresh(shop, edit best, budget)
   } else if shop.fit == :with_gaps {
     with_gaps.search(shop, misfits, edit best, budget)
+  } else {
+    unbroken.search(shop, misfits, edit best, budget)
   }
 
   best
@@ -32,7 +35,7 @@ fn plan_afresh(shop: Shop, edit best: Best<Draft>, take budget: Budget) {
   match shop.fit {
     :with_gaps => {
       fresh = gaps.solve(shop.problem, budget)
-      offer_with_gaps(shop, fresh.answer.map(symbol => Slot { symbol }), edit best)
+      offer_slots(shop, fresh.answer.map(symbol => Slot { symbol }), edit best)
       best.rule_out_below(fresh.lower_bound)
     }
     :unbroken => {

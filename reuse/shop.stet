@@ -1,6 +1,6 @@
 // A problem, with the line of stations that already stands.
 
-import ../problem { Problem, Symbol, max_size }
+import ../problem { Problem, Symbol }
 import ../runs/overlaps
 import ../runs/trie { Trie }
 import ../supersequence { Fit }
@@ -16,9 +16,6 @@ pub type Shop {
 }
 
 pub fn Shop.new(take problem: Problem, take line: List<Symbol>, fit: Fit) -> Shop {
-  require problem.inputs.size < max_size
-  require problem.inputs.sum(input => input.size) + line.size <= max_size
-
   var stations_with = List.filled(problem.costs.size + 1, List<Int>())
   for station, symbol in line { stations_with[symbol].push(station) }
 
@@ -34,6 +31,14 @@ pub fn number_line<T: Key + Copy + Owned>(standing: [T], alphabet: [T]) -> List<
 }
 
 pub fn Shop.has_nothing_to_keep(self) -> Bool { @line.all(symbol => symbol == @problem.costs.size) }
+
+// What it takes from a budget to lay out all the inputs again, beside the line.
+pub fn Shop.steps_to_lay_out(self) -> Size {
+  20 * (@problem.inputs.sum(input => input.size + 2) + @line.size)
+}
+
+// The same, if the inputs have to be found in a master first, or their overlaps do.
+pub fn Shop.steps_to_plan(self) -> Size { 15 * @steps_to_lay_out() }
 
 // The first station with this symbol, starting at `from`.
 pub fn Shop.next_station(self, symbol: Symbol, from: Int) -> Int? {
@@ -76,7 +81,7 @@ fn run_from(start: Int?, size: Size) -> List<Int>? {
 }
 
 // Where each input starts, if it's an unbroken run of `line`.
-pub fn find_runs(problem: Problem, line: [Symbol]) -> List<Int?> {
+fn find_runs(problem: Problem, line: [Symbol]) -> List<Int?> {
   // The real costs don't matter here, and with the line's they might not fit in an Int.
   free = Problem {
     inputs: problem.inputs + [copy line],

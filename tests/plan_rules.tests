@@ -51,6 +51,17 @@ test "no plan adds less than the bound, wherever a search stops" (seed: u64, fit
   }
 }
 
+test "four inputs of six steps and a line of twelve are solved exactly" {
+  set_time_limit(120s)
+  var rng = random.new(1)
+  fit = each(Fit.all)
+  for _ in 0..60 {
+    case = draw_case(edit rng, fit, 4, 6, 12)
+    plan = checked_plan(case)
+    expect plan.is_known_to_add_least() and plan.added_cost == least_added(case)
+  }
+}
+
 test "with nothing to keep, the plan is what find gives" (seed: u64, fit: Fit) {
   var rng = random.new(seed)
   case = draw_case(edit rng, fit, rng.below(10), 6, 1)

@@ -43,6 +43,29 @@ test "a line that serves is kept, though a fresh one would cost less" {
   }
 }
 
+test "to swap two stations, the cheaper is bought again" {
+  plan = plan_for("ab", ["ba"], each(Fit.all), [('a', 2), ('b', 10)])
+  expect plan.symbols == "ba".char_list() and plan.origins == [:kept(1), :new]
+  expect plan.taken_out == [0]
+  expect plan.added_cost == 2 and plan.cost == 12 and plan.is_known_to_add_least()
+}
+
+test "a run crosses where a station was taken out" {
+  plan = plan_for("abxcd", ["abcd", "cde"], :unbroken)
+  expect plan.symbols == "abcde".char_list() and plan.taken_out == [2]
+  expect plan.origins == [:kept(0), :kept(1), :kept(3), :kept(4), :new]
+  expect plan.added_cost == 1 and plan.is_known_to_add_least()
+}
+
+test "a new station may go between two runs, but not inside one" {
+  between = plan_for("abcd", ["ab", "cd", "bxc"], :unbroken)
+  expect between.symbols == "abxcd".char_list()
+  expect between.added_cost == 1 and between.is_known_to_add_least()
+
+  beside = plan_for("abcd", ["abcd", "bxc"], :unbroken)
+  expect beside.added_cost == 3 and beside.cost == 7 and beside.is_known_to_add_least()
+}
+
 test "if every input already fits, not even a free station is new" {
   plan = plan_for("bab", ["ab", "ba", ""], each(Fit.all), [('a', 0)], each(0, default_effort))
   expect plan.origins == [:kept(0), :kept(1), :kept(2)]
@@ -66,6 +89,12 @@ test "only the inputs can cost too much" {
   expect plan.origins is [:kept(_)] and plan.taken_out.size == 2
   expect plan.added_cost == 0 and plan.is_known_to_add_least()
   expect plan_for("aaa", ["aa"], fit, [('a', 1 << 62)]) fails :too_large
+}
+
+test "a line that would cost too much to add up is still built on exactly" {
+  plan = plan_for("aabaca", ["cab", "bc"], each(Fit.all), [('a', 1 << 62), ('b', 3)])
+  expect plan.symbols == "cabc".char_list()
+  expect plan.added_cost == 1 and plan.is_known_to_add_least()
 }
 
 test "a negative cost is refused, even if the station stands" {

@@ -1,0 +1,108 @@
+// Dijkstra's search, for either fit, over how far each input and the line have advanced. It settles
+// small shops, and for the rest it raises the lower bound.
+
+import ../best { Best }
+import ../budget { Budget, times }
+import ../problem { Symbol }
+import ../supersequence { Fit }
+import ../trail { Mark, Trail }
+import ./draft { Draft, Slot, offer_slots }
+import ./shop { Shop }
+
+// A plan for all of the inputs also serves some of them, so this takes in one more at a time.
+internal fn search(shop: Shop, order: [Int], edit best: Best<Draft>, edit budget: Budget) {
+  var inputs = List<List<Symbol>>()
+  for i in order {
+    input = shop.problem.inputs[i]
+    if best.is_settled() or not budget.spend(input.size + steps_per_node(inputs.size)) { return }
+
+    inputs.push(input)
+    (bound, found) = cheapest(shop, inputs, best.cost, edit budget)
+    best.rule_out_below(bound)
+    slots = found else return
+    if inputs.size == order.size and budget.spend(shop.steps_to_plan()) {
+      offer_slots(shop, slots, edit best)
+    }
+  }
+}
+
+// Each input has `done` so many steps, and the stations before `from` are kept or taken out.
+data Node { done: List<Int>, from: Int, spent: Int, mark: Mark }
+
+fn comes_first(a: Node, b: Node) -> Bool { (a.spent, a.from) < (b.spent, b.from) }
+
+// What it takes from a budget to make a node, store it and take it out again.
+fn steps_per_node(inputs: Size) -> i128 { 200 + times(inputs, 16) }
+
+// Returns a lower bound on what these inputs add, and a master that adds just that. It has none if
+// the budget runs out, or if none adds less than `limit`.
+fn cheapest(
+  shop: Shop,
+  inputs: [List<Symbol>],
+  limit: Int,
+  edit budget: Budget,
+) -> (Int, List<Slot>?) {
+  var open = Heap<Node>(), trail = Trail<Slot>(), earliest = Map<List<Int>, Int>()
+  open.push(Node { done: List.filled(inputs.size, 0), from: 0, spent: 0, mark: none }, comes_first)
+  while open.pop(comes_first) is some(node) {
+    if is_passed(earliest, node.done, node.from) { continue }
+    if is_finished(inputs, node.done) { return (node.spent, trail.items(node.mark)) }
+
+    moves = moves_from(shop, inputs, node, edit budget) else return (node.spent, none)
+    for move in take moves {
+      if move.cost >= limit - node.spent or is_passed(earliest, move.done, move.from) { continue }
+      if not budget.spend(steps_per_node(inputs.size)) { return (node.spent, none) }
+      (spent, mark) = (node.spent + move.cost, trail.extend(node.mark, move.slot))
+      open.push(Node { done: move.done, from: move.from, spent, mark }, comes_first)
+    }
+
+    earliest[node.done] = node.from
+  }
+
+  (limit, none)
+}
+
+// An earlier node, which has spent no more, got as far with no more of the line.
+fn is_passed(earliest: Map<List<Int>, Int>, done: List<Int>, from: Int) -> Bool {
+  earliest.get(done) is some(before) and before <= from
+}
+
+fn is_finished(inputs: [List<Symbol>], done: [Int]) -> Bool {
+  every i, input in inputs { done[i] == input.size }
+}
+
+data Move { slot: Slot, cost: Int, done: List<Int>, from: Int }
+
+// Each symbol may be bought, or taken from the next station that has it.
+fn moves_from(shop: Shop, inputs: [List<Symbol>], node: Node, edit budget: Budget) -> List<Move>? {
+  costs = shop.problem.costs
+  steps = node.done.sum(done => times(done + 10, done + costs.size)) + times(costs.size, 80)
+  if not budget.spend(steps) { return none }
+
+  var moves = List<Move>()
+  for symbol, cost in costs {
+    done = List.filled_by(inputs.size, i => advance(inputs[i], node.done[i], symbol, shop.fit))
+    if done == node.done { continue }
+    if shop.next_station(symbol, node.from) is some(station) {
+      slot = Slot { symbol, origin: :kept(station) }
+      moves.push(Move { slot, cost: 0, done, from: station + 1 })
+    }
+
+    moves.push(Move { slot: Slot { symbol }, cost, done, from: node.from })
+  }
+
+  moves
+}
+
+// How many steps an input has done after one more symbol. A run that's broken falls back to the
+// most of its first steps that the master now ends with.
+fn advance(input: [Symbol], done: Int, symbol: Symbol, fit: Fit) -> Int {
+  if done == input.size { return done }
+  if fit == :with_gaps { return done + Int(input[done] == symbol) }
+
+  for kept in reverse 0..done + 1 {
+    if input[kept] == symbol and input[..kept] == input[done - kept..done] { return kept + 1 }
+  }
+
+  0
+}
