@@ -13,10 +13,10 @@ pub data Draft { symbols: List<Symbol>, origins: List<Origin>, positions: List<L
 // One position of a master that a search suggests.
 pub data Slot { symbol: Symbol, origin: Origin = :new }
 
-internal fn Draft.added_cost(self, shop: Shop) -> Int {
+internal fn added_cost(shop: Shop, symbols: [Symbol], origins: [Origin]) -> Int {
   var cost = 0
-  for at, origin in @origins {
-    if origin == :new { cost += shop.problem.costs[@symbols[at]] }
+  for at, origin in origins {
+    if origin == :new { cost += shop.problem.costs[symbols[at]] }
   }
 
   cost
@@ -76,8 +76,8 @@ internal fn offer_unbroken(shop: Shop, starts: [Size], origins: [Origin], edit b
 fn offer(shop: Shop, take laid: Layout<Symbol>, suggested: [Origin], edit best: Best<Draft>) {
   var origins = sound_origins(shop, laid.symbols, suggested)
   reuse_idle_stations(shop, laid.symbols, edit origins)
+  cost = added_cost(shop, laid.symbols, origins)
   draft = Draft { symbols: laid.symbols, origins, positions: laid.positions }
-  cost = draft.added_cost(shop)
   if cost <= best.cost { best = Best(draft, cost, best.lower_bound) }
 }
 

@@ -13,7 +13,7 @@ import ./with_gaps
 pub fn solve(shop: Shop, take budget: Budget) -> Best<Draft> {
   routes = shop.routes()
   first = draft.without_search(shop, routes)
-  cost = first.added_cost(shop)
+  cost = draft.added_cost(shop, first.symbols, first.origins)
   var best = Best(first, cost, 0)
   var misfits = List.filled_by(routes.size, i => i).filter(i => routes[i] is none)
   misfits.sort_by(i => -shop.problem.inputs[i].size)

@@ -1,20 +1,74 @@
-// Builds on a standing line when runs are unbroken.
+// Builds on a standing line when runs are unbroken. It tries both keeping the runs that fit where
+// they are, and planning afresh.
 
 import ../best { Best }
 import ../budget { Budget }
-import ./draft { Draft }
+import ../layout
+import ../origins { Origin }
+import ../problem { Problem }
+import ../runs/runs
+import ./draft { Draft, offer_unbroken }
 import ./exact
 import ./joint { Joint }
+import ./lineup { Lineup }
 import ./shop { Shop }
 
+// `best` has to start with the misfits laid end to end.
 internal fn search(shop: Shop, misfits: [Int], edit best: Best<Draft>, take budget: Budget) {
+  overlap_misfits(shop, misfits, edit best, budget.split_off(0))
   joint = Joint(shop, misfits)
   best.rule_out_below(joint.added_bound(joint.problem.count_bound()))
-  exact.search(shop, misfits_first(misfits, shop.problem.inputs.size), edit best, edit budget)
+  if best.is_settled() or not budget.spend(2 * shop.steps_to_lay_out()) { return }
+
+  order = misfits_first(misfits, shop.problem.inputs.size)
+  budget.lend(budget.left / 4, (edit share) => exact.search(shop, order, edit best, edit share))
+  if best.is_settled() { return }
+
+  var lineup = matched(shop, Lineup(best.answer), edit budget)
+  if budget.spend(shop.steps_to_plan()) {
+    found = runs.solve(shop.problem, budget.split_off(budget.left / 4))
+    best.rule_out_below(less_the_line(shop, found.lower_bound))
+    fresh = matched(shop, all_new(shop, found.answer), edit budget)
+    if fresh.added_cost(shop) < lineup.added_cost(shop) { lineup = fresh }
+  }
+
+  offer_unbroken(shop, lineup.starts(shop), lineup.origins, edit best)
+}
+
+// The greedy pass leaves the runs that fit as they are, and joins up the others after them.
+fn overlap_misfits(shop: Shop, misfits: [Int], edit best: Best<Draft>, take budget: Budget) {
+  var starts = best.answer.positions.map(positions => Size(positions.first() else 0))
+  kept = misfits.map(i => starts[i]).min() else return
+  apart = Problem { inputs: misfits.map(i => shop.problem.inputs[i]), costs: shop.problem.costs }
+  for k, start in runs.solve(apart, budget).answer { starts[misfits[k]] = kept + start }
+
+  offer_unbroken(shop, starts, copy best.answer.origins[..kept], edit best)
 }
 
 // They're the likeliest to raise the bound.
 fn misfits_first(misfits: [Int], count: Size) -> List<Int> {
   first = Set.of(misfits)
   misfits + List.filled_by(count, i => i).filter(i => not first.has(i))
+}
+
+fn all_new(shop: Shop, starts: [Size]) -> Lineup {
+  laid = layout.unbroken(shop.problem.inputs, starts)
+  origins = List.filled(laid.symbols.size, Origin.new)
+  Lineup(Draft { symbols: laid.symbols, origins, positions: laid.positions })
+}
+
+fn matched(shop: Shop, take lineup: Lineup, edit budget: Budget) -> Lineup {
+  end = lineup.symbols.size
+  budget.lend(budget.left / 3, (edit share) => lineup.rematch(shop, 0, end, edit share))
+  lineup
+}
+
+// What's left of a cost if the whole line is set against it.
+fn less_the_line(shop: Shop, cost: Int) -> Int {
+  var left = cost
+  for symbol in shop.line {
+    if shop.problem.costs.get(symbol) is some(paid) { left = max(0, left - paid) }
+  }
+
+  left
 }
