@@ -10,7 +10,10 @@ import ./shop { Shop }
 // An input that fills the positions from `start` up to `end`.
 pub data Run { input: Size, start: Size, end: Size }
 
-// The runs are in the order of their ends. An empty input has none.
+// A run comes after those that end before it, and those that lie inside it.
+pub fn Run.rank(self) -> (Int, Int) { (@end, -@start) }
+
+// The runs are in order of rank, and fill every position. An empty input has none.
 pub data Lineup { symbols: List<Symbol>, origins: List<Origin>, runs: List<Run> }
 
 pub fn Lineup.new(take draft: Draft) -> Lineup {
@@ -20,7 +23,7 @@ pub fn Lineup.new(take draft: Draft) -> Lineup {
     runs.push(Run { input, start, end: start + positions.size })
   }
 
-  runs.sort_by_int(run => run.end)
+  runs.sort_by(run => run.rank())
   Lineup { symbols: draft.symbols, origins: draft.origins, runs }
 }
 

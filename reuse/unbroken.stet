@@ -11,6 +11,7 @@ import ./draft { Draft, offer_unbroken }
 import ./exact
 import ./joint { Joint }
 import ./lineup { Lineup }
+import ./reinsert
 import ./shop { Shop }
 
 // `best` has to start with the misfits laid end to end.
@@ -20,18 +21,42 @@ internal fn search(shop: Shop, misfits: [Int], edit best: Best<Draft>, take budg
   best.rule_out_below(joint.added_bound(joint.problem.count_bound()))
   if best.is_settled() or not budget.spend(2 * shop.steps_to_lay_out()) { return }
 
+  quarter = budget.left / 4
+  var allowed = budget.split_off(worth_spending(shop, misfits.size, budget.left))
+  var lineup = Lineup(best.answer)
+  in_order = misfits.sorted_by(i => best.answer.positions[i][0])
+  allowed.lend(min(quarter, allowed.left), (edit share) => {
+    reinsert.try_again(shop, in_order, edit lineup, edit share)
+  })
+
+  offer_unbroken(shop, lineup.starts(shop), lineup.origins, edit best)
+  rearrange(shop, misfits, edit best, allowed)
+}
+
+// The bound seldom ends a search on a large shop. So if few of its inputs are misfits, it only gets
+// a part of the effort, or a small change would take far longer than planning afresh.
+fn worth_spending(shop: Shop, misfits: Size, steps: Size) -> Size {
+  (share, whole) = (50 + 2 * misfits, shop.problem.inputs.size)
+  if share >= whole { steps } else { min(steps, steps / whole * share + shop.steps_to_plan() / 8) }
+}
+
+// Each search takes a part of what the ones before it have left.
+fn rearrange(shop: Shop, misfits: [Int], edit best: Best<Draft>, take budget: Budget) {
+  if best.is_settled() or not budget.spend(2 * shop.steps_to_lay_out()) { return }
+
   order = misfits_first(misfits, shop.problem.inputs.size)
   budget.lend(budget.left / 4, (edit share) => exact.search(shop, order, edit best, edit share))
   if best.is_settled() { return }
 
-  var lineup = matched(shop, Lineup(best.answer), edit budget)
+  var lineup = matched(shop, Lineup(best.answer), budget.left / 4, edit budget)
   if budget.spend(shop.steps_to_plan()) {
     found = runs.solve(shop.problem, budget.split_off(budget.left / 4))
     best.rule_out_below(less_the_line(shop, found.lower_bound))
-    fresh = matched(shop, all_new(shop, found.answer), edit budget)
+    fresh = matched(shop, all_new(shop, found.answer), budget.left / 2, edit budget)
     if fresh.added_cost(shop) < lineup.added_cost(shop) { lineup = fresh }
   }
 
+  reinsert.search(shop, best.lower_bound, edit lineup, edit budget)
   offer_unbroken(shop, lineup.starts(shop), lineup.origins, edit best)
 }
 
@@ -57,9 +82,9 @@ fn all_new(shop: Shop, starts: [Size]) -> Lineup {
   Lineup(Draft { symbols: laid.symbols, origins, positions: laid.positions })
 }
 
-fn matched(shop: Shop, take lineup: Lineup, edit budget: Budget) -> Lineup {
+fn matched(shop: Shop, take lineup: Lineup, steps: Size, edit budget: Budget) -> Lineup {
   end = lineup.symbols.size
-  budget.lend(budget.left / 3, (edit share) => lineup.rematch(shop, 0, end, edit share))
+  budget.lend(steps, (edit share) => lineup.rematch(shop, 0, end, edit share))
   lineup
 }
 

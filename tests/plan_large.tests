@@ -46,3 +46,10 @@ test "on a short line, the bound is near the one for planning afresh" {
   fresh = find(inputs, _ => 1, :unbroken, 0)
   expect checked_plan(case, 5_000_000).added_lower_bound >= fresh.lower_bound - 3
 }
+
+test "a run that differs in one step goes where the one that it replaces stood" {
+  var rng = random.new(5)
+  var case = shop_that_swaps(edit rng, 0, 60, 20, :unbroken)
+  for i in 0..10 { case.inputs[i][4] = i }
+  expect checked_plan(case, 5_000_000).added_cost <= case.costs[..10].sum()
+}
