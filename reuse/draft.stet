@@ -73,7 +73,12 @@ internal fn offer_unbroken(shop: Shop, starts: [Size], origins: [Origin], edit b
 }
 
 // A tie goes to the later plan, so that free symbols aren't left laid end to end.
-fn offer(shop: Shop, take laid: Layout<Symbol>, suggested: [Origin], edit best: Best<Draft>) {
+internal fn offer(
+  shop: Shop,
+  take laid: Layout<Symbol>,
+  suggested: [Origin],
+  edit best: Best<Draft>,
+) {
   var origins = sound_origins(shop, laid.symbols, suggested)
   reuse_idle_stations(shop, laid.symbols, edit origins)
   cost = added_cost(shop, laid.symbols, origins)

@@ -2,13 +2,15 @@
 // so only the others are searched for.
 
 import ../best { Best }
-import ../budget { Budget }
+import ../budget { Budget, times }
 import ../gaps/gaps
 import ../gaps/greedy
+import ../layout { Layout }
 import ../problem { Problem, Symbol }
-import ./draft { Draft, offer_slots }
+import ./draft { Draft, offer, offer_slots }
 import ./exact
 import ./joint { Joint }
+import ./matching { Stretch, match_up }
 import ./shop { Shop }
 
 // Returns the master for `joint` that the search starts from. A long line gets little say in a
@@ -28,6 +30,7 @@ fn greedy_master(shop: Shop, misfits: [Int], joint: Joint) -> List<Symbol> {
   masters.min_by(master => master.sum(symbol => costs[symbol])) else never
 }
 
+// `misfits` has the indexes of the inputs that don't already fit, from the longest down.
 internal fn search(shop: Shop, misfits: [Int], edit best: Best<Draft>, take budget: Budget) {
   joint = Joint(shop, misfits)
   first = greedy_master(shop, misfits, joint)
@@ -41,7 +44,21 @@ internal fn search(shop: Shop, misfits: [Int], edit best: Best<Draft>, take budg
 
   if best.is_settled() or not budget.spend(shop.steps_to_lay_out()) { return }
 
+  longest = shop.problem.inputs[misfits[0]].size
+  for_matching = budget.split_off(Int(min(budget.left / 4, 8 * times(longest, shop.line.size))))
   found = gaps.solve_from(joint.problem, first, budget)
   offer_slots(shop, joint.slots(shop, found.answer), edit best)
   best.rule_out_below(joint.added_bound(found.lower_bound))
+  rematch(shop, edit best, for_matching)
+}
+
+// The joint search can't afford to compare very long inputs with the line, but a band of it will
+// do.
+fn rematch(shop: Shop, edit best: Best<Draft>, take budget: Budget) {
+  if best.is_settled() or not budget.spend(shop.steps_to_lay_out()) { return }
+
+  laid = Layout { symbols: best.answer.symbols, positions: best.answer.positions }
+  whole = Stretch { from: 0, to: shop.line.size }
+  origins = match_up(shop, laid.symbols, whole, edit budget) else return
+  offer(shop, laid, origins, edit best)
 }

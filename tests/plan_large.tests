@@ -53,3 +53,10 @@ test "a run that differs in one step goes where the one that it replaces stood" 
   for i in 0..10 { case.inputs[i][4] = i }
   expect checked_plan(case, 5_000_000).added_cost <= case.costs[..10].sum()
 }
+
+test "one very long input keeps all that it can of a very long line" {
+  var rng = random.new(6)
+  (line, input) = (noise(edit rng, 2_000, 4), noise(edit rng, 2_000, 4))
+  case = Case { line, inputs: [input], costs: [1, 2, 3, 4], fit: each(Fit.all) }
+  expect checked_plan(case, 10_000_000).added_cost == added_by(input, case)
+}
