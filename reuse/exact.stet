@@ -10,9 +10,12 @@ import ./draft { Draft, Slot, offer_slots }
 import ./shop { Shop }
 
 // A plan for all of the inputs also serves some of them, so this takes in one more at a time.
-internal fn search(shop: Shop, order: [Int], edit best: Best<Draft>, edit budget: Budget) {
+internal fn search(shop: Shop, misfits: [Int], edit best: Best<Draft>, edit budget: Budget) {
+  count = shop.problem.inputs.size
+  if not budget.spend(times(count, 20)) { return }
+
   var inputs = List<List<Symbol>>()
-  for i in order {
+  for i in misfits_first(misfits, count) {
     input = shop.problem.inputs[i]
     if best.is_settled() or not budget.spend(input.size + steps_per_node(inputs.size)) { return }
 
@@ -20,10 +23,16 @@ internal fn search(shop: Shop, order: [Int], edit best: Best<Draft>, edit budget
     (bound, found) = cheapest(shop, inputs, best.cost, edit budget)
     best.rule_out_below(bound)
     slots = found else return
-    if inputs.size == order.size and budget.spend(shop.steps_to_plan()) {
+    if inputs.size == count and budget.spend(shop.steps_to_plan()) {
       offer_slots(shop, slots, edit best)
     }
   }
+}
+
+// They're the likeliest to raise the bound.
+fn misfits_first(misfits: [Int], count: Size) -> List<Int> {
+  first = Set.of(misfits)
+  misfits + List.filled_by(count, i => i).filter(i => not first.has(i))
 }
 
 // Each input has `done` so many steps, and the stations before `from` are kept or taken out.

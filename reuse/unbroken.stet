@@ -44,8 +44,7 @@ fn worth_spending(shop: Shop, misfits: Size, steps: Size) -> Size {
 fn rearrange(shop: Shop, misfits: [Int], edit best: Best<Draft>, take budget: Budget) {
   if best.is_settled() or not budget.spend(2 * shop.steps_to_lay_out()) { return }
 
-  order = misfits_first(misfits, shop.problem.inputs.size)
-  budget.lend(budget.left / 4, (edit share) => exact.search(shop, order, edit best, edit share))
+  budget.lend(budget.left / 4, (edit share) => exact.search(shop, misfits, edit best, edit share))
   if best.is_settled() { return }
 
   var lineup = matched(shop, Lineup(best.answer), budget.left / 4, edit budget)
@@ -68,12 +67,6 @@ fn overlap_misfits(shop: Shop, misfits: [Int], edit best: Best<Draft>, take budg
   for k, start in runs.solve(apart, budget).answer { starts[misfits[k]] = kept + start }
 
   offer_unbroken(shop, starts, copy best.answer.origins[..kept], edit best)
-}
-
-// They're the likeliest to raise the bound.
-fn misfits_first(misfits: [Int], count: Size) -> List<Int> {
-  first = Set.of(misfits)
-  misfits + List.filled_by(count, i => i).filter(i => not first.has(i))
 }
 
 fn all_new(shop: Shop, starts: [Size]) -> Lineup {

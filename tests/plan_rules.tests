@@ -62,6 +62,18 @@ test "four inputs of six steps and a line of twelve are solved exactly" {
   }
 }
 
+test "with huge costs, the stations for an input that already fits aren't lost" {
+  case = Case {
+    line: [0, 0, 0, 1, 0, 2, 2, 2, 0, 1, 2, 2],
+    inputs: [[0, 1, 2, 2, 2, 0], [0, 0, 2, 2, 1, 0], [0, 2, 0, 2, 1, 1], [1, 0, 1, 0, 1, 0]],
+    costs: [9, 10, 10].map(cost => Int.max_value() / 240 * cost),
+    fit: :with_gaps,
+  }
+
+  plan = checked_plan(case)
+  expect plan.is_known_to_add_least() and plan.added_cost == least_added(case)
+}
+
 test "with nothing to keep, the plan is what find gives" (seed: u64, fit: Fit) {
   var rng = random.new(seed)
   case = draw_case(edit rng, fit, rng.below(10), 6, 1)
