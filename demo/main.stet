@@ -1,5 +1,6 @@
-// Plans one line of stations for four products, and then pieces a phrase together from scraps.
-import supersequence { find }
+// Plans one line of stations for four products, plans it again when the products change, and then
+// pieces a phrase together from scraps.
+import supersequence { find, replan }
 
 table Station | cost: Int {
   cut         | 4
@@ -12,23 +13,47 @@ table Station | cost: Int {
 
 data Product { name: Text, steps: List<Station> }
 
-fn plan_line() {
-  products = [
-    Product { name: "shelf", steps: [:cut, :sand, :paint, :drill, :pack] },
-    Product { name: "gate", steps: [:cut, :drill, :weld, :sand, :paint] },
-    Product { name: "stool", steps: [:weld, :cut, :sand, :paint, :pack] },
-    Product { name: "sign", steps: [:sand, :paint, :cut, :drill, :pack] },
-  ]
+const first_products: List<Product> = [
+  Product { name: "shelf", steps: [:cut, :sand, :paint, :drill, :pack] },
+  Product { name: "gate", steps: [:cut, :drill, :weld, :sand, :paint] },
+  Product { name: "stool", steps: [:weld, :cut, :sand, :paint, :pack] },
+  Product { name: "sign", steps: [:sand, :paint, :cut, :drill, :pack] },
+]
 
-  line = find(products.map(product => product.steps), station => station.cost, :with_gaps)
+fn plan_line() -> List<Station> {
+  line = find(first_products.map(product => product.steps), station => station.cost, :with_gaps)
 
-  print_row("", line.symbols.map(station => station.name))
-  for i, product in products {
-    stops = line.positions[i]
-    print_row(product.name, List.filled_by(line.symbols.size, at => mark(stops.has(at))))
+  print_line(line.symbols, first_products, line.positions)
+  Console.print("The line costs {line.cost}, and none costs less than {line.lower_bound}.")
+  line.symbols
+}
+
+// The shop gives up welding, and starts to make trays.
+fn replan_line(standing: [Station]) {
+  var products = first_products.filter(product => not product.steps.has(:weld))
+  products.push(Product { name: "tray", steps: [:cut, :drill, :paint, :sand, :pack] })
+  steps = products.map(product => product.steps)
+  plan = replan(standing, steps, station => station.cost, :with_gaps)
+
+  print_line(plan.symbols, products, plan.positions)
+  for station in plan.taken_out {
+    Console.print("Take out station {station} ({standing[station].name}).")
   }
 
-  Console.print("The line costs {line.cost}, and none costs less than {line.lower_bound}.")
+  for at, origin in plan.origins {
+    if origin == :new {
+      Console.print("Buy a station for position {at} ({plan.symbols[at].name}).")
+    }
+  }
+
+  Console.print("That adds {plan.added_cost}, and no plan adds less than {plan.added_lower_bound}.")
+}
+
+fn print_line(stations: [Station], products: [Product], positions: [List<Int>]) {
+  print_row("", stations.map(station => station.name))
+  for i, product in products {
+    print_row(product.name, List.filled_by(stations.size, at => mark(positions[i].has(at))))
+  }
 }
 
 fn mark(does_stop: Bool) -> Str {
@@ -49,7 +74,9 @@ fn join_scraps() {
 }
 
 fn main() {
-  plan_line()
+  standing = plan_line()
+  Console.print("")
+  replan_line(standing)
   Console.print("")
   join_scraps()
 }

@@ -1,6 +1,6 @@
 import system { FakeLog, FakeStdout }
 
-test "the demo prints the line and the phrase" {
+test "the demo prints the line, its replanning and the phrase" {
   var stdout = FakeStdout.new()
   code = with Console = edit stdout, Log = FakeLog.new() { main() }
   expect code == 0
@@ -11,6 +11,15 @@ test "the demo prints the line and the phrase" {
     stool  .     .     x     x     x     x     .     .     x
     sign   .     .     .     .     x     x     x     x     x
     The line costs 42, and none costs less than 42.
+
+           cut   drill sand  paint sand  cut   drill pack
+    shelf  x     .     x     x     .     .     x     x
+    sign   .     .     x     x     .     x     x     x
+    tray   x     x     .     x     x     .     .     x
+    Take out station 2 (weld).
+    Take out station 3 (cut).
+    Buy a station for position 4 (sand).
+    That adds 2, and no plan adds less than 2.
 
     one sequence serving all
                  serving all

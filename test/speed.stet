@@ -1,7 +1,7 @@
 // Checks that inputs of awkward shapes don't take far longer than ordinary ones. It compares the
 // two times, so that the machine's speed doesn't matter.
 import random
-import supersequence { Fit, find }
+import supersequence { Fit, find, replan }
 
 fn unrelated(count: Size, size: Size, letters: Size) -> List<List<Int>> {
   var rng = random.new(1)
@@ -47,7 +47,44 @@ fn check_greedy(name: Str, inputs: [List<Int>], fit: Fit) {
   check("{name}, {fit}", limit, () => time_of(inputs, fit, 0))
 }
 
+fn time_to_replan(line: [Int], inputs: [List<Int>], fit: Fit, effort: Size) -> Duration {
+  start = Clock.monotonic()
+  _ = replan(line, inputs, _ => 1, fit, effort)
+  Clock.monotonic() - start
+}
+
+// A line of 50,000 serves 10,000 inputs, and gets 100 more.
+fn check_small_change(size: Size, letters: Size, fit: Fit) {
+  var rng = random.new(2)
+  line = List.filled_by(50_000, _ => rng.below(letters))
+  stride = if fit == :unbroken { 1 } else { 400 }
+  inputs = unrelated(100, size, letters) + List.filled_by(10_000, _ => {
+    start = rng.below(line.size - size * stride)
+    List.filled_by(size, step => line[start + step * stride + rng.below(stride)])
+  })
+
+  effort = supersequence.default_effort
+  limit = time_of(inputs + [line], fit, effort) * 3
+  check("100 more of {size} steps, {fit}", limit, () => time_to_replan(line, inputs, fit, effort))
+}
+
+// The greedy pass is limited as in `check_greedy`, and the search by `limit`.
+fn check_replanning(count: Size, stations: Size, letters: Size, fit: Fit, limit: Duration) {
+  name = "{count} inputs on a line of {stations}, {letters} letters, {fit}"
+  var rng = random.new(3)
+  line = List.filled_by(stations, _ => rng.below(letters))
+  inputs = unrelated(count, 60_000 / count, letters)
+  greedy = time_of(unrelated(4, (60_000 + stations) / 4, 4), fit, 0) * 20
+  check(name, greedy, () => time_to_replan(line, inputs, fit, 0))
+  check("a search of {name}", greedy + limit, () => time_to_replan(line, inputs, fit, 100_000_000))
+}
+
 fn main() {
+  for fit in Fit.all {
+    check_small_change(20, 20_000, fit)
+    check_small_change(100, 1_000, fit)
+  }
+
   limit = search_time(unrelated(500, 1_000, 4)) * 4
   check("a search past stuck products", limit, () => search_time(stuck_at(1_000)))
   idle = unrelated(4, 25_000, 4) + unrelated(3_000, 0, 4)
@@ -56,6 +93,9 @@ fn main() {
     for letters in [2, 100, 10_000] {
       inputs = unrelated(count, 60_000 / count, letters)
       check("a search of {count} inputs, {letters} letters", limit, () => search_time(inputs))
+      for fit in Fit.all {
+        for stations in [10, 50_000] { check_replanning(count, stations, letters, fit, limit / 2) }
+      }
     }
   }
 
