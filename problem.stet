@@ -99,6 +99,7 @@ pub fn number_symbols<T: Key + Copy + Owned>(
   cost_of: pure fn(T) -> Int,
 ) -> (Problem, List<T>) {
   claim is_numbering(result.0, result.1, inputs, cost_of)
+  claim every i, input in inputs { input.sum(cost_of) == price_of(result.0, result.0.input(i)) }
 
   var numbers = Map<T, Symbol>(), numbered = List<List<Symbol>>()
   for i, input in inputs {

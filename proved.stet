@@ -1,12 +1,13 @@
 // A generic function is proved for the types and closures that it's given. These calls are only
-// here to have the claims of `find` proved for every table of costs. Users can't import them.
+// here to have the claims of `find` and `replan` proved for every table of costs. Users can't
+// import them.
 import ./best { Best }
 import ./budget { Budget }
 import ./gaps/gaps
 import ./problem { Problem }
 import ./runs/assignment
 import ./runs/runs
-import ./supersequence { Fit, Master, find }
+import ./supersequence { Fit, Master, Plan, find, replan }
 
 pub fn find_by_table(
   inputs: [List<Text>],
@@ -26,6 +27,28 @@ pub fn find_by_table(
 // Many users' `cost_of` can panic, as this one can, and the proofs have to pass for those too.
 pub fn find_by_index(inputs: [List<Int>], costs: [Int], fit: Fit, effort: Size) -> Master<Int> {
   find(inputs, symbol => costs[symbol], fit, effort)
+}
+
+pub fn replan_by_table(
+  standing: [Text],
+  inputs: [List<Text>],
+  costs: Map<Text, Int>,
+  fit: Fit,
+  effort: Size,
+) -> Plan<Text> {
+  claim terminates
+
+  replan(standing, inputs, symbol => costs.get(symbol) else 0, fit, effort)
+}
+
+pub fn replan_by_index(
+  standing: [Int],
+  inputs: [List<Int>],
+  costs: [Int],
+  fit: Fit,
+  effort: Size,
+) -> Plan<Int> {
+  replan(standing, inputs, symbol => costs[symbol], fit, effort)
 }
 
 // For either fit, a search ends with no higher a cost, and no lower a bound, than with no effort.

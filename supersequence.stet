@@ -6,10 +6,11 @@ pub module
 import ./budget { Budget }
 import ./gaps/gaps
 import ./layout { Rival, has_no_gaps, reads_back, uses_every_position }
-import ./origins { left_out }
+import ./origins { cost_of_new, keeps_in_order, left_out, lists_the_rest, never_rebuys }
 import ./problem
+import ./reuse/proofs/numbering
 import ./reuse/reuse
-import ./reuse/shop { Shop, number_line }
+import ./reuse/shop { Shop, already_fits, number_line }
 import ./runs/runs
 
 // Whether other symbols of the master may come between the steps of an input.
@@ -152,6 +153,47 @@ pub fn replan<T: Key + Copy + Owned>(
   fit: Fit,
   effort: Size = default_effort,
 ) -> Plan<T> fails CostError uses nothing {
+  spec end_to_end = inputs.sum(input => input.sum(cost_of))
+
+  // The master and the errors are as for `find`, whatever the line.
+  claim succeeds == (has_no_negative_cost(inputs, cost_of) and end_to_end <= Int.max_value())
+  claim if fails :negative(i, step) { is_first_negative(i, step, inputs, cost_of) }
+  claim if fails :too_large { has_no_negative_cost(inputs, cost_of) }
+  claim if succeeds { reads_back(result.symbols, result.positions, inputs) }
+  claim if succeeds and fit == :unbroken { has_no_gaps(result.positions) }
+  claim if succeeds { uses_every_position(result.symbols.size, result.positions) }
+  claim if succeeds {
+    result.cost == result.symbols.sum(cost_of) and result.cost <= end_to_end
+  }
+
+  // Each standing station is either kept, once, with its symbol and in its order, or taken out.
+  claim if succeeds { keeps_in_order(standing, result.symbols, result.origins) }
+  claim if succeeds {
+    lists_the_rest(result.taken_out, result.origins, standing.size)
+  }
+
+  claim if succeeds {
+    result.added_cost
+      == cost_of_new(result.symbols.map(cost_of), result.origins, result.symbols.size)
+  }
+
+  claim if succeeds {
+    result.added_cost <= inputs.sum(input => if already_fits(standing, input, fit) {
+      0
+    } else {
+      input.sum(cost_of)
+    })
+  }
+
+  // Nobody is told to buy what they already have in that place, or to add to a line that serves.
+  claim if succeeds { never_rebuys(standing, result.symbols, result.origins) }
+  claim if succeeds and every input in inputs { already_fits(standing, input, fit) } {
+    not result.origins.has(:new)
+  }
+
+  claim before Budget.new(steps) { steps == effort }
+  claim Budget.new.calls.size <= 1
+
   check_costs(inputs, cost_of)
   if max(inputs.size + 1, inputs.sum(input => input.size) + standing.size) > problem.max_size {
     panic("with the standing line, there are too many inputs or steps")
@@ -161,10 +203,20 @@ pub fn replan<T: Key + Copy + Owned>(
   shop = Shop(numbered, number_line(standing, alphabet), fit)
   best = reuse.solve(shop, Budget(effort))
   draft = best.answer
+  prove draft.is_plan_for(shop)
+    and best.cost == draft.added(shop)
+    and never_rebuys(shop.line, draft.symbols, draft.origins)
+  symbols = draft.symbols.map(symbol => alphabet[symbol])
+  costs = symbols.map(cost_of)
+  proof numbering.a_plan_carries_over(
+    shop, alphabet, standing, inputs, cost_of, draft, symbols, costs,
+  )
+  proof numbering.misfits_carry_over(shop, alphabet, standing, inputs, cost_of, inputs.size)
+  proof layout.costs_no_more_than_inputs(symbols, draft.positions, inputs, cost_of)
   Plan {
-    symbols: draft.symbols.map(symbol => alphabet[symbol]),
+    symbols,
     positions: draft.positions,
-    cost: shop.problem.cost_of(draft.symbols),
+    cost: costs.sum(),
     origins: draft.origins,
     taken_out: left_out(draft.origins, standing.size),
     added_cost: best.cost,

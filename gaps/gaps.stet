@@ -38,7 +38,8 @@ pub fn solve_from(
   take draft: List<Symbol>,
   take budget: Budget,
 ) -> Best<List<Symbol>> {
-  require problem.inputs.size > 0
+  require problem.inputs.size > 0 and draft.all(symbol => 0 <= symbol < problem.costs.size)
+  claim problem.is_lower_bound(result.lower_bound)
 
   cost = draft.sum(symbol => problem.costs[symbol])
   var best = Best(draft, cost, problem.count_bound())

@@ -6,16 +6,20 @@ import ../budget { Budget, times }
 import ../problem { Symbol }
 import ../supersequence { Fit }
 import ../trail { Mark, Trail }
-import ./draft { Draft, Slot, offer_slots }
+import ./draft { Draft, is_progress, Slot, offer_slots }
 import ./shop { Shop }
 
 // A plan for all of the inputs also serves some of them, so this takes in one more at a time.
 internal fn search(shop: Shop, misfits: [Int], edit best: Best<Draft>, edit budget: Budget) {
+  claim is_progress(shop, old best, best)
+
   count = shop.problem.inputs.size
   if not budget.spend(times(count, 20)) { return }
 
   var inputs = List<List<Symbol>>()
   for i in misfits_first(misfits, count) {
+    invariant is_progress(shop, old best, best)
+
     input = shop.problem.inputs[i]
     if best.is_settled() or not budget.spend(input.size + steps_per_node(inputs.size)) { return }
 
@@ -52,23 +56,58 @@ fn cheapest(
   edit budget: Budget,
 ) -> (Int, List<Slot>?) {
   var open = Heap<Node>(), trail = Trail<Slot>(), earliest = Map<List<Int>, Int>()
-  open.push(Node { done: List.filled(inputs.size, 0), from: 0, spent: 0, mark: none }, comes_first)
-  while open.pop(comes_first) is some(node) {
+  add(edit open, Node { done: List.filled(inputs.size, 0), from: 0, spent: 0, mark: none })
+  while take_first(edit open) is some(node) {
+    decreases budget.left + open.size
+    invariant is_heap(open.items(), comes_first)
+      and every held in open.items() { trail.has(held.mark) }
+
     if is_passed(earliest, node.done, node.from) { continue }
     if is_finished(inputs, node.done) { return (node.spent, trail.items(node.mark)) }
 
     moves = moves_from(shop, inputs, node, edit budget) else return (node.spent, none)
-    for move in take moves {
+    spec (had_left, was_open) = (budget.left, open.items())
+    for move in moves {
+      invariant budget.left + open.size <= had_left + was_open.size and trail.has(node.mark)
+      invariant is_heap(open.items(), comes_first)
+        and every held in open.items() { trail.has(held.mark) }
+
       if move.cost >= limit - node.spent or is_passed(earliest, move.done, move.from) { continue }
       if not budget.spend(steps_per_node(inputs.size)) { return (node.spent, none) }
       (spent, mark) = (node.spent + move.cost, trail.extend(node.mark, move.slot))
-      open.push(Node { done: move.done, from: move.from, spent, mark }, comes_first)
+      add(edit open, Node { done: move.done, from: move.from, spent, mark })
     }
 
     earliest[node.done] = node.from
   }
 
   (limit, none)
+}
+
+fn add(edit open: Heap<Node>, take node: Node) {
+  proved require is_heap(open.items(), comes_first)
+  claim is_heap(open.items(), comes_first)
+    and has_one_more(open.items(), (old open).items(), old node)
+
+  open.push(node, comes_first)
+}
+
+fn take_first(edit open: Heap<Node>) -> Node? {
+  proved require is_heap(open.items(), comes_first)
+  claim is_heap(open.items(), comes_first)
+  claim if result is some(first) {
+    has_one_more((old open).items(), open.items(), first)
+      and every node in (old open).items() { first.spent <= node.spent }
+  } else {
+    (old open).size == 0
+  }
+
+  open.pop(comes_first)
+}
+
+spec fn has_one_more(more: [Node], fewer: [Node], node: Node) -> Bool {
+  more.size == fewer.size + 1
+    and every held: Node { more.has(held) == (fewer.has(held) or held == node) }
 }
 
 // An earlier node, which has spent no more, got as far with no more of the line.
@@ -84,6 +123,8 @@ data Move { slot: Slot, cost: Int, done: List<Int>, from: Int }
 
 // Each symbol may be bought, or taken from the next station that has it.
 fn moves_from(shop: Shop, inputs: [List<Symbol>], node: Node, edit budget: Budget) -> List<Move>? {
+  claim budget.left <= old budget.left
+
   costs = shop.problem.costs
   steps = node.done.sum(done => times(done + 10, done + costs.size)) + times(costs.size, 80)
   if not budget.spend(steps) { return none }

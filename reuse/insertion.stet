@@ -21,6 +21,8 @@ pub fn steps_to_scan(lineup: Lineup) -> Size {
 
 // If the budget can't pay to look for a place, the run goes at the end, which the caller pays for.
 internal fn insert(shop: Shop, input: Size, edit lineup: Lineup, edit budget: Budget) {
+  claim budget.left <= old budget.left
+
   word = shop.problem.inputs[input]
   if not budget.spend(steps_to_scan(lineup) + 20 * word.size) {
     left = overlaps(lineup.symbols.last_items(word.size), word).last() else never
@@ -39,6 +41,8 @@ internal fn insert(shop: Shop, input: Size, edit lineup: Lineup, edit budget: Bu
 }
 
 fn cheapest_cut(shop: Shop, word: [Symbol], lineup: Lineup, edit budget: Budget) -> Cut {
+  claim budget.left <= old budget.left
+
   master = lineup.symbols
   lefts = overlaps(master, word)
   if lefts.find(word.size) is some(at) { return Cut { at, left: word.size, size: 0 } }
@@ -49,6 +53,8 @@ fn cheapest_cut(shop: Shop, word: [Symbol], lineup: Lineup, edit budget: Budget)
   var best = Cut { at: master.size, left: 0, size: word.size }, least = word_costs[word.size]
   var next_start = master.size
   for k in reverse -1..lineup.runs.size {
+    invariant budget.left <= old budget.left
+
     run = lineup.runs.get(k) else Run { input: 0, start: 0, end: 0 }
 
     // A cut after a run that lies inside another would leave idle positions behind.
@@ -137,7 +143,19 @@ fn overlaps(text: [Symbol], word: [Symbol]) -> List<Int> {
 }
 
 fn extended(word: [Symbol], borders: [Int], overlap: Int, symbol: Symbol) -> Int {
+  proved require are_shorter(borders)
+  claim result <= overlap + 1
+
   var size = overlap
-  while size > 0 and word.get(size) != symbol { size = borders[size] }
+  while size > 0 and word.get(size) != symbol {
+    decreases size
+
+    size = borders[size]
+  }
+
   size + Int(word.get(size) == symbol)
+}
+
+spec fn are_shorter(borders: [Int]) -> Bool {
+  every size in 1..borders.size { borders[size] < size }
 }

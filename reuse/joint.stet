@@ -20,8 +20,8 @@ pub fn Joint.new(shop: Shop, chosen: [Int]) -> Joint {
   line = shop.line.filter(symbol => is_wanted[symbol])
   inputs.push(line)
   costs = costs_that_fit(inputs, shop.problem.costs)
+  line_cost = line.sum(symbol => costs[symbol])
   problem = Problem { inputs, costs }
-  line_cost = problem.cost_of(line)
   Joint { problem, line, line_cost }
 }
 

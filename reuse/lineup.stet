@@ -38,6 +38,8 @@ pub fn Lineup.starts(self, shop: Shop) -> List<Size> {
 
 // Chooses again which stations to keep at the positions from `start` up to `end`.
 internal fn Lineup.rematch(edit self, shop: Shop, start: Size, end: Size, edit budget: Budget) {
+  claim budget.left <= old budget.left
+
   before = @origins[..start].last_where(origin => origin != :new)
   after = @origins[end..].first_where(origin => origin != :new)
   stretch = Stretch {

@@ -21,6 +21,8 @@ pub fn match_up(
   stretch: Stretch,
   edit budget: Budget,
 ) -> List<Origin>? {
+  claim budget.left <= old budget.left
+
   line = shop.line[stretch.from..stretch.to]
   if not budget.spend(steps_per_call + times(symbols.size + line.size, 4)) { return none }
   width = min(line.size, budget.left / steps_per_cell / max(1, symbols.size))

@@ -11,6 +11,8 @@ import ./shop { Shop }
 internal fn search(shop: Shop, goal: Int, edit lineup: Lineup, edit budget: Budget) {
   var rng = random.new(1)
   while budget.spend(2 * steps_to_scan(lineup)) and lineup.added_cost(shop) > goal {
+    decreases budget.left
+
     bought = List.filled_by(lineup.origins.size, at => at).filter(at => lineup.origins[at] == :new)
     reach = 2 * lineup.symbols.size / lineup.runs.size + 1
 
@@ -30,12 +32,18 @@ internal fn search(shop: Shop, goal: Int, edit lineup: Lineup, edit budget: Budg
 
 // Lifts these inputs and puts them back in this order, unless that adds more.
 internal fn try_again(shop: Shop, inputs: [Int], edit lineup: Lineup, edit budget: Budget) {
+  claim budget.left <= old budget.left
+
   steps = inputs.sum(i => 150 + 10 * shop.problem.inputs[i].size)
   if not budget.spend(2 * steps_to_scan(lineup) + steps) { return }
 
   lifted = Set.of(inputs)
   var trial = with_only(lineup.runs.filter(run => not lifted.has(run.input)), lineup)
-  for input in inputs { insert(shop, input, edit trial, edit budget) }
+  for input in inputs {
+    invariant budget.left <= old budget.left
+
+    insert(shop, input, edit trial, edit budget)
+  }
 
   if trial.added_cost(shop) <= lineup.added_cost(shop) { lineup = trial }
 }

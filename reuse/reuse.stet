@@ -4,13 +4,18 @@ import ../best { Best }
 import ../budget { Budget }
 import ../gaps/gaps
 import ../runs/runs
-import ./draft { Draft, Slot, offer_unbroken, offer_slots }
+import ./draft {
+  Draft, all_fit, cost_of_misfits, is_progress, is_sound, Slot, offer_unbroken, offer_slots,
+}
 import ./shop { Shop }
 import ./unbroken
 import ./with_gaps
 
 // The cost and the bound are of what's added.
 pub fn solve(shop: Shop, take budget: Budget) -> Best<Draft> {
+  claim is_sound(shop, result) and result.cost <= cost_of_misfits(shop, shop.problem.inputs.size)
+  claim if all_fit(shop) { not result.answer.origins.has(:new) }
+
   routes = shop.routes()
   first = draft.without_search(shop, routes)
   cost = draft.added_cost(shop, first.symbols, first.origins)
@@ -32,6 +37,8 @@ pub fn solve(shop: Shop, take budget: Budget) -> Best<Draft> {
 
 // This gives just what `find` does.
 fn plan_afresh(shop: Shop, edit best: Best<Draft>, take budget: Budget) {
+  claim is_progress(shop, old best, best)
+
   match shop.fit {
     :with_gaps => {
       fresh = gaps.solve(shop.problem, budget)

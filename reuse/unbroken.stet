@@ -7,7 +7,7 @@ import ../layout
 import ../origins { Origin }
 import ../problem { Problem }
 import ../runs/runs
-import ./draft { Draft, offer_unbroken }
+import ./draft { Draft, is_progress, offer_unbroken }
 import ./exact
 import ./joint { Joint }
 import ./lineup { Lineup }
@@ -16,6 +16,8 @@ import ./shop { Shop }
 
 // `best` has to start with the misfits laid end to end.
 internal fn search(shop: Shop, misfits: [Int], edit best: Best<Draft>, take budget: Budget) {
+  claim is_progress(shop, old best, best)
+
   overlap_misfits(shop, misfits, edit best, budget.split_off(0))
   joint = Joint(shop, misfits)
   best.rule_out_below(joint.added_bound(joint.problem.count_bound()))
@@ -42,6 +44,8 @@ fn worth_spending(shop: Shop, misfits: Size, steps: Size) -> Size {
 
 // Each search takes a part of what the ones before it have left.
 fn rearrange(shop: Shop, misfits: [Int], edit best: Best<Draft>, take budget: Budget) {
+  claim is_progress(shop, old best, best)
+
   if best.is_settled() or not budget.spend(2 * shop.steps_to_lay_out()) { return }
 
   budget.lend(budget.left / 4, (edit share) => exact.search(shop, misfits, edit best, edit share))
@@ -61,6 +65,8 @@ fn rearrange(shop: Shop, misfits: [Int], edit best: Best<Draft>, take budget: Bu
 
 // The greedy pass leaves the runs that fit as they are, and joins up the others after them.
 fn overlap_misfits(shop: Shop, misfits: [Int], edit best: Best<Draft>, take budget: Budget) {
+  claim is_progress(shop, old best, best)
+
   var starts = best.answer.positions.map(positions => Size(positions.first() else 0))
   kept = misfits.map(i => starts[i]).min() else return
   apart = Problem { inputs: misfits.map(i => shop.problem.inputs[i]), costs: shop.problem.costs }

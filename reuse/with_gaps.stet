@@ -7,7 +7,7 @@ import ../gaps/gaps
 import ../gaps/greedy
 import ../layout { Layout }
 import ../problem { Problem, Symbol }
-import ./draft { Draft, offer, offer_slots }
+import ./draft { Draft, is_progress, offer, offer_slots }
 import ./exact
 import ./joint { Joint }
 import ./matching { Stretch, match_up }
@@ -32,6 +32,8 @@ fn greedy_master(shop: Shop, misfits: [Int], joint: Joint) -> List<Symbol> {
 
 // `misfits` has the indexes of the inputs that don't already fit, from the longest down.
 internal fn search(shop: Shop, misfits: [Int], edit best: Best<Draft>, take budget: Budget) {
+  claim is_progress(shop, old best, best)
+
   joint = Joint(shop, misfits)
   first = greedy_master(shop, misfits, joint)
   offer_slots(shop, joint.slots(shop, first), edit best)
@@ -55,6 +57,8 @@ internal fn search(shop: Shop, misfits: [Int], edit best: Best<Draft>, take budg
 // The joint search can't afford to compare very long inputs with the line, but a band of it will
 // do.
 fn rematch(shop: Shop, edit best: Best<Draft>, take budget: Budget) {
+  claim is_progress(shop, old best, best)
+
   if best.is_settled() or not budget.spend(shop.steps_to_lay_out()) { return }
 
   laid = Layout { symbols: best.answer.symbols, positions: best.answer.positions }

@@ -6,7 +6,7 @@
 import graph { UnionFind }
 import ../budget { times, unaffordable }
 import ../problem { Problem, max_size, price_of }
-import ./proofs/words { ends_with, lies_in, overlap_by }
+import ./proofs/words { ends_with, lies_at, lies_in, overlap_by }
 import ./trie { Trie, root }
 
 part proofs/groups, proofs/overlaps
@@ -70,6 +70,17 @@ fn longest_first(trie: Trie) -> List<Int> {
 
 // How far into the input `host` each of the inputs before it lies, if it's there at all.
 pub fn offsets_in(trie: Trie, host: Size) -> List<Int?> {
+  spec outer = trie.problem.input(host)
+
+  require host < trie.ends.size
+  claim result.size == host and every i, found in result {
+    if found is some(offset) {
+      lies_at(trie.problem.input(i), outer, offset)
+    } else {
+      not lies_in(trie.problem.input(i), outer)
+    }
+  }
+
   var sightings = List<Home?>.filled(trie.nodes.size, none)
   look_inside(trie, host, edit sightings)
   trie.ends[..host].map(end => sightings[end].map(home => Int(home.offset)))
@@ -79,11 +90,13 @@ fn look_inside(trie: Trie, host: Int, edit sightings: [Home?]) {
   proved require has_seen_suffixes(trie, sightings, -1)
   claim has_seen_suffixes(trie, sightings, -1) and only_adds(old sightings, sightings, host)
   claim has_seen_inside(trie, sightings, host)
+    and adds_true_offsets(trie, old sightings, sightings, host)
 
   sightings[root] = Home { host, offset: 0 }
   prefixes = trie.prefixes(host)
   for turn, prefix in prefixes {
     invariant has_seen_suffixes(trie, sightings, -1) and only_adds(old sightings, sightings, host)
+    invariant adds_true_offsets(trie, old sightings, sightings, host)
     invariant is_seen(sightings, root)
       and every done in 0..turn { is_seen(sightings, prefixes[done]) }
 
@@ -94,7 +107,14 @@ fn look_inside(trie: Trie, host: Int, edit sightings: [Home?]) {
         and has_seen_suffixes(trie, sightings, node)
         and only_adds(old sightings, sightings, host)
       invariant node == prefix or is_seen(sightings, prefix)
+      invariant adds_true_offsets(trie, old sightings, sightings, host)
+      invariant ends_with(trie.word(prefix), trie.word(node))
 
+      proof words.an_ending_lies_at(
+        trie.problem.input(host),
+        trie.word(prefix).size,
+        trie.word(node),
+      )
       sightings[node] = Home { host, offset: u32(trie.nodes[prefix].size - trie.nodes[node].size) }
       proof if node != root { trie.suffix_has_the_rest(trie.word(prefix), node) }
       node = trie.nodes[node].suffix

@@ -24,6 +24,15 @@ spec fn only_adds(before: [Home?], after: [Home?], host: Int) -> Bool {
   }
 }
 
+// Each new sighting is where its node's symbols really are in `host`.
+spec fn adds_true_offsets(trie: Trie, before: [Home?], after: [Home?], host: Int) -> Bool {
+  before.size == after.size and every node, sighting in after {
+    sighting == before[node]
+      or (sighting is some(home)
+        and lies_at(trie.word(node), trie.problem.input(host), home.offset))
+  }
+}
+
 proof fn endings_are_seen(trie: Trie, sightings: [Home?], word: [Int], node: Int) {
   require has_seen_suffixes(trie, sightings, -1),
     is_seen(sightings, node),
