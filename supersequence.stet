@@ -185,6 +185,11 @@ pub fn replan<T: Key + Copy + Owned>(
     })
   }
 
+  // Nobody can find a plan that adds less than the lower bound.
+  claim if succeeds {
+    no_plan_adds_below(result.added_lower_bound, standing, inputs, cost_of, fit)
+  }
+
   // Nobody is told to buy what they already have in that place, or to add to a line that serves.
   claim if succeeds { never_rebuys(standing, result.symbols, result.origins) }
   claim if succeeds and every input in inputs { already_fits(standing, input, fit) } {
@@ -213,6 +218,18 @@ pub fn replan<T: Key + Copy + Owned>(
   )
   proof numbering.misfits_carry_over(shop, alphabet, standing, inputs, cost_of, inputs.size)
   proof layout.costs_no_more_than_inputs(symbols, draft.positions, inputs, cost_of)
+  prove every rival: Rival<T> {
+    every kept: List<Origin> {
+      if is_plan(rival, kept, standing, inputs, cost_of, fit) {
+        best.lower_bound <= cost_of_new(rival.costs, kept, kept.size)
+      }
+    }
+  } by {
+    numbering.a_bound_carries_over(
+      shop, alphabet, standing, inputs, cost_of, best.lower_bound, rival, kept,
+    )
+  }
+
   Plan {
     symbols,
     positions: draft.positions,
@@ -235,6 +252,37 @@ pub spec fn no_master_is_below<T: Equal + Owned>(
       bound <= rival.costs.sum()
     }
   }
+}
+
+pub spec fn no_plan_adds_below<T: Equal + Owned>(
+  bound: Int,
+  standing: [T],
+  inputs: [List<T>],
+  cost_of: fn(T) -> Int,
+  fit: Fit,
+) -> Bool {
+  every rival: Rival<T> {
+    every kept: List<Origin> {
+      if is_plan(rival, kept, standing, inputs, cost_of, fit) {
+        bound <= cost_of_new(rival.costs, kept, kept.size)
+      }
+    }
+  }
+}
+
+// Any plan that someone could propose. It has taken out the stations that no input stops at.
+spec fn is_plan<T: Equal + Owned>(
+  rival: Rival<T>,
+  kept: [Origin],
+  standing: [T],
+  inputs: [List<T>],
+  cost_of: fn(T) -> Int,
+  fit: Fit,
+) -> Bool {
+  rival.serves(inputs, cost_of)
+    and (fit == :with_gaps or has_no_gaps(rival.positions))
+    and uses_every_position(rival.symbols.size, rival.positions)
+    and keeps_in_order(standing, rival.symbols, kept)
 }
 
 pub spec fn has_no_negative_cost<T: Exact>(inputs: [List<T>], cost_of: fn(T) -> Int) -> Bool {

@@ -29,7 +29,7 @@ pub proof fn bound_carries_over<T: Equal + Owned>(
 }
 
 // An idle position gets -1, which is free.
-spec fn numbered_symbols<T: Equal + Owned>(rival: Rival<T>, alphabet: [T]) -> List<Int> {
+pub spec fn numbered_symbols<T: Equal + Owned>(rival: Rival<T>, alphabet: [T]) -> List<Int> {
   opaque
 
   claim result.size == rival.symbols.size
@@ -53,7 +53,7 @@ proof fn costs_no_more(problem: Problem, numbered: [Int], costs: [Int]) {
   if last >= 0 { costs_no_more(problem, numbered[..last], costs[..last]) }
 }
 
-proof fn bound_applies(problem: Problem, bound: Int, master: Layout<Symbol>) {
+pub proof fn bound_applies(problem: Problem, bound: Int, master: Layout<Symbol>) {
   require reads_back(master.symbols, master.positions, problem.inputs)
   require problem.is_lower_bound(bound)
     or (problem.is_unbroken_bound(bound) and has_no_gaps(master.positions))

@@ -40,8 +40,19 @@ pub spec fn is_priced_plan(shop: Shop, draft: Draft, cost: Int) -> Bool {
     and cost == draft.added(shop)
 }
 
+// No plan adds less than this.
+pub spec fn is_bound(shop: Shop, bound: Int) -> Bool {
+  opaque
+
+  every rival: Draft {
+    if rival.is_plan_for(shop) { bound <= rival.added(shop) }
+  }
+}
+
 pub spec fn is_sound(shop: Shop, best: Best<Draft>) -> Bool {
-  is_priced_plan(shop, best.answer, best.cost) and best.lower_bound >= 0
+  is_priced_plan(shop, best.answer, best.cost)
+    and best.lower_bound >= 0
+    and is_bound(shop, best.lower_bound)
 }
 
 // This is all that's proved of each search.
@@ -206,6 +217,13 @@ internal fn offer(
   cost = added_cost(shop, laid.symbols, origins)
   draft = Draft { symbols: laid.symbols, origins, positions: laid.positions }
   if cost <= best.cost { best = Best(draft, cost, best.lower_bound) }
+}
+
+internal fn raise_bound(shop: ProofOnly<Shop>, bound: Int, edit best: Best<Draft>) {
+  proved require is_bound(shop, bound)
+  claim is_progress(shop, old best, best)
+
+  best.rule_out_below(bound)
 }
 
 // A position is new unless it's suggested a station that has its symbol, and comes in order.

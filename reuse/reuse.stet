@@ -6,7 +6,9 @@ import ../gaps/gaps
 import ../runs/runs
 import ./draft {
   Draft, all_fit, cost_of_misfits, is_progress, is_sound, Slot, offer_unbroken, offer_slots,
+  raise_bound,
 }
+import ./proofs/bounds
 import ./shop { Shop }
 import ./unbroken
 import ./with_gaps
@@ -37,18 +39,21 @@ pub fn solve(shop: Shop, take budget: Budget) -> Best<Draft> {
 
 // This gives just what `find` does.
 fn plan_afresh(shop: Shop, edit best: Best<Draft>, take budget: Budget) {
+  proved require shop.has_nothing_to_keep()
   claim is_progress(shop, old best, best)
 
   match shop.fit {
     :with_gaps => {
       fresh = gaps.solve(shop.problem, budget)
       offer_slots(shop, fresh.answer.map(symbol => Slot { symbol }), edit best)
-      best.rule_out_below(fresh.lower_bound)
+      proof bounds.the_line_saves_no_more(shop, fresh.lower_bound, fresh.lower_bound)
+      raise_bound(proof_only(shop), fresh.lower_bound, edit best)
     }
     :unbroken => {
       fresh = runs.solve(shop.problem, budget)
       offer_unbroken(shop, fresh.answer, [], edit best)
-      best.rule_out_below(fresh.lower_bound)
+      proof bounds.the_line_saves_no_more(shop, fresh.lower_bound, fresh.lower_bound)
+      raise_bound(proof_only(shop), fresh.lower_bound, edit best)
     }
   }
 }

@@ -5,22 +5,24 @@ import ../best { Best }
 import ../budget { Budget }
 import ../layout
 import ../origins { Origin }
-import ../problem { Problem }
+import ../problem { Problem, price_of }
 import ../runs/runs
-import ./draft { Draft, is_progress, offer_unbroken }
+import ./draft { Draft, is_bound, is_progress, offer_unbroken, raise_bound }
 import ./exact
 import ./joint { Joint }
 import ./lineup { Lineup }
+import ./proofs/bounds
 import ./reinsert
 import ./shop { Shop }
 
 // `best` has to start with the misfits laid end to end.
 internal fn search(shop: Shop, misfits: [Int], edit best: Best<Draft>, take budget: Budget) {
+  proved require shop.fit == :unbroken
   claim is_progress(shop, old best, best)
 
   overlap_misfits(shop, misfits, edit best, budget.split_off(0))
   joint = Joint(shop, misfits)
-  best.rule_out_below(joint.added_bound(joint.problem.count_bound()))
+  raise_bound(proof_only(shop), joint.added_bound(joint.problem.count_bound()), edit best)
   if best.is_settled() or not budget.spend(2 * shop.steps_to_lay_out()) { return }
 
   quarter = budget.left / 4
@@ -44,6 +46,7 @@ fn worth_spending(shop: Shop, misfits: Size, steps: Size) -> Size {
 
 // Each search takes a part of what the ones before it have left.
 fn rearrange(shop: Shop, misfits: [Int], edit best: Best<Draft>, take budget: Budget) {
+  proved require shop.fit == :unbroken
   claim is_progress(shop, old best, best)
 
   if best.is_settled() or not budget.spend(2 * shop.steps_to_lay_out()) { return }
@@ -54,7 +57,7 @@ fn rearrange(shop: Shop, misfits: [Int], edit best: Best<Draft>, take budget: Bu
   var lineup = matched(shop, Lineup(best.answer), budget.left / 4, edit budget)
   if budget.spend(shop.steps_to_plan()) {
     found = runs.solve(shop.problem, budget.split_off(budget.left / 4))
-    best.rule_out_below(less_the_line(shop, found.lower_bound))
+    raise_bound(proof_only(shop), less_the_line(shop, found.lower_bound), edit best)
     fresh = matched(shop, all_new(shop, found.answer), budget.left / 2, edit budget)
     if fresh.added_cost(shop) < lineup.added_cost(shop) { lineup = fresh }
   }
@@ -89,9 +92,17 @@ fn matched(shop: Shop, take lineup: Lineup, steps: Size, edit budget: Budget) ->
 
 // What's left of a cost if the whole line is set against it.
 fn less_the_line(shop: Shop, cost: Int) -> Int {
+  claim if shop.fit == :unbroken and shop.problem.is_unbroken_bound(cost) { is_bound(shop, result) }
+
   var left = cost
-  for symbol in shop.line {
+  for station, symbol in shop.line {
+    invariant left <= max(0, cost - price_of(shop.problem, shop.line[..station]))
+
     if shop.problem.costs.get(symbol) is some(paid) { left = max(0, left - paid) }
+  }
+
+  proof if shop.fit == :unbroken and shop.problem.is_unbroken_bound(cost) {
+    bounds.the_line_saves_no_more(shop, cost, left)
   }
 
   left

@@ -7,7 +7,7 @@ import ../gaps/gaps
 import ../gaps/greedy
 import ../layout { Layout }
 import ../problem { Problem, Symbol }
-import ./draft { Draft, is_progress, offer, offer_slots }
+import ./draft { Draft, is_progress, offer, offer_slots, raise_bound }
 import ./exact
 import ./joint { Joint }
 import ./matching { Stretch, match_up }
@@ -37,7 +37,7 @@ internal fn search(shop: Shop, misfits: [Int], edit best: Best<Draft>, take budg
   joint = Joint(shop, misfits)
   first = greedy_master(shop, misfits, joint)
   offer_slots(shop, joint.slots(shop, first), edit best)
-  best.rule_out_below(joint.added_bound(joint.problem.count_bound()))
+  raise_bound(proof_only(shop), joint.added_bound(joint.problem.count_bound()), edit best)
 
   // The joint problem can't settle a shop whose costs it has marked down.
   if joint.problem.costs != shop.problem.costs {
@@ -50,7 +50,7 @@ internal fn search(shop: Shop, misfits: [Int], edit best: Best<Draft>, take budg
   for_matching = budget.split_off(Int(min(budget.left / 4, 8 * times(longest, shop.line.size))))
   found = gaps.solve_from(joint.problem, first, budget)
   offer_slots(shop, joint.slots(shop, found.answer), edit best)
-  best.rule_out_below(joint.added_bound(found.lower_bound))
+  raise_bound(proof_only(shop), joint.added_bound(found.lower_bound), edit best)
   rematch(shop, edit best, for_matching)
 }
 

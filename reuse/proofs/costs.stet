@@ -42,3 +42,11 @@ pub proof fn is_the_cost_of_new(
     is_the_cost_of_new(problem, symbols, costs, origins, end - 1)
   }
 }
+
+pub proof fn adding_never_falls(problem: Problem, symbols: [Int], origins: [Origin], end: Int) {
+  claim every at in 0..=end {
+    added_before(problem, symbols, origins, at) <= added_before(problem, symbols, origins, end)
+  }
+
+  if end > 0 { adding_never_falls(problem, symbols, origins, end - 1) }
+}

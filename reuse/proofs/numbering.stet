@@ -1,9 +1,9 @@
 // What's proved of a numbered shop holds for the caller's own symbols too.
 
-import ../../layout { has_no_gaps, is_used, reads_back, uses_every_position }
+import ../../layout { Rival, has_no_gaps, is_used, reads_back, uses_every_position }
 import ../../origins { Origin, cost_of_new, keeps_in_order, never_rebuys }
 import ../../problem { Problem, is_numbering, price_of, spells }
-import ../draft { Draft, all_fit, cost_of_misfits, is_master_for, is_priced_plan }
+import ../draft { Draft, is_bound, all_fit, cost_of_misfits, is_master_for, is_priced_plan }
 import ../shop { Shop, already_fits, is_numbered_line, is_route }
 import ./costs
 
@@ -91,4 +91,34 @@ pub proof fn misfits_carry_over<T: Exact + Equal>(
     misfits_carry_over(shop, alphabet, standing, inputs, cost_of, count - 1)
     a_fit_carries_over(shop, alphabet, standing, shop.problem.inputs[count - 1], inputs[count - 1])
   }
+}
+
+// A plan for the caller's inputs can be numbered too, and then adds as much as it did.
+pub proof fn a_bound_carries_over<T: Equal + Owned>(
+  shop: Shop,
+  alphabet: [T],
+  standing: [T],
+  inputs: [List<T>],
+  cost_of: fn(T) -> Int,
+  bound: Int,
+  rival: Rival<T>,
+  origins: List<Origin>,
+) {
+  require is_numbered(shop, alphabet, standing, inputs, cost_of), is_bound(shop, bound)
+  require rival.serves(inputs, cost_of), uses_every_position(rival.symbols.size, rival.positions)
+  require shop.fit == :with_gaps or has_no_gaps(rival.positions),
+    keeps_in_order(standing, rival.symbols, origins)
+  claim bound <= cost_of_new(rival.costs, origins, origins.size)
+
+  symbols = problem.numbered_symbols(rival, alphabet)
+  prove every at, number in symbols {
+    layout.is_used(at, rival.positions)
+      and alphabet.get(number) == rival.symbols[at]
+      and rival.costs[at] == shop.problem.price(number)
+  }
+
+  prove reads_back(symbols, rival.positions, shop.problem.inputs)
+  numbered = Draft { symbols, origins, positions: rival.positions }
+  prove numbered.is_plan_for(shop)
+  costs.is_the_cost_of_new(shop.problem, symbols, rival.costs, origins, origins.size)
 }
