@@ -38,7 +38,7 @@ pub fn Joint.new(shop: Shop, chosen: [Int]) -> Joint {
 }
 
 // Whether some input has each symbol, of so many.
-fn symbols_in(inputs: [List<Symbol>], count: Size) -> List<Bool> {
+pub fn symbols_in(inputs: [List<Symbol>], count: Size) -> List<Bool> {
   claim every input in inputs {
     every symbol in input { result.get(symbol) == true }
   }

@@ -5,7 +5,7 @@ import ../budget { Budget }
 import ../gaps/gaps
 import ../runs/runs
 import ./draft {
-  Draft, all_fit, cost_of_misfits, is_progress, is_sound, Slot, offer_unbroken, offer_slots,
+  Draft, Slot, all_fit, cost_of_misfits, is_progress, is_sound, offer_slots, offer_unbroken,
   raise_bound,
 }
 import ./proofs/bounds
@@ -46,13 +46,13 @@ fn plan_afresh(shop: Shop, edit best: Best<Draft>, take budget: Budget) {
     :with_gaps => {
       fresh = gaps.solve(shop.problem, budget)
       offer_slots(shop, fresh.answer.map(symbol => Slot { symbol }), edit best)
-      proof bounds.the_line_saves_no_more(shop, fresh.lower_bound, fresh.lower_bound)
+      proof bounds.the_line_saves_no_more(shop, shop.problem, fresh.lower_bound, fresh.lower_bound)
       raise_bound(proof_only(shop), fresh.lower_bound, edit best)
     }
     :unbroken => {
       fresh = runs.solve(shop.problem, budget)
       offer_unbroken(shop, fresh.answer, [], edit best)
-      proof bounds.the_line_saves_no_more(shop, fresh.lower_bound, fresh.lower_bound)
+      proof bounds.the_line_saves_no_more(shop, shop.problem, fresh.lower_bound, fresh.lower_bound)
       raise_bound(proof_only(shop), fresh.lower_bound, edit best)
     }
   }

@@ -84,7 +84,12 @@ pub fn Shop.steps_to_lay_out(self) -> Size {
 }
 
 // The same, if the inputs have to be found in a master first, or their overlaps do.
-pub fn Shop.steps_to_plan(self) -> Size { 15 * @steps_to_lay_out() }
+pub fn Shop.steps_to_plan(self) -> Size { @steps_to_lay_out() + steps_to_join(@problem) }
+
+// What it takes from a budget to make a greedy pass over unbroken runs.
+pub fn steps_to_join(problem: Problem) -> Size {
+  300 * problem.inputs.sum(input => input.size + 2) + 10 * problem.costs.size
+}
 
 // The first station with this symbol, starting at `from`.
 pub fn Shop.next_station(self, symbol: Symbol, from: Int) -> Int? {

@@ -9,24 +9,37 @@ import ../problem { Problem, price_of }
 import ../runs/runs
 import ./draft { Draft, is_bound, is_progress, offer_unbroken, raise_bound }
 import ./exact
-import ./joint { Joint }
+import ./joint { Joint, symbols_in }
 import ./lineup { Lineup }
-import ./proofs/bounds
+import ./proofs/bounds { is_part_of }
 import ./reinsert
-import ./shop { Shop }
+import ./shop { Shop, steps_to_join }
 
 // `best` has to start with the misfits laid end to end.
 internal fn search(shop: Shop, misfits: [Int], edit best: Best<Draft>, take budget: Budget) {
   proved require shop.fit == :unbroken
   claim is_progress(shop, old best, best)
 
-  overlap_misfits(shop, misfits, edit best, budget.split_off(0))
+  // The greedy pass leaves the runs that fit as they are, and joins up the others after them.
+  (kept, apart) = (Kept(best.answer, misfits), part_of(shop.problem, misfits))
+  joined = runs.solve(apart, budget.split_off(0))
+  offer_unbroken(shop, kept.starts_with(misfits, joined.answer), kept.origins, edit best)
   joint = Joint(shop, misfits)
   raise_bound(proof_only(shop), joint.added_bound(joint.problem.count_bound()), edit best)
-  if best.is_settled() or not budget.spend(2 * shop.steps_to_lay_out()) { return }
+  raise_bound(proof_only(shop), less_the_line(shop, apart, joined.lower_bound), edit best)
+  if best.is_settled() or not budget.spend(3 * shop.steps_to_lay_out()) { return }
 
   quarter = budget.left / 4
-  var allowed = budget.split_off(worth_spending(shop, misfits.size, budget.left))
+  steps = worth_spending(budget.left, kept.origins.size, best.answer.symbols.size)
+  var allowed = budget.split_off(if joined.is_settled() { steps } else { min(steps, 3 * quarter) })
+
+  // However many runs fit, those that are hard to join up get all the rest.
+  if not joined.is_settled() and budget.spend(steps_to_join(apart)) {
+    found = runs.solve(apart, budget)
+    offer_unbroken(shop, kept.starts_with(misfits, found.answer), kept.origins, edit best)
+    raise_bound(proof_only(shop), less_the_line(shop, apart, found.lower_bound), edit best)
+  }
+
   var lineup = Lineup(best.answer)
   in_order = misfits.sorted_by(i => best.answer.positions[i][0])
   allowed.lend(min(quarter, allowed.left), (edit share) => {
@@ -37,11 +50,44 @@ internal fn search(shop: Shop, misfits: [Int], edit best: Best<Draft>, take budg
   rearrange(shop, misfits, edit best, allowed)
 }
 
-// The bound seldom ends a search on a large shop. So if few of its inputs are misfits, it only gets
-// a part of the effort, or a small change would take far longer than planning afresh.
-fn worth_spending(shop: Shop, misfits: Size, steps: Size) -> Size {
-  (share, whole) = (50 + 2 * misfits, shop.problem.inputs.size)
-  if share >= whole { steps } else { min(steps, steps / whole * share + shop.steps_to_plan() / 8) }
+// The part of a master that serves the runs that fit.
+data Kept { origins: List<Origin>, starts: List<Size> }
+
+fn Kept.new(draft: Draft, misfits: [Int]) -> Kept {
+  starts = draft.positions.map(positions => Size(positions.first() else 0))
+  size = misfits.map(i => starts[i]).min() else draft.origins.size
+  Kept { origins: draft.origins[..size], starts }
+}
+
+// Where all the inputs start, if the misfits come so far after this part.
+fn Kept.starts_with(self, misfits: [Int], offsets: [Size]) -> List<Size> {
+  var starts = copy @starts
+  for k, offset in offsets { starts[misfits[k]] = @origins.size + offset }
+  starts
+}
+
+// Some of the inputs. The symbols that only the others have are free, so their stations save
+// nothing.
+fn part_of(whole: Problem, chosen: [Int]) -> Problem {
+  claim is_part_of(result, whole)
+
+  inputs = chosen.map(i => whole.inputs[i])
+  is_wanted = symbols_in(inputs, whole.costs.size)
+  costs = List.filled_by(whole.costs.size, symbol => if is_wanted[symbol] {
+    whole.costs[symbol]
+  } else {
+    0
+  })
+
+  Problem { inputs, costs }
+}
+
+// The bound seldom stops runs being moved about in a large master. So that only gets a share of the
+// effort, by how much of the master is new, or a small change would take far longer than a fresh
+// plan.
+fn worth_spending(steps: Size, kept: Size, size: Size) -> Size {
+  share = 500 + max(0, size - kept)
+  if share >= size { steps } else { steps / size * share }
 }
 
 // Each search takes a part of what the ones before it have left.
@@ -57,25 +103,13 @@ fn rearrange(shop: Shop, misfits: [Int], edit best: Best<Draft>, take budget: Bu
   var lineup = matched(shop, Lineup(best.answer), budget.left / 4, edit budget)
   if budget.spend(shop.steps_to_plan()) {
     found = runs.solve(shop.problem, budget.split_off(budget.left / 4))
-    raise_bound(proof_only(shop), less_the_line(shop, found.lower_bound), edit best)
+    raise_bound(proof_only(shop), less_the_line(shop, shop.problem, found.lower_bound), edit best)
     fresh = matched(shop, all_new(shop, found.answer), budget.left / 2, edit budget)
     if fresh.added_cost(shop) < lineup.added_cost(shop) { lineup = fresh }
   }
 
   reinsert.search(shop, best.lower_bound, edit lineup, edit budget)
   offer_unbroken(shop, lineup.starts(shop), lineup.origins, edit best)
-}
-
-// The greedy pass leaves the runs that fit as they are, and joins up the others after them.
-fn overlap_misfits(shop: Shop, misfits: [Int], edit best: Best<Draft>, take budget: Budget) {
-  claim is_progress(shop, old best, best)
-
-  var starts = best.answer.positions.map(positions => Size(positions.first() else 0))
-  kept = misfits.map(i => starts[i]).min() else return
-  apart = Problem { inputs: misfits.map(i => shop.problem.inputs[i]), costs: shop.problem.costs }
-  for k, start in runs.solve(apart, budget).answer { starts[misfits[k]] = kept + start }
-
-  offer_unbroken(shop, starts, copy best.answer.origins[..kept], edit best)
 }
 
 fn all_new(shop: Shop, starts: [Size]) -> Lineup {
@@ -91,19 +125,19 @@ fn matched(shop: Shop, take lineup: Lineup, steps: Size, edit budget: Budget) ->
 }
 
 // What's left of a cost if the whole line is set against it.
-fn less_the_line(shop: Shop, cost: Int) -> Int {
-  claim if shop.fit == :unbroken and shop.problem.is_unbroken_bound(cost) { is_bound(shop, result) }
+fn less_the_line(shop: Shop, smaller: Problem, cost: Int) -> Int {
+  proved require shop.fit == :unbroken
+    and is_part_of(smaller, shop.problem)
+    and smaller.is_unbroken_bound(cost)
+  claim is_bound(shop, result)
 
   var left = cost
   for station, symbol in shop.line {
-    invariant left <= max(0, cost - price_of(shop.problem, shop.line[..station]))
+    invariant left <= max(0, cost - price_of(smaller, shop.line[..station]))
 
-    if shop.problem.costs.get(symbol) is some(paid) { left = max(0, left - paid) }
+    if smaller.costs.get(symbol) is some(paid) { left = max(0, left - paid) }
   }
 
-  proof if shop.fit == :unbroken and shop.problem.is_unbroken_bound(cost) {
-    bounds.the_line_saves_no_more(shop, cost, left)
-  }
-
+  proof bounds.the_line_saves_no_more(shop, smaller, cost, left)
   left
 }

@@ -14,8 +14,7 @@ import ./matching { Stretch, match_up }
 import ./shop { Shop }
 
 // Returns the master for `joint` that the search starts from. A long line gets little say in a
-// vote, so it's often better to take each input as far as the line goes, and merge only what's
-// left.
+// vote, so it's often better to take each input as far as the line goes, and merge the rest.
 fn greedy_master(shop: Shop, misfits: [Int], joint: Joint) -> List<Symbol> {
   costs = joint.problem.costs
   tails = misfits.map(i => {
@@ -54,8 +53,7 @@ internal fn search(shop: Shop, misfits: [Int], edit best: Best<Draft>, take budg
   rematch(shop, edit best, for_matching)
 }
 
-// The joint search can't afford to compare very long inputs with the line, but a band of it will
-// do.
+// The joint search can't afford to compare very long inputs with the line, but a band will do.
 fn rematch(shop: Shop, edit best: Best<Draft>, take budget: Budget) {
   claim is_progress(shop, old best, best)
 

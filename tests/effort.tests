@@ -1,6 +1,6 @@
 // A search goes as far as its effort pays for, and no further, and goes the same way each time.
 import random { Rng }
-import supersequence { Fit, Master, find }
+import supersequence { Fit, Master, find, replan }
 
 // These take a long search, but can be settled, so a search that ignores its limit soon fails a
 // test and doesn't hang it.
@@ -58,6 +58,18 @@ test "runs that need no search take no effort from those that do" {
   var inputs = hard_inputs(:unbroken)
   for i in 1..=100 { inputs += chain(100 * i, 40) }
   expect find(inputs, symbol => 1 + symbol, :unbroken).is_known_cheapest()
+}
+
+test "runs that already fit a standing line take no effort from those that need a search" {
+  var inputs = hard_inputs(:unbroken), line = List<Int>()
+  for i in 1..=500 {
+    inputs += chain(100 * i, 40)
+    line += List.filled_by(41, step => 100 * i + step)
+  }
+
+  plan = replan(line, inputs, symbol => 1 + symbol, :unbroken)
+  expect plan.is_known_to_add_least()
+  expect plan.added_cost == search(:unbroken, supersequence.default_effort).cost
 }
 
 // Runs that repeat patterns of the symbols `first` and `first + 1`, and so overlap in cycles.

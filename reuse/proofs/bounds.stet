@@ -7,42 +7,50 @@ import ../draft { Draft, is_bound, is_master_for }
 import ../shop { Shop }
 import ./costs { added_before }
 
+pub spec fn is_part_of(smaller: Problem, whole: Problem) -> Bool {
+  is_no_dearer(smaller.costs, whole.costs)
+    and every input in smaller.inputs { whole.inputs.has(input) }
+}
+
 // No plan can save more than the whole line costs.
-pub proof fn the_line_saves_no_more(shop: Shop, bound: Int, added: Int) {
-  require shop.problem.is_lower_bound(bound)
-    or (shop.fit == :unbroken and shop.problem.is_unbroken_bound(bound))
-  require added <= max(0, bound - price_of(shop.problem, shop.line))
+pub proof fn the_line_saves_no_more(shop: Shop, smaller: Problem, bound: Int, added: Int) {
+  require smaller.is_lower_bound(bound)
+    or (shop.fit == :unbroken and smaller.is_unbroken_bound(bound))
+  require is_part_of(smaller, shop.problem)
+  require added <= max(0, bound - price_of(smaller, shop.line))
   claim is_bound(shop, added)
 
   prove every rival: Draft {
     if rival.is_plan_for(shop) { added <= rival.added(shop) }
   } by {
     unfold is_master_for(shop, rival.symbols, rival.positions)
-    problem.bound_applies(shop.problem, bound, layout.Layout<Int> {
-      symbols: rival.symbols,
-      positions: rival.positions,
-    })
-
-    the_rest_is_added(shop, rival, rival.symbols.size, shop.line.size)
+    positions = smaller.inputs.map(input => route_of(shop, rival, input))
+    prove layout.reads_back(rival.symbols, positions, smaller.inputs)
+    problem.bound_applies(smaller, bound, layout.Layout<Int> { symbols: rival.symbols, positions })
+    the_rest_is_added(shop, smaller, rival, rival.symbols.size, shop.line.size)
   }
 }
 
-proof fn the_rest_is_added(shop: Shop, rival: Draft, end: Int, stations: Int) {
+spec fn route_of(shop: Shop, rival: Draft, input: [Int]) -> List<Int> {
+  rival.positions.get(shop.problem.inputs.find_where(other => other == input) else -1) else []
+}
+
+proof fn the_rest_is_added(shop: Shop, smaller: Problem, rival: Draft, end: Int, stations: Int) {
   require keeps_in_order(shop.line, rival.symbols, rival.origins),
     are_before(rival.origins, end, stations)
   require 0 <= end <= rival.symbols.size, 0 <= stations <= shop.line.size
+  require is_no_dearer(smaller.costs, shop.problem.costs)
   decreases end
-  claim price_of(shop.problem, rival.symbols[..end])
+  claim price_of(smaller, rival.symbols[..end])
     <= added_before(shop.problem, rival.symbols, rival.origins, end)
-      + price_of(shop.problem, shop.line[..stations])
+      + price_of(smaller, shop.line[..stations])
 
   if end > 0 {
     if rival.origins[end - 1] is :kept(station) {
-      the_rest_is_added(shop, rival, end - 1, station)
-      prove price_of(shop.problem, shop.line[..station + 1])
-        <= price_of(shop.problem, shop.line[..stations])
+      the_rest_is_added(shop, smaller, rival, end - 1, station)
+      prove price_of(smaller, shop.line[..station + 1]) <= price_of(smaller, shop.line[..stations])
     } else {
-      the_rest_is_added(shop, rival, end - 1, stations)
+      the_rest_is_added(shop, smaller, rival, end - 1, stations)
     }
   }
 }
