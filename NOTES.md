@@ -16,7 +16,7 @@ None.
 10. Effort that easy runs don't need goes to the hard ones.
 11. Whatever effort I give, my master is never dearer, and my lower bound never lower, than with an effort of 0.
 
-When I build on a standing line, rules 5, 7 and 11 are about the added cost and its bound, and the rest hold as they are. So do these:
+When I build on a standing line, rule 14 takes the place of rule 5, and rules 7 and 11 are about the added cost. The rest hold as they are, and so do these:
 
 12. Each of my standing stations is either kept, once, with its symbol and in its order, or listed to be taken out.
 13. The added cost is just what the new stations cost, and never more than the inputs that didn't already fit, laid end to end.
@@ -34,4 +34,5 @@ When I build on a standing line, rules 5, 7 and 11 are about the added cost and 
 - Inputs may repeat or contain each other, and each still gets its own list of positions.
 - If several symbols have a negative cost, the error names the first. That error comes before a total that's too large.
 - A station whose symbol no input has still breaks a run, so an unbroken input that would cross it doesn't already fit. It's then taken out, and the run may cross for nothing.
+- A line whose stations are all retired gives the same master and bound as an empty one.
 - Where several standing stations would serve equally well, which of them is kept isn't promised.

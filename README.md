@@ -1,18 +1,29 @@
 # supersequence
 
-Finds a short master sequence that contains each of several sequences in order, either with gaps allowed or as unbroken overlapping runs. Use it to plan one line of stations that serves several products, or to pack overlapping strings into one.
+Finds a short master sequence that contains each of several sequences in order, either with gaps allowed or as unbroken overlapping runs. Use it to plan one line of stations that serves several products, to change that line when the products change, or to pack overlapping strings into one.
 
 Add it to a Stet project with `stet add PATH/TO/THIS/FOLDER local/supersequence`.
 
 ```stet
-import local/supersequence { find }
+import local/supersequence { find, replan }
+
+fn price(station: Text) -> Int { if station == "paint" { 10 } else { 1 } }
 
 fn main() {
   products: List<List<Text>> = [["cut", "paint", "drill"], ["drill", "paint"]]
-  line = find(products, station => if station == "paint" { 10 } else { 1 }, :with_gaps)
+  line = find(products, price, :with_gaps)
   Console.print(line.symbols.join(" "))  // cut drill paint drill
   Console.print("{line.positions}")  // [[0, 2, 3], [1, 2]]
   Console.print("{line.cost}, at least {line.lower_bound}")  // 13, at least 13
+
+  // The products change, and the line already stands.
+  changed: List<List<Text>> = [["cut", "paint", "pack"], ["drill", "paint"]]
+  plan = replan(line.symbols, changed, price, :with_gaps)
+  for at, origin in plan.origins {
+    if origin == :new { Console.print("buy {plan.symbols[at]} for {at}") }  // buy pack for 3
+  }
+
+  Console.print("take out {plan.taken_out}, add {plan.added_cost}")  // take out [3], add 1
 
   packed = find([[3, 4, 5], [1, 2, 3], [2, 3]], _ => 1, :unbroken)
   Console.print("{packed.symbols}")  // [1, 2, 3, 4, 5]
@@ -42,6 +53,28 @@ It returns a `Master`:
 
 It fails with a `CostError` if a symbol's cost is negative, or if the cost of the inputs laid end to end doesn't fit in an Int. It panics if there are 2^32 or more inputs, or that many steps in all.
 
+## `replan(standing, inputs, cost_of, fit, effort = default_effort)`
+
+Builds on a line that already stands. `standing` is any list of symbols, and the other arguments are those of `find`.
+
+- Standing stations are paid for, and those that are kept stay in their order. New ones may go anywhere. Their cost is the *added cost*, which is all that the search minimizes.
+- Taking a station out is free, and its neighbors then touch, so an unbroken run may cross where it stood. A station that no input stops at is always taken out.
+- **Moving a station counts as taking it out and buying another.**
+- An input *already fits* if the standing line, as given, holds it under `fit`.
+
+It returns a `Plan`:
+
+| Member | What it is |
+|-|-|
+| `symbols`, `positions`, `cost` | As in a `Master`. The cost is of all the stations, kept or new. |
+| `origins` | For each of `symbols`, `:kept(i)` if it's `standing[i]`, or else `:new`. |
+| `taken_out` | The indexes in `standing` of the stations to take out, in order. |
+| `added_cost` | The sum of the new stations' costs. |
+| `added_lower_bound` | No plan for this line and these inputs adds less. |
+| `is_known_to_add_least()` | Whether `added_cost` equals `added_lower_bound`. |
+
+It fails just when `find` would. It never asks the cost of a symbol that no input has, so a retired machine may be off the price list. The line counts as one more input toward the limit of 2^32. With an empty line, the master, positions and bound are those of `find` at the same effort.
+
 ## What to expect
 
 Both problems are NP-hard. Small ones are solved exactly, and for the rest the cheapest master costs somewhere from `lower_bound` to `cost`. With gaps and many unrelated inputs, the bound is loose. These are from bench/main.stet, with the default effort:
@@ -64,10 +97,16 @@ The search starts from that pass's answer, so no effort gives a dearer master, o
 
 With gaps, families of inputs that share no symbol are searched as one problem. One call for each family usually gives a tighter bound, and sooner.
 
+When replanning, effort works in the same way, for the added cost and its bound. With the default:
+- Up to 4 inputs of 6 steps, on a line of 12, get a plan that's known to add the least. With gaps, so does a typical shop that swaps 5 of its 25 products. Beyond that the bound is loose, above all for unbroken runs.
+- A plan seldom adds more than planning afresh and keeping what happens to match, and usually far less. It can add a few percent more where the line is little help, as when it was planned for just one product.
+- A line of 50,000 that serves 10,000 inputs, and gets 100 more, takes from a third to twice as long as `find` does with that line as one more input. To keep to that with unbroken runs, moving them about only gets a share of the effort, by how much of the master is new. So there, a larger effort often pays.
+
 ## How it works
 
 - **gaps/** searches over how far each input has advanced. A beam search and a local search improve on the greedy master, and A* raises the lower bound, which comes from counting symbols and from exact answers for small groups of inputs.
 - **runs/** finds all the overlaps with a trie, joins the best ones first, and then runs a branch and bound over which of them to use.
+- **reuse/** builds on a standing line. With gaps, it gives gaps/ the inputs that don't fit, and the line as one more. For unbroken runs, it starts both from the runs that fit and from a fresh master, matches each to the line, and moves runs to where they add less. exact.stet settles small shops, and draft.stet lays out and prices what the searches suggest.
 - **layout.stet** builds the master and the positions from what a search suggests.
 - Each **proofs/** folder has the lemmas for the code beside it. The bounds with gaps are proved against proofs/optimum.stet, and those for unbroken runs against runs/proofs/trips.stet, which runs/proofs/masters.stet ties to real masters.
 
@@ -88,14 +127,21 @@ And of how a call runs:
 - For either fit, the search ends with a lower bound that's no lower than at an effort of 0, and with a cost that's no higher, by its own count (proved.stet).
 - With gaps, the search pays at least a step for each step of the inputs before it sets the contained ones aside. Each round pays that again, for those that were kept, before it indexes them or builds its tables.
 
-The compiler also checks that `find` uses no clock, outside randomness or other port, so the same call always gives the same answer.
+For every call of `replan`:
+- The first four rules above hold for its master. It fails just as `find` does, always ends, and makes one budget.
+- Each standing station is either kept, once, with its symbol and in its order, or listed in `taken_out`.
+- `added_cost` is just what the new stations cost, and never more than the inputs that didn't already fit, laid end to end. If they all fit, nothing is new.
+- No plan that keeps these rules adds less than `added_lower_bound`, whatever the effort.
+- It never takes out a station and buys the same symbol with no kept station between the two places.
+
+The compiler also checks that `find` and `replan` use no clock, outside randomness or other port, so the same call always gives the same answer.
 
 Where the proofs stop:
 - They're checked for Text symbols with any table of costs (proved.stet). All but ending and not panicking are also checked for Int symbols, and for the calls in the demo and the benchmark. The searches themselves are the same code for every type.
 - Your own `cost_of` may panic or never end, and memory may run out.
 - They rely on the claims of Stet's std, `graph` and `random`.
 
-`stet add` still counts about 200 unproved guards and 16 loops that may not end. That count comes from a quick check, and the proofs above cover them, apart from the checks below.
+`stet add` still counts about 330 unproved guards and 19 loops that may not end. That count comes from a quick check, and the proofs above cover them, apart from the guards of `replan` and the checks below.
 
 ## What's only tested, or checked at run time
 
@@ -107,4 +153,5 @@ These are only tested:
 - How short the masters are, and how near the bound comes to them. A bound of 0 would pass the proofs. Small problems are compared with exact solvers, at many efforts.
 - That what `find` returns is never worse than at an effort of 0. The proof above stops at the search's answer, before `find` lays it out, adds up its cost and passes on the bound.
 - That the searches charge the rest of their work to the budget, at a fair price, and make use of it, so that a small effort stops early and a large one gets further. That includes sharing it among unrelated groups of runs.
+- That `replan` doesn't panic, asks only the costs of the inputs' symbols, gives what `find` does on an empty line, and is never worse than at an effort of 0. How little its plans add, and how near its bound comes, are compared with an exact solver and with planning afresh.
 - That inputs of awkward shapes don't take far longer than ordinary ones (test/speed.stet). The times and the memory above are only measured.
