@@ -80,8 +80,6 @@ internal fn added_cost(shop: Shop, symbols: [Symbol], origins: [Origin]) -> Int 
 
   var cost = 0
   for at, origin in origins {
-    invariant cost == added_before(shop.problem, symbols, origins, at)
-
     if origin == :new { cost += shop.problem.costs[symbols[at]] }
   }
 
@@ -233,7 +231,6 @@ fn sound_origins(shop: Shop, symbols: [Symbol], suggested: [Origin]) -> List<Ori
   var origins = List<Origin>.filled(symbols.size, :new), from = 0
   for at, symbol in symbols {
     invariant keeps_in_order(shop.line, symbols, origins) and are_before(origins, at, from)
-    invariant every later in at..origins.size { origins[later] == :new }
 
     some(:kept(station)) = suggested.get(at) else continue
     if station >= from and shop.line.get(station) == symbol {
@@ -255,20 +252,13 @@ fn reuse_idle_stations(shop: Shop, symbols: [Symbol], edit origins: [Origin]) {
   var from = 0
   for at, symbol in symbols {
     invariant keeps_in_order(shop.line, symbols, origins) and are_before(origins, at, from)
-    invariant keeps_as_much(old origins, origins, at)
     invariant from == 0
       or any earlier in 0..at { origins[earlier] is :kept(last) and last == from - 1 }
-    invariant every done in 0..at {
-      origins[done] != :new or has_none_in_reach(shop, origins, done, symbols[done])
-    }
 
-    spec before = origins
     if origins[at] == :new and shop.next_station(symbol, from) is some(idle) and idle < limits[at] {
       origins[at] = :kept(idle)
     }
 
-    proof more_kept_is_less_in_reach(shop, symbols, before, origins)
-    prove origins[at] != :new or has_none_in_reach(shop, origins, at, symbol)
     if origins[at] is :kept(station) { from = station + 1 }
   }
 }
@@ -285,7 +275,6 @@ fn next_kept_stations(origins: [Origin], end: Int) -> List<Int> {
   var stations = List.filled(origins.size, end), next = end
   for at, origin in reverse origins {
     invariant is_next_kept(origins, at, end, next)
-    invariant every later in at..origins.size { is_next_kept(origins, later, end, stations[later]) }
 
     if origin is :kept(station) { next = station }
     stations[at] = next

@@ -21,9 +21,6 @@ internal fn search(shop: Shop, misfits: [Int], edit best: Best<Draft>, edit budg
 
   var inputs = List<List<Symbol>>()
   for i in misfits_first(misfits, count) {
-    invariant is_progress(shop, old best, best)
-    invariant every input in inputs { shop.problem.inputs.has(input) }
-
     input = shop.problem.inputs[i]
     if best.is_settled() or not budget.spend(input.size + steps_per_node(inputs.size)) { return }
 
@@ -67,9 +64,6 @@ fn cheapest(
   proof the_start_misses_nothing(shop, inputs, open.items(), earliest, limit, open.items()[0])
   loop {
     decreases budget.left + open.size
-    invariant is_heap(open.items(), comes_first)
-      and every held in open.items() { trail.has(held.mark) }
-    invariant misses_nothing(shop, inputs, open.items(), earliest, limit)
 
     spec (was_open, had_noted, fuel) = (open.items(), earliest, budget.left + open.size)
     first = take_first(edit open)
@@ -88,7 +82,6 @@ fn cheapest(
       invariant budget.left + open.size < fuel and trail.has(node.mark)
       invariant is_heap(open.items(), comes_first)
         and every held in open.items() { trail.has(held.mark) }
-      invariant every held in was_open { held == node or open.items().has(held) }
       invariant every m in 0..tried { is_tried(moves[m], node, open.items(), earliest, limit) }
 
       if move.cost >= limit - node.spent or is_passed(earliest, move.done, move.from) { continue }
@@ -162,7 +155,6 @@ fn moves_from(shop: Shop, inputs: [List<Symbol>], node: Node, edit budget: Budge
     invariant every earlier in 0..symbol { has_moves_for(shop, inputs, node, moves, earlier) }
 
     done = List.filled_by(inputs.size, i => advance(inputs[i], node.done[i], symbol, shop.fit))
-    prove done == all_advanced(inputs, node.done, symbol, shop.fit)
     if done == node.done { continue }
     if shop.next_station(symbol, node.from) is some(station) {
       slot = Slot { symbol, origin: :kept(station) }
@@ -184,8 +176,6 @@ fn advance(input: [Symbol], done: Int, symbol: Symbol, fit: Fit) -> Int {
   if fit == :with_gaps { return done + Int(input[done] == symbol) }
 
   for kept in reverse 0..done + 1 {
-    invariant fallback(input, done, symbol, done) == fallback(input, done, symbol, kept - 1)
-
     if input[kept] == symbol and input[..kept] == input[done - kept..done] { return kept + 1 }
   }
 

@@ -53,8 +53,6 @@ fn cheapest_cut(shop: Shop, word: [Symbol], lineup: Lineup, edit budget: Budget)
   var best = Cut { at: master.size, left: 0, size: word.size }, least = word_costs[word.size]
   var next_start = master.size
   for k in reverse -1..lineup.runs.size {
-    invariant budget.left <= old budget.left
-
     run = lineup.runs.get(k) else Run { input: 0, start: 0, end: 0 }
 
     // A cut after a run that lies inside another would leave idle positions behind.

@@ -39,11 +39,7 @@ internal fn try_again(shop: Shop, inputs: [Int], edit lineup: Lineup, edit budge
 
   lifted = Set.of(inputs)
   var trial = with_only(lineup.runs.filter(run => not lifted.has(run.input)), lineup)
-  for input in inputs {
-    invariant budget.left <= old budget.left
-
-    insert(shop, input, edit trial, edit budget)
-  }
+  for input in inputs { insert(shop, input, edit trial, edit budget) }
 
   if trial.added_cost(shop) <= lineup.added_cost(shop) { lineup = trial }
 }

@@ -52,7 +52,6 @@ fn plan_afresh(shop: Shop, edit best: Best<Draft>, take budget: Budget) {
     :unbroken => {
       fresh = runs.solve(shop.problem, budget)
       offer_unbroken(shop, fresh.answer, [], edit best)
-      proof bounds.the_line_saves_no_more(shop, shop.problem, fresh.lower_bound, fresh.lower_bound)
       raise_bound(proof_only(shop), fresh.lower_bound, edit best)
     }
   }

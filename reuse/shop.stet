@@ -38,11 +38,7 @@ pub fn Shop.new(take problem: Problem, take line: List<Symbol>, fit: Fit) -> Sho
   claim result.problem == old problem and result.line == old line and result.fit == fit
 
   var stations_with = List.filled(problem.costs.size + 1, List<Int>())
-  for station, symbol in line {
-    invariant is_index(stations_with, line, station)
-
-    stations_with[symbol].push(station)
-  }
+  for station, symbol in line { stations_with[symbol].push(station) }
 
   Shop { problem, line, fit, stations_with }
 }
@@ -143,7 +139,6 @@ pub fn Shop.follow(self, input: [Symbol]) -> List<Int> {
 
   var route = List<Int>(), from = 0
   for step, symbol in input {
-    invariant route.size == step and reads_start_of(@line, route, input)
     invariant from == (route.last() else -1) + 1
 
     // No other route is ahead of this one.

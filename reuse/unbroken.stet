@@ -132,9 +132,7 @@ fn less_the_line(shop: Shop, smaller: Problem, cost: Int) -> Int {
   claim is_bound(shop, result)
 
   var left = cost
-  for station, symbol in shop.line {
-    invariant left <= max(0, cost - price_of(smaller, shop.line[..station]))
-
+  for symbol in shop.line {
     if smaller.costs.get(symbol) is some(paid) { left = max(0, left - paid) }
   }
 

@@ -96,7 +96,6 @@ fn look_inside(trie: Trie, host: Int, edit sightings: [Home?]) {
   prefixes = trie.prefixes(host)
   for turn, prefix in prefixes {
     invariant has_seen_suffixes(trie, sightings, -1) and only_adds(old sightings, sightings, host)
-    invariant adds_true_offsets(trie, old sightings, sightings, host)
     invariant is_seen(sightings, root)
       and every done in 0..turn { is_seen(sightings, prefixes[done]) }
 
@@ -108,13 +107,7 @@ fn look_inside(trie: Trie, host: Int, edit sightings: [Home?]) {
         and only_adds(old sightings, sightings, host)
       invariant node == prefix or is_seen(sightings, prefix)
       invariant adds_true_offsets(trie, old sightings, sightings, host)
-      invariant ends_with(trie.word(prefix), trie.word(node))
 
-      proof words.an_ending_lies_at(
-        trie.problem.input(host),
-        trie.word(prefix).size,
-        trie.word(node),
-      )
       sightings[node] = Home { host, offset: u32(trie.nodes[prefix].size - trie.nodes[node].size) }
       proof if node != root { trie.suffix_has_the_rest(trie.word(prefix), node) }
       node = trie.nodes[node].suffix

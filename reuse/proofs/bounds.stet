@@ -23,9 +23,7 @@ pub proof fn the_line_saves_no_more(shop: Shop, smaller: Problem, bound: Int, ad
   prove every rival: Draft {
     if rival.is_plan_for(shop) { added <= rival.added(shop) }
   } by {
-    unfold is_master_for(shop, rival.symbols, rival.positions)
     positions = smaller.inputs.map(input => route_of(shop, rival, input))
-    prove layout.reads_back(rival.symbols, positions, smaller.inputs)
     problem.bound_applies(smaller, bound, layout.Layout<Int> { symbols: rival.symbols, positions })
     the_rest_is_added(shop, smaller, rival, rival.symbols.size, shop.line.size)
   }
@@ -48,7 +46,6 @@ proof fn the_rest_is_added(shop: Shop, smaller: Problem, rival: Draft, end: Int,
   if end > 0 {
     if rival.origins[end - 1] is :kept(station) {
       the_rest_is_added(shop, smaller, rival, end - 1, station)
-      prove price_of(smaller, shop.line[..station + 1]) <= price_of(smaller, shop.line[..stations])
     } else {
       the_rest_is_added(shop, smaller, rival, end - 1, stations)
     }

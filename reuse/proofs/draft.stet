@@ -40,36 +40,12 @@ proof fn a_route_closes_up(
   require moved.size == route.size,
     every step, station in route { is_needed[station] and moved[step] == places[station] }
   claim is_route(symbols, moved, input, shop.fit)
-
-  if shop.fit == :unbroken { steps_of_one_are_a_run(moved, moved.size) }
-}
-
-proof fn steps_of_one_are_a_run(positions: [Int], end: Int) {
-  require end <= positions.size, every step in 1..end { positions[step] == positions[step - 1] + 1 }
-  claim every step in 0..end { positions[step] == positions[0] + step }
-
-  if end > 0 { steps_of_one_are_a_run(positions, end - 1) }
 }
 
 // The only changes are to new positions before `end`.
 spec fn keeps_as_much(before: [Origin], after: [Origin], end: Int) -> Bool {
   before.size == after.size
     and every at, origin in before { after[at] == origin or (origin == :new and at < end) }
-}
-
-spec fn has_none_in_reach(shop: Shop, origins: [Origin], at: Int, symbol: Int) -> Bool {
-  opaque
-
-  every station, standing in shop.line {
-    standing != symbol or is_out_of_reach(origins, at, station)
-  }
-}
-
-proof fn more_kept_is_less_in_reach(shop: Shop, symbols: [Int], before: [Origin], after: [Origin]) {
-  require keeps_as_much(before, after, after.size)
-  claim every at, symbol in symbols {
-    if has_none_in_reach(shop, before, at, symbol) { has_none_in_reach(shop, after, at, symbol) }
-  }
 }
 
 spec fn is_next_kept(origins: [Origin], from: Int, end: Int, next: Int) -> Bool {

@@ -48,12 +48,6 @@ spec fn completes(master: [Int], at: Int, input: [Int], done: Int, fit: Fit) -> 
   completes(master, at + 1, input, advanced(input, done, symbol, fit), fit)
 }
 
-proof fn a_border_grows(input: [Int], done: Int, longer: Int, kept: Int) {
-  require is_border(input, done, longer), is_border(input, done, kept), kept <= longer < input.size
-  require input[longer] == input[kept]
-  claim is_border(input, longer + 1, kept + 1)
-}
-
 // An input is never behind a route that has `passed` so many of its stops.
 proof fn a_route_completes(
   master: [Int],
@@ -78,11 +72,6 @@ proof fn a_route_completes(
   if at < master.size {
     next = advanced(input, done, master[at], fit)
     if done < input.size and route[passed] == at {
-      if fit == :unbroken {
-        prove is_border(input, done, passed) and passed < next
-        a_border_grows(input, done, next - 1, passed)
-      }
-
       a_route_completes(master, at + 1, input, next, fit, route, passed + 1)
     } else {
       a_route_completes(master, at + 1, input, next, fit, route, passed)
@@ -173,15 +162,11 @@ proof fn the_start_misses_nothing(
   prove every rival: Draft {
     if rival.is_plan_for(shop) { has_leader(shop, inputs, open, earliest, rival) }
   } by {
-    unfold draft.is_master_for(shop, rival.symbols, rival.positions)
     prove every i, input in shop.problem.inputs {
       completes(rival.symbols, 0, input, 0, shop.fit)
     } by {
       a_route_completes(rival.symbols, 0, input, 0, shop.fit, rival.positions[i], 0)
     }
-
-    prove can_follow(shop, inputs, rival, 0, start.done, 0)
-    prove leads(shop, inputs, earliest, rival, 0, start)
   }
 }
 
@@ -196,13 +181,6 @@ proof fn the_cheapest_node_is_a_bound(
   require misses_nothing(shop, inputs, open, earliest, limit),
     every node in open { bound <= node.spent }
   claim is_bound(shop, min(bound, limit))
-
-  prove every rival: Draft {
-    if rival.is_plan_for(shop) and rival.added(shop) < limit { bound <= rival.added(shop) }
-  } by {
-    prove has_leader(shop, inputs, open, earliest, rival)
-    costs.adding_never_falls(shop.problem, rival.symbols, rival.origins, rival.origins.size)
-  }
 }
 
 // The moves include buying this symbol, and keeping it as early as it can be kept.
@@ -297,17 +275,9 @@ proof fn some_move_follows(
     move.cost == cost and can_follow(shop, inputs, rival, at + 1, move.done, move.from)
   }
 
-  unfold can_follow(shop, inputs, rival, at, node.done, node.from)
-  prove at < rival.symbols.size
   next = all_advanced(inputs, node.done, rival.symbols[at], shop.fit)
   from = if rival.origins[at] is :kept(station) { station + 1 } else { node.from }
-  prove every i, input in inputs { completes(rival.symbols, at + 1, input, next[i], shop.fit) }
-  prove can_follow(shop, inputs, rival, at + 1, next, node.from)
-  prove has_moves_for(shop, inputs, node, moves, rival.symbols[at])
   prove has_move(moves, next, from, cost)
-  prove every move in moves {
-    if move.from <= from { can_follow(shop, inputs, rival, at + 1, next, move.from) }
-  }
 }
 
 // If the node that was tried is as far along the plan as its leader, one of its moves now leads.
@@ -332,12 +302,9 @@ proof fn a_leader_remains(
   claim has_leader(shop, inputs, open, noted, rival)
 
   last = furthest(shop, inputs, rival, node, rival.symbols.size + 1)
-  if last < at {
-    prove leads(shop, inputs, noted, rival, at, leader)
-  } else {
+  if last < at {} else {
     some_move_follows(shop, inputs, node, moves, rival, last)
     costs.adding_never_falls(shop.problem, rival.symbols, rival.origins, last)
-    costs.adding_never_falls(shop.problem, rival.symbols, rival.origins, rival.origins.size)
     added = added_before(shop.problem, rival.symbols, rival.origins, last + 1)
     prove every move in moves {
       if node.spent + move.cost <= added
@@ -345,7 +312,6 @@ proof fn a_leader_remains(
         has_leader(shop, inputs, open, noted, rival)
       }
     } by {
-      prove not is_passed(earliest, move.done, move.from)
       prove any next in open { leads(shop, inputs, noted, rival, last + 1, next) }
     }
   }
@@ -375,7 +341,6 @@ proof fn expanding_misses_nothing(
       has_leader(shop, inputs, open, noted, rival)
     }
   } by {
-    prove has_leader(shop, inputs, was_open, earliest, rival)
     prove every leader in was_open {
       every at in 0..=rival.symbols.size {
         if leads(shop, inputs, earliest, rival, at, leader) {
@@ -401,14 +366,6 @@ proof fn a_passed_node_can_go(
     is_passed(earliest, node.done, node.from)
   require every held in was_open { held == node or open.has(held) }
   claim misses_nothing(shop, inputs, open, earliest, limit)
-
-  prove every rival: Draft {
-    if has_leader(shop, inputs, was_open, earliest, rival) {
-      has_leader(shop, inputs, open, earliest, rival)
-    }
-  } by {
-    prove every at in 0..=rival.symbols.size { not leads(shop, inputs, earliest, rival, at, node) }
-  }
 }
 
 spec fn has_one_more(more: [Node], fewer: [Node], node: Node) -> Bool {

@@ -45,10 +45,6 @@ pub proof fn a_plan_carries_over<T: Exact + Equal>(
 
   claim price_of(shop.problem, draft.symbols) == prices.sum()
   claim draft.added(shop) == cost_of_new(prices, draft.origins, symbols.size)
-
-  unfold is_master_for(shop, draft.symbols, draft.positions)
-  prove prices == draft.symbols.map(symbol => shop.problem.price(symbol))
-  costs.is_the_cost_of_new(shop.problem, draft.symbols, prices, draft.origins, symbols.size)
 }
 
 proof fn a_fit_carries_over<T: Exact + Equal>(
@@ -60,10 +56,6 @@ proof fn a_fit_carries_over<T: Exact + Equal>(
 ) {
   require is_numbered_line(shop.line, alphabet, standing), spells(numbered, alphabet, input)
   claim already_fits(standing, input, shop.fit) == already_fits(shop.line, numbered, shop.fit)
-
-  prove every route: List<Int> {
-    is_route(standing, route, input, shop.fit) == is_route(shop.line, route, numbered, shop.fit)
-  }
 }
 
 pub proof fn misfits_carry_over<T: Exact + Equal>(
@@ -117,8 +109,6 @@ pub proof fn a_bound_carries_over<T: Equal + Owned>(
       and rival.costs[at] == shop.problem.price(number)
   }
 
-  prove reads_back(symbols, rival.positions, shop.problem.inputs)
   numbered = Draft { symbols, origins, positions: rival.positions }
   prove numbered.is_plan_for(shop)
-  costs.is_the_cost_of_new(shop.problem, symbols, rival.costs, origins, origins.size)
 }

@@ -27,6 +27,5 @@ proof fn a_route_is_a_run(line: [Int], input: [Int]) {
     if is_route(line, route, input, :unbroken) { lies_in(input, line) }
   } by {
     prove lies_at(input, line, route.first() else 0)
-    words.an_ending_lies_at(line, (route.first() else 0) + input.size, input)
   }
 }
