@@ -65,6 +65,11 @@ fn cheapest(
   loop {
     decreases budget.left + open.size
 
+    // The cheapest open node comes first, and no plan below the limit has been lost.
+    invariant is_heap(open.items(), comes_first)
+      and misses_nothing(shop, inputs, open.items(), earliest, limit)
+      and every held in open.items() { trail.has(held.mark) }
+
     spec (was_open, had_noted, fuel) = (open.items(), earliest, budget.left + open.size)
     first = take_first(edit open)
     bound = min(first?.spent else limit, limit)

@@ -1,6 +1,6 @@
 // What the new stations of a master add up to.
 
-import ../../origins { Origin, cost_of_new }
+import ../../origins { Origin }
 import ../../problem { Problem, price_of }
 
 pub spec fn added_before(problem: Problem, symbols: [Int], origins: [Origin], end: Int) -> Int {
@@ -25,22 +25,6 @@ pub proof fn only_the_end_adds(
     <= price_of(problem, symbols[kept..max(kept, end)])
 
   if end > 0 { only_the_end_adds(problem, symbols, origins, kept, end - 1) }
-}
-
-pub proof fn is_the_cost_of_new(
-  problem: Problem,
-  symbols: [Int],
-  costs: [Int],
-  origins: [Origin],
-  end: Int,
-) {
-  require end <= symbols.size == costs.size,
-    every at, cost in costs { cost == problem.price(symbols[at]) }
-  claim added_before(problem, symbols, origins, end) == cost_of_new(costs, origins, end)
-
-  if end > 0 {
-    is_the_cost_of_new(problem, symbols, costs, origins, end - 1)
-  }
 }
 
 pub proof fn adding_never_falls(problem: Problem, symbols: [Int], origins: [Origin], end: Int) {

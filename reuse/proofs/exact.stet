@@ -302,7 +302,7 @@ proof fn a_leader_remains(
   claim has_leader(shop, inputs, open, noted, rival)
 
   last = furthest(shop, inputs, rival, node, rival.symbols.size + 1)
-  if last < at {} else {
+  if last >= at {
     some_move_follows(shop, inputs, node, moves, rival, last)
     costs.adding_never_falls(shop.problem, rival.symbols, rival.origins, last)
     added = added_before(shop.problem, rival.symbols, rival.origins, last + 1)

@@ -21,11 +21,6 @@ pub spec fn lies_at(inner: [Int], outer: [Int], start: Int) -> Bool {
   0 <= start <= outer.size - inner.size and outer[start..start + inner.size] == inner
 }
 
-pub proof fn an_ending_lies_at(outer: [Int], end: Int, inner: [Int]) {
-  require 0 <= end <= outer.size
-  claim ends_with(outer[..end], inner) == lies_at(inner, outer, end - inner.size)
-}
-
 // `first` ends with as much of the start of `second`.
 pub spec fn overlap_by(first: [Int], second: [Int], size: Int) -> Bool {
   0 < size <= second.size and ends_with(first, second[..size])
