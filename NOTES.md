@@ -1,7 +1,7 @@
 # Notes
 
 ## Open questions
-None.
+- What if the master that I bring holds every input, but has stations that no input stops at? The ticket says that mine wins, and rule 3 forbids such stations. Rule 3 is kept: they're dropped, and what's left of mine is what competes with the search's master.
 
 ## Rules that must always hold
 1. Reading the master at my input's positions gives exactly my input, in order.
@@ -26,6 +26,13 @@ When I build on a standing line, rule 14 takes the place of rule 5, and rules 7 
 17. I'm never asked the cost of a symbol that no input has, and my line is never the reason for a refusal.
 18. With an empty line, the master, positions and bound are those of `find` at the same effort.
 
+When I bring my own master to `find`, looking it over is part of rule 9's greedy pass. Rules 1 to 11 hold as they are, and so do these:
+
+19. If my master holds every input, the answer never costs more than mine, whatever the effort. Unless the search finds a cheaper one, the answer is mine, less any stations that no input stops at.
+20. Bringing a master never gives a dearer answer, or a lower bound that's lower, than the same call without it.
+21. If my master doesn't hold every input, the answer is just what the call gives without it.
+22. I'm never asked the cost of a symbol that no input has, and my master is never the reason for a refusal.
+
 ## Other rules
 - More effort usually gives a cheaper master and a higher bound, but between two efforts above 0 that isn't promised, since the search takes a different path.
 - Only cost is minimized. Which of several equally cheap masters comes back isn't promised, and it may not be the one with the fewest symbols.
@@ -36,3 +43,6 @@ When I build on a standing line, rule 14 takes the place of rule 5, and rules 7 
 - A station whose symbol no input has still breaks a run, so an unbroken input that would cross it doesn't already fit. It's then taken out, and the run may cross for nothing.
 - A line whose stations are all retired gives the same master and bound as an empty one.
 - Where several standing stations would serve equally well, which of them is kept isn't promised.
+- In a master that I bring, each input sits as early as it can. A station that's then idle is dropped, even if it's free and some input could have stopped there instead.
+- My master has to hold the inputs as I gave it. An idle station inside a run breaks that run, though dropping it would mend it.
+- Bringing an empty master is the same as bringing none, even for the limit on size.
