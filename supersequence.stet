@@ -83,11 +83,15 @@ pub const default_effort = 500_000_000
 // master is the cheapest, or can't go on within `effort` steps of work. With an effort of 0, it
 // makes one greedy pass, and no effort gives a dearer master or a lower bound that's lower. It uses
 // no clock or other port, so the same call always gives the same answer.
+//
+// `mine` is a master that the caller already has. If it holds every input, and the search finds
+// none that's cheaper, it's the answer, less any stations that no input stops at.
 pub fn find<T: Key + Copy + Owned>(
   inputs: [List<T>],
   cost_of: pure fn(T) -> Int,
   fit: Fit,
   effort: Size = default_effort,
+  mine: [T] = [],
 ) -> Master<T> fails CostError uses nothing {
   spec end_to_end = inputs.sum(input => input.sum(cost_of))
 
@@ -111,6 +115,8 @@ pub fn find<T: Key + Copy + Owned>(
   claim Budget.new.calls.size <= 1
 
   check_costs(inputs, cost_of)
+  if not mine.is_empty() { check_size(inputs, mine) }
+
   (numbered, alphabet) = problem.number_symbols(inputs, cost_of)
   (laid, lower_bound) = match fit {
     :with_gaps => {
@@ -140,7 +146,14 @@ pub fn find<T: Key + Copy + Owned>(
   // This master is one of the rivals, so the bound is at most its cost.
   spec found = Rival<T> { symbols: laid.symbols, positions: laid.positions, costs }
   prove found.serves(inputs, cost_of) and lower_bound <= cost
-  Master { symbols: laid.symbols, positions: laid.positions, cost, lower_bound }
+  searched = Master { symbols: laid.symbols, positions: laid.positions, cost, lower_bound }
+  if mine.is_empty() { return searched }
+
+  own = reuse.without_adding(Shop(numbered, number_line(mine, alphabet), fit)) else return searched
+  symbols = own.symbols.map(symbol => alphabet[symbol])
+  own_cost = symbols.sum(cost_of)
+  if cost < own_cost { return searched }
+  Master { symbols, positions: own.positions, cost: own_cost, lower_bound }
 }
 
 // Finds a master that contains every input, and adds little to the line that's `standing`. Its
@@ -200,9 +213,7 @@ pub fn replan<T: Key + Copy + Owned>(
   claim Budget.new.calls.size <= 1
 
   check_costs(inputs, cost_of)
-  if max(inputs.size + 1, inputs.sum(input => input.size) + standing.size) > problem.max_size {
-    panic("with the standing line, there are too many inputs or steps")
-  }
+  check_size(inputs, standing)
 
   (numbered, alphabet) = problem.number_symbols(inputs, cost_of)
   shop = Shop(numbered, number_line(standing, alphabet), fit)
@@ -323,5 +334,12 @@ fn check_costs<T>(inputs: [List<T>], cost_of: pure fn(T) -> Int) fails CostError
 
       total = total.checked_add(cost_of(symbol)) else fail :too_large
     }
+  }
+}
+
+// A standing line, or the caller's own master, counts as one more input.
+fn check_size<T>(inputs: [List<T>], line: [T]) {
+  if max(inputs.size + 1, inputs.sum(input => input.size) + line.size) > problem.max_size {
+    panic("with the given line, there are too many inputs or steps")
   }
 }

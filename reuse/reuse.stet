@@ -37,6 +37,13 @@ pub fn solve(shop: Shop, take budget: Budget) -> Best<Draft> {
   best
 }
 
+// If every input already fits, this is the line without the stations that none of them stops at.
+pub fn without_adding(shop: Shop) -> Draft? {
+  routes = shop.routes()
+  if routes.any(route => route is none) { return none }
+  draft.without_search(shop, routes)
+}
+
 // This gives just what `find` does.
 fn plan_afresh(shop: Shop, edit best: Best<Draft>, take budget: Budget) {
   proved require shop.has_nothing_to_keep()
