@@ -2,6 +2,7 @@
 
 ## Open questions
 - What if the master that I bring holds every input, but has stations that no input stops at? The ticket says that mine wins, and rule 3 forbids such stations. Rule 3 is kept: they're dropped, and what's left of mine is what competes with the search's master.
+- Should a tie keep all of mine, if only some ways of placing the inputs use all its free stations? Trying every way would take far longer than the ticket allows, so mine can come back at the same cost without a free station. A master that `find` gave for the same inputs doesn't, with gaps, and unbroken it very seldom does.
 
 ## Rules that must always hold
 1. Reading the master at my input's positions gives exactly my input, in order.
@@ -43,6 +44,6 @@ When I bring my own master to `find`, looking it over is part of rule 9's greedy
 - A station whose symbol no input has still breaks a run, so an unbroken input that would cross it doesn't already fit. It's then taken out, and the run may cross for nothing.
 - A line whose stations are all retired gives the same master and bound as an empty one.
 - Where several standing stations would serve equally well, which of them is kept isn't promised.
-- In a master that I bring, each input sits as early as it can. A station that's then idle is dropped, even if it's free and some input could have stopped there instead.
+- Where an input could sit in several places in my master, which one it takes isn't promised, and so nor is which stations are idle.
 - My master has to hold the inputs as I gave it. An idle station inside a run breaks that run, though dropping it would mend it.
 - Bringing an empty master is the same as bringing none, even for the limit on size.

@@ -10,6 +10,7 @@ import ./draft {
 }
 import ./proofs/bounds
 import ./shop { Shop }
+import ./spread
 import ./unbroken
 import ./with_gaps
 
@@ -39,8 +40,9 @@ pub fn solve(shop: Shop, take budget: Budget) -> Best<Draft> {
 
 // If every input already fits, this is the line without the stations that none of them stops at.
 pub fn without_adding(shop: Shop) -> Draft? {
-  routes = shop.routes()
+  var routes = shop.routes()
   if routes.any(route => route is none) { return none }
+  if shop.fit == :unbroken { spread.over_free_stations(shop, edit routes) }
   draft.without_search(shop, routes)
 }
 

@@ -167,11 +167,16 @@ fn find_runs(problem: Problem, line: [Symbol]) -> List<Int?> {
   claim result.size == problem.inputs.size
   claim every i, input in problem.inputs { is_sighting(result[i], line, input) }
 
+  overlaps.offsets_in(trie_with_line(problem, line), problem.inputs.size)
+}
+
+// The line is taken as one more input, after the rest.
+pub fn trie_with_line(problem: Problem, line: [Symbol]) -> Trie {
   // The real costs don't matter here, and with the line's they might not fit in an Int.
   free = Problem {
     inputs: problem.inputs + [copy line],
     costs: List.filled(problem.costs.size + 1, 0),
   }
 
-  overlaps.offsets_in(Trie(free), problem.inputs.size)
+  Trie(free)
 }

@@ -86,6 +86,28 @@ pub fn offsets_in(trie: Trie, host: Size) -> List<Int?> {
   trie.ends[..host].map(end => sightings[end].map(home => Int(home.offset)))
 }
 
+// An input lies in another, from `start` to just before `end`.
+pub data Span { input: Int, start: Int, end: Int }
+
+// For each position of the input `host`, from the last to the first, the longest of the inputs
+// before it that ends there, if any does.
+pub fn spans_in(trie: Trie, host: Size) -> List<Span> {
+  require host < trie.ends.size
+
+  var longest = List<Int?>.filled(trie.nodes.size, none)
+  for input in 0..host { longest[trie.ends[input]] = input }
+  for n, node in trie.nodes { longest[n] = longest[n] else longest[node.suffix] }
+
+  var spans = List<Span>()
+  for prefix in trie.prefixes(host) {
+    input = longest[prefix] else continue
+    end = trie.nodes[prefix].size
+    spans.push(Span { input, start: end - trie.nodes[trie.ends[input]].size, end })
+  }
+
+  spans
+}
+
 fn look_inside(trie: Trie, host: Int, edit sightings: [Home?]) {
   proved require has_seen_suffixes(trie, sightings, -1)
   claim has_seen_suffixes(trie, sightings, -1) and only_adds(old sightings, sightings, host)

@@ -68,6 +68,20 @@ fn check_small_change(size: Size, letters: Size, fit: Fit) {
   check("100 more of {size} steps, {fit}", limit, () => time_to_replan(line, inputs, fit, effort))
 }
 
+// Looking mine over is compared with replanning on it. Every input fits, in many places if there
+// are few letters, and free stations are the slowest to look over.
+fn check_bringing(letters: Size, cost: Size, fit: Fit) {
+  var rng = random.new(4)
+  mine = List.filled_by(100_000, _ => rng.below(letters))
+  inputs = List.filled_by(5_000, _ => copy mine[rng.below(mine.size - 100)..][..100])
+  limit = (time_of(inputs, fit, 0) + time_to_replan(mine, inputs, fit, 0)) * 3
+  check("bringing a master of {letters} letters that cost {cost}, {fit}", limit, () => {
+    start = Clock.monotonic()
+    _ = find(inputs, _ => cost, fit, 0, mine)
+    Clock.monotonic() - start
+  })
+}
+
 // The greedy pass is limited as in `check_greedy`, and the search by `limit`.
 fn check_replanning(count: Size, stations: Size, letters: Size, fit: Fit, limit: Duration) {
   name = "{count} inputs on a line of {stations}, {letters} letters, {fit}"
@@ -83,6 +97,9 @@ fn main() {
   for fit in Fit.all {
     check_small_change(20, 20_000, fit)
     check_small_change(100, 1_000, fit)
+    for letters in [1, 4, 1_000] {
+      for cost in [0, 1] { check_bringing(letters, cost, fit) }
+    }
   }
 
   limit = search_time(unrelated(500, 1_000, 4)) * 4

@@ -82,6 +82,17 @@ test "idle stations are dropped before mine is priced, and a stranger's cost is 
   expect master.positions == [[1, 2], [], [0, 1]]
 }
 
+test "a run that could sit in two places goes where it keeps a free station" {
+  master = bring("ababcc", ["ab", "ba", "bcc"], :unbroken, prices: [('a', 0)])
+  expect master.symbols == "ababcc".char_list()
+  expect master.positions == [[0, 1], [1, 2], [3, 4, 5]]
+}
+
+test "a free station that no run can be spared for is dropped" {
+  expect bring("abab", ["ab"], each(Fit.all), prices: [('a', 0), ('b', 0)]).symbols
+    == "ab".char_list()
+}
+
 test "with no inputs, all of mine is idle" {
   expect bring("ab", [], each(Fit.all)).symbols.is_empty()
 }

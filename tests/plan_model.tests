@@ -42,7 +42,7 @@ pub fn expect_plan_rules(plan: Plan<Int>, case: Case) {
   expect bought.is_empty() or not misfits.is_empty()
 }
 
-fn holds(line: [Int], input: [Int], fit: Fit) -> Bool {
+pub fn holds(line: [Int], input: [Int], fit: Fit) -> Bool {
   if fit == :unbroken { return has_run(line, input) }
 
   var done = 0

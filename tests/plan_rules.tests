@@ -16,7 +16,7 @@ pub fn noise(edit rng: Rng, size: Size, letters: Size) -> List<Int> {
 
 // The line has one more letter than the price list. Some symbols are free, and in a third of the
 // cases the inputs' total nearly overflows an Int.
-fn draw_case(edit rng: Rng, fit: Fit, inputs: Size, steps: Size, stations: Size) -> Case {
+pub fn draw_case(edit rng: Rng, fit: Fit, inputs: Size, steps: Size, stations: Size) -> Case {
   letters = 2 + rng.below(4)
   words = List.filled_by(inputs, _ => noise(edit rng, min(steps, rng.below(2 * steps)), letters))
   costs = noise(edit rng, letters, 10)
