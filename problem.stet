@@ -41,6 +41,13 @@ pub spec fn Problem.total(self) -> Int {
   @inputs.sum(input => price_of(self, input))
 }
 
+// Whether one more input would be within the limit on size.
+pub fn Problem.has_room_for(self, input: [Symbol]) -> Bool {
+  claim never panics
+
+  max(@inputs.size + 1, @inputs.sum(each => each.size) + input.size) <= max_size
+}
+
 pub spec fn Problem.has_symbols(self, word: [Int]) -> Bool {
   every symbol in word { 0 <= symbol < @costs.size }
 }
@@ -100,6 +107,7 @@ pub fn number_symbols<T: Key + Copy + Owned>(
 ) -> (Problem, List<T>) {
   claim is_numbering(result.0, result.1, inputs, cost_of)
   claim every i, input in inputs { input.sum(cost_of) == price_of(result.0, result.0.input(i)) }
+  claim result.0.inputs.sum(input => input.size) == inputs.sum(input => input.size)
 
   var numbers = Map<T, Symbol>(), numbered = List<List<Symbol>>()
   for i, input in inputs {

@@ -14,19 +14,27 @@ pub fn find_by_table(
   costs: Map<Text, Int>,
   fit: Fit,
   effort: Size,
+  mine: [Text],
 ) -> Master<Text> {
-  require max(inputs.size, inputs.sum(input => input.size)) <= problem.max_size
+  require inputs.size + Int(not mine.is_empty()) <= problem.max_size
+  require inputs.sum(input => input.size) + mine.size <= problem.max_size
 
   // These aren't claimed by `find`, where they would have to hold for each user's `cost_of` too.
   claim terminates
   claim never panics except [Best.new, assignment.to_distance]
 
-  find(inputs, symbol => costs.get(symbol) else 0, fit, effort)
+  find(inputs, symbol => costs.get(symbol) else 0, fit, effort, mine)
 }
 
 // Many users' `cost_of` can panic, as this one can, and the proofs have to pass for those too.
-pub fn find_by_index(inputs: [List<Int>], costs: [Int], fit: Fit, effort: Size) -> Master<Int> {
-  find(inputs, symbol => costs[symbol], fit, effort)
+pub fn find_by_index(
+  inputs: [List<Int>],
+  costs: [Int],
+  fit: Fit,
+  effort: Size,
+  mine: [Int],
+) -> Master<Int> {
+  find(inputs, symbol => costs[symbol], fit, effort, mine)
 }
 
 pub fn replan_by_table(
@@ -64,4 +72,19 @@ pub fn effort_never_hurts_unbroken(numbered: Problem, effort: Size) -> Bool {
 
   (searched, greedy) = (runs.solve(numbered, Budget(effort)), runs.solve(numbered, Budget(0)))
   searched.cost <= greedy.cost and searched.lower_bound >= greedy.lower_bound
+}
+
+// Bringing a master never gives a dearer answer, or changes the bound.
+pub fn bringing_never_hurts(
+  inputs: [List<Text>],
+  costs: Map<Text, Int>,
+  fit: Fit,
+  effort: Size,
+  mine: [Text],
+) -> Bool {
+  claim if succeeds { result }
+
+  alone = find_by_table(inputs, costs, fit, effort, [])
+  brought = find_by_table(inputs, costs, fit, effort, mine)
+  brought.cost <= alone.cost and brought.lower_bound == alone.lower_bound
 }

@@ -5,10 +5,11 @@ pub module
 
 import ./budget { Budget }
 import ./gaps/gaps
-import ./layout { Rival, has_no_gaps, reads_back, uses_every_position }
+import ./layout { Layout, Rival, has_no_gaps, reads_back, uses_every_position }
 import ./origins { cost_of_new, keeps_in_order, left_out, lists_the_rest, never_rebuys }
 import ./problem
 import ./reuse/proofs/numbering
+import ./reuse/proofs/own
 import ./reuse/reuse
 import ./reuse/shop { Shop, already_fits, number_line }
 import ./runs/runs
@@ -110,12 +111,48 @@ pub fn find<T: Key + Copy + Owned>(
   // Nobody can find a master that costs less than the lower bound.
   claim if succeeds { no_master_is_below(result.lower_bound, inputs, cost_of, fit) }
 
+  // If mine holds every input, the answer is no dearer, and isn't different for nothing.
+  claim if succeeds and holds_all(mine, inputs, fit) {
+    is_no_worse(result.symbols, result.cost, mine, prices_of(mine, inputs, cost_of))
+  }
+
+  // Mine never makes the search's answer worse, and is ignored unless it holds every input.
+  claim if succeeds {
+    alone = search(inputs, cost_of, fit, effort)
+    result.cost <= alone.cost
+      and result.lower_bound == alone.lower_bound
+      and if mine.is_empty() or not holds_all(mine, inputs, fit) { result == alone }
+  }
+
   // All the searches draw on one budget, of just the effort that was asked for.
   claim before Budget.new(steps) { steps == effort }
   claim Budget.new.calls.size <= 1
 
   check_costs(inputs, cost_of)
   if not mine.is_empty() { check_size(inputs, mine) }
+
+  searched = search(inputs, cost_of, fit, effort)
+  if mine.is_empty() {
+    proof own.nothing_is_no_worse(mine, inputs, cost_of, fit, searched.symbols, searched.positions)
+    return searched
+  }
+
+  laid = lay_along(mine, inputs, cost_of, fit) else return searched
+  brought = priced(laid, searched.lower_bound, inputs, cost_of, fit)
+  if searched.cost < brought.cost { searched } else { brought }
+}
+
+// This is the answer if no master is brought.
+fn search<T: Key + Copy + Owned>(
+  inputs: [List<T>],
+  cost_of: pure fn(T) -> Int,
+  fit: Fit,
+  effort: Size,
+) -> Master<T> {
+  proved require are_costs_valid(inputs, cost_of)
+  claim is_sound(result.symbols, result.positions, inputs, fit)
+  claim result.cost == result.symbols.sum(cost_of) <= inputs.sum(input => input.sum(cost_of))
+  claim no_master_is_below(result.lower_bound, inputs, cost_of, fit)
 
   (numbered, alphabet) = problem.number_symbols(inputs, cost_of)
   (laid, lower_bound) = match fit {
@@ -137,6 +174,47 @@ pub fn find<T: Key + Copy + Owned>(
     problem.bound_carries_over(numbered, alphabet, inputs, cost_of, lower_bound, rival)
   }
 
+  priced(laid, lower_bound, inputs, cost_of, fit)
+}
+
+// Finds the inputs in `mine`, if it holds them all, and drops the stations that none stops at.
+fn lay_along<T: Key + Copy + Owned>(
+  mine: [T],
+  inputs: [List<T>],
+  cost_of: pure fn(T) -> Int,
+  fit: Fit,
+) -> Layout<T>? {
+  proved require are_costs_valid(inputs, cost_of)
+  claim (result is not none) == holds_all(mine, inputs, fit)
+  claim if result is some(laid) { is_sound(laid.symbols, laid.positions, inputs, fit) }
+  claim if result is some(laid) {
+    is_no_worse(laid.symbols, laid.symbols.sum(cost_of), mine, prices_of(mine, inputs, cost_of))
+  }
+
+  (numbered, alphabet) = problem.number_symbols(inputs, cost_of)
+  shop = Shop(numbered, number_line(mine, alphabet), fit)
+  proof numbering.misfits_carry_over(shop, alphabet, mine, inputs, cost_of, inputs.size)
+  draft = reuse.without_adding(shop) else return none
+  symbols = draft.symbols.map(symbol => alphabet[symbol])
+  proof own.a_part_is_no_worse(shop, alphabet, mine, inputs, cost_of, draft, symbols)
+  Layout { symbols, positions: draft.positions }
+}
+
+// Adds up a layout's cost. The inputs and the fit are only here for the proof.
+fn priced<T: Key + Copy + Owned>(
+  take laid: Layout<T>,
+  lower_bound: Int,
+  inputs: [List<T>],
+  cost_of: pure fn(T) -> Int,
+  fit: Fit,
+) -> Master<T> {
+  proved require are_costs_valid(inputs, cost_of)
+    and is_sound(laid.symbols, laid.positions, inputs, fit)
+  proved require lower_bound >= 0 and no_master_is_below(lower_bound, inputs, cost_of, fit)
+  claim result.symbols == old laid.symbols and result.positions == old laid.positions
+  claim result.cost == result.symbols.sum(cost_of) <= inputs.sum(input => input.sum(cost_of))
+  claim result.lower_bound == lower_bound
+
   proof layout.costs_no_more_than_inputs(laid.symbols, laid.positions, inputs, cost_of)
   costs = laid.symbols.map(cost_of)
   prove every at, price in costs { layout.is_used(at, laid.positions) and price >= 0 }
@@ -146,14 +224,7 @@ pub fn find<T: Key + Copy + Owned>(
   // This master is one of the rivals, so the bound is at most its cost.
   spec found = Rival<T> { symbols: laid.symbols, positions: laid.positions, costs }
   prove found.serves(inputs, cost_of) and lower_bound <= cost
-  searched = Master { symbols: laid.symbols, positions: laid.positions, cost, lower_bound }
-  if mine.is_empty() { return searched }
-
-  own = reuse.without_adding(Shop(numbered, number_line(mine, alphabet), fit)) else return searched
-  symbols = own.symbols.map(symbol => alphabet[symbol])
-  own_cost = symbols.sum(cost_of)
-  if cost < own_cost { return searched }
-  Master { symbols, positions: own.positions, cost: own_cost, lower_bound }
+  Master { symbols: laid.symbols, positions: laid.positions, cost, lower_bound }
 }
 
 // Finds a master that contains every input, and adds little to the line that's `standing`. Its
@@ -265,6 +336,41 @@ pub spec fn no_master_is_below<T: Equal + Owned>(
   }
 }
 
+internal spec fn is_sound<T: Exact + Equal>(
+  symbols: [T],
+  positions: [List<Int>],
+  inputs: [List<T>],
+  fit: Fit,
+) -> Bool {
+  reads_back(symbols, positions, inputs)
+    and uses_every_position(symbols.size, positions)
+    and (fit == :with_gaps or has_no_gaps(positions))
+}
+
+pub spec fn holds_all<T: Exact + Equal>(mine: [T], inputs: [List<T>], fit: Fit) -> Bool {
+  every input in inputs { already_fits(mine, input, fit) }
+}
+
+// What each station of the caller's own master costs. One whose symbol no input has is taken to be
+// free, since its cost can't be asked.
+pub spec fn prices_of<T: Exact + Equal>(
+  mine: [T],
+  inputs: [List<T>],
+  cost_of: fn(T) -> Int,
+) -> List<Int> {
+  mine.map(symbol => if any input in inputs { input.has(symbol) } { cost_of(symbol) } else { 0 })
+}
+
+// A master is no dearer than mine. At the same cost it is mine, unless mine has a free station.
+pub spec fn is_no_worse<T: Exact + Equal>(
+  symbols: [T],
+  cost: Int,
+  mine: [T],
+  prices: [Int],
+) -> Bool {
+  cost < prices.sum() or (cost == prices.sum() and (symbols == mine or prices.has(0)))
+}
+
 pub spec fn no_plan_adds_below<T: Equal + Owned>(
   bound: Int,
   standing: [T],
@@ -302,6 +408,11 @@ pub spec fn has_no_negative_cost<T: Exact>(inputs: [List<T>], cost_of: fn(T) -> 
   }
 }
 
+spec fn are_costs_valid<T: Exact>(inputs: [List<T>], cost_of: fn(T) -> Int) -> Bool {
+  has_no_negative_cost(inputs, cost_of)
+    and inputs.sum(input => input.sum(cost_of)) <= Int.max_value()
+}
+
 pub spec fn is_first_negative<T: Exact>(
   i: Int,
   step: Int,
@@ -337,8 +448,9 @@ fn check_costs<T>(inputs: [List<T>], cost_of: pure fn(T) -> Int) fails CostError
   }
 }
 
-// A standing line, or the caller's own master, counts as one more input.
-fn check_size<T>(inputs: [List<T>], line: [T]) {
+// A standing line, or the caller's own master, counts as one more input. This is inline so that a
+// proof can see that its caller is within the limit.
+inline fn check_size<T>(inputs: [List<T>], line: [T]) {
   if max(inputs.size + 1, inputs.sum(input => input.size) + line.size) > problem.max_size {
     panic("with the given line, there are too many inputs or steps")
   }

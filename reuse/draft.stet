@@ -89,6 +89,7 @@ internal fn added_cost(shop: Shop, symbols: [Symbol], origins: [Origin]) -> Int 
 // Keeps just the stations on `routes`, and lays the inputs that have none end to end after them.
 internal fn without_search(shop: Shop, routes: [List<Int>?]) -> Draft {
   proved require shop.are_routes(routes)
+  claim never panics
   claim result.is_plan_for(shop) and never_rebuys(shop.line, result.symbols, result.origins)
   claim result.added(shop) <= cost_of_misfits(shop, routes.size)
   claim if all_fit(shop) { not result.origins.has(:new) }
@@ -157,6 +158,12 @@ fn close_up(is_needed: [Bool]) -> (List<Int>, List<Int>) {
 }
 
 fn needed_stations(routes: [List<Int>?], count: Size) -> List<Bool> {
+  proved require every found in routes {
+    if found is some(route) {
+      every station in route { 0 <= station < count }
+    }
+  }
+
   claim result.size == count
   claim every station in 0..count {
     result[station] == is_on_a_route(station, routes, routes.size)

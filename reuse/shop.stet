@@ -35,6 +35,8 @@ pub spec fn already_fits<T: Exact + Equal>(line: [T], input: [T], fit: Fit) -> B
 }
 
 pub fn Shop.new(take problem: Problem, take line: List<Symbol>, fit: Fit) -> Shop {
+  require line.all(symbol => 0 <= symbol <= problem.costs.size)
+  claim never panics
   claim result.problem == old problem and result.line == old line and result.fit == fit
 
   var stations_with = List.filled(problem.costs.size + 1, List<Int>())
@@ -89,6 +91,7 @@ pub fn steps_to_join(problem: Problem) -> Size {
 
 // The first station with this symbol, starting at `from`.
 pub fn Shop.next_station(self, symbol: Symbol, from: Int) -> Int? {
+  require 0 <= symbol <= @problem.costs.size
   claim if result is some(station) { station >= from and @line.get(station) == symbol }
   claim every station, other in @line {
     if station >= from and other == symbol { result is some(first) and first <= station }
@@ -106,7 +109,7 @@ pub fn Shop.routes(self) -> List<List<Int>?> {
   match @fit {
     :with_gaps => inputs.map(input => @whole_route(input))
     :unbroken => {
-      starts = find_runs(@problem, @line)
+      starts = @find_runs()
       List.filled_by(inputs.size, i => @run_from(starts[i], inputs[i]))
     }
   }
@@ -126,6 +129,7 @@ pub spec fn is_verdict(found: List<Int>?, line: [Int], input: [Int], fit: Fit) -
 }
 
 fn Shop.whole_route(self, input: [Symbol]) -> List<Int>? {
+  proved require @problem.has_symbols(input)
   claim is_verdict(result, @line, input, :with_gaps)
 
   route = @follow(input)
@@ -133,7 +137,9 @@ fn Shop.whole_route(self, input: [Symbol]) -> List<Int>? {
 }
 
 // The stations for as many of an input's first steps as the line can serve, with gaps.
-pub fn Shop.follow(self, input: [Symbol]) -> List<Int> {
+internal fn Shop.follow(self, input: [Symbol]) -> List<Int> {
+  proved require @problem.has_symbols(input)
+  claim never panics
   claim reads_start_of(@line, result, input)
   claim result.size == input.size or not already_fits(@line, input, :with_gaps)
 
@@ -155,28 +161,32 @@ pub fn Shop.follow(self, input: [Symbol]) -> List<Int> {
 }
 
 fn Shop.run_from(self, start: Int?, input: [Symbol]) -> List<Int>? {
-  claim if is_sighting(start, @line, input) { is_verdict(result, @line, input, :unbroken) }
+  proved require is_sighting(start, @line, input)
+  claim never panics
+  claim is_verdict(result, @line, input, :unbroken)
 
   proof a_route_is_a_run(@line, input)
   first = try start
   List.filled_by(input.size, step => first + step)
 }
 
-// Where each input starts, if it's an unbroken run of `line`.
-fn find_runs(problem: Problem, line: [Symbol]) -> List<Int?> {
-  claim result.size == problem.inputs.size
-  claim every i, input in problem.inputs { is_sighting(result[i], line, input) }
+// Where each input starts, if it's an unbroken run of the line.
+fn Shop.find_runs(self) -> List<Int?> {
+  claim result.size == @problem.inputs.size
+  claim every i, input in @problem.inputs { is_sighting(result[i], @line, input) }
 
-  overlaps.offsets_in(trie_with_line(problem, line), problem.inputs.size)
+  overlaps.offsets_in(@trie(), @problem.inputs.size)
 }
 
 // The line is taken as one more input, after the rest.
-pub fn trie_with_line(problem: Problem, line: [Symbol]) -> Trie {
-  // The real costs don't matter here, and with the line's they might not fit in an Int.
-  free = Problem {
-    inputs: problem.inputs + [copy line],
-    costs: List.filled(problem.costs.size + 1, 0),
-  }
+pub fn Shop.trie(self) -> Trie {
+  require @problem.has_room_for(@line)
+  claim never panics
+  claim result.problem.inputs == @problem.inputs + [@line]
 
-  Trie(free)
+  // The real costs don't matter here, and with the line's they might not fit in an Int.
+  Trie(Problem {
+    inputs: @problem.inputs + [@line],
+    costs: List.filled(@problem.costs.size + 1, 0),
+  })
 }

@@ -4,12 +4,19 @@
 // has to be about as quick as finding the runs was, so each one gets just one try at moving.
 
 import ../runs/overlaps
-import ./shop { Shop, trie_with_line }
+import ./shop { Shop, is_route }
 
 // It does nothing unless all the stations that `routes` leave idle are free.
-pub fn over_free_stations(shop: Shop, edit routes: [List<Int>?]) {
+internal fn over_free_stations(shop: Shop, edit routes: [List<Int>?]) {
+  proved require shop.fit == :unbroken and shop.are_routes(routes)
+  proved require shop.problem.has_room_for(shop.line)
+  claim never panics
+  claim shop.are_routes(routes)
+
   var stops = List.filled(shop.line.size, 0)
-  for found in routes {
+  for i, found in routes {
+    invariant stops.size == shop.line.size and every count in stops { 0 <= count <= i }
+
     if found is some(route) { tally(route, 1, edit stops) }
   }
 
@@ -18,8 +25,13 @@ pub fn over_free_stations(shop: Shop, edit routes: [List<Int>?]) {
   if idle.is_empty() or not are_free { return }
 
   var has_tried = List.filled(routes.size, false)
-  spans = overlaps.spans_in(trie_with_line(shop.problem, shop.line), routes.size)
-  for span in spans {
+  spans = overlaps.spans_in(shop.trie(), routes.size)
+  for turn, span in spans {
+    invariant shop.are_routes(routes) and has_tried.size == routes.size
+    invariant stops.size == shop.line.size
+      and every count in stops { -turn <= count <= routes.size + turn }
+    invariant every station in idle { 0 <= station < stops.size }
+
     while idle.last() is some(last) and (last >= span.end or stops[last] > 0) { _ = idle.pop() }
     wanted = idle.last() else return
     if wanted < span.start or has_tried[span.input] { continue }
@@ -28,6 +40,7 @@ pub fn over_free_stations(shop: Shop, edit routes: [List<Int>?]) {
     route = routes[span.input] else continue
     if route.all(station => stops[station] > 1 or span.start <= station < span.end) {
       moved = List.filled_by(route.size, step => span.start + step)
+      prove is_route(shop.line, moved, shop.problem.inputs[span.input], :unbroken)
       tally(route, -1, edit stops)
       tally(moved, 1, edit stops)
       routes[span.input] = moved
@@ -37,5 +50,22 @@ pub fn over_free_stations(shop: Shop, edit routes: [List<Int>?]) {
 
 // Changes how many runs stop at each of a route's stations.
 fn tally(route: [Int], change: Int, edit stops: [Int]) {
-  for station in route { stops[station] += change }
+  proved require every stop in route {
+    0 <= stop < stops.size and Int.min_value() <= stops[stop] + change <= Int.max_value()
+  }
+
+  proved require every step in 1..route.size { route[step - 1] < route[step] }
+  claim never panics
+  claim every station, count in old stops {
+    stops[station] == count or stops[station] == count + change
+  }
+
+  for step, stop in route {
+    invariant every station, count in old stops {
+      stops[station] == count
+        or (step > 0 and station <= route[step - 1] and stops[station] == count + change)
+    }
+
+    stops[stop] += change
+  }
 }

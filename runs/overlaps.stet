@@ -89,23 +89,56 @@ pub fn offsets_in(trie: Trie, host: Size) -> List<Int?> {
 // An input lies in another, from `start` to just before `end`.
 pub data Span { input: Int, start: Int, end: Int }
 
+pub spec fn Span.is_in(self, problem: Problem, host: Int) -> Bool {
+  0 <= @input < host
+    and lies_at(problem.input(@input), problem.input(host), @start)
+    and @end == @start + problem.input(@input).size
+}
+
 // For each position of the input `host`, from the last to the first, the longest of the inputs
 // before it that ends there, if any does.
 pub fn spans_in(trie: Trie, host: Size) -> List<Span> {
   require host < trie.ends.size
+  claim never panics
+  claim every span in result { span.is_in(trie.problem, host) }
 
-  var longest = List<Int?>.filled(trie.nodes.size, none)
-  for input in 0..host { longest[trie.ends[input]] = input }
-  for n, node in trie.nodes { longest[n] = longest[n] else longest[node.suffix] }
-
+  longest = longest_endings(trie, host)
   var spans = List<Span>()
   for prefix in trie.prefixes(host) {
+    invariant every span in spans { span.is_in(trie.problem, host) }
+
     input = longest[prefix] else continue
     end = trie.nodes[prefix].size
     spans.push(Span { input, start: end - trie.nodes[trie.ends[input]].size, end })
   }
 
   spans
+}
+
+// For each node, the longest of the first `count` inputs that it ends with.
+fn longest_endings(trie: Trie, count: Size) -> List<Int?> {
+  proved require count <= trie.ends.size
+  claim are_endings(trie, result, count)
+
+  var longest = List<Int?>.filled(trie.nodes.size, none)
+  for input in 0..count {
+    invariant are_endings(trie, longest, count)
+
+    longest[trie.ends[input]] = input
+  }
+
+  for node in 1..longest.size {
+    invariant are_endings(trie, longest, count)
+
+    suffix = trie.nodes[node].suffix
+    proof trie.suffix_has_the_rest(trie.word(node), node)
+    if longest[node] is none and longest[suffix] is some(input) {
+      proof words.endings_nest(trie.word(node), trie.word(suffix), trie.problem.input(input))
+      longest[node] = input
+    }
+  }
+
+  longest
 }
 
 fn look_inside(trie: Trie, host: Int, edit sightings: [Home?]) {

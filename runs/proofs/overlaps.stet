@@ -89,3 +89,12 @@ proof fn no_piece_is_inside_another(problem: Problem, order: [Int], homes: [Home
 
   claim are_homes(problem, homes)
 }
+
+// Each node that lists an input ends with it, and it's one of the first `count`.
+spec fn are_endings(trie: Trie, inputs: [Int?], count: Int) -> Bool {
+  inputs.size == trie.nodes.size and every node, found in inputs {
+    if found is some(input) {
+      0 <= input < count and ends_with(trie.word(node), trie.problem.input(input))
+    }
+  }
+}
