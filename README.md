@@ -5,7 +5,7 @@ Finds a short master sequence that contains each of several sequences in order, 
 Add it to a Stet project with `stet add PATH/TO/THIS/FOLDER local/supersequence`.
 
 ```stet
-import local/supersequence { find, replan }
+import local/supersequence { default_effort, find, replan }
 
 fn price(station: Text) -> Int { if station == "paint" { 10 } else { 1 } }
 
@@ -15,6 +15,10 @@ fn main() {
   Console.print(line.symbols.join(" "))  // cut drill paint drill
   Console.print("{line.positions}")  // [[0, 2, 3], [1, 2]]
   Console.print("{line.cost}, at least {line.lower_bound}")  // 13, at least 13
+
+  // A second try, with more effort, brings the first one's master. Only a cheaper one replaces it.
+  again = find(products, price, :with_gaps, effort: 2 * default_effort, mine: line.symbols)
+  Console.print("unchanged: {again.symbols == line.symbols}")  // unchanged: true
 
   // The products change, and the line already stands.
   changed: List<List<Text>> = [["cut", "paint", "pack"], ["drill", "paint"]]
@@ -32,7 +36,7 @@ fn main() {
 
 demo/main.stet is a longer example, which `stet build demo/main.stet -o tmp/demo` builds.
 
-## `find(inputs, cost_of, fit, effort = default_effort)`
+## `find(inputs, cost_of, fit, effort = default_effort, mine = [])`
 
 | Argument | What it is |
 |-|-|
@@ -40,6 +44,7 @@ demo/main.stet is a longer example, which `stet build demo/main.stet -o tmp/demo
 | `cost_of` | Gives each symbol's cost, as an Int that's zero or more. Pass `_ => 1` to count symbols. |
 | `fit` | `:with_gaps`, or `:unbroken` if each input has to be one run of the master. |
 | `effort` | How many steps of work the search may do, from 0 to 2^56. The default, 500 million, takes up to a second or two and about 250 MB. Both grow with it. |
+| `mine` | A master that you already have, as a list of symbols. An empty one is the same as none. |
 
 It returns a `Master`:
 
@@ -51,11 +56,22 @@ It returns a `Master`:
 | `lower_bound` | No master for these inputs costs less. |
 | `is_known_cheapest()` | Whether `cost` equals `lower_bound`. |
 
-It fails with a `CostError` if a symbol's cost is negative, or if the cost of the inputs laid end to end doesn't fit in an Int. It panics if there are 2^32 or more inputs, or that many steps in all.
+It fails with a `CostError` if a symbol's cost is negative, or if the cost of the inputs laid end to end doesn't fit in an Int. It panics if there are 2^32 or more inputs, or that many steps in all. `mine` counts as one more input toward that limit.
+
+### Bringing your own master
+
+More effort can give a dearer master, or a different one at the same cost. So when you try again, or have a layout that was drawn by hand, pass it as `mine`.
+
+- If it holds every input under `fit`, and the search finds nothing cheaper, it's the answer. Ties go to yours, at every effort, even 0. The lower bound is still the search's.
+- **Stations of yours that no input stops at are dropped,** before it's priced. So the cost of a symbol that no input has is never asked. Where an input could sit in several places, one is picked, and a station can be dropped that another choice would have used.
+- If it doesn't hold every input, **it's ignored without an error**, and you get just what the call gives without it.
+- The search doesn't start from yours or try to improve on it. Looking it over takes none of the effort, and about as long as `replan` takes on a line that every input already fits. For unbroken runs it takes twice that if some stations are idle and those are all free.
+
+Use `mine` while the line is only on paper: all its stations are still to be bought, and you want the cheapest line. Use `replan` once it's built: its stations are paid for, and you want to add the least, even if a fresh line would cost less in all. Only `replan` extends a line that doesn't hold every input.
 
 ## `replan(standing, inputs, cost_of, fit, effort = default_effort)`
 
-Builds on a line that already stands. `standing` is any list of symbols, and the other arguments are those of `find`.
+Builds on a line that already stands. `standing` is any list of symbols, and the other arguments are as for `find`.
 
 - Standing stations are paid for, and those that are kept stay in their order. New ones may go anywhere. Their cost is the *added cost*, which is all that the search minimizes.
 - Taking a station out is free, and its neighbors then touch, so an unbroken run may cross where it stood. A station that no input stops at is always taken out.
@@ -106,7 +122,7 @@ When replanning, effort works in the same way, for the added cost and its bound.
 
 - **gaps/** searches over how far each input has advanced. A beam search and a local search improve on the greedy master, and A* raises the lower bound, which comes from counting symbols and from exact answers for small groups of inputs.
 - **runs/** finds all the overlaps with a trie, joins the best ones first, and then runs a branch and bound over which of them to use.
-- **reuse/** builds on a standing line. With gaps, it gives gaps/ the inputs that don't fit, and the line as one more. For unbroken runs, it starts both from the runs that fit and from a fresh master, matches each to the line, and moves runs to where they add less. exact.stet settles small shops, and draft.stet lays out and prices what the searches suggest.
+- **reuse/** builds on a standing line. With gaps, it gives gaps/ the inputs that don't fit, and the line as one more. For unbroken runs, it starts both from the runs that fit and from a fresh master, matches each to the line, and moves runs to where they add less. exact.stet settles small shops, and draft.stet lays out and prices what the searches suggest. `find` looks over your own master with the code that finds what already fits, and spread.stet moves unbroken runs so that its free stations aren't left idle.
 - **layout.stet** builds the master and the positions from what a search suggests.
 - Each **proofs/** folder has the lemmas for the code beside it. The bounds with gaps are proved against proofs/optimum.stet, and those for unbroken runs against runs/proofs/trips.stet, which runs/proofs/masters.stet ties to real masters.
 
@@ -118,11 +134,13 @@ For every call of `find` that returns:
 - Every position in the master is used by at least one input.
 - `cost` is what the master costs, and is never more than the inputs laid end to end.
 - No master for the same inputs, costs and fit costs less than `lower_bound`, whatever the effort. So if `is_known_cheapest()` is true, no master is cheaper.
+- If `mine` holds every input, the answer costs no more than `mine`, even with the symbols that no input has counted as free. If it costs the same, and `mine` has no such symbol and no free one, the answer is exactly `mine`.
+- Bringing a master never gives a dearer answer than the same call without it, and never changes the lower bound. If it doesn't hold every input, it changes nothing.
 
 And of how a call runs:
 - It fails for the two reasons above, and for no other. If any cost is negative, the error names the first such step.
 - It always ends.
-- Below the limit of 2^32, it can only panic at the two checks in the next section. No index is out of range, and no sum overflows.
+- Below the limit of 2^32, with or without `mine`, it can only panic at the two checks in the next section. No index is out of range, and no sum overflows.
 - It makes one budget, of exactly `effort` steps, which all the searches share.
 - For either fit, the search ends with a lower bound that's no lower than at an effort of 0, and with a cost that's no higher, by its own count (proved.stet).
 - With gaps, the search pays at least a step for each step of the inputs before it sets the contained ones aside. Each round pays that again, for those that were kept, before it indexes them or builds its tables.
@@ -141,7 +159,7 @@ Where the proofs stop:
 - Your own `cost_of` may panic or never end, and memory may run out.
 - They rely on the claims of Stet's std, `graph` and `random`.
 
-`stet add` still counts about 330 unproved guards and 19 loops that may not end. That count comes from a quick check, and the proofs above cover them, apart from the guards of `replan` and the checks below.
+`stet add` still counts about 350 unproved guards and 19 loops that may not end. That count comes from a quick check, and the proofs above cover them, apart from the guards of `replan` and the checks below.
 
 ## What's only tested, or checked at run time
 
@@ -153,5 +171,6 @@ These are only tested:
 - How short the masters are, and how near the bound comes to them. A bound of 0 would pass the proofs. Small problems are compared with exact solvers, at many efforts.
 - That what `find` returns is never worse than at an effort of 0. The proof above stops at the search's answer, before `find` lays it out, adds up its cost and passes on the bound.
 - That the searches charge the rest of their work to the budget, at a fair price, and make use of it, so that a small effort stops early and a large one gets further. That includes sharing it among unrelated groups of runs.
+- That a tie goes to `mine` when it has free or idle stations, and that the cost of a symbol that only `mine` has is never asked.
 - That `replan` doesn't panic, asks only the costs of the inputs' symbols, gives what `find` does on an empty line, and is never worse than at an effort of 0. How little its plans add, and how near its bound comes, are compared with an exact solver and with planning afresh.
 - That inputs of awkward shapes don't take far longer than ordinary ones (test/speed.stet). The times and the memory above are only measured.

@@ -22,6 +22,7 @@ diff - printed <<END
 cut drill paint drill
 [[0, 2, 3], [1, 2]]
 13, at least 13
+unchanged: true
 buy pack for 3
 take out [3], add 1
 [1, 2, 3, 4, 5]
