@@ -121,17 +121,12 @@ fn longest_endings(trie: Trie, count: Size) -> List<Int?> {
   claim are_endings(trie, result, count)
 
   var longest = List<Int?>.filled(trie.nodes.size, none)
-  for input in 0..count {
-    invariant are_endings(trie, longest, count)
-
-    longest[trie.ends[input]] = input
-  }
+  for input in 0..count { longest[trie.ends[input]] = input }
 
   for node in 1..longest.size {
     invariant are_endings(trie, longest, count)
 
     suffix = trie.nodes[node].suffix
-    proof trie.suffix_has_the_rest(trie.word(node), node)
     if longest[node] is none and longest[suffix] is some(input) {
       proof words.endings_nest(trie.word(node), trie.word(suffix), trie.problem.input(input))
       longest[node] = input

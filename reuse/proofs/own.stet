@@ -54,8 +54,6 @@ pub proof fn nothing_is_no_worse<T: Exact + Equal>(
   claim if holds_all(mine, inputs, fit) {
     symbols.is_empty() and is_no_worse(symbols, 0, mine, prices_of(mine, inputs, cost_of))
   }
-
-  prove symbols.is_empty() or is_used(0, positions)
 }
 
 // The first `count` symbols are kept from the stations before `end`.
