@@ -134,32 +134,33 @@ For every call of `find` that returns:
 - Every position in the master is used by at least one input.
 - `cost` is what the master costs, and is never more than the inputs laid end to end.
 - No master for the same inputs, costs and fit costs less than `lower_bound`, whatever the effort. So if `is_known_cheapest()` is true, no master is cheaper.
-- If `mine` holds every input, the answer costs no more than `mine`, even with the symbols that no input has counted as free. If it costs the same, and `mine` has no such symbol and no free one, the answer is exactly `mine`.
+- If `mine` holds every input, the answer costs no more than `mine`. Here a station counts as free if no input has its symbol.
+- If the two then cost the same, and `mine` has no free station, the answer is exactly `mine`.
 - Bringing a master never gives a dearer answer than the same call without it, and never changes the lower bound. If it doesn't hold every input, it changes nothing.
 
-And of how a call runs:
-- It fails for the two reasons above, and for no other. If any cost is negative, the error names the first such step.
-- It always ends.
-- Below the limit of 2^32, with or without `mine`, it can only panic at the two checks in the next section. No index is out of range, and no sum overflows.
-- It makes one budget, of exactly `effort` steps, which all the searches share.
-- For either fit, the search ends with a lower bound that's no lower than at an effort of 0, and with a cost that's no higher, by its own count (proved.stet).
-- With gaps, the search pays at least a step for each step of the inputs before it sets the contained ones aside. Each round pays that again, for those that were kept, before it indexes them or builds its tables.
-
-For every call of `replan`:
-- The first four rules above hold for its master. It fails just as `find` does, always ends, and makes one budget.
+For every call of `replan` that returns:
+- The first four rules above hold for its master.
 - Each standing station is either kept, once, with its symbol and in its order, or listed in `taken_out`.
 - `added_cost` is just what the new stations cost, and never more than the inputs that didn't already fit, laid end to end. If they all fit, nothing is new.
 - No plan that keeps these rules adds less than `added_lower_bound`, whatever the effort.
 - It never takes out a station and buys the same symbol with no kept station between the two places.
 
+And of how a call runs:
+- Both calls fail just when a cost is negative, or the cost of the inputs laid end to end doesn't fit in an Int. If any cost is negative, the error names the first such step.
+- Both always end.
+- Below the limit of 2^32, with or without `mine`, `find` can only panic at the two checks in the next section. No index is out of range, and no sum overflows. **For `replan`, not panicking is only tested.**
+- All the searches of one call share one budget, of exactly `effort` steps. With gaps, `find` pays from it before it reads the inputs again to drop contained ones, index them or build tables.
+
 The compiler also checks that `find` and `replan` use no clock, outside randomness or other port, so the same call always gives the same answer.
 
 Where the proofs stop:
+- **They don't limit how long a call takes.** Work that a search forgets to charge to the budget would pass them.
+- **They don't make an answer good.** A search that just laid the inputs end to end would pass them, and so would a lower bound of 0.
 - They're checked for Text symbols with any table of costs (proved.stet). All but ending and not panicking are also checked for Int symbols, and for the calls in the demo and the benchmark. The searches themselves are the same code for every type.
 - Your own `cost_of` may panic or never end, and memory may run out.
 - They rely on the claims of Stet's std, `graph` and `random`.
 
-`stet add` still counts about 350 unproved guards and 19 loops that may not end. That count comes from a quick check, and the proofs above cover them, apart from the guards of `replan` and the checks below.
+`stet add` still counts about 350 unproved guards and 19 loops that may not end. That count comes from a quick check, and the proofs above cover them, apart from the guards of `replan`, the limit on size and the checks below.
 
 ## What's only tested, or checked at run time
 
@@ -168,9 +169,9 @@ Two things are checked on every call, and would panic:
 - For unbroken runs, the branch and bound's running sums stay within 2^120 (`to_distance`).
 
 These are only tested:
-- How short the masters are, and how near the bound comes to them. A bound of 0 would pass the proofs. Small problems are compared with exact solvers, at many efforts.
-- That what `find` returns is never worse than at an effort of 0. The proof above stops at the search's answer, before `find` lays it out, adds up its cost and passes on the bound.
+- How short the masters are, and how near the bound comes to them. Small problems are compared with exact solvers, at many efforts.
+- That what `find` returns is never worse than at an effort of 0. That's proved of the cost and the bound that the search works out (proved.stet), but not of the `Master` that's then built from its answer.
 - That the searches charge the rest of their work to the budget, at a fair price, and make use of it, so that a small effort stops early and a large one gets further. That includes sharing it among unrelated groups of runs.
 - That a tie goes to `mine` when it has free or idle stations, and that the cost of a symbol that only `mine` has is never asked.
-- That `replan` doesn't panic, asks only the costs of the inputs' symbols, gives what `find` does on an empty line, and is never worse than at an effort of 0. How little its plans add, and how near its bound comes, are compared with an exact solver and with planning afresh.
+- That `replan` doesn't panic, asks only the costs of the inputs' symbols, gives what `find` does on an empty line, and is never worse than at an effort of 0. How little its plans add, and how near its bound comes, are compared with an exact solver for small shops, and with planning afresh for larger ones.
 - That inputs of awkward shapes don't take far longer than ordinary ones (test/speed.stet). The times and the memory above are only measured.
