@@ -1,8 +1,9 @@
 // With gaps, one machine is far dearer than all the rest.
+import random { Rng }
 import supersequence { find }
 import ./model { expect_rules }
 import ./plan_model { Case }
-import ./plan_rules { checked_plan, drawn_products }
+import ./plan_rules { checked_plan, drawn_products, noise }
 
 const oven = 20
 
@@ -30,4 +31,40 @@ test "a thousand products share the oven that stands" {
   plan = checked_plan(Case { line: [oven], inputs: baked_products(), costs, fit: :with_gaps })
   expect plan.symbols.count(step => step == oven) == 1 and plan.taken_out.is_empty()
   expect plan.added_cost <= 296
+}
+
+// The products are `cheap` without their bakes, and the line is one oven.
+data Bakery { case: Case, cheap: List<List<Int>>, bakes: Int }
+
+fn draw_bakery(edit rng: Rng, price: Int) -> Bakery {
+  (kinds, bakes) = (2 + rng.below(10), 1 + rng.below(3))
+  cheap = List.filled_by(1 + rng.below(60), _ => noise(edit rng, rng.below(10), kinds))
+  var inputs = copy cheap
+  for edit input in inputs {
+    for _ in 0..bakes { input.insert(rng.below(input.size + 1), oven) }
+  }
+
+  costs = noise(edit rng, oven, 4) + [price]
+  Bakery { case: Case { line: [oven], inputs, costs, fit: :with_gaps }, cheap, bakes }
+}
+
+test "neither call does worse than repeating the cheap steps' master around each bake" (seed: u64) {
+  var rng = random.new(seed)
+  Bakery { case, cheap, bakes } = draw_bakery(edit rng, 12 << rng.below(8))
+  price = case.costs[oven]
+  by_hand = (bakes + 1) * find(cheap, step => case.costs[step], :with_gaps, 0).cost + bakes * price
+  master = find(case.inputs, step => case.costs[step], :with_gaps, 500_000)
+  expect_rules(master, case.inputs, case.costs, :with_gaps)
+  expect master.cost <= by_hand
+  expect checked_plan(case, 500_000).added_cost <= by_hand - price
+}
+
+test "no spare oven is bought if it costs more than all else, at any effort" (seed: u64) {
+  var rng = random.new(seed)
+  Bakery { case, bakes, .. } = draw_bakery(edit rng, 2_000 << rng.below(45))
+  for effort in [0, rng.below(500_000)] {
+    master = find(case.inputs, step => case.costs[step], :with_gaps, effort)
+    expect master.symbols.count(step => step == oven) == bakes
+    expect checked_plan(case, effort).added_cost / case.costs[oven] == bakes - 1
+  }
 }
