@@ -1,6 +1,7 @@
 # Notes
 
 ## Open questions
+- With one far dearer machine, must the answer always match the master by hand, even if that's made at the same effort? Finding its cheap part takes all of that effort, and rule 9 allows no more. So that part gets about 60%, and the rest goes to the whole shop, which usually gains more. Where nearly all the cheap steps are needed on both sides of the machine, the answer can still cost a few percent more than by hand.
 - What if the master that I bring holds every input, but has stations that no input stops at? The ticket says that mine wins, and rule 3 forbids such stations. Rule 3 is kept: they're dropped, and what's left of mine is what competes with the search's master.
 - Should a tie keep all of mine, if only some ways of placing the inputs use all its free stations? Trying every way would take far longer than the ticket allows, so mine can come back at the same cost without a free station. A master that `find` gave for the same inputs doesn't, with gaps, and unbroken it very seldom does.
 

@@ -111,6 +111,8 @@ One greedy pass is made whatever the effort. Its time and memory grow with the i
 
 The search starts from that pass's answer, so no effort gives a dearer master, or a lower bound that's lower, than an effort of 0. All that the search does is paid for from the effort, even reading the inputs again. So on large inputs, a small effort gives just the greedy answer.
 
+With gaps, one machine that's far dearer than all the rest, such as an oven, is bought sparingly by both calls. If it costs at least 4 times as much as any other, over half of the effort may go to a master for the other steps alone, which is tried on each side of it. That usually beats doing the same by hand with all the effort, but can cost a few percent more. From 16 times, the greedy pass also tries holding it back until every product is ready for it. Two dear machines of about the same price get no such care.
+
 With gaps, families of inputs that share no symbol are searched as one problem. One call for each family usually gives a tighter bound, and sooner.
 
 When replanning, effort works in the same way, for the added cost and its bound. With the default:
@@ -120,7 +122,7 @@ When replanning, effort works in the same way, for the added cost and its bound.
 
 ## How it works
 
-- **gaps/** searches over how far each input has advanced. A beam search and a local search improve on the greedy master, and A* raises the lower bound, which comes from counting symbols and from exact answers for small groups of inputs.
+- **gaps/** searches over how far each input has advanced. A beam search and a local search improve on the greedy master, and A* raises the lower bound, which comes from counting symbols and from exact answers for small groups of inputs. dear.stet makes the masters that spare a far dearer machine.
 - **runs/** finds all the overlaps with a trie, joins the best ones first, and then runs a branch and bound over which of them to use.
 - **reuse/** builds on a standing line. With gaps, it gives gaps/ the inputs that don't fit, and the line as one more. For unbroken runs, it starts both from the runs that fit and from a fresh master, matches each to the line, and moves runs to where they add less. exact.stet settles small shops, and draft.stet lays out and prices what the searches suggest. `find` looks over your own master with the code that finds what already fits, and spread.stet moves unbroken runs so that its free stations aren't left idle.
 - **layout.stet** builds the master and the positions from what a search suggests.
@@ -169,7 +171,7 @@ Two things are checked on every call, and would panic:
 - For unbroken runs, the branch and bound's running sums stay within 2^120 (`to_distance`).
 
 These are only tested:
-- How short the masters are, and how near the bound comes to them. Small problems are compared with exact solvers, at many efforts.
+- How short the masters are, and how near the bound comes to them. Small problems are compared with exact solvers, at many efforts, and those with one dear machine with a master by hand.
 - That what `find` returns is never worse than at an effort of 0. That's proved of the cost and the bound that the search works out (proved.stet), but not of the `Master` that's then built from its answer.
 - That the searches charge the rest of their work to the budget, at a fair price, and make use of it, so that a small effort stops early and a large one gets further. That includes sharing it among unrelated groups of runs.
 - That a tie goes to `mine` when it has free or idle stations, and that the cost of a symbol that only `mine` has is never asked.

@@ -1,12 +1,12 @@
 // Searches for a cheap master when gaps are allowed: a shortest common supersequence, with costs.
 
 import ../best { Best }
-import ../budget { Budget }
+import ../budget { Budget, times }
 import ../problem { Problem, Symbol, max_size, price_of }
 import ../proofs/optimum { least_total }
 import ./beam
 import ./best_first
-import ./greedy
+import ./dear
 import ./reroute
 import ./space { Space }
 import ./tables
@@ -17,6 +17,12 @@ const round_growth = 8
 
 // Indexing the inputs for a round takes about as long as copying them this many times.
 const reads_per_round = 10
+
+// The same, for a greedy pass and laying the inputs out.
+const reads_per_pass = 20
+
+// What it takes from a budget to follow a draft past one station.
+const steps_per_station = 20
 
 pub fn solve(whole: Problem, take budget: Budget) -> Best<List<Symbol>> {
   claim terminates
@@ -65,7 +71,7 @@ fn greedy_pass(problem: Problem) -> Best<List<Symbol>> {
   claim problem.inputs.size > 0 or result.is_settled()
   claim never panics except [Best.new]
 
-  draft = greedy.merge(problem)
+  draft = dear.merge(problem)
   Best(draft, problem.cost_of(draft), problem.count_bound())
 }
 
@@ -75,6 +81,51 @@ fn improve(whole: Problem, edit best: Best<List<Symbol>>, take budget: Budget) {
   claim whole.is_lower_bound(best.lower_bound) and whole.has_symbols(best.answer)
   claim best.is_as_good_as(old best)
   claim if old budget.left == 0 { best == old best }
+
+  if dear.far_dearest(whole, best.answer, dear.worth_a_search) is some(machine) {
+    // An easy problem is settled first, since it may be far harder without the machine.
+    budget.lend(budget.left / 16, (edit share) => search(whole, edit best, edit share))
+    budget.lend(
+      budget.left / 3 * 2,
+      (edit share) => search_around(whole, machine, edit best, edit share),
+    )
+  }
+
+  search(whole, edit best, edit budget)
+}
+
+// Searches for a master for the other steps alone, to go on each side of a dear machine.
+fn search_around(
+  whole: Problem,
+  machine: Symbol,
+  edit best: Best<List<Symbol>>,
+  edit budget: Budget,
+) {
+  claim best.is_as_good_as(old best) and best.lower_bound == old best.lower_bound
+  claim best.answer == old best.answer or whole.has_symbols(best.answer)
+  claim if old budget.left == 0 { best == old best and budget.left == 0 }
+
+  if best.is_settled() or not budget.spend(1 + reads_per_pass * steps_to_read(whole)) { return }
+
+  problem = longest_first(dear.other_steps(whole, machine))
+  var others = greedy_pass(problem)
+
+  // It has to stand a chance, and a search seldom does more than halve the greedy cost.
+  hoped = max(others.cost / 2, others.lower_bound)
+  stops = dear.most_stops(whole, machine)
+  if i128(stops) * whole.costs[machine] + i128(stops + 1) * hoped >= best.cost { return }
+  if not budget.spend(steps_per_station * times(stops + 1, others.answer.size)) { return }
+
+  search(problem, edit others, edit budget)
+  dear.offer_repeated(whole, machine, others.answer, edit best)
+}
+
+fn search(whole: Problem, edit best: Best<List<Symbol>>, edit budget: Budget) {
+  proved require whole.inputs.size > 0 or best.is_settled()
+  proved require whole.is_lower_bound(best.lower_bound) and whole.has_symbols(best.answer)
+  claim whole.is_lower_bound(best.lower_bound) and whole.has_symbols(best.answer)
+  claim best.is_as_good_as(old best)
+  claim if old budget.left == 0 { best == old best and budget.left == 0 }
   claim before without_contained_inputs(read, _) { has_paid_to_read(read) }
   claim never uses Space.new except [search_round]
 
@@ -92,7 +143,10 @@ fn improve(whole: Problem, edit best: Best<List<Symbol>>, take budget: Budget) {
     steps *= round_growth
   }
 
-  if not best.is_settled() { search_round(problem, edit best, budget) }
+  if not best.is_settled() {
+    search_round(problem, edit best, budget.split_off(budget.left))
+  }
+
   proof if best.lower_bound > old best.lower_bound {
     optimum.least_is_a_bound(problem, best.lower_bound)
     problem.bound_holds_for_more(whole, best.lower_bound)

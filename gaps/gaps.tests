@@ -1,5 +1,6 @@
 import random
 import ../tests/model { Price, Words, least_cost }
+import ./greedy
 
 test "inputs that others contain are set aside" {
   var budget = Budget(1_000)

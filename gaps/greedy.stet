@@ -5,7 +5,8 @@ import ../problem { Problem, Symbol, max_size, price_of }
 part proofs/greedy
 
 // An input only votes again when it has moved, so the time grows with the number of steps.
-pub fn merge(problem: Problem) -> List<Symbol> {
+// The `held` symbol only comes when every input that still needs it is waiting for it.
+pub fn merge(problem: Problem, held: Symbol? = none) -> List<Symbol> {
   claim problem.has_symbols(result) and price_of(problem, result) <= problem.total()
   claim never panics
 
@@ -42,10 +43,10 @@ pub fn merge(problem: Problem) -> List<Symbol> {
     for symbol in vote(proof_only(problem), voters, edit tallies) {
       invariant has_symbols(ranking, tallies.size)
 
-      ranking.push(standing(problem, symbol, tallies, users), comes_first)
+      ranking.push(standing(problem, symbol, tallies, users, held), comes_first)
     }
 
-    symbol = elect(problem, tallies, users, edit ranking) else return draft
+    symbol = elect(problem, tallies, users, held, edit ranking) else return draft
     draft.push(symbol)
     voters = replace(edit tallies[symbol], Tally {}).voters
     advance(problem, symbol, proof_only(steps_in(tallies)), edit voters, edit users)
@@ -135,12 +136,23 @@ fn comes_first(a: Standing, b: Standing) -> Bool {
 
 // The votes for a symbol are set against the number of inputs that need it at all, so that a common
 // symbol waits until many of them can share it.
-fn standing(problem: Problem, symbol: Symbol, tallies: [Tally], users: [Int]) -> Standing {
+fn standing(
+  problem: Problem,
+  symbol: Symbol,
+  tallies: [Tally],
+  users: [Int],
+  held: Symbol?,
+) -> Standing {
   tally = tallies[symbol]
+  is_unanimous = tally.voters.size == users[symbol]
+  score = if symbol == held and not is_unanimous {
+    -F64.infinity()
+  } else if problem.costs[symbol] == 0 or is_unanimous {
+    F64.infinity()  // Nothing can be gained by putting such a symbol off.
+  } else {
+    F64(tally.weight) / F64(users[symbol])
+  }
 
-  // Nothing can be gained by putting such a symbol off.
-  is_due = problem.costs[symbol] == 0 or tally.voters.size == users[symbol]
-  score = if is_due { F64.infinity() } else { F64(tally.weight) / F64(users[symbol]) }
   Standing { symbol, score, first_input: tally.first_input }
 }
 
@@ -149,6 +161,7 @@ fn elect(
   problem: Problem,
   tallies: [Tally],
   users: [Int],
+  held: Symbol?,
   edit ranking: Heap<Standing>,
 ) -> Symbol? {
   proved require tallies.size == users.size == problem.costs.size
@@ -165,7 +178,7 @@ fn elect(
     decreases ranking.size
 
     if tallies[first.symbol].voters.is_empty() { continue }
-    if first == standing(problem, first.symbol, tallies, users) { return first.symbol }
+    if first == standing(problem, first.symbol, tallies, users, held) { return first.symbol }
   }
 
   none

@@ -3,8 +3,8 @@
 
 import ../best { Best }
 import ../budget { Budget, times }
+import ../gaps/dear
 import ../gaps/gaps
-import ../gaps/greedy
 import ../layout { Layout }
 import ../problem { Problem, Symbol }
 import ./draft { Draft, is_progress, offer, offer_slots, raise_bound }
@@ -22,10 +22,7 @@ fn greedy_master(shop: Shop, misfits: [Int], joint: Joint) -> List<Symbol> {
     copy input[shop.follow(input).size..]
   })
 
-  masters = [
-    joint.line + greedy.merge(Problem { inputs: tails, costs }),
-    greedy.merge(joint.problem),
-  ]
+  masters = [joint.line + dear.merge(Problem { inputs: tails, costs }), dear.merge(joint.problem)]
   masters.min_by(master => master.sum(symbol => costs[symbol])) else never
 }
 

@@ -33,6 +33,18 @@ test "a thousand products share the oven that stands" {
   expect plan.added_cost <= 296
 }
 
+test "the cheap steps' master is searched for, where the greedy one is poor" {
+  set_time_limit(120s)
+  var rng = random.new(1)
+  hidden = noise(edit rng, 48, 15)
+  cheap = List.filled_by(900, _ => hidden.filter(_ => rng.below(3) == 0))
+  var inputs = copy cheap
+  for i, edit input in inputs { input.insert(i % (input.size + 1), oven) }
+
+  master = find(inputs, step => if step == oven { 1_000 } else { 1 }, :with_gaps)
+  expect master.cost <= 2 * find(cheap, _ => 1, :with_gaps).cost + 1_000
+}
+
 // The products are `cheap` without their bakes, and the line is one oven.
 data Bakery { case: Case, cheap: List<List<Int>>, bakes: Int }
 
