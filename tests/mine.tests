@@ -102,6 +102,12 @@ test "an idle station breaks a run" {
     == without_mine(["ab", "ba"], :unbroken, default_effort)
 }
 
+test "mine is ignored even where only a retired station is in the way" {
+  master = bring("cbadbba", ["bba", "bab", "cba"], :unbroken, 0)
+  expect master.symbols == "bbabcba".char_list()
+  expect master == without_mine(["bba", "bab", "cba"], :unbroken, 0)
+}
+
 test "only the inputs can cost too much" {
   fit = each(Fit.all)
   master = bring("baaa", ["a", "b"], fit, prices: [('a', 1 << 62)])
