@@ -88,3 +88,20 @@ pub fn bringing_never_hurts(
   brought = find_by_table(inputs, costs, fit, effort, mine)
   brought.cost <= alone.cost and brought.lower_bound == alone.lower_bound
 }
+
+// Standing stations whose symbol no input has never change what a plan adds, or its bound.
+pub fn retired_stations_change_nothing(
+  standing: [Text],
+  inputs: [List<Text>],
+  costs: Map<Text, Int>,
+  fit: Fit,
+  effort: Size,
+) -> Bool {
+  claim if succeeds { result }
+
+  working = standing.filter(symbol => inputs.any(input => input.has(symbol)))
+  plan = replan_by_table(standing, inputs, costs, fit, effort)
+  struck_off = replan_by_table(working, inputs, costs, fit, effort)
+  plan.added_cost == struck_off.added_cost
+    and plan.added_lower_bound == struck_off.added_lower_bound
+}
