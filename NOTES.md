@@ -27,13 +27,14 @@ When I build on a standing line, rule 14 takes the place of rule 5, and rules 7 
 16. I'm never told to take out a station and buy the same symbol with no kept station between the two places.
 17. I'm never asked the cost of a symbol that no input has, and my line is never the reason for a refusal.
 18. With an empty line, the master, positions and bound are those of `find` at the same effort.
+19. Standing stations whose symbol no input has never change what my plan adds, or its bound.
 
 When I bring my own master to `find`, looking it over is part of rule 9's greedy pass. Rules 1 to 11 hold as they are, and so do these:
 
-19. If my master holds every input, the answer never costs more than mine, whatever the effort. Unless the search finds a cheaper one, the answer is mine, less any stations that no input stops at.
-20. Bringing a master never gives a dearer answer, or a lower bound that's lower, than the same call without it.
-21. If my master doesn't hold every input, the answer is just what the call gives without it.
-22. I'm never asked the cost of a symbol that no input has, and my master is never the reason for a refusal.
+20. If my master holds every input, the answer never costs more than mine, whatever the effort. Unless the search finds a cheaper one, the answer is mine, less any stations that no input stops at.
+21. Bringing a master never gives a dearer answer, or a lower bound that's lower, than the same call without it.
+22. If my master doesn't hold every input, the answer is just what the call gives without it.
+23. I'm never asked the cost of a symbol that no input has, and my master is never the reason for a refusal.
 
 ## Other rules
 - More effort usually gives a cheaper master and a higher bound, but between two efforts above 0 that isn't promised, since the search takes a different path.
@@ -42,8 +43,6 @@ When I bring my own master to `find`, looking it over is part of rule 9's greedy
 - Positions count from 0. An empty input gets an empty list of them, and no inputs give an empty master that costs 0.
 - Inputs may repeat or contain each other, and each still gets its own list of positions.
 - If several symbols have a negative cost, the error names the first. That error comes before a total that's too large.
-- A station whose symbol no input has still breaks a run, so an unbroken input that would cross it doesn't already fit. It's then taken out, and the run may cross for nothing.
-- A line whose stations are all retired gives the same master and bound as an empty one.
 - Where several standing stations would serve equally well, which of them is kept isn't promised.
 - Where an input could sit in several places in my master, which one it takes isn't promised, and so nor is which stations are idle.
 - My master has to hold the inputs as I gave it. An idle station inside a run breaks that run, though dropping it would mend it.

@@ -75,6 +75,7 @@ Builds on a line that already stands. `standing` is any list of symbols, and the
 
 - Standing stations are paid for, and those that are kept stay in their order. New ones may go anywhere. Their cost is the *added cost*, which is all that the search minimizes.
 - Taking a station out is free, and its neighbors then touch, so an unbroken run may cross where it stood. A station that no input stops at is always taken out.
+- A station is *retired* if no input has its symbol. A plan adds just what it would on the line without those, with the same bound. They're still listed to be taken out, and every index is into the line as you gave it.
 - **Moving a station counts as taking it out and buying another.**
 - An input *already fits* if the standing line, as given, holds it under `fit`.
 
@@ -124,7 +125,7 @@ When replanning, effort works in the same way, for the added cost and its bound.
 
 - **gaps/** searches over how far each input has advanced. A beam search and a local search improve on the greedy master, and A* raises the lower bound, which comes from counting symbols and from exact answers for small groups of inputs. dear.stet makes the masters that spare a far dearer machine.
 - **runs/** finds all the overlaps with a trie, joins the best ones first, and then runs a branch and bound over which of them to use.
-- **reuse/** builds on a standing line. With gaps, it gives gaps/ the inputs that don't fit, and the line as one more. For unbroken runs, it starts both from the runs that fit and from a fresh master, matches each to the line, and moves runs to where they add less. exact.stet settles small shops, and draft.stet lays out and prices what the searches suggest. `find` looks over your own master with the code that finds what already fits, and spread.stet moves unbroken runs so that its free stations aren't left idle.
+- **reuse/** builds on a standing line, once retired.stet has struck off the retired stations. With gaps, it gives gaps/ the inputs that don't fit, and the line as one more. For unbroken runs, it starts both from the runs that fit and from a fresh master, matches each to the line, and moves runs to where they add less. exact.stet settles small shops, and draft.stet lays out and prices what the searches suggest. `find` looks over your own master with the code that finds what already fits, and spread.stet moves unbroken runs so that its free stations aren't left idle.
 - **layout.stet** builds the master and the positions from what a search suggests.
 - Each **proofs/** folder has the lemmas for the code beside it. The bounds with gaps are proved against proofs/optimum.stet, and those for unbroken runs against runs/proofs/trips.stet, which runs/proofs/masters.stet ties to real masters.
 

@@ -9,6 +9,7 @@ import ./draft {
   raise_bound,
 }
 import ./proofs/bounds
+import ./retired
 import ./shop { Shop }
 import ./spread
 import ./unbroken
@@ -16,6 +17,15 @@ import ./with_gaps
 
 // The cost and the bound are of what's added.
 pub fn solve(shop: Shop, take budget: Budget) -> Best<Draft> {
+  claim is_sound(shop, result) and result.cost <= cost_of_misfits(shop, shop.problem.inputs.size)
+  claim if all_fit(shop) { not result.answer.origins.has(:new) }
+
+  best = search(retired.struck_off(shop), budget)
+  plan = retired.renumbered(best.answer, retired.working_stations(shop))
+  Best(plan, best.cost, best.lower_bound)
+}
+
+fn search(shop: Shop, take budget: Budget) -> Best<Draft> {
   claim is_sound(shop, result) and result.cost <= cost_of_misfits(shop, shop.problem.inputs.size)
   claim if all_fit(shop) { not result.answer.origins.has(:new) }
 
