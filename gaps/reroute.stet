@@ -2,11 +2,11 @@
 // the most. A beam can't undo an early mistake, so with many symbols this does far better.
 
 import random { Rng }
+import ../align { Match, Offer, are_matches }
 import ../best { Best }
 import ../budget { Budget }
 import ../layout { Layout, reads_back, uses_every_position }
 import ../problem { Problem, Symbol, max_size, price_of }
-import ./align { Match, Offer, are_matches }
 
 part proofs/reroute
 

@@ -1,8 +1,8 @@
 // Finds the heaviest common subsequence of an input and a master whose positions have weights.
 
-import ../budget { Budget }
-import ../problem { Symbol }
-import ../trail { Mark, Trail }
+import ./budget { Budget }
+import ./problem { Symbol }
+import ./trail { Mark, Trail }
 
 part proofs/align
 
