@@ -119,13 +119,14 @@ With gaps, families of inputs that share no symbol are searched as one problem. 
 When replanning, effort works in the same way, for the added cost and its bound. With the default:
 - Up to 4 inputs of 6 steps, on a line of 12, get a plan that's known to add the least. With gaps, so does a typical shop that swaps 5 of its 25 products. Beyond that the bound is loose, above all for unbroken runs.
 - A plan seldom adds more than planning afresh and keeping what happens to match, and usually far less. It can add a few percent more where the line is little help, as when it was planned for just one product.
+- A long input that gains or loses stretches anywhere adds just what it gained. From about a million steps, that takes more effort.
 - A line of 50,000 that serves 10,000 inputs, and gets 100 more, takes from a third to twice as long as `find` does with that line as one more input. To keep to that with unbroken runs, moving them about only gets a share of the effort, by how much of the master is new. So there, a larger effort often pays.
 
 ## How it works
 
 - **gaps/** searches over how far each input has advanced. A beam search and a local search improve on the greedy master, and A* raises the lower bound, which comes from counting symbols and from exact answers for small groups of inputs. dear.stet makes the masters that spare a far dearer machine.
 - **runs/** finds all the overlaps with a trie, joins the best ones first, and then runs a branch and bound over which of them to use.
-- **reuse/** builds on a standing line, once retired.stet has struck off the retired stations. With gaps, it gives gaps/ the inputs that don't fit, and the line as one more. For unbroken runs, it starts both from the runs that fit and from a fresh master, matches each to the line, and moves runs to where they add less. exact.stet settles small shops, and draft.stet lays out and prices what the searches suggest. `find` looks over your own master with the code that finds what already fits, and spread.stet moves unbroken runs so that its free stations aren't left idle.
+- **reuse/** builds on a standing line, once retired.stet has struck off the retired stations. With gaps, it gives gaps/ the inputs that don't fit, and the line as one more. For unbroken runs, it starts both from the runs that fit and from a fresh master, matches each to the line, and moves runs to where they add less. Where a master is too long to compare with every station, anchors.stet finds the stretches that it shares with the line. exact.stet settles small shops, and draft.stet lays out and prices what the searches suggest. `find` looks over your own master with the code that finds what already fits, and spread.stet moves unbroken runs so that its free stations aren't left idle.
 - **layout.stet** builds the master and the positions from what a search suggests.
 - Each **proofs/** folder has the lemmas for the code beside it. The bounds with gaps are proved against proofs/optimum.stet, and those for unbroken runs against runs/proofs/trips.stet, which runs/proofs/masters.stet ties to real masters.
 

@@ -3,6 +3,8 @@
 import ../budget { Budget, times }
 import ../origins { Origin }
 import ../problem { Symbol }
+import ./anchors { Anchor, anchor_size, find_anchors }
+import ./draft { added_cost }
 import ./shop { Shop }
 
 // The stations from `from` up to, but not including, `to`.
@@ -13,8 +15,8 @@ type Choice = buy | keep | take_out
 const steps_per_cell = 2
 const steps_per_call = 100
 
-// Returns an origin for each symbol, or none if the budget can pay for nothing. If it can't pay to
-// try every station for every symbol, it tries a band of those that are about as far along.
+// Returns an origin for each symbol, or none if the budget can pay for nothing. They're the best
+// if it can pay to try every station for every symbol, or if either side holds all of the other.
 pub fn match_up(
   shop: Shop,
   symbols: [Symbol],
@@ -25,9 +27,76 @@ pub fn match_up(
 
   line = shop.line[stretch.from..stretch.to]
   if not budget.spend(steps_per_call + times(symbols.size + line.size, 4)) { return none }
-  width = min(line.size, budget.left / steps_per_cell / max(1, symbols.size))
-  if not budget.spend(steps_per_cell * times(width, symbols.size)) { return none }
+  if steps_per_cell * times(line.size, symbols.size) <= budget.left {
+    return match_around([], shop, symbols, stretch, edit budget)
+  }
 
+  if match_all_of_shorter(shop, symbols, stretch) is some(origins) { return origins }
+
+  var found = List<Anchor>(), anchored = List.filled(symbols.size, Origin.new)
+  budget.lend(budget.left / 4, (edit share) => { found = find_anchors(symbols, line, edit share) })
+  if not found.is_empty() {
+    budget.lend(budget.left / 4 * 3, (edit share) => {
+      anchored = match_around(found, shop, symbols, stretch, edit share)
+    })
+  }
+
+  // Anchors can mislead, as where a short stretch has moved a long way.
+  plain = match_around([], shop, symbols, stretch, edit budget)
+  if added_cost(shop, symbols, anchored) < added_cost(shop, symbols, plain) {
+    anchored
+  } else {
+    plain
+  }
+}
+
+// Keeps every station, or finds one for every symbol, if either can be done.
+fn match_all_of_shorter(shop: Shop, symbols: [Symbol], stretch: Stretch) -> List<Origin>? {
+  has_gained = symbols.size > stretch.to - stretch.from
+  var origins = List.filled(symbols.size, Origin.new), station = Int(stretch.from)
+  for at, symbol in symbols {
+    if not has_gained { station += try shop.line[station..stretch.to].find(symbol) }
+    if station < stretch.to and shop.line[station] == symbol {
+      origins[at] = :kept(station)
+      station += 1
+    }
+  }
+
+  if has_gained and station < stretch.to { none } else { origins }
+}
+
+// Keeps the anchors' stations, and matches what's between them in the widest band that's
+// affordable.
+fn match_around(
+  found: [Anchor],
+  shop: Shop,
+  symbols: [Symbol],
+  stretch: Stretch,
+  edit budget: Budget,
+) -> List<Origin> {
+  claim budget.left <= old budget.left
+
+  widest = budget.left / steps_per_cell / max(1, symbols.size - anchor_size * found.size)
+  var origins = List<Origin>(), from = stretch.from
+  for k in 0..found.size + 1 {
+    next = found.get(k) else Anchor { at: symbols.size, station: stretch.to - stretch.from }
+    (between, to) = (symbols[origins.size..next.at], stretch.from + next.station)
+    width = min(to - from, widest)
+    if not budget.spend(steps_per_cell * times(width, between.size)) { never }
+
+    origins.append(match_in_band(shop, between, Stretch { from, to }, width))
+    if k < found.size {
+      from = to + anchor_size
+      for station in to..from { origins.push(:kept(station)) }
+    }
+  }
+
+  origins
+}
+
+// For each symbol, it tries `width` of the stations that are about as far along.
+fn match_in_band(shop: Shop, symbols: [Symbol], stretch: Stretch, width: Size) -> List<Origin> {
+  line = shop.line[stretch.from..stretch.to]
   firsts = List.filled_by(symbols.size, at => {
     middle = Int(i128(at) * line.size / symbols.size)
     (middle - width / 2).clamp(0, line.size - width)
