@@ -68,6 +68,20 @@ fn check_small_change(size: Size, letters: Size, fit: Fit) {
   check("100 more of {size} steps, {fit}", limit, () => time_to_replan(line, inputs, fit, effort))
 }
 
+// A line of 50,000 different stations serves its runs of five, and gets 100 more products.
+fn check_all_different() {
+  var x = 1
+  line = List.filled_by(50_000, station => station)
+  inputs = line.chunks(5).map(run => copy run) + List.filled_by(100, _ => List.filled_by(3, _ => {
+    x = x * 48_271 % 2_147_483_647
+    x % 12
+  }))
+
+  effort = supersequence.default_effort
+  limit = time_of(inputs + [line], :with_gaps, effort) * 3
+  check("50,000 different stations", limit, () => time_to_replan(line, inputs, :with_gaps, effort))
+}
+
 // Looking mine over is compared with replanning on it. Every input fits, in many places if there
 // are few letters, and free stations are the slowest to look over.
 fn check_bringing(letters: Size, cost: Size, fit: Fit) {
@@ -94,6 +108,7 @@ fn check_replanning(count: Size, stations: Size, letters: Size, fit: Fit, limit:
 }
 
 fn main() {
+  check_all_different()
   for fit in Fit.all {
     check_small_change(20, 20_000, fit)
     check_small_change(100, 1_000, fit)

@@ -2,7 +2,7 @@
 import random { Rng }
 import supersequence { Fit, find }
 import ./plan_model { Case, added_by }
-import ./plan_rules { checked_plan, noise }
+import ./plan_rules { checked_plan, drawn_products, noise }
 
 // The line was planned for `count` products, and the first `swapped` of them are then replaced.
 fn shop_that_swaps(edit rng: Rng, swapped: Size, count: Size, letters: Size, fit: Fit) -> Case {
@@ -59,4 +59,13 @@ test "one very long input keeps all that it can of a very long line" {
   (line, input) = (noise(edit rng, 2_000, 4), noise(edit rng, 2_000, 4))
   case = Case { line, inputs: [input], costs: [1, 2, 3, 4], fit: each(Fit.all) }
   expect checked_plan(case, 10_000_000).added_cost == added_by(input, case)
+}
+
+// test/speed.stet times this.
+test "a line of 50,000 different stations takes 100 more products for little" {
+  set_time_limit(120s)
+  line = List.filled_by(50_000, station => station)
+  inputs = line.chunks(5).map(run => copy run) + drawn_products(100, 3, 12)
+  case = Case { line, inputs, costs: List.filled(line.size, 1), fit: :with_gaps }
+  expect checked_plan(case).added_cost <= 18
 }
