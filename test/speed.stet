@@ -107,8 +107,20 @@ fn check_replanning(count: Size, stations: Size, letters: Size, fit: Fit, limit:
   check("a search of {name}", greedy + limit, () => time_to_replan(line, inputs, fit, 100_000_000))
 }
 
+// Many kinds of station only serve inputs that already fit. Step 0 costs `price`, and the rest 1.
+fn check_many_kinds(count: Size, size: Size, price: Size, fit: Fit, limit: Duration) {
+  others = List.filled_by(30_000, station => 12 + station)
+  line = unrelated(1, 12, 12)[0] + others
+  inputs = others.chunks(10).map(run => copy run) + unrelated(count, size, 12)
+  name = "{count} inputs of {size} steps beside 30,000 kinds, one at {price}, {fit}"
+  check(name, limit + time_to_replan(line, inputs, fit, 0), () => {
+    start = Clock.monotonic()
+    _ = replan(line, inputs, step => if step == 0 { price } else { 1 }, fit, 100_000_000)
+    Clock.monotonic() - start
+  })
+}
+
 fn main() {
-  check_all_different()
   for fit in Fit.all {
     check_small_change(20, 20_000, fit)
     check_small_change(100, 1_000, fit)
@@ -130,6 +142,14 @@ fn main() {
       }
     }
   }
+
+  for fit in Fit.all {
+    for (count, size) in [(20, 8), (100, 3), (2_000, 4), (3, 500)] {
+      for price in [1, 100] { check_many_kinds(count, size, price, fit, limit / 2) }
+    }
+  }
+
+  check_all_different()
 
   apart = List.filled_by(16_000, i => List.filled_by(3, step => 3 * i + step))
   check_greedy("products that share no station", apart, :with_gaps)
