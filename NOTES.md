@@ -14,7 +14,7 @@
 6. I'm only refused if a cost is negative, or the costs are too large to add up.
 7. A master is only called the cheapest if it is.
 8. The same call always gives the same answer. Effort counts work and not time, and the search's random choices are seeded.
-9. Every call ends, and apart from one greedy pass, the search does no more work than my effort pays for.
+9. Every call ends, and apart from one greedy pass, the search does no more work than my effort pays for, however many kinds of station there are.
 10. Effort that easy runs don't need goes to the hard ones.
 11. Whatever effort I give, my master is never dearer, and my lower bound never lower, than with an effort of 0.
 

@@ -27,20 +27,62 @@ pub spec fn are_matches(matches: [Match], input: [Symbol], offers: [Offer]) -> B
   }
 }
 
+// Room for the steps at which an input has each symbol. It's kept from one alignment to the next,
+// since an alignment doesn't pay for the symbols that it doesn't meet.
+pub type Aligner { steps_with: List<List<Int>> }
+  claim every steps in @steps_with { steps.is_empty() }
+
+pub fn Aligner.new(symbol_count: Size) -> Aligner {
+  claim result.symbol_count() == symbol_count
+
+  Aligner { steps_with: List.filled(symbol_count, List<Int>()) }
+}
+
+pub spec fn Aligner.symbol_count(self) -> Int { @steps_with.size }
+
 // Returns the matches in order, or none if the budget can't pay to look at every possible match.
-internal fn align(
+internal fn Aligner.align(
+  edit self,
   input: [Symbol],
   offers: [Offer],
-  symbol_count: Size,
   edit budget: Budget,
 ) -> List<Match>? {
-  proved require every symbol in input { 0 <= symbol < symbol_count }
-  proved require every offer in offers { 0 <= offer.symbol < symbol_count }
+  proved require every symbol in input { 0 <= symbol < @symbol_count() }
+  proved require every offer in offers { 0 <= offer.symbol < @symbol_count() }
+  claim if result is some(matches) { are_matches(matches, input, offers) }
+  claim budget.left <= old budget.left and @symbol_count() == (old self).symbol_count()
+  claim never panics
+
+  for step, symbol in input {
+    invariant are_steps_before(@steps_with, input, step)
+
+    @steps_with[symbol].push(step)
+  }
+
+  matches = heaviest_chain(input, offers, @steps_with, edit budget)
+  for step, symbol in input {
+    invariant every other, steps in @steps_with {
+      if steps.first() is some(first) { first >= step and input.get(first) == other }
+    }
+
+    @steps_with[symbol].clear()
+  }
+
+  matches
+}
+
+fn heaviest_chain(
+  input: [Symbol],
+  offers: [Offer],
+  steps_with: [List<Int>],
+  edit budget: Budget,
+) -> List<Match>? {
+  proved require are_steps_before(steps_with, input, input.size)
+  proved require every offer in offers { 0 <= offer.symbol < steps_with.size }
   claim if result is some(matches) { are_matches(matches, input, offers) }
   claim budget.left <= old budget.left
   claim never panics
 
-  steps_with = steps_by_symbol(input, symbol_count)
   possible = offers.sum(offer => i128(steps_with[offer.symbol].size))
   if not budget.spend(steps_per_match * (i128(offers.size + input.size) + possible)) { return none }
 
@@ -70,16 +112,6 @@ internal fn align(
   }
 
   trail.items(chains.best_within(input.size).mark)
-}
-
-fn steps_by_symbol(input: [Symbol], symbol_count: Size) -> List<List<Int>> {
-  proved require every symbol in input { 0 <= symbol < symbol_count }
-  claim result.size == symbol_count and are_steps_before(result, input, input.size)
-
-  var steps_with = List.filled(symbol_count, List<Int>())
-  for step, symbol in input { steps_with[symbol].push(step) }
-
-  steps_with
 }
 
 // The best chain within each number of the input's first steps, as a Fenwick tree.

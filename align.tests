@@ -10,8 +10,9 @@ fn most_worth(input: [Symbol], offers: [Offer]) -> F64 {
 test "no matches are worth more" (word: Word, master: Word, prices: [Price; 6]) {
   input = word.map(letter => Int(letter))
   offers = List.filled_by(master.size, at => Offer { symbol: master[at], worth: F64(prices[at]) })
-  var budget = Budget(10_000)
-  matches = align(input, offers, 3, edit budget) else panic("the budget is ample")
+  var budget = Budget(10_000), aligner = Aligner(3)
+  _ = aligner.align([2, 1, 0], offers, edit budget)  // This has to leave no trace.
+  matches = aligner.align(input, offers, edit budget) else panic("the budget is ample")
 
   expect matches.all(found => input[found.step] == master[found.at])
   for i in 1..matches.size {
@@ -22,7 +23,7 @@ test "no matches are worth more" (word: Word, master: Word, prices: [Price; 6]) 
 }
 
 test "an alignment needs a step of the budget for each possible match" {
-  var budget = Budget(100 * 100 - 1)
+  var budget = Budget(100 * 100 - 1), aligner = Aligner(1)
   offers = List.filled(100, Offer { symbol: 0, worth: 1.0 })
-  expect align(List.filled(100, 0), offers, 1, edit budget) is none
+  expect aligner.align(List.filled(100, 0), offers, edit budget) is none
 }

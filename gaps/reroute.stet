@@ -2,7 +2,7 @@
 // the most. A beam can't undo an early mistake, so with many symbols this does far better.
 
 import random { Rng }
-import ../align { Match, Offer, are_matches }
+import ../align { Aligner, Match, Offer, are_matches }
 import ../best { Best }
 import ../budget { Budget }
 import ../layout { Layout, reads_back, uses_every_position }
@@ -21,13 +21,15 @@ pub fn search(problem: Problem, edit best: Best<List<Symbol>>, edit budget: Budg
 
   var line = Line(proof_only(problem), layout.with_gaps(problem.inputs, best.answer))
   var rng = random.new(u64(budget.left))  // Each round of the search makes different choices.
+  var aligner = Aligner(problem.costs.size)
   while not best.is_settled() and budget.spend(steps_per_pass) {
-    invariant line.serves(problem)
+    invariant line.serves(problem) and aligner.symbol_count() == problem.costs.size
     decreases budget.left
 
     spec had_left = budget.left
     var done = 0
-    while done < problem.inputs.size and line.reroute(problem, done, edit rng, edit budget) {
+    while done < problem.inputs.size
+        and line.reroute(problem, done, edit aligner, edit rng, edit budget) {
       invariant budget.left <= had_left
 
       done += 1
@@ -110,16 +112,25 @@ fn recount(edit stations: [Station], route: [Int], change: i8) {
 }
 
 // Returns false, and changes nothing, if the budget can't pay for it.
-fn Line.reroute(edit self, problem: Problem, i: Int, edit rng: Rng, edit budget: Budget) -> Bool {
+fn Line.reroute(
+  edit self,
+  problem: Problem,
+  i: Int,
+  edit aligner: Aligner,
+  edit rng: Rng,
+  edit budget: Budget,
+) -> Bool {
   proved require @serves(problem) and 0 <= i < problem.inputs.size
+  proved require aligner.symbol_count() == problem.costs.size
   claim @serves(problem) and budget.left <= old budget.left
+  claim aligner.symbol_count() == problem.costs.size
   claim never panics
 
   prove every id in @order { 0 <= @stations[id].symbol < problem.costs.size }
 
   recount(edit @stations, @routes[i], -1)
   offers = @offers(problem, edit rng)
-  found = align.align(problem.inputs[i], offers, problem.costs.size, edit budget)
+  found = aligner.align(problem.inputs[i], offers, edit budget)
   if found is some(matches) {
     spec before = self
     route = @weave(problem.inputs[i], proof_only(offers), matches, edit rng)

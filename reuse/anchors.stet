@@ -1,6 +1,6 @@
 // Finds the long stretches that a master shares with a line, however far they have shifted.
 
-import ../align { Offer }
+import ../align { Aligner, Offer }
 import ../budget { Budget, times }
 import ../problem { Symbol }
 
@@ -39,6 +39,7 @@ pub fn find_anchors(master: [Symbol], line: [Symbol], edit budget: Budget) -> Li
     }
   }
 
-  matches = align.align(blocks, offers, numbers.size, edit budget) else return []
+  var aligner = Aligner(numbers.size)
+  matches = aligner.align(blocks, offers, edit budget) else return []
   matches.map(found => Anchor { at: starts[found.at], station: found.step * anchor_size })
 }
