@@ -122,6 +122,8 @@ When replanning, effort works in the same way, for the added cost and its bound.
 - A long input that gains or loses stretches anywhere adds just what it gained. From about a million steps, that takes more effort.
 - A line of 50,000 that serves 10,000 inputs, and gets 100 more, takes from a third to twice as long as `find` does with that line as one more input. To keep to that with unbroken runs, moving them about only gets a share of the effort, by how much of the master is new. So there, a larger effort often pays.
 
+From four times the default, `replan` spends its effort in rounds that grow, and the first is just what the default does. So a shop that the default settles gets the same plan as quickly, even at 2^56. With no station to keep, it searches as `find` does.
+
 ## How it works
 
 - **gaps/** searches over how far each input has advanced. A beam search and a local search improve on the greedy master, and A* raises the lower bound, which comes from counting symbols and from exact answers for small groups of inputs. dear.stet makes the masters that spare a far dearer machine.

@@ -42,6 +42,28 @@ pub fn Budget.split_off(edit self, steps: Size) -> Budget {
   Budget { left: steps }
 }
 
+const round_growth = 4
+
+// Divides what's left into rounds that grow from `first` steps. The last is the largest, and has
+// all that remains.
+pub fn Budget.rounds(self, first: Size) -> List<Size> {
+  require first > 0
+  claim result.sum() == @left
+
+  var rounds = List<Size>(), steps = first, left = @left
+  while steps <= left / round_growth {
+    invariant steps > 0 and rounds.sum() + left == @left
+    decreases left
+
+    rounds.push(steps)
+    left -= steps
+    steps *= round_growth
+  }
+
+  rounds.push(left)
+  rounds
+}
+
 // Gives some work a smaller budget of its own, and takes back what wasn't spent.
 pub fn Budget.lend(edit self, steps: Size, work: fn(edit Budget)) {
   require steps <= @left

@@ -22,3 +22,8 @@ test "work whose price doesn't fit in a budget is refused" {
   expect not budget.spend(times(1 << 56, 1 << 56))
   expect budget.spend(times(1 << 28, 1 << 28))
 }
+
+expect Budget(0).rounds(10) == [0]
+expect Budget(39).rounds(10) == [39]
+expect Budget(40).rounds(10) == [10, 30]
+expect Budget(1_000).rounds(10) == [10, 40, 160, 790]

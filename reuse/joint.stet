@@ -10,11 +10,15 @@ import ./shop { Shop }
 // use.
 pub data Joint { problem: Problem, line: List<Symbol>, line_cost: Int }
 
+pub spec fn Joint.gives_bounds_for(self, shop: Shop) -> Bool {
+  every bound: Int {
+    if @problem.is_lower_bound(bound) { is_bound(shop, bound - @line_cost) }
+  }
+}
+
 // `chosen` has the indexes of the inputs.
 pub fn Joint.new(shop: Shop, chosen: [Int]) -> Joint {
-  claim every bound: Int {
-    if result.problem.is_lower_bound(bound) { is_bound(shop, bound - result.line_cost) }
-  }
+  claim result.gives_bounds_for(shop)
 
   var inputs = chosen.map(i => shop.problem.inputs[i])
   is_wanted = symbols_in(inputs, shop.problem.costs.size)

@@ -7,6 +7,7 @@ import ../layout
 import ../origins { Origin }
 import ../problem { Problem, price_of }
 import ../runs/runs
+import ../supersequence { default_effort }
 import ./draft { Draft, is_bound, is_progress, offer_unbroken, raise_bound }
 import ./exact
 import ./joint { Joint, symbols_in }
@@ -27,14 +28,43 @@ internal fn search(shop: Shop, misfits: [Int], edit best: Best<Draft>, take budg
   joint = Joint(shop, misfits)
   raise_bound(proof_only(shop), joint.added_bound(joint.problem.count_bound()), edit best)
   raise_bound(proof_only(shop), less_the_line(shop, apart, joined.lower_bound), edit best)
+
+  // One search may spend all of its share where the next would soon settle the shop. So a large
+  // effort is spent in rounds, and the first is just what the default does.
+  for steps in budget.rounds(default_effort) {
+    search_round(
+      shop,
+      misfits,
+      kept,
+      apart,
+      joined.is_settled(),
+      edit best,
+      budget.split_off(steps),
+    )
+  }
+}
+
+// `apart` has just the misfits, and `are_joined` if no search could join them up for less.
+fn search_round(
+  shop: Shop,
+  misfits: [Int],
+  kept: Kept,
+  apart: Problem,
+  are_joined: Bool,
+  edit best: Best<Draft>,
+  take budget: Budget,
+) {
+  proved require shop.fit == :unbroken and is_part_of(apart, shop.problem)
+  claim is_progress(shop, old best, best)
+
   if best.is_settled() or not budget.spend(3 * shop.steps_to_lay_out()) { return }
 
   quarter = budget.left / 4
   steps = worth_spending(budget.left, kept.origins.size, best.answer.symbols.size)
-  var allowed = budget.split_off(if joined.is_settled() { steps } else { min(steps, 3 * quarter) })
+  var allowed = budget.split_off(if are_joined { steps } else { min(steps, 3 * quarter) })
 
   // However many runs fit, those that are hard to join up get all the rest.
-  if not joined.is_settled() and budget.spend(steps_to_join(apart)) {
+  if not are_joined and budget.spend(steps_to_join(apart)) {
     found = runs.solve(apart, budget)
     offer_unbroken(shop, kept.starts_with(misfits, found.answer), kept.origins, edit best)
     raise_bound(proof_only(shop), less_the_line(shop, apart, found.lower_bound), edit best)

@@ -7,6 +7,7 @@ import ../gaps/dear
 import ../gaps/gaps
 import ../layout { Layout }
 import ../problem { Problem, Symbol }
+import ../supersequence { default_effort }
 import ./draft { Draft, is_progress, offer, offer_slots, raise_bound }
 import ./exact
 import ./joint { Joint }
@@ -31,9 +32,28 @@ internal fn search(shop: Shop, misfits: [Int], edit best: Best<Draft>, take budg
   claim is_progress(shop, old best, best)
 
   joint = Joint(shop, misfits)
-  first = greedy_master(shop, misfits, joint)
-  offer_slots(shop, joint.slots(shop, first), edit best)
+  var master = greedy_master(shop, misfits, joint)
+  offer_slots(shop, joint.slots(shop, master), edit best)
   raise_bound(proof_only(shop), joint.added_bound(joint.problem.count_bound()), edit best)
+
+  // The joint search may spend all that it's given where rematching would settle the shop. So a
+  // large effort is spent in rounds, and the first is just what the default does.
+  for steps in budget.rounds(default_effort) {
+    search_round(shop, misfits, joint, edit master, edit best, budget.split_off(steps))
+  }
+}
+
+// `master` is the cheapest so far for `joint`.
+fn search_round(
+  shop: Shop,
+  misfits: [Int],
+  joint: Joint,
+  edit master: List<Symbol>,
+  edit best: Best<Draft>,
+  take budget: Budget,
+) {
+  proved require joint.gives_bounds_for(shop)
+  claim is_progress(shop, old best, best)
 
   // The joint problem can't settle a shop whose costs it has marked down.
   if joint.problem.costs != shop.problem.costs {
@@ -44,8 +64,9 @@ internal fn search(shop: Shop, misfits: [Int], edit best: Best<Draft>, take budg
 
   longest = shop.problem.inputs[misfits[0]].size
   for_matching = budget.split_off(Int(min(budget.left / 4, 8 * times(longest, shop.line.size))))
-  found = gaps.solve_from(joint.problem, first, budget)
-  offer_slots(shop, joint.slots(shop, found.answer), edit best)
+  found = gaps.solve_from(joint.problem, master, budget)
+  master = found.answer
+  offer_slots(shop, joint.slots(shop, master), edit best)
   raise_bound(proof_only(shop), joint.added_bound(found.lower_bound), edit best)
   rematch(shop, edit best, for_matching)
 }
