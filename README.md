@@ -150,6 +150,7 @@ For every call of `replan` that returns:
 - `added_cost` is just what the new stations cost, and never more than the inputs that didn't already fit, laid end to end. If they all fit, nothing is new.
 - No plan that keeps these rules adds less than `added_lower_bound`, whatever the effort.
 - It never takes out a station and buys the same symbol with no kept station between the two places.
+- Retired stations never change `added_cost` or `added_lower_bound`, with either fit and at any effort.
 
 And of how a call runs:
 - Both calls fail just when a cost is negative, or the cost of the inputs laid end to end doesn't fit in an Int. If any cost is negative, the error names the first such step.
@@ -162,7 +163,7 @@ The compiler also checks that `find` and `replan` use no clock, outside randomne
 Where the proofs stop:
 - **They don't limit how long a call takes.** Work that a search forgets to charge to the budget would pass them.
 - **They don't make an answer good.** A search that just laid the inputs end to end would pass them, and so would a lower bound of 0.
-- They're checked for Text symbols with any table of costs (proved.stet). All but ending and not panicking are also checked for Int symbols, and for the calls in the demo and the benchmark. The searches themselves are the same code for every type.
+- They're checked for Text symbols with any table of costs (proved.stet). All but ending, not panicking and the rule on retired stations are also checked for Int symbols, and for the calls in the demo and the benchmark. The searches themselves are the same code for every type.
 - Your own `cost_of` may panic or never end, and memory may run out.
 - They rely on the claims of Stet's std, `graph` and `random`.
 

@@ -107,6 +107,10 @@ pub fn number_symbols<T: Key + Copy + Owned>(
 ) -> (Problem, List<T>) {
   claim is_numbering(result.0, result.1, inputs, cost_of)
   claim every i, input in inputs { input.sum(cost_of) == price_of(result.0, result.0.input(i)) }
+  claim every symbol in result.1 {
+    any input in inputs { input.has(symbol) }
+  }
+
   claim result.0.inputs.sum(input => input.size) == inputs.sum(input => input.size)
 
   var numbers = Map<T, Symbol>(), numbered = List<List<Symbol>>()

@@ -5,6 +5,9 @@ import ./best { Best }
 import ./budget { Budget }
 import ./gaps/gaps
 import ./problem { Problem }
+import ./reuse/retired
+import ./reuse/reuse
+import ./reuse/shop { Shop, is_numbered_line, number_line }
 import ./runs/assignment
 import ./runs/runs
 import ./supersequence { Fit, Master, Plan, find, replan }
@@ -99,9 +102,75 @@ pub fn retired_stations_change_nothing(
 ) -> Bool {
   claim if succeeds { result }
 
+  is_same_without_retired(standing, inputs, symbol => costs.get(symbol) else 0, fit, effort)
+}
+
+// All these calls have to be given one closure, for the prover to compare them.
+fn is_same_without_retired(
+  standing: [Text],
+  inputs: [List<Text>],
+  cost_of: pure fn(Text) -> Int,
+  fit: Fit,
+  effort: Size,
+) -> Bool {
+  claim if succeeds { result }
+
   working = standing.filter(symbol => inputs.any(input => input.has(symbol)))
-  plan = replan_by_table(standing, inputs, costs, fit, effort)
-  struck_off = replan_by_table(working, inputs, costs, fit, effort)
-  plan.added_cost == struck_off.added_cost
-    and plan.added_lower_bound == struck_off.added_lower_bound
+  plan = replan(standing, inputs, cost_of, fit, effort)
+  struck_off = replan(working, inputs, cost_of, fit, effort)
+
+  // Both come down to this one search.
+  (numbered, alphabet) = problem.number_symbols(inputs, cost_of)
+  (whole, rest) = (number_line(standing, alphabet), number_line(working, alphabet))
+  proof the_same_stations_work(inputs, alphabet, standing, whole, working, rest)
+  prove retired.struck_off(numbered, whole) == retired.struck_off(numbered, rest)
+  found = reuse.search(Shop(numbered, retired.struck_off(numbered, whole), fit), effort)
+  plan.added_cost == struck_off.added_cost == found.cost
+    and plan.added_lower_bound == struck_off.added_lower_bound == found.lower_bound
+}
+
+// Striking retired stations off before the line is numbered leaves the same ones as doing it after.
+proof fn the_same_stations_work(
+  inputs: [List<Text>],
+  alphabet: [Text],
+  standing: [Text],
+  whole: [Int],
+  working: [Text],
+  rest: [Int],
+) {
+  require every symbol in alphabet {
+    any input in inputs { input.has(symbol) }
+  }
+
+  require working == standing.filter(symbol => inputs.any(input => input.has(symbol)))
+  require is_numbered_line(whole, alphabet, standing), is_numbered_line(rest, alphabet, working)
+  decreases standing.size
+  claim whole.filter(number => number != alphabet.size)
+    == rest.filter(number => number != alphabet.size)
+
+  if standing.last() is some(last) {
+    (end, kept) = (standing.size - 1, working.size - Int(inputs.any(input => input.has(last))))
+    the_same_stations_work(
+      inputs,
+      alphabet,
+      standing[..end],
+      whole[..end],
+      working[..kept],
+      rest[..kept],
+    )
+
+    prove whole == whole[..end] + [whole[end]]
+    if inputs.any(input => input.has(last)) {
+      prove working[kept] == last
+      prove rest[kept] == whole[end] by {
+        prove if whole[end] < alphabet.size { alphabet[whole[end]] == last }
+        prove if rest[kept] < alphabet.size { alphabet[rest[kept]] == last }
+      }
+
+      prove rest == rest[..kept] + [whole[end]]
+    } else {
+      prove if whole[end] < alphabet.size { alphabet[whole[end]] == last }
+      prove whole[end] == alphabet.size and rest == rest[..kept]
+    }
+  }
 }

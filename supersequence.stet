@@ -10,6 +10,7 @@ import ./origins { cost_of_new, keeps_in_order, left_out, lists_the_rest, never_
 import ./problem
 import ./reuse/proofs/numbering
 import ./reuse/proofs/own
+import ./reuse/retired
 import ./reuse/reuse
 import ./reuse/shop { Shop, already_fits, number_line }
 import ./runs/runs
@@ -280,6 +281,14 @@ pub fn replan<T: Key + Copy + Owned>(
     not result.origins.has(:new)
   }
 
+  // What's added, and its bound, are those of the line without its retired stations.
+  claim if succeeds {
+    (numbered, alphabet) = problem.number_symbols(inputs, cost_of)
+    working = retired.struck_off(numbered, number_line(standing, alphabet))
+    alone = reuse.search(Shop(numbered, working, fit), effort)
+    result.added_cost == alone.cost and result.added_lower_bound == alone.lower_bound
+  }
+
   claim before Budget.new(steps) { steps == effort }
   claim Budget.new.calls.size <= 1
 
@@ -288,7 +297,7 @@ pub fn replan<T: Key + Copy + Owned>(
 
   (numbered, alphabet) = problem.number_symbols(inputs, cost_of)
   shop = Shop(numbered, number_line(standing, alphabet), fit)
-  best = reuse.solve(shop, Budget(effort))
+  best = reuse.solve(shop, effort)
   draft = best.answer
   prove draft.is_plan_for(shop)
     and best.cost == draft.added(shop)

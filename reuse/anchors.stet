@@ -23,11 +23,15 @@ pub fn find_anchors(master: [Symbol], line: [Symbol], edit budget: Budget) -> Li
   // The line is cut into blocks, and those that are alike get the same number.
   var numbers = Map<List<Symbol>, Int>(), blocks = List<Int>()
   for block in line[..count * anchor_size].chunks(anchor_size) {
+    invariant every _, number in numbers { 0 <= number < numbers.size }
+    invariant every number in blocks { 0 <= number < numbers.size }
+
     blocks.push(numbers.get_or_insert(block, numbers.size))
   }
 
   var offers = List<Offer>(), starts = List<Int>(), at = 0
   while at + anchor_size <= master.size and budget.spend(steps_per_lookup) {
+    invariant every offer in offers { 0 <= offer.symbol < numbers.size }
     decreases master.size - at
 
     if numbers.get(master[at..at + anchor_size]) is some(number) {
