@@ -1,9 +1,7 @@
 # Notes
 
 ## Open questions
-- With one far dearer machine, must the answer always match the master by hand, even if that's made at the same effort? Finding its cheap part takes all of that effort, and rule 9 allows no more. So that part gets about 60%, and the rest goes to the whole shop, which usually gains more. Where nearly all the cheap steps are needed on both sides of the machine, the answer can still cost a few percent more than by hand.
-- What if the master that I bring holds every input, but has stations that no input stops at? The ticket says that mine wins, and rule 3 forbids such stations. Rule 3 is kept: they're dropped, and what's left of mine is what competes with the search's master.
-- Should a tie keep all of mine, if only some ways of placing the inputs use all its free stations? Trying every way would take far longer than the ticket allows, so mine can come back at the same cost without a free station. A master that `find` gave for the same inputs doesn't, with gaps, and unbroken it very seldom does.
+- With one far dearer machine, must the answer always match the master by hand, even if that's made at the same effort? Finding its cheap part takes all of that effort, and rule 9 allows no more. So that part gets about 60%, and the rest goes to the whole shop, which usually gains more. But where the machine is the first step of some products and the last of the others, the answer can still cost a few percent more than by hand.
 
 ## Rules that must always hold
 1. Reading the master at my input's positions gives exactly my input, in order.
@@ -45,5 +43,4 @@ When I bring my own master to `find`, looking it over is part of rule 9's greedy
 - If several symbols have a negative cost, the error names the first. That error comes before a total that's too large.
 - Where several standing stations would serve equally well, which of them is kept isn't promised.
 - Where an input could sit in several places in my master, which one it takes isn't promised, and so nor is which stations are idle.
-- My master has to hold the inputs as I gave it. An idle station inside a run breaks that run, though dropping it would mend it.
 - Bringing an empty master is the same as bringing none, even for the limit on size.

@@ -63,8 +63,8 @@ It fails with a `CostError` if a symbol's cost is negative, or if the cost of th
 More effort can give a dearer master, or a different one at the same cost. So when you try again, or have a layout that was drawn by hand, pass it as `mine`.
 
 - If it holds every input under `fit`, and the search finds nothing cheaper, it's the answer. Ties go to yours, at every effort, even 0. The lower bound is still the search's.
-- **Stations of yours that no input stops at are dropped,** before it's priced. So the cost of a symbol that no input has is never asked. Where an input could sit in several places, one is picked, and a station can be dropped that another choice would have used.
-- If it doesn't hold every input, **it's ignored without an error**, and you get just what the call gives without it.
+- **Stations of yours that no input stops at are dropped,** before it's priced. So the cost of a symbol that no input has is never asked. Where an input could sit in several places, one is picked, and a station can be dropped that another choice would have used. **So a tie may lose a free station:** yours can come back without it, at the same cost.
+- If it doesn't hold every input as you gave it, **it's ignored without a word**, and you get just what the call gives without it. That's so even where only a retired station, whose symbol no input has, is in the way of an unbroken run.
 - The search doesn't start from yours or try to improve on it. Looking it over takes none of the effort, and about as long as `replan` takes on a line that every input already fits. For unbroken runs it takes twice that if some stations are idle and those are all free.
 
 Use `mine` while the line is only on paper: all its stations are still to be bought, and you want the cheapest line. Use `replan` once it's built: its stations are paid for, and you want to add the least, even if a fresh line would cost less in all. Only `replan` extends a line that doesn't hold every input.
@@ -108,6 +108,11 @@ Both problems are NP-hard. Small ones are solved exactly, and for the rest the c
 | 60 repetitive ones of 20 steps | unbroken | 350 | 329 | 0.2 s |
 | 50,000 of 100 steps, cut from 500,000 | unbroken | 499,985 | 499,980 | 2.3 s |
 
+These limits hold for both calls:
+- **For large shops, the master or the plan itself can be several times the best, or worse.** It isn't only the bound that can be far off. For 5,000 inputs drawn from a line of 300, the master has over 2,000 stations.
+- **Repeated inputs use up effort,** so it pays to drop them first. Enough of them leave you just the greedy answer.
+- **Where the bound never meets the cost, a huge effort may all be spent.** At 2^56, such a call won't come back.
+
 One greedy pass is made whatever the effort. Its time and memory grow with the inputs' total size. Each step takes about 40 to 200 bytes with gaps, and 100 to 350 for unbroken runs.
 
 The search starts from that pass's answer, so no effort gives a dearer master, or a lower bound that's lower, than an effort of 0. All that the search does is paid for from the effort, even reading the inputs again. So on large inputs, a small effort gives just the greedy answer.
@@ -119,7 +124,7 @@ With gaps, families of inputs that share no symbol are searched as one problem. 
 When replanning, effort works in the same way, for the added cost and its bound. With the default:
 - Up to 4 inputs of 6 steps, on a line of 12, get a plan that's known to add the least. With gaps, so does a typical shop that swaps 5 of its 25 products. Beyond that the bound is loose, above all for unbroken runs.
 - A plan seldom adds more than planning afresh and keeping what happens to match, and usually far less. It can add a few percent more where the line is little help, as when it was planned for just one product.
-- A long input that gains or loses stretches anywhere adds just what it gained. From about a million steps, that takes more effort.
+- A long input that gains steps anywhere, on a line that served it, usually adds no more than those, even if it loses others. From about a million steps, that takes more effort.
 - A line of 50,000 that serves 10,000 inputs, and gets 100 more, takes from a third to twice as long as `find` does with that line as one more input. To keep to that with unbroken runs, moving them about only gets a share of the effort, by how much of the master is new. So there, a larger effort often pays.
 
 From four times the default, `replan` spends its effort in rounds that grow, and the first is just what the default does. So a shop that the default settles gets the same plan as quickly, even at 2^56. With no station to keep, it searches as `find` does.
@@ -129,6 +134,7 @@ From four times the default, `replan` spends its effort in rounds that grow, and
 - **gaps/** searches over how far each input has advanced. A beam search and a local search improve on the greedy master, and A* raises the lower bound, which comes from counting symbols and from exact answers for small groups of inputs. dear.stet makes the masters that spare a far dearer machine.
 - **runs/** finds all the overlaps with a trie, joins the best ones first, and then runs a branch and bound over which of them to use.
 - **reuse/** builds on a standing line, once retired.stet has struck off the retired stations. With gaps, it gives gaps/ the inputs that don't fit, and the line as one more. For unbroken runs, it starts both from the runs that fit and from a fresh master, matches each to the line, and moves runs to where they add less. Where a master is too long to compare with every station, anchors.stet finds the stretches that it shares with the line. exact.stet settles small shops, and draft.stet lays out and prices what the searches suggest. `find` looks over your own master with the code that finds what already fits, and spread.stet moves unbroken runs so that its free stations aren't left idle.
+- **align.stet** finds the most that two sequences can share, for both gaps/ and reuse/.
 - **layout.stet** builds the master and the positions from what a search suggests.
 - Each **proofs/** folder has the lemmas for the code beside it. The bounds with gaps are proved against proofs/optimum.stet, and those for unbroken runs against runs/proofs/trips.stet, which runs/proofs/masters.stet ties to real masters.
 
@@ -181,4 +187,5 @@ These are only tested:
 - That the searches charge the rest of their work to the budget, at a fair price, and make use of it, so that a small effort stops early and a large one gets further. That includes sharing it among unrelated groups of runs.
 - That a tie goes to `mine` when it has free or idle stations, and that the cost of a symbol that only `mine` has is never asked.
 - That `replan` doesn't panic, asks only the costs of the inputs' symbols, gives what `find` does on an empty line, and is never worse than at an effort of 0. How little its plans add, and how near its bound comes, are compared with an exact solver for small shops, and with planning afresh for larger ones.
-- That inputs of awkward shapes don't take far longer than ordinary ones (test/speed.stet). The times and the memory above are only measured.
+- That a huge effort gives the plan that the default settles on, without more searching.
+- That inputs of awkward shapes, or with many kinds of station, don't take far longer than ordinary ones (test/speed.stet). The times and the memory above are only measured.
