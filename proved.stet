@@ -159,17 +159,9 @@ proof fn the_same_stations_work(
       rest[..kept],
     )
 
-    prove whole == whole[..end] + [whole[end]]
     if inputs.any(input => input.has(last)) {
-      prove working[kept] == last
-      prove rest[kept] == whole[end] by {
-        prove if whole[end] < alphabet.size { alphabet[whole[end]] == last }
-        prove if rest[kept] < alphabet.size { alphabet[rest[kept]] == last }
-      }
-
-      prove rest == rest[..kept] + [whole[end]]
+      prove rest[kept] == whole[end]
     } else {
-      prove if whole[end] < alphabet.size { alphabet[whole[end]] == last }
       prove whole[end] == alphabet.size and rest == rest[..kept]
     }
   }

@@ -103,9 +103,6 @@ fn without_idle_stations(problem: Problem, draft: [Symbol]) -> List<Symbol> {
     problem.inputs,
     symbol => problem.price(symbol),
   )
-  prove every at, symbol in laid.symbols {
-    layout.is_used(at, laid.positions) and 0 <= symbol < problem.costs.size
-  }
 
   laid.symbols
 }

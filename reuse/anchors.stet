@@ -24,7 +24,6 @@ pub fn find_anchors(master: [Symbol], line: [Symbol], edit budget: Budget) -> Li
   var numbers = Map<List<Symbol>, Int>(), blocks = List<Int>()
   for block in line[..count * anchor_size].chunks(anchor_size) {
     invariant every _, number in numbers { 0 <= number < numbers.size }
-    invariant every number in blocks { 0 <= number < numbers.size }
 
     blocks.push(numbers.get_or_insert(block, numbers.size))
   }

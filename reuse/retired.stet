@@ -19,6 +19,7 @@ pub fn working_stations(shop: Shop) -> List<Int> {
 
   var stations = List<Int>()
   for station, symbol in shop.line {
+    // So far, it has listed just the stations that `struck_off` keeps, in order.
     invariant are_working(shop, stations, station)
     invariant has_symbols_at(
       shop.line[..station].filter(each => each != shop.problem.costs.size),

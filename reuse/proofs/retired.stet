@@ -48,14 +48,6 @@ pub spec fn is_renumbered(before: Draft, after: Draft, indexes: [Int]) -> Bool {
     }
 }
 
-proof fn adds_the_same(problem: Problem, before: Draft, after: Draft, indexes: [Int], end: Int) {
-  require is_renumbered(before, after, indexes)
-  claim added_before(problem, after.symbols, after.origins, end)
-    == added_before(problem, before.symbols, before.origins, end)
-
-  if end > 0 { adds_the_same(problem, before, after, indexes, end - 1) }
-}
-
 pub proof fn a_plan_carries_over(
   working: Shop,
   shop: Shop,
@@ -69,10 +61,6 @@ pub proof fn a_plan_carries_over(
   claim is_priced_plan(shop, plan, cost)
   claim plan.origins.has(:new) == found.origins.has(:new)
 
-  unfold is_priced_plan(working, found, cost)
-  unfold is_master_for(working, found.symbols, found.positions)
-  prove is_master_for(shop, plan.symbols, plan.positions)
-  prove keeps_in_order(shop.line, plan.symbols, plan.origins)
   prove every at, origin in plan.origins {
     every station, symbol in shop.line {
       if origin == :new and plan.symbols.get(at) == symbol {
@@ -80,13 +68,8 @@ pub proof fn a_plan_carries_over(
       }
     }
   } by {
-    prove stations.get(place_of(shop, station)) == station
-    prove working.line.get(place_of(shop, station)) == symbol
     prove is_out_of_reach(found.origins, at, place_of(shop, station))
   }
-
-  prove never_rebuys(shop.line, plan.symbols, plan.origins)
-  adds_the_same(shop.problem, found, plan, stations, plan.origins.size)
 }
 
 // Any plan for the whole line only keeps working stations.
@@ -107,7 +90,6 @@ proof fn a_rival_closes_up(working: Shop, shop: Shop, stations: [Int], bound: In
     rival.is_plan_for(shop)
   claim bound <= rival.added(shop)
 
-  places = range_list(0, shop.line.size).map(station => place_of(shop, station))
   origins = rival.origins.map(origin => if origin is :kept(station) {
     Origin.kept(place_of(shop, station))
   } else {
@@ -115,15 +97,8 @@ proof fn a_rival_closes_up(working: Shop, shop: Shop, stations: [Int], bound: In
   })
 
   closed = Draft { ..rival, origins }
-  prove is_renumbered(rival, closed, places)
-  unfold is_master_for(shop, rival.symbols, rival.positions)
-  prove every origin in rival.origins {
-    if origin is :kept(station) { stations.get(place_of(shop, station)) == station }
-  }
 
-  prove keeps_in_order(working.line, closed.symbols, closed.origins)
   prove closed.is_plan_for(working)
-  adds_the_same(shop.problem, rival, closed, places, origins.size)
 }
 
 proof fn a_route_closes_up(
@@ -138,20 +113,7 @@ proof fn a_route_closes_up(
   claim already_fits(working.line, input, shop.fit)
 
   closed = route.map(station => place_of(shop, station))
-  prove every step, station in route { stations.get(closed[step]) == station }
-  if shop.fit == :unbroken { a_run_stays_unbroken(shop, input, route, route.size) }
   prove is_route(working.line, closed, input, shop.fit)
-}
-
-proof fn a_run_stays_unbroken(shop: Shop, input: [Int], route: [Int], end: Int) {
-  require is_route(shop.line, route, input, :unbroken),
-    shop.problem.has_symbols(input),
-    end <= route.size
-  claim every step in 0..end {
-    place_of(shop, route[step]) == place_of(shop, route[0]) + step
-  }
-
-  if end > 1 { a_run_stays_unbroken(shop, input, route, end - 1) }
 }
 
 // An input that fits the whole line still fits without the retired stations.
