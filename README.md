@@ -173,7 +173,7 @@ Where the proofs stop:
 - Your own `cost_of` may panic or never end, and memory may run out.
 - They rely on the claims of Stet's std, `graph` and `random`.
 
-`stet add` still counts about 350 unproved guards and 19 loops that may not end. That count comes from a quick check, and the proofs above cover them, apart from the guards of `replan`, the limit on size and the checks below.
+`stet add` still counts about 380 unproved guards and 19 loops that may not end. That count comes from a quick check, and the proofs above cover them, apart from the guards of `replan`, the limit on size and the checks below.
 
 ## What's only tested, or checked at run time
 

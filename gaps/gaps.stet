@@ -81,6 +81,8 @@ fn improve(whole: Problem, edit best: Best<List<Symbol>>, take budget: Budget) {
   claim whole.is_lower_bound(best.lower_bound) and whole.has_symbols(best.answer)
   claim best.is_as_good_as(old best)
   claim if old budget.left == 0 { best == old best }
+  claim never uses without_contained_inputs except [search]
+  claim never uses Space.new except [search_round]
 
   if dear.far_dearest(whole, best.answer, dear.worth_a_search) is some(machine) {
     // An easy problem is settled first, since it may be far harder without the machine.
@@ -101,11 +103,13 @@ fn search_around(
   edit best: Best<List<Symbol>>,
   edit budget: Budget,
 ) {
+  proved require whole.inputs.size > 0 or best.is_settled()
   claim best.is_as_good_as(old best) and best.lower_bound == old best.lower_bound
   claim best.answer == old best.answer or whole.has_symbols(best.answer)
   claim if old budget.left == 0 { best == old best and budget.left == 0 }
+  claim before dear.other_steps(read, _) { has_paid_to_read(read) }
 
-  if best.is_settled() or not budget.spend(1 + reads_per_pass * steps_to_read(whole)) { return }
+  if best.is_settled() or not budget.spend(reads_per_pass * steps_to_read(whole)) { return }
 
   problem = longest_first(dear.other_steps(whole, machine))
   var others = greedy_pass(problem)
@@ -127,7 +131,6 @@ fn search(whole: Problem, edit best: Best<List<Symbol>>, edit budget: Budget) {
   claim best.is_as_good_as(old best)
   claim if old budget.left == 0 { best == old best and budget.left == 0 }
   claim before without_contained_inputs(read, _) { has_paid_to_read(read) }
-  claim never uses Space.new except [search_round]
 
   if best.is_settled() or not budget.spend(steps_to_read(whole)) { return }
 

@@ -43,7 +43,7 @@ test "mine never hurts, and wins if it holds every input and the search finds no
   }
 }
 
-// The seed is fixed, since a few unbroken masters in 100,000 do lose a free station (NOTES.md).
+// The seed is fixed, since a few unbroken masters in 100,000 do lose a free station (README.md).
 test "a second try gives the first one's master or a cheaper one, even with free symbols" {
   set_time_limit(120s)
   var rng = random.new(1)
