@@ -97,6 +97,11 @@ test "with no inputs, all of mine is idle" {
   expect bring("ab", [], each(Fit.all)).symbols.is_empty()
 }
 
+test "with only empty inputs, all of mine is idle" {
+  master = bring("ab", ["", ""], each(Fit.all))
+  expect master.symbols.is_empty() and master.positions == [[], []] and master.cost == 0
+}
+
 test "an idle station breaks a run" {
   expect bring(each("abxa", "baxb"), ["ab", "ba"], :unbroken)
     == without_mine(["ab", "ba"], :unbroken, default_effort)

@@ -5,6 +5,23 @@ import ./model { expect_rules }
 import ./plan_model { Case }
 import ./plan_rules { checked_plan, drawn_products, noise }
 
+test "the greedy pass holds a machine back once it costs 16 times as much as any other" {
+  inputs = ["abc", "cb"].map(word => word.char_list())
+  below = find(inputs, letter => if letter == 'b' { 15 } else { 1 }, :with_gaps, 0)
+  expect below.symbols == "abcb".char_list() and below.cost == 32
+
+  held = find(inputs, letter => if letter == 'b' { 16 } else { 1 }, :with_gaps, 0)
+  expect held.symbols.count(letter => letter == 'b') == 1 and held.cost == 19
+}
+
+test "two dear machines of the same price are left to the search" {
+  inputs = ["abc", "cb", "z"].map(word => word.char_list())
+  expect find(inputs, letter => if letter is 'b' | 'z' { 16 } else { 1 }, :with_gaps, 0).cost == 50
+
+  searched = find(inputs, letter => if letter is 'b' | 'z' { 16 } else { 1 }, :with_gaps)
+  expect searched.cost == 35 and searched.is_known_cheapest()
+}
+
 const oven = 20
 
 expect drawn_products(1, 10, 20) == [[11, 14, 6, 17, 1, 3, 1, 5, 11, 11]]

@@ -100,3 +100,43 @@ test "a line that would cost too much to add up is still built on exactly" {
 test "a negative cost is refused, even if the station stands" {
   expect plan_for("ab", ["a", "ab"], each(Fit.all), [('b', -1)]) fails :negative(1, 1)
 }
+
+test "retired stations between the working ones are taken out, by their places in the whole line" {
+  plan = plan_for("xaybzc", ["ab", "bc"], each(Fit.all), effort: each(0, default_effort))
+  expect plan.symbols == "abc".char_list() and plan.positions == [[0, 1], [1, 2]]
+  expect plan.origins == [:kept(1), :kept(3), :kept(5)] and plan.taken_out == [0, 2, 4]
+  expect plan.added_cost == 0
+}
+
+test "if every station is retired, all of the master is new" {
+  plan = plan_for("xyz", ["ab", "bc"], each(Fit.all), effort: each(0, default_effort))
+  expect plan.symbols == "abc".char_list() and plan.origins == [:new, :new, :new]
+  expect plan.taken_out == [0, 1, 2]
+  expect plan.added_cost == 3 and plan.is_known_to_add_least()
+}
+
+test "a step that's repeated needs a second station" {
+  plan = plan_for("ab", ["aab"], each(Fit.all), [('a', 7)])
+  expect plan.symbols == "aab".char_list() and plan.cost == 15 and plan.taken_out.is_empty()
+  expect plan.added_cost == 7 and plan.is_known_to_add_least()
+}
+
+test "with only empty inputs, every station is taken out" {
+  plan = plan_for("ab", ["", ""], each(Fit.all))
+  expect plan.symbols.is_empty() and plan.positions == [[], []]
+  expect plan.taken_out == [0, 1] and plan.added_cost == 0
+}
+
+test "a refusal says what's wrong, and a negative cost comes before too large a total" {
+  (price, expected) = each(
+    (1, "the costs of all the inputs add up to more than an Int can hold"),
+    (-1, "the symbol at inputs[1][1] has a negative cost"),
+  )
+
+  var message = ""
+  _ = plan_for("ab", ["aa", "ab"], each(Fit.all), [('a', 1 << 62), ('b', price)]) catch error {
+    message = "{error}"
+  }
+
+  expect message == expected
+}
