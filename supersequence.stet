@@ -4,6 +4,7 @@
 pub module
 
 import ./budget { Budget }
+import ./fitting { already_fits }
 import ./gaps/gaps
 import ./layout { Layout, Rival, has_no_gaps, reads_back, uses_every_position }
 import ./origins { cost_of_new, keeps_in_order, left_out, lists_the_rest, never_rebuys }
@@ -12,7 +13,7 @@ import ./reuse/proofs/numbering
 import ./reuse/proofs/own
 import ./reuse/retired
 import ./reuse/reuse
-import ./reuse/shop { Shop, already_fits, number_line }
+import ./reuse/shop { Shop, number_line }
 import ./runs/runs
 
 // Whether other symbols of the master may come between the steps of an input.

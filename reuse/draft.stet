@@ -3,11 +3,14 @@
 // A search only suggests one. It's laid out and priced here, and is sound whatever was suggested.
 
 import ../best { Best }
+import ../fitting {
+  already_fits, are_routes, close_up, is_route, needed_stations, starts_with_stations,
+}
 import ../layout { Layout, has_no_gaps, is_used, reads_back, uses_every_position }
 import ../origins { Origin, are_before, is_out_of_reach, keeps_in_order, never_rebuys }
 import ../problem { Symbol, price_of }
 import ./proofs/costs { added_before }
-import ./shop { Shop, already_fits, is_route }
+import ./shop { Shop }
 
 part proofs/draft
 
@@ -88,7 +91,7 @@ internal fn added_cost(shop: Shop, symbols: [Symbol], origins: [Origin]) -> Int 
 
 // Keeps just the stations on `routes`, and lays the inputs that have none end to end after them.
 internal fn without_search(shop: Shop, routes: [List<Int>?]) -> Draft {
-  proved require shop.are_routes(routes)
+  proved require are_routes(routes, shop.line, shop.problem.inputs, shop.fit)
   claim never panics
   claim result.is_plan_for(shop) and never_rebuys(shop.line, result.symbols, result.origins)
   claim result.added(shop) <= cost_of_misfits(shop, routes.size)
@@ -115,7 +118,17 @@ internal fn without_search(shop: Shop, routes: [List<Int>?]) -> Draft {
 
     if routes[i] is some(route) {
       positions.push(route.map(station => places[station]))
-      proof a_route_closes_up(shop, route, input, is_needed, kept, places, symbols, positions[i])
+      proof fitting.a_route_closes_up(
+        shop.line,
+        shop.fit,
+        route,
+        input,
+        is_needed,
+        kept,
+        places,
+        symbols,
+        positions[i],
+      )
     } else {
       positions.push(append_run(input, edit symbols))
     }
@@ -139,51 +152,6 @@ fn append_run(input: [Symbol], edit symbols: List<Symbol>) -> List<Int> {
   positions = List.filled_by(input.size, step => start + step)
   prove every at in start..symbols.size { positions[at - start] == at }
   positions
-}
-
-// Returns the stations that are needed, and for each station how many of them come before it.
-fn close_up(is_needed: [Bool]) -> (List<Int>, List<Int>) {
-  claim is_closed_up(is_needed, result.0, result.1) and result.1.size == is_needed.size
-
-  var kept = List<Int>(), places = List<Int>()
-  for station, is_kept in is_needed {
-    invariant is_closed_up(is_needed, kept, places) and places.size == station
-    invariant station == 0 or kept.size == places[station - 1] + Int(is_needed[station - 1])
-
-    places.push(kept.size)
-    if is_kept { kept.push(station) }
-  }
-
-  (kept, places)
-}
-
-fn needed_stations(routes: [List<Int>?], count: Size) -> List<Bool> {
-  proved require every found in routes {
-    if found is some(route) {
-      every station in route { 0 <= station < count }
-    }
-  }
-
-  claim result.size == count
-  claim every station in 0..count {
-    result[station] == is_on_a_route(station, routes, routes.size)
-  }
-
-  var is_needed = List.filled(count, false)
-  for i, found in routes {
-    invariant every station in 0..count { is_needed[station] == is_on_a_route(station, routes, i) }
-
-    route = found else continue
-    for step, stop in route {
-      invariant every station in 0..count {
-        is_needed[station] == (is_on_a_route(station, routes, i) or route[..step].has(station))
-      }
-
-      is_needed[stop] = true
-    }
-  }
-
-  is_needed
 }
 
 // Finds the inputs in these slots, and keeps that plan if it adds no more than the best one.
@@ -262,7 +230,9 @@ fn reuse_idle_stations(shop: Shop, symbols: [Symbol], edit origins: [Origin]) {
     invariant from == 0
       or any earlier in 0..at { origins[earlier] is :kept(last) and last == from - 1 }
 
-    if origins[at] == :new and shop.next_station(symbol, from) is some(idle) and idle < limits[at] {
+    if origins[at] == :new
+        and shop.index.next_station(symbol, from) is some(idle)
+        and idle < limits[at] {
       origins[at] = :kept(idle)
     }
 

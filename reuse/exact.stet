@@ -3,12 +3,13 @@
 
 import ../best { Best }
 import ../budget { Budget, times }
+import ../fitting { is_route }
 import ../problem { Symbol }
 import ../supersequence { Fit }
 import ../trail { Mark, Trail }
 import ./draft { Draft, is_bound, is_progress, Slot, offer_slots, raise_bound }
 import ./proofs/costs { added_before }
-import ./shop { Shop, is_route }
+import ./shop { Shop }
 
 part proofs/exact
 
@@ -161,7 +162,7 @@ fn moves_from(shop: Shop, inputs: [List<Symbol>], node: Node, edit budget: Budge
 
     done = List.filled_by(inputs.size, i => advance(inputs[i], node.done[i], symbol, shop.fit))
     if done == node.done { continue }
-    if shop.next_station(symbol, node.from) is some(station) {
+    if shop.index.next_station(symbol, node.from) is some(station) {
       slot = Slot { symbol, origin: :kept(station) }
       moves.push(Move { slot, cost: 0, done, from: station + 1 })
     }

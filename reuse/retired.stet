@@ -1,10 +1,11 @@
 // No plan keeps a retired station, so the searches only see the line without them.
 
+import ../fitting { already_fits, is_route }
 import ../origins { Origin, is_out_of_reach, keeps_in_order, never_rebuys }
 import ../problem { Problem, Symbol }
 import ./draft { Draft, all_fit, cost_of_misfits, is_bound, is_master_for, is_priced_plan }
 import ./proofs/costs { added_before }
-import ./shop { Shop, already_fits, is_route }
+import ./shop { Shop }
 
 part proofs/retired
 

@@ -3,15 +3,17 @@
 // Idle stations are dropped, and if they're all free, that changes the line and saves nothing. This
 // has to be about as quick as finding the runs was, so each one gets just one try at moving.
 
+import ../fitting { are_routes, is_route }
 import ../runs/overlaps
-import ./shop { Shop, is_route }
+import ./shop { Shop }
 
 // It does nothing unless all the stations that `routes` leave idle are free.
 internal fn over_free_stations(shop: Shop, edit routes: [List<Int>?]) {
-  proved require shop.fit == :unbroken and shop.are_routes(routes)
+  proved require shop.fit == :unbroken
+    and are_routes(routes, shop.line, shop.problem.inputs, shop.fit)
   proved require shop.problem.has_room_for(shop.line)
   claim never panics
-  claim shop.are_routes(routes)
+  claim are_routes(routes, shop.line, shop.problem.inputs, shop.fit)
 
   var stops = List.filled(shop.line.size, 0)
   for i, found in routes {
@@ -25,9 +27,11 @@ internal fn over_free_stations(shop: Shop, edit routes: [List<Int>?]) {
   if idle.is_empty() or not are_free { return }
 
   var has_tried = List.filled(routes.size, false)
-  spans = overlaps.spans_in(shop.trie(), routes.size)
+  trie = fitting.trie_with_line(shop.problem, shop.line, shop.index.kinds())
+  spans = overlaps.spans_in(trie, routes.size)
   for turn, span in spans {
-    invariant shop.are_routes(routes) and has_tried.size == routes.size
+    invariant are_routes(routes, shop.line, shop.problem.inputs, shop.fit)
+      and has_tried.size == routes.size
     invariant stops.size == shop.line.size
       and every count in stops { -turn <= count <= routes.size + turn }
     invariant every station in idle { 0 <= station < stops.size }

@@ -20,7 +20,7 @@ fn greedy_master(shop: Shop, misfits: [Int], joint: Joint) -> List<Symbol> {
   costs = joint.problem.costs
   tails = misfits.map(i => {
     input = shop.problem.inputs[i]
-    copy input[shop.follow(input).size..]
+    copy input[shop.index.follow(input).size..]
   })
 
   masters = [joint.line + dear.merge(Problem { inputs: tails, costs }), dear.merge(joint.problem)]
