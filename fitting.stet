@@ -23,7 +23,12 @@ pub spec fn already_fits<T: Exact + Equal>(line: [T], input: [T], fit: Fit) -> B
   any route: List<Int> { is_route(line, route, input, fit) }
 }
 
-pub spec fn is_verdict(found: List<Int>?, line: [Int], input: [Int], fit: Fit) -> Bool {
+pub spec fn is_verdict<T: Exact + Equal>(
+  found: List<Int>?,
+  line: [T],
+  input: [T],
+  fit: Fit,
+) -> Bool {
   if found is some(route) {
     is_route(line, route, input, fit)
   } else {
@@ -32,14 +37,19 @@ pub spec fn is_verdict(found: List<Int>?, line: [Int], input: [Int], fit: Fit) -
 }
 
 // Each input has a route, unless it doesn't fit.
-pub spec fn are_routes(routes: [List<Int>?], line: [Int], inputs: [List<Int>], fit: Fit) -> Bool {
+pub spec fn are_routes<T: Exact + Equal>(
+  routes: [List<Int>?],
+  line: [T],
+  inputs: [List<T>],
+  fit: Fit,
+) -> Bool {
   routes.size == inputs.size
     and every i, input in inputs { is_verdict(routes[i], line, input, fit) }
 }
 
 // The stations of a line that have each symbol, in order.
 pub type Index { pub readonly line: ProofOnly<List<Symbol>>, stations_with: List<List<Int>> }
-  claim is_index(@stations_with, @line, @line.size)
+  claim is_index(@stations_with, @line, @line.size) and @line.size <= 1 << 56
 
 // How many symbols can be looked up.
 pub fn Index.kinds(self) -> Size { @stations_with.size }

@@ -4,10 +4,10 @@
 import ./best { Best }
 import ./budget { Budget }
 import ./gaps/gaps
-import ./problem { Problem }
+import ./problem { Problem, is_numbered_line, number_line }
 import ./reuse/retired
 import ./reuse/reuse
-import ./reuse/shop { Shop, is_numbered_line, number_line }
+import ./reuse/shop { Shop }
 import ./runs/assignment
 import ./runs/runs
 import ./supersequence { Fit, Master, Plan, find, replan }

@@ -7,13 +7,13 @@ import ./budget { Budget }
 import ./fitting { already_fits }
 import ./gaps/gaps
 import ./layout { Layout, Rival, has_no_gaps, reads_back, uses_every_position }
+import ./mine { an_empty_master_is_no_worse, lay_out_mine }
 import ./origins { cost_of_new, keeps_in_order, left_out, lists_the_rest, never_rebuys }
-import ./problem
+import ./problem { number_line }
 import ./reuse/proofs/numbering
-import ./reuse/proofs/own
 import ./reuse/retired
 import ./reuse/reuse
-import ./reuse/shop { Shop, number_line }
+import ./reuse/shop { Shop }
 import ./runs/runs
 
 // Whether other symbols of the master may come between the steps of an input.
@@ -135,11 +135,13 @@ pub fn find<T: Key + Copy + Owned>(
 
   searched = search(inputs, cost_of, fit, effort)
   if mine.is_empty() {
-    proof own.nothing_is_no_worse(mine, inputs, cost_of, fit, searched.symbols, searched.positions)
+    proof an_empty_master_is_no_worse(
+      mine, inputs, cost_of, fit, searched.symbols, searched.positions,
+    )
     return searched
   }
 
-  laid = lay_along(mine, inputs, cost_of, fit) else return searched
+  laid = lay_out_mine(mine, inputs, cost_of, fit) else return searched
   brought = priced(laid, searched.lower_bound, inputs, cost_of, fit)
   if searched.cost < brought.cost { searched } else { brought }
 }
@@ -177,29 +179,6 @@ fn search<T: Key + Copy + Owned>(
   }
 
   priced(laid, lower_bound, inputs, cost_of, fit)
-}
-
-// Finds the inputs in `mine`, if it holds them all, and drops the stations that none stops at.
-fn lay_along<T: Key + Copy + Owned>(
-  mine: [T],
-  inputs: [List<T>],
-  cost_of: pure fn(T) -> Int,
-  fit: Fit,
-) -> Layout<T>? {
-  proved require are_costs_valid(inputs, cost_of)
-  claim (result is not none) == holds_all(mine, inputs, fit)
-  claim if result is some(laid) { is_sound(laid.symbols, laid.positions, inputs, fit) }
-  claim if result is some(laid) {
-    is_no_worse(laid.symbols, laid.symbols.sum(cost_of), mine, prices_of(mine, inputs, cost_of))
-  }
-
-  (numbered, alphabet) = problem.number_symbols(inputs, cost_of)
-  shop = Shop(numbered, number_line(mine, alphabet), fit)
-  proof numbering.misfits_carry_over(shop, alphabet, mine, inputs, cost_of, inputs.size)
-  draft = reuse.without_adding(shop) else return none
-  symbols = draft.symbols.map(symbol => alphabet[symbol])
-  proof own.a_part_is_no_worse(shop, alphabet, mine, inputs, cost_of, draft, symbols)
-  Layout { symbols, positions: draft.positions }
 }
 
 // Adds up a layout's cost. The inputs and the fit are only here for the proof.
@@ -418,7 +397,7 @@ pub spec fn has_no_negative_cost<T: Exact>(inputs: [List<T>], cost_of: fn(T) -> 
   }
 }
 
-spec fn are_costs_valid<T: Exact>(inputs: [List<T>], cost_of: fn(T) -> Int) -> Bool {
+internal spec fn are_costs_valid<T: Exact>(inputs: [List<T>], cost_of: fn(T) -> Int) -> Bool {
   has_no_negative_cost(inputs, cost_of)
     and inputs.sum(input => input.sum(cost_of)) <= Int.max_value()
 }

@@ -11,7 +11,6 @@ import ./draft {
 import ./proofs/bounds
 import ./retired
 import ./shop { Shop }
-import ./spread
 import ./unbroken
 import ./with_gaps
 
@@ -62,19 +61,6 @@ pub fn search(shop: Shop, effort: Size) -> Best<Draft> {
   }
 
   best
-}
-
-// If every input already fits, this is the line without the stations that none of them stops at.
-pub fn without_adding(shop: Shop) -> Draft? {
-  require shop.problem.has_room_for(shop.line)
-  claim never panics
-  claim (result is not none) == all_fit(shop)
-  claim if result is some(kept) { kept.is_plan_for(shop) and not kept.origins.has(:new) }
-
-  var routes = shop.routes()
-  if routes.any(route => route is none) { return none }
-  if shop.fit == :unbroken { spread.over_free_stations(shop, edit routes) }
-  draft.without_search(shop, routes)
 }
 
 // This gives just what `find` does.

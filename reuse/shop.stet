@@ -23,35 +23,6 @@ pub fn Shop.new(take problem: Problem, take line: List<Symbol>, fit: Fit) -> Sho
   Shop { problem, line, fit, index }
 }
 
-// Gives each station its symbol's index in `alphabet`, or the alphabet's size if it's retired.
-pub fn number_line<T: Key + Copy + Owned>(standing: [T], alphabet: [T]) -> List<Symbol> {
-  claim if are_all_different(alphabet) { is_numbered_line(result, alphabet, standing) }
-
-  var numbers = Map<T, Symbol>()
-  for number, symbol in alphabet {
-    invariant every key, held in numbers { 0 <= held < number and alphabet[held] == key }
-    invariant every done in 0..number { numbers.has(alphabet[done]) }
-
-    numbers[symbol] = number
-  }
-
-  standing.map(symbol => numbers.get(symbol) else alphabet.size)
-}
-
-spec fn are_all_different<T: Exact + Equal>(symbols: [T]) -> Bool {
-  every second in 0..symbols.size {
-    every first in 0..second { symbols[first] != symbols[second] }
-  }
-}
-
-pub spec fn is_numbered_line<T: Exact + Equal>(line: [Int], alphabet: [T], standing: [T]) -> Bool {
-  line.size == standing.size and every station in 0..line.size {
-    0 <= line[station] <= alphabet.size and every number, symbol in alphabet {
-      (line[station] == number) == (standing[station] == symbol)
-    }
-  }
-}
-
 pub fn Shop.has_nothing_to_keep(self) -> Bool { @line.all(symbol => symbol == @problem.costs.size) }
 
 // What it takes from a budget to lay out all the inputs again, beside the line.

@@ -1,7 +1,5 @@
 import ../tests/model { Word, Words, has_run }
 
-expect number_line([30, 99, 70, 98], [70, 30]) == [1, 2, 0, 2]
-
 fn routes(line: List<Symbol>, inputs: List<List<Symbol>>, fit: Fit) -> List<List<Int>?> {
   Shop(Problem { inputs, costs: [1, 1, 1] }, line, fit).routes()
 }

@@ -3,9 +3,9 @@
 import ../../fitting { already_fits, is_route }
 import ../../layout { Rival, has_no_gaps, is_used, reads_back, uses_every_position }
 import ../../origins { Origin, cost_of_new, keeps_in_order, never_rebuys }
-import ../../problem { Problem, is_numbering, price_of, spells }
+import ../../problem { Problem, is_numbered_line, is_numbering, price_of, spells }
 import ../draft { Draft, is_bound, all_fit, cost_of_misfits, is_master_for, is_priced_plan }
-import ../shop { Shop, is_numbered_line }
+import ../shop { Shop }
 import ./costs
 
 pub spec fn is_numbered<T: Exact + Equal>(
