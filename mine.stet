@@ -2,7 +2,7 @@
 
 import ./fitting { Index, are_routes, close_up, is_route, needed_stations }
 import ./layout { Layout, is_used }
-import ./problem { Problem, Symbol, is_numbered_line, is_numbering, number_line, spells }
+import ./problem { Problem, Symbol, is_numbering, spells }
 import ./runs/overlaps
 import ./runs/trie { Trie }
 import ./supersequence {
@@ -35,6 +35,15 @@ internal fn lay_out_mine<T: Key + Copy + Owned>(
   symbols = laid.symbols.map(symbol => alphabet[symbol])
   proof a_part_is_no_worse(mine, inputs, cost_of, fit, kept, symbols, laid.positions)
   Layout { symbols, positions: laid.positions }
+}
+
+// Gives each station its symbol's index in `alphabet`. One whose symbol no input has serves no
+// step, but still breaks a run, so it stays, with the next number.
+fn number_line<T: Key + Copy + Owned>(mine: [T], alphabet: [T]) -> List<Symbol> {
+  claim if problem.are_all_different(alphabet) { is_numbered_line(result, alphabet, mine) }
+
+  numbers = problem.numbers_in(alphabet)
+  mine.map(symbol => numbers.get(symbol) else alphabet.size)
 }
 
 fn find_routes(numbered: Problem, line: List<Symbol>, fit: Fit) -> List<List<Int>?> {

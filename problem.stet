@@ -150,9 +150,10 @@ fn number_input<T: Key + Copy + Owned>(input: [T], edit numbers: Map<T, Symbol>)
   numbered
 }
 
-// Gives each station its symbol's index in `alphabet`, or the alphabet's size if it's retired.
-pub fn number_line<T: Key + Copy + Owned>(standing: [T], alphabet: [T]) -> List<Symbol> {
-  claim if are_all_different(alphabet) { is_numbered_line(result, alphabet, standing) }
+// Each symbol's index in `alphabet`.
+pub fn numbers_in<T: Key + Copy + Owned>(alphabet: [T]) -> Map<T, Symbol> {
+  claim every symbol, number in result { alphabet.get(number) == symbol }
+  claim every symbol in alphabet { result.has(symbol) }
 
   var numbers = Map<T, Symbol>()
   for number, symbol in alphabet {
@@ -162,20 +163,12 @@ pub fn number_line<T: Key + Copy + Owned>(standing: [T], alphabet: [T]) -> List<
     numbers[symbol] = number
   }
 
-  standing.map(symbol => numbers.get(symbol) else alphabet.size)
+  numbers
 }
 
-spec fn are_all_different<T: Exact + Equal>(symbols: [T]) -> Bool {
+pub spec fn are_all_different<T: Exact + Equal>(symbols: [T]) -> Bool {
   every second in 0..symbols.size {
     every first in 0..second { symbols[first] != symbols[second] }
-  }
-}
-
-pub spec fn is_numbered_line<T: Exact + Equal>(line: [Int], alphabet: [T], standing: [T]) -> Bool {
-  line.size == standing.size and every station in 0..line.size {
-    0 <= line[station] <= alphabet.size and every number, symbol in alphabet {
-      (line[station] == number) == (standing[station] == symbol)
-    }
   }
 }
 

@@ -4,6 +4,4 @@ test "symbols are numbered in the order that they first appear" {
   expect problem == Problem { inputs: [[0, 1, 0], [], [2, 1]], costs: [7, 3, 5] }
 }
 
-expect number_line([30, 99, 70, 98], [70, 30]) == [1, 2, 0, 2]
-
 expect Problem { inputs: [[0, 1, 0], [2, 1]], costs: [7, 3, 5] }.count_bound() == 7 + 7 + 3 + 5

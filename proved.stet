@@ -4,8 +4,8 @@
 import ./best { Best }
 import ./budget { Budget }
 import ./gaps/gaps
-import ./problem { Problem, is_numbered_line, number_line }
-import ./reuse/retired
+import ./problem { Problem }
+import ./reuse/retired { strike_off, without_retired }
 import ./reuse/reuse
 import ./reuse/shop { Shop }
 import ./runs/assignment
@@ -121,48 +121,31 @@ fn is_same_without_retired(
 
   // Both come down to this one search.
   (numbered, alphabet) = problem.number_symbols(inputs, cost_of)
-  (whole, rest) = (number_line(standing, alphabet), number_line(working, alphabet))
-  proof the_same_stations_work(inputs, alphabet, standing, whole, working, rest)
-  prove retired.struck_off(numbered, whole) == retired.struck_off(numbered, rest)
-  found = reuse.search(Shop(numbered, retired.struck_off(numbered, whole), fit), effort)
+  (line, same_line) = (strike_off(standing, alphabet).0, strike_off(working, alphabet).0)
+  proof the_same_stations_work(inputs, alphabet, standing, working)
+  prove line == same_line
+  found = reuse.solve(Shop(numbered, line, fit), effort)
   plan.added_cost == struck_off.added_cost == found.cost
     and plan.added_lower_bound == struck_off.added_lower_bound == found.lower_bound
 }
 
-// Striking retired stations off before the line is numbered leaves the same ones as doing it after.
+// Striking retired stations off twice leaves the same ones as doing it once.
 proof fn the_same_stations_work(
   inputs: [List<Text>],
   alphabet: [Text],
   standing: [Text],
-  whole: [Int],
   working: [Text],
-  rest: [Int],
 ) {
   require every symbol in alphabet {
     any input in inputs { input.has(symbol) }
   }
 
   require working == standing.filter(symbol => inputs.any(input => input.has(symbol)))
-  require is_numbered_line(whole, alphabet, standing), is_numbered_line(rest, alphabet, working)
   decreases standing.size
-  claim whole.filter(number => number != alphabet.size)
-    == rest.filter(number => number != alphabet.size)
+  claim without_retired(standing, alphabet) == without_retired(working, alphabet)
 
   if standing.last() is some(last) {
     (end, kept) = (standing.size - 1, working.size - Int(inputs.any(input => input.has(last))))
-    the_same_stations_work(
-      inputs,
-      alphabet,
-      standing[..end],
-      whole[..end],
-      working[..kept],
-      rest[..kept],
-    )
-
-    if inputs.any(input => input.has(last)) {
-      prove rest[kept] == whole[end]
-    } else {
-      prove whole[end] == alphabet.size and rest == rest[..kept]
-    }
+    the_same_stations_work(inputs, alphabet, standing[..end], working[..kept])
   }
 }

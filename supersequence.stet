@@ -9,7 +9,7 @@ import ./gaps/gaps
 import ./layout { Layout, Rival, has_no_gaps, reads_back, uses_every_position }
 import ./mine { an_empty_master_is_no_worse, lay_out_mine }
 import ./origins { cost_of_new, keeps_in_order, left_out, lists_the_rest, never_rebuys }
-import ./problem { number_line }
+import ./problem
 import ./reuse/proofs/numbering
 import ./reuse/retired
 import ./reuse/reuse
@@ -264,8 +264,8 @@ pub fn replan<T: Key + Copy + Owned>(
   // What's added, and its bound, are those of the line without its retired stations.
   claim if succeeds {
     (numbered, alphabet) = problem.number_symbols(inputs, cost_of)
-    working = retired.struck_off(numbered, number_line(standing, alphabet))
-    alone = reuse.search(Shop(numbered, working, fit), effort)
+    working = retired.strike_off(standing, alphabet).0
+    alone = reuse.solve(Shop(numbered, working, fit), effort)
     result.added_cost == alone.cost and result.added_lower_bound == alone.lower_bound
   }
 
@@ -276,7 +276,8 @@ pub fn replan<T: Key + Copy + Owned>(
   check_size(inputs, standing)
 
   (numbered, alphabet) = problem.number_symbols(inputs, cost_of)
-  shop = Shop(numbered, number_line(standing, alphabet), fit)
+  (working, stations) = retired.strike_off(standing, alphabet)
+  shop = Shop(numbered, working, fit)
   best = reuse.solve(shop, effort)
   draft = best.answer
   prove draft.is_plan_for(shop)
@@ -284,10 +285,13 @@ pub fn replan<T: Key + Copy + Owned>(
     and never_rebuys(shop.line, draft.symbols, draft.origins)
   symbols = draft.symbols.map(symbol => alphabet[symbol])
   costs = symbols.map(cost_of)
+  origins = retired.in_whole_line(draft.origins, stations)
   proof numbering.a_plan_carries_over(
-    shop, alphabet, standing, inputs, cost_of, draft, symbols, costs,
+    shop, stations, alphabet, standing, inputs, cost_of, draft, symbols, costs, origins,
   )
-  proof numbering.misfits_carry_over(shop, alphabet, standing, inputs, cost_of, inputs.size)
+  proof numbering.misfits_are_no_more(
+    shop, stations, alphabet, standing, inputs, cost_of, inputs.size,
+  )
   proof layout.costs_no_more_than_inputs(symbols, draft.positions, inputs, cost_of)
   prove every rival: Rival<T> {
     every kept: List<Origin> {
@@ -297,7 +301,7 @@ pub fn replan<T: Key + Copy + Owned>(
     }
   } by {
     numbering.a_bound_carries_over(
-      shop, alphabet, standing, inputs, cost_of, best.lower_bound, rival, kept,
+      shop, stations, alphabet, standing, inputs, cost_of, best.lower_bound, rival, kept,
     )
   }
 
@@ -305,8 +309,8 @@ pub fn replan<T: Key + Copy + Owned>(
     symbols,
     positions: draft.positions,
     cost: costs.sum(),
-    origins: draft.origins,
-    taken_out: left_out(draft.origins, standing.size),
+    origins,
+    taken_out: left_out(origins, standing.size),
     added_cost: best.cost,
     added_lower_bound: best.lower_bound,
   }

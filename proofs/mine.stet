@@ -1,5 +1,13 @@
 part of mine
 
+spec fn is_numbered_line<T: Exact + Equal>(line: [Int], alphabet: [T], mine: [T]) -> Bool {
+  line.size == mine.size and every station in 0..line.size {
+    0 <= line[station] <= alphabet.size and every number, symbol in alphabet {
+      (line[station] == number) == (mine[station] == symbol)
+    }
+  }
+}
+
 // An input stops at the same stations, whether or not the symbols are numbered.
 proof fn routes_carry_over<T: Exact + Equal>(
   numbered: Problem,

@@ -25,7 +25,7 @@ fn expect_sound(lineup: Lineup, shop: Shop, count: Size) {
 test "a lineup stays sound as runs go in and out, however little the budget pays for" (seed: u64) {
   var rng = random.new(seed)
   inputs = List.filled_by(8, _ => noise(edit rng, 1 + rng.below(9), 2 + rng.below(2)))
-  shop = Shop(Problem { inputs, costs: noise(edit rng, 3, 4) }, noise(edit rng, 20, 4), :unbroken)
+  shop = Shop(Problem { inputs, costs: noise(edit rng, 4, 4) }, noise(edit rng, 20, 4), :unbroken)
   var lineup = Lineup { symbols: [], origins: [], runs: [] }
   for input in 0..inputs.size {
     var budget = Budget(rng.below(10_000))

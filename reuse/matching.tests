@@ -22,7 +22,7 @@ fn added_within(case: Case, steps: Size) -> Int {
 test "a match is sound in any band, and the best if the budget allows" (seed: u64) {
   var rng = random.new(seed)
   (line, master) = (noise(edit rng, rng.below(40), 5), noise(edit rng, rng.below(40), 4))
-  case = Case { line, inputs: [master], costs: noise(edit rng, 4, 10), fit: :unbroken }
+  case = Case { line, inputs: [master], costs: noise(edit rng, 5, 10), fit: :unbroken }
   expect added_within(case, 500 + rng.below(2_000)) >= added_by(master, case)
   expect added_within(case, 10_000) == added_by(master, case)
 }

@@ -1,44 +1,36 @@
-// No plan keeps a retired station, so the searches only see the line without them.
+// A standing station is retired if no input has its symbol, and otherwise it's working. No plan
+// keeps a retired one, so they're struck off as the line is numbered, and no search sees them.
 
-import ../fitting { already_fits, is_route }
-import ../origins { Origin, is_out_of_reach, keeps_in_order, never_rebuys }
-import ../problem { Problem, Symbol }
-import ./draft { Draft, all_fit, cost_of_misfits, is_bound, is_master_for, is_priced_plan }
-import ./proofs/costs { added_before }
-import ./shop { Shop }
+import ../origins { Origin }
+import ../problem { Symbol, spells }
 
 part proofs/retired
 
-pub fn struck_off(problem: Problem, line: [Symbol]) -> List<Symbol> {
-  line.filter(symbol => symbol != problem.costs.size)
-}
+// Returns the working stations' symbols, numbered by `alphabet`, and their indexes in `standing`.
+pub fn strike_off<T: Key + Copy + Owned>(
+  standing: [T],
+  alphabet: [T],
+) -> (List<Symbol>, List<Int>) {
+  claim are_working(result.0, result.1, alphabet, standing, standing.size)
+  claim spells(result.0, alphabet, without_retired(standing, alphabet))
 
-// The index in the whole line of each station that isn't struck off.
-pub fn working_stations(shop: Shop) -> List<Int> {
-  claim are_working(shop, result, shop.line.size)
-  claim has_symbols_at(struck_off(shop.problem, shop.line), shop.line, result)
+  numbers = problem.numbers_in(alphabet)
+  var line = List<Symbol>(), stations = List<Int>()
+  for station, symbol in standing {
+    invariant are_working(line, stations, alphabet, standing, station)
+    invariant spells(line, alphabet, without_retired(standing[..station], alphabet))
 
-  var stations = List<Int>()
-  for station, symbol in shop.line {
-    // So far, it has listed just the stations that `struck_off` keeps, in order.
-    invariant are_working(shop, stations, station)
-    invariant has_symbols_at(
-      shop.line[..station].filter(each => each != shop.problem.costs.size),
-      shop.line,
-      stations,
-    )
-
-    if symbol != shop.problem.costs.size { stations.push(station) }
+    number = numbers.get(symbol) else continue
+    line.push(number)
+    stations.push(station)
   }
 
-  stations
+  (line, stations)
 }
 
-// Gives each kept station the index that `indexes` has for it.
-pub fn renumbered(take draft: Draft, indexes: [Int]) -> Draft {
-  claim is_renumbered(old draft, result, indexes)
+// Turns origins among the working `stations` into ones in the whole line.
+pub fn in_whole_line(origins: [Origin], stations: [Int]) -> List<Origin> {
+  claim is_renumbered(origins, result, stations)
 
-  origins =
-    draft.origins.map(origin => if origin is :kept(at) { Origin.kept(indexes[at]) } else { origin })
-  Draft { ..draft, origins }
+  origins.map(origin => if origin is :kept(at) { Origin.kept(stations[at]) } else { origin })
 }

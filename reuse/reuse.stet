@@ -9,37 +9,12 @@ import ./draft {
   raise_bound,
 }
 import ./proofs/bounds
-import ./retired
 import ./shop { Shop }
 import ./unbroken
 import ./with_gaps
 
 // The cost and the bound are of what's added.
 pub fn solve(shop: Shop, effort: Size) -> Best<Draft> {
-  claim is_sound(shop, result) and result.cost <= cost_of_misfits(shop, shop.problem.inputs.size)
-  claim if all_fit(shop) { not result.answer.origins.has(:new) }
-
-  // It only depends on the stations that aren't retired.
-  claim {
-    alone =
-      search(Shop(shop.problem, retired.struck_off(shop.problem, shop.line), shop.fit), effort)
-    result.cost == alone.cost and result.lower_bound == alone.lower_bound
-  }
-
-  working = Shop(shop.problem, retired.struck_off(shop.problem, shop.line), shop.fit)
-  stations = retired.working_stations(shop)
-  best = search(working, effort)
-  (cost, lower_bound) = (best.cost, best.lower_bound)
-  spec found = best.answer
-  plan = retired.renumbered(best.answer, stations)
-  proof retired.a_plan_carries_over(working, shop, stations, found, plan, cost)
-  proof retired.a_bound_carries_over(working, shop, stations, lower_bound)
-  proof retired.misfits_are_no_more(working, shop, stations, shop.problem.inputs.size)
-  Best(plan, cost, lower_bound)
-}
-
-// The same, for a line with no retired station.
-pub fn search(shop: Shop, effort: Size) -> Best<Draft> {
   claim is_sound(shop, result) and result.cost <= cost_of_misfits(shop, shop.problem.inputs.size)
   claim if all_fit(shop) { not result.answer.origins.has(:new) }
 
@@ -52,7 +27,7 @@ pub fn search(shop: Shop, effort: Size) -> Best<Draft> {
   if misfits.is_empty() { return best }
 
   budget = Budget(effort)
-  if shop.has_nothing_to_keep() {
+  if shop.line.is_empty() {
     plan_afresh(shop, edit best, budget)
   } else if shop.fit == :with_gaps {
     with_gaps.search(shop, misfits, edit best, budget)
@@ -65,7 +40,7 @@ pub fn search(shop: Shop, effort: Size) -> Best<Draft> {
 
 // This gives just what `find` does.
 fn plan_afresh(shop: Shop, edit best: Best<Draft>, take budget: Budget) {
-  proved require shop.has_nothing_to_keep()
+  proved require shop.line.is_empty()
   claim is_progress(shop, old best, best)
 
   match shop.fit {

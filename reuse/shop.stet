@@ -4,26 +4,24 @@ import ../fitting { Index, are_routes }
 import ../problem { Problem, Symbol }
 import ../supersequence { Fit }
 
-// A station is known by its index in `line`. It's retired if no input has its symbol, and then it
-// has the number after the problem's last, which has no cost.
+// A station is known by its index in `line`. Each has one of the problem's symbols, since the
+// retired ones are struck off before there's a Shop (retired.stet).
 pub type Shop {
   pub readonly problem: Problem,
   pub readonly line: List<Symbol>,
   pub readonly fit: Fit,
   pub readonly index: Index,
 }
-  claim @index.line == @line and @index.kinds() == @problem.costs.size + 1
+  claim @index.line == @line and @index.kinds() == @problem.costs.size
 
 pub fn Shop.new(take problem: Problem, take line: List<Symbol>, fit: Fit) -> Shop {
-  require line.all(symbol => 0 <= symbol <= problem.costs.size)
+  require line.all(symbol => 0 <= symbol < problem.costs.size)
   claim never panics
   claim result.problem == old problem and result.line == old line and result.fit == fit
 
-  index = Index(line, problem.costs.size + 1)
+  index = Index(line, problem.costs.size)
   Shop { problem, line, fit, index }
 }
-
-pub fn Shop.has_nothing_to_keep(self) -> Bool { @line.all(symbol => symbol == @problem.costs.size) }
 
 // What it takes from a budget to lay out all the inputs again, beside the line.
 pub fn Shop.steps_to_lay_out(self) -> Size {

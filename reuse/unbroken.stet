@@ -162,9 +162,7 @@ fn less_the_line(shop: Shop, smaller: Problem, cost: Int) -> Int {
   claim is_bound(shop, result)
 
   var left = cost
-  for symbol in shop.line {
-    if smaller.costs.get(symbol) is some(paid) { left = max(0, left - paid) }
-  }
+  for symbol in shop.line { left = max(0, left - smaller.costs[symbol]) }
 
   proof bounds.the_line_saves_no_more(shop, smaller, cost, left)
   left

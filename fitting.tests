@@ -1,7 +1,11 @@
-import ../tests/model { Word, Words, has_run }
+import ./tests/model { Word, Words, has_run }
 
 fn routes(line: List<Symbol>, inputs: List<List<Symbol>>, fit: Fit) -> List<List<Int>?> {
-  Shop(Problem { inputs, costs: [1, 1, 1] }, line, fit).routes()
+  problem = Problem { inputs, costs: [1, 1, 1] }
+  match fit {
+    :with_gaps => routes_with_gaps(inputs, Index(line, 4))
+    :unbroken => unbroken_routes(inputs, line, trie_with_line(problem, line, 4))
+  }
 }
 
 test "with gaps, an input stops at the first stations that serve it" {
@@ -9,7 +13,7 @@ test "with gaps, an input stops at the first stations that serve it" {
   expect found[0] == [0, 2] and found[1] is none and found[2] == [] and found[3] is none
 }
 
-test "a retired station breaks a run" {
+test "a station whose symbol no input has breaks a run" {
   expect routes([0, 3, 1], [[0, 1]], :unbroken)[0] is none
   expect routes([0, 3, 1, 0, 1], [[0, 1]], :unbroken)[0] == [3, 4]
 }
