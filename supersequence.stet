@@ -4,9 +4,9 @@
 pub module
 
 import ./budget { Budget }
+import ./checks { check_costs, check_size }
 import ./fitting { already_fits }
-import ./gaps/gaps
-import ./layout { Layout, Rival, has_no_gaps, reads_back, uses_every_position }
+import ./layout { Rival, has_no_gaps, reads_back, uses_every_position }
 import ./mine { an_empty_master_is_no_worse, lay_out_mine }
 import ./origins { cost_of_new, keeps_in_order, left_out, lists_the_rest, never_rebuys }
 import ./problem
@@ -14,7 +14,9 @@ import ./reuse/proofs/numbering
 import ./reuse/retired
 import ./reuse/reuse
 import ./reuse/shop { Shop }
-import ./runs/runs
+import ./search { priced, search }
+
+part terms
 
 // Whether other symbols of the master may come between the steps of an input.
 pub type Fit = with_gaps | unbroken
@@ -146,68 +148,6 @@ pub fn find<T: Key + Copy + Owned>(
   if searched.cost < brought.cost { searched } else { brought }
 }
 
-// This is the answer if no master is brought.
-fn search<T: Key + Copy + Owned>(
-  inputs: [List<T>],
-  cost_of: pure fn(T) -> Int,
-  fit: Fit,
-  effort: Size,
-) -> Master<T> {
-  proved require are_costs_valid(inputs, cost_of)
-  claim is_sound(result.symbols, result.positions, inputs, fit)
-  claim result.cost == result.symbols.sum(cost_of) <= inputs.sum(input => input.sum(cost_of))
-  claim no_master_is_below(result.lower_bound, inputs, cost_of, fit)
-
-  (numbered, alphabet) = problem.number_symbols(inputs, cost_of)
-  (laid, lower_bound) = match fit {
-    :with_gaps => {
-      best = gaps.solve(numbered, Budget(effort))
-      (layout.with_gaps(inputs, best.answer.map(symbol => alphabet[symbol])), best.lower_bound)
-    }
-    :unbroken => {
-      best = runs.solve(numbered, Budget(effort))
-      (layout.unbroken(inputs, best.answer), best.lower_bound)
-    }
-  }
-
-  prove every rival: Rival<T> {
-    if rival.serves(inputs, cost_of) and (fit == :with_gaps or has_no_gaps(rival.positions)) {
-      lower_bound <= rival.costs.sum()
-    }
-  } by {
-    problem.bound_carries_over(numbered, alphabet, inputs, cost_of, lower_bound, rival)
-  }
-
-  priced(laid, lower_bound, inputs, cost_of, fit)
-}
-
-// Adds up a layout's cost. The inputs and the fit are only here for the proof.
-fn priced<T: Key + Copy + Owned>(
-  take laid: Layout<T>,
-  lower_bound: Int,
-  inputs: [List<T>],
-  cost_of: pure fn(T) -> Int,
-  fit: Fit,
-) -> Master<T> {
-  proved require are_costs_valid(inputs, cost_of)
-    and is_sound(laid.symbols, laid.positions, inputs, fit)
-  proved require lower_bound >= 0 and no_master_is_below(lower_bound, inputs, cost_of, fit)
-  claim result.symbols == old laid.symbols and result.positions == old laid.positions
-  claim result.cost == result.symbols.sum(cost_of) <= inputs.sum(input => input.sum(cost_of))
-  claim result.lower_bound == lower_bound
-
-  proof layout.costs_no_more_than_inputs(laid.symbols, laid.positions, inputs, cost_of)
-  costs = laid.symbols.map(cost_of)
-  prove every at, price in costs { layout.is_used(at, laid.positions) and price >= 0 }
-  prove costs.sum() <= Int.max_value()
-  cost = costs.sum()
-
-  // This master is one of the rivals, so the bound is at most its cost.
-  spec found = Rival<T> { symbols: laid.symbols, positions: laid.positions, costs }
-  prove found.serves(inputs, cost_of) and lower_bound <= cost
-  Master { symbols: laid.symbols, positions: laid.positions, cost, lower_bound }
-}
-
 // Finds a master that contains every input, and adds little to the line that's `standing`. Its
 // stations are paid for, and may be kept in their order or taken out for nothing. The other
 // arguments and the errors are those of `find`. It only asks the cost of the inputs' symbols.
@@ -313,138 +253,5 @@ pub fn replan<T: Key + Copy + Owned>(
     taken_out: left_out(origins, standing.size),
     added_cost: best.cost,
     added_lower_bound: best.lower_bound,
-  }
-}
-
-pub spec fn no_master_is_below<T: Equal + Owned>(
-  bound: Int,
-  inputs: [List<T>],
-  cost_of: fn(T) -> Int,
-  fit: Fit,
-) -> Bool {
-  every rival: Rival<T> {
-    if rival.serves(inputs, cost_of) and (fit == :with_gaps or has_no_gaps(rival.positions)) {
-      bound <= rival.costs.sum()
-    }
-  }
-}
-
-internal spec fn is_sound<T: Exact + Equal>(
-  symbols: [T],
-  positions: [List<Int>],
-  inputs: [List<T>],
-  fit: Fit,
-) -> Bool {
-  reads_back(symbols, positions, inputs)
-    and uses_every_position(symbols.size, positions)
-    and (fit == :with_gaps or has_no_gaps(positions))
-}
-
-pub spec fn holds_all<T: Exact + Equal>(mine: [T], inputs: [List<T>], fit: Fit) -> Bool {
-  every input in inputs { already_fits(mine, input, fit) }
-}
-
-// What each station of the caller's own master costs. One whose symbol no input has is taken to be
-// free, since its cost can't be asked.
-pub spec fn prices_of<T: Exact + Equal>(
-  mine: [T],
-  inputs: [List<T>],
-  cost_of: fn(T) -> Int,
-) -> List<Int> {
-  mine.map(symbol => if any input in inputs { input.has(symbol) } { cost_of(symbol) } else { 0 })
-}
-
-// A master is no dearer than mine. At the same cost it is mine, unless mine has a free station.
-pub spec fn is_no_worse<T: Exact + Equal>(
-  symbols: [T],
-  cost: Int,
-  mine: [T],
-  prices: [Int],
-) -> Bool {
-  cost < prices.sum() or (cost == prices.sum() and (symbols == mine or prices.has(0)))
-}
-
-pub spec fn no_plan_adds_below<T: Equal + Owned>(
-  bound: Int,
-  standing: [T],
-  inputs: [List<T>],
-  cost_of: fn(T) -> Int,
-  fit: Fit,
-) -> Bool {
-  every rival: Rival<T> {
-    every kept: List<Origin> {
-      if is_plan(rival, kept, standing, inputs, cost_of, fit) {
-        bound <= cost_of_new(rival.costs, kept, kept.size)
-      }
-    }
-  }
-}
-
-// Any plan that someone could propose. It has taken out the stations that no input stops at.
-spec fn is_plan<T: Equal + Owned>(
-  rival: Rival<T>,
-  kept: [Origin],
-  standing: [T],
-  inputs: [List<T>],
-  cost_of: fn(T) -> Int,
-  fit: Fit,
-) -> Bool {
-  rival.serves(inputs, cost_of)
-    and (fit == :with_gaps or has_no_gaps(rival.positions))
-    and uses_every_position(rival.symbols.size, rival.positions)
-    and keeps_in_order(standing, rival.symbols, kept)
-}
-
-pub spec fn has_no_negative_cost<T: Exact>(inputs: [List<T>], cost_of: fn(T) -> Int) -> Bool {
-  every input in inputs {
-    every symbol in input { cost_of(symbol) >= 0 }
-  }
-}
-
-internal spec fn are_costs_valid<T: Exact>(inputs: [List<T>], cost_of: fn(T) -> Int) -> Bool {
-  has_no_negative_cost(inputs, cost_of)
-    and inputs.sum(input => input.sum(cost_of)) <= Int.max_value()
-}
-
-pub spec fn is_first_negative<T: Exact>(
-  i: Int,
-  step: Int,
-  inputs: [List<T>],
-  cost_of: fn(T) -> Int,
-) -> Bool {
-  0 <= i < inputs.size
-    and 0 <= step < inputs[i].size
-    and cost_of(inputs[i][step]) < 0
-    and has_no_negative_cost(inputs[..i], cost_of)
-    and every symbol in inputs[i][..step] { cost_of(symbol) >= 0 }
-}
-
-// The searches rely on this, since no cost that they add up is more than the total.
-fn check_costs<T>(inputs: [List<T>], cost_of: pure fn(T) -> Int) fails CostError {
-  claim succeeds
-    == (has_no_negative_cost(inputs, cost_of)
-      and inputs.sum(input => input.sum(cost_of)) <= Int.max_value())
-  claim if fails :negative(i, step) { is_first_negative(i, step, inputs, cost_of) }
-  claim if fails :too_large { has_no_negative_cost(inputs, cost_of) }
-
-  for i, input in inputs {
-    if input.find_where(symbol => cost_of(symbol) < 0) is some(step) { fail :negative(i, step) }
-  }
-
-  var total = 0
-  for i, input in inputs {
-    for step, symbol in input {
-      invariant total == inputs[..i].sum(done => done.sum(cost_of)) + input[..step].sum(cost_of)
-
-      total = total.checked_add(cost_of(symbol)) else fail :too_large
-    }
-  }
-}
-
-// A standing line, or the caller's own master, counts as one more input. This is inline so that a
-// proof can see that its caller is within the limit.
-inline fn check_size<T>(inputs: [List<T>], line: [T]) {
-  if max(inputs.size + 1, inputs.sum(input => input.size) + line.size) > problem.max_size {
-    panic("with the given line, there are too many inputs or steps")
   }
 }
