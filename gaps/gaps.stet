@@ -1,12 +1,13 @@
 // Searches for a cheap master when gaps are allowed: a shortest common supersequence, with costs.
 
 import ../best { Best }
-import ../budget { Budget, times }
+import ../budget { Budget }
 import ../problem { Problem, Symbol, max_size, price_of }
 import ../proofs/optimum { least_total }
 import ./beam
 import ./best_first
 import ./dear
+import ./greedy
 import ./reroute
 import ./space { Space }
 import ./tables
@@ -17,12 +18,6 @@ const round_growth = 8
 
 // Indexing the inputs for a round takes about as long as copying them this many times.
 const reads_per_round = 10
-
-// The same, for a greedy pass and laying the inputs out.
-const reads_per_pass = 20
-
-// What it takes from a budget to follow a draft past one station.
-const steps_per_station = 20
 
 pub fn solve(whole: Problem, take budget: Budget) -> Best<List<Symbol>> {
   claim terminates
@@ -55,7 +50,7 @@ pub fn solve_from(
 
 // The order breaks the greedy pass's ties, and puts each input after any that could contain it.
 // Empty inputs are left out, or any number of them could join a table and slow down every move.
-fn longest_first(problem: Problem) -> Problem {
+internal fn longest_first(problem: Problem) -> Problem {
   claim result.costs == problem.costs and every input in result.inputs { problem.inputs.has(input) }
   claim never panics
 
@@ -65,14 +60,23 @@ fn longest_first(problem: Problem) -> Problem {
 }
 
 // This is the answer at an effort of 0, and the search starts from it at any other.
-fn greedy_pass(problem: Problem) -> Best<List<Symbol>> {
+internal fn greedy_pass(problem: Problem) -> Best<List<Symbol>> {
   claim problem.is_lower_bound(result.lower_bound)
   claim result.lower_bound >= 0 and problem.has_symbols(result.answer)
   claim problem.inputs.size > 0 or result.is_settled()
   claim never panics except [Best.new]
 
-  draft = dear.merge(problem)
+  draft = greedy_master(problem)
   Best(draft, problem.cost_of(draft), problem.count_bound())
+}
+
+// The inputs vote for each symbol in turn.
+pub fn greedy_master(problem: Problem) -> List<Symbol> {
+  claim problem.has_symbols(result) and price_of(problem, result) <= problem.total()
+  claim never panics
+
+  voted = greedy.merge(problem)
+  dear.cheaper_by_holding_back(problem, voted) else voted
 }
 
 fn improve(whole: Problem, edit best: Best<List<Symbol>>, take budget: Budget) {
@@ -84,47 +88,11 @@ fn improve(whole: Problem, edit best: Best<List<Symbol>>, take budget: Budget) {
   claim never uses without_contained_inputs except [search]
   claim never uses Space.new except [search_round]
 
-  if dear.far_dearest(whole, best.answer, dear.worth_a_search) is some(machine) {
-    // An easy problem is settled first, since it may be far harder without the machine.
-    budget.lend(budget.left / 16, (edit share) => search(whole, edit best, edit share))
-    budget.lend(
-      budget.left / 3 * 2,
-      (edit share) => search_around(whole, machine, edit best, edit share),
-    )
-  }
-
+  dear.search_if_any(whole, edit best, edit budget)
   search(whole, edit best, edit budget)
 }
 
-// Searches for a master for the other steps alone, to go on each side of a dear machine.
-fn search_around(
-  whole: Problem,
-  machine: Symbol,
-  edit best: Best<List<Symbol>>,
-  edit budget: Budget,
-) {
-  proved require whole.inputs.size > 0 or best.is_settled()
-  claim best.is_as_good_as(old best) and best.lower_bound == old best.lower_bound
-  claim best.answer == old best.answer or whole.has_symbols(best.answer)
-  claim if old budget.left == 0 { best == old best and budget.left == 0 }
-  claim before dear.other_steps(read, _) { has_paid_to_read(read) }
-
-  if best.is_settled() or not budget.spend(reads_per_pass * steps_to_read(whole)) { return }
-
-  problem = longest_first(dear.other_steps(whole, machine))
-  var others = greedy_pass(problem)
-
-  // It has to stand a chance, and a search seldom does more than halve the greedy cost.
-  hoped = max(others.cost / 2, others.lower_bound)
-  stops = dear.most_stops(whole, machine)
-  if i128(stops) * whole.costs[machine] + i128(stops + 1) * hoped >= best.cost { return }
-  if not budget.spend(steps_per_station * times(stops + 1, others.answer.size)) { return }
-
-  search(problem, edit others, edit budget)
-  dear.offer_repeated(whole, machine, others.answer, edit best)
-}
-
-fn search(whole: Problem, edit best: Best<List<Symbol>>, edit budget: Budget) {
+internal fn search(whole: Problem, edit best: Best<List<Symbol>>, edit budget: Budget) {
   proved require whole.inputs.size > 0 or best.is_settled()
   proved require whole.is_lower_bound(best.lower_bound) and whole.has_symbols(best.answer)
   claim whole.is_lower_bound(best.lower_bound) and whole.has_symbols(best.answer)
@@ -175,11 +143,11 @@ fn search_round(problem: Problem, edit best: Best<List<Symbol>>, take budget: Bu
 }
 
 // What it takes from a budget to go through all the inputs once, and copy them.
-fn steps_to_read(problem: Problem) -> Size {
+internal fn steps_to_read(problem: Problem) -> Size {
   4 * problem.inputs.sum(input => input.size) + 10 * (problem.inputs.size + problem.costs.size)
 }
 
-spec fn has_paid_to_read(problem: Problem) -> Bool {
+internal spec fn has_paid_to_read(problem: Problem) -> Bool {
   any Budget.spend(_, steps) returned true {
     steps >= problem.inputs.size + problem.inputs.sum(input => input.size)
   }

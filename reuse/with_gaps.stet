@@ -3,7 +3,6 @@
 
 import ../best { Best }
 import ../budget { Budget, times }
-import ../gaps/dear
 import ../gaps/gaps
 import ../layout { Layout }
 import ../problem { Problem, Symbol }
@@ -16,14 +15,17 @@ import ./shop { Shop }
 
 // Returns the master for `joint` that the search starts from. A long line gets little say in a
 // vote, so it's often better to take each input as far as the line goes, and merge the rest.
-fn greedy_master(shop: Shop, misfits: [Int], joint: Joint) -> List<Symbol> {
+fn first_master(shop: Shop, misfits: [Int], joint: Joint) -> List<Symbol> {
   costs = joint.problem.costs
   tails = misfits.map(i => {
     input = shop.problem.inputs[i]
     copy input[shop.index.follow(input).size..]
   })
 
-  masters = [joint.line + dear.merge(Problem { inputs: tails, costs }), dear.merge(joint.problem)]
+  masters = [
+    joint.line + gaps.greedy_master(Problem { inputs: tails, costs }),
+    gaps.greedy_master(joint.problem),
+  ]
   masters.min_by(master => master.sum(symbol => costs[symbol])) else never
 }
 
@@ -32,7 +34,7 @@ internal fn search(shop: Shop, misfits: [Int], edit best: Best<Draft>, take budg
   claim is_progress(shop, old best, best)
 
   joint = Joint(shop, misfits)
-  var master = greedy_master(shop, misfits, joint)
+  var master = first_master(shop, misfits, joint)
   offer_slots(shop, joint.slots(shop, master), edit best)
   raise_bound(proof_only(shop), joint.added_bound(joint.problem.count_bound()), edit best)
 
