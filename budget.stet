@@ -42,22 +42,20 @@ pub fn Budget.split_off(edit self, steps: Size) -> Budget {
   Budget { left: steps }
 }
 
-const round_growth = 4
-
-// Divides what's left into rounds that grow from `first` steps. The last is the largest, and has
-// all that remains.
-pub fn Budget.rounds(self, first: Size) -> List<Size> {
-  require first > 0
+// Divides what's left into rounds, which start at `first` steps and get `growth` times as large.
+// The last is the largest, and has all that remains.
+pub fn Budget.rounds(self, first: Size, growth: Size) -> List<Size> {
+  require first > 0 and growth > 1
   claim result.sum() == @left
 
   var rounds = List<Size>(), steps = first, left = @left
-  while steps <= left / round_growth {
+  while steps <= left / growth {
     invariant steps > 0 and rounds.sum() + left == @left
     decreases left
 
     rounds.push(steps)
     left -= steps
-    steps *= round_growth
+    steps *= growth
   }
 
   rounds.push(left)

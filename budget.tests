@@ -23,7 +23,8 @@ test "work whose price doesn't fit in a budget is refused" {
   expect budget.spend(times(1 << 28, 1 << 28))
 }
 
-expect Budget(0).rounds(10) == [0]
-expect Budget(39).rounds(10) == [39]
-expect Budget(40).rounds(10) == [10, 30]
-expect Budget(1_000).rounds(10) == [10, 40, 160, 790]
+expect Budget(0).rounds(10, 4) == [0]
+expect Budget(39).rounds(10, 4) == [39]
+expect Budget(40).rounds(10, 4) == [10, 30]
+expect Budget(1_000).rounds(10, 4) == [10, 40, 160, 790]
+expect Budget(1_000).rounds(10, 8) == [10, 80, 910]

@@ -105,17 +105,15 @@ internal fn search(whole: Problem, edit best: Best<List<Symbol>>, edit budget: B
   problem = without_contained_inputs(whole, edit budget)
 
   // Even the first round has as much to spend on searching as on setting up.
-  var steps = max(first_round_steps, 2 * reads_per_round * steps_to_read(problem))
-  while not best.is_settled() and steps <= budget.left / round_growth {
+  first = max(first_round_steps, 2 * reads_per_round * steps_to_read(problem))
+  rounds = budget.rounds(first, round_growth)
+  for done, steps in rounds {
     // The bound is the one for all of the inputs, or else it holds for those that were kept.
     invariant best.lower_bound <= max(old best.lower_bound, least_total(problem))
+    invariant budget.left == rounds[done..].sum()
 
+    if best.is_settled() { break }
     search_round(problem, edit best, budget.split_off(steps))
-    steps *= round_growth
-  }
-
-  if not best.is_settled() {
-    search_round(problem, edit best, budget.split_off(budget.left))
   }
 
   proof if best.lower_bound > old best.lower_bound {

@@ -6,11 +6,11 @@ import ../budget { Budget, times }
 import ../gaps/gaps
 import ../layout { Layout }
 import ../problem { Problem, Symbol }
-import ../supersequence { default_effort }
 import ./draft { Draft, is_progress, offer, offer_slots, raise_bound }
 import ./exact
 import ./joint { Joint }
 import ./matching { Stretch, match_up }
+import ./rounds { in_rounds }
 import ./shop { Shop }
 
 // Returns the master for `joint` that the search starts from. A long line gets little say in a
@@ -38,11 +38,10 @@ internal fn search(shop: Shop, misfits: [Int], edit best: Best<Draft>, take budg
   offer_slots(shop, joint.slots(shop, master), edit best)
   raise_bound(proof_only(shop), joint.added_bound(joint.problem.count_bound()), edit best)
 
-  // The joint search may spend all that it's given where rematching would settle the shop. So a
-  // large effort is spent in rounds, and the first is just what the default does.
-  for steps in budget.rounds(default_effort) {
-    search_round(shop, misfits, joint, edit master, edit best, budget.split_off(steps))
-  }
+  in_rounds(
+    budget,
+    (take round) => search_round(shop, misfits, joint, edit master, edit best, round),
+  )
 }
 
 // `master` is the cheapest so far for `joint`.
@@ -57,13 +56,16 @@ fn search_round(
   proved require joint.gives_bounds_for(shop)
   claim is_progress(shop, old best, best)
 
-  // The joint problem can't settle a shop whose costs it has marked down.
+  // The joint problem can't settle a shop whose costs it has marked down, so then the exact search
+  // may take half.
   if joint.problem.costs != shop.problem.costs {
     budget.lend(budget.left / 2, (edit share) => exact.search(shop, misfits, edit best, edit share))
   }
 
   if best.is_settled() or not budget.spend(shop.steps_to_lay_out()) { return }
 
+  // Rematching gets up to a quarter, but no more than comparing the longest input with every
+  // station takes a few times over. The joint search gets all the rest.
   longest = shop.problem.inputs[misfits[0]].size
   for_matching = budget.split_off(Int(min(budget.left / 4, 8 * times(longest, shop.line.size))))
   found = gaps.solve_from(joint.problem, master, budget)
