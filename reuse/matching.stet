@@ -10,6 +10,8 @@ import ./shop { Shop }
 // The stations from `from` up to, but not including, `to`.
 pub data Stretch { from: Size, to: Size } where from <= to
 
+fn Stretch.size(self) -> Size { @to - @from }
+
 type Choice = buy | keep | take_out
 
 const steps_per_cell = 2
@@ -25,34 +27,34 @@ pub fn match_up(
 ) -> List<Origin>? {
   claim budget.left <= old budget.left
 
-  line = shop.line[stretch.from..stretch.to]
-  if not budget.spend(steps_per_call + times(symbols.size + line.size, 4)) { return none }
-  if steps_per_cell * times(line.size, symbols.size) <= budget.left {
-    return match_around([], shop, symbols, stretch, edit budget)
-  }
+  if not budget.spend(steps_per_call + times(symbols.size + stretch.size(), 4)) { return none }
 
+  if match_exactly(shop, symbols, stretch, edit budget) is some(origins) { return origins }
   if match_all_of_shorter(shop, symbols, stretch) is some(origins) { return origins }
 
-  var found = List<Anchor>(), anchored = List.filled(symbols.size, Origin.new)
-  budget.lend(budget.left / 4, (edit share) => { found = find_anchors(symbols, line, edit share) })
-  if not found.is_empty() {
-    budget.lend(budget.left / 4 * 3, (edit share) => {
-      anchored = match_around(found, shop, symbols, stretch, edit share)
-    })
-  }
-
   // Anchors can mislead, as where a short stretch has moved a long way.
-  plain = match_around([], shop, symbols, stretch, edit budget)
-  if added_cost(shop, symbols, anchored) < added_cost(shop, symbols, plain) {
+  anchored = match_by_anchors(shop, symbols, stretch, edit budget)
+  banded = match_in_widest_band(shop, symbols, stretch, edit budget)
+  if added_cost(shop, symbols, anchored) < added_cost(shop, symbols, banded) {
     anchored
   } else {
-    plain
+    banded
   }
+}
+
+// Tries every station for every symbol, if the budget can pay for that.
+fn match_exactly(
+  shop: Shop,
+  symbols: [Symbol],
+  stretch: Stretch,
+  edit budget: Budget,
+) -> List<Origin>? {
+  match_in_band(shop, symbols, stretch, stretch.size(), edit budget)
 }
 
 // Keeps every station, or finds one for every symbol, if either can be done.
 fn match_all_of_shorter(shop: Shop, symbols: [Symbol], stretch: Stretch) -> List<Origin>? {
-  has_gained = symbols.size > stretch.to - stretch.from
+  has_gained = symbols.size > stretch.size()
   var origins = List.filled(symbols.size, Origin.new), station = Int(stretch.from)
   for at, symbol in symbols {
     if not has_gained { station += try shop.line[station..stretch.to].find(symbol) }
@@ -63,6 +65,28 @@ fn match_all_of_shorter(shop: Shop, symbols: [Symbol], stretch: Stretch) -> List
   }
 
   if has_gained and station < stretch.to { none } else { origins }
+}
+
+// Builds on the long stretches that the two share, and keeps nothing if there are none. It leaves
+// some of the budget for a match without them.
+fn match_by_anchors(
+  shop: Shop,
+  symbols: [Symbol],
+  stretch: Stretch,
+  edit budget: Budget,
+) -> List<Origin> {
+  claim budget.left <= old budget.left
+
+  line = shop.line[stretch.from..stretch.to]
+  var found = List<Anchor>(), origins = List.filled(symbols.size, Origin.new)
+  budget.lend(budget.left / 4, (edit share) => { found = find_anchors(symbols, line, edit share) })
+  if not found.is_empty() {
+    budget.lend(budget.left / 4 * 3, (edit share) => {
+      origins = match_around(found, shop, symbols, stretch, edit share)
+    })
+  }
+
+  origins
 }
 
 // Keeps the anchors' stations, and matches what's between them in the widest band that's
@@ -79,12 +103,12 @@ fn match_around(
   widest = budget.left / steps_per_cell / max(1, symbols.size - anchor_size * found.size)
   var origins = List<Origin>(), from = stretch.from
   for k in 0..found.size + 1 {
-    next = found.get(k) else Anchor { at: symbols.size, station: stretch.to - stretch.from }
+    next = found.get(k) else Anchor { at: symbols.size, station: stretch.size() }
     (between, to) = (symbols[origins.size..next.at], stretch.from + next.station)
     width = min(to - from, widest)
-    if not budget.spend(steps_per_cell * times(width, between.size)) { never }
-
-    origins.append(match_in_band(shop, between, Stretch { from, to }, width))
+    origins.append(
+      match_in_band(shop, between, Stretch { from, to }, width, edit budget) else never
+    )
     if k < found.size {
       from = to + anchor_size
       for station in to..from { origins.push(:kept(station)) }
@@ -94,8 +118,30 @@ fn match_around(
   origins
 }
 
-// For each symbol, it tries `width` of the stations that are about as far along.
-fn match_in_band(shop: Shop, symbols: [Symbol], stretch: Stretch, width: Size) -> List<Origin> {
+// Tries as many stations for each symbol as the budget can pay for.
+fn match_in_widest_band(
+  shop: Shop,
+  symbols: [Symbol],
+  stretch: Stretch,
+  edit budget: Budget,
+) -> List<Origin> {
+  width = min(stretch.size(), budget.left / steps_per_cell / max(1, symbols.size))
+  match_in_band(shop, symbols, stretch, width, edit budget) else never
+}
+
+// For each symbol, it tries `width` of the stations that are about as far along. It's none if the
+// budget can't pay for that.
+fn match_in_band(
+  shop: Shop,
+  symbols: [Symbol],
+  stretch: Stretch,
+  width: Size,
+  edit budget: Budget,
+) -> List<Origin>? {
+  claim budget.left <= old budget.left
+
+  if not budget.spend(steps_per_cell * times(width, symbols.size)) { return none }
+
   line = shop.line[stretch.from..stretch.to]
   firsts = List.filled_by(symbols.size, at => {
     middle = Int(i128(at) * line.size / symbols.size)
