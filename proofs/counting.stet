@@ -48,11 +48,6 @@ pub spec fn cost_left(problem: Problem, done: [Int]) -> Int {
   priced(problem, needs(problem, done), problem.costs.size)
 }
 
-pub proof fn none_cost_nothing(problem: Problem, counts: [Int], end: Int) {
-  require every count in counts { count == 0 }
-  claim priced(problem, counts, end) == 0
-}
-
 pub proof fn one_count_differs(problem: Problem, more: [Int], fewer: [Int], symbol: Int, end: Int) {
   require more.size == fewer.size, 0 <= symbol < more.size, end <= more.size
   require every other in 0..more.size { other == symbol or more[other] == fewer[other] }

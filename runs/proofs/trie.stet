@@ -166,8 +166,3 @@ pub proof fn Trie.words_differ(self) {
     every b in 0..@nodes.size { a == b or @word(a) != @word(b) }
   }
 }
-
-pub proof fn Trie.endings_come_first(self, node: Int, ending: Int) {
-  require 0 <= node < @nodes.size, 0 <= ending < @nodes.size
-  claim if ends_with(@word(node), @word(ending)) { ending <= node }
-}

@@ -35,7 +35,3 @@ pub proof fn endings_nest(word: [Int], longer: [Int], shorter: [Int]) {
 pub proof fn endings_grow(word: [Int], last: Int, end: [Int], end_last: Int) {
   claim ends_with(word + [last], end + [end_last]) == (ends_with(word, end) and last == end_last)
 }
-
-pub proof fn inner_is_shorter(inner: [Int], outer: [Int]) {
-  claim if lies_in(inner, outer) { inner.size < outer.size or inner == outer }
-}
