@@ -58,8 +58,8 @@ pub spec fn is_sound(shop: Shop, best: Best<Draft>) -> Bool {
     and is_bound(shop, best.lower_bound)
 }
 
-// This is all that's proved of each search.
-pub spec fn is_progress(shop: Shop, before: Best<Draft>, after: Best<Draft>) -> Bool {
+// The best plan is no worse than it was, and is still sound. That's all that's proved of a search.
+pub spec fn is_sound_update(shop: Shop, before: Best<Draft>, after: Best<Draft>) -> Bool {
   after.is_as_good_as(before) and if is_sound(shop, before) { is_sound(shop, after) }
 }
 
@@ -156,7 +156,7 @@ fn append_run(input: [Symbol], edit symbols: List<Symbol>) -> List<Int> {
 
 // Finds the inputs in these slots, and keeps that plan if it adds no more than the best one.
 internal fn offer_slots(shop: Shop, slots: [Slot], edit best: Best<Draft>) {
-  claim is_progress(shop, old best, best)
+  claim is_sound_update(shop, old best, best)
 
   // Taking the slots for a standing line drops those that no input stops at.
   rebuilt = Shop(shop.problem, slots.map(slot => slot.symbol), shop.fit)
@@ -167,7 +167,7 @@ internal fn offer_slots(shop: Shop, slots: [Slot], edit best: Best<Draft>) {
 
 // The same for unbroken runs, given where each input starts and where each position comes from.
 internal fn offer_unbroken(shop: Shop, starts: [Size], origins: [Origin], edit best: Best<Draft>) {
-  claim is_progress(shop, old best, best)
+  claim is_sound_update(shop, old best, best)
 
   offer(shop, layout.unbroken(shop.problem.inputs, starts), origins, edit best)
 }
@@ -180,7 +180,7 @@ internal fn offer(
   edit best: Best<Draft>,
 ) {
   claim if is_master_for(shop, old laid.symbols, old laid.positions) {
-    is_progress(shop, old best, best)
+    is_sound_update(shop, old best, best)
   }
 
   claim best.is_as_good_as(old best)
@@ -194,7 +194,7 @@ internal fn offer(
 
 internal fn raise_bound(shop: ProofOnly<Shop>, bound: Int, edit best: Best<Draft>) {
   proved require is_bound(shop, bound)
-  claim is_progress(shop, old best, best)
+  claim is_sound_update(shop, old best, best)
 
   best.rule_out_below(bound)
 }

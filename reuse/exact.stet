@@ -7,7 +7,7 @@ import ../fitting { is_route }
 import ../problem { Symbol }
 import ../supersequence { Fit }
 import ../trail { Mark, Trail }
-import ./draft { Draft, is_bound, is_progress, Slot, offer_slots, raise_bound }
+import ./draft { Draft, is_bound, is_sound_update, Slot, offer_slots, raise_bound }
 import ./proofs/costs { added_before }
 import ./shop { Shop }
 
@@ -15,7 +15,7 @@ part proofs/exact
 
 // A plan for all of the inputs also serves some of them, so this takes in one more at a time.
 internal fn search(shop: Shop, misfits: [Int], edit best: Best<Draft>, edit budget: Budget) {
-  claim is_progress(shop, old best, best)
+  claim is_sound_update(shop, old best, best)
 
   count = shop.problem.inputs.size
   if not budget.spend(times(count, 20)) { return }

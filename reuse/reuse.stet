@@ -5,7 +5,7 @@ import ../budget { Budget }
 import ../gaps/gaps
 import ../runs/runs
 import ./draft {
-  Draft, Slot, all_fit, cost_of_misfits, is_progress, is_sound, offer_slots, offer_unbroken,
+  Draft, Slot, all_fit, cost_of_misfits, is_sound_update, is_sound, offer_slots, offer_unbroken,
   raise_bound,
 }
 import ./proofs/bounds
@@ -41,7 +41,7 @@ pub fn solve(shop: Shop, effort: Size) -> Best<Draft> {
 // This gives just what `find` does.
 fn plan_afresh(shop: Shop, edit best: Best<Draft>, take budget: Budget) {
   proved require shop.line.is_empty()
-  claim is_progress(shop, old best, best)
+  claim is_sound_update(shop, old best, best)
 
   match shop.fit {
     :with_gaps => {

@@ -7,7 +7,7 @@ import ../layout
 import ../origins { Origin }
 import ../problem { Problem, price_of }
 import ../runs/runs
-import ./draft { Draft, is_bound, is_progress, offer_unbroken, raise_bound }
+import ./draft { Draft, is_bound, is_sound_update, offer_unbroken, raise_bound }
 import ./exact
 import ./joint { Joint, symbols_in }
 import ./lineup { Lineup }
@@ -19,7 +19,7 @@ import ./shop { Shop, steps_to_join }
 // `best` has to start with the misfits laid end to end.
 internal fn search(shop: Shop, misfits: [Int], edit best: Best<Draft>, take budget: Budget) {
   proved require shop.fit == :unbroken
-  claim is_progress(shop, old best, best)
+  claim is_sound_update(shop, old best, best)
 
   // The greedy pass leaves the runs that fit as they are, and joins up the others after them.
   split = Split(shop, best.answer, misfits)
@@ -40,7 +40,7 @@ fn search_round(
   take budget: Budget,
 ) {
   proved require shop.fit == :unbroken and is_part_of(split.apart, shop.problem)
-  claim is_progress(shop, old best, best)
+  claim is_sound_update(shop, old best, best)
 
   if best.is_settled() or not budget.spend(3 * shop.steps_to_lay_out()) { return }
 
@@ -92,7 +92,7 @@ fn worth_spending(steps: Size, kept: Size, size: Size) -> Size {
 // the cheapest way to join them.
 fn join_misfits(shop: Shop, split: Split, edit best: Best<Draft>, take budget: Budget) -> Bool {
   proved require shop.fit == :unbroken and is_part_of(split.apart, shop.problem)
-  claim is_progress(shop, old best, best)
+  claim is_sound_update(shop, old best, best)
 
   joined = runs.solve(split.apart, budget)
   offer_unbroken(shop, split.starts_with(joined.answer), split.kept, edit best)
@@ -102,7 +102,7 @@ fn join_misfits(shop: Shop, split: Split, edit best: Best<Draft>, take budget: B
 
 // Lifts all the misfits out, and puts each back where it adds the least.
 fn place_misfits(shop: Shop, misfits: [Int], edit best: Best<Draft>, edit budget: Budget) {
-  claim is_progress(shop, old best, best)
+  claim is_sound_update(shop, old best, best)
 
   var lineup = Lineup(best.answer)
   in_order = misfits.sorted_by(i => best.answer.positions[i][0])
@@ -156,7 +156,7 @@ fn part_of(whole: Problem, chosen: [Int]) -> Problem {
 // the better one's runs about. Each takes a part of what the ones before it have left.
 fn rearrange(shop: Shop, misfits: [Int], edit best: Best<Draft>, take budget: Budget) {
   proved require shop.fit == :unbroken
-  claim is_progress(shop, old best, best)
+  claim is_sound_update(shop, old best, best)
 
   if best.is_settled() or not budget.spend(2 * shop.steps_to_lay_out()) { return }
 

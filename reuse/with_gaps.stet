@@ -6,7 +6,7 @@ import ../budget { Budget, times }
 import ../gaps/gaps
 import ../layout { Layout }
 import ../problem { Problem, Symbol }
-import ./draft { Draft, is_progress, offer, offer_slots, raise_bound }
+import ./draft { Draft, is_sound_update, offer, offer_slots, raise_bound }
 import ./exact
 import ./joint { Joint }
 import ./matching { Stretch, match_up }
@@ -31,7 +31,7 @@ fn first_master(shop: Shop, misfits: [Int], joint: Joint) -> List<Symbol> {
 
 // `misfits` has the indexes of the inputs that don't already fit, from the longest down.
 internal fn search(shop: Shop, misfits: [Int], edit best: Best<Draft>, take budget: Budget) {
-  claim is_progress(shop, old best, best)
+  claim is_sound_update(shop, old best, best)
 
   joint = Joint(shop, misfits)
   var master = first_master(shop, misfits, joint)
@@ -54,7 +54,7 @@ fn search_round(
   take budget: Budget,
 ) {
   proved require joint.gives_bounds_for(shop)
-  claim is_progress(shop, old best, best)
+  claim is_sound_update(shop, old best, best)
 
   // The joint problem can't settle a shop whose costs it has marked down, so then the exact search
   // may take half.
@@ -77,7 +77,7 @@ fn search_round(
 
 // The joint search can't afford to compare very long inputs with the line, but a band will do.
 fn rematch(shop: Shop, edit best: Best<Draft>, take budget: Budget) {
-  claim is_progress(shop, old best, best)
+  claim is_sound_update(shop, old best, best)
 
   if best.is_settled() or not budget.spend(shop.steps_to_lay_out()) { return }
 

@@ -27,7 +27,7 @@ pub fn solve(problem: Problem, take budget: Budget) -> Best<List<Size>> {
     result.cost == total_cost(first_orders) and result.lower_bound == first_bound
   }
 
-  Plan { homes, groups, orders: drafts } = greedy_pass(problem)
+  GreedyPass { homes, groups, orders: drafts } = greedy_pass(problem)
   orders = improved(groups, drafts, edit budget)
   proof totals_follow(orders, first_orders)
 
@@ -68,10 +68,10 @@ spec fn are_orders_for(groups: [Group], orders: [Order]) -> Bool {
   }
 }
 
-data Plan { homes: List<Home>, groups: List<Group>, orders: List<Order> }
+data GreedyPass { homes: List<Home>, groups: List<Group>, orders: List<Order> }
 
 // These orders are the answer at an effort of 0, and the search starts from them at any other.
-fn greedy_pass(problem: Problem) -> Plan {
+fn greedy_pass(problem: Problem) -> GreedyPass {
   claim result.homes.size == problem.inputs.size
   claim are_homes(problem, result.homes)
   claim every home in result.homes { 0 <= home.host < result.homes.size }
@@ -89,7 +89,7 @@ fn greedy_pass(problem: Problem) -> Plan {
     orders.push(Best(order, cost, greedy.lower_bound(proof_only(problem), group)))
   }
 
-  Plan { homes, groups, orders }
+  GreedyPass { homes, groups, orders }
 }
 
 // What a round takes from a budget to offer a group its share.

@@ -156,8 +156,8 @@ spec fn Assignment.is_relaxed(
 
 // Each stop that isn't pinned is in one of the lists, once.
 spec fn share_out(is_pinned: [Bool], open: [Reach], closed: [Reach]) -> Bool {
-  are_different(is_pinned, open)
-    and are_different(is_pinned, closed)
+  reach_different_stops(is_pinned, open)
+    and reach_different_stops(is_pinned, closed)
     and (every a in open {
       every b in closed { a.to != b.to }
     })
@@ -170,7 +170,7 @@ spec fn leads_to(reaches: [Reach], to: Int) -> Bool {
   any reach in reaches { reach.to == to }
 }
 
-spec fn are_different(is_pinned: [Bool], reaches: [Reach]) -> Bool {
+spec fn reach_different_stops(is_pinned: [Bool], reaches: [Reach]) -> Bool {
   every j, reach in reaches {
     0 <= reach.to < is_pinned.size
       and not is_pinned[reach.to]
@@ -206,8 +206,8 @@ spec fn Assignment.is_searching(
 
   claim if result {
     @has_size(fares.stops)
-      and are_different(@limits.is_pinned, open)
-      and are_different(@limits.is_pinned, closed)
+      and reach_different_stops(@limits.is_pinned, open)
+      and reach_different_stops(@limits.is_pinned, closed)
       and every reach in closed { reach.distance < unreached }
   }
 
@@ -310,7 +310,7 @@ spec fn is_chain(previous: [Int?], closed: [Reach], start: Int) -> Bool {
 
 spec fn Assignment.can_follow(self, fares: Fares, closed: [Reach], start: Int) -> Bool {
   @is_content(fares)
-    and are_different(@limits.is_pinned, closed)
+    and reach_different_stops(@limits.is_pinned, closed)
     and is_chain(@previous, closed, start)
     and every reach in closed {
       @limits.allow(reach.from, reach.to)
