@@ -3,6 +3,7 @@
 import ./fitting { Index, are_routes, close_up, is_route, needed_stations }
 import ./layout { Layout, is_used }
 import ./problem { Problem, Symbol, is_numbering, spells }
+import ./proofs/lists { are_different }
 import ./runs/overlaps
 import ./runs/trie { Trie }
 import ./supersequence {
@@ -40,7 +41,7 @@ internal fn lay_out_mine<T: Key + Copy + Owned>(
 // Gives each station its symbol's index in `alphabet`. One whose symbol no input has serves no
 // step, but still breaks a run, so it stays, with the next number.
 fn number_line<T: Key + Copy + Owned>(mine: [T], alphabet: [T]) -> List<Symbol> {
-  claim if problem.are_all_different(alphabet) { is_numbered_line(result, alphabet, mine) }
+  claim if are_different(alphabet) { is_numbered_line(result, alphabet, mine) }
 
   numbers = problem.numbers_in(alphabet)
   mine.map(symbol => numbers.get(symbol) else alphabet.size)

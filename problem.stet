@@ -2,6 +2,7 @@
 
 import ./layout { Layout, Rival, has_no_gaps, is_used, reads_back, reads_start_of }
 import ./proofs/counting { most_left, priced, times_before }
+import ./proofs/lists { are_different }
 import ./proofs/optimum { start_of }
 
 part proofs/problem
@@ -88,9 +89,7 @@ pub spec fn is_numbering<T: Exact + Equal>(
   problem.costs.size == alphabet.size
     and problem.inputs.size == inputs.size
     and (every number, symbol in alphabet { problem.costs[number] == cost_of(symbol) })
-    and (every second in 0..alphabet.size {
-      every first in 0..second { alphabet[first] != alphabet[second] }
-    })
+    and are_different(alphabet)
     and every i, input in inputs { spells(problem.inputs[i], alphabet, input) }
 }
 
@@ -164,12 +163,6 @@ pub fn numbers_in<T: Key + Copy + Owned>(alphabet: [T]) -> Map<T, Symbol> {
   }
 
   numbers
-}
-
-pub spec fn are_all_different<T: Exact + Equal>(symbols: [T]) -> Bool {
-  every second in 0..symbols.size {
-    every first in 0..second { symbols[first] != symbols[second] }
-  }
 }
 
 // A lower bound: a master has each symbol at least as many times as any one input does.

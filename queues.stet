@@ -1,13 +1,9 @@
 // The inputs that wait for each symbol, so that they can be found without a look at the rest.
 
+import ./proofs/lists { are_different }
+
 pub type Queues<T: Key + Copy + Owned> { by_symbol: Map<T, List<Int>> }
   claim every _, queue in @by_symbol { are_different(queue) }
-
-pub spec fn are_different(inputs: [Int]) -> Bool {
-  every later in 0..inputs.size {
-    every turn in 0..later { inputs[turn] != inputs[later] }
-  }
-}
 
 pub fn Queues.has(self, input: Int, symbol: T) -> Bool {
   @by_symbol.get(symbol) is some(queue) and queue.has(input)

@@ -7,6 +7,7 @@ import ../best { Best }
 import ../budget { Budget }
 import ../layout { Layout, reads_back, uses_every_position }
 import ../problem { Problem, Symbol, max_size, price_of }
+import ../proofs/lists { are_different }
 
 part proofs/reroute
 

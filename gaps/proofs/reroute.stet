@@ -10,12 +10,6 @@ spec fn place_in(order: [Int], id: Int) -> Int {
   order.find_where(other => other == id) else -1
 }
 
-spec fn are_different(ids: [Int]) -> Bool {
-  every later, id in ids {
-    every k in 0..later { ids[k] != id }
-  }
-}
-
 spec fn follows(route: [Int], order: [Int]) -> Bool {
   opaque
 

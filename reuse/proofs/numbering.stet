@@ -4,6 +4,7 @@ import ../../fitting { already_fits, is_route }
 import ../../layout { Rival, has_no_gaps, reads_back, uses_every_position }
 import ../../origins { Origin, cost_of_new, is_out_of_reach, keeps_in_order, never_rebuys }
 import ../../problem { is_numbering, price_of, spells }
+import ../../proofs/lists { are_different }
 import ../draft { Draft, cost_of_misfits, is_bound }
 import ../retired { are_working, is_renumbered, place_of }
 import ../shop { Shop }
@@ -60,8 +61,7 @@ proof fn origins_carry_over<T: Exact + Equal>(
   symbols: [T],
   origins: [Origin],
 ) {
-  require problem.are_all_different(alphabet),
-    are_working(line, stations, alphabet, standing, standing.size)
+  require are_different(alphabet), are_working(line, stations, alphabet, standing, standing.size)
   require spells(draft.symbols, alphabet, symbols), is_renumbered(draft.origins, origins, stations)
   require keeps_in_order(line, draft.symbols, draft.origins)
   require never_rebuys(line, draft.symbols, draft.origins)
@@ -86,7 +86,7 @@ proof fn a_route_carries_over<T: Exact + Equal>(
   input: [T],
   route: List<Int>,
 ) {
-  require problem.are_all_different(alphabet),
+  require are_different(alphabet),
     are_working(shop.line, stations, alphabet, standing, standing.size)
   require spells(numbered, alphabet, input), is_route(standing, route, input, shop.fit)
   claim already_fits(shop.line, numbered, shop.fit)
