@@ -1,4 +1,4 @@
-import ./tests/model { Price, Word }
+import ./support/model { Price, Word }
 
 fn most_worth(input: [Symbol], offers: [Offer]) -> F64 {
   if input.is_empty() or offers.is_empty() { return 0.0 }

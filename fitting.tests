@@ -1,4 +1,4 @@
-import ./tests/model { Word, Words, has_run }
+import ./support/model { Word, Words, has_run }
 
 fn routes(line: List<Symbol>, inputs: List<List<Symbol>>, fit: Fit) -> List<List<Int>?> {
   problem = Problem { inputs, costs: [1, 1, 1] }

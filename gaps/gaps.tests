@@ -1,5 +1,5 @@
 import random
-import ../tests/model { Price, Words, least_cost }
+import ../support/model { Price, Words, least_cost }
 import ./greedy
 
 test "inputs that others contain are set aside" {

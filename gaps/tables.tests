@@ -1,4 +1,4 @@
-import ../tests/model { Price, Words, least_cost }
+import ../support/model { Price, Words, least_cost }
 
 test "a table has the least cost of what's left" (words: Words, prices: [Price; 3], cuts: [u8; 5]) {
   inputs = words.map(word => word.map(letter => Int(letter)))

@@ -1,6 +1,6 @@
 import random
 import ../problem { Problem }
-import ../tests/plan_rules { noise }
+import ../support/samples { noise }
 import ./reinsert
 
 expect overlaps([0, 1, 0, 1, 0, 0, 1], [0, 1, 0]) == [0, 1, 2, 3, 2, 3, 1, 2]

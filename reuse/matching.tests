@@ -1,7 +1,7 @@
 import random
 import ../problem { Problem }
-import ../tests/plan_model { Case, added_by }
-import ../tests/plan_rules { noise }
+import ../support/plan_model { Case, added_by }
+import ../support/samples { noise }
 import ./draft { added_cost }
 
 // What the case's one input adds, once it's matched.

@@ -1,4 +1,4 @@
-import ../tests/model { Words, has_run }
+import ../support/model { Words, has_run }
 
 fn trie_of(inputs: [List<Int>]) -> Trie { Trie(Problem { inputs, costs: [1, 10, 100] }) }
 

@@ -1,5 +1,5 @@
 import ../layout
-import ../tests/model { Price, Words }
+import ../support/model { Price, Words }
 import ./tour
 
 test "the layout never has to move a run" (words: Words, prices: [Price; 3], effort: u16) {

@@ -2,8 +2,9 @@
 // would run out of time.
 import random
 import supersequence { Fit, default_effort, find }
-import ./plan_model { Case }
-import ./plan_rules { checked_plan, drawn_products, noise }
+import ../../support/cases { checked_plan }
+import ../../support/plan_model { Case }
+import ../../support/samples { drawn_products, noise }
 
 test "one station breaks down, and the plan buys one at any large effort" {
   inputs = drawn_products(100, 10, 12)

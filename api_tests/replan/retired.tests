@@ -1,8 +1,9 @@
 // A standing station is retired if no input has its symbol.
 import random
 import supersequence { Fit, default_effort, find }
-import ./plan_model { Case }
-import ./plan_rules { checked_plan, draw_case, drawn_products }
+import ../../support/cases { checked_plan, draw_case }
+import ../../support/plan_model { Case }
+import ../../support/samples { drawn_products }
 
 test "when every product drops a step, its stations go and nothing is bought for that" {
   set_time_limit(120s)

@@ -1,8 +1,9 @@
 // Shops that are too large for the exact solver.
 import random { Rng }
 import supersequence { Fit, find }
-import ./plan_model { Case, added_by }
-import ./plan_rules { checked_plan, drawn_products, noise }
+import ../../support/cases { checked_plan }
+import ../../support/plan_model { Case, added_by }
+import ../../support/samples { drawn_products, noise }
 
 // The line was planned for `count` products, and the first `swapped` of them are then replaced.
 fn shop_that_swaps(edit rng: Rng, swapped: Size, count: Size, letters: Size, fit: Fit) -> Case {

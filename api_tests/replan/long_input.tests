@@ -1,9 +1,10 @@
 // An input changes, and is too long for each of its steps to be tried at each station.
 import random { Rng }
 import supersequence { Fit }
-import ./model { total }
-import ./plan_model { Case }
-import ./plan_rules { checked_plan, drawn_products, noise }
+import ../../support/cases { checked_plan }
+import ../../support/model { total }
+import ../../support/plan_model { Case }
+import ../../support/samples { drawn_products, noise }
 
 test "a long input that gains 1,000 steps adds just those, wherever they are" {
   set_time_limit(120s)

@@ -1,7 +1,7 @@
 // The greedy pass settles most generated problems. These seeded ones make the searches work.
 import random { Rng }
 import supersequence { Fit, find }
-import ./model { expect_rules, least_cost, least_unbroken_by_subsets, total }
+import ../../support/model { expect_rules, least_cost, least_unbroken_by_subsets, total }
 
 // Some problems have equal costs, some have free symbols, and some nearly overflow an Int.
 fn draw_costs(edit rng: Rng, inputs: [List<Int>], letters: Size) -> List<Int> {

@@ -1,7 +1,7 @@
 // Problems too large for an exact solver. The master that they were made from limits the bound.
 import random
 import supersequence { Fit, find }
-import ./model { expect_rules, total }
+import ../../support/model { expect_rules, total }
 
 test "thousands of runs are put back together" {
   var rng = random.new(1)

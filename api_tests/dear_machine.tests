@@ -1,9 +1,10 @@
 // With gaps, one machine is far dearer than all the rest.
 import random { Rng }
 import supersequence { find }
-import ./model { expect_rules }
-import ./plan_model { Case }
-import ./plan_rules { checked_plan, drawn_products, noise }
+import ../support/cases { checked_plan }
+import ../support/model { expect_rules }
+import ../support/plan_model { Case }
+import ../support/samples { drawn_products, noise }
 
 test "the greedy pass holds a machine back once it costs 16 times as much as any other" {
   inputs = ["abc", "cb"].map(word => word.char_list())

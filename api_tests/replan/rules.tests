@@ -1,39 +1,8 @@
 // Plans for small shops keep the rules.
-import random { Rng }
-import supersequence { Fit, Plan, find, replan }
-import ./model { total }
-import ./plan_model { Case, expect_plan_rules, least_added }
-
-pub fn checked_plan(case: Case, effort: Size = supersequence.default_effort) -> Plan<Int> {
-  plan = replan(case.line, case.inputs, symbol => case.costs[symbol], case.fit, effort)
-  expect_plan_rules(plan, case)
-  plan
-}
-
-pub fn noise(edit rng: Rng, size: Size, letters: Size) -> List<Int> {
-  List.filled_by(size, _ => rng.below(letters))
-}
-
-// Products from a generator that's simple enough to repeat in any language.
-pub fn drawn_products(count: Size, steps: Size, kinds: Size) -> List<List<Int>> {
-  var x = 1
-  List.filled_by(count, _ => List.filled_by(steps, _ => {
-    x = x * 48_271 % 2_147_483_647
-    x % kinds
-  }))
-}
-
-// The line has one more letter than the price list. Some symbols are free, and in a third of the
-// cases the inputs' total nearly overflows an Int.
-pub fn draw_case(edit rng: Rng, fit: Fit, inputs: Size, steps: Size, stations: Size) -> Case {
-  letters = 2 + rng.below(4)
-  words = List.filled_by(inputs, _ => noise(edit rng, min(steps, rng.below(2 * steps)), letters))
-  costs = noise(edit rng, letters, 10)
-  most = Int.max_value() / max(10, words.sum(word => total(word, costs)))
-  scale = if rng.below(3) == 0 { most } else { 1 }
-  line = noise(edit rng, min(stations, rng.below(2 * stations)), letters + 1)
-  Case { line, inputs: words, costs: costs.map(cost => cost * scale), fit }
-}
+import random
+import supersequence { Fit, find }
+import ../../support/cases { checked_plan, draw_case }
+import ../../support/plan_model { Case, least_added }
 
 test "the rules hold wherever a search stops, and no effort does worse than none" (
   seed: u64,

@@ -1,15 +1,8 @@
 // Bringing my own master to a drawn problem keeps the rules.
 import random { Rng }
-import supersequence { Fit, Master, find }
-import ./model { expect_rules }
-import ./plan_model { Case, holds }
-import ./plan_rules { draw_case }
-
-fn checked_master(case: Case, effort: Size, mine: [Int] = []) -> Master<Int> {
-  master = find(case.inputs, symbol => case.costs[symbol], case.fit, effort, mine)
-  expect_rules(master, case.inputs, case.costs, case.fit)
-  master
-}
+import supersequence { Fit }
+import ../../support/cases { checked_master, draw_case }
+import ../../support/plan_model { Case, holds }
 
 // A good master, with a few stations added or lost. One of the letters is off the price list.
 fn draw_mine(edit rng: Rng, case: Case) -> List<Int> {

@@ -1,5 +1,5 @@
 import supersequence { Fit, find }
-import ./model { Price, Words, expect_rules, least_cost }
+import ../../support/model { Price, Words, expect_rules, least_cost }
 
 test "the rules hold wherever a search stops" (
   words: Words,
