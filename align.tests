@@ -1,4 +1,4 @@
-import ./support/model { Price, Word }
+import ./support/model { Price, Word, to_steps }
 
 fn most_worth(input: [Symbol], offers: [Offer]) -> F64 {
   if input.is_empty() or offers.is_empty() { return 0.0 }
@@ -8,7 +8,7 @@ fn most_worth(input: [Symbol], offers: [Offer]) -> F64 {
 }
 
 test "no matches are worth more" (word: Word, master: Word, prices: [Price; 6]) {
-  input = word.map(letter => Int(letter))
+  input = to_steps(word)
   offers = List.filled_by(master.size, at => Offer { symbol: master[at], worth: F64(prices[at]) })
   var budget = Budget(10_000), aligner = Aligner(3)
   _ = aligner.align([2, 1, 0], offers, edit budget)  // This has to leave no trace.

@@ -1,4 +1,4 @@
-import ./support/model { Word, Words, has_run }
+import ./support/model { Word, Words, has_run, to_inputs, to_steps }
 
 fn routes(line: List<Symbol>, inputs: List<List<Symbol>>, fit: Fit) -> List<List<Int>?> {
   problem = Problem { inputs, costs: [1, 1, 1] }
@@ -19,8 +19,8 @@ test "a station whose symbol no input has breaks a run" {
 }
 
 test "a run is found just when the line has it" (standing: Word, words: Words) {
-  line = standing.map(letter => Int(letter))
-  inputs = words.map(word => word.map(letter => Int(letter)))
+  line = to_steps(standing)
+  inputs = to_inputs(words)
   for i, found in routes(line, inputs, :unbroken) {
     expect (found is not none) == has_run(line, inputs[i])
     if found is some(route) { expect route.map(station => line[station]) == inputs[i] }

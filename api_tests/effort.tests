@@ -1,13 +1,14 @@
 // A search goes as far as its effort pays for, and no further, and goes the same way each time.
 import random { Rng }
 import supersequence { Fit, Master, find, replan }
+import ../support/samples { unrelated }
 
 // These take a long search, but can be settled, so a search that ignores its limit soon fails a
 // test and doesn't hang it.
 fn hard_inputs(fit: Fit) -> List<List<Int>> {
   var rng = random.new(5)
   match fit {
-    :with_gaps => List.filled_by(7, _ => List.filled_by(12, _ => rng.below(6)))
+    :with_gaps => unrelated(7, 12, 6, seed: 5)
     :unbroken => tangle(edit rng, 0, 30)
   }
 }

@@ -1,15 +1,7 @@
 // Times the package on seeded problems, and shows what the search adds to the greedy pass.
-import random { Rng }
+import random
 import supersequence { Fit, find }
-
-fn noise(edit rng: Rng, size: Size, letters: Size) -> List<Int> {
-  List.filled_by(size, _ => rng.below(letters))
-}
-
-fn unrelated(count: Size, size: Size, letters: Size) -> List<List<Int>> {
-  var rng = random.new(1)
-  List.filled_by(count, _ => noise(edit rng, size, letters))
-}
+import ../support/samples { noise, unrelated }
 
 // Each input keeps about `percent` of one hidden master.
 fn thinned(count: Size, size: Size, letters: Size, percent: Int) -> List<List<Int>> {

@@ -1,5 +1,6 @@
 import random
-import ../support/model { Price, Words, least_cost }
+import ../support/model { Price, Words, to_costs, to_inputs, least_cost }
+import ../support/samples { noise, unrelated }
 import ./greedy
 
 test "inputs that others contain are set aside" {
@@ -21,8 +22,7 @@ fn knowing_nothing(problem: Problem) -> Best<List<Symbol>> {
 }
 
 test "an effort that can't pay to read the inputs starts no search over them" {
-  var rng = random.new(1)
-  inputs = List.filled_by(20_000, _ => List.filled_by(100, _ => rng.below(100)))
+  inputs = unrelated(20_000, 100, 100)
   problem = Problem { inputs, costs: List.filled(100, 1) }
   var best = knowing_nothing(problem)
   improve(problem, edit best, Budget(1_000_000))
@@ -33,8 +33,8 @@ test "a round that can't pay to read the inputs learns nothing from them" (
   words: Words,
   prices: [Price; 3],
 ) {
-  inputs = words.map(word => word.map(letter => Int(letter))) + [[0]]
-  problem = Problem { inputs, costs: prices.map(price => Int(price)) }
+  inputs = to_inputs(words) + [[0]]
+  problem = Problem { inputs, costs: to_costs(prices) }
   for steps in 0..inputs.size + inputs.sum(input => input.size) {
     var best = knowing_nothing(problem)
     search_round(problem, edit best, Budget(steps))
@@ -45,8 +45,8 @@ test "a round that can't pay to read the inputs learns nothing from them" (
 // A whole table would settle problems this small, so each search is also tried with weak tables,
 // starting from the inputs laid end to end.
 test "a search alone finds the cheapest master" (words: Words, prices: [Price; 3]) {
-  inputs = words.map(word => word.map(letter => Int(letter))) + [[]]  // Tables need an input.
-  problem = Problem { inputs, costs: prices.map(price => Int(price)) }
+  inputs = to_inputs(words) + [[]]  // Tables need an input.
+  problem = Problem { inputs, costs: to_costs(prices) }
   var best = knowing_nothing(problem), budget = Budget(1 << 40)
   space = Space(problem, tables.build(problem, each(0, 2_000), edit budget))
   if each(true, false) {
@@ -62,8 +62,8 @@ test "a search alone finds the cheapest master" (words: Words, prices: [Price; 3
 }
 
 test "a narrow beam does better than the greedy pass" {
-  var rng = random.new(1), budget = Budget(1 << 40)
-  inputs = List.filled_by(6, _ => List.filled_by(40, _ => rng.below(4)))
+  var budget = Budget(1 << 40)
+  inputs = unrelated(6, 40, 4)
   problem = Problem { inputs, costs: [1, 2, 4, 8] }
   draft = greedy.merge(problem)
   var best = Best(draft, problem.cost_of(draft), 0)
@@ -83,8 +83,8 @@ test "choosing the beam's width pays for each move that it makes" {
 }
 
 test "rerouting keeps every input in the master" (words: Words, prices: [Price; 3], steps: u16) {
-  inputs = words.map(word => word.map(letter => Int(letter)))
-  problem = Problem { inputs, costs: prices.map(price => Int(price)) }
+  inputs = to_inputs(words)
+  problem = Problem { inputs, costs: to_costs(prices) }
   var best = knowing_nothing(problem), budget = Budget(steps)
   reroute.search(problem, edit best, edit budget)
 
@@ -94,7 +94,7 @@ test "rerouting keeps every input in the master" (words: Words, prices: [Price; 
 
 test "the search does as well as the line that the inputs were drawn from" {
   var rng = random.new(2)
-  hidden = List.filled_by(60, _ => rng.below(25))
+  hidden = noise(edit rng, 60, 25)
   inputs = List.filled_by(40, _ => hidden.filter(_ => rng.below(10) < 3))
   best = solve(Problem { inputs, costs: List.filled(25, 1) }, Budget(30_000_000))
   expect best.cost <= hidden.size

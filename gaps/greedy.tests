@@ -1,4 +1,5 @@
 import random
+import ../support/samples { noise }
 
 test "the majority goes first" {
   expect merge(Problem { inputs: [[1, 0], [0, 1], [0, 1]], costs: [1, 1] }) == [0, 1, 0]
@@ -33,9 +34,8 @@ fn score(symbol: Symbol, rests: [List<Symbol>], costs: [Int]) -> F64 {
 
 test "the running tallies choose as a full count would" (seed: u64) {
   var rng = random.new(seed)
-  costs = List.filled_by(1 + rng.below(12), _ => rng.below(4))
-  inputs =
-    List.filled_by(rng.below(12), _ => List.filled_by(rng.below(10), _ => rng.below(costs.size)))
+  costs = noise(edit rng, 1 + rng.below(12), 4)
+  inputs = List.filled_by(rng.below(12), _ => noise(edit rng, rng.below(10), costs.size))
   problem = Problem { inputs, costs }
   expect merge(problem) == merge_slowly(problem)
 }

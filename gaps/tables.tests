@@ -1,8 +1,8 @@
-import ../support/model { Price, Words, least_cost }
+import ../support/model { Price, Words, to_costs, to_inputs, least_cost }
 
 test "a table has the least cost of what's left" (words: Words, prices: [Price; 3], cuts: [u8; 5]) {
-  inputs = words.map(word => word.map(letter => Int(letter)))
-  costs = prices.map(price => Int(price))
+  inputs = to_inputs(words)
+  costs = to_costs(prices)
   done = List.filled_by(inputs.size, i => u32(Int(cuts[i]) % (inputs[i].size + 1)))
   rests = List.filled_by(inputs.size, i => copy inputs[i][done[i]..])
   problem = Problem { inputs, costs }

@@ -1,4 +1,4 @@
-import ../support/model { Words, has_run }
+import ../support/model { Words, has_run, to_inputs }
 
 fn trie_of(inputs: [List<Int>]) -> Trie { Trie(Problem { inputs, costs: [1, 10, 100] }) }
 
@@ -11,7 +11,7 @@ fn longest_overlap(first: [Int], second: [Int]) -> Int {
 }
 
 test "each input lies in a piece, and no piece lies in another" (words: Words) {
-  inputs = words.map(word => word.map(letter => Int(letter)))
+  inputs = to_inputs(words)
   homes = find_homes(trie_of(inputs))
   for i, home in homes {
     expect inputs[home.host][home.offset..home.offset + inputs[i].size] == inputs[i]
@@ -23,7 +23,7 @@ test "each input lies in a piece, and no piece lies in another" (words: Words) {
 }
 
 test "a group has its pieces' longest overlaps, and none reaches outside it" (words: Words) {
-  inputs = words.map(word => word.map(letter => Int(letter)))
+  inputs = to_inputs(words)
   trie = trie_of(inputs)
   groups = find_groups(trie, find_homes(trie))
   for group in groups {

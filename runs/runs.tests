@@ -1,10 +1,10 @@
 import ../layout
-import ../support/model { Price, Words }
+import ../support/model { Price, Words, to_costs, to_inputs }
 import ./tour
 
 test "the layout never has to move a run" (words: Words, prices: [Price; 3], effort: u16) {
-  inputs = words.map(word => word.map(letter => Int(letter)))
-  problem = Problem { inputs, costs: prices.map(price => Int(price)) }
+  inputs = to_inputs(words)
+  problem = Problem { inputs, costs: to_costs(prices) }
   best = solve(problem, Budget(effort))
   laid = layout.unbroken(inputs, best.answer)
 
@@ -13,7 +13,7 @@ test "the layout never has to move a run" (words: Words, prices: [Price; 3], eff
 }
 
 test "the fares' price covers all that's read to make them" (words: Words) {
-  inputs = words.map(word => word.map(letter => Int(letter)))
+  inputs = to_inputs(words)
   long = inputs.map(input => input.flat_map(letter => List.filled(100, letter)))
   for group in greedy_pass(Problem { inputs: long, costs: [1, 1, 1] }).groups {
     listed = group.overlaps.sum(overlap => overlap.enders.size + overlap.starters.size)

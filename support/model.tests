@@ -7,6 +7,12 @@ pub type Word = List<Letter> where it.size <= 6
 pub type Words = List<Word> where it.size <= 5
 pub type Price = Int where 0 <= it <= 9
 
+pub fn to_steps(word: Word) -> List<Int> { word.map(letter => Int(letter)) }
+
+pub fn to_inputs(words: Words) -> List<List<Int>> { words.map(to_steps) }
+
+pub fn to_costs(prices: [Price]) -> List<Int> { prices.map(price => Int(price)) }
+
 pub fn expect_rules(master: Master<Int>, inputs: [List<Int>], costs: [Int], fit: Fit) {
   expect master.positions.map(positions => positions.map(at => master.symbols[at])) == inputs
 

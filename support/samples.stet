@@ -1,8 +1,19 @@
 // Seeded inputs, for the tests, test/speed.stet and the benchmark.
 import random { Rng }
 
+// Each step is one of so many letters, at random.
 pub fn noise(edit rng: Rng, size: Size, letters: Size) -> List<Int> {
   List.filled_by(size, _ => rng.below(letters))
+}
+
+pub fn unrelated(count: Size, size: Size, letters: Size, seed: u64 = 1) -> List<List<Int>> {
+  var rng = random.new(seed)
+  List.filled_by(count, _ => noise(edit rng, size, letters))
+}
+
+// A cost from 1 to `most`, for each letter.
+pub fn positive_costs(edit rng: Rng, letters: Size, most: Size) -> List<Int> {
+  noise(edit rng, letters, most).map(cost => 1 + cost)
 }
 
 // Products from a generator that's simple enough to repeat in any language.

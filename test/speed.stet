@@ -2,11 +2,7 @@
 // two times, so that the machine's speed doesn't matter.
 import random
 import supersequence { Fit, find, replan }
-
-fn unrelated(count: Size, size: Size, letters: Size) -> List<List<Int>> {
-  var rng = random.new(1)
-  List.filled_by(count, _ => List.filled_by(size, _ => rng.below(letters)))
-}
+import ../support/samples { drawn_products, noise, unrelated }
 
 // All the products start with the same stations, and half of them have then passed those for good.
 // The rest wait for each other there in a ring, while one long product goes its own way.
@@ -56,7 +52,7 @@ fn time_to_replan(line: [Int], inputs: [List<Int>], fit: Fit, effort: Size) -> D
 // A line of 50,000 serves 10,000 inputs, and gets 100 more.
 fn check_small_change(size: Size, letters: Size, fit: Fit) {
   var rng = random.new(2)
-  line = List.filled_by(50_000, _ => rng.below(letters))
+  line = noise(edit rng, 50_000, letters)
   stride = if fit == :unbroken { 1 } else { 400 }
   inputs = unrelated(100, size, letters) + List.filled_by(10_000, _ => {
     start = rng.below(line.size - size * stride)
@@ -70,12 +66,8 @@ fn check_small_change(size: Size, letters: Size, fit: Fit) {
 
 // A line of 50,000 different stations serves its runs of five, and gets 100 more products.
 fn check_all_different() {
-  var x = 1
   line = List.filled_by(50_000, station => station)
-  inputs = line.chunks(5).map(run => copy run) + List.filled_by(100, _ => List.filled_by(3, _ => {
-    x = x * 48_271 % 2_147_483_647
-    x % 12
-  }))
+  inputs = line.chunks(5).map(run => copy run) + drawn_products(100, 3, 12)
 
   effort = supersequence.default_effort
   limit = time_of(inputs + [line], :with_gaps, effort) * 3
@@ -86,7 +78,7 @@ fn check_all_different() {
 // are few letters, and free stations are the slowest to look over.
 fn check_bringing(letters: Size, cost: Size, fit: Fit) {
   var rng = random.new(4)
-  mine = List.filled_by(100_000, _ => rng.below(letters))
+  mine = noise(edit rng, 100_000, letters)
   inputs = List.filled_by(5_000, _ => copy mine[rng.below(mine.size - 100)..][..100])
   limit = (time_of(inputs, fit, 0) + time_to_replan(mine, inputs, fit, 0)) * 3
   check("bringing a master of {letters} letters that cost {cost}, {fit}", limit, () => {
@@ -100,7 +92,7 @@ fn check_bringing(letters: Size, cost: Size, fit: Fit) {
 fn check_replanning(count: Size, stations: Size, letters: Size, fit: Fit, limit: Duration) {
   name = "{count} inputs on a line of {stations}, {letters} letters, {fit}"
   var rng = random.new(3)
-  line = List.filled_by(stations, _ => rng.below(letters))
+  line = noise(edit rng, stations, letters)
   inputs = unrelated(count, 60_000 / count, letters)
   greedy = time_of(unrelated(4, (60_000 + stations) / 4, 4), fit, 0) * 20
   check(name, greedy, () => time_to_replan(line, inputs, fit, 0))

@@ -2,10 +2,11 @@
 import random { Rng }
 import supersequence { Fit, find }
 import ../../support/model { expect_rules, least_cost, least_unbroken_by_subsets, total }
+import ../../support/samples { noise }
 
 // Some problems have equal costs, some have free symbols, and some nearly overflow an Int.
 fn draw_costs(edit rng: Rng, inputs: [List<Int>], letters: Size) -> List<Int> {
-  costs = List.filled_by(letters, _ => rng.below(10))
+  costs = noise(edit rng, letters, 10)
   scale = Int.max_value() / max(10, inputs.sum(input => total(input, costs)))
   match rng.below(3) {
     0 => List.filled(letters, 1)
@@ -31,7 +32,7 @@ test "with gaps, five inputs of up to eight steps are solved exactly" {
   var rng = random.new(1), improved = 0
   for _ in 0..100 {
     letters = 2 + rng.below(6)
-    inputs = List.filled_by(5, _ => List.filled_by(3 + rng.below(6), _ => rng.below(letters)))
+    inputs = List.filled_by(5, _ => noise(edit rng, 3 + rng.below(6), letters))
     costs = draw_costs(edit rng, inputs, letters)
     improved += Int(expect_solved(inputs, costs, :with_gaps, least_cost(inputs, costs, :with_gaps)))
   }
@@ -44,7 +45,7 @@ test "a dozen runs that overlap in cycles are solved exactly" {
   for _ in 0..300 {
     letters = 2 + rng.below(2)
     inputs = List.filled_by(12, _ => {
-      pattern = List.filled_by(3 + rng.below(4), _ => rng.below(letters))
+      pattern = noise(edit rng, 3 + rng.below(4), letters)
       List.filled_by(6 + rng.below(8), at => pattern[at % pattern.size])
     })
 

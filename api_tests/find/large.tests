@@ -2,11 +2,12 @@
 import random
 import supersequence { Fit, find }
 import ../../support/model { expect_rules, total }
+import ../../support/samples { noise, unrelated }
 
 test "thousands of runs are put back together" {
   var rng = random.new(1)
   costs = [1, 2, 3, 4]
-  hidden = List.filled_by(10_000, _ => rng.below(4))
+  hidden = noise(edit rng, 10_000, 4)
   inputs = List.filled_by(3_000, _ => copy hidden[rng.below(hidden.size - 50)..][..50])
   master = find(inputs, symbol => costs[symbol], :unbroken, effort: 1_000_000)
   expect_rules(master, inputs, costs, :unbroken)
@@ -17,7 +18,7 @@ test "thousands of runs are put back together" {
 test "long inputs with a few steps missing are merged" {
   var rng = random.new(2)
   costs = [1, 2, 3, 4]
-  hidden = List.filled_by(200, _ => rng.below(4))
+  hidden = noise(edit rng, 200, 4)
   inputs = List.filled_by(8, _ => hidden.filter(_ => rng.below(10) > 0))
   master = find(inputs, symbol => costs[symbol], :with_gaps, effort: 20_000_000)
   expect_rules(master, inputs, costs, :with_gaps)
@@ -42,8 +43,7 @@ test "the largest effort ends as soon as the answer is settled" {
 
 test "an effort that can't pay to read the inputs gives what none does" {
   set_time_limit(120s)
-  var rng = random.new(4)
-  inputs = List.filled_by(20_000, _ => List.filled_by(100, _ => rng.below(100)))
+  inputs = unrelated(20_000, 100, 100, seed: 4)
   master = find(inputs, _ => 1, :with_gaps, effort: 1_000_000)
   greedy = find(inputs, _ => 1, :with_gaps, effort: 0)
   expect master.cost == greedy.cost and master.lower_bound == greedy.lower_bound

@@ -1,6 +1,7 @@
 // No effort gives a dearer master, or a lower bound that's lower, than an effort of 0 does.
 import random
 import supersequence { Fit, Master, default_effort, find }
+import ../../support/samples { noise }
 
 // What each effort from 0 to 2,000 gives, and then the default. Unlisted letters cost 1.
 fn at_every_effort(words: [Str], prices: [(Char, Int)], fit: Fit) -> List<Master<Char>> {
@@ -47,9 +48,8 @@ test "effort still improves on the greedy pass" {
 // each time, so that the search is cut short in each of its stages.
 test "no effort does worse than none" (seed: u64, fit: Fit) {
   var rng = random.new(seed)
-  costs = List.filled_by(2 + rng.below(5), _ => rng.below(12))
-  inputs =
-    List.filled_by(rng.below(20), _ => List.filled_by(rng.below(9), _ => rng.below(costs.size)))
+  costs = noise(edit rng, 2 + rng.below(5), 12)
+  inputs = List.filled_by(rng.below(20), _ => noise(edit rng, rng.below(9), costs.size))
   greedy = find(inputs, symbol => costs[symbol], fit, effort: 0)
   var effort = 1
   while effort < 500_000 {

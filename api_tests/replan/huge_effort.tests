@@ -4,7 +4,7 @@ import random
 import supersequence { Fit, default_effort, find }
 import ../../support/cases { checked_plan }
 import ../../support/plan_model { Case }
-import ../../support/samples { drawn_products, noise }
+import ../../support/samples { drawn_products, noise, positive_costs }
 
 test "one station breaks down, and the plan buys one at any large effort" {
   inputs = drawn_products(100, 10, 12)
@@ -30,7 +30,7 @@ test "a huge effort gives the very plan that the default settles on" {
   var rng = random.new(1), settled = 0
   fit = each(Fit.all)
   for _ in 0..10 {
-    costs = List.filled_by(4 + rng.below(12), _ => 1 + rng.below(5))
+    costs = positive_costs(edit rng, 4 + rng.below(12), 5)
     var inputs = List.filled_by(5 + rng.below(60), _ => noise(edit rng, 10, costs.size))
     var line = find(inputs, symbol => costs[symbol], fit, 2_000_000).symbols
     for _ in 0..1 + rng.below(3) {

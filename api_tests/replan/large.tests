@@ -3,11 +3,11 @@ import random { Rng }
 import supersequence { Fit, find }
 import ../../support/cases { checked_plan }
 import ../../support/plan_model { Case, added_by }
-import ../../support/samples { drawn_products, noise }
+import ../../support/samples { drawn_products, noise, positive_costs }
 
 // The line was planned for `count` products, and the first `swapped` of them are then replaced.
 fn shop_that_swaps(edit rng: Rng, swapped: Size, count: Size, letters: Size, fit: Fit) -> Case {
-  costs = List.filled_by(letters, _ => 1 + rng.below(20))
+  costs = positive_costs(edit rng, letters, 20)
   products = List.filled_by(count + swapped, _ => noise(edit rng, 8 + rng.below(5), letters))
   line = find(products[..count], symbol => costs[symbol], fit, 2_000_000).symbols
   Case { line, inputs: products[swapped..], costs, fit }

@@ -4,7 +4,7 @@ import supersequence { Fit }
 import ../../support/cases { checked_plan }
 import ../../support/model { total }
 import ../../support/plan_model { Case }
-import ../../support/samples { drawn_products, noise }
+import ../../support/samples { drawn_products, noise, positive_costs }
 
 test "a long input that gains 1,000 steps adds just those, wherever they are" {
   set_time_limit(120s)
@@ -44,7 +44,7 @@ test "an input that only gains steps adds just those, and one that only loses so
 ) {
   set_time_limit(120s)
   var rng = random.new(seed)
-  costs = List.filled_by(2 + rng.below(30), _ => 1 + rng.below(10))
+  costs = positive_costs(edit rng, 2 + rng.below(30), 10)
   pattern = noise(edit rng, 1 << rng.below(14), costs.size)
   shorter = List.filled_by(3_000, at => pattern[at % pattern.size])
   var longer = copy shorter
@@ -58,7 +58,7 @@ test "an input that only gains steps adds just those, and one that only loses so
 test "an input that both gains and loses steps adds no more than it gained" (seed: u64, fit: Fit) {
   set_time_limit(120s)
   var rng = random.new(seed)
-  costs = List.filled_by(2 + rng.below(30), _ => 1 + rng.below(10))
+  costs = positive_costs(edit rng, 2 + rng.below(30), 10)
   var line = noise(edit rng, 3_000, costs.size), input = copy line
   gained = gain_steps(edit rng, edit input, costs.size)
   _ = gain_steps(edit rng, edit line, costs.size)
