@@ -1,4 +1,4 @@
-fn letters(words: [Str]) -> List<List<Char>> { words.map(word => word.char_list()) }
+import ./support/letters { letters }
 
 test "no inputs need no master" {
   master = find(letters([]), _ => 1, each(Fit.all))

@@ -2,24 +2,24 @@
 import random { Rng }
 import supersequence { find }
 import ../support/cases { checked_plan }
+import ../support/letters { master_for }
 import ../support/model { expect_rules }
 import ../support/plan_model { Case }
 import ../support/samples { drawn_products, noise }
 
 test "the greedy pass holds a machine back once it costs 16 times as much as any other" {
-  inputs = ["abc", "cb"].map(word => word.char_list())
-  below = find(inputs, letter => if letter == 'b' { 15 } else { 1 }, :with_gaps, 0)
+  below = master_for(["abc", "cb"], :with_gaps, [('b', 15)], effort: 0)
   expect below.symbols == "abcb".char_list() and below.cost == 32
 
-  held = find(inputs, letter => if letter == 'b' { 16 } else { 1 }, :with_gaps, 0)
+  held = master_for(["abc", "cb"], :with_gaps, [('b', 16)], effort: 0)
   expect held.symbols.count(letter => letter == 'b') == 1 and held.cost == 19
 }
 
 test "two dear machines of the same price are left to the search" {
-  inputs = ["abc", "cb", "z"].map(word => word.char_list())
-  expect find(inputs, letter => if letter is 'b' | 'z' { 16 } else { 1 }, :with_gaps, 0).cost == 50
+  (words, prices) = (["abc", "cb", "z"], [('b', 16), ('z', 16)])
+  expect master_for(words, :with_gaps, prices, effort: 0).cost == 50
 
-  searched = find(inputs, letter => if letter is 'b' | 'z' { 16 } else { 1 }, :with_gaps)
+  searched = master_for(words, :with_gaps, prices)
   expect searched.cost == 35 and searched.is_known_cheapest()
 }
 

@@ -1,43 +1,41 @@
 // No effort gives a dearer master, or a lower bound that's lower, than an effort of 0 does.
 import random
-import supersequence { Fit, Master, default_effort, find }
+import supersequence { Fit, find }
+import ../../support/letters { every_effort, master_for }
 import ../../support/samples { noise }
 
-// What each effort from 0 to 2,000 gives, and then the default. Unlisted letters cost 1.
-fn at_every_effort(words: [Str], prices: [(Char, Int)], fit: Fit) -> List<Master<Char>> {
-  (inputs, costs) = (words.map(word => word.char_list()), Map.of_pairs(copy prices))
-  efforts = List.filled_by(2_001, effort => effort) + [default_effort]
-  efforts.map(effort => find(inputs, letter => costs.get(letter) else 1, fit, effort))
-}
-
 test "a repeated input doesn't make a short search dearer than none" {
-  for master in at_every_effort(["ba", "ab", "ab"], [('a', 2), ('b', 10)], :with_gaps) {
+  for effort in every_effort() {
+    master = master_for(["ba", "ab", "ab"], :with_gaps, [('a', 2), ('b', 10)], effort)
     expect master.symbols == "aba".char_list()
     expect master.cost == 14 and master.lower_bound >= 12
   }
 }
 
 test "a contained input doesn't make a short search dearer than none" {
-  for master in at_every_effort(["bba", "abb", "b"], [('b', 5)], :with_gaps) {
+  for effort in every_effort() {
+    master = master_for(["bba", "abb", "b"], :with_gaps, [('b', 5)], effort)
     expect master.cost == 12 and master.lower_bound >= 11
   }
 }
 
 test "what the greedy pass settles stays settled, with gaps" {
-  for master in at_every_effort(["cbaa", "bcaa", "cc", "cba"], [('b', 10)], :with_gaps) {
+  for effort in every_effort() {
+    master = master_for(["cbaa", "bcaa", "cc", "cba"], :with_gaps, [('b', 10)], effort)
     expect master.cost == 14 and master.is_known_cheapest()
   }
 }
 
 test "what the greedy pass settles stays settled, unbroken" {
-  for master in at_every_effort(["cde", "abc", "bc"], [], :unbroken) {
+  for effort in every_effort() {
+    master = master_for(["cde", "abc", "bc"], :unbroken, [], effort)
     expect master.symbols == "abcde".char_list()
     expect master.cost == 5 and master.is_known_cheapest()
   }
 }
 
 test "effort still improves on the greedy pass" {
-  masters = at_every_effort(["abc", "cb"], [('b', 10)], :with_gaps)
+  masters = every_effort().map(effort => master_for(["abc", "cb"], :with_gaps, [('b', 10)], effort))
   (greedy, searched) = (masters[0], masters[masters.size - 1])
   expect greedy.symbols == "abcb".char_list() and greedy.cost == 22
   expect searched.symbols == "acbc".char_list() or searched.symbols == "cabc".char_list()

@@ -1,22 +1,6 @@
 // Worked examples of building on a standing line. Each letter is one step.
-import supersequence { Fit, Plan, default_effort, replan }
-
-// Unlisted letters cost 1. It panics if it's asked the cost of a letter that no word has.
-fn plan_for(
-  line: Str,
-  words: [Str],
-  fit: Fit,
-  prices: [(Char, Int)] = [],
-  effort: Size = default_effort,
-) -> Plan<Char> {
-  (inputs, costs) = (words.map(word => word.char_list()), Map.of_pairs(copy prices))
-  replan(line.char_list(), inputs, letter => {
-    if not inputs.any(input => input.has(letter)) { panic("it's off the price list") }
-    costs.get(letter) else 1
-  }, fit, effort)
-}
-
-fn every_effort() -> List<Int> { List.filled_by(2_001, effort => effort) + [default_effort] }
+import supersequence { Fit, default_effort }
+import ../../support/letters { every_effort, plan_for }
 
 test "a new station goes between the standing ones" {
   plan = plan_for("abcd", ["abcd", "bxc"], :with_gaps)
