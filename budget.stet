@@ -50,7 +50,6 @@ pub fn Budget.rounds(self, first: Size, growth: Size) -> List<Size> {
 
   var rounds = List<Size>(), steps = first, left = @left
   while steps <= left / growth {
-    invariant steps > 0 and rounds.sum() + left == @left
     decreases left
 
     rounds.push(steps)

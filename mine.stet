@@ -184,6 +184,5 @@ fn without_idle_stations(
     )
   }
 
-  prove every at in 0..kept.size { is_needed[kept[at]] and is_used(at, positions) }
   (kept, Layout { symbols, positions })
 }

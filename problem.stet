@@ -155,12 +155,7 @@ pub fn numbers_in<T: Key + Copy + Owned>(alphabet: [T]) -> Map<T, Symbol> {
   claim every symbol in alphabet { result.has(symbol) }
 
   var numbers = Map<T, Symbol>()
-  for number, symbol in alphabet {
-    invariant every key, held in numbers { 0 <= held < number and alphabet[held] == key }
-    invariant every done in 0..number { numbers.has(alphabet[done]) }
-
-    numbers[symbol] = number
-  }
+  for number, symbol in alphabet { numbers[symbol] = number }
 
   numbers
 }

@@ -17,6 +17,8 @@ pub proof fn costs_no_more_than_inputs<T: Exact + Equal>(
   costs = master.map(cost_of)
   prove every at in 0..costs.size { is_used(at, positions) and costs[at] >= 0 }
   prefix_is_paid_for(costs, positions, costs.size)
+
+  // What an input pays at its positions is just its own cost.
   prove every i, input in inputs {
     paid(costs, positions[i], costs.size) == input.sum(cost_of)
   } by {

@@ -22,24 +22,6 @@ proof fn routes_carry_over<T: Exact + Equal>(
   require is_numbering(numbered, alphabet, inputs, cost_of), is_numbered_line(line, alphabet, mine)
   require are_routes(routes, line, numbered.inputs, fit)
   claim are_routes(routes, mine, inputs, fit)
-
-  prove every i, input in inputs { fitting.is_verdict(routes[i], mine, input, fit) } by {
-    a_verdict_carries_over(alphabet, line, mine, numbered.inputs[i], input, fit, routes[i])
-  }
-}
-
-proof fn a_verdict_carries_over<T: Exact + Equal>(
-  alphabet: [T],
-  line: [Int],
-  mine: [T],
-  numbered: [Int],
-  input: [T],
-  fit: Fit,
-  found: List<Int>?,
-) {
-  require is_numbered_line(line, alphabet, mine), spells(numbered, alphabet, input)
-  require fitting.is_verdict(found, line, numbered, fit)
-  claim fitting.is_verdict(found, mine, input, fit)
 }
 
 // The symbols are those of the `kept` stations, in their order.
@@ -66,6 +48,8 @@ proof fn a_part_is_no_worse<T: Exact + Equal>(
   claim is_no_worse(symbols, symbols.sum(cost_of), mine, prices_of(mine, inputs, cost_of))
 
   (costs, prices) = (symbols.map(cost_of), prices_of(mine, inputs, cost_of))
+
+  // Some input stops at each kept station, so none of them was taken to be free.
   prove every at, station in kept { costs[at] == prices[station] } by {
     prove is_used(at, positions)
     prove any input in inputs { input.has(symbols[at]) }

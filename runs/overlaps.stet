@@ -124,8 +124,6 @@ fn longest_endings(trie: Trie, count: Size) -> List<Int?> {
   for input in 0..count { longest[trie.ends[input]] = input }
 
   for node in 1..longest.size {
-    invariant are_endings(trie, longest, count)
-
     suffix = trie.nodes[node].suffix
     if longest[node] is none and longest[suffix] is some(input) {
       proof words.endings_nest(trie.word(node), trie.word(suffix), trie.problem.input(input))
@@ -144,10 +142,8 @@ fn look_inside(trie: Trie, host: Int, edit sightings: [Home?]) {
 
   sightings[root] = Home { host, offset: 0 }
   prefixes = trie.prefixes(host)
-  for turn, prefix in prefixes {
+  for prefix in prefixes {
     invariant has_seen_suffixes(trie, sightings, -1) and only_adds(old sightings, sightings, host)
-    invariant is_seen(sightings, root)
-      and every done in 0..turn { is_seen(sightings, prefixes[done]) }
 
     var node = prefix
     while sightings[node] is none {

@@ -304,6 +304,8 @@ proof fn a_leader_remains(
   last = furthest(shop, inputs, rival, node, rival.symbols.size + 1)
   if last >= at {
     some_move_follows(shop, inputs, node, moves, rival, last)
+
+    // The node has spent no more than the plan has by `at`, and so no more than it has by `last`.
     costs.adding_never_falls(shop.problem, rival.symbols, rival.origins, last)
     added = added_before(shop.problem, rival.symbols, rival.origins, last + 1)
     prove every move in moves {

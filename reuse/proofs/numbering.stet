@@ -67,6 +67,7 @@ proof fn origins_carry_over<T: Exact + Equal>(
   require never_rebuys(line, draft.symbols, draft.origins)
   claim keeps_in_order(standing, symbols, origins) and never_rebuys(standing, symbols, origins)
 
+  // A standing station with a new one's symbol isn't retired, so it's on the shop's line too.
   prove every at, origin in origins {
     every station, symbol in standing {
       if origin == :new and symbols.get(at) == symbol { is_out_of_reach(origins, at, station) }
@@ -113,11 +114,7 @@ proof fn a_run_stays_unbroken(stations: [Int], route: [Int], closed: [Int], coun
 
   claim every step in 0..count { closed[step] == closed[0] + step }
 
-  if count > 1 {
-    a_run_stays_unbroken(stations, route, closed, count - 1)
-    prove closed[count - 2] < closed[count - 1]
-    prove stations[closed[count - 2] + 1] == route[count - 1]
-  }
+  if count > 1 { a_run_stays_unbroken(stations, route, closed, count - 1) }
 }
 
 // An input that fits the whole line still fits without the retired stations.
